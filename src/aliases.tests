@@ -1,0 +1,43 @@
+fn complaint(file: [u8]) -> Text {
+  _ = parse(file) catch e { return "{e.line_number}: {e.problem.message()}" }
+  "accepted"
+}
+
+test "a spelling is found in any case, and so is its canonical key" {
+  aliases = parse("acked = Acked-by\nacked by = Acked-by\n")
+  expect aliases.canonical_key(each("acked", "ACKED", "Acked By", "acked-BY")) == "Acked-by"
+}
+
+test "only a whole key matches" {
+  aliases = parse("acked = Acked-by\n")
+  expect aliases.canonical_key(each("", "ack", "nacked", "acked-b", "acked-by-x")) is none
+}
+
+test "comments, blank lines, repeats, CR LF and a byte order mark are allowed" {
+  aliases = parse("\u{feff}# Ours\r\n\r\n  sob=Signed-off-by \r\nSOB = Signed-off-by")
+  expect aliases.canonical_key("sob") == "Signed-off-by"
+}
+
+test "an empty table knows nothing" { expect parse("").canonical_key("Acked-by") is none }
+
+test "each of hundreds of spellings has its own key" {
+  aliases = parse(List.filled_by(900, n => "alias {n} = Key-{n % 50}\n").join(""))
+  for n in 0..900 { expect aliases.canonical_key("ALIAS {n}") == "Key-{n % 50}" }
+}
+
+test "a malformed line is refused" {
+  expect complaint(each("a", "a =", "= b", "a = b = c")) == "1: expected SPELLING = CANONICAL-KEY"
+  expect complaint(['\n', 0xff]) == "2: the line isn't UTF-8"
+  expect complaint(each("a: = b", "b = a:"))
+    == "1: \"a:\" has to begin with a letter or a digit, and have no colon or control character"
+}
+
+test "a spelling can't have two meanings" {
+  expect complaint("a = X\nA = Y") == "2: \"A\" already means \"X\", from line 1"
+}
+
+test "a canonical key can't be an alias of another, even in a different case" {
+  expect complaint("a = B\nb = C") == "2: \"b\" already means \"B\", from line 1"
+  expect complaint("b = C\na = B") == "2: \"B\" already means \"C\", from line 1"
+  expect complaint("a = Key\nb = KEY") == "2: \"KEY\" already means \"Key\", from line 1"
+}
