@@ -1,0 +1,47 @@
+// Replacing parts of a text, and copying the rest.
+
+pub data Edit { start: Size, end: Size, replacement: Text }
+
+// Whether the edits lie in order within a text of this size, and don't overlap.
+pub fn fit(edits: [Edit], size: Int) -> Bool {
+  (edits.all(change => change.start <= change.end <= size))
+    and every index in 1..edits.size { edits[index - 1].end <= edits[index].start }
+}
+
+// What `text[..end]` becomes: its own bytes between the edits, and each edit's replacement.
+pub spec fn edited(text: [u8], edits: [Edit], end: Int) -> [u8] {
+  last = edits.last() else return text.slice(0, end) else []
+  edited(text, edits[..edits.size - 1], last.start)
+    + last.replacement.bytes
+    + (text.slice(last.end, end) else [])
+}
+
+pub fn apply(text: [u8], edits: [Edit]) -> List<u8> {
+  require fit(edits, text.size)
+  claim result == edited(text, edits, text.size)
+  claim if edits.is_empty() { result == text }
+  claim if edits.first() is some(first) { result.starts_with(text[..first.start]) }
+  claim if edits.last() is some(last) { result.ends_with(text[last.end..]) }
+
+  var output = List<u8>(), copied = 0
+  for index, change in edits {
+    invariant copied == if index == 0 { 0 } else { edits[index - 1].end }
+    invariant output == edited(text, edits[..index], copied)
+    invariant index == 0 or output.starts_with(text[..edits[0].start])
+
+    output.extend(text[copied..change.start])
+    output.extend(change.replacement)
+    copied = change.end
+  }
+
+  output.extend(text[copied..])
+  output
+}
+
+test "edits may grow, shrink and touch each other" {
+  edits = [
+    Edit { start: 1, end: 2, replacement: "BBB" },
+    Edit { start: 2, end: 5, replacement: "C" },
+  ]
+  expect apply("abcdef", edits) == "aBBBCf".bytes
+}
