@@ -10,7 +10,23 @@ pub fn is_spelling(key: [u8]) -> Bool {
     and key.all(byte => byte != ':' and byte >= ' ' and byte != 0x7f)
 }
 
+const max_unknown_words = 3
+
+// Whether a key that the table doesn't know looks more like a trailer's than like a sentence.
+pub fn is_plausible(key: [u8]) -> Bool {
+  words = key.words().list()
+  ends_with_by = words.last() is some(last) and last.equals_no_case_ascii("by")
+  is_spelling(key)
+    and key.all(byte => is_letter_or_digit(byte) or " -_./+&".has(byte))
+    and words.size <= max_unknown_words + if ends_with_by { 1 } else { 0 }
+}
+
 test "a spelling begins with a letter or a digit, and has no colon or control character" {
   expect is_spelling(each("Acked", "signed off by", "3rd-party (ack)", "Überprüft"))
   expect not is_spelling(each("", " Acked", "--", ">From", "Acked:", "Acked\tby", "a\u{7f}"))
+}
+
+test "an unknown key is a few plain words" {
+  expect is_plausible(each("Change-Id", "CC", "Seen in build", "Reported and tested By", "R&D_2"))
+  expect not is_plausible(each("", "This fixes the following", "Well, see", "foo()", "[akpm"))
 }

@@ -1,0 +1,60 @@
+const alias_file = """
+  signed off by = Signed-off-by
+  acked = Acked-by
+  cc (for the stable trees only) = Cc
+  """
+
+fn scanned(message: [u8]) -> Scan { scan(message, aliases.parse(alias_file)) }
+
+fn normalized(message: Str) -> Text { edits.apply(message, scanned(message).renames).utf8_lossy() }
+
+test "known keys are renamed, whatever their case" {
+  expect normalized("Fix\n\nSIGNED OFF BY: A\nacked: B\nAcked-By: C\n")
+    == "Fix\n\nSigned-off-by: A\nAcked-by: B\nAcked-by: C\n"
+}
+
+test "a canonical key isn't renamed" { expect scanned("Acked-by: A\n") == Scan {} }
+
+test "only the final paragraph is touched" {
+  expect normalized("acked: A\n\nacked: B\n\n\n") == "acked: A\n\nAcked-by: B\n\n\n"
+}
+
+test "values, continuations and line endings are kept" {
+  value = each("", "A", "  acked: A \t", " A\n acked: B\n\tacked: C", " A\r\n b\r")
+  expect normalized("acked:{value}\nacked:{value}") == "Acked-by:{value}\nAcked-by:{value}"
+}
+
+test "blanks before the colon go with the key" {
+  expect normalized(each("acked \t: A", "Acked-by : A")) == "Acked-by: A"
+}
+
+test "a listed spelling needn't look like a key" {
+  expect normalized("Cc (for the stable trees only): A") == "Cc: A"
+}
+
+test "an unknown key is kept and reported, and the others are still renamed" {
+  message = "Looked At By : A\nacked: B\nnacked:\n"
+  expect normalized(message) == "Looked At By : A\nAcked-by: B\nnacked:\n"
+  expect scanned(message).unknown.map(key => key.utf8_lossy()) == ["Looked At By", "nacked"]
+}
+
+test "one line that isn't a trailer leaves the whole paragraph alone" {
+  line = each(
+    "Thanks",
+    "acked",
+    ": A",
+    "https://example.org/1",
+    "See https://example.org/1",
+    "std::sort is slow",
+    "This fixes the following: a crash",
+    "[akpm: tidied]",
+    "(cherry picked from commit 1234abc)",
+  )
+  expect scanned(each("{line}\nacked: A\nOdd: B\n", "acked: A\nOdd: B\n{line}\n")) == Scan {}
+}
+
+test "a paragraph can't begin with a continuation" {
+  expect scanned(each("acked: A\n\n more\nacked: B\n", " acked: A\n")) == Scan {}
+}
+
+test "a blank message has no trailers" { expect scanned(each("", "\n \n")) == Scan {} }
