@@ -7,7 +7,14 @@ pub type Aliases { searcher: multi_search.Searcher, canonical_keys: List<Text> }
 
 pub data TableError { line_number: Int, problem: Problem }
 
-pub type Problem = not_utf8 | not_a_pair | bad_key(Text) | conflict(Conflict) | too_large
+pub type Problem =
+  | not_utf8
+  | not_a_pair
+  | bad_key(Text)
+  | reserved_key(Text)
+  | conflict(Conflict)
+  | too_large
+
 pub data Conflict { spelling: Text, earlier_key: Text, earlier_line_number: Int }
 
 pub fn Problem.message(self) -> Text {
@@ -16,6 +23,8 @@ pub fn Problem.message(self) -> Text {
     :not_a_pair => "expected SPELLING = CANONICAL-KEY"
     :bad_key(key) =>
       "\"{key}\" has to begin with a letter or a digit, and have no colon or control character"
+    :reserved_key(key) =>
+      "\"{key}\" can't be a canonical key, since it would begin a patch or another message"
     :conflict(it) =>
       "\"{it.spelling}\" already means \"{it.earlier_key}\", from line {it.earlier_line_number}"
     :too_large => "the table is too large to search"
@@ -30,12 +39,14 @@ fn parse_line(bytes: [u8]) -> (Str, Str)? {
   if line.is_empty() or line.starts_with("#") { return none }
 
   [left, right] = line.split('=').list() else fail Problem.not_a_pair
-  for key in [left.trim(), right.trim()] {
+  (spelling, canonical_key) = (left.trim(), right.trim())
+  for key in [spelling, canonical_key] {
     if key.is_empty() { fail Problem.not_a_pair }
     if not keys.is_spelling(key) { fail Problem.bad_key(key) }
   }
 
-  (left.trim(), right.trim())
+  if keys.is_reserved(canonical_key) { fail Problem.reserved_key(canonical_key) }
+  (spelling, canonical_key)
 }
 
 fn define(edit meanings: Map<Text, Meaning>, spelling: Str, meaning: Meaning) {

@@ -32,6 +32,12 @@ test "a malformed line is refused" {
     == "1: \"a:\" has to begin with a letter or a digit, and have no colon or control character"
 }
 
+test "a canonical key can't be one that would cut the commit message short" {
+  key = each("Index", "diff -u", "From - here")
+  expect complaint("a = {key}")
+    == "1: \"{key}\" can't be a canonical key, since it would begin a patch or another message"
+}
+
 test "a spelling can't have two meanings" {
   expect complaint("a = X\nA = Y") == "2: \"A\" already means \"X\", from line 1"
 }

@@ -10,6 +10,11 @@ pub fn is_spelling(key: [u8]) -> Bool {
     and key.all(byte => byte != ':' and byte >= ' ' and byte != 0x7f)
 }
 
+// Whether a trailer with this key could be taken for the start of a patch or of another message.
+pub fn is_reserved(key: Str) -> Bool {
+  key == "Index" or key.starts_with("diff -") or key.starts_with("From ")
+}
+
 const max_unknown_words = 3
 
 // Whether a key that the table doesn't know looks more like a trailer's than like a sentence.

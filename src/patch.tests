@@ -1,0 +1,25 @@
+fn normalized(body: Str) -> Text {
+  normalize(body, aliases.parse("acked = Acked-by")).bytes.utf8_lossy()
+}
+
+test "the commit message ends where the patch begins" {
+  start = each("---", "--- \r", "--- a/file", "diff --git a/f b/f", "Index: file")
+  patch = "{start}\n\nacked: B\n-- \n2.39.5\n"
+  expect normalized("Fix\n\nacked: A\n{patch}") == "Fix\n\nAcked-by: A\n{patch}"
+}
+
+test "a line that only resembles the start of a patch is part of the message" {
+  line = each("----", "---  two", "---x", "--", " ---", "diff is slow", "Index:x", "-- ")
+  expect normalized("acked: A\n{line}\n\nacked: B\n---\n")
+    == "acked: A\n{line}\n\nAcked-by: B\n---\n"
+}
+
+test "without a patch, the message ends at the signature" {
+  signature = each("-- \nAnn\n\nacked: B\n", "-- \r\n2.39.5\r\n", "")
+  expect normalized("acked: A\n{signature}") == "Acked-by: A\n{signature}"
+}
+
+test "an empty commit message is left alone" {
+  body = each("", "---\nacked: A\n")
+  expect normalized(body) == body
+}
