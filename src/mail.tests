@@ -1,0 +1,43 @@
+fn run(mail: [u8]) -> Normalized { normalize(mail, aliases.parse("acked = Acked-by")) }
+
+fn normalized(mail: Str) -> Text { run(mail).bytes.utf8_lossy() }
+
+test "the header is never taken for trailers" {
+  expect normalized("acked: A\n\nacked: B\n") == "acked: A\n\nAcked-by: B\n"
+  expect normalized("acked: A\r\n\r\nacked: B\r\n") == "acked: A\r\n\r\nAcked-by: B\r\n"
+  mail = each("", "acked: A", "acked: A\n", "acked: A\n\n")
+  expect normalized(mail) == mail
+}
+
+test "the renamed and the unknown keys are reported" {
+  found = run("Subject: x\n\nACKED: A\nOdd: B\n")
+  expect found.renames == [Rename { spelling: "ACKED".bytes, canonical_key: "Acked-by" }]
+  expect found.unknown == [copy "Odd".bytes]
+}
+
+test "text that isn't UTF-8 is kept" {
+  expect run(concat(["\n", [0xe9], "\n\nacked: ", [0xff]])).bytes
+    == concat(["\n", [0xe9], "\n\nAcked-by: ", [0xff]])
+}
+
+fn multipart(boundary: Str, first: Str) -> Text {
+  "Content-Type: multipart/mixed; boundary={boundary}\n\nacked: preamble\n"
+    + "--{boundary}\n{first}\n--{boundary}\n\nacked: second\n--{boundary}--\n"
+}
+
+test "only the first part of a multipart is normalized" {
+  expect normalized(multipart("a", "\nacked: A")) == multipart("a", "\nAcked-by: A")
+  expect normalized(multipart("a", multipart("b", "\nacked: A")))
+    == multipart("a", multipart("b", "\nAcked-by: A"))
+}
+
+test "a patch's own content type counts as text" {
+  header = "Content-Type: text/x-patch\n\n"
+  expect normalized("{header}acked: A") == "{header}Acked-by: A"
+}
+
+test "a mail with no text that can be read is refused" {
+  content_type = each("text/html", "image/png", "multipart/mixed; boundary=a")
+  expect run("Content-Type: {content_type}\n\nacked: A\n") fails :no_text
+  expect run("Content-Transfer-Encoding: x-odd\n\nacked: A\n") fails :undecodable
+}
