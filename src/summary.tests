@@ -1,0 +1,38 @@
+fn message(renames: [(Str, Str)], unknown: [[u8]]) -> mail.Normalized {
+  mail.Normalized {
+    bytes: [],
+    renames: renames.map(((spelling, key)) => mail.Rename {
+      spelling: spelling.bytes,
+      canonical_key: key,
+    }),
+    unknown: unknown.map(key => copy key),
+  }
+}
+
+test "an empty summary is one line" { expect Summary.new().report() == "0 messages, 0 changed" }
+
+test "keys are counted across messages, and sorted" {
+  var summary = Summary.new()
+  summary.add(message([("sob", "Signed-off-by"), ("acked", "Acked-by")], ["Odd", "Rare"]))
+  summary.add_skipped(:no_text)
+  summary.add(message([], ["Also rare", "Odd"]))
+  summary.add(message([("sob", "Signed-off-by"), ("ACKED", "Acked-by")], []))
+  expect summary.report() == """
+    4 messages, 2 changed
+    Keys changed:
+          1  "ACKED" -> Acked-by
+          1  "acked" -> Acked-by
+          2  "sob" -> Signed-off-by
+    Unknown spellings:
+          2  "Odd"
+          1  "Also rare"
+          1  "Rare"
+    Skipped message 2: it doesn't begin with plain text
+    """
+}
+
+test "a spelling is shown safely, whatever its bytes" {
+  expect quoted("Geprüft") == "\"Geprüft\""
+  expect quoted(['G', 0xfc]) == "\"G\\xfc\""
+  expect quoted("a\u{9b}b\u{202e}") == "\"a\u{fffd}b\u{fffd}\""
+}
