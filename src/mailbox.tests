@@ -1,0 +1,38 @@
+const separator = "From 1234abc Mon Sep 17 00:00:00 2001\n"
+
+fn run(file: [u8]) -> Normalized { normalize(file, aliases.parse("acked = Acked-by")) }
+
+fn normalized(file: Str) -> Text { run(file).bytes.utf8_lossy() }
+
+// Has all that a careless rewrite would tidy up.
+fn untidy_mailbox(key: Str) -> Text {
+  "\n\n{separator}Subject: 1\n\nFrom here on\n>From there\n\n{key}: A\n\n\n\n"
+    + "From ann@example.org  Thu Jan  7 09:00:00 +0100 2027\r\nSubject: 2\r\n\r\n{key}: B\r\n"
+    + "From - \n{separator}Subject: 4\n\n{key}: C"
+}
+
+test "separators, quoting, blank lines and line endings are kept" {
+  expect normalized(untidy_mailbox("acked")) == untidy_mailbox("Acked-by")
+}
+
+test "a mailbox with no mail in it is kept" {
+  file = each("", "\n\n", "From ", separator)
+  expect normalized(file) == file
+}
+
+test "a file that isn't a mailbox is refused" {
+  expect run("Subject: x\n\nacked: A\n") fails mbox.FormatError {}
+}
+
+test "a message that can't be read is copied and reported, and the next is normalized" {
+  html = "{separator}Content-Type: text/html\n\nacked: A\n\n"
+  file = "{html}{separator}\nacked: B\n"
+  expect normalized(file) == "{html}{separator}\nAcked-by: B\n"
+  expect run(file).summary.report().ends_with("Skipped message 1: it doesn't begin with plain text")
+}
+
+test "a separator may lie across two chunks" {
+  padding = "x".repeat(chunk_size - 100 + each(0..60))
+  expect normalized("{separator}\n{padding}\n\nacked: A\n\n{separator}\nacked: B\n")
+    == "{separator}\n{padding}\n\nAcked-by: A\n\n{separator}\nAcked-by: B\n"
+}
