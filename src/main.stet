@@ -1,4 +1,4 @@
-// The command: reads the alias table and the mailbox, and prints the mailbox and a summary.
+// The command: reads the alias table and the mailbox, and writes the mailbox and a summary.
 import cli
 import io
 import system
@@ -9,9 +9,15 @@ import ./summary { Summary }
 // Rewrites the trailer keys in a mailbox of patches to their canonical forms. It prints the
 // mailbox, and a summary on standard error. ALIASES has a line such as "acked = Acked-by" for each
 // spelling. With no MAILBOX, it reads standard input.
-data Options { aliases: cli.File, mailbox: cli.FileOrDash? }
+data Options {
+  aliases: cli.File,
+  mailbox: cli.FileOrDash?,
+  in_place: Bool,  // write the mailbox back to its file, and don't print it
+}
 
-Options is cli.Cli { aliases as "ALIASES", mailbox as "MAILBOX" }
+Options is cli.Cli {
+  aliases as "ALIASES", mailbox as "MAILBOX", in_place as "-i --in-place"
+}
 
 data Failure { exit_code: u8, message: Text }
 
@@ -40,9 +46,30 @@ fn print_normalized(path: Path?, known: Aliases) -> Summary {
   normalized.summary
 }
 
+// The file is replaced all at once, so a crash leaves either the old mailbox or the new one.
+fn update_in_place(path: Path, known: Aliases) -> Summary {
+  var totals: Summary? = none
+  io.update(path, contents => {
+    normalized = normalize(contents else fail io.error(path, :missing), known)
+    totals = normalized.summary
+    normalized.bytes
+  }) catch io.Error(e) {
+    fail if totals is none { read_failed(e) } else { write_failed(e) }
+  }
+
+  totals else panic("an update that succeeds has read the file")
+}
+
 fn run(options: Options) -> Summary {
+  claim if not options.in_place { io.update never called }
+  claim never uses files except [files.read, io.update]
+
   known = read_aliases(options.aliases.path())
-  print_normalized(options.mailbox?.path(), known)
+  path = options.mailbox?.path()
+  if not options.in_place { return print_normalized(path, known) }
+
+  file = path else fail Failure { exit_code: 2, message: "--in-place needs a MAILBOX file" }
+  update_in_place(file, known)
 }
 
 fn main() -> u8 {

@@ -1,6 +1,6 @@
 // These tests run the real main on a simulated machine.
 import extra/mbox
-import server/scenarios { CommandResult, run_command, start_command, write_file }
+import server/scenarios { CommandResult, read_file, run_command, start_command, write_file }
 
 const alias_file = """
   signed off by = Signed-off-by
@@ -59,6 +59,7 @@ test "it prints the mailbox and a summary" with scenarios {
   with_tool(() => {
     expected = CommandResult { stdout: after, stderr: first_report }
     expect run_command("aliases in") == expected
+    expect read_file("in") == before
     expect run_command("aliases", input: before) == expected
     expect run_command("aliases -", input: before) == expected
     expect run_command("aliases", input: after)
@@ -89,5 +90,36 @@ test "a reader that goes away ends the tool with 141" with scenarios {
     process = start_command("aliases in")
     process.close_output()
     expect process.wait_for_exit(1m) == 141
+  })
+}
+
+test "--in-place writes the mailbox back" with scenarios {
+  with_tool(() => {
+    expect run_command("--in-place aliases in") == CommandResult { stderr: first_report }
+    expect read_file("in") == after
+    expect run_command("-i aliases in") == CommandResult { stderr: second_report }
+    expect read_file("in") == after
+  })
+}
+
+test "--in-place needs a mailbox, and leaves any other file alone" with scenarios {
+  with_tool(() => {
+    expect run_command(each("-i aliases", "-i aliases -"))
+      == failed(2, "--in-place needs a MAILBOX file")
+    expect run_command("-i aliases x") == failed(2, "\"x\": no such file or folder")
+    expect read_file("x") is none
+    expect run_command("-i aliases aliases") == failed(1, "{mbox.FormatError {}}")
+    expect read_file("aliases") == alias_file
+  })
+}
+
+test "whatever fails, the mailbox is the old one or the new one" with scenarios {
+  with_tool(() => scenarios.check_all_or_nothing("-i aliases in"))
+}
+
+test "two runs at once act as if one ran after the other" with scenarios {
+  with_tool(() => {
+    write_file("other", "Odd = Even\n")
+    scenarios.check_concurrent("-i aliases in", each("-i other in", "other in"))
   })
 }

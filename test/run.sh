@@ -32,6 +32,18 @@ expect_text err '"ACKED" -> Acked-by'
 cat in | expect_exit 0 "$PROGRAM" aliases
 cmp expected out
 
+ln -s in link
+chmod 640 in
+expect_exit 0 "$PROGRAM" --in-place aliases link
+cmp expected in
+[ -L link ]
+ls -l in | grep -q '^-rw-r-----'
+
+if [ -w /dev/full ]; then
+  expect_exit 3 sh -c '"$PROGRAM" aliases in > /dev/full'
+  expect_text err "couldn't be written"
+fi
+
 expect_exit 1 "$PROGRAM" aliases aliases
 expect_text err "isn't an mbox"
 
