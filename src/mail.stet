@@ -1,4 +1,5 @@
 // One mail: finds the part that holds its text, and normalizes that where it lies.
+import codec
 import system
 import extra/mime
 import ./aliases { Aliases }
@@ -23,6 +24,24 @@ fn normalize_text(text: [u8], aliases: Aliases) -> Normalized {
   Normalized { bytes, renames, unknown: scan.unknown }
 }
 
+fn line_ending(text: [u8]) -> Str {
+  if text.contains("\r\n") { "\r\n" } else { "\n" }
+}
+
+// Keeps the width of the lines, so that those above the first renamed key come out the same.
+fn normalize_base64(body: [u8], newline: Str, aliases: Aliases) -> Normalized {
+  text = codec.from_base64_wrapped(body) else fail Obstacle.undecodable
+  normalized = normalize_text(text, aliases)
+  if normalized.renames.is_empty() { return Normalized { ..normalized, bytes: copy body } }
+
+  (first_line, other_lines) = body.trim().cut('\n')
+  width = if other_lines is none { 76 } else { first_line.trim().size.round_up(4) }
+  encoded = codec.base64_wrapped(normalized.bytes, width, newline)
+  above = body[..body.size - body.trim_start().size]
+  below = body[body.trim_end().size..]
+  Normalized { ..normalized, bytes: concat([above, encoded.trim_end(), below]) }
+}
+
 // The commit message is in the first part, whether the patch is inline or attached.
 fn first_part(part: mime.Part) -> read mime.Part {
   if part.is_multipart and not part.parts.is_empty() { first_part(part.parts[0]) } else { part }
@@ -37,6 +56,7 @@ pub fn normalize(mail: [u8], aliases: Aliases) -> Normalized {
 
   body = match part.headers.transfer_encoding() {
     :identity => normalize_text(part.body, aliases)
+    :base64 => normalize_base64(part.body, line_ending(mail[..part.body_start]), aliases)
     else => fail Obstacle.undecodable
   }
 

@@ -41,3 +41,26 @@ test "a mail with no text that can be read is refused" {
   expect run("Content-Type: {content_type}\n\nacked: A\n") fails :no_text
   expect run("Content-Transfer-Encoding: x-odd\n\nacked: A\n") fails :undecodable
 }
+
+fn in_base64(text: Str, width: Int, newline: Str) -> Text {
+  encoded = codec.base64_wrapped(text, width, newline)
+  "Content-Transfer-Encoding: base64{newline}{newline}{newline}{encoded}{newline}"
+}
+
+test "base64 is written back with the same width and line endings" {
+  (width, newline) = (each(4, 64, 76), each("\n", "\r\n"))
+  above = each("Fix\n\n".repeat(30), "Fixé\r\n\r\n".repeat(30))
+  expect normalized(in_base64("{above}acked: A\n---\n+x\n", width, newline))
+    == in_base64("{above}Acked-by: A\n---\n+x\n", width, newline)
+  expect normalized(in_base64("acked: A", 76, newline)) == in_base64("Acked-by: A", 76, newline)
+}
+
+test "base64 with nothing to rename is kept as it's written" {
+  mail = "Content-Transfer-Encoding: base64\n\nT2\nRkOiBB \nCg==\n"
+  expect normalized(mail) == mail
+  expect run(mail).unknown == [copy "Odd".bytes]
+}
+
+test "damaged base64 is refused" {
+  expect run("Content-Transfer-Encoding: base64\n\nacked: A\n") fails :undecodable
+}
