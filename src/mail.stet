@@ -4,6 +4,8 @@ import system
 import extra/mime
 import ./aliases { Aliases }
 import ./patch
+import ./quoted_printable
+import ./trailers
 
 // Why a mail had to be left as it was.
 pub table Obstacle | message: Str {
@@ -14,14 +16,26 @@ pub table Obstacle | message: Str {
 pub data Rename { spelling: List<u8>, canonical_key: Text }
 pub data Normalized { bytes: List<u8>, renames: List<Rename>, unknown: List<List<u8>> }
 
-fn normalize_text(text: [u8], aliases: Aliases) -> Normalized {
-  patch.Normalized { bytes, scan } = patch.normalize(text, aliases)
+// Pairs a normalized body with an account of what the scan of its decoded text found.
+fn with_findings(take bytes: List<u8>, text: [u8], scan: trailers.Scan) -> Normalized {
   renames = scan.renames.map(rename => Rename {
     spelling: copy text[rename.start..rename.end],
     canonical_key: rename.replacement,
   })
 
   Normalized { bytes, renames, unknown: scan.unknown }
+}
+
+fn normalize_text(text: [u8], aliases: Aliases) -> Normalized {
+  patch.Normalized { bytes, scan } = patch.normalize(text, aliases)
+  with_findings(bytes, text, scan)
+}
+
+fn normalize_quoted_printable(body: [u8], newline: Str, aliases: Aliases) -> Normalized {
+  decoded = quoted_printable.decode(body)
+  scan = patch.normalize(decoded.text, aliases).scan
+  bytes = quoted_printable.rename_keys(body, decoded, scan.renames, newline)
+  with_findings(bytes, decoded.text, scan)
 }
 
 fn line_ending(text: [u8]) -> Str {
@@ -54,10 +68,12 @@ pub fn normalize(mail: [u8], aliases: Aliases) -> Normalized {
   content_type = part.headers.content_type()
   if not content_type.starts_with("text/") or content_type == "text/html" { fail Obstacle.no_text }
 
+  newline = line_ending(mail[..part.body_start])
   body = match part.headers.transfer_encoding() {
     :identity => normalize_text(part.body, aliases)
-    :base64 => normalize_base64(part.body, line_ending(mail[..part.body_start]), aliases)
-    else => fail Obstacle.undecodable
+    :base64 => normalize_base64(part.body, newline, aliases)
+    :quoted_printable => normalize_quoted_printable(part.body, newline, aliases)
+    :uuencode | :unknown => fail Obstacle.undecodable
   }
 
   Normalized { ..body, bytes: concat([mail[..part.body_start], body.bytes, mail[part.end..]]) }

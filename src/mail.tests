@@ -64,3 +64,29 @@ test "base64 with nothing to rename is kept as it's written" {
 test "damaged base64 is refused" {
   expect run("Content-Transfer-Encoding: base64\n\nacked: A\n") fails :undecodable
 }
+
+const quoted_header = "Content-Transfer-Encoding: quoted-printable\n\n"
+
+test "in quoted-printable, only the key's own bytes are replaced" {
+  key = each("acked", "=61cke=64", "ac=\nked", "ack= \r\ned=20", "acked=\n")
+  (above, below) = ("Caf=c3=A9 a=b =\nlong\n=20\n", "=3A Ren=C3=A9=\ne\n=09more\n---\n+x =3D 1=")
+  expect normalized("{quoted_header}{above}{key}{below}") == "{quoted_header}{above}Acked-by{below}"
+}
+
+test "a soft line break doesn't begin a line or a paragraph" {
+  mail = quoted_header + each("Odd: a value that says =\nacked: A\n", "Some prose=\n\nacked: A\n")
+  expect normalized(mail) == mail
+}
+
+test "a quoted-printable line isn't made longer than 76 bytes" {
+  (value, newline) = ("x".repeat(66), each("\n", "\r\n"))
+  header = quoted_header.replace("\n", newline)
+  expect normalized("{header}acked: {value}{newline}") == "{header}Acked-by: {value}{newline}"
+  expect normalized("{header}acked: {value}x{newline}")
+    == "{header}Acked-by={newline}: {value}x{newline}"
+}
+
+test "a canonical key outside ASCII is encoded" {
+  expect normalize("{quoted_header}ok: A", aliases.parse("ok = Geprüft")).bytes
+    == "{quoted_header}Gepr=C3=BCft: A".bytes
+}
