@@ -11,6 +11,7 @@ import ./trailers
 pub table Obstacle | message: Str {
   no_text          | "it doesn't begin with plain text"
   undecodable      | "its text can't be decoded"
+  relies_on_length | "its size can't change, since it has From lines that need its Content-Length"
 }
 
 pub data Rename { spelling: List<u8>, canonical_key: Text }

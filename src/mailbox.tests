@@ -36,3 +36,20 @@ test "a separator may lie across two chunks" {
   expect normalized("{separator}\n{padding}\n\nacked: A\n\n{separator}\nacked: B\n")
     == "{separator}\n{padding}\n\nAcked-by: A\n\n{separator}\nAcked-by: B\n"
 }
+
+fn with_length(body: Str) -> Text { "{separator}Content-Length: {body.size}\n\n{body}\n" }
+
+test "Content-Length is kept as it was, and the summary says when it's out of date" {
+  file = with_length("acked: A\n") + with_length("acked-by: B\n") + with_length("Odd: C\n")
+  expect normalized(file) == file.replace("acked:", "Acked-by:").replace("acked-by:", "Acked-by:")
+  expect run(file).summary.report().ends_with("Content-Length is now out of date in 1 message")
+}
+
+test "a message that needs its Content-Length keeps its size" {
+  line = each(separator, ">From here\n")
+  file = with_length("Fix\n\n{line}\nacked: A\n")
+  expect normalized(file) == file
+  expect run(file).summary.report()
+    == "1 message, 0 changed\nSkipped message 1: {mail.Obstacle.relies_on_length.message}"
+  expect normalized(with_length("{line}\nacked-by: A\n")) == with_length("{line}\nAcked-by: A\n")
+}

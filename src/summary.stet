@@ -10,6 +10,7 @@ pub type Summary {
   changed_messages: Int = 0,
   renames: Map<(Text, List<u8>), Int> = Map(),  // by canonical key and spelling
   unknown: Map<List<u8>, Int> = Map(),
+  stale_lengths: Int = 0,
   skipped: List<Skipped> = [],
 }
 
@@ -26,6 +27,8 @@ pub fn Summary.add_skipped(edit self, obstacle: mail.Obstacle) {
   @messages += 1
   @skipped.push(Skipped { message_number: @messages, obstacle })
 }
+
+pub fn Summary.add_stale_length(edit self) { @stale_lengths += 1 }
 
 // A spelling comes from a stranger's mail, so it mustn't be able to control the terminal.
 fn quoted(spelling: [u8]) -> Text {
@@ -55,6 +58,12 @@ pub fn Summary.report(self) -> Text {
 
   for it in @skipped {
     lines.push("Skipped message {it.message_number}: {it.obstacle.message}")
+  }
+
+  if @stale_lengths > 0 {
+    lines.push(
+      "Content-Length is now out of date in {@stale_lengths.with_noun("message", "messages")}"
+    )
   }
 
   lines.join("\n")
