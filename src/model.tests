@@ -1,0 +1,121 @@
+// Compares whole mailboxes with a model of SPEC.md. The model parses nothing, since each kind of
+// line says what it is and what it should become.
+import codec
+import smtp
+import ./aliases
+import ./mailbox
+
+const alias_file =
+  "signed off by = Signed-off-by\nsob = Signed-off-by\nacked = Acked-by\nAcked by me = Ack"
+
+type Role = trailer | continuation | prose | blank
+
+table Line | role: Role    | text: Str             | canonical: Str {
+  spaced   | :trailer      | "Signed Off BY: René" | "Signed-off-by: René"
+  short    | :trailer      | "sob :acked: a=b"     | "Signed-off-by:acked: a=b"
+  long     | :trailer      | "acked by me: A"      | "Ack: A"
+  recased  | :trailer      | "ACKED-BY:"           | "Acked-by:"
+  normal   | :trailer      | "Acked-by: A"         | "Acked-by: A"
+  unknown  | :trailer      | "Not acked: sob"      | "Not acked: sob"
+  indented | :continuation | " acked: A"           | " acked: A"
+  tabbed   | :continuation | "\tmore"              | "\tmore"
+  sentence | :prose        | "acked by Ann"        | "acked by Ann"
+  empty    | :blank        | ""                    | ""
+  spaces   | :blank        | " \t"                 | " \t"
+}
+
+table Ending | lines: Str {
+  nothing    | ""
+  patch      | "---\n\nsob: A\n"
+  signature  | "-- \nAnn\n\nsob: A\n"
+}
+
+type Encoding = plain | base64 | quoted_printable
+data Mail { lines: List<Line>, ending: Ending, encoding: Encoding, has_crlf: Bool }
+
+fn model(lines: [Line]) -> List<Str> {
+  var end = lines.size
+  while end > 0 and lines[end - 1].role == :blank { end -= 1 }
+  var start = end
+  while start > 0 and lines[start - 1].role != :blank { start -= 1 }
+
+  paragraph = lines[start..end]
+  is_trailers = paragraph.first()?.role == :trailer and paragraph.all(line => line.role != :prose)
+  List.filled_by(lines.size, at => {
+    if is_trailers and at >= start { lines[at].canonical } else { lines[at].text }
+  })
+}
+
+fn Mail.body(self, lines: [Str]) -> Text { lines.map(line => "{line}\n").join("") + @ending.lines }
+
+fn Mail.entry(self, lines: [Str]) -> Text {
+  body = @body(lines)
+  (name, encoded) = match @encoding {
+    :plain => ("8bit", body)
+    :base64 => ("base64", codec.base64_wrapped(body, 76, "\n"))
+    :quoted_printable => ("quoted-printable", smtp.quoted_printable(body).replace("\r\n", "\n"))
+  }
+
+  entry = "From 1234abc Mon Sep 17 00:00:00 2001\nContent-Transfer-Encoding: {name}\n\n{encoded}\n"
+  if @has_crlf { entry.replace("\n", "\r\n") } else { entry }
+}
+
+fn Mail.as_sent(self) -> Text { @entry(@lines.map(line => line.text)) }
+
+fn normalized(file: [u8]) -> List<u8> { mailbox.normalize(file, aliases.parse(alias_file)).bytes }
+
+fn expect_as_modeled(mails: [Mail]) {
+  expected = mails.map(mail => mail.entry(model(mail.lines))).join("")
+  expect normalized(mails.map(mail => mail.as_sent()).join("")) == expected.bytes
+  expect normalized(expected) == expected.bytes
+}
+
+test "a mailbox matches the model, and a second run changes nothing" (mails: List<Mail>) {
+  expect_as_modeled(mails)
+}
+
+test "every message of three lines matches the model" {
+  var mails = List<Mail>()
+  (ending, encoding, has_crlf) = (each(Ending.all), each(Encoding.all), each(false, true))
+  for first in Line.all {
+    for second in Line.all {
+      for third in Line.all {
+        mails.push(Mail { lines: [first, second, third], ending, encoding, has_crlf })
+      }
+    }
+  }
+
+  expect_as_modeled(mails)
+}
+
+table Damage | text: Str {
+  newline    | "\n"
+  cr         | "\r"
+  space      | " "
+  colon      | ":"
+  equals     | "="
+  soft_break | "=\n"
+  escape     | "=0A"
+  dashes     | "---"
+  separator  | "\nFrom - \n"
+  length     | "\nContent-Length: 20\n"
+  multipart  | "\nContent-Type: multipart/mixed; boundary=-\n"
+}
+
+test "a damaged mailbox doesn't crash it, and a second run changes nothing" (
+  mail: Mail,
+  damage: List<(u16, Damage?, u8)>,
+) {
+  first_line = "From - \n"
+  var rest = mail.as_sent().into_bytes()
+  for (position, inserted, byte) in damage {
+    at = Int(position) % rest.size
+    match inserted {
+      some(it) => rest = concat([rest[..at], it.text, rest[at..]])
+      none => rest[at] = byte
+    }
+  }
+
+  once = normalized(concat([first_line, rest]))
+  expect normalized(once) == once
+}
