@@ -36,12 +36,12 @@ fn quoted(spelling: [u8]) -> Text {
   "\"{printf.replace_control_chars(text)}\""
 }
 
-fn count_column(count: Int) -> Text { "{count}".pad_start(7) }
+fn count_column(count: Int) -> Text { count.with_commas().pad_start(7) }
 
 // Returns lines of text, with no newline after the last.
 pub fn Summary.report(self) -> Text {
   var lines: List<Text> = [
-    "{@messages.with_noun("message", "messages")}, {@changed_messages} changed",
+    "{@messages.with_noun("message", "messages")}, {@changed_messages.with_commas()} changed",
   ]
 
   if not @renames.is_empty() { lines.push("Keys changed:") }

@@ -36,3 +36,9 @@ test "a spelling is shown safely, whatever its bytes" {
   expect quoted(['G', 0xfc]) == "\"G\\xfc\""
   expect quoted("a\u{9b}b\u{202e}") == "\"a\u{fffd}b\u{fffd}\""
 }
+
+test "large counts all have commas" {
+  var summary = Summary.new()
+  for _ in 0..1000 { summary.add(message([("a", "B")], [])) }
+  expect summary.report() == "1,000 messages, 1,000 changed\nKeys changed:\n  1,000  \"a\" -> B"
+}
