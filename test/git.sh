@@ -1,0 +1,40 @@
+#!/bin/sh
+# Normalizes what git format-patch writes, and checks what git am makes of the result.
+set -eu
+
+command -v git > /dev/null || { echo "git isn't installed" > "$SKIP_FILE"; exit 0; }
+export GIT_CONFIG_GLOBAL=/dev/null GIT_CONFIG_NOSYSTEM=1
+export GIT_AUTHOR_NAME=Ann GIT_AUTHOR_EMAIL=ann@example.org
+export GIT_COMMITTER_NAME=Ann GIT_COMMITTER_EMAIL=ann@example.org
+
+# Makes the branch $1, whose trailers use the keys $2 and $3.
+make_series() {
+  git checkout -q -b "$1" base
+  printf 'acked: in a file\n\nFrom here on\n' > file
+  git add file
+  git commit -q -m 'Add a file' -m 'acked: early' -m "$2: René
+  and friends
+$3: Bob"
+  echo more >> file
+  git commit -q -a -m 'Add more' -m 'Some prose
+acked: not a trailer'
+  echo last >> file
+  git commit -q -a -m 'Add the last line' -m "$3: Cy"
+}
+
+printf 'signed off by = Signed-off-by\nacked = Acked-by\n' > aliases
+git init -q repo
+cd repo
+git commit -q --allow-empty -m Base
+git tag base
+make_series expected Signed-off-by Acked-by
+make_series sent 'Signed Off By' ACKED
+
+for style in --no-attach --attach --inline; do
+  git format-patch --stdout "$style" base..sent > ../mailbox
+  "$PROGRAM" --in-place ../aliases ../mailbox 2> ../summary
+  grep -qx '3 messages, 2 changed' ../summary
+  git checkout -q --detach base
+  git am -q ../mailbox
+  [ "$(git log --format='%T %B' HEAD)" = "$(git log --format='%T %B' expected)" ]
+done
