@@ -6,6 +6,10 @@
 - **Is `Some words: text` a trailer if the table doesn't know it?** It may be a new spelling or it
   may be prose. We take it for a trailer if the key has at most three words, not counting a last
   "by".
+- **Should a Content-Length header follow the body's new size?** It's above the final paragraph, so
+  we keep it as it was, and the summary counts those that are now out of date. A message that
+  couldn't be read correctly without it, because it has unquoted From lines, is skipped and reported
+  if its size would change.
 
 ## Rules that must always hold
 1. Everything above a message's final paragraph stays byte for byte as it was, and so does the patch
@@ -17,3 +21,25 @@
    alone, and is listed in the summary.
 5. Normalizing a normalized mailbox changes nothing.
 6. No message is lost, split or half written.
+
+## Other rules
+- A commit message ends at the first line that is `---`, or begins with `--- FILE`, `diff -` or
+  `Index: `. If there's none, it ends at the first `-- ` signature line. The subject and the other
+  header fields are never trailers.
+- A line of only whitespace is blank. A continuation begins with a space or a tab.
+- `[name: note]` and `(cherry picked from …)` aren't trailers, so their paragraph is left alone, and
+  none of its keys is in the summary.
+- A known key needs only a colon after it. An unknown one also needs whitespace or the line's end
+  after the colon, and may have only letters, digits, spaces and `-_./+&`.
+- Blanks between a known key and its colon are removed.
+- Spaces and hyphens in a spelling are different, and so are `Ü` and `ü`. Each needs its own line in
+  the table.
+- A key in the table begins with a letter or a digit, and has no `:`, `=` or control character. A
+  canonical key can't be `Index`, or begin with `From ` or `diff -`, since it would cut the message
+  short. It's written as UTF-8, whatever the mail's character set.
+- Only the first part of a multipart mail is read. A mail is skipped and reported if that part is
+  HTML, isn't text or can't be decoded.
+- A base64 text that changes is encoded again, so rules 1 and 2 hold for its decoded bytes. In
+  quoted-printable, a soft line break follows a new key that would make its line too long.
+- A signed mail is rewritten like any other, so its PGP/MIME or DKIM signature will no longer match.
+- `--in-place` takes turns with other runs of this tool, but doesn't take a mail program's locks.
