@@ -26,6 +26,8 @@ pub fn apply(text: [u8], edits: [Edit]) -> List<u8> {
   var output = List<u8>(), copied = 0
   for index, change in edits {
     invariant copied == if index == 0 { 0 } else { edits[index - 1].end }
+
+    // The output so far is the edited text, as far as it has been copied.
     invariant output == edited(text, edits[..index], copied)
     invariant index == 0 or output.starts_with(text[..edits[0].start])
 

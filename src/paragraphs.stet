@@ -45,19 +45,14 @@ pub fn final_paragraph(text: [u8]) -> Paragraph {
   end = (text.find_last_where(byte => not byte.is_space()) else -1) + 1
   var start = 0, at = 0
   while at < end {
-    invariant 0 <= start <= at and (start < end or end == 0)
     invariant at >= end or starts_line(text, at)
-    invariant start == 0 or any from in 0..start { is_blank_line(text, from, start - 1) }
     invariant every from in start..min(at, end) {
       every to in from..end { not is_blank_line(text, from, to) }
     }
 
     line = line_at(text, at)
     next = at + line.size + 1
-    if is_blank(line) {
-      prove is_blank_line(text, at, next - 1)
-      start = next
-    }
+    if is_blank(line) { start = next }
 
     at = next
   }

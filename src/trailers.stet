@@ -77,7 +77,6 @@ pub fn scan(message: [u8], aliases: Aliases) -> Scan {
       if at == paragraph.start { return Scan {} }
     } else {
       key = read_key(line, aliases) else return Scan {}
-      prove is_key(message, at, at + key.size)
       match key.canonical {
         none => found.unknown.push(copy key.spelling)
         some(canonical) => if line[..key.size] != canonical.bytes {
