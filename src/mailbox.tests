@@ -53,3 +53,12 @@ test "a message that needs its Content-Length keeps its size" {
     == "1 message, 0 changed\nSkipped message 1: {mail.Obstacle.relies_on_length.message}"
   expect normalized(with_length("{line}\nacked-by: A\n")) == with_length("{line}\nAcked-by: A\n")
 }
+
+test "Content-Length is honored with CR LF, and with no blank line after the body" {
+  (newline, gap) = (each("\n", "\r\n"), each("", "\n"))
+  body = "Fix\n\n{separator}\nacked: A\n".replace("\n", newline)
+  header = "{separator}Content-Length: {body.size}\n\n".replace("\n", newline)
+  file = (header + body + gap.replace("\n", newline)).repeat(2)
+  expect normalized(file) == file
+  expect run(file).summary.report().starts_with("2 messages, 0 changed\nSkipped message 1")
+}
