@@ -39,6 +39,8 @@
   short. It's written as UTF-8, whatever the mail's character set.
 - Only the first part of a multipart mail is read. A mail is skipped and reported if that part is
   HTML, isn't text or can't be decoded.
+- A mail is also skipped and reported if its new keys would change where its text begins or ends, as
+  when its header has no blank line and a new key would become a field.
 - A base64 text that changes is encoded again, so rules 1 and 2 hold for its decoded bytes. In
   quoted-printable, a soft line break follows a new key that would make its line too long.
 - A signed mail is rewritten like any other, so its PGP/MIME or DKIM signature will no longer match.

@@ -12,6 +12,7 @@ pub table Obstacle | message: Str {
   no_text          | "it doesn't begin with plain text"
   undecodable      | "its text can't be decoded"
   relies_on_length | "its size can't change, since it has From lines that need its Content-Length"
+  misread          | "its new keys would change where its text begins or ends"
 }
 
 pub data Rename { spelling: List<u8>, canonical_key: Text }
@@ -62,20 +63,53 @@ fn first_part(part: mime.Part) -> read mime.Part {
   if part.is_multipart and not part.parts.is_empty() { first_part(part.parts[0]) } else { part }
 }
 
-pub fn normalize(mail: [u8], aliases: Aliases) -> Normalized {
+type Encoding = plain | base64 | quoted_printable
+
+// Where a mail's text lies, and how it's written there.
+data TextPart { start: Size, end: Size, encoding: Encoding } where start <= end
+
+fn find_text(mail: [u8]) -> TextPart {
   // Like git, this reads a malformed or truncated mail as far as it goes.
   (root, _) = mime.parse(mail, mime.Limits { max_header_bytes: system.no_limit })
   part = first_part(root)
   content_type = part.headers.content_type()
   if not content_type.starts_with("text/") or content_type == "text/html" { fail Obstacle.no_text }
 
-  newline = line_ending(mail[..part.body_start])
-  body = match part.headers.transfer_encoding() {
-    :identity => normalize_text(part.body, aliases)
-    :base64 => normalize_base64(part.body, newline, aliases)
-    :quoted_printable => normalize_quoted_printable(part.body, newline, aliases)
+  encoding: Encoding = match part.headers.transfer_encoding() {
+    :identity => :plain
+    :base64 => :base64
+    :quoted_printable => :quoted_printable
     :uuencode | :unknown => fail Obstacle.undecodable
   }
 
-  Normalized { ..body, bytes: concat([mail[..part.body_start], body.bytes, mail[part.end..]]) }
+  TextPart { start: part.body_start, end: part.end, encoding }
+}
+
+fn has_text_at(mail: [u8], part: TextPart) -> Bool {
+  (find_text(mail) catch _ { none }) == part
+}
+
+// If no blank line ends the header, a new key may be taken for one of its fields. In
+// quoted-printable, a key may share a line with what could become a boundary. Other mails aren't
+// parsed twice, which would slow a run by a seventh.
+fn may_be_misread(above: [u8], encoding: Encoding) -> Bool {
+  encoding is :quoted_printable or not (above.ends_with("\n\n") or above.ends_with("\n\r\n"))
+}
+
+pub fn normalize(mail: [u8], aliases: Aliases) -> Normalized {
+  part = find_text(mail)
+  (above, sent, below) = (mail[..part.start], mail[part.start..part.end], mail[part.end..])
+  body = match part.encoding {
+    :plain => normalize_text(sent, aliases)
+    :base64 => normalize_base64(sent, line_ending(above), aliases)
+    :quoted_printable => normalize_quoted_printable(sent, line_ending(above), aliases)
+  }
+
+  bytes = concat([above, body.bytes, below])
+  if not body.renames.is_empty() and may_be_misread(above, part.encoding) {
+    new_part = TextPart { ..part, end: part.start + body.bytes.size }
+    if not has_text_at(bytes, new_part) { fail Obstacle.misread }
+  }
+
+  Normalized { ..body, bytes }
 }

@@ -9,6 +9,18 @@ test "the header is never taken for trailers" {
   expect normalized(mail) == mail
 }
 
+// A second run would take the Index line for a field too, and then rename a key in the patch.
+test "a key isn't renamed if that would make it a header field" {
+  header = each("", "Subject: x\n")
+  known = aliases.parse("acked by = Acked-by")
+  expect normalize("{header}acked by: A\nIndex: f\n+x\n\nacked by: B\n", known) fails :misread
+  expect normalize("acked by: A\nIndex: f\n\nacked by: B\n", known) fails :misread
+}
+
+test "a text with no blank line above it is still normalized" {
+  expect normalized("Subject: x\nA fix\n\nacked: A\n") == "Subject: x\nA fix\n\nAcked-by: A\n"
+}
+
 test "the renamed and the unknown keys are reported" {
   found = run("Subject: x\n\nACKED: A\nOdd: B\n")
   expect found.renames == [Rename { spelling: "ACKED".bytes, canonical_key: "Acked-by" }]
@@ -89,4 +101,10 @@ test "a quoted-printable line isn't made longer than 76 bytes" {
 test "a canonical key outside ASCII is encoded" {
   expect normalize("{quoted_header}ok: A", aliases.parse("ok = Geprüft")).bytes
     == "{quoted_header}Gepr=C3=BCft: A".bytes
+}
+
+test "a key isn't renamed if that would make its line a boundary" {
+  boundary = "=0A=0AAcked-by:"
+  header = "Content-Type: multipart/mixed; boundary=\"{boundary}\"\n\n"
+  expect run("{header}--{boundary}\n{quoted_header}--=0A=0Aacked:\n--{boundary}--\n") fails :misread
 }
