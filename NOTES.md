@@ -9,7 +9,8 @@
 - **Should a Content-Length header follow the body's new size?** It's above the final paragraph, so
   we keep it as it was, and the summary counts those that are now out of date. A message that
   couldn't be read correctly without it, because it has unquoted From lines, is skipped and reported
-  if its size would change.
+  if its size would change. If a wrong Content-Length would come to end exactly at a later message,
+  so that a reader took several messages for one, the whole mailbox is refused with exit code 1.
 
 ## Rules that must always hold
 1. Everything above a message's final paragraph stays byte for byte as it was, and so does the patch
@@ -40,7 +41,8 @@
 - Only the first part of a multipart mail is read. A mail is skipped and reported if that part is
   HTML, isn't text or can't be decoded.
 - A mail is also skipped and reported if its new keys would change where its text begins or ends, as
-  when its header has no blank line and a new key would become a field.
+  when its header has no blank line and a new key would become a field, or a line of encoded text would
+  become a separator.
 - A base64 text that changes is encoded again, so rules 1 and 2 hold for its decoded bytes. In
   quoted-printable, a soft line break follows a new key that would make its line too long.
 - A signed mail is rewritten like any other, so its PGP/MIME or DKIM signature will no longer match.

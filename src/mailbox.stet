@@ -13,6 +13,15 @@ const chunk_size = 64 << 10
 
 pub data Normalized { bytes: List<u8>, summary: Summary }
 
+// With the new keys, this message's Content-Length would end at another message's separator line.
+pub data MergeError { message_number: Int }
+
+MergeError is Shown {
+  fn text(self) -> LogLine {
+    "with the new keys, message {@message_number}'s Content-Length would take in the next message"
+  }
+}
+
 fn new_reader() -> mbox.Reader {
   var reader = mbox.Reader.new()
   reader.max_message_bytes = system.no_limit
@@ -50,26 +59,50 @@ fn relies_on_length(entry: [u8]) -> Bool {
   read_entry(entry, true).trim_end() != read_entry(entry, false).trim_end()
 }
 
-fn has_length(message: [u8]) -> Bool {
+fn has_length_field(message: [u8]) -> Bool {
   mime.Headers.parse(message).get("content-length") is not none
 }
 
-// Appends the normalized entry to `output`. If it fails, it has changed nothing.
-fn add_entry(edit output: Normalized, entry: [u8], aliases: Aliases) {
-  // The file's first separator line may have blank lines above it.
+// In encoded text, a change to a line that begins with "From " can make it a separator line.
+fn would_split(separator: [u8], message: [u8]) -> Bool {
+  if not message.contains("\nFrom ") { return false }
+  count = split(concat([separator, message])).size catch _ {
+    panic("an entry begins with a separator line")
+  }
+
+  count > 1
+}
+
+// Returns an entry's separator line and its mail. The file's first may have blank lines above it.
+fn cut_separator(entry: [u8]) -> ([u8], [u8]) {
   (_, below_separator) = entry.trim_start().cut('\n')
   message = below_separator else []
+  (entry[..entry.size - message.size], message)
+}
+
+// Appends the normalized entry to `output`. If it fails, it has changed nothing.
+fn add_entry(edit output: Normalized, entry: [u8], has_length: Bool, aliases: Aliases) {
+  (separator, message) = cut_separator(entry)
   normalized = mail.normalize(message, aliases)
 
   // The header is above the final paragraph, so its Content-Length isn't brought up to date.
-  if normalized.bytes.size != message.size and has_length(message) {
-    if relies_on_length(entry) { fail mail.Obstacle.relies_on_length }
-    output.summary.add_stale_length()
+  has_stale_length = has_length and normalized.bytes.size != message.size
+  if has_stale_length and relies_on_length(entry) { fail mail.Obstacle.relies_on_length }
+  if not normalized.renames.is_empty() and would_split(separator, normalized.bytes) {
+    fail mail.Obstacle.misread
   }
 
-  output.bytes.extend(entry[..entry.size - message.size])
+  if has_stale_length { output.summary.add_stale_length() }
+  output.bytes.extend(separator)
   output.bytes.extend(normalized.bytes)
   output.summary.add(normalized)
+}
+
+// A reader ignores a wrong Content-Length, unless it happens to end at a later separator line.
+fn check_nothing_merged(output: [u8], entry_sizes: [Size]) {
+  for index, entry in split(output) {
+    if entry_sizes.get(index) != entry.size { fail MergeError { message_number: index + 1 } }
+  }
 }
 
 pub fn normalize(file: [u8], aliases: Aliases) -> Normalized {
@@ -79,12 +112,19 @@ pub fn normalize(file: [u8], aliases: Aliases) -> Normalized {
   }
 
   var output = Normalized { bytes: [], summary: Summary.new() }
+  var sizes = List<Size>(), has_any_length = false, is_any_resized = false
   for entry in entries {
-    add_entry(edit output, entry, aliases) catch obstacle {
+    (start, has_length) = (output.bytes.size, has_length_field(cut_separator(entry).1))
+    add_entry(edit output, entry, has_length, aliases) catch obstacle {
       output.bytes.extend(entry)
       output.summary.add_skipped(obstacle)
     }
+
+    sizes.push(output.bytes.size - start)
+    has_any_length = has_any_length or has_length
+    is_any_resized = is_any_resized or output.bytes.size - start != entry.size
   }
 
+  if has_any_length and is_any_resized { check_nothing_merged(output.bytes, sizes) }
   output
 }

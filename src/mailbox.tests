@@ -1,3 +1,5 @@
+import codec
+
 const separator = "From 1234abc Mon Sep 17 00:00:00 2001\n"
 
 fn run(file: [u8]) -> Normalized { normalize(file, aliases.parse("acked = Acked-by")) }
@@ -61,4 +63,30 @@ test "Content-Length is honored with CR LF, and with no blank line after the bod
   file = (header + body + gap.replace("\n", newline)).repeat(2)
   expect normalized(file) == file
   expect run(file).summary.report().starts_with("2 messages, 0 changed\nSkipped message 1")
+}
+
+const spaced_key = "acked by = Acked-by\nacked by me and by all of the others = Ack"
+
+test "a message isn't changed if one of its lines would become a separator" {
+  last_line_is_from = codec.base64("acked by: A\n---\n{"x".repeat(38)}")
+  (encoding, body) =
+    each(("quoted-printable", "From a=0A=0Aacked by:a@b"), ("base64", "{last_line_is_from}From "))
+  file = "{separator}Content-Transfer-Encoding: {encoding}\n\n{body}\n"
+  output = normalize(file, aliases.parse(spaced_key.replace("Acked-by", "Accepted-by")))
+  expect output.bytes == file.bytes
+  expect output.summary.report()
+    == "1 message, 0 changed\nSkipped message 1: {mail.Obstacle.misread.message}"
+}
+
+test "a mailbox is refused if a Content-Length would take in the next message" {
+  known = aliases.parse(spaced_key)
+  (long_key, next) = ("acked by me and by all of the others", "From - \n\n{"x".repeat(22)}\n\n")
+  shrinks_by_next = with_length("{long_key}: A\n") + next
+  expect normalize(shrinks_by_next, known) fails MergeError { message_number: 1 }
+
+  // Here the message with the wrong length isn't the one that changes.
+  wrong_length = "{separator}Content-Length: {"A\n\n{separator}\nAck: B\n".size}\n\nA\n\n"
+  expect normalize("{next}{wrong_length}{separator}\n{long_key}: B\n\n", known) fails MergeError {
+    message_number: 2,
+  }
 }

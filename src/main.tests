@@ -113,6 +113,16 @@ test "--in-place needs a mailbox, and leaves any other file alone" with scenario
   })
 }
 
+test "a mailbox whose messages would merge is refused, and left as it was" with scenarios {
+  with_tool(() => {
+    file = "From - \nContent-Length: 21\n\nacked            : A\n\nFrom - \n"
+    write_file("in", file)
+    expect run_command(each("aliases in", "-i aliases in"))
+      == failed(1, "with the new keys, message 1's Content-Length would take in the next message")
+    expect read_file("in") == file
+  })
+}
+
 test "whatever fails, the mailbox is the old one or the new one" with scenarios {
   with_tool(() => scenarios.check_all_or_nothing("-i aliases in"))
 }
