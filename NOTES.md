@@ -44,6 +44,7 @@
   when its header has no blank line and a new key would become a field, or a line of encoded text would
   become a separator.
 - A base64 text that changes is encoded again, so rules 1 and 2 hold for its decoded bytes. In
-  quoted-printable, a soft line break follows a new key that would make its line too long.
+  quoted-printable, soft line breaks go before, in or after a new key that would make its line
+  longer than 76 bytes.
 - A signed mail is rewritten like any other, so its PGP/MIME or DKIM signature will no longer match.
 - `--in-place` takes turns with other runs of this tool, but doesn't take a mail program's locks.

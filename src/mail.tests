@@ -98,6 +98,25 @@ test "a quoted-printable line isn't made longer than 76 bytes" {
     == "{header}Acked-by={newline}: {value}x{newline}"
 }
 
+test "a key in the middle of a quoted-printable line doesn't make it too long either" {
+  above = "{quoted_header}{"x".repeat(55)}=0A=0A"
+  expect normalized("{above}acked: Ann Lee=\n") == "{above}Acked-by=\n: Ann Lee=\n"
+}
+
+// The text is decoded by extra/mime here, and not by the code that's being tested.
+test "wherever its keys lie, quoted-printable stays within 76 bytes and decodes to the new text" {
+  (key, newline) = (each("A", "Acked-by", "Проверено-и-одобрено"), each("\n", "\r\n"))
+  known = aliases.parse("ok = {key}")
+  for size in 0..=50 {
+    above = "x".repeat(size)
+    mail = "{quoted_header}{above}=0A=0Aok: A=0Aok:=0Ao=\nk: {"y".repeat(20 + size)}\n"
+    output = normalize(mail.replace("\n", newline), known).bytes
+    expect output.lines().all(line => line.size <= 76)
+    expect mime.parse(output, mime.Limits {}).0.decoded_body_strict()
+      == "{above}\n\n{key}: A\n{key}:\n{key}: {"y".repeat(20 + size)}{newline}".bytes
+  }
+}
+
 test "a canonical key outside ASCII is encoded" {
   expect normalize("{quoted_header}ok: A", aliases.parse("ok = Geprüft")).bytes
     == "{quoted_header}Gepr=C3=BCft: A".bytes
