@@ -2,8 +2,47 @@
 import extra/multi_search
 import ./keys
 
-// `canonical_keys` has an item for each of the searcher's needles.
-pub type Aliases { searcher: multi_search.Searcher, canonical_keys: List<Text> }
+part proofs/aliases
+
+// `spellings` are the searcher's needles, and `canonical_keys` has an item for each.
+pub type Aliases {
+  searcher: multi_search.Searcher,
+  spellings: List<List<u8>>,
+  canonical_keys: List<Text>,
+}
+  claim @spellings.size == @canonical_keys.size and are_needles_of(@spellings, @searcher)
+  // A canonical key can't change a value or the shape of a message, and it means itself.
+  claim every key in @canonical_keys {
+    keys.is_safe_to_write(key) and look_up(@spellings, @canonical_keys, key) == some(key.bytes)
+  }
+
+// Whether the searcher was compiled from these spellings, which are in lowercase and all differ.
+spec fn are_needles_of(spellings: [[u8]], searcher: multi_search.Searcher) -> Bool {
+  multi_search.compile(spellings, :longest, true) is some(compiled)
+    and identical(compiled, searcher)
+    and (every spelling in spellings { spelling == spelling.lower_ascii() })
+    and every later in 0..spellings.size {
+      every earlier in 0..later { spellings[earlier] != spellings[later] }
+    }
+}
+
+spec fn look_up(spellings: [[u8]], canonical_keys: [Text], key: [u8]) -> [u8]? {
+  index = try spellings.find(key.lower_ascii())
+  (try canonical_keys.get(index)).bytes
+}
+
+// The canonical key that the table gives for a spelling, whatever the case of its ASCII letters.
+pub spec fn Aliases.meaning(self, key: [u8]) -> [u8]? {
+  opaque
+
+  claim if result is some(canonical) { keys.is_safe_to_write(canonical) }
+
+  look_up(@spellings, @canonical_keys, key)
+}
+
+pub proof fn Aliases.canonical_key_means_itself(self, key: [u8]) {
+  claim if @meaning(key) is some(canonical) { @meaning(canonical) == some(canonical) }
+}
 
 pub data TableError { line_number: Int, problem: Problem }
 
@@ -35,6 +74,8 @@ type Meaning { canonical_key: Text, line_number: Int }
 
 // Returns the line's spelling and canonical key, or none for a comment or a blank line.
 fn parse_line(bytes: [u8]) -> (Str, Str)? {
+  claim if succeeds and result is some((_, canonical_key)) { keys.is_safe_to_write(canonical_key) }
+
   line = (bytes.utf8() else fail Problem.not_utf8).trim()
   if line.is_empty() or line.starts_with("#") { return none }
 
@@ -49,8 +90,14 @@ fn parse_line(bytes: [u8]) -> (Str, Str)? {
   (spelling, canonical_key)
 }
 
-fn define(edit meanings: Map<Text, Meaning>, spelling: Str, meaning: Meaning) {
-  earlier = meanings.get_or_insert(spelling.lower_ascii(), meaning)
+fn define(edit meanings: Map<List<u8>, Meaning>, spelling: Str, meaning: Meaning) {
+  claim if succeeds { means(meanings, spelling, meaning.canonical_key) }
+  claim every key, earlier in old meanings { meanings.get(key) == earlier }
+  claim every key, it in meanings {
+    (old meanings).get(key) == it or (key == spelling.bytes.lower_ascii() and it == meaning)
+  }
+
+  earlier = meanings.get_or_insert(spelling.bytes.lower_ascii(), meaning)
   if earlier.canonical_key != meaning.canonical_key {
     fail Problem.conflict(Conflict {
       spelling,
@@ -60,10 +107,47 @@ fn define(edit meanings: Map<Text, Meaning>, spelling: Str, meaning: Meaning) {
   }
 }
 
+fn table_lines(file: [u8]) -> List<[u8]> { (file.strip_prefix("\u{feff}") else file).lines() }
+
+// Whether this line of the table gives this key, in lowercase, this meaning.
+spec fn defines(line: [u8], key: [u8], canonical: [u8]) -> Bool {
+  line.size <= 1 << 48
+    and (parse_line(line) catch _ { none }) is some((spelling, canonical_key))
+    and canonical == canonical_key.bytes
+    and (key == spelling.bytes.lower_ascii() or key == canonical.lower_ascii())
+}
+
 pub fn parse(file: [u8]) -> Aliases {
-  lines = (file.strip_prefix("\u{feff}") else file).lines()
-  var meanings = Map<Text, Meaning>()
+  // Each line's spelling gets that line's key, and the table knows nothing else.
+  claim if succeeds {
+    every line in table_lines(file) {
+      if parse_line(line) returns some((spelling, key)) {
+        result.meaning(spelling) == some(key.bytes)
+      }
+    }
+  }
+
+  claim if succeeds {
+    every key: List<u8> {
+      if result.meaning(key) is some(canonical) {
+        any line in table_lines(file) { defines(line, key.lower_ascii(), canonical) }
+      }
+    }
+  }
+
+  lines = table_lines(file)
+  var meanings = Map<List<u8>, Meaning>()
   for index, line in lines {
+    invariant is_consistent(meanings)
+    invariant every earlier in 0..index {
+      if parse_line(lines[earlier]) returns some((spelling, key)) { means(meanings, spelling, key) }
+    }
+
+    invariant every key, meaning in meanings {
+      1 <= meaning.line_number <= index
+        and defines(lines[meaning.line_number - 1], key, meaning.canonical_key)
+    }
+
     line_number = index + 1
     {
       if parse_line(line) is some((spelling, canonical_key)) {
@@ -78,17 +162,46 @@ pub fn parse(file: [u8]) -> Aliases {
     }
   }
 
+  compile(meanings) else fail TableError { line_number: lines.size, problem: :too_large }
+}
+
+fn compile(meanings: Map<List<u8>, Meaning>) -> Aliases? {
+  proved require is_consistent(meanings)
+  claim if result is some(aliases) {
+    every key: List<u8> {
+      aliases.meaning(key) == meanings.get(key.lower_ascii()).map(it => it.canonical_key.bytes)
+    }
+  }
+
   spellings = meanings.keys()
-  searcher = multi_search.compile(spellings.map(key => key.bytes), :longest, ignore_case: true)
-    else fail TableError { line_number: lines.size, problem: :too_large }
-  Aliases { searcher, canonical_keys: meanings.map((_, meaning) => meaning.canonical_key) }
+  needles = spellings.map(spelling => spelling[..])
+  searcher = try multi_search.compile(needles, :longest, ignore_case: true)
+  canonical_keys = meanings.values().map(meaning => meaning.canonical_key)
+  prove needles == spellings
+  prove are_needles_of(spellings, searcher)
+  prove every key: List<u8> {
+    look_up(spellings, canonical_keys, key)
+      == meanings.get(key.lower_ascii()).map(it => it.canonical_key.bytes)
+  }
+
+  Aliases { searcher, spellings, canonical_keys }
 }
 
 // Compares the whole of `key` with all of the spellings at once, ignoring ASCII case.
 pub fn Aliases.canonical_key(self, key: [u8]) -> Str? {
   from self
+  claim if result is some(canonical) {
+    @meaning(key) == some(canonical.bytes)
+  } else {
+    @meaning(key) is none
+  }
+
+  proof if @spellings.find(key.lower_ascii()) is some(index) {
+    finds_needle(@spellings, @searcher, key, index)
+  }
 
   found = try @searcher.find(key, 0)
   if found.start != 0 or found.end != key.size { return none }
+  proof match_is_needle(@spellings, @searcher, key, found)
   @canonical_keys[found.index]
 }

@@ -15,6 +15,18 @@ pub fn is_reserved(key: Str) -> Bool {
   key == "Index" or key.starts_with("diff -") or key.starts_with("From ")
 }
 
+// Whether a key can be written before a colon and read back, without ending its line, its paragraph
+// or its message.
+pub spec fn is_safe_to_write(key: [u8]) -> Bool {
+  key.size > 0
+    and (key[0].is_letter() or key[0].is_digit() or key[0] >= 0x80)
+    and not key[key.size - 1].is_space()
+    and (every byte in key { byte != ':' and byte >= ' ' and byte != 0x7f })
+    and key != "Index".bytes
+    and not key.starts_with("diff -")
+    and not key.starts_with("From ")
+}
+
 const max_unknown_words = 3
 
 // Whether a key that the table doesn't know looks more like a trailer's than like a sentence.

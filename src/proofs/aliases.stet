@@ -1,0 +1,95 @@
+// What holds as the table is read, and what extra/multi_search's claims say about a whole key.
+part of aliases
+
+spec fn means(meanings: Map<List<u8>, Meaning>, spelling: [u8], canonical_key: [u8]) -> Bool {
+  meanings.get(spelling.lower_ascii()) is some(meaning) and meaning.canonical_key == canonical_key
+}
+
+spec fn is_consistent(meanings: Map<List<u8>, Meaning>) -> Bool {
+  every spelling, meaning in meanings {
+    key = meaning.canonical_key
+    spelling == spelling.lower_ascii() and keys.is_safe_to_write(key) and means(meanings, key, key)
+  }
+}
+
+// A match that covers the key is that key, in lowercase.
+proof fn match_is_needle(
+  needles: [[u8]],
+  searcher: multi_search.Searcher,
+  key: [u8],
+  found: multi_search.Match,
+) {
+  require are_needles_of(needles, searcher), searcher.find(key, 0) == some(found)
+  require found.start == 0, found.end == key.size
+  claim 0 <= found.index < needles.size and needles[found.index] == key.lower_ascii()
+
+  prove 0 <= found.index < needles.size and needles[found.index].size == key.size
+  prove every at in 0..key.size {
+    needles[found.index][at].lower_ascii() == key[at].lower_ascii()
+  } by {
+    match_has_byte(needles, searcher, key, found, at)
+  }
+}
+
+proof fn match_has_byte(
+  needles: [[u8]],
+  searcher: multi_search.Searcher,
+  key: [u8],
+  found: multi_search.Match,
+  at: Int,
+) {
+  require multi_search.compile(needles, :longest, true) is some(it) and identical(it, searcher)
+  require searcher.find(key, 0) == some(found), found.start == 0, found.end == key.size
+  require 0 <= at < key.size
+  claim 0 <= found.index < needles.size
+    and needles[found.index].size == key.size
+    and needles[found.index][at].lower_ascii() == key[at].lower_ascii()
+}
+
+// If the key is a needle, the search finds a match that covers it.
+proof fn finds_needle(needles: [[u8]], searcher: multi_search.Searcher, key: [u8], index: Int) {
+  require multi_search.compile(needles, :longest, true) is some(it) and identical(it, searcher)
+  require 0 <= index < needles.size, needles[index] == key.lower_ascii()
+  claim if searcher.find(key, 0) returns found { found is not none }
+  claim if searcher.find(key, 0) returns some(found) { found.start == 0 } by {
+    if searcher.find(key, 0) is some(found) {
+      match_is_leftmost(needles, searcher, key, index, found)
+    }
+  }
+
+  claim if searcher.find(key, 0) returns some(found) and found.start == 0 {
+    found.end == key.size
+  } by {
+    if searcher.find(key, 0) is some(found) {
+      match_is_longest(needles, searcher, key, index, found)
+    }
+  }
+}
+
+proof fn match_is_leftmost(
+  needles: [[u8]],
+  searcher: multi_search.Searcher,
+  key: [u8],
+  index: Int,
+  found: multi_search.Match,
+) {
+  require multi_search.compile(needles, :longest, true) is some(it) and identical(it, searcher)
+  require 0 <= index < needles.size, needles[index] == key.lower_ascii()
+  require searcher.find(key, 0) == some(found)
+  claim found.start == 0
+
+  prove key.size == 0 or needles[index][0] == key[0].lower_ascii()
+}
+
+proof fn match_is_longest(
+  needles: [[u8]],
+  searcher: multi_search.Searcher,
+  key: [u8],
+  index: Int,
+  found: multi_search.Match,
+) {
+  require multi_search.compile(needles, :longest, true) is some(it) and identical(it, searcher)
+  require 0 <= index < needles.size, needles[index] == key.lower_ascii()
+  require searcher.find(key, 0) == some(found), found.start == 0
+  claim found.end == key.size
+}
