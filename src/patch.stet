@@ -1,11 +1,35 @@
 // The text of a mailed patch: a commit message, and then a diff or a signature.
 import ./aliases { Aliases }
 import ./edits
+import ./lines { Line, cut_at_line, is_at_line, lines_of, next_line, offset }
 import ./paragraphs { final_paragraph, is_blank, line_at }
 import ./trailers
 
 // These are the lines at which `git am` ends a commit message.
+pub spec fn is_patch_start(line: [u8]) -> Bool {
+  (line.starts_with("---") and every at in 3..line.size { line[at].is_space() })
+    or (line.starts_with("--- ") and line.size > 4 and not line[4].is_space())
+    or line.starts_with("diff -")
+    or line.starts_with("Index: ")
+}
+
+pub spec fn is_signature_start(line: [u8]) -> Bool { line == "-- ".bytes or line == "-- \r".bytes }
+
+// How many lines the commit message has. A reply or an empty commit has no patch, but may have a
+// signature.
+pub spec fn message_size(lines: [Line]) -> Int {
+  claim 0 <= result <= lines.size
+
+  lines.find_where(line => is_patch_start(line.content))
+    else lines.find_where(line => is_signature_start(line.content))
+    else lines.size
+}
+
+pub spec fn message_lines(body: [u8]) -> [Line] { lines_of(body)[..message_size(lines_of(body))] }
+
 fn starts_patch(line: [u8]) -> Bool {
+  claim result == is_patch_start(line)
+
   if line.strip_prefix("---") is some(rest) {
     return is_blank(rest) or (rest is [' ', first, ..] and not first.is_space())
   }
@@ -15,24 +39,38 @@ fn starts_patch(line: [u8]) -> Bool {
 
 fn starts_signature(line: [u8]) -> Bool { line == "-- ".bytes or line == "-- \r".bytes }
 
-fn find_line(text: [u8], is_wanted: fn([u8]) -> Bool) -> Size? {
-  claim if result is some(start) { start < text.size }
+fn message_end(body: [u8]) -> Size {
+  spec lines = lines_of(body)
+  claim result == offset(lines, message_size(lines)) and result <= body.size
 
-  var at = 0
-  while at < text.size {
-    line = line_at(text, at)
-    if is_wanted(line) { return at }
+  var signature: Size? = none, at = 0
+  spec var count = 0
+  spec var signature_index = 0
+  while at < body.size {
+    invariant at >= 0 and is_at_line(body, at, count)
+    invariant every index in 0..count { not is_patch_start(lines[index].content) }
+    invariant 0 <= signature_index <= count
+    invariant every index in 0..signature_index { not is_signature_start(lines[index].content) }
+    invariant if signature is some(start) {
+      signature_index < count
+        and is_signature_start(lines[signature_index].content)
+        and start == offset(lines, signature_index)
+        and start <= body.size
+    } else {
+      signature_index == count
+    }
+
+    line = line_at(body, at)
+    proof next_line(body, at, count, line)
+    if starts_patch(line) { return at }
+    if signature is none and starts_signature(line) { signature = at }
     at += line.size + 1
+    spec count += 1
+    spec signature_index = if signature is none { count } else { signature_index }
   }
 
-  none
-}
-
-// Where the commit message ends. A reply or an empty commit has no patch, but may have a signature.
-fn message_end(body: [u8]) -> Size {
-  claim result <= body.size
-
-  find_line(body, starts_patch) else find_line(body, starts_signature) else body.size
+  proof cut_at_line(body, count)
+  signature else body.size
 }
 
 // The offsets in `scan` are those of the original body.
