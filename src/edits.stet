@@ -16,6 +16,23 @@ pub spec fn edited(text: [u8], edits: [Edit], end: Int) -> [u8] {
     + (text.slice(last.end, end) else [])
 }
 
+// Past the last edit, the text is copied.
+pub proof fn copies_on(text: [u8], edits: [Edit], from: Int, to: Int) {
+  require 0 <= from <= to <= text.size, edits.is_empty() or edits[edits.size - 1].end <= from
+  claim edited(text, edits, to) == edited(text, edits, from) + text[from..to]
+}
+
+// Only the text before `end` matters.
+pub proof fn ignores_rest(text: [u8], edits: [Edit], end: Int, size: Int) {
+  require 0 <= end <= size <= text.size, every change in edits { change.start <= size }
+  decreases edits.size
+  claim edited(text[..size], edits, end) == edited(text, edits, end)
+
+  if edits.last() is some(last) {
+    ignores_rest(text, edits[..edits.size - 1], last.start, size)
+  }
+}
+
 pub fn apply(text: [u8], edits: [Edit]) -> List<u8> {
   require fit(edits, text.size)
   claim result == edited(text, edits, text.size)

@@ -29,8 +29,23 @@ pub spec fn is_safe_to_write(key: [u8]) -> Bool {
 
 const max_unknown_words = 3
 
+// The rule for a key that the table doesn't know, as NOTES.md gives it.
+pub spec fn looks_like_key(key: [u8]) -> Bool {
+  opaque
+  words = key.word_list()
+  key.size > 0
+    and (key[0].is_letter() or key[0].is_digit() or key[0] >= 0x80)
+    and (every byte in key {
+      byte is 'a'..='z' | 'A'..='Z' | '0'..='9' | 0x80..=0xff
+        or byte is ' ' | '-' | '_' | '.' | '/' | '+' | '&'
+    })
+    and (words.size <= 3 or (words.size == 4 and words[3].lower_ascii() == "by".bytes))
+}
+
 // Whether a key that the table doesn't know looks more like a trailer's than like a sentence.
 pub fn is_plausible(key: [u8]) -> Bool {
+  claim result == looks_like_key(key)
+
   words = key.words().list()
   ends_with_by = words.last() is some(last) and last.equals_no_case_ascii("by")
   is_spelling(key)

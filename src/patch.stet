@@ -1,7 +1,10 @@
 // The text of a mailed patch: a commit message, and then a diff or a signature.
 import ./aliases { Aliases }
 import ./edits
-import ./lines { Line, cut_at_line, is_at_line, lines_of, next_line, offset }
+import ./lines {
+  Line, cut_at_line, is_at_line, joined, joined_in_two, lines_of, lines_of_joined, next_line,
+  offset,
+}
 import ./paragraphs { final_paragraph, is_blank, line_at }
 import ./trailers
 
@@ -76,20 +79,40 @@ fn message_end(body: [u8]) -> Size {
 // The offsets in `scan` are those of the original body.
 pub data Normalized { bytes: List<u8>, scan: trailers.Scan }
 
+// What the text of a mail has to become.
+pub spec fn normalized(body: [u8], aliases: Aliases) -> [u8] {
+  lines = lines_of(body)
+  joined(trailers.normalized(message_lines(body), aliases) + lines[message_size(lines)..])
+}
+
 pub fn normalize(body: [u8], aliases: Aliases) -> Normalized {
   spec message = body[..message_end(body)]
+
+  claim result.bytes == normalized(body, aliases)
 
   // All that's above the final paragraph stays as it was, and so does the patch.
   claim result.bytes.starts_with(body[..final_paragraph(message).start])
   claim result.bytes.ends_with(body[message.size..])
 
   // Nothing changes unless the whole final paragraph is trailers.
-  claim result.bytes == body or trailers.ends_with_trailers(message)
+  claim result.bytes == body or trailers.ends_with_trailers(message_lines(body), aliases)
 
-  // Only keys are replaced, so values and continuations stay as they were.
+  // Only keys are replaced, each by its canonical form, so values and continuations stay as they
+  // were.
   claim result.bytes == edits.edited(body, result.scan.renames, body.size)
-  claim every rename in result.scan.renames { trailers.is_key(message, rename.start, rename.end) }
+  claim edits.fit(result.scan.renames, body.size)
+  claim every rename in result.scan.renames { trailers.is_rename(message, rename, aliases) }
 
   scan = trailers.scan(body[..message_end(body)], aliases)
+  proof {
+    lines = lines_of(body)
+    cut_at_line(body, message_size(lines))
+    lines_of_joined(message_lines(body))
+    prove lines_of(message) == message_lines(body)
+    edits.copies_on(body, scan.renames, message.size, body.size)
+    edits.ignores_rest(body, scan.renames, message.size, message.size)
+    joined_in_two(trailers.normalized(message_lines(body), aliases), lines[message_size(lines)..])
+  }
+
   Normalized { bytes: edits.apply(body, scan.renames), scan }
 }

@@ -1,8 +1,70 @@
 // Finds the trailers of a commit message, and decides which of their keys to rename.
 import ./aliases { Aliases }
-import ./edits { Edit }
+import ./edits { Edit, edited }
 import ./keys
-import ./paragraphs { final_paragraph, line_at, starts_line }
+import ./lines {
+  Line, cut_at_line, is_at_line, joined, joined_in_two, line_lies_at_offset, lines_of, next_line,
+  offset,
+}
+import ./paragraphs { end_line, final_paragraph, first_line, line_at, starts_line }
+
+part proofs/trailers
+
+// ## The rules, line by line
+
+// Blanks before a colon are no part of the spelling.
+spec fn trimmed(key: [u8]) -> [u8] {
+  key[..(key.find_last_where(byte => not byte.is_space()) else -1) + 1]
+}
+
+pub spec fn spelling_of(line: [u8]) -> [u8] { trimmed(line[..line.find_or_end(':')]) }
+
+pub spec fn is_continuation(line: [u8]) -> Bool {
+  line.size > 0 and (line[0] == ' ' or line[0] == '\t')
+}
+
+// A known key needs only a colon. An unknown one has to look like a key, and have whitespace or the
+// line's end after its colon.
+pub spec fn is_trailer(line: [u8], aliases: Aliases) -> Bool {
+  colon = line.find_or_end(':')
+  colon < line.size
+    and not is_continuation(line)
+    and (aliases.meaning(spelling_of(line)) is not none
+      or (keys.looks_like_key(spelling_of(line))
+        and (colon + 1 == line.size or line[colon + 1].is_space())))
+}
+
+// Whether each line of the final paragraph is a trailer, or is a continuation below one.
+pub spec fn ends_with_trailers(lines: [Line], aliases: Aliases) -> Bool {
+  every index in first_line(lines)..end_line(lines) {
+    is_trailer(lines[index].content, aliases)
+      or (index > first_line(lines) and is_continuation(lines[index].content))
+  }
+}
+
+// A known key gets its canonical form, and everything from the colon on is kept.
+pub spec fn renamed(line: Line, aliases: Aliases) -> Line {
+  if not is_trailer(line.content, aliases) { return line }
+  canonical = aliases.meaning(spelling_of(line.content)) else return line
+  Line { ..line, content: canonical + line.content[line.content.find_or_end(':')..] }
+}
+
+// What a commit message has to become.
+pub spec fn normalized(lines: [Line], aliases: Aliases) -> [Line] {
+  if not ends_with_trailers(lines, aliases) { return lines }
+  (first, end) = (first_line(lines), end_line(lines))
+  lines[..first] + lines[first..end].map(line => renamed(line, aliases)) + lines[end..]
+}
+
+pub spec fn unknown_keys(lines: [Line], aliases: Aliases) -> [[u8]] {
+  lines
+    .filter(line => {
+      is_trailer(line.content, aliases) and aliases.meaning(spelling_of(line.content)) is none
+    })
+    .map(line => spelling_of(line.content))
+}
+
+// ## The scan
 
 // `unknown` has the keys that aren't in the table.
 pub data Scan { renames: List<Edit> = [], unknown: List<List<u8>> = [] }
@@ -14,6 +76,18 @@ fn is_indented(line: [u8]) -> Bool { line.first() is some(' ' | '\t') }
 
 // Returns none if the line isn't a trailer.
 fn read_key(line: [u8], aliases: Aliases) -> Key? {
+  claim if not is_continuation(line) { (result is not none) == is_trailer(line, aliases) }
+  claim if result is some(key) {
+    key.size == line.find_or_end(':')
+      and key.size < line.size
+      and key.spelling == spelling_of(line)
+      and if key.canonical is some(canonical) {
+        aliases.meaning(key.spelling) == some(canonical.bytes)
+      } else {
+        aliases.meaning(key.spelling) is none
+      }
+  }
+
   size = try line.find(':')
   spelling = line[..size].trim_end()
   canonical = aliases.canonical_key(spelling)
@@ -34,45 +108,63 @@ pub spec fn is_key(text: [u8], start: Int, end: Int) -> Bool {
     and every at in start..end { text[at] != ':' and text[at] != '\n' }
 }
 
-// Whether each line of the final paragraph has a key and a colon, or is indented below another.
-pub spec fn ends_with_trailers(text: [u8]) -> Bool {
-  paragraph = final_paragraph(text)
-  every start in paragraph.start..paragraph.end {
-    if starts_line(text, start) {
-      (start > paragraph.start and (text[start] == ' ' or text[start] == '\t'))
-        or any end in start..text.size { is_key(text, start, end) }
-    }
-  }
+// Whether this edit changes a key to the canonical form that the table gives it.
+pub spec fn is_rename(text: [u8], change: Edit, aliases: Aliases) -> Bool {
+  is_key(text, change.start, change.end)
+    and aliases.meaning(trimmed(text[change.start..change.end])) == some(change.replacement.bytes)
+    and text[change.start..change.end] != change.replacement.bytes
 }
 
 // The result is empty unless the whole final paragraph is trailers and their continuations.
 pub fn scan(message: [u8], aliases: Aliases) -> Scan {
+  spec lines = lines_of(message)
+  spec first = first_line(lines)
   claim edits.fit(result.renames, message.size)
   claim every rename in result.renames {
-    rename.start >= final_paragraph(message).start and is_key(message, rename.start, rename.end)
+    rename.start >= final_paragraph(message).start and is_rename(message, rename, aliases)
   }
 
-  claim result.renames.is_empty() or ends_with_trailers(message)
+  // The renames make just the changes that the rules ask for, and there are none if they ask for
+  // none.
+  claim edited(message, result.renames, message.size) == joined(normalized(lines, aliases))
+  claim if normalized(lines, aliases) == lines { result.renames.is_empty() }
+
+  // Each unknown key is listed, as often as it occurs.
+  claim if ends_with_trailers(lines, aliases) {
+    result.unknown == unknown_keys(lines[first..end_line(lines)], aliases)
+  } else {
+    result.unknown.is_empty() and result.renames.is_empty()
+  }
 
   paragraph = final_paragraph(message)
   var found = Scan {}, at: Int = paragraph.start
+  spec var count = first
+  proof cut_at_line(message, first)
   while at < paragraph.end {
     invariant at >= paragraph.start and (at >= paragraph.end or starts_line(message, at))
-    invariant edits.fit(found.renames, message.size)
+    invariant is_at_line(message, at, count) and first <= count <= end_line(lines)
+    invariant (at == paragraph.start) == (count == first)
+    invariant edits.fit(found.renames, min(at, message.size))
     invariant every rename in found.renames {
-      paragraph.start <= rename.start
-        and rename.end < at
-        and is_key(message, rename.start, rename.end)
+      paragraph.start <= rename.start and is_rename(message, rename, aliases)
     }
 
-    invariant every start in paragraph.start..min(at, paragraph.end) {
-      if starts_line(message, start) {
-        (start > paragraph.start and (message[start] == ' ' or message[start] == '\t'))
-          or any end in start..message.size { is_key(message, start, end) }
-      }
+    invariant every index in first..count {
+      is_trailer(lines[index].content, aliases)
+        or (index > first and is_continuation(lines[index].content))
     }
+
+    invariant edited(message, found.renames, min(at, message.size))
+      == joined(lines[..first] + lines[first..count].map(line => renamed(line, aliases)))
+    invariant found.renames.is_empty()
+      or any index in first..count { renamed(lines[index], aliases) != lines[index] }
+    invariant found.unknown == unknown_keys(lines[first..count], aliases)
 
     line = line_at(message, at)
+    proof next_line(message, at, count, line)
+    proof line_lies_at_offset(message, count)
+    spec before = found.renames
+    spec end = min(at + line.size + 1, message.size)
     if is_indented(line) {
       if at == paragraph.start { return Scan {} }
     } else {
@@ -81,11 +173,41 @@ pub fn scan(message: [u8], aliases: Aliases) -> Scan {
         none => found.unknown.push(copy key.spelling)
         some(canonical) => if line[..key.size] != canonical.bytes {
           found.renames.push(Edit { start: at, end: at + key.size, replacement: canonical })
+          prove message[at..at + key.size] == line[..key.size]
+          prove is_rename(message, found.renames[before.size], aliases)
         }
       }
     }
 
+    prove edited(message, found.renames, end)
+        == edited(message, before, at) + renamed(lines[count], aliases).bytes() by {
+      if found.renames.size == before.size {
+        prove renamed(lines[count], aliases) == lines[count]
+        edits.copies_on(message, before, at, end)
+      } else {
+        prove found.renames[..before.size] == before
+        renames_line(message, before, found.renames[before.size], lines[count], end, aliases)
+      }
+    }
+
+    prove found.renames.size == before.size or renamed(lines[count], aliases) != lines[count]
+    proof one_more_line(lines, first, count, aliases)
     at += line.size + 1
+    spec count += 1
+  }
+
+  prove count == end_line(lines)
+  proof {
+    cut_at_line(message, count)
+    edits.copies_on(message, found.renames, min(at, message.size), message.size)
+    joined_in_two(
+      lines[..first] + lines[first..count].map(line => renamed(line, aliases)),
+      lines[count..],
+    )
+  }
+
+  prove every index in first..count {
+    normalized(lines, aliases)[index] == renamed(lines[index], aliases)
   }
 
   found
