@@ -2,11 +2,13 @@
 import ./aliases { Aliases }
 import ./edits
 import ./lines {
-  Line, cut_at_line, is_at_line, joined, joined_in_two, lines_of, lines_of_joined, next_line,
-  offset,
+  are_lines, Line, cut_at_line, is_at_line, joined, joined_in_two, lines_of, lines_of_joined,
+  next_line, offset,
 }
 import ./paragraphs { final_paragraph, is_blank, line_at }
 import ./trailers
+
+part proofs/patch
 
 // These are the lines at which `git am` ends a commit message.
 pub spec fn is_patch_start(line: [u8]) -> Bool {
@@ -85,10 +87,24 @@ pub spec fn normalized(body: [u8], aliases: Aliases) -> [u8] {
   joined(trailers.normalized(message_lines(body), aliases) + lines[message_size(lines)..])
 }
 
+// Whether the rules ask for no change to this text.
+pub spec fn is_normalized(body: [u8], aliases: Aliases) -> Bool {
+  trailers.normalized(message_lines(body), aliases) == message_lines(body)
+}
+
+// Normalizing a message that is already normalized changes nothing.
+pub proof fn second_run_changes_nothing(body: [u8], aliases: Aliases) {
+  claim if normalize(body, aliases) returns once and normalize(once.bytes, aliases) returns twice {
+    twice.bytes == once.bytes and twice.scan.renames.is_empty()
+  }
+}
+
 pub fn normalize(body: [u8], aliases: Aliases) -> Normalized {
   spec message = body[..message_end(body)]
 
   claim result.bytes == normalized(body, aliases)
+  claim is_normalized(result.bytes, aliases) by { normalizes_once(body, aliases) }
+  claim if is_normalized(body, aliases) { result.scan.renames.is_empty() }
 
   // All that's above the final paragraph stays as it was, and so does the patch.
   claim result.bytes.starts_with(body[..final_paragraph(message).start])

@@ -3,8 +3,8 @@ import ./aliases { Aliases }
 import ./edits { Edit, edited }
 import ./keys
 import ./lines {
-  Line, cut_at_line, is_at_line, joined, joined_in_two, line_lies_at_offset, lines_of, next_line,
-  offset,
+  are_lines, Line, cut_at_line, is_at_line, joined, joined_in_two, line_lies_at_offset, lines_of,
+  next_line, offset,
 }
 import ./paragraphs { end_line, final_paragraph, first_line, line_at, starts_line }
 

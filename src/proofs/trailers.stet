@@ -1,4 +1,4 @@
-// What one turn of the scan's loop does.
+// What one turn of the scan's loop does, and why a second scan finds nothing to do.
 part of trailers
 
 // A rename at the start of `line`, which ends at `end`, makes that line what the rules ask for.
@@ -35,4 +35,61 @@ proof fn one_more_line(lines: [Line], first: Int, count: Int, aliases: Aliases) 
   prove lines[..first] + (done + [line]).map(it => renamed(it, aliases))
     == lines[..first] + done.map(it => renamed(it, aliases)) + [renamed(line, aliases)]
   joined_in_two(lines[..first] + done.map(it => renamed(it, aliases)), [renamed(line, aliases)])
+}
+
+// Whether a line begins with a key that's safe to write, and then a colon.
+pub spec fn has_safe_key(line: [u8]) -> Bool {
+  line.find_or_end(':') < line.size and keys.is_safe_to_write(line[..line.find_or_end(':')])
+}
+
+// A renamed line is still a trailer, and its key is now its own canonical form.
+proof fn renames_once(line: Line, aliases: Aliases) {
+  after = renamed(line, aliases)
+  claim renamed(after, aliases) == after and after.has_lf == line.has_lf
+  claim after.is_blank() == line.is_blank()
+  claim line.content.has('\n') or not after.content.has('\n')
+  claim after == line or (has_safe_key(after.content) and line.content.has(':'))
+
+  if is_trailer(line.content, aliases) and aliases.meaning(spelling_of(line.content)) is some(key) {
+    colon = line.content.find_or_end(':')
+    aliases.canonical_key_means_itself(spelling_of(line.content))
+    prove after.content == key + line.content[colon..]
+    prove line.content[colon] == ':' and after.content[key.size] == ':'
+    prove after.content.find_or_end(':') == key.size
+    prove after.content[..key.size] == key
+    prove trimmed(key) == key
+    prove spelling_of(after.content) == key
+  }
+}
+
+// Normalizing keeps each line in its place, and only ever gives one a safe key.
+pub proof fn keeps_lines(lines: [Line], aliases: Aliases) {
+  after = normalized(lines, aliases)
+  claim after.size == lines.size
+  claim every index, line in lines {
+    after[index].has_lf == line.has_lf
+      and after[index].is_blank() == line.is_blank()
+      and (line.content.has('\n') or not after[index].content.has('\n'))
+      and (after[index] == line or (has_safe_key(after[index].content) and line.content.has(':')))
+  } by {
+    renames_once(line, aliases)
+    prove after[index] == line or after[index] == renamed(line, aliases)
+  }
+}
+
+pub proof fn normalizes_once(lines: [Line], aliases: Aliases) {
+  after = normalized(lines, aliases)
+  claim normalized(after, aliases) == after
+
+  if ends_with_trailers(lines, aliases) {
+    (first, end) = (first_line(lines), end_line(lines))
+    keeps_lines(lines, aliases)
+    prove end_line(after) == end
+    prove first_line(after) == first
+    prove every index in first..end { renamed(after[index], aliases) == after[index] } by {
+      renames_once(lines[index], aliases)
+    }
+
+    prove after[first..end].map(line => renamed(line, aliases)) == after[first..end]
+  }
 }
