@@ -34,9 +34,11 @@ fn normalize_text(text: [u8], aliases: Aliases) -> Normalized {
 }
 
 fn normalize_quoted_printable(body: [u8], newline: Str, aliases: Aliases) -> Normalized {
+  proved require newline == "\n" or newline == "\r\n"
+
   decoded = quoted_printable.decode(body)
   scan = patch.normalize(decoded.text, aliases).scan
-  bytes = quoted_printable.rename_keys(body, decoded, scan.renames, newline)
+  bytes = decoded.rename_keys(scan.renames, newline)
   with_findings(bytes, decoded.text, scan)
 }
 

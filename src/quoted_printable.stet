@@ -1,49 +1,113 @@
 // Editing quoted-printable text (RFC 2045) without encoding it again, so that every byte outside
 // the edits stays as the sender wrote it.
-import ./edits { Edit }
-import ./paragraphs { line_at }
+import ./edits { Edit, edited }
+import ./paragraphs { line_at, starts_line }
+
+part proofs/quoted_printable
 
 const max_line_bytes = 76
 const padding = ascii_set(" \t\r")
 
-// `origins` has the offset in the encoded text of each byte of `text`.
-pub data Decoded { text: List<u8>, origins: List<Size> }
+spec fn is_padding(byte: u8) -> Bool { byte == ' ' or byte == '\t' or byte == '\r' }
+
+// The size of the soft line break that begins the text: an =, any padding, and the line's end.
+spec fn soft_break_size(encoded: [u8]) -> Int? {
+  claim if result is some(size) { 1 <= size <= encoded.size }
+
+  if encoded.is_empty() or encoded[0] != '=' { return none }
+  padding_size = encoded[1..].find_where(byte => not is_padding(byte)) else return encoded.size
+  if encoded[1 + padding_size] == '\n' { padding_size + 2 } else { none }
+}
+
+spec fn begins_with_escape(encoded: [u8]) -> Bool {
+  encoded.size >= 3
+    and encoded[0] == '='
+    and digit_of(encoded[1]) < 16
+    and digit_of(encoded[2]) < 16
+}
+
+// What an encoded text stands for. As in git, an = that begins no escape stands for itself, and
+// blanks that end a line are kept.
+pub spec fn text_of(encoded: [u8]) -> [u8] {
+  decreases encoded.size
+
+  if encoded.is_empty() { return [] }
+  if soft_break_size(encoded) is some(size) { return text_of(encoded[size..]) }
+  if not begins_with_escape(encoded) { return [encoded[0]] + text_of(encoded[1..]) }
+  [u8(digit_of(encoded[1]) * 16 + digit_of(encoded[2]))] + text_of(encoded[3..])
+}
+
+// `origins` has the offset in `encoded` of each byte of `text`.
+pub type Decoded {
+  pub readonly encoded: [u8],
+  pub readonly text: List<u8>,
+  pub readonly origins: List<Size>,
+}
+  claim @text == text_of(@encoded)
+  claim @origins.size == @text.size and are_origins(@origins, @encoded, @text)
 
 // Returns the byte that an escape such as =3D stands for, if there is one at this offset.
 fn escaped_byte(encoded: [u8], at: Int) -> u8? {
+  require 0 <= at < encoded.size
+  claim (result is not none) == begins_with_escape(encoded[at..])
+  claim if result is some(byte) {
+    byte == digit_of(encoded[at + 1]) * 16 + digit_of(encoded[at + 2])
+  }
+
   ['=', high, low] = encoded[at..].first_items(3) else return none
   u8((try high.to_digit(16)) * 16 + (try low.to_digit(16)))
 }
 
 // Returns the offset after a soft line break, if there is one at this offset.
 fn skip_soft_break(encoded: [u8], at: Int) -> Int? {
+  require 0 <= at < encoded.size
+  claim (result is none) == (soft_break_size(encoded[at..]) is none)
+  claim if result is some(next) { soft_break_size(encoded[at..]) == some(next - at) }
+  claim if result is some(next) { next == encoded.size or encoded[next - 1] == '\n' }
+
   if encoded[at] != '=' { return none }
   end = encoded.skip(at + 1, padding)
-  if end == encoded.size or encoded[end] == '\n' { end + 1 } else { none }
+  if end == encoded.size { end } else if encoded[end] == '\n' { end + 1 } else { none }
 }
 
-// As in git, an = that begins no escape stands for itself, and blanks that end a line are kept.
 pub fn decode(encoded: [u8]) -> Decoded {
-  var decoded = Decoded { text: [], origins: [] }, at = 0
-  decoded.text.reserve(encoded.size)
-  decoded.origins.reserve(encoded.size)
+  claim result.encoded == encoded
+
+  var text = List<u8>(), origins = List<Size>(), at = 0
+  text.reserve(encoded.size)
+  origins.reserve(encoded.size)
   while at < encoded.size {
+    invariant 0 <= at <= encoded.size and text + text_of(encoded[at..]) == text_of(encoded)
+    invariant origins.size == text.size and are_origins(origins, encoded, text_of(encoded))
+    invariant origins.is_empty() or origins[origins.size - 1] < at
+    invariant if at < encoded.size and (text.is_empty() or text[text.size - 1] == '\n') {
+      is_closed(encoded[..at])
+    }
+
     if skip_soft_break(encoded, at) is some(next) {
+      prove encoded[at..][next - at..] == encoded[next..]
+      proof line_end_closes(encoded[..next])
       at = next
       continue
     }
 
     escaped = escaped_byte(encoded, at)
-    decoded.text.push(escaped else encoded[at])
-    decoded.origins.push(at)
+    proof one_more_origin(origins, encoded, text, at)
+    text.push(escaped else encoded[at])
+    origins.push(at)
+    spec was = at
     at += if escaped is none { 1 } else { 3 }
+    prove encoded[was..][at - was..] == encoded[at..]
+    prove text_of(encoded[was..]) == [text[text.size - 1]] + text_of(encoded[at..])
+    proof line_end_closes(encoded[..at])
   }
 
-  decoded
+  Decoded { encoded, text, origins }
 }
 
 fn hex_digit(value: u8) -> u8 {
   require value < 16
+  claim digit_of(result) == value
 
   if value < 10 { '0' + value } else { 'A' + (value - 10) }
 }
@@ -51,26 +115,38 @@ fn hex_digit(value: u8) -> u8 {
 // Encodes a key that begins at `column`, and has `rest_size` bytes after it on its line. Soft
 // breaks keep the lines within the limit.
 fn encode_key(key: [u8], column: Size, rest_size: Size, newline: Str) -> Text {
+  proved require newline == "\n" or newline == "\r\n"
+  claim spells(result, key)
+
   var encoded = "", line_size: Int = column
-  for byte in key {
+  for at, byte in key {
+    invariant spells(encoded, key[..at])
+
     is_escaped = byte >= 0x80 or byte == '='
     size = if is_escaped { 3 } else { 1 }
     if line_size + size >= max_line_bytes {
+      proof adds_soft_break(encoded, key[..at], newline)
       encoded.add("={newline}")
       line_size = 0
     }
+
+    prove key[..at + 1] == key[..at] + [byte]
+    spec before = encoded
 
     if is_escaped {
       encoded.push('=')
       encoded.push(hex_digit(byte / 16))
       encoded.push(hex_digit(byte % 16))
+      proof adds_escape(before, key[..at], hex_digit(byte / 16), hex_digit(byte % 16), byte)
     } else {
       encoded.push(byte)
+      proof adds_byte(before, key[..at], byte)
     }
 
     line_size += size
   }
 
+  proof adds_soft_break(encoded, key, newline)
   if line_size + rest_size > max_line_bytes { encoded.add("={newline}") }
   encoded
 }
@@ -79,19 +155,55 @@ fn column_after(column: Size, written: [u8]) -> Size {
   if written.find_last('\n') is some(at) { written.size - at - 1 } else { column + written.size }
 }
 
-// Applies renames that were made for the decoded text. Each runs from a line's start to its colon.
-// That may be in the middle of an encoded line, since some mailers write a line ending as =0A.
-pub fn rename_keys(encoded: [u8], decoded: Decoded, renames: [Edit], newline: Str) -> List<u8> {
+// Whether each edit is of a decoded line's first bytes, and some of that line is left.
+pub spec fn begin_lines(renames: [Edit], text: [u8]) -> Bool {
+  edits.fit(renames, text.size)
+    and every rename in renames { starts_line(text, rename.start) and rename.end < text.size }
+}
+
+// Returns an edit of the encoded text for each rename. A key may be in the middle of an encoded
+// line, since some mailers write a line ending as =0A.
+pub fn Decoded.encode_renames(self, renames: [Edit], newline: Str) -> List<Edit> {
+  proved require begin_lines(renames, @text), newline == "\n" or newline == "\r\n"
+  claim are_encoded(result, renames, @origins) and edits.fit(result, @encoded.size)
+
   var encoded_renames = List<Edit>(), copied = 0, column: Size = 0
-  for rename in renames {
-    (start, end) = (decoded.origins[rename.start], decoded.origins[rename.end])
-    column = column_after(column, encoded[copied..start])
-    rest = line_at(encoded[end..].first_items(max_line_bytes), 0)
+  for index, rename in renames {
+    invariant are_encoded(encoded_renames, renames[..index], @origins)
+
+    (start, end) = (@origins[rename.start], @origins[rename.end])
+    column = column_after(column, @encoded[copied..start])
+    rest = line_at(@encoded[end..].first_items(max_line_bytes), 0)
     key = encode_key(rename.replacement, column, (rest.strip_suffix("\r") else rest).size, newline)
     column = column_after(column, key)
     copied = end
     encoded_renames.push(Edit { start, end, replacement: key })
   }
 
-  edits.apply(encoded, encoded_renames)
+  encoded_renames
+}
+
+// Whether each edit covers just the bytes that its rename's key came from, and spells the new key.
+pub spec fn are_encoded(encoded_renames: [Edit], renames: [Edit], origins: [Size]) -> Bool {
+  encoded_renames.size == renames.size and every index, change in encoded_renames {
+    origins.get(renames[index].start) == change.start
+      and origins.get(renames[index].end) == change.end
+      and spells(change.replacement, renames[index].replacement)
+  }
+}
+
+// Applies renames that were made for the decoded text.
+pub fn Decoded.rename_keys(self, renames: [Edit], newline: Str) -> List<u8> {
+  proved require begin_lines(renames, @text), newline == "\n" or newline == "\r\n"
+
+  // It decodes to the renamed text.
+  claim text_of(result) == edited(@text, renames, @text.size)
+
+  // Outside the keys, even the encoding stays as it was.
+  claim result == edited(@encoded, @encode_renames(renames, newline), @encoded.size)
+  claim if renames.is_empty() { result == @encoded }
+
+  encoded_renames = @encode_renames(renames, newline)
+  proof renames_decode(@encoded, @origins, renames, encoded_renames)
+  edits.apply(@encoded, encoded_renames)
 }

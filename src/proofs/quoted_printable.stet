@@ -1,0 +1,212 @@
+// Why a key can be replaced in the encoded text: both of its ends lie between escapes.
+part of quoted_printable
+
+// Whether no = is so near the end that what follows the text could change its meaning.
+spec fn is_closed(encoded: [u8]) -> Bool {
+  every at in 0..encoded.size {
+    if encoded[at] == '=' {
+      (at + 2 < encoded.size or (at + 1 < encoded.size and encoded[at + 1] == '\n'))
+        and any later in at + 1..encoded.size { not is_padding(encoded[later]) }
+    }
+  }
+}
+
+// Whether `encoded` stands for `text`, whatever follows it.
+spec fn spells(encoded: [u8], text: [u8]) -> Bool {
+  is_closed(encoded) and text_of(encoded) == text
+}
+
+// Whether decoding can begin at each of these offsets, and can stop at each one that begins a line.
+spec fn are_origins(origins: [Size], encoded: [u8], text: [u8]) -> Bool {
+  origins.size <= text.size
+    and (every later in 0..origins.size {
+      every earlier in 0..later { origins[earlier] < origins[later] }
+    })
+    and every at, origin in origins {
+      origin < encoded.size
+        and text_of(encoded[origin..]) == text[at..]
+        and (not starts_line(text, at) or is_closed(encoded[..origin]))
+    }
+}
+
+proof fn line_end_closes(encoded: [u8]) {
+  size = encoded.size
+  claim if size > 0 and encoded[size - 1] == '\n' { is_closed(encoded) }
+  claim if size >= 3 and digit_of(encoded[size - 2]) < 16 and digit_of(encoded[size - 1]) < 16 {
+    is_closed(encoded)
+  }
+}
+
+proof fn one_more_origin(origins: [Size], encoded: [u8], done: [u8], at: Size) {
+  require are_origins(origins, encoded, text_of(encoded)), origins.size == done.size
+  require at < encoded.size, origins.is_empty() or origins[origins.size - 1] < at
+  require done + text_of(encoded[at..]) == text_of(encoded), soft_break_size(encoded[at..]) is none
+  require (done.size > 0 and done[done.size - 1] != '\n') or is_closed(encoded[..at])
+  claim are_origins(origins + [at], encoded, text_of(encoded))
+
+  prove text_of(encoded[at..]).size > 0
+  prove text_of(encoded)[done.size..] == text_of(encoded[at..])
+}
+
+proof fn end_is_closed(encoded: [u8], from: Int) {
+  require is_closed(encoded), 0 <= from <= encoded.size
+  claim is_closed(encoded[from..])
+
+  rest = encoded[from..]
+  prove every at in 0..rest.size {
+    if rest[at] == '=' {
+      any later in at + 1..rest.size { not is_padding(rest[later]) }
+    }
+  } by {
+    prove encoded[from + at] == '='
+    prove every later in from + at + 1..encoded.size { rest[later - from] == encoded[later] }
+  }
+}
+
+proof fn both_are_closed(first: [u8], second: [u8]) {
+  require is_closed(first), is_closed(second)
+  claim is_closed(first + second)
+
+  both = first + second
+  prove every at in 0..first.size { both[at] == first[at] }
+  prove every at in 0..second.size { both[first.size + at] == second[at] }
+}
+
+proof fn first_escape_is_kept(first: [u8], second: [u8]) {
+  require is_closed(first), first.size > 0
+  claim soft_break_size(first + second) == soft_break_size(first)
+  claim begins_with_escape(first + second) == begins_with_escape(first)
+
+  if first[0] == '=' {
+    prove every at in 1..first.size { first[1..][at - 1] == first[at] }
+    prove first[1..].find_where(byte => not is_padding(byte)) is not none
+    prove (first + second)[1..] == first[1..] + second
+    prove (first + second)[1..].find_where(byte => not is_padding(byte))
+      == first[1..].find_where(byte => not is_padding(byte))
+  }
+}
+
+proof fn decodes_in_two(first: [u8], second: [u8]) {
+  require is_closed(first)
+  decreases first.size
+  claim text_of(first + second) == text_of(first) + text_of(second)
+
+  if first.size > 0 {
+    first_escape_is_kept(first, second)
+    size = soft_break_size(first) else if begins_with_escape(first) { 3 } else { 1 }
+    end_is_closed(first, size)
+    decodes_in_two(first[size..], second)
+    prove (first + second)[size..] == first[size..] + second
+  }
+}
+
+proof fn spells_both(first: [u8], first_text: [u8], second: [u8], second_text: [u8]) {
+  require spells(first, first_text), spells(second, second_text)
+  claim spells(first + second, first_text + second_text)
+
+  both_are_closed(first, second)
+  decodes_in_two(first, second)
+}
+
+proof fn adds_byte(encoded: [u8], text: [u8], byte: u8) {
+  require spells(encoded, text), byte != '='
+  claim spells(encoded + [byte], text + [byte])
+
+  spells_both(encoded, text, [byte], [byte])
+}
+
+proof fn adds_escape(encoded: [u8], text: [u8], high: u8, low: u8, byte: u8) {
+  require spells(encoded, text), digit_of(high) == byte / 16, digit_of(low) == byte % 16
+  claim spells(encoded + ['=', high, low], text + [byte])
+
+  line_end_closes(['=', high, low])
+  spells_both(encoded, text, ['=', high, low], [byte])
+}
+
+proof fn adds_soft_break(encoded: [u8], text: [u8], newline: [u8]) {
+  require spells(encoded, text), newline == "\n".bytes or newline == "\r\n".bytes
+  claim spells(encoded + ['='] + newline, text)
+
+  line_end_closes(['='] + newline)
+  prove soft_break_size(['='] + newline) == some(1 + newline.size)
+  spells_both(encoded, text, ['='] + newline, [])
+}
+
+spec fn last_end(changes: [Edit]) -> Int { changes.last()?.end else 0 }
+
+// The output spells the renamed text, as far as the end of the last key.
+proof fn keys_decode(encoded: [u8], origins: [Size], renames: [Edit], changes: [Edit]) {
+  text = text_of(encoded)
+
+  require origins.size == text.size, are_origins(origins, encoded, text)
+  require are_encoded(changes, renames, origins)
+  require every rename in renames {
+    starts_line(text, rename.start) and rename.start <= rename.end
+  }
+
+  require every index in 1..renames.size { renames[index - 1].end <= renames[index].start }
+  decreases renames.size
+
+  claim spells(
+    edited(encoded, changes, last_end(changes)),
+    edited(text, renames, last_end(renames)),
+  )
+  claim last_end(changes) <= encoded.size
+    and last_end(renames) <= text.size
+    and text_of(encoded[last_end(changes)..]) == text[last_end(renames)..]
+
+  if renames.size > 0 {
+    count = renames.size - 1
+    (rename, change) = (renames[count], changes[count])
+    (copied, done) = (last_end(changes[..count]), last_end(renames[..count]))
+    keys_decode(encoded, origins, renames[..count], changes[..count])
+    prove copied <= change.start < encoded.size and done <= rename.start
+    gap_decodes(encoded, copied, change.start, text, done, rename.start)
+    edits.copies_on(encoded, changes[..count], copied, change.start)
+    edits.copies_on(text, renames[..count], done, rename.start)
+    spells_both(
+      edited(encoded, changes[..count], copied),
+      edited(text, renames[..count], done),
+      encoded[copied..change.start],
+      text[done..rename.start],
+    )
+    spells_both(
+      edited(encoded, changes[..count], change.start),
+      edited(text, renames[..count], rename.start),
+      change.replacement,
+      rename.replacement,
+    )
+  }
+}
+
+proof fn gap_decodes(encoded: [u8], from: Int, to: Int, text: [u8], text_from: Int, text_to: Int) {
+  require 0 <= from <= to <= encoded.size, 0 <= text_from <= text_to <= text.size
+  require text_of(encoded[from..]) == text[text_from..], text_of(encoded[to..]) == text[text_to..]
+  require is_closed(encoded[..to])
+  claim spells(encoded[from..to], text[text_from..text_to])
+
+  end_is_closed(encoded[..to], from)
+  prove encoded[..to][from..] == encoded[from..to]
+  decodes_in_two(encoded[from..to], encoded[to..])
+  prove encoded[from..to] + encoded[to..] == encoded[from..]
+  prove text_of(encoded[from..to]) == text[text_from..][..text_to - text_from]
+}
+
+proof fn renames_decode(encoded: [u8], origins: [Size], renames: [Edit], changes: [Edit]) {
+  text = text_of(encoded)
+
+  require origins.size == text.size, are_origins(origins, encoded, text)
+  require are_encoded(changes, renames, origins)
+  require every rename in renames {
+    starts_line(text, rename.start) and rename.start <= rename.end
+  }
+
+  require every index in 1..renames.size { renames[index - 1].end <= renames[index].start }
+
+  claim text_of(edited(encoded, changes, encoded.size)) == edited(text, renames, text.size)
+
+  keys_decode(encoded, origins, renames, changes)
+  edits.copies_on(encoded, changes, last_end(changes), encoded.size)
+  edits.copies_on(text, renames, last_end(renames), text.size)
+  decodes_in_two(edited(encoded, changes, last_end(changes)), encoded[last_end(changes)..])
+}
