@@ -3,6 +3,7 @@ import codec
 import system
 import extra/mime
 import ./aliases { Aliases }
+import ./base64
 import ./patch
 import ./quoted_printable
 import ./trailers
@@ -46,18 +47,13 @@ fn line_ending(text: [u8]) -> Str {
   if text.contains("\r\n") { "\r\n" } else { "\n" }
 }
 
-// Keeps the width of the lines, so that those above the first renamed key come out the same.
 fn normalize_base64(body: [u8], newline: Str, aliases: Aliases) -> Normalized {
+  proved require newline == "\n" or newline == "\r\n"
+
   text = codec.from_base64_wrapped(body) else fail Obstacle.undecodable
   normalized = normalize_text(text, aliases)
   if normalized.renames.is_empty() { return Normalized { ..normalized, bytes: copy body } }
-
-  (first_line, other_lines) = body.trim().cut('\n')
-  width = if other_lines is none { 76 } else { first_line.trim().size.round_up(4) }
-  encoded = codec.base64_wrapped(normalized.bytes, width, newline)
-  above = body[..body.size - body.trim_start().size]
-  below = body[body.trim_end().size..]
-  Normalized { ..normalized, bytes: concat([above, encoded.trim_end(), below]) }
+  Normalized { ..normalized, bytes: base64.rewrite(body, normalized.bytes, newline) }
 }
 
 // The commit message is in the first part, whether the patch is inline or attached.
