@@ -29,6 +29,16 @@ fn with_findings(take bytes: List<u8>, text: [u8], scan: trailers.Scan) -> Norma
   Normalized { bytes, renames, unknown: scan.unknown }
 }
 
+type Encoding = plain | base64 | quoted_printable
+
+spec fn decoded(body: [u8], encoding: Encoding) -> [u8]? {
+  match encoding {
+    :plain => some(body)
+    :base64 => codec.base64_decoded_across_spaces(body)
+    :quoted_printable => some(quoted_printable.text_of(body))
+  }
+}
+
 fn normalize_text(text: [u8], aliases: Aliases) -> Normalized {
   patch.Normalized { bytes, scan } = patch.normalize(text, aliases)
   with_findings(bytes, text, scan)
@@ -37,14 +47,9 @@ fn normalize_text(text: [u8], aliases: Aliases) -> Normalized {
 fn normalize_quoted_printable(body: [u8], newline: Str, aliases: Aliases) -> Normalized {
   proved require newline == "\n" or newline == "\r\n"
 
-  decoded = quoted_printable.decode(body)
-  scan = patch.normalize(decoded.text, aliases).scan
-  bytes = decoded.rename_keys(scan.renames, newline)
-  with_findings(bytes, decoded.text, scan)
-}
-
-fn line_ending(text: [u8]) -> Str {
-  if text.contains("\r\n") { "\r\n" } else { "\n" }
+  sent = quoted_printable.decode(body)
+  scan = patch.normalize(sent.text, aliases).scan
+  with_findings(sent.rename_keys(scan.renames, newline), sent.text, scan)
 }
 
 fn normalize_base64(body: [u8], newline: Str, aliases: Aliases) -> Normalized {
@@ -56,12 +61,34 @@ fn normalize_base64(body: [u8], newline: Str, aliases: Aliases) -> Normalized {
   Normalized { ..normalized, bytes: base64.rewrite(body, normalized.bytes, newline) }
 }
 
+fn normalize_body(body: [u8], encoding: Encoding, newline: Str, aliases: Aliases) -> Normalized {
+  proved require newline == "\n" or newline == "\r\n"
+  claim if decoded(body, encoding) is some(text) {
+    succeeds
+      and decoded(result.bytes, encoding) == some(patch.normalized(text, aliases))
+      and patch.is_normalized(patch.normalized(text, aliases), aliases)
+      and (result.renames.is_empty() or not patch.is_normalized(text, aliases))
+  } else {
+    fails :undecodable
+  }
+
+  claim if succeeds and result.renames.is_empty() { result.bytes == body }
+
+  match encoding {
+    :plain => normalize_text(body, aliases)
+    :base64 => normalize_base64(body, newline, aliases)
+    :quoted_printable => normalize_quoted_printable(body, newline, aliases)
+  }
+}
+
+fn line_ending(text: [u8]) -> Str {
+  if text.contains("\r\n") { "\r\n" } else { "\n" }
+}
+
 // The commit message is in the first part, whether the patch is inline or attached.
 fn first_part(part: mime.Part) -> read mime.Part {
   if part.is_multipart and not part.parts.is_empty() { first_part(part.parts[0]) } else { part }
 }
-
-type Encoding = plain | base64 | quoted_printable
 
 // Where a mail's text lies, and how it's written there.
 data TextPart { start: Size, end: Size, encoding: Encoding } where start <= end
@@ -94,16 +121,64 @@ fn may_be_misread(above: [u8], encoding: Encoding) -> Bool {
   encoding is :quoted_printable or not (above.ends_with("\n\n") or above.ends_with("\n\r\n"))
 }
 
+// Whether `written` is `sent` with its text normalized. The header fields, the other parts and all
+// else around the text are the same bytes.
+spec fn is_rewritten(sent: [u8], part: TextPart, written: [u8], aliases: Aliases) -> Bool {
+  new_end = part.end + written.size - sent.size
+  part.end <= sent.size
+    and part.start <= new_end
+    and written[..part.start] == sent[..part.start]
+    and written[new_end..] == sent[part.end..]
+    and decoded(sent[part.start..part.end], part.encoding) is some(text)
+    and decoded(written[part.start..new_end], part.encoding)
+      == some(patch.normalized(text, aliases))
+}
+
+spec fn is_normalized(mail: [u8], part: TextPart, aliases: Aliases) -> Bool {
+  part.end <= mail.size
+    and decoded(mail[part.start..part.end], part.encoding) is some(text)
+    and patch.is_normalized(text, aliases)
+}
+
+// Whether extra/mime finds the new text where it was put.
+pub spec fn text_stays(sent: [u8], written: [u8]) -> Bool {
+  (find_text(sent) catch _ { none }) is some(part)
+    and (find_text(written) catch _ { none }) is some(found)
+    and found.start == part.start
+    and found.encoding == part.encoding
+    and written.size - found.end == sent.size - part.end
+}
+
+pub proof fn second_run_changes_nothing(mail: [u8], aliases: Aliases) {
+  claim if normalize(mail, aliases) returns once and text_stays(mail, once.bytes) {
+    if normalize(once.bytes, aliases) returns twice { twice.bytes == once.bytes }
+  }
+}
+
 pub fn normalize(mail: [u8], aliases: Aliases) -> Normalized {
-  part = find_text(mail)
-  (above, sent, below) = (mail[..part.start], mail[part.start..part.end], mail[part.end..])
-  body = match part.encoding {
-    :plain => normalize_text(sent, aliases)
-    :base64 => normalize_base64(sent, line_ending(above), aliases)
-    :quoted_printable => normalize_quoted_printable(sent, line_ending(above), aliases)
+  claim if succeeds { is_rewritten(mail, find_text(mail), result.bytes, aliases) }
+
+  // What it returns needs no change, and a mail that needs none is returned as it is.
+  claim if succeeds and text_stays(mail, result.bytes) {
+    is_normalized(result.bytes, find_text(result.bytes), aliases)
   }
 
+  claim if find_text(mail) returns part and is_normalized(mail, part, aliases) {
+    succeeds and result.bytes == mail and result.renames.is_empty()
+  }
+
+  // A text that can be decoded is only ever refused if the new keys would move it.
+  claim if find_text(mail) returns part and fails {
+    body = mail.slice(part.start, part.end) else []
+    decoded(body, part.encoding) is none
+      or (fails :misread and may_be_misread(mail.first_items(part.start), part.encoding))
+  }
+
+  part = find_text(mail)
+  (above, sent, below) = (mail[..part.start], mail[part.start..part.end], mail[part.end..])
+  body = normalize_body(sent, part.encoding, line_ending(above), aliases)
   bytes = concat([above, body.bytes, below])
+  prove bytes[part.start..part.start + body.bytes.size] == body.bytes
   if not body.renames.is_empty() and may_be_misread(above, part.encoding) {
     new_part = TextPart { ..part, end: part.start + body.bytes.size }
     if not has_text_at(bytes, new_part) { fail Obstacle.misread }
