@@ -7,6 +7,7 @@ import extra/mbox
 import extra/mime
 import ./aliases { Aliases }
 import ./mail
+import ./paragraphs { is_blank }
 import ./summary { Summary }
 
 const chunk_size = 64 << 10
@@ -30,13 +31,20 @@ fn new_reader() -> mbox.Reader {
 
 // Cuts the file into entries, each of which is a separator line and the mail below it.
 fn split(file: [u8]) -> List<[u8]> {
+  // The entries make up the whole file, whatever the reader says, unless it finds no message.
+  claim if succeeds { result.is_empty() or result.flat_map(entry => entry) == file }
+
   var reader = new_reader(), fed = 0
-  var entries = List<[u8]>(), start = 0
+  if reader.next(() => next_chunk(file, edit fed)) is none { return [] }
+  var entries = List<[u8]>(), start = 0, end = reader.offset()
   while reader.next(() => next_chunk(file, edit fed)) is not none {
-    entries.push(file[start..reader.offset()])
-    start = reader.offset()
+    invariant 0 <= start <= file.size and entries.flat_map(entry => entry) == file[..start]
+
+    entries.push(file[start..end])
+    (start, end) = (end, reader.offset())
   }
 
+  entries.push(file[start..])
   entries
 }
 
@@ -75,27 +83,45 @@ fn would_split(separator: [u8], message: [u8]) -> Bool {
 
 // Returns an entry's separator line and its mail. The file's first may have blank lines above it.
 fn cut_separator(entry: [u8]) -> ([u8], [u8]) {
+  claim result.0 + result.1 == entry
+  claim result.1.is_empty() or (result.0.ends_with("\n") and not is_blank(result.0))
+
   (_, below_separator) = entry.trim_start().cut('\n')
   message = below_separator else []
   (entry[..entry.size - message.size], message)
 }
 
-// Appends the normalized entry to `output`. If it fails, it has changed nothing.
-fn add_entry(edit output: Normalized, entry: [u8], has_length: Bool, aliases: Aliases) {
+// Returns the entry's mail, normalized.
+fn normalize_entry(entry: [u8], has_length: Bool, aliases: Aliases) -> mail.Normalized {
+  spec message_in = cut_separator(entry).1
+  claim if succeeds {
+    mail.normalize(message_in, aliases) returns it and it.bytes == result.bytes
+  }
+
+  // Only a Content-Length or a From line can stop a mail here.
+  claim if mail.normalize(message_in, aliases) returns it and fails {
+    (has_length and it.bytes.size != message_in.size) or it.bytes.contains("\nFrom ")
+  }
+
   (separator, message) = cut_separator(entry)
   normalized = mail.normalize(message, aliases)
+  if has_length and normalized.bytes.size != message.size and relies_on_length(entry) {
+    fail mail.Obstacle.relies_on_length
+  }
 
-  // The header is above the final paragraph, so its Content-Length isn't brought up to date.
-  has_stale_length = has_length and normalized.bytes.size != message.size
-  if has_stale_length and relies_on_length(entry) { fail mail.Obstacle.relies_on_length }
   if not normalized.renames.is_empty() and would_split(separator, normalized.bytes) {
     fail mail.Obstacle.misread
   }
 
-  if has_stale_length { output.summary.add_stale_length() }
-  output.bytes.extend(separator)
-  output.bytes.extend(normalized.bytes)
-  output.summary.add(normalized)
+  normalized
+}
+
+// What an entry has to become: its own separator line and its normalized mail, or itself if that
+// has to be skipped.
+spec fn rewritten(entry: [u8], aliases: Aliases) -> [u8] {
+  (separator, message) = cut_separator(entry)
+  normalized = normalize_entry(entry, has_length_field(message), aliases) catch _ { none }
+  if normalized is some(it) { separator + it.bytes } else { entry }
 }
 
 // A reader ignores a wrong Content-Length, unless it happens to end at a later separator line.
@@ -106,25 +132,48 @@ fn check_nothing_merged(output: [u8], entry_sizes: [Size]) {
 }
 
 pub fn normalize(file: [u8], aliases: Aliases) -> Normalized {
+  // Each entry is written once, whole and in order, and nothing else is.
+  claim if succeeds {
+    result.bytes
+      == if split(file).is_empty() {
+        file
+      } else {
+        split(file).flat_map(entry => rewritten(entry, aliases))
+      }
+  }
+
   entries = split(file)
   if entries.is_empty() {
     return Normalized { bytes: copy file, summary: Summary.new() }
   }
 
-  var output = Normalized { bytes: [], summary: Summary.new() }
+  var bytes = List<u8>(), summary = Summary.new()
   var sizes = List<Size>(), has_any_length = false, is_any_resized = false
-  for entry in entries {
-    (start, has_length) = (output.bytes.size, has_length_field(cut_separator(entry).1))
-    add_entry(edit output, entry, has_length, aliases) catch obstacle {
-      output.bytes.extend(entry)
-      output.summary.add_skipped(obstacle)
+  for index, entry in entries {
+    invariant bytes == entries[..index].flat_map(it => rewritten(it, aliases))
+
+    (separator, message) = cut_separator(entry)
+    has_length = has_length_field(message)
+    has_any_length = has_any_length or has_length
+    normalized = normalize_entry(entry, has_length, aliases) catch obstacle {
+      bytes.extend(entry)
+      sizes.push(entry.size)
+      summary.add_skipped(obstacle)
+      continue
     }
 
-    sizes.push(output.bytes.size - start)
-    has_any_length = has_any_length or has_length
-    is_any_resized = is_any_resized or output.bytes.size - start != entry.size
+    bytes.extend(separator)
+    bytes.extend(normalized.bytes)
+    sizes.push(separator.size + normalized.bytes.size)
+    summary.add(normalized)
+
+    // The header is above the final paragraph, so its Content-Length isn't brought up to date.
+    if normalized.bytes.size != message.size {
+      is_any_resized = true
+      if has_length { summary.add_stale_length() }
+    }
   }
 
-  if has_any_length and is_any_resized { check_nothing_merged(output.bytes, sizes) }
-  output
+  if has_any_length and is_any_resized { check_nothing_merged(bytes, sizes) }
+  Normalized { bytes, summary }
 }
