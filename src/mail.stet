@@ -110,8 +110,8 @@ fn find_text(mail: [u8]) -> TextPart {
   TextPart { start: part.body_start, end: part.end, encoding }
 }
 
-fn has_text_at(mail: [u8], part: TextPart) -> Bool {
-  (find_text(mail) catch _ { none }) == part
+fn text_part(mail: [u8]) -> TextPart? {
+  find_text(mail) catch _ { none }
 }
 
 // If no blank line ends the header, a new key may be taken for one of its fields. In
@@ -142,8 +142,8 @@ spec fn is_normalized(mail: [u8], part: TextPart, aliases: Aliases) -> Bool {
 
 // Whether extra/mime finds the new text where it was put.
 pub spec fn text_stays(sent: [u8], written: [u8]) -> Bool {
-  (find_text(sent) catch _ { none }) is some(part)
-    and (find_text(written) catch _ { none }) is some(found)
+  text_part(sent) is some(part)
+    and text_part(written) is some(found)
     and found.start == part.start
     and found.encoding == part.encoding
     and written.size - found.end == sent.size - part.end
@@ -181,7 +181,7 @@ pub fn normalize(mail: [u8], aliases: Aliases) -> Normalized {
   prove bytes[part.start..part.start + body.bytes.size] == body.bytes
   if not body.renames.is_empty() and may_be_misread(above, part.encoding) {
     new_part = TextPart { ..part, end: part.start + body.bytes.size }
-    if not has_text_at(bytes, new_part) { fail Obstacle.misread }
+    if text_part(bytes) != new_part { fail Obstacle.misread }
   }
 
   Normalized { ..body, bytes }

@@ -10,6 +10,8 @@ import ./mail
 import ./paragraphs { is_blank }
 import ./summary { Summary }
 
+part proofs/mailbox
+
 const chunk_size = 64 << 10
 
 pub data Normalized { bytes: List<u8>, summary: Summary }
@@ -116,12 +118,16 @@ fn normalize_entry(entry: [u8], has_length: Bool, aliases: Aliases) -> mail.Norm
   normalized
 }
 
+// This is none if the entry is skipped. Only claims use it.
+fn normalized_mail(entry: [u8], aliases: Aliases) -> mail.Normalized? {
+  normalize_entry(entry, has_length_field(cut_separator(entry).1), aliases) catch _ { none }
+}
+
 // What an entry has to become: its own separator line and its normalized mail, or itself if that
 // has to be skipped.
 spec fn rewritten(entry: [u8], aliases: Aliases) -> [u8] {
-  (separator, message) = cut_separator(entry)
-  normalized = normalize_entry(entry, has_length_field(message), aliases) catch _ { none }
-  if normalized is some(it) { separator + it.bytes } else { entry }
+  normalized = normalized_mail(entry, aliases) else return entry
+  cut_separator(entry).0 + normalized.bytes
 }
 
 // A reader ignores a wrong Content-Length, unless it happens to end at a later separator line.
@@ -176,4 +182,35 @@ pub fn normalize(file: [u8], aliases: Aliases) -> Normalized {
 
   if has_any_length and is_any_resized { check_nothing_merged(bytes, sizes) }
   Normalized { bytes, summary }
+}
+
+// Whether extra/mbox and extra/mime read the output as they read the file: they find each entry
+// that was written, with the same separator line, and its text where that was put.
+spec fn are_read_alike(sent: [[u8]], found: [[u8]], aliases: Aliases) -> Bool {
+  found.size == sent.size and every index, entry in found {
+    entry == rewritten(sent[index], aliases) and is_read_alike(sent[index], entry)
+  }
+}
+
+spec fn is_read_alike(sent: [u8], written: [u8]) -> Bool {
+  (before, after) = (cut_separator(sent), cut_separator(written))
+  written == sent or (after.0 == before.0 and mail.text_stays(before.1, after.1))
+}
+
+// Normalizing a normalized mailbox changes nothing.
+pub proof fn second_run_changes_nothing(file: [u8], aliases: Aliases) {
+  claim if normalize(file, aliases) returns once
+      and normalize(once.bytes, aliases) returns twice
+      and split(file) returns sent
+      and split(once.bytes) returns found
+      and are_read_alike(sent, found, aliases) {
+    twice.bytes == once.bytes
+  }
+
+  if split(file) returns sent
+      and normalize(file, aliases) returns once
+      and split(once.bytes) returns found
+      and are_read_alike(sent, found, aliases) {
+    rewrites_all_once(sent, found, aliases)
+  }
 }
