@@ -40,6 +40,13 @@ fn normalize(file: [u8], known: Aliases) -> mailbox.Normalized {
 }
 
 fn print_normalized(path: Path?, known: Aliases) -> Summary {
+  // It prints the normalized form of what it read, and nothing else.
+  claim if succeeds {
+    any io.Reader.read_all(_) returned file {
+      mailbox.normalize(file, known) returns normalized and io.printed() == normalized.bytes
+    }
+  }
+
   file = io.reader_or_stdin(path).read_all() catch e { fail read_failed(e) }
   normalized = normalize(file, known)
   io.with_stdout(add => add(normalized.bytes)) catch e { fail write_failed(e) }
@@ -50,6 +57,11 @@ fn print_normalized(path: Path?, known: Aliases) -> Summary {
 fn update_in_place(path: Path, known: Aliases) -> Summary {
   var totals: Summary? = none
   io.update(path, contents => {
+    // What it saves is the normalized form of what the file held.
+    claim if succeeds {
+      contents is some(file) and mailbox.normalize(file, known) returns it and result == it.bytes
+    }
+
     normalized = normalize(contents else fail io.error(path, :missing), known)
     totals = normalized.summary
     normalized.bytes
