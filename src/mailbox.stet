@@ -148,6 +148,9 @@ pub fn normalize(file: [u8], aliases: Aliases) -> Normalized {
       }
   }
 
+  // The condition of `second_run_changes_nothing` is always met.
+  tested claim if succeeds { are_read_alike(split(file), split(result.bytes), aliases) }
+
   entries = split(file)
   if entries.is_empty() {
     return Normalized { bytes: copy file, summary: Summary.new() }

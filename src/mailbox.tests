@@ -90,3 +90,53 @@ test "a mailbox is refused if a Content-Length would take in the next message" {
     message_number: 2,
   }
 }
+
+// Lines that a mailbox or a mail is parsed by, and keys that could become such lines.
+table Piece  | text: Str {
+  separator  | "From - \n"
+  blank      | "\n"
+  blank_crlf | "\r\n"
+  field      | "Subject: x\n"
+  length     | "Content-Length: 21\n"
+  multipart  | "Content-Type: multipart/mixed; boundary=b\n"
+  boundary   | "--b\n"
+  quoted     | "Content-Transfer-Encoding: quoted-printable\n"
+  base64     | "Content-Transfer-Encoding: base64\n"
+  encoded    | "YWNrZWQgYnk6IEEK\n"
+  growing    | "acked by:a@b\n"
+  shrinking  | "acked by           : A\n"
+  to_words   | "seen: A\n"
+  to_field   | "encoded as: base64\n"
+  indented   | " more\n"
+  from       | "From a=0A=0A"
+  soft_break | "=\n"
+  dashes     | "---\n"
+  index      | "Index: f\n"
+  signature  | "-- \n"
+}
+
+const piece_keys = "acked by = Acked-by\nseen = Seen by\nencoded as = Content-Transfer-Encoding"
+
+fn expect_stable(pieces: [Piece], known: Aliases) {
+  file = separator + pieces.map(piece => piece.text).join("")
+  once = normalize(file, known) catch MergeError(_) {
+    expect pieces.has(:length)
+    return
+  }
+
+  expect normalize(once.bytes, known).bytes == once.bytes
+  expect split(once.bytes).size == split(file).size
+}
+
+test "no message is split or merged, and a second run changes nothing" (pieces: List<Piece>) {
+  expect_stable(pieces, aliases.parse(piece_keys))
+}
+
+test "nor with any three lines above a blank line and a trailer" {
+  (known, first) = (aliases.parse(piece_keys), each(Piece.all))
+  for second in Piece.all {
+    for third in Piece.all {
+      expect_stable([first, second, third, :blank, :growing], known)
+    }
+  }
+}

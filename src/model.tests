@@ -33,7 +33,8 @@ table Ending | lines: Str {
 type Encoding = plain | base64 | quoted_printable
 data Mail { lines: List<Line>, ending: Ending, encoding: Encoding, has_crlf: Bool }
 
-fn model(lines: [Line]) -> List<Str> {
+// Returns where the final paragraph begins, if it's all trailers and continuations.
+fn trailers_start(lines: [Line]) -> Int? {
   var end = lines.size
   while end > 0 and lines[end - 1].role == :blank { end -= 1 }
   var start = end
@@ -41,9 +42,38 @@ fn model(lines: [Line]) -> List<Str> {
 
   paragraph = lines[start..end]
   is_trailers = paragraph.first()?.role == :trailer and paragraph.all(line => line.role != :prose)
-  List.filled_by(lines.size, at => {
-    if is_trailers and at >= start { lines[at].canonical } else { lines[at].text }
-  })
+  if is_trailers { start } else { none }
+}
+
+fn model(lines: [Line]) -> List<Str> {
+  start = trailers_start(lines) else lines.size
+  List.filled_by(lines.size, at => if at >= start { lines[at].canonical } else { lines[at].text })
+}
+
+// In the order that the summary lists them.
+const renames: List<(Line, Text)> = [
+  (:long, `"acked by me" -> Ack`),
+  (:recased, `"ACKED-BY" -> Acked-by`),
+  (:spaced, `"Signed Off BY" -> Signed-off-by`),
+  (:short, `"sob " -> Signed-off-by`),
+]
+
+fn summary_row(count: Int, label: Str) -> Text {
+  if count == 0 { "" } else { "\n{count.with_commas().pad_start(7)}  {label}" }
+}
+
+fn model_summary(mails: [Mail]) -> Text {
+  blocks = mails.map(mail => copy mail.lines[(trailers_start(mail.lines) else mail.lines.size)..])
+  changed = blocks.count(block => block.any(line => line.canonical != line.text))
+  lines = blocks.flat_map(block => block)
+  var report = "{mails.size.with_noun("message", "messages")}, {changed.with_commas()} changed"
+  if changed > 0 { report.add("\nKeys changed:") }
+  for (kind, label) in renames {
+    report.add(summary_row(lines.count(line => line == kind), label))
+  }
+
+  if lines.has(:unknown) { report.add("\nUnknown spellings:") }
+  report + summary_row(lines.count(line => line == :unknown), `"Not acked"`)
 }
 
 fn Mail.body(self, lines: [Str]) -> Text { lines.map(line => "{line}\n").join("") + @ending.lines }
@@ -66,7 +96,9 @@ fn normalized(file: [u8]) -> List<u8> { mailbox.normalize(file, aliases.parse(al
 
 fn expect_as_modeled(mails: [Mail]) {
   expected = mails.map(mail => mail.entry(model(mail.lines))).join("")
-  expect normalized(mails.map(mail => mail.as_sent()).join("")) == expected.bytes
+  output = mailbox.normalize(mails.map(mail => mail.as_sent()).join(""), aliases.parse(alias_file))
+  expect output.bytes == expected.bytes
+  expect output.summary.report() == model_summary(mails)
   expect normalized(expected) == expected.bytes
 }
 
