@@ -4,7 +4,6 @@
 // because `mbox.write` would reword separator lines, quote more lines and drop a header field.
 import system
 import extra/mbox
-import extra/mime
 import ./aliases { Aliases }
 import ./mail
 import ./paragraphs { is_blank }
@@ -69,8 +68,14 @@ fn relies_on_length(entry: [u8]) -> Bool {
   read_entry(entry, true).trim_end() != read_entry(entry, false).trim_end()
 }
 
+// Like the reader, this looks as far as the first empty line. extra/mime may stop at a stray one.
 fn has_length_field(message: [u8]) -> Bool {
-  mime.Headers.parse(message).get("content-length") is not none
+  for line in message.split('\n') {
+    if line is [] | ['\r'] { return false }
+    if line.cut(':').0.trim_end().equals_no_case_ascii("content-length") { return true }
+  }
+
+  false
 }
 
 // In encoded text, a change to a line that begins with "From " can make it a separator line.

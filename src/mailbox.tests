@@ -65,6 +65,13 @@ test "Content-Length is honored with CR LF, and with no blank line after the bod
   expect run(file).summary.report().starts_with("2 messages, 0 changed\nSkipped message 1")
 }
 
+test "Content-Length is honored below a line that isn't a field" {
+  (name, body) = (each("Content-Length", "CONTENT-length"), "Fix\n\n{separator}\nacked: A\n")
+  file = "{separator}Not a field\n{name}: {body.size}\n\n{body}\n"
+  expect normalized(file) == file
+  expect run(file).summary.report().starts_with("1 message, 0 changed\nSkipped message 1")
+}
+
 const spaced_key = "acked by = Acked-by\nacked by me and by all of the others = Ack"
 
 test "a message isn't changed if one of its lines would become a separator" {
@@ -139,4 +146,9 @@ test "nor with any three lines above a blank line and a trailer" {
       expect_stable([first, second, third, :blank, :growing], known)
     }
   }
+}
+
+test "nor with a Content-Length below a boundary" {
+  first: List<Piece> = [:to_words, :multipart, :growing, :to_words, :boundary, :length, :blank]
+  expect_stable(first + [:separator, :blank, :shrinking], aliases.parse(piece_keys))
 }
