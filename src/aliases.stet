@@ -111,8 +111,7 @@ fn table_lines(file: [u8]) -> List<[u8]> { (file.strip_prefix("\u{feff}") else f
 
 // Whether this line of the table gives this key, in lowercase, this meaning.
 spec fn defines(line: [u8], key: [u8], canonical: [u8]) -> Bool {
-  line.size <= 1 << 48
-    and (parse_line(line) catch _ { none }) is some((spelling, canonical_key))
+  (parse_line(line) catch _ { none }) is some((spelling, canonical_key))
     and canonical == canonical_key.bytes
     and (key == spelling.bytes.lower_ascii() or key == canonical.lower_ascii())
 }

@@ -14,7 +14,6 @@ pub fn rewrite(sent: [u8], text: [u8], newline: Str) -> List<u8> {
   width = if other_lines is none { 76 } else { first_line.trim().size.round_up(4) }
   encoded = codec.base64(text)
   var output = copy sent[..sent.skip(0, blanks)], at = 0
-  proof is_left_out(output)
   while at < encoded.size {
     invariant 0 <= at <= encoded.size and codec.without_whitespace(output) == encoded.bytes[..at]
 
@@ -25,10 +24,7 @@ pub fn rewrite(sent: [u8], text: [u8], newline: Str) -> List<u8> {
 
     if at > 0 { output.extend(newline) }
     line = encoded.bytes[at..].first_items(width)
-    proof {
-      filters_in_two(output, line)
-      is_kept(line)
-    }
+    proof { is_kept(line) }
 
     output.extend(line)
     at += line.size

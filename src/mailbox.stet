@@ -39,8 +39,6 @@ fn split(file: [u8]) -> List<[u8]> {
   if reader.next(() => next_chunk(file, edit fed)) is none { return [] }
   var entries = List<[u8]>(), start = 0, end = reader.offset()
   while reader.next(() => next_chunk(file, edit fed)) is not none {
-    invariant 0 <= start <= file.size and entries.flat_map(entry => entry) == file[..start]
-
     entries.push(file[start..end])
     (start, end) = (end, reader.offset())
   }

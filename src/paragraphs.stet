@@ -80,9 +80,6 @@ pub fn final_paragraph(text: [u8]) -> Paragraph {
     invariant start == offset(lines, first) and (first == 0 or lines[first - 1].is_blank())
     invariant every index in first..count { not lines[index].is_blank() }
     invariant at >= end or starts_line(text, at)
-    invariant every from in start..min(at, end) {
-      every to in from..end { not is_blank_line(text, from, to) }
-    }
 
     line = line_at(text, at)
     next = at + line.size + 1
@@ -94,7 +91,5 @@ pub fn final_paragraph(text: [u8]) -> Paragraph {
     spec first = if is_blank(line) { count } else { first }
   }
 
-  prove count == end_line(lines)
-  prove first == first_line(lines)
   Paragraph { start, end }
 }

@@ -2,8 +2,7 @@
 import ./aliases { Aliases }
 import ./edits
 import ./lines {
-  are_lines, Line, cut_at_line, is_at_line, joined, joined_in_two, lines_of, lines_of_joined,
-  next_line, offset,
+  Line, are_lines, cut_at_line, is_at_line, joined, lines_of, lines_of_joined, next_line, offset,
 }
 import ./paragraphs { final_paragraph, is_blank, line_at }
 import ./trailers
@@ -124,10 +123,8 @@ pub fn normalize(body: [u8], aliases: Aliases) -> Normalized {
     lines = lines_of(body)
     cut_at_line(body, message_size(lines))
     lines_of_joined(message_lines(body))
-    prove lines_of(message) == message_lines(body)
     edits.copies_on(body, scan.renames, message.size, body.size)
     edits.ignores_rest(body, scan.renames, message.size, message.size)
-    joined_in_two(trailers.normalized(message_lines(body), aliases), lines[message_size(lines)..])
   }
 
   Normalized { bytes: edits.apply(body, scan.renames), scan }

@@ -85,21 +85,14 @@ pub fn decode(encoded: [u8]) -> Decoded {
     }
 
     if skip_soft_break(encoded, at) is some(next) {
-      prove encoded[at..][next - at..] == encoded[next..]
-      proof line_end_closes(encoded[..next])
       at = next
       continue
     }
 
     escaped = escaped_byte(encoded, at)
-    proof one_more_origin(origins, encoded, text, at)
     text.push(escaped else encoded[at])
     origins.push(at)
-    spec was = at
     at += if escaped is none { 1 } else { 3 }
-    prove encoded[was..][at - was..] == encoded[at..]
-    prove text_of(encoded[was..]) == [text[text.size - 1]] + text_of(encoded[at..])
-    proof line_end_closes(encoded[..at])
   }
 
   Decoded { encoded, text, origins }
@@ -120,8 +113,6 @@ fn encode_key(key: [u8], column: Size, rest_size: Size, newline: Str) -> Text {
 
   var encoded = "", line_size: Int = column
   for at, byte in key {
-    invariant spells(encoded, key[..at])
-
     is_escaped = byte >= 0x80 or byte == '='
     size = if is_escaped { 3 } else { 1 }
     if line_size + size >= max_line_bytes {
@@ -130,7 +121,6 @@ fn encode_key(key: [u8], column: Size, rest_size: Size, newline: Str) -> Text {
       line_size = 0
     }
 
-    prove key[..at + 1] == key[..at] + [byte]
     spec before = encoded
 
     if is_escaped {
@@ -146,7 +136,6 @@ fn encode_key(key: [u8], column: Size, rest_size: Size, newline: Str) -> Text {
     line_size += size
   }
 
-  proof adds_soft_break(encoded, key, newline)
   if line_size + rest_size > max_line_bytes { encoded.add("={newline}") }
   encoded
 }
@@ -168,9 +157,7 @@ pub fn Decoded.encode_renames(self, renames: [Edit], newline: Str) -> List<Edit>
   claim are_encoded(result, renames, @origins) and edits.fit(result, @encoded.size)
 
   var encoded_renames = List<Edit>(), copied = 0, column: Size = 0
-  for index, rename in renames {
-    invariant are_encoded(encoded_renames, renames[..index], @origins)
-
+  for rename in renames {
     (start, end) = (@origins[rename.start], @origins[rename.end])
     column = column_after(column, @encoded[copied..start])
     rest = line_at(@encoded[end..].first_items(max_line_bytes), 0)

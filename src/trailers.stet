@@ -3,8 +3,7 @@ import ./aliases { Aliases }
 import ./edits { Edit, edited }
 import ./keys
 import ./lines {
-  are_lines, Line, cut_at_line, is_at_line, joined, joined_in_two, line_lies_at_offset, lines_of,
-  next_line, offset,
+  Line, cut_at_line, is_at_line, joined, joined_in_two, line_lies_at_offset, lines_of, next_line,
 }
 import ./paragraphs { end_line, final_paragraph, first_line, line_at, starts_line }
 

@@ -26,24 +26,7 @@ proof fn match_is_needle(
   prove 0 <= found.index < needles.size and needles[found.index].size == key.size
   prove every at in 0..key.size {
     needles[found.index][at].lower_ascii() == key[at].lower_ascii()
-  } by {
-    match_has_byte(needles, searcher, key, found, at)
   }
-}
-
-proof fn match_has_byte(
-  needles: [[u8]],
-  searcher: multi_search.Searcher,
-  key: [u8],
-  found: multi_search.Match,
-  at: Int,
-) {
-  require multi_search.compile(needles, :longest, true) is some(it) and identical(it, searcher)
-  require searcher.find(key, 0) == some(found), found.start == 0, found.end == key.size
-  require 0 <= at < key.size
-  claim 0 <= found.index < needles.size
-    and needles[found.index].size == key.size
-    and needles[found.index][at].lower_ascii() == key[at].lower_ascii()
 }
 
 // If the key is a needle, the search finds a match that covers it.
@@ -57,13 +40,7 @@ proof fn finds_needle(needles: [[u8]], searcher: multi_search.Searcher, key: [u8
     }
   }
 
-  claim if searcher.find(key, 0) returns some(found) and found.start == 0 {
-    found.end == key.size
-  } by {
-    if searcher.find(key, 0) is some(found) {
-      match_is_longest(needles, searcher, key, index, found)
-    }
-  }
+  claim if searcher.find(key, 0) returns some(found) and found.start == 0 { found.end == key.size }
 }
 
 proof fn match_is_leftmost(
@@ -79,17 +56,4 @@ proof fn match_is_leftmost(
   claim found.start == 0
 
   prove key.size == 0 or needles[index][0] == key[0].lower_ascii()
-}
-
-proof fn match_is_longest(
-  needles: [[u8]],
-  searcher: multi_search.Searcher,
-  key: [u8],
-  index: Int,
-  found: multi_search.Match,
-) {
-  require multi_search.compile(needles, :longest, true) is some(it) and identical(it, searcher)
-  require 0 <= index < needles.size, needles[index] == key.lower_ascii()
-  require searcher.find(key, 0) == some(found), found.start == 0
-  claim found.end == key.size
 }

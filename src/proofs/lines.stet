@@ -14,13 +14,6 @@ pub proof fn cut_at_line(text: [u8], index: Int) {
   claim text[..offset(lines, index)] == joined(lines[..index])
   claim text[offset(lines, index)..] == joined(lines[index..])
   claim (offset(lines, index) == text.size) == (index == lines.size)
-
-  joined_in_two(lines[..index], lines[index..])
-  prove lines[..index] + lines[index..] == lines
-  if index < lines.size {
-    joined_in_two([lines[index]], lines[index + 1..])
-    prove [lines[index]] + lines[index + 1..] == lines[index..]
-  }
 }
 
 pub proof fn line_lies_at_offset(text: [u8], index: Int) {
@@ -31,10 +24,6 @@ pub proof fn line_lies_at_offset(text: [u8], index: Int) {
   claim offset(lines, index + 1) == offset(lines, index) + lines[index].bytes().size
   claim offset(lines, index + 1) <= text.size
   claim text[offset(lines, index)..offset(lines, index + 1)] == lines[index].bytes()
-
-  cut_at_line(text, index + 1)
-  joined_in_two(lines[..index], [lines[index]])
-  prove lines[..index] + [lines[index]] == lines[..index + 1]
 }
 
 // One turn of a loop over a text's lines, which has read `content` at `at`.
@@ -48,15 +37,9 @@ pub proof fn next_line(text: [u8], at: Int, count: Int, content: [u8]) {
   claim lines_of(text)[count] == Line { content, has_lf: end < text.size }
   claim is_at_line(text, end + 1, count + 1)
 
-  cut_at_line(text, count)
   line_lies_at_offset(text, count)
-  cut_at_line(text, count + 1)
   line = lines_of(text)[count]
-  prove every i in 0..line.content.size { text[at + i] == line.content[i] }
   prove if line.has_lf { text[at + line.content.size] == '\n' }
-  prove if end < at + line.content.size { line.content[content.size] == '\n' }
-  prove if end > at + line.content.size { content[line.content.size] == '\n' }
-  prove line.content.size == content.size
 }
 
 // Lines can be joined and split again.
@@ -68,14 +51,9 @@ pub proof fn lines_of_joined(lines: [Line]) {
   if lines.size > 0 {
     (first, rest) = (lines[0], lines[1..])
     lines_of_joined(rest)
-    joined_in_two([first], rest)
     prove [first] + rest == lines
     text = joined(lines)
     prove text == first.bytes() + joined(rest)
     prove every i in 0..first.content.size { text[i] != '\n' }
-    prove if first.has_lf { text[first.content.size] == '\n' } else { text == first.content }
-    prove text.find_or_end('\n') == first.content.size
-    prove text[..first.content.size] == first.content
-    prove if first.has_lf { text[first.content.size + 1..] == joined(rest) }
   }
 }

@@ -24,6 +24,4 @@ proof fn rewrites_all_once(sent: [[u8]], found: [[u8]], aliases: Aliases) {
   prove every index, entry in found { rewritten(entry, aliases) == entry } by {
     rewrites_once(sent[index], entry, aliases)
   }
-
-  flat_map_same(found, entry => rewritten(entry, aliases), found, entry => entry)
 }

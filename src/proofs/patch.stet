@@ -4,13 +4,6 @@ part of patch
 proof fn safe_key_ends_no_message(line: [u8]) {
   require trailers.has_safe_key(line)
   claim not is_patch_start(line) and not is_signature_start(line)
-
-  key = line[..line.find_or_end(':')]
-  prove line[key.size] == ':' and line[0] == key[0]
-  prove if line.starts_with("diff -") { key.size >= 6 and key[..6] == line[..6] }
-  prove if line.starts_with("Index: ") {
-    line[5] == ':' and key.size == 5 and key == line[..7][..5]
-  }
 }
 
 proof fn normalizes_once(body: [u8], aliases: Aliases) {

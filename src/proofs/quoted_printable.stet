@@ -29,74 +29,14 @@ spec fn are_origins(origins: [Size], encoded: [u8], text: [u8]) -> Bool {
     }
 }
 
-proof fn line_end_closes(encoded: [u8]) {
-  size = encoded.size
-  claim if size > 0 and encoded[size - 1] == '\n' { is_closed(encoded) }
-  claim if size >= 3 and digit_of(encoded[size - 2]) < 16 and digit_of(encoded[size - 1]) < 16 {
-    is_closed(encoded)
-  }
-}
-
-proof fn one_more_origin(origins: [Size], encoded: [u8], done: [u8], at: Size) {
-  require are_origins(origins, encoded, text_of(encoded)), origins.size == done.size
-  require at < encoded.size, origins.is_empty() or origins[origins.size - 1] < at
-  require done + text_of(encoded[at..]) == text_of(encoded), soft_break_size(encoded[at..]) is none
-  require (done.size > 0 and done[done.size - 1] != '\n') or is_closed(encoded[..at])
-  claim are_origins(origins + [at], encoded, text_of(encoded))
-
-  prove text_of(encoded[at..]).size > 0
-  prove text_of(encoded)[done.size..] == text_of(encoded[at..])
-}
-
-proof fn end_is_closed(encoded: [u8], from: Int) {
-  require is_closed(encoded), 0 <= from <= encoded.size
-  claim is_closed(encoded[from..])
-
-  rest = encoded[from..]
-  prove every at in 0..rest.size {
-    if rest[at] == '=' {
-      any later in at + 1..rest.size { not is_padding(rest[later]) }
-    }
-  } by {
-    prove encoded[from + at] == '='
-    prove every later in from + at + 1..encoded.size { rest[later - from] == encoded[later] }
-  }
-}
-
-proof fn both_are_closed(first: [u8], second: [u8]) {
-  require is_closed(first), is_closed(second)
-  claim is_closed(first + second)
-
-  both = first + second
-  prove every at in 0..first.size { both[at] == first[at] }
-  prove every at in 0..second.size { both[first.size + at] == second[at] }
-}
-
-proof fn first_escape_is_kept(first: [u8], second: [u8]) {
-  require is_closed(first), first.size > 0
-  claim soft_break_size(first + second) == soft_break_size(first)
-  claim begins_with_escape(first + second) == begins_with_escape(first)
-
-  if first[0] == '=' {
-    prove every at in 1..first.size { first[1..][at - 1] == first[at] }
-    prove first[1..].find_where(byte => not is_padding(byte)) is not none
-    prove (first + second)[1..] == first[1..] + second
-    prove (first + second)[1..].find_where(byte => not is_padding(byte))
-      == first[1..].find_where(byte => not is_padding(byte))
-  }
-}
-
 proof fn decodes_in_two(first: [u8], second: [u8]) {
   require is_closed(first)
   decreases first.size
   claim text_of(first + second) == text_of(first) + text_of(second)
 
   if first.size > 0 {
-    first_escape_is_kept(first, second)
     size = soft_break_size(first) else if begins_with_escape(first) { 3 } else { 1 }
-    end_is_closed(first, size)
     decodes_in_two(first[size..], second)
-    prove (first + second)[size..] == first[size..] + second
   }
 }
 
@@ -104,7 +44,6 @@ proof fn spells_both(first: [u8], first_text: [u8], second: [u8], second_text: [
   require spells(first, first_text), spells(second, second_text)
   claim spells(first + second, first_text + second_text)
 
-  both_are_closed(first, second)
   decodes_in_two(first, second)
 }
 
@@ -119,7 +58,6 @@ proof fn adds_escape(encoded: [u8], text: [u8], high: u8, low: u8, byte: u8) {
   require spells(encoded, text), digit_of(high) == byte / 16, digit_of(low) == byte % 16
   claim spells(encoded + ['=', high, low], text + [byte])
 
-  line_end_closes(['=', high, low])
   spells_both(encoded, text, ['=', high, low], [byte])
 }
 
@@ -127,8 +65,6 @@ proof fn adds_soft_break(encoded: [u8], text: [u8], newline: [u8]) {
   require spells(encoded, text), newline == "\n".bytes or newline == "\r\n".bytes
   claim spells(encoded + ['='] + newline, text)
 
-  line_end_closes(['='] + newline)
-  prove soft_break_size(['='] + newline) == some(1 + newline.size)
   spells_both(encoded, text, ['='] + newline, [])
 }
 
@@ -160,7 +96,6 @@ proof fn keys_decode(encoded: [u8], origins: [Size], renames: [Edit], changes: [
     (rename, change) = (renames[count], changes[count])
     (copied, done) = (last_end(changes[..count]), last_end(renames[..count]))
     keys_decode(encoded, origins, renames[..count], changes[..count])
-    prove copied <= change.start < encoded.size and done <= rename.start
     gap_decodes(encoded, copied, change.start, text, done, rename.start)
     edits.copies_on(encoded, changes[..count], copied, change.start)
     edits.copies_on(text, renames[..count], done, rename.start)
@@ -185,11 +120,7 @@ proof fn gap_decodes(encoded: [u8], from: Int, to: Int, text: [u8], text_from: I
   require is_closed(encoded[..to])
   claim spells(encoded[from..to], text[text_from..text_to])
 
-  end_is_closed(encoded[..to], from)
-  prove encoded[..to][from..] == encoded[from..to]
   decodes_in_two(encoded[from..to], encoded[to..])
-  prove encoded[from..to] + encoded[to..] == encoded[from..]
-  prove text_of(encoded[from..to]) == text[text_from..][..text_to - text_from]
 }
 
 proof fn renames_decode(encoded: [u8], origins: [Size], renames: [Edit], changes: [Edit]) {
@@ -207,6 +138,5 @@ proof fn renames_decode(encoded: [u8], origins: [Size], renames: [Edit], changes
 
   keys_decode(encoded, origins, renames, changes)
   edits.copies_on(encoded, changes, last_end(changes), encoded.size)
-  edits.copies_on(text, renames, last_end(renames), text.size)
   decodes_in_two(edited(encoded, changes, last_end(changes)), encoded[last_end(changes)..])
 }

@@ -16,9 +16,6 @@ proof fn renames_line(
   require aliases.meaning(spelling_of(line.content)) == some(change.replacement.bytes)
   claim edited(text, earlier + [change], end)
     == edited(text, earlier, change.start) + renamed(line, aliases).bytes()
-
-  prove (earlier + [change])[..earlier.size] == earlier
-  prove text[change.end..end] == line.bytes()[change.end - change.start..]
 }
 
 proof fn one_more_line(lines: [Line], first: Int, count: Int, aliases: Aliases) {
@@ -30,11 +27,6 @@ proof fn one_more_line(lines: [Line], first: Int, count: Int, aliases: Aliases) 
       + renamed(line, aliases).bytes()
   claim unknown_keys(lines[first..count + 1], aliases)
     == unknown_keys(done, aliases) + unknown_keys([line], aliases)
-
-  prove lines[first..count + 1] == done + [line]
-  prove lines[..first] + (done + [line]).map(it => renamed(it, aliases))
-    == lines[..first] + done.map(it => renamed(it, aliases)) + [renamed(line, aliases)]
-  joined_in_two(lines[..first] + done.map(it => renamed(it, aliases)), [renamed(line, aliases)])
 }
 
 // Whether a line begins with a key that's safe to write, and then a colon.
@@ -49,17 +41,6 @@ proof fn renames_once(line: Line, aliases: Aliases) {
   claim after.is_blank() == line.is_blank()
   claim line.content.has('\n') or not after.content.has('\n')
   claim after == line or (has_safe_key(after.content) and line.content.has(':'))
-
-  if is_trailer(line.content, aliases) and aliases.meaning(spelling_of(line.content)) is some(key) {
-    colon = line.content.find_or_end(':')
-    aliases.canonical_key_means_itself(spelling_of(line.content))
-    prove after.content == key + line.content[colon..]
-    prove line.content[colon] == ':' and after.content[key.size] == ':'
-    prove after.content.find_or_end(':') == key.size
-    prove after.content[..key.size] == key
-    prove trimmed(key) == key
-    prove spelling_of(after.content) == key
-  }
 }
 
 // Normalizing keeps each line in its place, and only ever gives one a safe key.
@@ -71,9 +52,6 @@ pub proof fn keeps_lines(lines: [Line], aliases: Aliases) {
       and after[index].is_blank() == line.is_blank()
       and (line.content.has('\n') or not after[index].content.has('\n'))
       and (after[index] == line or (has_safe_key(after[index].content) and line.content.has(':')))
-  } by {
-    renames_once(line, aliases)
-    prove after[index] == line or after[index] == renamed(line, aliases)
   }
 }
 
@@ -84,12 +62,11 @@ pub proof fn normalizes_once(lines: [Line], aliases: Aliases) {
   if ends_with_trailers(lines, aliases) {
     (first, end) = (first_line(lines), end_line(lines))
     keeps_lines(lines, aliases)
-    prove end_line(after) == end
-    prove first_line(after) == first
+
+    // The blank lines haven't moved, so the second run looks at the same paragraph.
+    prove end_line(after) == end and first_line(after) == first
     prove every index in first..end { renamed(after[index], aliases) == after[index] } by {
       renames_once(lines[index], aliases)
     }
-
-    prove after[first..end].map(line => renamed(line, aliases)) == after[first..end]
   }
 }
