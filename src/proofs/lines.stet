@@ -38,8 +38,6 @@ pub proof fn next_line(text: [u8], at: Int, count: Int, content: [u8]) {
   claim is_at_line(text, end + 1, count + 1)
 
   line_lies_at_offset(text, count)
-  line = lines_of(text)[count]
-  prove if line.has_lf { text[at + line.content.size] == '\n' }
 }
 
 // Lines can be joined and split again.
@@ -52,8 +50,5 @@ pub proof fn lines_of_joined(lines: [Line]) {
     (first, rest) = (lines[0], lines[1..])
     lines_of_joined(rest)
     prove [first] + rest == lines
-    text = joined(lines)
-    prove text == first.bytes() + joined(rest)
-    prove every i in 0..first.content.size { text[i] != '\n' }
   }
 }
