@@ -158,6 +158,14 @@ pub proof fn second_run_changes_nothing(mail: [u8], aliases: Aliases) {
 pub fn normalize(mail: [u8], aliases: Aliases) -> Normalized {
   claim if succeeds { is_rewritten(mail, find_text(mail), result.bytes, aliases) }
 
+  // Quoted-printable is edited by `rename_keys`, which keeps the encoding of all but the keys.
+  claim if succeeds and find_text(mail) returns part and part.encoding is :quoted_printable {
+    (above, below) = (mail[..part.start], mail[part.end..])
+    sent = quoted_printable.decode(mail[part.start..part.end])
+    renames = patch.normalize(sent.text, aliases).scan.renames
+    result.bytes == above + sent.rename_keys(renames, line_ending(above)) + below
+  }
+
   // What it returns needs no change, and a mail that needs none is returned as it is.
   claim if succeeds and text_stays(mail, result.bytes) {
     is_normalized(result.bytes, find_text(result.bytes), aliases)
@@ -167,7 +175,7 @@ pub fn normalize(mail: [u8], aliases: Aliases) -> Normalized {
     succeeds and result.bytes == mail and result.renames.is_empty()
   }
 
-  // A text that can be decoded is only ever refused if the new keys would move it.
+  // A text that can be decoded is never refused, unless it's of a kind that may be misread.
   claim if find_text(mail) returns part and fails {
     body = mail.slice(part.start, part.end) else []
     decoded(body, part.encoding) is none
