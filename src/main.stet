@@ -75,6 +75,7 @@ fn update_in_place(path: Path, known: Aliases) -> Summary {
 fn run(options: Options) -> Summary {
   claim if not options.in_place { io.update never called }
   claim never uses files except [files.read, io.update]
+  claim never uses Stdout except [print_normalized]
 
   known = read_aliases(options.aliases.path())
   path = options.mailbox?.path()
