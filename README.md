@@ -19,7 +19,8 @@ The summary goes to standard error:
           1  "Looked At By"
 
 It exits with 0 if it wrote the mailbox, even with unknown spellings or skipped messages, 1 for a
-malformed table or mailbox, 2 for wrong arguments or an unreadable file, and 3 if it couldn't write.
+malformed table or mailbox, or one whose messages would merge, 2 for wrong arguments or an
+unreadable file, and 3 if it couldn't write.
 The mailbox is held in memory: 1 GB of patches takes about 2 GB, and two seconds.
 
 ## The alias table
@@ -42,20 +43,55 @@ multipart mails are read too. [NOTES.md](NOTES.md) has the details.
 
 ## What's proved, and what's tested
 
-Proved, for the decoded text of any one mail and any table:
-- Everything above the commit message's final paragraph, and everything below the commit message,
-  stays byte for byte as it was.
-- All that's ever replaced is the start of an unindented line, up to its first colon. So values and
-  continuations stay as they were.
-- Nothing changes unless each line of the final paragraph has a colon or is indented, and the first
-  isn't indented.
+### Proved
 
-It's also proved that the tool writes no file without `--in-place`.
+**The table,** if it's accepted:
+- Each line's spelling gets that line's key, in any case, and the table knows nothing else. Taking a
+  line apart at its `=`, and which tables are refused, are only tested.
+- A canonical key means itself, and has no colon, line break or other ASCII control character.
 
-Only tested, by examples, against a model, with damaged input and with `git am`:
-- Finding where the commit message ends, and telling a key from prose that has a colon in it.
-- That each known key gets its canonical form, and that the summary is right.
-- That a second run changes nothing.
-- Splitting the mailbox, finding and decoding each mail's text, and putting it all back together.
-  That includes writing the new keys into quoted-printable text.
+**A mail's decoded text,** for any text and any table:
+- The commit message ends at the line that NOTES.md says it does.
+- If every line of its final paragraph is a trailer or a continuation below one, by the rules in
+  NOTES.md, every known key there gets its canonical form. Otherwise nothing changes.
+- Nothing else changes: not the text above that paragraph, a value, a continuation or the patch.
+- A second run changes nothing.
+
+**A mail:**
+- All the bytes before and after its text, such as the header fields and the other parts, are kept.
+- The new text decodes to just what's described above, whether it's plain, base64 or
+  quoted-printable. In quoted-printable, the encoded bytes outside the renamed keys are kept too.
+- A mail that needs no change comes out byte for byte.
+
+**A mailbox:**
+- Its entries make up the whole file, and each is written once and in order: either as it was, if
+  it's skipped, or as its own separator line and its normalized mail. A file with no message is
+  copied.
+- A second run changes nothing, provided that it finds the same entries in the output, and each text
+  where it was put.
+
+**The command** prints or saves just the normalized form of the mailbox that it read, and writes no
+file without `--in-place`.
+
+The proofs rely on the claims of Stet's libraries, and say nothing of a run that panics. Where an
+entry or a text begins and ends, and how a text is encoded, is whatever extra/mbox and extra/mime
+say. Neither makes claims about that.
+
+### Checked at run time
+
+That the output is read as the input was. It's checked where a new key is known to be able to upset
+it, and otherwise only tested:
+- A changed mail is parsed again if it's quoted-printable, or has no blank line above its text. It's
+  skipped if the text has moved.
+- A changed mail with a line that begins with `From ` is skipped if it would be read as two.
+- If any message has a Content-Length and any has changed size, the output is split again, and the
+  mailbox is refused unless its messages are the same.
+
+### Only tested
+
+By examples, against a model, with damaged and rearranged input, and with `git am`:
+- Finding the messages and each one's text, and which messages are skipped.
+- The summary. Finding a message's unknown keys is proved, but not counting or printing them.
+- That quoted-printable stays within 76 bytes a line, and that base64 keeps its width.
+- Which files the arguments name, and the exit codes.
 - That `--in-place` leaves the old file or the new one after a crash or a failing disk.
