@@ -41,8 +41,8 @@
 - Only the first part of a multipart mail is read. A mail is skipped and reported if that part is
   HTML, isn't text or can't be decoded.
 - A mail is also skipped and reported if its new keys would change where its text begins or ends, as
-  when its header has no blank line and a new key would become a field, or a line of encoded text would
-  become a separator.
+  when its header has no blank line and a new key would become a field, or a line of encoded text
+  would become a separator.
 - A base64 text that changes is encoded again, so rules 1 and 2 hold for its decoded bytes. In
   quoted-printable, soft line breaks go before, in or after a new key that would make its line
   longer than 76 bytes.

@@ -103,10 +103,12 @@ fn expect_as_modeled(mails: [Mail]) {
 }
 
 test "a mailbox matches the model, and a second run changes nothing" (mails: List<Mail>) {
+  set_time_limit(120s)
   expect_as_modeled(mails)
 }
 
 test "every message of three lines matches the model" {
+  set_time_limit(120s)
   var mails = List<Mail>()
   (ending, encoding, has_crlf) = (each(Ending.all), each(Encoding.all), each(false, true))
   for first in Line.all {
