@@ -98,6 +98,15 @@ test "a mailbox is refused if a Content-Length would take in the next message" {
   }
 }
 
+// extra/mime takes these lines for the text, while extra/mbox takes them for the header.
+test "a mailbox is refused if a new key would be such a Content-Length" {
+  next = "From - \n\nA\n"
+  file = "{separator}Not a field\n \nsize: {next.size}\n\n{next}\n"
+  expect normalize(file, aliases.parse("size = Content-Length")) fails MergeError {
+    message_number: 1,
+  }
+}
+
 // Lines that a mailbox or a mail is parsed by, and keys that could become such lines.
 table Piece  | text: Str {
   separator  | "From - \n"
