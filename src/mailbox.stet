@@ -151,8 +151,8 @@ pub fn normalize(file: [u8], aliases: Aliases) -> Normalized {
       }
   }
 
-  // The condition of `second_run_changes_nothing` is always met.
-  tested claim if succeeds { are_read_alike(split(file), split(result.bytes), aliases) }
+  // No message is split or merged, and no text moves.
+  claim if succeeds { are_read_alike(split(file), split(result.bytes), aliases) }
 
   entries = split(file)
   if entries.is_empty() {
@@ -205,11 +205,7 @@ spec fn is_read_alike(sent: [u8], written: [u8]) -> Bool {
 
 // Normalizing a normalized mailbox changes nothing.
 pub proof fn second_run_changes_nothing(file: [u8], aliases: Aliases) {
-  claim if normalize(file, aliases) returns once
-      and normalize(once.bytes, aliases) returns twice
-      and split(file) returns sent
-      and split(once.bytes) returns found
-      and are_read_alike(sent, found, aliases) {
+  claim if normalize(file, aliases) returns once and normalize(once.bytes, aliases) returns twice {
     twice.bytes == once.bytes
   }
 
