@@ -67,8 +67,7 @@ multipart mails are read too. [NOTES.md](NOTES.md) has the details.
 - Its entries make up the whole file, and each is written once and in order: either as it was, if
   it's skipped, or as its own separator line and its normalized mail. A file with no message is
   copied.
-- A second run changes nothing, provided that it finds the same entries in the output, and each text
-  where it was put.
+- A second run finds as many messages, and changes nothing.
 
 **The command** prints or saves just the normalized form of the mailbox that it read, and writes no
 file without `--in-place`.
@@ -79,13 +78,11 @@ say. Neither makes claims about that.
 
 ### Checked at run time
 
-That the output is read as the input was. It's checked where a new key is known to be able to upset
-it, and otherwise only tested:
-- A changed mail is parsed again if it's quoted-printable, or has no blank line above its text. It's
-  skipped if the text has moved.
+That the output is read as the input was. The proofs about a second run rest on the first and the
+last of these:
+- A changed mail is parsed again, and is skipped if its text has moved.
 - A changed mail with a line that begins with `From ` is skipped if it would be read as two.
-- If any message has a Content-Length and any has changed size, the output is split again, and the
-  mailbox is refused unless its messages are the same.
+- The whole output is split again, and the mailbox is refused unless its messages are the same.
 
 ### Only tested
 

@@ -114,13 +114,6 @@ fn text_part(mail: [u8]) -> TextPart? {
   find_text(mail) catch _ { none }
 }
 
-// If no blank line ends the header, a new key may be taken for one of its fields. In
-// quoted-printable, a key may share a line with what could become a boundary. Other mails aren't
-// parsed twice, which would slow a run by a seventh.
-fn may_be_misread(above: [u8], encoding: Encoding) -> Bool {
-  encoding is :quoted_printable or not (above.ends_with("\n\n") or above.ends_with("\n\r\n"))
-}
-
 // Whether `written` is `sent` with its text normalized. The header fields, the other parts and all
 // else around the text are the same bytes.
 spec fn is_rewritten(sent: [u8], part: TextPart, written: [u8], aliases: Aliases) -> Bool {
@@ -150,8 +143,8 @@ pub spec fn text_stays(sent: [u8], written: [u8]) -> Bool {
 }
 
 pub proof fn second_run_changes_nothing(mail: [u8], aliases: Aliases) {
-  claim if normalize(mail, aliases) returns once and text_stays(mail, once.bytes) {
-    if normalize(once.bytes, aliases) returns twice { twice.bytes == once.bytes }
+  claim if normalize(mail, aliases) returns once and normalize(once.bytes, aliases) returns twice {
+    twice.bytes == once.bytes
   }
 }
 
@@ -167,19 +160,22 @@ pub fn normalize(mail: [u8], aliases: Aliases) -> Normalized {
   }
 
   // What it returns needs no change, and a mail that needs none is returned as it is.
-  claim if succeeds and text_stays(mail, result.bytes) {
-    is_normalized(result.bytes, find_text(result.bytes), aliases)
+  claim if succeeds {
+    text_stays(mail, result.bytes) and is_normalized(result.bytes, find_text(result.bytes), aliases)
   }
 
   claim if find_text(mail) returns part and is_normalized(mail, part, aliases) {
     succeeds and result.bytes == mail and result.renames.is_empty()
   }
 
-  // A text that can be decoded is never refused, unless it's of a kind that may be misread.
+  // A text that can be decoded is only refused if it would move.
   claim if find_text(mail) returns part and fails {
-    body = mail.slice(part.start, part.end) else []
-    decoded(body, part.encoding) is none
-      or (fails :misread and may_be_misread(mail.first_items(part.start), part.encoding))
+    above = mail.first_items(part.start)
+    sent = mail.slice(part.start, part.end) else []
+    decoded(sent, part.encoding) is none
+      or (fails :misread
+        and normalize_body(sent, part.encoding, line_ending(above), aliases) returns body
+        and not text_stays(mail, concat([above, body.bytes, mail[part.end..]])))
   }
 
   part = find_text(mail)
@@ -187,7 +183,9 @@ pub fn normalize(mail: [u8], aliases: Aliases) -> Normalized {
   body = normalize_body(sent, part.encoding, line_ending(above), aliases)
   bytes = concat([above, body.bytes, below])
   prove bytes[part.start..part.start + body.bytes.size] == body.bytes
-  if not body.renames.is_empty() and may_be_misread(above, part.encoding) {
+
+  // A new key could be taken for a header field, or turn its line into a boundary.
+  if not body.renames.is_empty() {
     new_part = TextPart { ..part, end: part.start + body.bytes.size }
     if text_part(bytes) != new_part { fail Obstacle.misread }
   }

@@ -90,6 +90,7 @@ fn would_split(separator: [u8], message: [u8]) -> Bool {
 fn cut_separator(entry: [u8]) -> ([u8], [u8]) {
   claim result.0 + result.1 == entry
   claim result.1.is_empty() or (result.0.ends_with("\n") and not is_blank(result.0))
+  claim every at in 0..result.0.size - 1 { entry[at] != '\n' or is_blank(entry[..at]) }
 
   (_, below_separator) = entry.trim_start().cut('\n')
   message = below_separator else []
@@ -135,8 +136,19 @@ spec fn rewritten(entry: [u8], aliases: Aliases) -> [u8] {
 
 // A reader ignores a wrong Content-Length, unless it happens to end at a later separator line.
 fn check_nothing_merged(output: [u8], entry_sizes: [Size]) {
-  for index, entry in split(output) {
-    if entry_sizes.get(index) != entry.size { fail MergeError { message_number: index + 1 } }
+  claim if split(output) returns found {
+    succeeds == (found.map(entry => entry.size) == entry_sizes)
+  } else {
+    fails
+  }
+
+  found_sizes = split(output).map(entry => entry.size)
+  for index in 0..max(found_sizes.size, entry_sizes.size) {
+    invariant found_sizes.first_items(index) == entry_sizes.first_items(index)
+
+    if found_sizes.get(index) != entry_sizes.get(index) {
+      fail MergeError { message_number: index + 1 }
+    }
   }
 }
 
@@ -151,22 +163,24 @@ pub fn normalize(file: [u8], aliases: Aliases) -> Normalized {
       }
   }
 
-  // No message is split or merged, and no text moves.
-  claim if succeeds { are_read_alike(split(file), split(result.bytes), aliases) }
+  // No message is split or merged.
+  claim if succeeds {
+    split(result.bytes).map(entry => entry.size)
+      == split(file).map(entry => rewritten(entry, aliases).size)
+  }
 
   entries = split(file)
   if entries.is_empty() {
     return Normalized { bytes: copy file, summary: Summary.new() }
   }
 
-  var bytes = List<u8>(), summary = Summary.new()
-  var sizes = List<Size>(), has_any_length = false, is_any_resized = false
+  var bytes = List<u8>(), summary = Summary.new(), sizes = List<Size>()
   for index, entry in entries {
     invariant bytes == entries[..index].flat_map(it => rewritten(it, aliases))
+    invariant sizes == entries[..index].map(it => rewritten(it, aliases).size)
 
     (separator, message) = cut_separator(entry)
     has_length = has_length_field(message)
-    has_any_length = has_any_length or has_length
     normalized = normalize_entry(entry, has_length, aliases) catch obstacle {
       bytes.extend(entry)
       sizes.push(entry.size)
@@ -180,39 +194,33 @@ pub fn normalize(file: [u8], aliases: Aliases) -> Normalized {
     summary.add(normalized)
 
     // The header is above the final paragraph, so its Content-Length isn't brought up to date.
-    if normalized.bytes.size != message.size {
-      is_any_resized = true
-      if has_length { summary.add_stale_length() }
-    }
+    if has_length and normalized.bytes.size != message.size { summary.add_stale_length() }
   }
 
-  if has_any_length and is_any_resized { check_nothing_merged(bytes, sizes) }
+  check_nothing_merged(bytes, sizes)
   Normalized { bytes, summary }
-}
-
-// Whether extra/mbox and extra/mime read the output as they read the file: they find each entry
-// that was written, with the same separator line, and its text where that was put.
-spec fn are_read_alike(sent: [[u8]], found: [[u8]], aliases: Aliases) -> Bool {
-  found.size == sent.size and every index, entry in found {
-    entry == rewritten(sent[index], aliases) and is_read_alike(sent[index], entry)
-  }
-}
-
-spec fn is_read_alike(sent: [u8], written: [u8]) -> Bool {
-  (before, after) = (cut_separator(sent), cut_separator(written))
-  written == sent or (after.0 == before.0 and mail.text_stays(before.1, after.1))
 }
 
 // Normalizing a normalized mailbox changes nothing.
 pub proof fn second_run_changes_nothing(file: [u8], aliases: Aliases) {
-  claim if normalize(file, aliases) returns once and normalize(once.bytes, aliases) returns twice {
-    twice.bytes == once.bytes
+  claim if normalize(file, aliases) returns once
+      and normalize(once.bytes, aliases) returns twice
+      and split(file) returns sent
+      and split(once.bytes) returns found {
+    found.size == sent.size and twice.bytes == once.bytes
   }
 
-  if split(file) returns sent
-      and normalize(file, aliases) returns once
-      and split(once.bytes) returns found
-      and are_read_alike(sent, found, aliases) {
-    rewrites_all_once(sent, found, aliases)
+  if normalize(file, aliases) returns once
+      and normalize(once.bytes, aliases) returns twice
+      and split(file) returns sent
+      and split(once.bytes) returns found {
+    prove found.size == sent.size
+    if not sent.is_empty() {
+      prove found.flat_map(entry => entry) == once.bytes
+      rewrites_all_once(sent, found, aliases)
+      prove twice.bytes == found.flat_map(entry => rewritten(entry, aliases))
+    }
+
+    prove twice.bytes == once.bytes
   }
 }

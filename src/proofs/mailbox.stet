@@ -1,14 +1,53 @@
-// Why a second run leaves each entry as it is.
+// Why a second run finds the entries that were written, and leaves each as it is.
 part of mailbox
 
+proof fn separator_stays(sent: [u8], written: [u8]) {
+  (separator, message) = (cut_separator(sent).0, cut_separator(sent).1)
+
+  require not message.is_empty(), written.starts_with(separator)
+
+  claim cut_separator(written).0 == separator
+
+  found = cut_separator(written).0
+  prove found.size >= separator.size by {
+    if found.size < separator.size { prove written[..found.size - 1] == sent[..found.size - 1] }
+  }
+
+  prove found.size <= separator.size by {
+    prove written[separator.size - 1] == '\n' and not is_blank(written[..separator.size - 1])
+  }
+}
+
+proof fn same_sizes_are_same_entries(sent: [[u8]], found: [[u8]], aliases: Aliases) {
+  require found.flat_map(entry => entry) == sent.flat_map(entry => rewritten(entry, aliases))
+  require found.size == sent.size
+  require every index, entry in found { entry.size == rewritten(sent[index], aliases).size }
+  decreases sent.size
+  claim every index, entry in found { entry == rewritten(sent[index], aliases) }
+
+  if sent.size > 0 {
+    last = sent.size - 1
+    (whole, above) = (found.flat_map(entry => entry), found[..last].flat_map(entry => entry))
+    written_above = sent[..last].flat_map(entry => rewritten(entry, aliases))
+    prove whole == above + found[last]
+    prove whole == written_above + rewritten(sent[last], aliases)
+    prove above == whole[..above.size] and written_above == whole[..above.size]
+    prove found[last] == whole[above.size..]
+      and rewritten(sent[last], aliases) == whole[above.size..]
+    same_sizes_are_same_entries(sent[..last], found[..last], aliases)
+  }
+}
+
 proof fn rewrites_once(sent: [u8], written: [u8], aliases: Aliases) {
-  require written == rewritten(sent, aliases), is_read_alike(sent, written)
+  require written == rewritten(sent, aliases)
   claim rewritten(written, aliases) == written
 
   if written != sent
       and normalized_mail(sent, aliases) is some(once)
       and normalized_mail(written, aliases) is some(twice) {
     (separator, message) = cut_separator(sent)
+    prove not message.is_empty()
+    separator_stays(sent, written)
     mail.second_run_changes_nothing(message, aliases)
     prove written[separator.size..] == once.bytes
     prove cut_separator(written).1 == once.bytes
@@ -18,9 +57,11 @@ proof fn rewrites_once(sent: [u8], written: [u8], aliases: Aliases) {
 }
 
 proof fn rewrites_all_once(sent: [[u8]], found: [[u8]], aliases: Aliases) {
-  require are_read_alike(sent, found, aliases)
+  require found.flat_map(entry => entry) == sent.flat_map(entry => rewritten(entry, aliases))
+  require found.map(entry => entry.size) == sent.map(entry => rewritten(entry, aliases).size)
   claim found.flat_map(entry => rewritten(entry, aliases)) == found.flat_map(entry => entry)
 
+  same_sizes_are_same_entries(sent, found, aliases)
   prove every index, entry in found { rewritten(entry, aliases) == entry } by {
     rewrites_once(sent[index], entry, aliases)
   }
