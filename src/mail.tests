@@ -17,6 +17,10 @@ test "a key isn't renamed if that would make it a header field" {
   expect normalize("acked by: A\nIndex: f\n\nacked by: B\n", known) fails :misread
 }
 
+test "nor if git am would then take it for the patch's author" {
+  expect normalize("Subject: x\n\nauthor: A\n---\n", aliases.parse("author = From")) fails :misread
+}
+
 test "a text with no blank line above it is still normalized" {
   expect normalized("Subject: x\nA fix\n\nacked: A\n") == "Subject: x\nA fix\n\nAcked-by: A\n"
 }

@@ -23,3 +23,10 @@ test "an empty commit message is left alone" {
   body = each("", "---\nacked: A\n")
   expect normalized(body) == body
 }
+
+// git format-patch --from and git send-email write these, for a patch by someone else.
+test "the header fields that begin a text aren't trailers" {
+  body = "From: Ann <ann@example.org>\n\n---\n"
+  expect normalize(body, aliases.parse("from = Original-author")).bytes == body.bytes
+  expect normalize(body, aliases.parse("")).scan.unknown.is_empty()
+}
