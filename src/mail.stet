@@ -4,6 +4,8 @@ import system
 import extra/mime
 import ./aliases { Aliases }
 import ./base64
+import ./inner_header
+import ./lines { lines_of }
 import ./patch
 import ./quoted_printable
 import ./trailers
@@ -73,6 +75,12 @@ fn normalize_body(body: [u8], encoding: Encoding, newline: Str, aliases: Aliases
   }
 
   claim if succeeds and result.renames.is_empty() { result.bytes == body }
+
+  // No trailer becomes the commit's author, subject or date.
+  claim if succeeds and decoded(body, encoding) is some(text) {
+    inner_header.size(lines_of(patch.normalized(text, aliases)))
+      == inner_header.size(lines_of(text))
+  }
 
   match encoding {
     :plain => normalize_text(body, aliases)

@@ -1,6 +1,7 @@
 // Finds the trailers of a commit message, and decides which of their keys to rename.
 import ./aliases { Aliases }
 import ./edits { Edit, edited }
+import ./inner_header
 import ./keys
 import ./lines {
   Line, cut_at_line, is_at_line, joined, joined_in_two, line_lies_at_offset, lines_of, next_line,
@@ -33,11 +34,18 @@ pub spec fn is_trailer(line: [u8], aliases: Aliases) -> Bool {
         and (colon + 1 == line.size or line[colon + 1].is_space())))
 }
 
+// Where the final paragraph begins, leaving out any header fields at the top of the text.
+pub spec fn first_trailer(lines: [Line]) -> Int {
+  claim first_line(lines) <= result <= end_line(lines)
+
+  min(max(first_line(lines), inner_header.size(lines)), end_line(lines))
+}
+
 // Whether each line of the final paragraph is a trailer, or is a continuation below one.
 pub spec fn ends_with_trailers(lines: [Line], aliases: Aliases) -> Bool {
-  every index in first_line(lines)..end_line(lines) {
+  every index in first_trailer(lines)..end_line(lines) {
     is_trailer(lines[index].content, aliases)
-      or (index > first_line(lines) and is_continuation(lines[index].content))
+      or (index > first_trailer(lines) and is_continuation(lines[index].content))
   }
 }
 
@@ -51,7 +59,7 @@ pub spec fn renamed(line: Line, aliases: Aliases) -> Line {
 // What a commit message has to become.
 pub spec fn normalized(lines: [Line], aliases: Aliases) -> [Line] {
   if not ends_with_trailers(lines, aliases) { return lines }
-  (first, end) = (first_line(lines), end_line(lines))
+  (first, end) = (first_trailer(lines), end_line(lines))
   lines[..first] + lines[first..end].map(line => renamed(line, aliases)) + lines[end..]
 }
 
@@ -117,7 +125,7 @@ pub spec fn is_rename(text: [u8], change: Edit, aliases: Aliases) -> Bool {
 // The result is empty unless the whole final paragraph is trailers and their continuations.
 pub fn scan(message: [u8], aliases: Aliases) -> Scan {
   spec lines = lines_of(message)
-  spec first = first_line(lines)
+  spec first = first_trailer(lines)
   claim edits.fit(result.renames, message.size)
   claim every rename in result.renames {
     rename.start >= final_paragraph(message).start and is_rename(message, rename, aliases)
