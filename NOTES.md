@@ -26,7 +26,8 @@
 ## Other rules
 - A commit message ends at the first line that is `---`, or begins with `--- FILE`, `diff -` or
   `Index: `. If there's none, it ends at the first `-- ` signature line. The subject and the other
-  header fields are never trailers.
+  header fields are never trailers. Nor are any `From:`, `Subject:` and `Date:` lines that begin the
+  text, which `git am` takes for the commit's own.
 - A line of only whitespace is blank. A continuation begins with a space or a tab.
 - `[name: note]` and `(cherry picked from …)` aren't trailers, so their paragraph is left alone, and
   none of its keys is in the summary.
@@ -41,7 +42,7 @@
 - Only the first part of a multipart mail is read. A mail is skipped and reported if that part is
   HTML, isn't text or can't be decoded.
 - A mail is also skipped and reported if its new keys would change where its text begins or ends, as
-  when its header has no blank line and a new key would become a field, or a line of encoded text
+  when a new key would become a header field or one of those three lines, or a line of encoded text
   would become a separator.
 - A base64 text that changes is encoded again, so rules 1 and 2 hold for its decoded bytes. In
   quoted-printable, soft line breaks go before, in or after a new key that would make its line

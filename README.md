@@ -51,7 +51,7 @@ multipart mails are read too. [NOTES.md](NOTES.md) has the details.
 - A canonical key means itself, and has no colon, line break or other ASCII control character.
 
 **A mail's decoded text,** for any text and any table:
-- The commit message ends at the line that NOTES.md says it does.
+- The commit message begins and ends at the lines that NOTES.md says it does.
 - If every line of its final paragraph is a trailer or a continuation below one, by the rules in
   NOTES.md, every known key there gets its canonical form. Otherwise nothing changes.
 - Nothing else changes: not the text above that paragraph, a value, a continuation or the patch.

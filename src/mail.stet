@@ -5,7 +5,6 @@ import extra/mime
 import ./aliases { Aliases }
 import ./base64
 import ./inner_header
-import ./lines { lines_of }
 import ./patch
 import ./quoted_printable
 import ./trailers
@@ -41,8 +40,15 @@ spec fn decoded(body: [u8], encoding: Encoding) -> [u8]? {
   }
 }
 
+// Normalizes a decoded text, unless the result would be misread.
+fn normalize_decoded(text: [u8], aliases: Aliases) -> patch.Normalized {
+  normalized = patch.normalize(text, aliases)
+  if inner_header.end(normalized.bytes) != inner_header.end(text) { fail Obstacle.misread }
+  normalized
+}
+
 fn normalize_text(text: [u8], aliases: Aliases) -> Normalized {
-  patch.Normalized { bytes, scan } = patch.normalize(text, aliases)
+  patch.Normalized { bytes, scan } = normalize_decoded(text, aliases)
   with_findings(bytes, text, scan)
 }
 
@@ -50,7 +56,7 @@ fn normalize_quoted_printable(body: [u8], newline: Str, aliases: Aliases) -> Nor
   proved require newline == "\n" or newline == "\r\n"
 
   sent = quoted_printable.decode(body)
-  scan = patch.normalize(sent.text, aliases).scan
+  scan = normalize_decoded(sent.text, aliases).scan
   with_findings(sent.rename_keys(scan.renames, newline), sent.text, scan)
 }
 
@@ -66,20 +72,22 @@ fn normalize_base64(body: [u8], newline: Str, aliases: Aliases) -> Normalized {
 fn normalize_body(body: [u8], encoding: Encoding, newline: Str, aliases: Aliases) -> Normalized {
   proved require newline == "\n" or newline == "\r\n"
   claim if decoded(body, encoding) is some(text) {
-    succeeds
-      and decoded(result.bytes, encoding) == some(patch.normalized(text, aliases))
-      and patch.is_normalized(patch.normalized(text, aliases), aliases)
-      and (result.renames.is_empty() or not patch.is_normalized(text, aliases))
+    succeeds == (normalize_decoded(text, aliases) returns _)
   } else {
     fails :undecodable
+  }
+
+  claim if succeeds and decoded(body, encoding) is some(text) {
+    decoded(result.bytes, encoding) == some(patch.normalized(text, aliases))
+      and patch.is_normalized(patch.normalized(text, aliases), aliases)
+      and (result.renames.is_empty() or not patch.is_normalized(text, aliases))
   }
 
   claim if succeeds and result.renames.is_empty() { result.bytes == body }
 
   // No trailer becomes the commit's author, subject or date.
   claim if succeeds and decoded(body, encoding) is some(text) {
-    inner_header.size(lines_of(patch.normalized(text, aliases)))
-      == inner_header.size(lines_of(text))
+    inner_header.end(patch.normalize(text, aliases).bytes) == inner_header.end(text)
   }
 
   match encoding {
@@ -176,14 +184,13 @@ pub fn normalize(mail: [u8], aliases: Aliases) -> Normalized {
     succeeds and result.bytes == mail and result.renames.is_empty()
   }
 
-  // A text that can be decoded is only refused if it would move.
+  // A text that can be normalized is only refused if it would move.
   claim if find_text(mail) returns part and fails {
     above = mail.first_items(part.start)
     sent = mail.slice(part.start, part.end) else []
-    decoded(sent, part.encoding) is none
-      or (fails :misread
-        and normalize_body(sent, part.encoding, line_ending(above), aliases) returns body
-        and not text_stays(mail, concat([above, body.bytes, mail[part.end..]])))
+    if normalize_body(sent, part.encoding, line_ending(above), aliases) returns body {
+      fails :misread and not text_stays(mail, concat([above, body.bytes, mail[part.end..]]))
+    }
   }
 
   part = find_text(mail)

@@ -4,7 +4,8 @@ import ./edits { Edit, edited }
 import ./inner_header
 import ./keys
 import ./lines {
-  Line, cut_at_line, is_at_line, joined, joined_in_two, line_lies_at_offset, lines_of, next_line,
+  Line, begins_at_offset, cut_at_line, is_at_line, joined, joined_in_two, line_lies_at_offset,
+  lines_of, next_line, offsets_rise,
 }
 import ./paragraphs { end_line, final_paragraph, first_line, line_at, starts_line }
 
@@ -144,13 +145,18 @@ pub fn scan(message: [u8], aliases: Aliases) -> Scan {
   }
 
   paragraph = final_paragraph(message)
-  var found = Scan {}, at: Int = paragraph.start
+  start = max(paragraph.start, inner_header.end(message))
+  proof offsets_rise(message, first_line(lines), inner_header.size(lines))
+  if start >= paragraph.end { return Scan {} }
+
+  var found = Scan {}, at: Int = start
   spec var count = first
   proof cut_at_line(message, first)
+  proof begins_at_offset(message, first)
   while at < paragraph.end {
-    invariant at >= paragraph.start and (at >= paragraph.end or starts_line(message, at))
+    invariant at >= start and (at >= paragraph.end or starts_line(message, at))
     invariant is_at_line(message, at, count) and first <= count <= end_line(lines)
-    invariant (at == paragraph.start) == (count == first)
+    invariant (at == start) == (count == first)
     invariant edits.fit(found.renames, min(at, message.size))
     invariant every rename in found.renames {
       paragraph.start <= rename.start and is_rename(message, rename, aliases)
@@ -173,7 +179,7 @@ pub fn scan(message: [u8], aliases: Aliases) -> Scan {
     spec before = found.renames
     spec end = min(at + line.size + 1, message.size)
     if is_indented(line) {
-      if at == paragraph.start { return Scan {} }
+      if at == start { return Scan {} }
     } else {
       key = read_key(line, aliases) else return Scan {}
       match key.canonical {

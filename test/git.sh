@@ -18,11 +18,13 @@ $3: Bob"
   echo more >> file
   git commit -q -a -m 'Add more' -m 'Some prose
 acked: not a trailer'
+  echo other >> file
+  git commit -q -a -m 'Add a line for Dee' --author 'Dee <dee@example.org>'
   echo last >> file
   git commit -q -a -m 'Add the last line' -m "$3: Cy"
 }
 
-printf 'signed off by = Signed-off-by\nacked = Acked-by\n' > aliases
+printf 'signed off by = Signed-off-by\nacked = Acked-by\nfrom = Taken-from\n' > aliases
 git init -q repo
 cd repo
 git commit -q --allow-empty -m Base
@@ -31,10 +33,10 @@ make_series expected Signed-off-by Acked-by
 make_series sent 'Signed Off By' ACKED
 
 for style in --no-attach --attach --inline; do
-  git format-patch --stdout "$style" base..sent > ../mailbox
+  git format-patch --stdout --from "$style" base..sent > ../mailbox
   "$PROGRAM" --in-place ../aliases ../mailbox 2> ../summary
-  grep -qx '3 messages, 2 changed' ../summary
+  grep -qx '4 messages, 2 changed' ../summary
   git checkout -q --detach base
   git am -q ../mailbox
-  [ "$(git log --format='%T %B' HEAD)" = "$(git log --format='%T %B' expected)" ]
+  [ "$(git log --format='%T %an %B' HEAD)" = "$(git log --format='%T %an %B' expected)" ]
 done

@@ -60,11 +60,16 @@ pub proof fn normalizes_once(lines: [Line], aliases: Aliases) {
   claim normalized(after, aliases) == after
 
   if ends_with_trailers(lines, aliases) {
-    (first, end) = (first_line(lines), end_line(lines))
+    (first, end) = (first_trailer(lines), end_line(lines))
     keeps_lines(lines, aliases)
 
     // The blank lines haven't moved, so the second run looks at the same paragraph.
-    prove end_line(after) == end and first_line(after) == first
+    prove end_line(after) == end and first_line(after) == first_line(lines)
+    prove every index in 0..min(inner_header.size(lines), first) {
+      after[index] == lines[index] and inner_header.goes_on(after, index)
+    }
+
+    prove first_trailer(after) >= first
     prove every index in first..end { renamed(after[index], aliases) == after[index] } by {
       renames_once(lines[index], aliases)
     }
