@@ -94,6 +94,12 @@ test "a soft line break doesn't begin a line or a paragraph" {
   expect normalized(mail) == mail
 }
 
+// A mail that has been through one mbox may keep its old separator line, quoted.
+test "the header is read below a quoted separator line" {
+  mail = ">From ann@example.org Thu Jan  7 09:00:00 2027\n{quoted_header}Odd: it says =\nacked: A\n"
+  expect normalized(mail) == mail
+}
+
 test "a quoted-printable line isn't made longer than 76 bytes" {
   (value, newline) = ("x".repeat(66), each("\n", "\r\n"))
   header = quoted_header.replace("\n", newline)
