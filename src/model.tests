@@ -30,8 +30,17 @@ table Ending | lines: Str {
   signature  | "-- \nAnn\n\nsob: A\n"
 }
 
+// Whatever comes before the field that names the encoding, it has to be found.
+table Header | lines: Str {
+  bare       | ""
+  folded     | "Subject: a\n b\n"
+  stray      | "Subject: a\nb c\n"
+  forwarded  | ">From ann Thu Jan  7 09:00:00 2027\n"
+  relayed    | "From root\n>From ann\n>>From bob\nSubject: a\n>From cy\n"
+}
+
 type Encoding = plain | base64 | quoted_printable
-data Mail { lines: List<Line>, ending: Ending, encoding: Encoding, has_crlf: Bool }
+data Mail { header: Header, lines: List<Line>, ending: Ending, encoding: Encoding, has_crlf: Bool }
 
 // Returns where the final paragraph begins, if it's all trailers and continuations.
 fn trailers_start(lines: [Line]) -> Int? {
@@ -86,7 +95,8 @@ fn Mail.entry(self, lines: [Str]) -> Text {
     :quoted_printable => ("quoted-printable", smtp.quoted_printable(body).replace("\r\n", "\n"))
   }
 
-  entry = "From 1234abc Mon Sep 17 00:00:00 2001\nContent-Transfer-Encoding: {name}\n\n{encoded}\n"
+  header = "{@header.lines}Content-Transfer-Encoding: {name}\n"
+  entry = "From 1234abc Mon Sep 17 00:00:00 2001\n{header}\n{encoded}\n"
   if @has_crlf { entry.replace("\n", "\r\n") } else { entry }
 }
 
@@ -114,7 +124,13 @@ test "every message of three lines matches the model" {
   for first in Line.all {
     for second in Line.all {
       for third in Line.all {
-        mails.push(Mail { lines: [first, second, third], ending, encoding, has_crlf })
+        mails.push(Mail {
+          header: :bare,
+          lines: [first, second, third],
+          ending,
+          encoding,
+          has_crlf,
+        })
       }
     }
   }
