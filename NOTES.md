@@ -39,6 +39,7 @@
 - A key in the table begins with a letter or a digit, and has no `:`, `=` or control character. A
   canonical key can't be `Index`, or begin with `From ` or `diff -`, since it would cut the message
   short. It's written as UTF-8, whatever the mail's character set.
+- Lines such as `>From ann …` at the top of a header are kept, and the header is read below them.
 - Only the first part of a multipart mail is read. A mail is skipped and reported if that part is
   HTML, isn't text or can't be decoded.
 - A mail is also skipped and reported if its new keys would change where its text begins or ends, as

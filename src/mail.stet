@@ -109,9 +109,24 @@ fn first_part(part: mime.Part) -> read mime.Part {
 // Where a mail's text lies, and how it's written there.
 data TextPart { start: Size, end: Size, encoding: Encoding } where start <= end
 
+// A mail that has been through another mbox may begin with its old separator line, usually quoted.
+// git reads past that, but extra/mime would find no header.
+fn below_old_separators(mail: [u8]) -> [u8] {
+  var rest = mail
+  while rest.trim_start_chars(">").starts_with("From ")
+      and mime.Headers.parse(rest).raw.is_empty() {
+    rest = rest.cut('\n').1 else []
+  }
+
+  rest
+}
+
 fn find_text(mail: [u8]) -> TextPart {
+  message = below_old_separators(mail)
+  top = mail.size - message.size
+
   // Like git, this reads a malformed or truncated mail as far as it goes.
-  (root, _) = mime.parse(mail, mime.Limits { max_header_bytes: system.no_limit })
+  (root, _) = mime.parse(message, mime.Limits { max_header_bytes: system.no_limit })
   part = first_part(root)
   content_type = part.headers.content_type()
   if not content_type.starts_with("text/") or content_type == "text/html" { fail Obstacle.no_text }
@@ -123,7 +138,7 @@ fn find_text(mail: [u8]) -> TextPart {
     :uuencode | :unknown => fail Obstacle.undecodable
   }
 
-  TextPart { start: part.body_start, end: part.end, encoding }
+  TextPart { start: top + part.body_start, end: top + part.end, encoding }
 }
 
 fn text_part(mail: [u8]) -> TextPart? {
