@@ -132,6 +132,11 @@ test "a canonical key outside ASCII is encoded" {
     == "{quoted_header}Gepr=C3=BCft: A".bytes
 }
 
+test "a key outside ASCII isn't written in a mail that isn't UTF-8" {
+  mail = "Content-Type: text/plain; charset={each("ISO-8859-1", "us-ascii")}\n\nok: A\n"
+  expect normalize(mail, aliases.parse("ok = Geprüft")) fails _
+}
+
 test "a key isn't renamed if that would make its line a boundary" {
   boundary = "=0A=0AAcked-by:"
   header = "Content-Type: multipart/mixed; boundary=\"{boundary}\"\n\n"
