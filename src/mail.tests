@@ -137,6 +137,33 @@ test "a key outside ASCII isn't written in a mail that isn't UTF-8" {
   expect normalize(mail, aliases.parse("ok = Geprüft")) fails _
 }
 
+// `unit_size` is how many bytes an ASCII character takes.
+table Charset | label: Str       | unit_size: Size | takes_any_key: Bool {
+  unnamed     | ""               | 1               | true
+  utf_8       | "UTF-8"          | 1               | true
+  utf8        | "utf8"           | 1               | true
+  ascii       | "us-ascii"       | 1               | false
+  latin_1     | "\"iso-8859-1\"" | 1               | false
+  cyrillic    | "KOI8-R"         | 1               | false
+  japanese    | "iso-2022-jp"    | 1               | false
+  utf_16      | "UTF-16LE"       | 2               | false
+  utf_32      | "utf-32le"       | 4               | false
+}
+
+test "in any character set, a reader sees the canonical key, or else the mail is refused" {
+  (charset, key) = (each(Charset.all), each("Acked-by", "Geprüft", "確認"))
+  text = "ok: A\n".bytes.flat_map(byte => [byte] + List.filled(charset.unit_size - 1, u8(0)))
+  header = "Content-Type: text/plain{if charset is :unnamed { "" } else { "; charset=" }}"
+  mail = concat(["{header}{charset.label}\n\n", text])
+  output = normalize(mail, aliases.parse("ok = {key}")) catch _ {
+    expect charset.unit_size > 1 or not (key.is_ascii() or charset.takes_any_key)
+    return
+  }
+
+  expect mime.parse(output.bytes, mime.Limits {}).0.text_lossy() == "{key}: A\n"
+  expect output.bytes.is_ascii() or charset.takes_any_key
+}
+
 test "a key isn't renamed if that would make its line a boundary" {
   boundary = "=0A=0AAcked-by:"
   header = "Content-Type: multipart/mixed; boundary=\"{boundary}\"\n\n"
