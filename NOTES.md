@@ -38,10 +38,12 @@
   the table.
 - A key in the table begins with a letter or a digit, and has no `:`, `=` or control character. A
   canonical key can't be `Index`, or begin with `From ` or `diff -`, since it would cut the message
-  short. It's written as UTF-8, whatever the mail's character set.
+  short.
+- Keys are compared and written as UTF-8. A mail that names another character set is skipped and
+  reported if it would get a key outside ASCII.
 - Lines such as `>From ann …` at the top of a header are kept, and the header is read below them.
 - Only the first part of a multipart mail is read. A mail is skipped and reported if that part is
-  HTML, isn't text or can't be decoded.
+  HTML, isn't text, is in UTF-16 or UTF-32, or can't be decoded.
 - A mail is also skipped and reported if its new keys would change where its text begins or ends, as
   when a new key would become a header field or one of those three lines, or a line of encoded text
   would become a separator.

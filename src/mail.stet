@@ -14,6 +14,7 @@ pub table Obstacle | message: Str {
   no_text          | "it doesn't begin with plain text"
   undecodable      | "its text can't be decoded"
   relies_on_length | "its size can't change, since it has From lines that need its Content-Length"
+  not_utf8         | "a new key isn't ASCII, and its character set isn't UTF-8"
   misread          | "its new keys would change where its text begins or ends"
 }
 
@@ -32,6 +33,9 @@ fn with_findings(take bytes: List<u8>, text: [u8], scan: trailers.Scan) -> Norma
 
 type Encoding = plain | base64 | quoted_printable
 
+// How a decoded text is to be read. A mail that names no character set is taken for UTF-8.
+data Format { is_utf8: Bool }
+
 spec fn decoded(body: [u8], encoding: Encoding) -> [u8]? {
   match encoding {
     :plain => some(body)
@@ -41,38 +45,53 @@ spec fn decoded(body: [u8], encoding: Encoding) -> [u8]? {
 }
 
 // Normalizes a decoded text, unless the result would be misread.
-fn normalize_decoded(text: [u8], aliases: Aliases) -> patch.Normalized {
+fn normalize_decoded(text: [u8], format: Format, aliases: Aliases) -> patch.Normalized {
   normalized = patch.normalize(text, aliases)
   if inner_header.end(normalized.bytes) != inner_header.end(text) { fail Obstacle.misread }
+  if not format.is_utf8 and normalized.scan.renames.any(it => not it.replacement.is_ascii()) {
+    fail Obstacle.not_utf8
+  }
+
   normalized
 }
 
-fn normalize_text(text: [u8], aliases: Aliases) -> Normalized {
-  patch.Normalized { bytes, scan } = normalize_decoded(text, aliases)
+fn normalize_text(text: [u8], format: Format, aliases: Aliases) -> Normalized {
+  patch.Normalized { bytes, scan } = normalize_decoded(text, format, aliases)
   with_findings(bytes, text, scan)
 }
 
-fn normalize_quoted_printable(body: [u8], newline: Str, aliases: Aliases) -> Normalized {
+fn normalize_quoted_printable(
+  body: [u8],
+  newline: Str,
+  format: Format,
+  aliases: Aliases,
+) -> Normalized {
   proved require newline == "\n" or newline == "\r\n"
 
   sent = quoted_printable.decode(body)
-  scan = normalize_decoded(sent.text, aliases).scan
+  scan = normalize_decoded(sent.text, format, aliases).scan
   with_findings(sent.rename_keys(scan.renames, newline), sent.text, scan)
 }
 
-fn normalize_base64(body: [u8], newline: Str, aliases: Aliases) -> Normalized {
+fn normalize_base64(body: [u8], newline: Str, format: Format, aliases: Aliases) -> Normalized {
   proved require newline == "\n" or newline == "\r\n"
 
   text = codec.from_base64_wrapped(body) else fail Obstacle.undecodable
-  normalized = normalize_text(text, aliases)
+  normalized = normalize_text(text, format, aliases)
   if normalized.renames.is_empty() { return Normalized { ..normalized, bytes: copy body } }
   Normalized { ..normalized, bytes: base64.rewrite(body, normalized.bytes, newline) }
 }
 
-fn normalize_body(body: [u8], encoding: Encoding, newline: Str, aliases: Aliases) -> Normalized {
+fn normalize_body(
+  body: [u8],
+  encoding: Encoding,
+  newline: Str,
+  format: Format,
+  aliases: Aliases,
+) -> Normalized {
   proved require newline == "\n" or newline == "\r\n"
   claim if decoded(body, encoding) is some(text) {
-    succeeds == (normalize_decoded(text, aliases) returns _)
+    succeeds == (normalize_decoded(text, format, aliases) returns _)
   } else {
     fails :undecodable
   }
@@ -91,9 +110,9 @@ fn normalize_body(body: [u8], encoding: Encoding, newline: Str, aliases: Aliases
   }
 
   match encoding {
-    :plain => normalize_text(body, aliases)
-    :base64 => normalize_base64(body, newline, aliases)
-    :quoted_printable => normalize_quoted_printable(body, newline, aliases)
+    :plain => normalize_text(body, format, aliases)
+    :base64 => normalize_base64(body, newline, format, aliases)
+    :quoted_printable => normalize_quoted_printable(body, newline, format, aliases)
   }
 }
 
@@ -107,7 +126,7 @@ fn first_part(part: mime.Part) -> read mime.Part {
 }
 
 // Where a mail's text lies, and how it's written there.
-data TextPart { start: Size, end: Size, encoding: Encoding } where start <= end
+data TextPart { start: Size, end: Size, encoding: Encoding, format: Format } where start <= end
 
 // A mail that has been through another mbox may begin with its old separator line, usually quoted.
 // git reads past that, but extra/mime would find no header.
@@ -119,6 +138,10 @@ fn below_old_separators(mail: [u8]) -> [u8] {
   }
 
   rest
+}
+
+fn parameter(part: mime.Part, name: Str) -> Text? {
+  part.headers.param_lossy("content-type", name)?.lower_ascii()
 }
 
 fn find_text(mail: [u8]) -> TextPart {
@@ -138,7 +161,11 @@ fn find_text(mail: [u8]) -> TextPart {
     :uuencode | :unknown => fail Obstacle.undecodable
   }
 
-  TextPart { start: top + part.body_start, end: top + part.end, encoding }
+  charset = parameter(part, "charset") else "utf-8"
+  if charset.starts_with("utf-16") or charset.starts_with("utf-32") { fail Obstacle.undecodable }
+
+  format = Format { is_utf8: charset is "utf-8" | "utf8" }
+  TextPart { start: top + part.body_start, end: top + part.end, encoding, format }
 }
 
 fn text_part(mail: [u8]) -> TextPart? {
@@ -170,6 +197,7 @@ pub spec fn text_stays(sent: [u8], written: [u8]) -> Bool {
     and text_part(written) is some(found)
     and found.start == part.start
     and found.encoding == part.encoding
+    and found.format == part.format
     and written.size - found.end == sent.size - part.end
 }
 
@@ -203,14 +231,14 @@ pub fn normalize(mail: [u8], aliases: Aliases) -> Normalized {
   claim if find_text(mail) returns part and fails {
     above = mail.first_items(part.start)
     sent = mail.slice(part.start, part.end) else []
-    if normalize_body(sent, part.encoding, line_ending(above), aliases) returns body {
+    if normalize_body(sent, part.encoding, line_ending(above), part.format, aliases) returns body {
       fails :misread and not text_stays(mail, concat([above, body.bytes, mail[part.end..]]))
     }
   }
 
   part = find_text(mail)
   (above, sent, below) = (mail[..part.start], mail[part.start..part.end], mail[part.end..])
-  body = normalize_body(sent, part.encoding, line_ending(above), aliases)
+  body = normalize_body(sent, part.encoding, line_ending(above), part.format, aliases)
   bytes = concat([above, body.bytes, below])
   prove bytes[part.start..part.start + body.bytes.size] == body.bytes
 

@@ -134,7 +134,7 @@ test "a canonical key outside ASCII is encoded" {
 
 test "a key outside ASCII isn't written in a mail that isn't UTF-8" {
   mail = "Content-Type: text/plain; charset={each("ISO-8859-1", "us-ascii")}\n\nok: A\n"
-  expect normalize(mail, aliases.parse("ok = Geprüft")) fails _
+  expect normalize(mail, aliases.parse("ok = Geprüft")) fails :not_utf8
 }
 
 // `unit_size` is how many bytes an ASCII character takes.
