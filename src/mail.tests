@@ -169,3 +169,10 @@ test "a key isn't renamed if that would make its line a boundary" {
   header = "Content-Type: multipart/mixed; boundary=\"{boundary}\"\n\n"
   expect run("{header}--{boundary}\n{quoted_header}--=0A=0Aacked:\n--{boundary}--\n") fails :misread
 }
+
+const flowed_header = "Content-Type: text/plain; format=flowed\n\n"
+
+test "in flowed text, a line that ends with a space goes on below" {
+  mail = "{flowed_header}Fixes: 1234abc (\"net: set \nacked: to true\")\n"
+  expect (normalized(mail) catch _ { mail }) == mail
+}
