@@ -3,6 +3,7 @@
 import codec
 import smtp
 import ./aliases
+import ./mail as one_mail
 import ./mailbox
 
 const alias_file =
@@ -136,6 +137,48 @@ test "every message of three lines matches the model" {
   }
 
   expect_as_modeled(mails)
+}
+
+// Writes lines as format=flowed does. `wrap` is a line's index, and which of its words to break
+// after.
+fn flowed(lines: [Str], wrap: (Int, Int), deletes_space: Bool) -> Text {
+  var text =
+    "Content-Type: text/plain; Format=Flowed{if deletes_space { "; DelSp=Yes" } else { "" }}\n\n"
+  for index, line in lines {
+    if line.starts_with(" ") { text.add(" ") }
+    for position, word in line.split(' ').list() {
+      if position > 0 { text.add(" ") }
+      if (index, position) == wrap and position > 0 {
+        text.add(if deletes_space { " \n" } else { "\n" })
+      }
+
+      text.add(word)
+    }
+
+    text.add("\n")
+  }
+
+  text
+}
+
+test "a flowed mail is read as the model says, or else is refused" {
+  (known, first, deletes_space) = (aliases.parse(alias_file), each(Line.all), each(false, true))
+  for second in Line.all {
+    lines = [first, second, :recased]
+    for wrap in [(0, 0), (0, 1), (0, 2), (1, 1), (1, 2)] {
+      sent = flowed(lines.map(line => line.text), wrap, deletes_space)
+      is_wrapped = sent != flowed(lines.map(line => line.text), (0, 0), deletes_space)
+      output = one_mail.normalize(sent, known) catch _ {
+        expect is_wrapped
+        continue
+      }
+
+      // A new key may have fewer words, so the break may be at another one.
+      expect [0, 1, 2, 3, 4].any(
+        position => output.bytes == flowed(model(lines), (wrap.0, position), deletes_space).bytes
+      )
+    }
+  }
 }
 
 table Damage | text: Str {
