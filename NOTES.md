@@ -47,6 +47,8 @@
 - A mail is also skipped and reported if its new keys would change where its text begins or ends, as
   when a new key would become a header field or one of those three lines, or a line of encoded text
   would become a separator.
+- A `format=flowed` text is judged by its unwrapped lines. It's skipped and reported if they call for
+  other changes than its lines do as they were sent, as when one of its trailers is wrapped.
 - A base64 text that changes is encoded again, so rules 1 and 2 hold for its decoded bytes. In
   quoted-printable, soft line breaks go before, in or after a new key that would make its line
   longer than 76 bytes.

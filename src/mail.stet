@@ -4,6 +4,7 @@ import system
 import extra/mime
 import ./aliases { Aliases }
 import ./base64
+import ./flowed
 import ./inner_header
 import ./patch
 import ./quoted_printable
@@ -15,6 +16,7 @@ pub table Obstacle | message: Str {
   undecodable      | "its text can't be decoded"
   relies_on_length | "its size can't change, since it has From lines that need its Content-Length"
   not_utf8         | "a new key isn't ASCII, and its character set isn't UTF-8"
+  wrapped          | "it's format=flowed, and its trailers can't be read line by line"
   misread          | "its new keys would change where its text begins or ends"
 }
 
@@ -34,7 +36,7 @@ fn with_findings(take bytes: List<u8>, text: [u8], scan: trailers.Scan) -> Norma
 type Encoding = plain | base64 | quoted_printable
 
 // How a decoded text is to be read. A mail that names no character set is taken for UTF-8.
-data Format { is_utf8: Bool }
+data Format { is_utf8: Bool, wrapping: flowed.Wrapping? }
 
 spec fn decoded(body: [u8], encoding: Encoding) -> [u8]? {
   match encoding {
@@ -52,7 +54,12 @@ fn normalize_decoded(text: [u8], format: Format, aliases: Aliases) -> patch.Norm
     fail Obstacle.not_utf8
   }
 
-  normalized
+  // Flowed text is edited as it was sent, which has to do just what its unwrapped lines ask for.
+  wrapping = format.wrapping else return normalized
+  wanted = patch.normalize(flowed.unwrap(text, wrapping), aliases)
+  if flowed.unwrap(normalized.bytes, wrapping) != wanted.bytes { fail Obstacle.wrapped }
+  scan = trailers.Scan { ..normalized.scan, unknown: wanted.scan.unknown }
+  patch.Normalized { ..normalized, scan }
 }
 
 fn normalize_text(text: [u8], format: Format, aliases: Aliases) -> Normalized {
@@ -144,6 +151,16 @@ fn parameter(part: mime.Part, name: Str) -> Text? {
   part.headers.param_lossy("content-type", name)?.lower_ascii()
 }
 
+fn read_format(part: mime.Part) -> Format {
+  charset = parameter(part, "charset") else "utf-8"
+  if charset.starts_with("utf-16") or charset.starts_with("utf-32") { fail Obstacle.undecodable }
+
+  is_utf8 = charset is "utf-8" | "utf8"
+  if parameter(part, "format") != "flowed" { return Format { is_utf8, wrapping: none } }
+  deletes_space = parameter(part, "delsp") == "yes"
+  Format { is_utf8, wrapping: if deletes_space { :deletes_space } else { :keeps_space } }
+}
+
 fn find_text(mail: [u8]) -> TextPart {
   message = below_old_separators(mail)
   top = mail.size - message.size
@@ -161,10 +178,7 @@ fn find_text(mail: [u8]) -> TextPart {
     :uuencode | :unknown => fail Obstacle.undecodable
   }
 
-  charset = parameter(part, "charset") else "utf-8"
-  if charset.starts_with("utf-16") or charset.starts_with("utf-32") { fail Obstacle.undecodable }
-
-  format = Format { is_utf8: charset is "utf-8" | "utf8" }
+  format = read_format(part)
   TextPart { start: top + part.body_start, end: top + part.end, encoding, format }
 }
 
@@ -224,8 +238,14 @@ pub fn normalize(mail: [u8], aliases: Aliases) -> Normalized {
   }
 
   claim if find_text(mail) returns part and is_normalized(mail, part, aliases) {
-    succeeds and result.bytes == mail and result.renames.is_empty()
+    if succeeds {
+      result.bytes == mail and result.renames.is_empty()
+    } else {
+      fails :wrapped and part.format.wrapping is not none
+    }
   }
+
+  claim if succeeds and mail.is_empty() { result.bytes.is_empty() }
 
   // A text that can be normalized is only refused if it would move.
   claim if find_text(mail) returns part and fails {

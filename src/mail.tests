@@ -174,5 +174,15 @@ const flowed_header = "Content-Type: text/plain; format=flowed\n\n"
 
 test "in flowed text, a line that ends with a space goes on below" {
   mail = "{flowed_header}Fixes: 1234abc (\"net: set \nacked: to true\")\n"
-  expect (normalized(mail) catch _ { mail }) == mail
+  expect run(mail) fails :wrapped
+}
+
+test "flowed text is refused if a wrapped trailer would hide the others" {
+  expect run("{flowed_header}Fixes: 1234abc (\"net: set \na flag\")\nacked: A\n") fails :wrapped
+}
+
+test "flowed text is normalized if it's only wrapped elsewhere" {
+  above = "{flowed_header}Some \nprose\n> \n\n"
+  expect normalized("{above}acked: A\n") == "{above}Acked-by: A\n"
+  expect run("{above}Odd: it \nsays: no\n").unknown == [copy "Odd".bytes]
 }

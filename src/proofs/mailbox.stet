@@ -46,6 +46,7 @@ proof fn rewrites_once(sent: [u8], written: [u8], aliases: Aliases) {
       and normalized_mail(sent, aliases) is some(once)
       and normalized_mail(written, aliases) is some(twice) {
     (separator, message) = cut_separator(sent)
+    prove once.bytes != message
     prove not message.is_empty()
     separator_stays(sent, written)
     mail.second_run_changes_nothing(message, aliases)
