@@ -8,6 +8,10 @@ test "a spelling is found in any case, and so is its canonical key" {
   expect aliases.canonical_key(each("acked", "ACKED", "Acked By", "acked-BY")) == "Acked-by"
 }
 
+test "case is ignored outside ASCII too" {
+  expect parse("geprüft = Reviewed-by").canonical_key("GEPRÜFT") == "Reviewed-by"
+}
+
 test "only a whole key matches" {
   aliases = parse("acked = Acked-by\n")
   expect aliases.canonical_key(each("", "ack", "nacked", "acked-b", "acked-by-x")) is none
