@@ -1,3 +1,5 @@
+import unicode
+
 fn complaint(file: [u8]) -> Text {
   _ = parse(file) catch e { return "{e.line_number}: {e.problem.message()}" }
   "accepted"
@@ -10,6 +12,19 @@ test "a spelling is found in any case, and so is its canonical key" {
 
 test "case is ignored outside ASCII too" {
   expect parse("geprüft = Reviewed-by").canonical_key("GEPRÜFT") == "Reviewed-by"
+}
+
+test "a spelling is found with either case of any letter" {
+  set_time_limit(120s)
+  for code in 0x41..0x1f000 {
+    letter = Char.of(u32(code)) else continue
+    (lower, upper) = (unicode.lower("x{letter}"), unicode.upper("x{letter}"))
+
+    // Only Turkish pairs the dotless ı with I, and Unicode's own folding doesn't.
+    if lower == upper.lower_ascii() or letter == 'ı' { continue }
+    expect parse("x{letter} = Key").canonical_key(upper) == "Key"
+    expect parse("x{letter} = Key").canonical_key(lower) == "Key"
+  }
 }
 
 test "only a whole key matches" {
