@@ -34,8 +34,8 @@
 - A known key needs only a colon after it. An unknown one also needs whitespace or the line's end
   after the colon, and may have only letters, digits, spaces and `-_./+&`.
 - Blanks between a known key and its colon are removed.
-- Spaces and hyphens in a spelling are different, and so are `Ü` and `ü`. Each needs its own line in
-  the table.
+- Spaces and hyphens in a spelling are different, so each needs its own line in the table.
+- Case is ignored as Unicode folds it, so `Ü` is `ü` and `ß` is `SS`, but Turkish `ı` isn't `I`.
 - A key in the table begins with a letter or a digit, and has no `:`, `=` or control character. A
   canonical key can't be `Index`, or begin with `From ` or `diff -`, since it would cut the message
   short.

@@ -31,8 +31,8 @@ The mailbox is held in memory: 1 GB of patches takes about 2 GB, and two seconds
     signed off by = Signed-off-by
     Fixes = Fixes
 
-The case of ASCII letters is ignored. A canonical key is always a spelling of itself, and a table
-that gives one spelling two meanings is refused.
+Case is ignored. A canonical key is always a spelling of itself, and a table that gives one spelling
+two meanings is refused.
 
 ## What it changes
 

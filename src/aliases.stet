@@ -27,11 +27,11 @@ spec fn are_needles_of(spellings: [[u8]], searcher: multi_search.Searcher) -> Bo
 }
 
 spec fn look_up(spellings: [[u8]], canonical_keys: [Text], key: [u8]) -> [u8]? {
-  index = try spellings.find(key.lower_ascii())
+  index = try spellings.find(keys.caseless(key))
   (try canonical_keys.get(index)).bytes
 }
 
-// The canonical key that the table gives for a spelling, whatever the case of its ASCII letters.
+// The canonical key that the table gives for a spelling, whatever its case.
 pub spec fn Aliases.meaning(self, key: [u8]) -> [u8]? {
   opaque
 
@@ -94,10 +94,10 @@ fn define(edit meanings: Map<List<u8>, Meaning>, spelling: Str, meaning: Meaning
   claim if succeeds { means(meanings, spelling, meaning.canonical_key) }
   claim every key, earlier in old meanings { meanings.get(key) == earlier }
   claim every key, it in meanings {
-    (old meanings).get(key) == it or (key == spelling.bytes.lower_ascii() and it == meaning)
+    (old meanings).get(key) == it or (key == keys.caseless(spelling) and it == meaning)
   }
 
-  earlier = meanings.get_or_insert(spelling.bytes.lower_ascii(), meaning)
+  earlier = meanings.get_or_insert(keys.fold_case(spelling), meaning)
   if earlier.canonical_key != meaning.canonical_key {
     fail Problem.conflict(Conflict {
       spelling,
@@ -109,11 +109,11 @@ fn define(edit meanings: Map<List<u8>, Meaning>, spelling: Str, meaning: Meaning
 
 fn table_lines(file: [u8]) -> List<[u8]> { (file.strip_prefix("\u{feff}") else file).lines() }
 
-// Whether this line of the table gives this key, in lowercase, this meaning.
+// Whether this line of the table gives this caseless key this meaning.
 spec fn defines(line: [u8], key: [u8], canonical: [u8]) -> Bool {
   (parse_line(line) catch _ { none }) is some((spelling, canonical_key))
     and canonical == canonical_key.bytes
-    and (key == spelling.bytes.lower_ascii() or key == canonical.lower_ascii())
+    and (key == keys.caseless(spelling) or key == keys.caseless(canonical))
 }
 
 pub fn parse(file: [u8]) -> Aliases {
@@ -129,7 +129,7 @@ pub fn parse(file: [u8]) -> Aliases {
   claim if succeeds {
     every key: List<u8> {
       if result.meaning(key) is some(canonical) {
-        any line in table_lines(file) { defines(line, key.lower_ascii(), canonical) }
+        any line in table_lines(file) { defines(line, keys.caseless(key), canonical) }
       }
     }
   }
@@ -168,7 +168,7 @@ fn compile(meanings: Map<List<u8>, Meaning>) -> Aliases? {
   proved require is_consistent(meanings)
   claim if result is some(aliases) {
     every key: List<u8> {
-      aliases.meaning(key) == meanings.get(key.lower_ascii()).map(it => it.canonical_key.bytes)
+      aliases.meaning(key) == meanings.get(keys.caseless(key)).map(it => it.canonical_key.bytes)
     }
   }
 
@@ -180,13 +180,13 @@ fn compile(meanings: Map<List<u8>, Meaning>) -> Aliases? {
   prove are_needles_of(spellings, searcher)
   prove every key: List<u8> {
     look_up(spellings, canonical_keys, key)
-      == meanings.get(key.lower_ascii()).map(it => it.canonical_key.bytes)
+      == meanings.get(keys.caseless(key)).map(it => it.canonical_key.bytes)
   }
 
   Aliases { searcher, spellings, canonical_keys }
 }
 
-// Compares the whole of `key` with all of the spellings at once, ignoring ASCII case.
+// Compares the whole of `key` with all of the spellings at once, ignoring case.
 pub fn Aliases.canonical_key(self, key: [u8]) -> Str? {
   from self
   claim if result is some(canonical) {
@@ -195,12 +195,13 @@ pub fn Aliases.canonical_key(self, key: [u8]) -> Str? {
     @meaning(key) is none
   }
 
-  proof if @spellings.find(key.lower_ascii()) is some(index) {
-    finds_needle(@spellings, @searcher, key, index)
+  folded = keys.fold_case(key)  // The searcher only ignores the case of ASCII letters.
+  proof if @spellings.find(folded) is some(index) {
+    finds_needle(@spellings, @searcher, folded, index)
   }
 
-  found = try @searcher.find(key, 0)
-  if found.start != 0 or found.end != key.size { return none }
-  proof match_is_needle(@spellings, @searcher, key, found)
+  found = try @searcher.find(folded, 0)
+  if found.start != 0 or found.end != folded.size { return none }
+  proof match_is_needle(@spellings, @searcher, folded, found)
   @canonical_keys[found.index]
 }

@@ -1,4 +1,5 @@
 // What a trailer's key may look like.
+import unicode
 
 // Any byte outside ASCII counts as a letter, since mail comes in many character sets.
 fn is_letter_or_digit(byte: u8) -> Bool { byte.is_letter() or byte.is_digit() or byte >= 0x80 }
@@ -25,6 +26,23 @@ pub spec fn is_safe_to_write(key: [u8]) -> Bool {
     and key != "Index".bytes
     and not key.starts_with("diff -")
     and not key.starts_with("From ")
+}
+
+// Two keys are the same but for their case if this makes them equal. Bytes that aren't UTF-8 only
+// have their ASCII letters folded.
+pub spec fn caseless(key: [u8]) -> [u8] {
+  opaque
+
+  claim result == result.lower_ascii()
+
+  (if is_utf8(key) { unicode.fold_full_spec(utf8_chars(key)) } else { key }).lower_ascii()
+}
+
+pub fn fold_case(key: [u8]) -> List<u8> {
+  claim result == caseless(key)
+
+  text = key.utf8() else return key.lower_ascii()
+  unicode.fold_full(text).bytes.lower_ascii()
 }
 
 const max_unknown_words = 3

@@ -2,7 +2,7 @@
 part of aliases
 
 spec fn means(meanings: Map<List<u8>, Meaning>, spelling: [u8], canonical_key: [u8]) -> Bool {
-  meanings.get(spelling.lower_ascii()) is some(meaning) and meaning.canonical_key == canonical_key
+  meanings.get(keys.caseless(spelling)) is some(meaning) and meaning.canonical_key == canonical_key
 }
 
 spec fn is_consistent(meanings: Map<List<u8>, Meaning>) -> Bool {
