@@ -1,4 +1,5 @@
 // These tests run the real main on a simulated machine.
+import file_details
 import extra/mbox
 import server/scenarios { CommandResult, read_file, run_command, start_command, write_file }
 
@@ -110,6 +111,23 @@ test "--in-place needs a mailbox, and leaves any other file alone" with scenario
     expect read_file("x") is none
     expect run_command("-i aliases aliases") == failed(1, "{mbox.FormatError {}}")
     expect read_file("aliases") == alias_file
+  })
+}
+
+fn set_mode(path: Path, mode: Int) {
+  scenarios.main_host().edit_disk(disk => {
+    with Fs, Disk, FileInfo, FileControl = edit disk {
+      file_details.chmod(path, mode) catch e { panic("{e}") }
+    }
+  })
+}
+
+test "--in-place exits with 3 if the mailbox's folder can't be written" with scenarios {
+  with_tool(() => {
+    write_file("mail/in", before)
+    set_mode("mail", 0o555)
+    expect run_command("-i aliases mail/in")
+      == failed(3, "the mailbox couldn't be written: \"mail/in\": access is denied")
   })
 }
 
