@@ -131,6 +131,17 @@ test "--in-place exits with 3 if the mailbox's folder can't be written" with sce
   })
 }
 
+test "when --in-place fails, it exits with 2 just if the mailbox can't be read" with scenarios {
+  with_tool(() => {
+    write_file("mail/in", before)
+    set_mode("mail/in", each(0o644, 0o444, 0o200, 0))
+    set_mode("mail", each(0o755, 0o555, 0o111, 0))
+    scenarios.main_host().edit_disk(disk => { disk.free_bytes = 0 })
+    is_readable = run_command("aliases mail/in").exit_code == 0
+    expect run_command("-i aliases mail/in").exit_code == if is_readable { 3 } else { 2 }
+  })
+}
+
 test "a mailbox whose messages would merge is refused, and left as it was" with scenarios {
   with_tool(() => {
     file = "From - \nContent-Length: 21\n\nacked            : A\n\nFrom - \n"
