@@ -53,6 +53,13 @@ fn print_normalized(path: Path?, known: Aliases) -> Summary {
   normalized.summary
 }
 
+// Before an update reads, it makes a lock file in the mailbox's folder, which is a write too.
+fn is_lock_refused(path: Path, e: io.Error) -> Bool {
+  if e.reason is not :denied | :read_only | :full { return false }
+  _ = io.open(path) catch _ { return false }
+  true
+}
+
 // The file is replaced all at once, so a crash leaves either the old mailbox or the new one.
 fn update_in_place(path: Path, known: Aliases) -> Summary {
   var totals: Summary? = none
@@ -66,7 +73,11 @@ fn update_in_place(path: Path, known: Aliases) -> Summary {
     totals = normalized.summary
     normalized.bytes
   }) catch io.Error(e) {
-    fail if totals is none { read_failed(e) } else { write_failed(e) }
+    fail if totals is not none or is_lock_refused(path, e) {
+      write_failed(e)
+    } else {
+      read_failed(e)
+    }
   }
 
   totals else panic("an update that succeeds has read the file")

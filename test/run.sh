@@ -50,5 +50,8 @@ expect_text err "isn't an mbox"
 expect_exit 2 "$PROGRAM" aliases missing
 expect_text err 'no such file or folder'
 
+mkfifo pipe
+expect_exit 2 "$PROGRAM" --in-place aliases pipe
+
 expect_exit 0 "$PROGRAM" --help
 expect_text out usage
