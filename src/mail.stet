@@ -48,6 +48,19 @@ spec fn decoded(body: [u8], encoding: Encoding) -> [u8]? {
 
 // Normalizes a decoded text, unless the result would be misread.
 fn normalize_decoded(text: [u8], format: Format, aliases: Aliases) -> patch.Normalized {
+  // Nothing else is a reason to leave a text as it is.
+  spec edited = patch.normalize(text, aliases)
+  claim if fails {
+    (fails :misread and inner_header.end(edited.bytes) != inner_header.end(text))
+      or (fails :not_utf8
+        and not format.is_utf8
+        and not edited.scan.renames.all(it => it.replacement.is_ascii()))
+      or (fails :wrapped
+        and format.wrapping is some(it)
+        and flowed.unwrap(edited.bytes, it)
+          != patch.normalize(flowed.unwrap(text, it), aliases).bytes)
+  }
+
   normalized = patch.normalize(text, aliases)
   if inner_header.end(normalized.bytes) != inner_header.end(text) { fail Obstacle.misread }
   if not format.is_utf8 and normalized.scan.renames.any(it => not it.replacement.is_ascii()) {

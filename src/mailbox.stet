@@ -169,6 +169,14 @@ pub fn normalize(file: [u8], aliases: Aliases) -> Normalized {
       == split(file).map(entry => rewritten(entry, aliases).size)
   }
 
+  // A mailbox is only refused if they would be.
+  claim if fails and split(file) returns _ { check_nothing_merged failed }
+
+  claim before check_nothing_merged(output, entry_sizes) {
+    output == split(file).flat_map(entry => rewritten(entry, aliases))
+      and entry_sizes == split(file).map(entry => rewritten(entry, aliases).size)
+  }
+
   entries = split(file)
   if entries.is_empty() {
     return Normalized { bytes: copy file, summary: Summary.new() }

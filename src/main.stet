@@ -6,6 +6,10 @@ import ./aliases { Aliases }
 import ./mailbox
 import ./summary { Summary }
 
+// Nothing else writes a file or prints, apart from --help.
+claim never uses files except [files.read, update_in_place]
+claim never uses Stdout except [print_normalized, cli.read, cli.report]
+
 // Rewrites the trailer keys in a mailbox of patches to their canonical forms. It prints the
 // mailbox, and a summary on standard error. ALIASES has a line such as "acked = Acked-by" for each
 // spelling. With no MAILBOX, it reads standard input.
@@ -62,6 +66,9 @@ fn is_lock_refused(path: Path, e: io.Error) -> Bool {
 
 // The file is replaced all at once, so a crash leaves either the old mailbox or the new one.
 fn update_in_place(path: Path, known: Aliases) -> Summary {
+  claim never uses files except [files.read, io.update]
+  claim io.update.calls.size == 1 and if succeeds { io.update returned _ }
+
   var totals: Summary? = none
   io.update(path, contents => {
     // What it saves is the normalized form of what the file held.
@@ -84,9 +91,11 @@ fn update_in_place(path: Path, known: Aliases) -> Summary {
 }
 
 fn run(options: Options) -> Summary {
-  claim if not options.in_place { io.update never called }
-  claim never uses files except [files.read, io.update]
-  claim never uses Stdout except [print_normalized]
+  claim if not options.in_place { update_in_place never called }
+  claim print_normalized.calls.size + update_in_place.calls.size <= 1
+  claim if succeeds {
+    if options.in_place { update_in_place returned _ } else { print_normalized returned _ }
+  }
 
   known = read_aliases(options.aliases.path())
   path = options.mailbox?.path()
