@@ -11,6 +11,20 @@
   couldn't be read correctly without it, because it has unquoted From lines, is skipped and reported
   if its size would change. If a wrong Content-Length would come to end exactly at a later message,
   so that a reader took several messages for one, the whole mailbox is refused with exit code 1.
+- **Which From lines begin a message?** We take those that extra/mbox does. That includes an
+  unquoted `From ann@example.org` or `From - to +` in a commit message, where git doesn't split. The
+  paragraph above such a line is then taken for a final one. The alternative is git's rule, which
+  needs a date.
+- **Should a patch that's attached below a covering note be normalized?** We read only the first
+  part of a mail, so its keys stay as they are, and the summary doesn't say so. The alternative is
+  to read every text part, or to report the mail as skipped.
+- **Should a signed mail be skipped?** We rewrite it like any other, so its PGP/MIME or DKIM
+  signature will no longer match. Skipping would keep the signature, and leave most list mail as it
+  was.
+- **May a comment follow a line of the table?** We allow `#` in a key, for `Bug #`. So
+  `acked = Acked-by # ours` writes the key `Acked-by # ours`. The alternative is to refuse that
+  line.
+- **Should a skipped message change the exit code?** We exit with 0, so only the summary shows it.
 
 ## Rules that must always hold
 1. Everything above a message's final paragraph stays byte for byte as it was, and so does the patch
@@ -31,6 +45,8 @@
 - A line of only whitespace is blank. A continuation begins with a space or a tab.
 - `[name: note]` and `(cherry picked from …)` aren't trailers, so their paragraph is left alone, and
   none of its keys is in the summary.
+- A quoted `>From …` line in a text is read as it's stored, as `git am` does, so it's never a
+  trailer.
 - A known key needs only a colon after it. An unknown one also needs whitespace or the line's end
   after the colon, and may have only letters, digits, spaces and `-_./+&`.
 - Blanks between a known key and its colon are removed.
@@ -39,18 +55,18 @@
 - A key in the table begins with a letter or a digit, and has no `:`, `=` or control character. A
   canonical key can't be `Index`, or begin with `From ` or `diff -`, since it would cut the message
   short.
-- Keys are compared and written as UTF-8. A mail that names another character set is skipped and
-  reported if it would get a key outside ASCII.
+- Keys are compared and written as UTF-8. In a mail that names another character set, a spelling
+  outside ASCII is unknown, and the mail is skipped and reported if it would get such a key.
 - Lines such as `>From ann …` at the top of a header are kept, and the header is read below them.
 - Only the first part of a multipart mail is read. A mail is skipped and reported if that part is
   HTML, isn't text, is in UTF-16 or UTF-32, or can't be decoded.
 - A mail is also skipped and reported if its new keys would change where its text begins or ends, as
   when a new key would become a header field or one of those three lines, or a line of encoded text
   would become a separator.
-- A `format=flowed` text is judged by its unwrapped lines. It's skipped and reported if they call for
-  other changes than its lines do as they were sent, as when one of its trailers is wrapped.
+- A `format=flowed` text is judged by its unwrapped lines. It's skipped and reported if they call
+  for other changes than its lines do as they were sent, as when one of its trailers is wrapped.
 - A base64 text that changes is encoded again, so rules 1 and 2 hold for its decoded bytes. In
   quoted-printable, soft line breaks go before, in or after a new key that would make its line
   longer than 76 bytes.
-- A signed mail is rewritten like any other, so its PGP/MIME or DKIM signature will no longer match.
-- `--in-place` takes turns with other runs of this tool, but doesn't take a mail program's locks.
+- `--in-place` takes turns with other runs of this tool, but doesn't take a mail program's locks. It
+  starts again if the file changes meanwhile, but mail that arrives just as it saves can be lost.

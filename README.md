@@ -21,7 +21,7 @@ The summary goes to standard error:
 It exits with 0 if it wrote the mailbox, even with unknown spellings or skipped messages, 1 for a
 malformed table or mailbox, or one whose messages would merge, 2 for wrong arguments or an
 unreadable file, and 3 if it couldn't write.
-The mailbox is held in memory: 1 GB of patches takes about 2 GB, and two seconds.
+The mailbox is held in memory: 1 GB of patches takes about 2 GB, and under three seconds.
 
 ## The alias table
 
@@ -38,8 +38,8 @@ two meanings is refused.
 
 The commit message is the text of a mail above its `---` line or its diff. If every line of its
 final paragraph is a `key: value` trailer or an indented continuation of one, the keys that the
-table knows are rewritten. Otherwise the message is left alone. Quoted-printable, base64 and
-multipart mails are read too. [NOTES.md](NOTES.md) has the details.
+table knows are rewritten. Otherwise the message is left alone. Quoted-printable, base64, flowed
+and multipart mails are read too. [NOTES.md](NOTES.md) has the details.
 
 ## What's proved, and what's tested
 
@@ -67,10 +67,11 @@ multipart mails are read too. [NOTES.md](NOTES.md) has the details.
 - Its entries make up the whole file, and each is written once and in order: either as it was, if
   it's skipped, or as its own separator line and its normalized mail. A file with no message is
   copied.
-- A second run finds as many messages, and changes nothing.
+- A second run that succeeds finds as many messages, and changes nothing.
+- It's only refused if it isn't an mbox, or if the output would be split into other messages.
 
-**The command** prints or saves just the normalized form of the mailbox that it read, and writes no
-file without `--in-place`.
+**The command** prints or saves just the normalized form of the mailbox that it read, once, and
+writes no file without `--in-place`.
 
 The proofs rely on the claims of Stet's libraries, and say nothing of a run that panics. Where an
 entry or a text begins and ends, and how a text is encoded, is whatever extra/mbox and extra/mime
@@ -78,17 +79,19 @@ say. Neither makes claims about that.
 
 ### Checked at run time
 
-That the output is read as the input was. The proofs about a second run rest on the first and the
-last of these:
+That the output is read as the input was. The proofs about a second run rest on the first two:
 - A changed mail is parsed again, and is skipped if its text has moved.
-- A changed mail with a line that begins with `From ` is skipped if it would be read as two.
 - The whole output is split again, and the mailbox is refused unless its messages are the same.
+- A changed mail with a line that begins with `From ` is skipped if it would be read as two.
+- A mail is skipped if a new key would become its commit's author, subject or date.
+- A flowed mail is skipped unless the edit is just what its unwrapped text asks for.
 
 ### Only tested
 
 By examples, against a model, with damaged and rearranged input, and with `git am`:
-- Finding the messages and each one's text, and which messages are skipped.
-- The summary. Finding a message's unknown keys is proved, but not counting or printing them.
+- Finding the messages, each one's text and its character set, and unwrapping flowed text.
+- Which messages are skipped, and that a second run isn't refused.
+- The summary. Finding a text's unknown keys is proved, but not collecting or printing them.
 - That quoted-printable stays within 76 bytes a line, and that base64 keeps its width.
 - Which files the arguments name, and the exit codes.
 - That `--in-place` leaves the old file or the new one after a crash or a failing disk.
