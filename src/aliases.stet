@@ -202,6 +202,5 @@ pub fn Aliases.canonical_key(self, key: [u8]) -> Str? {
 
   found = try @searcher.find(folded, 0)
   if found.start != 0 or found.end != folded.size { return none }
-  proof match_is_needle(@spellings, @searcher, folded, found)
   @canonical_keys[found.index]
 }

@@ -258,6 +258,7 @@ pub fn normalize(mail: [u8], aliases: Aliases) -> Normalized {
     }
   }
 
+  // An entry that's only a separator line stays so.
   claim if succeeds and mail.is_empty() { result.bytes.is_empty() }
 
   // A text that can be normalized is only refused if it would move.

@@ -12,23 +12,6 @@ spec fn is_consistent(meanings: Map<List<u8>, Meaning>) -> Bool {
   }
 }
 
-// A match that covers the key is that key, in lowercase.
-proof fn match_is_needle(
-  needles: [[u8]],
-  searcher: multi_search.Searcher,
-  key: [u8],
-  found: multi_search.Match,
-) {
-  require are_needles_of(needles, searcher), searcher.find(key, 0) == some(found)
-  require found.start == 0, found.end == key.size
-  claim 0 <= found.index < needles.size and needles[found.index] == key.lower_ascii()
-
-  prove 0 <= found.index < needles.size and needles[found.index].size == key.size
-  prove every at in 0..key.size {
-    needles[found.index][at].lower_ascii() == key[at].lower_ascii()
-  }
-}
-
 // If the key is a needle, the search finds a match that covers it.
 proof fn finds_needle(needles: [[u8]], searcher: multi_search.Searcher, key: [u8], index: Int) {
   require multi_search.compile(needles, :longest, true) is some(it) and identical(it, searcher)

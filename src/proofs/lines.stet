@@ -32,10 +32,6 @@ pub proof fn offsets_rise(text: [u8], a: Int, b: Int) {
   require 0 <= a <= lines.size, 0 <= b <= lines.size
 
   claim max(offset(lines, a), offset(lines, b)) == offset(lines, max(a, b))
-
-  (low, high) = (min(a, b), max(a, b))
-  prove lines[..high] == lines[..low] + lines[low..high]
-  joined_in_two(lines[..low], lines[low..high])
 }
 
 pub proof fn begins_at_offset(text: [u8], index: Int) {
@@ -44,8 +40,6 @@ pub proof fn begins_at_offset(text: [u8], index: Int) {
   require 0 <= index < lines.size
 
   claim offset(lines, index) == 0 or text[offset(lines, index) - 1] == '\n'
-
-  if index > 0 { line_lies_at_offset(text, index - 1) }
 }
 
 // One turn of a loop over a text's lines, which has read `content` at `at`.

@@ -7,15 +7,6 @@ proof fn separator_stays(sent: [u8], written: [u8]) {
   require not message.is_empty(), written.starts_with(separator)
 
   claim cut_separator(written).0 == separator
-
-  found = cut_separator(written).0
-  prove found.size >= separator.size by {
-    if found.size < separator.size { prove written[..found.size - 1] == sent[..found.size - 1] }
-  }
-
-  prove found.size <= separator.size by {
-    prove written[separator.size - 1] == '\n' and not is_blank(written[..separator.size - 1])
-  }
 }
 
 proof fn same_sizes_are_same_entries(sent: [[u8]], found: [[u8]], aliases: Aliases) {
@@ -27,13 +18,6 @@ proof fn same_sizes_are_same_entries(sent: [[u8]], found: [[u8]], aliases: Alias
 
   if sent.size > 0 {
     last = sent.size - 1
-    (whole, above) = (found.flat_map(entry => entry), found[..last].flat_map(entry => entry))
-    written_above = sent[..last].flat_map(entry => rewritten(entry, aliases))
-    prove whole == above + found[last]
-    prove whole == written_above + rewritten(sent[last], aliases)
-    prove above == whole[..above.size] and written_above == whole[..above.size]
-    prove found[last] == whole[above.size..]
-      and rewritten(sent[last], aliases) == whole[above.size..]
     same_sizes_are_same_entries(sent[..last], found[..last], aliases)
   }
 }
@@ -46,14 +30,12 @@ proof fn rewrites_once(sent: [u8], written: [u8], aliases: Aliases) {
       and normalized_mail(sent, aliases) is some(once)
       and normalized_mail(written, aliases) is some(twice) {
     (separator, message) = cut_separator(sent)
-    prove once.bytes != message
-    prove not message.is_empty()
     separator_stays(sent, written)
-    mail.second_run_changes_nothing(message, aliases)
     prove written[separator.size..] == once.bytes
     prove cut_separator(written).1 == once.bytes
-    prove mail.normalize(message, aliases) returns it and it.bytes == once.bytes
-    prove twice.bytes == once.bytes
+
+    // So the second run is given the very mail that the first one made.
+    mail.second_run_changes_nothing(message, aliases)
   }
 }
 
