@@ -1,16 +1,6 @@
 # Notes
 
 ## Open questions
-- **Where does a commit message end in a mailed patch?** SPEC.md says "final paragraph", but a mail
-  ends with its diff. We take the text above the patch, as `git am` does.
-- **Is `Some words: text` a trailer if the table doesn't know it?** It may be a new spelling or it
-  may be prose. We take it for a trailer if the key has at most three words, not counting a last
-  "by".
-- **Should a Content-Length header follow the body's new size?** It's above the final paragraph, so
-  we keep it as it was, and the summary counts those that are now out of date. A message that
-  couldn't be read correctly without it, because it has unquoted From lines, is skipped and reported
-  if its size would change. If a wrong Content-Length would come to end exactly at a later message,
-  so that a reader took several messages for one, the whole mailbox is refused with exit code 1.
 - **Which From lines begin a message?** We take those that extra/mbox does. That includes an
   unquoted `From ann@example.org` or `From - to +` in a commit message, where git doesn't split. The
   paragraph above such a line is then taken for a final one. The alternative is git's rule, which
@@ -18,13 +8,9 @@
 - **Should a patch that's attached below a covering note be normalized?** We read only the first
   part of a mail, so its keys stay as they are, and the summary doesn't say so. The alternative is
   to read every text part, or to report the mail as skipped.
-- **Should a signed mail be skipped?** We rewrite it like any other, so its PGP/MIME or DKIM
-  signature will no longer match. Skipping would keep the signature, and leave most list mail as it
-  was.
 - **May a comment follow a line of the table?** We allow `#` in a key, for `Bug #`. So
   `acked = Acked-by # ours` writes the key `Acked-by # ours`. The alternative is to refuse that
   line.
-- **Should a skipped message change the exit code?** We exit with 0, so only the summary shows it.
 
 ## Rules that must always hold
 1. Everything above a message's final paragraph stays byte for byte as it was, and so does the patch
@@ -36,19 +22,21 @@
    alone, and is listed in the summary.
 5. Normalizing a normalized mailbox changes nothing.
 6. No message is lost, split or half written.
+7. A mail that's skipped comes out unchanged, and the summary names it.
 
 ## Other rules
-- A commit message ends at the first line that is `---`, or begins with `--- FILE`, `diff -` or
-  `Index: `. If there's none, it ends at the first `-- ` signature line. The subject and the other
-  header fields are never trailers. Nor are any `From:`, `Subject:` and `Date:` lines that begin the
-  text, which `git am` takes for the commit's own.
+- A commit message ends where `git am` ends it: at the first line that is `---`, or begins with
+  `--- FILE`, `diff -` or `Index: `. If there's none, it ends at the first `-- ` signature line. The
+  subject and the other header fields are never trailers. Nor are any `From:`, `Subject:` and
+  `Date:` lines that begin the text, which `git am` takes for the commit's own.
 - A line of only whitespace is blank. A continuation begins with a space or a tab.
 - `[name: note]` and `(cherry picked from …)` aren't trailers, so their paragraph is left alone, and
   none of its keys is in the summary.
 - A quoted `>From …` line in a text is read as it's stored, as `git am` does, so it's never a
   trailer.
 - A known key needs only a colon after it. An unknown one also needs whitespace or the line's end
-  after the colon, and may have only letters, digits, spaces and `-_./+&`.
+  after the colon, and may have only letters, digits, spaces and `-_./+&`. It has at most three
+  words, not counting a last "by".
 - Blanks between a known key and its colon are removed.
 - Spaces and hyphens in a spelling are different, so each needs its own line in the table.
 - Case is ignored as Unicode folds it, so `Ü` is `ü` and `ß` is `SS`, but Turkish `ı` isn't `I`.
@@ -68,5 +56,12 @@
 - A base64 text that changes is encoded again, so rules 1 and 2 hold for its decoded bytes. In
   quoted-printable, soft line breaks go before, in or after a new key that would make its line
   longer than 76 bytes.
+- A Content-Length is kept as it was, and the summary counts those that are now out of date. A
+  message that couldn't be read correctly without it, because it has unquoted From lines, is skipped
+  and reported if its size would change. If a wrong Content-Length would come to end exactly at a
+  later message, so that a reader took several messages for one, the whole mailbox is refused with
+  exit code 1.
+- A skipped message leaves the exit code at 0.
+- A signed mail is rewritten like any other.
 - `--in-place` takes turns with other runs of this tool, but doesn't take a mail program's locks. It
   starts again if the file changes meanwhile, but mail that arrives just as it saves can be lost.

@@ -41,6 +41,9 @@ final paragraph is a `key: value` trailer or an indented continuation of one, th
 table knows are rewritten. Otherwise the message is left alone. Quoted-printable, base64, flowed
 and multipart mails are read too. [NOTES.md](NOTES.md) has the details.
 
+**A signed mail is rewritten too,** so if a key changes, its PGP or DKIM signature will no longer
+match. Check signatures first.
+
 ## What's proved, and what's tested
 
 ### Proved
