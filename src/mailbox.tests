@@ -72,6 +72,41 @@ test "Content-Length is honored below a line that isn't a field" {
   expect run(file).summary.report().starts_with("1 message, 0 changed\nSkipped message 1")
 }
 
+fn sizes_by_reader(file: [u8]) -> List<Int> {
+  var reader = mbox.Reader.new(), fed = 0, start = 0, sizes = List<Int>()
+  while reader.next(() => next_chunk(file, edit fed)) is not none {
+    sizes.push(reader.offset() - start)
+    start = reader.offset()
+  }
+
+  sizes
+}
+
+test "wherever a Content-Length ends, the messages are those that extra/mbox finds by it" {
+  fields = each(
+    "Content-Length: N",
+    "a: b\ncontent-length:\t00N ",
+    "Content-Length : N",
+    " Content-Length: N",
+    "Content-Length: +N",
+    "Content-Length: N x",
+    "Content-Length:\n N",
+    "\nContent-Length: N",
+    "Content-Length: 1\nContent-Length: N",
+    "Content-Length: N\nContent-Length: x",
+    "Content-Length: N\n{separator}a: b",
+    "Content-Length: N99999999999999999999",
+    "Content-Length: 9223372036854775807",
+  )
+
+  (newline, last) = (each("\n", "\r\n"), each("", "\n", "\n\n", "\r", "x"))
+  body = "{separator}\nA\n\n\n{separator}B\n \n{separator}".replace("\n", newline) + last
+  for length in 0..=body.size + 1 {
+    file = "{separator}{fields}\n\n".replace("N", "{length}").replace("\n", newline) + body
+    expect split(file).map(entry => Int(entry.size)) == sizes_by_reader(file)
+  }
+}
+
 const spaced_key = "acked by = Acked-by\nacked by me and by all of the others = Ack"
 
 test "a message isn't changed if one of its lines would become a separator" {
