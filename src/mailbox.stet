@@ -1,6 +1,6 @@
 // A whole mbox file.
 //
-// The reader only says where each message ends. The output is made from the file's own bytes,
+// The reader only says where the separator lines are. The output is made from the file's own bytes,
 // because `mbox.write` would reword separator lines, quote more lines and drop a header field.
 import system
 import extra/mbox
@@ -12,6 +12,7 @@ import ./summary { Summary }
 part proofs/mailbox
 
 const chunk_size = 64 << 10
+const blanks = ascii_set(" \t\r")
 
 pub data Normalized { bytes: List<u8>, summary: Summary }
 
@@ -30,20 +31,58 @@ fn new_reader() -> mbox.Reader {
   reader
 }
 
+// Returns the offsets at which an entry may end, in order: each separator line below the first, and
+// the end of the file. There are none if it has no message.
+fn find_ends(file: [u8]) -> List<Size> {
+  var reader = new_reader(), fed = 0, ends = List<Size>()
+
+  // To check a Content-Length, the reader would scan the line that it ends in, again for each mail.
+  reader.trusts_content_length = false
+  while reader.next(() => next_chunk(file, edit fed)) is not none { ends.push(reader.offset()) }
+  ends
+}
+
+// Returns the size of the header, with the empty line below it, and the last Content-Length in it.
+fn stated_sizes(entry: [u8]) -> (Int, Int)? {
+  var length: Int? = none, rest = try entry.trim_start().cut('\n').1
+  while rest.cut('\n') is (line, some(below)) {
+    if line is [] | ['\r'] { return (entry.size - below.size, try length) }
+    if line.cut(':') is (name, some(value)) and name.equals_no_case_ascii("content-length") {
+      length = value.trim_chars(blanks).parse_digits(10)
+    }
+
+    rest = below
+  }
+
+  none
+}
+
+// Returns which of the later `ends` an entry's Content-Length stops at, if any. One line ending may
+// lie between.
+fn find_stated_end(file: [u8], start: Int, ends: [Size]) -> Int? {
+  (header_size, length) = try stated_sizes(file[start..ends[0]])
+  if length > file.size - start - header_size { return none }
+
+  body_end = start + header_size + length
+  index = ends.partition_point(end => end < body_end)
+  if file[body_end..ends[index]] is [] | ['\n'] | ['\r', '\n'] { index } else { none }
+}
+
 // Cuts the file into entries, each of which is a separator line and the mail below it.
 fn split(file: [u8]) -> List<[u8]> {
   // The entries make up the whole file, whatever the reader says, unless it finds no message.
   claim if succeeds { result.is_empty() or result.flat_map(entry => entry) == file }
 
-  var reader = new_reader(), fed = 0
-  if reader.next(() => next_chunk(file, edit fed)) is none { return [] }
-  var entries = List<[u8]>(), start = 0, end = reader.offset()
-  while reader.next(() => next_chunk(file, edit fed)) is not none {
-    entries.push(file[start..end])
-    (start, end) = (end, reader.offset())
+  ends = find_ends(file)
+  if ends.is_empty() { return [] }
+  var entries = List<[u8]>(), start = 0, next = 0
+  while start < file.size {
+    // Any separator lines within a Content-Length that's right are part of the body.
+    next += find_stated_end(file, start, ends[next..]) else 0
+    entries.push(file[start..ends[next]])
+    (start, next) = (ends[next], next + 1)
   }
 
-  entries.push(file[start..])
   entries
 }
 

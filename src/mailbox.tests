@@ -90,6 +90,7 @@ test "wherever a Content-Length ends, the messages are those that extra/mbox fin
     " Content-Length: N",
     "Content-Length: +N",
     "Content-Length: N x",
+    "Content-Length:\u{c}N",
     "Content-Length:\n N",
     "\nContent-Length: N",
     "Content-Length: 1\nContent-Length: N",
