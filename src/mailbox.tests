@@ -26,6 +26,44 @@ test "a file that isn't a mailbox is refused" {
   expect run("Subject: x\n\nacked: A\n") fails mbox.FormatError {}
 }
 
+fn patch_mail(message: Str) -> Text {
+  "{separator}From: Ann <ann@example.org>\nSubject: [PATCH] one\n\n{message}---\n"
+    + "diff --git a/f b/f\n--- a/f\n+++ b/f\n@@ -1 +1 @@\n-a\n+b\n\n"
+}
+
+const two_keys = "acked = Acked-by\ntested = Tested-by\n"
+
+test "a line of prose that begins with From doesn't split a mail" {
+  prose = each(
+    "From 3 May 2021 at 12:30 UTC, the server refuses\nold tokens.",
+    "From ann@example.org",
+    "From - to +",
+  )
+
+  above = "tested: on arm only\n\n{prose}\n\n"
+  output = normalize(patch_mail("{above}acked: B\n"), aliases.parse(two_keys))
+  expect output.bytes == patch_mail("{above}Acked-by: B\n").bytes
+  expect output.summary.report().starts_with("1 message, 1 changed\n")
+}
+
+test "such a line may be the final paragraph" {
+  file = patch_mail("Flip the sign.\n\nacked: not yet\n\nFrom - to +\n")
+  expect normalized(file) == file
+}
+
+fn from_other_programs(acked: Str, tested: Str) -> Text {
+  header = "From: Ann <ann@example.org>\nSubject: [PATCH] one\n\nOne.\n\n"
+  "From - \n{header}{acked}: B\n\n"
+    + "From 1700000000000000000@xxx Mon Sep 17 00:00:00 +0000 2001\n{header}{tested}: C\n\n"
+    + "From ann@example.org\n{header}{acked}: B\n\n"
+    + "From - \n>From ann@example.org Mon Sep 17 00:00:00 2001\n{header}{tested}: C\n\n"
+}
+
+test "Thunderbird's and Gmail's separators begin a message" {
+  expect normalize(from_other_programs("acked", "tested"), aliases.parse(two_keys)).bytes
+    == from_other_programs("Acked-by", "Tested-by").bytes
+}
+
 test "a message that can't be read is copied and reported, and the next is normalized" {
   html = "{separator}Content-Type: text/html\n\nacked: A\n\n"
   file = "{html}{separator}\nacked: B\n"
