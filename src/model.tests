@@ -139,6 +139,69 @@ test "every message of three lines matches the model" {
   expect_as_modeled(mails)
 }
 
+// A line is `possible` if a mail program might write it as a separator.
+type FromKind = prose | possible | dated
+
+table FromLine | kind: FromKind | text: Str {
+  git          | :dated         | "From 1234abc Mon Sep 17 00:00:00 2001"
+  zone_last    | :dated         | "From ann Thu Jan  7 09:41:59 2027 +0100"
+  dated_prose  | :dated         | "From 12:30:00 2021, it fails"
+  gmail        | :possible      | "From 17@xxx Mon Sep 17 00:00:00 +0000 2001"
+  thunderbird  | :possible      | "From - "
+  bare         | :possible      | "From "
+  address      | :possible      | "From ann@example.org"
+  dash         | :possible      | "From - to +"
+  year_first   | :possible      | "From 3 May 2021 at 12:30:00 UTC, it fails"
+  no_seconds   | :possible      | "From ann Thu Jan  7 09:41 2027"
+  short_hour   | :possible      | "From ann Thu Jan  7 9:41:59 2027"
+  long_hour    | :possible      | "From - 109:41:59 2027"
+  short_year   | :possible      | "From - 09:41:59 202"
+  long_year    | :possible      | "From - 09:41:59 20270"
+  letters      | :possible      | "From - hh:mm:ss yyyy"
+  words        | :prose         | "From here on"
+  quoted       | :prose         | ">From - here"
+}
+
+table LineBelow | is_header: Bool | text: Str {
+  field         | true            | "Subject: x"
+  tight         | true            | "X-!~:"
+  old_separator | true            | ">From ann"
+  empty         | false           | ""
+  word          | false           | "tokens"
+  two_words     | false           | "old tokens: x"
+  spaced_colon  | false           | "Subject : x"
+  indented      | false           | " Subject: x"
+  no_name       | false           | ": x"
+  not_ascii     | false           | "Geprüft: x"
+  control       | false           | "a\u{7f}: x"
+  quoted_twice  | false           | ">>From ann"
+  dated         | false           | "at 00:00:00 2001"
+}
+
+test "a From line begins a message just if it's dated or has a header below it" {
+  (from, newline, has_length) = (each(FromLine.all), each("\n", "\r\n"), each(false, true))
+  for below in LineBelow.all {
+    splits = from.kind == :dated or (from.kind == :possible and below.is_header)
+    (above, rest) = ("sob: A\n\n{from.text}\n{below.text}\n\n", "acked: B\n")
+    length = "Content-Length: {(above + rest).replace("\n", newline).size}\n"
+    header = "From - \n{if has_length { length } else { "" }}\n"
+    is_quoted = from == :quoted or below.text.starts_with(">")
+    (body, counts) = if has_length and (splits or is_quoted) {
+      (above + rest, "1 message, 0 changed\nSkipped")
+    } else if splits {
+      ("{above.replace("sob", "Signed-off-by")}Acked-by: B\n", "2 messages, 2 changed")
+    } else {
+      ("{above}Acked-by: B\n", "1 message, 1 changed")
+    }
+
+    sent = (header + above + rest).replace("\n", newline)
+    output = mailbox.normalize(sent, aliases.parse(alias_file))
+    expect output.bytes == (header + body).replace("\n", newline).bytes
+    expect output.summary.report().starts_with(counts)
+    expect normalized(output.bytes) == output.bytes
+  }
+}
+
 // Writes lines as format=flowed does. `wrap` is a line's index, and which of its words to break
 // after.
 fn flowed(lines: [Str], wrap: (Int, Int), deletes_space: Bool) -> Text {
