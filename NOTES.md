@@ -1,10 +1,6 @@
 # Notes
 
 ## Open questions
-- **Which From lines begin a message?** We take those that extra/mbox does. That includes an
-  unquoted `From ann@example.org` or `From - to +` in a commit message, where git doesn't split. The
-  paragraph above such a line is then taken for a final one. The alternative is git's rule, which
-  needs a date.
 - **Should a patch that's attached below a covering note be normalized?** We read only the first
   part of a mail, so its keys stay as they are, and the summary doesn't say so. The alternative is
   to read every text part, or to report the mail as skipped.
@@ -32,6 +28,9 @@
 - A line of only whitespace is blank. A continuation begins with a space or a tab.
 - `[name: note]` and `(cherry picked from …)` aren't trailers, so their paragraph is left alone, and
   none of its keys is in the summary.
+- A From line that's ordinary text, by the rule in README.md, is no reason to keep a message's size,
+  and a Content-Length that ends at it is wrong. In that rule, `00:00:00 2001` has no other digit
+  just before or after it.
 - A quoted `>From …` line in a text is read as it's stored, as `git am` does, so it's never a
   trailer.
 - A known key needs only a colon after it. An unknown one also needs whitespace or the line's end
@@ -49,7 +48,7 @@
 - Only the first part of a multipart mail is read. A mail is skipped and reported if that part is
   HTML, isn't text, is in UTF-16 or UTF-32, or can't be decoded.
 - A mail is also skipped and reported if its new keys would change where its text begins or ends, as
-  when a new key would become a header field or one of those three lines, or a line of encoded text
+  when a new key would become a header field or one of those three lines, or one of its From lines
   would become a separator.
 - A `format=flowed` text is judged by its unwrapped lines. It's skipped and reported if they call
   for other changes than its lines do as they were sent, as when one of its trailers is wrapped.

@@ -44,6 +44,19 @@ and multipart mails are read too. [NOTES.md](NOTES.md) has the details.
 **A signed mail is rewritten too,** so if a key changes, its PGP or DKIM signature will no longer
 match. Check signatures first.
 
+## Where a message begins
+
+A line may begin a message if it's `From ` and then a time and a year, just an address, a dash and
+anything, or nothing. It does if any of these is so, and is otherwise ordinary text:
+- It's the file's first separator.
+- It has a time and a year in the form `00:00:00 2001`.
+- The line just below it is a header field (a name of printable ASCII with no space, then a colon),
+  or begins with `>From `.
+
+So git's, Thunderbird's and Gmail's mailboxes are all read. **Prose that meets this rule still splits
+a mail,** as `From - to +` does just above `Note: …` or a URL, unless the mail has a Content-Length
+that's right. The paragraph above it is then taken for a final one.
+
 ## What's proved, and what's tested
 
 ### Proved

@@ -1,12 +1,13 @@
 // A whole mbox file.
 //
-// The reader only says where the separator lines are. The output is made from the file's own bytes,
+// The reader only says which lines may be separators. The output is made from the file's own bytes,
 // because `mbox.write` would reword separator lines, quote more lines and drop a header field.
 import system
 import extra/mbox
 import ./aliases { Aliases }
 import ./mail
 import ./paragraphs { is_blank }
+import ./separators
 import ./summary { Summary }
 
 part proofs/mailbox
@@ -25,20 +26,19 @@ MergeError is Shown {
   }
 }
 
-fn new_reader() -> mbox.Reader {
-  var reader = mbox.Reader.new()
-  reader.max_message_bytes = system.no_limit
-  reader
-}
-
 // Returns the offsets at which an entry may end, in order: each separator line below the first, and
 // the end of the file. There are none if it has no message.
 fn find_ends(file: [u8]) -> List<Size> {
-  var reader = new_reader(), fed = 0, ends = List<Size>()
+  var reader = mbox.Reader.new(), fed = 0, ends = List<Size>()
+  reader.max_message_bytes = system.no_limit
 
   // To check a Content-Length, the reader would scan the line that it ends in, again for each mail.
   reader.trusts_content_length = false
-  while reader.next(() => next_chunk(file, edit fed)) is not none { ends.push(reader.offset()) }
+  while reader.next(() => next_chunk(file, edit fed)) is not none {
+    end = reader.offset()
+    if end == file.size or separators.begins_message(file[end..]) { ends.push(end) }
+  }
+
   ends
 }
 
@@ -92,17 +92,16 @@ fn next_chunk(file: [u8], edit fed: Int) -> List<u8>? {
   if chunk.is_empty() { none } else { copy chunk }
 }
 
-fn read_entry(entry: [u8], trusts_content_length: Bool) -> List<u8> {
-  var reader = new_reader(), fed = 0
-  reader.trusts_content_length = trusts_content_length
-  message = reader.next(() => next_chunk(entry, edit fed)) catch _ { none }
-  (message else panic("an entry begins with a separator line")).bytes
+fn is_quoted_from(line: [u8]) -> Bool {
+  line.starts_with(">") and line.trim_start_chars(">").starts_with("From ")
 }
 
 // Mutt and Dovecot don't quote a body's From lines, and give its size in Content-Length instead.
 // Such a message would be cut in two, or lose a >, if that size were no longer right.
 fn relies_on_length(entry: [u8]) -> Bool {
-  read_entry(entry, true).trim_end() != read_entry(entry, false).trim_end()
+  ends = find_ends(entry) catch _ { panic("an entry begins with a separator line") }
+  find_stated_end(entry, 0, ends) is not none
+    and (ends.size > 1 or entry.split('\n').any(is_quoted_from))
 }
 
 // Like the reader, this looks as far as the first empty line. extra/mime may stop at a stray one.
@@ -115,7 +114,8 @@ fn has_length_field(message: [u8]) -> Bool {
   false
 }
 
-// In encoded text, a change to a line that begins with "From " can make it a separator line.
+// A change to a line that begins with "From ", or to the one below it, can make it a separator
+// line.
 fn would_split(separator: [u8], message: [u8]) -> Bool {
   if not message.contains("\nFrom ") { return false }
   count = split(concat([separator, message])).size catch _ {

@@ -10,7 +10,7 @@ fn normalized(file: Str) -> Text { run(file).bytes.utf8_lossy() }
 fn untidy_mailbox(key: Str) -> Text {
   "\n\n{separator}Subject: 1\n\nFrom here on\n>From there\n\n{key}: A\n\n\n\n"
     + "From ann@example.org  Thu Jan  7 09:00:00 +0100 2027\r\nSubject: 2\r\n\r\n{key}: B\r\n"
-    + "From - \n{separator}Subject: 4\n\n{key}: C"
+    + "From - \nSubject: 3\n{separator}{separator}Subject: 5\n\n{key}: C"
 }
 
 test "separators, quoting, blank lines and line endings are kept" {
@@ -94,6 +94,11 @@ test "a message that needs its Content-Length keeps its size" {
   expect normalized(with_length("{line}\nacked-by: A\n")) == with_length("{line}\nAcked-by: A\n")
 }
 
+test "so does one whose quoted From line is in its header" {
+  file = with_length("acked: A\n").replace("Content-", ">>From ann\nContent-")
+  expect normalized(file) == file
+}
+
 test "Content-Length is honored with CR LF, and with no blank line after the body" {
   (newline, gap) = (each("\n", "\r\n"), each("", "\n"))
   body = "Fix\n\n{separator}\nacked: A\n".replace("\n", newline)
@@ -146,13 +151,24 @@ test "wherever a Content-Length ends, the messages are those that extra/mbox fin
   }
 }
 
+test "a Content-Length below a line of prose is text too" {
+  next = "{separator}\nacked: A\n"
+  prose = "{separator}\nFrom - to +\nfor a\nContent-Length: {next.size}\n\n"
+  expect run(prose + next).summary.report().starts_with("2 messages, 1 changed\n")
+}
+
 const spaced_key = "acked by = Acked-by\nacked by me and by all of the others = Ack"
 
 test "a message isn't changed if one of its lines would become a separator" {
   last_line_is_from = codec.base64("acked by: A\n---\n{"x".repeat(38)}")
-  (encoding, body) =
-    each(("quoted-printable", "From a=0A=0Aacked by:a@b"), ("base64", "{last_line_is_from}From "))
-  file = "{separator}Content-Transfer-Encoding: {encoding}\n\n{body}\n"
+  in_base64 = "Content-Transfer-Encoding: base64\n\n{last_line_is_from}From "
+  sent = each(
+    "Content-Transfer-Encoding: quoted-printable\n\nFrom a=0A=0Aacked by:a@b\nOdd: B",
+    "Content-Type: multipart/mixed; boundary=\"b:\"\n\n--b:\n{in_base64}\n--b:--",
+    "\nFrom - to: B\nacked by: A",
+  )
+
+  file = "{separator}{sent}\n"
   output = normalize(file, aliases.parse(spaced_key.replace("Acked-by", "Accepted-by")))
   expect output.bytes == file.bytes
   expect output.summary.report()
@@ -161,7 +177,7 @@ test "a message isn't changed if one of its lines would become a separator" {
 
 test "a mailbox is refused if a Content-Length would take in the next message" {
   known = aliases.parse(spaced_key)
-  (long_key, next) = ("acked by me and by all of the others", "From - \n\n{"x".repeat(22)}\n\n")
+  (long_key, next) = ("acked by me and by all of the others", "From - \na: {"x".repeat(20)}\n\n")
   shrinks_by_next = with_length("{long_key}: A\n") + next
   expect normalize(shrinks_by_next, known) fails MergeError { message_number: 1 }
 
@@ -174,7 +190,7 @@ test "a mailbox is refused if a Content-Length would take in the next message" {
 
 // extra/mime takes these lines for the text, while extra/mbox takes them for the header.
 test "a mailbox is refused if a new key would be such a Content-Length" {
-  next = "From - \n\nA\n"
+  next = "From - \na: b\n\nA\n"
   file = "{separator}Not a field\n \nsize: {next.size}\n\n{next}\n"
   expect normalize(file, aliases.parse("size = Content-Length")) fails MergeError {
     message_number: 1,
@@ -183,11 +199,13 @@ test "a mailbox is refused if a new key would be such a Content-Length" {
 
 // Lines that a mailbox or a mail is parsed by, and keys that could become such lines.
 table Piece  | text: Str {
-  separator  | "From - \n"
+  separator  | "From 00:00:00 2001\n"
+  undated    | "From - \n"
+  from_key   | "From - to: A\n"
   blank      | "\n"
   blank_crlf | "\r\n"
   field      | "Subject: x\n"
-  length     | "Content-Length: 21\n"
+  length     | "Content-Length: 32\n"
   multipart  | "Content-Type: multipart/mixed; boundary=b\n"
   boundary   | "--b\n"
   quoted     | "Content-Transfer-Encoding: quoted-printable\n"

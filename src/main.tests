@@ -144,7 +144,7 @@ test "when --in-place fails, it exits with 2 just if the mailbox can't be read" 
 
 test "a mailbox whose messages would merge is refused, and left as it was" with scenarios {
   with_tool(() => {
-    file = "From - \nContent-Length: 21\n\nacked            : A\n\nFrom - \n"
+    file = "From - \nContent-Length: 26\n\nacked            : A\n\nFrom - \na: b\n"
     write_file("in", file)
     expect run_command(each("aliases in", "-i aliases in"))
       == failed(1, "with the new keys, message 1's Content-Length would take in the next message")

@@ -253,7 +253,8 @@ table Damage | text: Str {
   soft_break | "=\n"
   escape     | "=0A"
   dashes     | "---"
-  separator  | "\nFrom - \n"
+  separator  | "\nFrom 00:00:00 2001\n"
+  undated    | "\nFrom - \n"
   length     | "\nContent-Length: 20\n"
   multipart  | "\nContent-Type: multipart/mixed; boundary=-\n"
 }
