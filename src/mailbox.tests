@@ -71,6 +71,48 @@ test "a message that can't be read is copied and reported, and the next is norma
   expect run(file).summary.report().ends_with("Skipped message 1: it doesn't begin with plain text")
 }
 
+fn with_attachment(note: Str, fields: Str, attached: Str) -> Text {
+  "{separator}Subject: [PATCH] two\nContent-Type: multipart/mixed; boundary=\"BB\"\n\n"
+    + "--BB\nContent-Type: text/plain\n\n{note}\n--BB\n{fields}\n\n{attached}\n--BB--\n\n"
+}
+
+const diff = "diff --git a/f b/f\n--- a/f\n+++ b/f\n@@ -1 +1 @@\n-a\n+b\n"
+
+const attached_patch =
+  "From: Ann <ann@example.org>\nSubject: two\n\nFix it.\n\nacked: B\n---\n{diff}"
+
+test "a mail whose patch is attached is copied and reported, with none of its keys" {
+  in_base64 = "Content-Type: application/octet-stream\nContent-Transfer-Encoding: base64"
+  attached = each(
+    with_attachment(
+      "Patch attached.\n\ntested: on arm only\nOdd: A\n",
+      "Content-Type: text/x-patch",
+      attached_patch,
+    ),
+    with_attachment(
+      "Patch attached.\n\n-- \nAnn\n",
+      in_base64,
+      codec.base64_wrapped(separator + attached_patch, 76, "\n"),
+    ),
+  )
+
+  output = normalize(patch_mail("acked: B\n") + attached, aliases.parse(two_keys))
+  expect output.bytes == (patch_mail("Acked-by: B\n") + attached).bytes
+  expect output.summary.report()
+    == "2 messages, 1 changed\nKeys changed:\n      1  \"acked\" -> Acked-by\n"
+      + "Skipped message 2: its patch is an attachment"
+}
+
+test "a bare diff or HTML in a later part isn't an attached patch" {
+  (fields, later) = each(
+    ("Content-Type: text/x-patch", "\n{diff}"),
+    ("Content-Type: text/html", "<pre>Fine.\n---\n</pre>\n"),
+  )
+
+  expect normalized(with_attachment("Fix it.\n\nacked: B\n", fields, later))
+    == with_attachment("Fix it.\n\nAcked-by: B\n", fields, later)
+}
+
 test "a separator may lie across two chunks" {
   padding = "x".repeat(chunk_size - 100 + each(0..60))
   expect normalized("{separator}\n{padding}\n\nacked: A\n\n{separator}\nacked: B\n")

@@ -32,8 +32,8 @@ git tag base
 make_series expected Signed-off-by Acked-by
 make_series sent 'Signed Off By' ACKED
 
-for style in --no-attach --attach --inline; do
-  git format-patch --stdout --from "$style" base..sent > ../mailbox
+for style in --no-attach --attach --inline '--attach --no-stat' '--inline --no-stat'; do
+  git format-patch --stdout --from $style base..sent > ../mailbox
   "$PROGRAM" --in-place ../aliases ../mailbox 2> ../summary
   grep -qx '4 messages, 2 changed' ../summary
   git checkout -q --detach base
