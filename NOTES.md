@@ -1,9 +1,6 @@
 # Notes
 
 ## Open questions
-- **Should a patch that's attached below a covering note be normalized?** We read only the first
-  part of a mail, so its keys stay as they are, and the summary doesn't say so. The alternative is
-  to read every text part, or to report the mail as skipped.
 - **May a comment follow a line of the table?** We allow `#` in a key, for `Bug #`. So
   `acked = Acked-by # ours` writes the key `Acked-by # ours`. The alternative is to refuse that
   line.
@@ -45,8 +42,13 @@
 - Keys are compared and written as UTF-8. In a mail that names another character set, a spelling
   outside ASCII is unknown, and the mail is skipped and reported if it would get such a key.
 - Lines such as `>From ann …` at the top of a header are kept, and the header is read below them.
-- Only the first part of a multipart mail is read. A mail is skipped and reported if that part is
-  HTML, isn't text, is in UTF-16 or UTF-32, or can't be decoded.
+- Only the first part of a multipart mail is normalized. A mail is skipped and reported if that part
+  is HTML, isn't text, or can't be decoded. UTF-16, UTF-32 and uuencode count as not decodable.
+- A mail's patch is attached if its first part has no `---` line or diff, and a later part, once
+  decoded, has something other than blank lines above its first one. That part may be of any type
+  but HTML, and may be an attached mail or lie in one. One that can't be decoded doesn't count. Such
+  a mail is skipped and reported for that reason, even if its first part is HTML or isn't text, and
+  none of its keys is listed.
 - A mail is also skipped and reported if its new keys would change where its text begins or ends, as
   when a new key would become a header field or one of those three lines, or one of its From lines
   would become a separator.

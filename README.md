@@ -41,6 +41,10 @@ final paragraph is a `key: value` trailer or an indented continuation of one, th
 table knows are rewritten. Otherwise the message is left alone. Quoted-printable, base64, flowed
 and multipart mails are read too. [NOTES.md](NOTES.md) has the details.
 
+A patch that's attached below a covering note isn't normalized. Its mail is left as it was, and the
+summary says `Skipped message 3: its patch is an attachment`. Mail from `git format-patch --attach`
+or `--inline` has its commit message in the first part, so it's normalized.
+
 **A signed mail is rewritten too,** so if a key changes, its PGP or DKIM signature will no longer
 match. Check signatures first.
 

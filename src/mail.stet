@@ -12,6 +12,7 @@ import ./trailers
 
 // Why a mail had to be left as it was.
 pub table Obstacle | message: Str {
+  attached         | "its patch is an attachment"
   no_text          | "it doesn't begin with plain text"
   undecodable      | "its text can't be decoded"
   relies_on_length | "its size can't change, since it has From lines that need its Content-Length"
@@ -140,9 +141,11 @@ fn line_ending(text: [u8]) -> Str {
   if text.contains("\r\n") { "\r\n" } else { "\n" }
 }
 
-// The commit message is in the first part, whether the patch is inline or attached.
+fn is_divided(part: mime.Part) -> Bool { part.is_multipart and not part.parts.is_empty() }
+
+// git puts the commit message in the first part, even with --attach.
 fn first_part(part: mime.Part) -> read mime.Part {
-  if part.is_multipart and not part.parts.is_empty() { first_part(part.parts[0]) } else { part }
+  if is_divided(part) { first_part(part.parts[0]) } else { part }
 }
 
 // Where a mail's text lies, and how it's written there.
@@ -164,34 +167,67 @@ fn parameter(part: mime.Part, name: Str) -> Text? {
   part.headers.param_lossy("content-type", name)?.lower_ascii()
 }
 
-fn read_format(part: mime.Part) -> Format {
-  charset = parameter(part, "charset") else "utf-8"
-  if charset.starts_with("utf-16") or charset.starts_with("utf-32") { fail Obstacle.undecodable }
+fn charset(part: mime.Part) -> Text { parameter(part, "charset") else "utf-8" }
 
-  is_utf8 = charset is "utf-8" | "utf8"
+fn read_encoding(part: mime.Part) -> Encoding {
+  name = charset(part)
+  if name.starts_with("utf-16") or name.starts_with("utf-32") { fail Obstacle.undecodable }
+
+  match part.headers.transfer_encoding() {
+    :identity => :plain
+    :base64 => :base64
+    :quoted_printable => :quoted_printable
+    :uuencode | :unknown => fail Obstacle.undecodable
+  }
+}
+
+fn read_format(part: mime.Part) -> Format {
+  is_utf8 = charset(part) is "utf-8" | "utf8"
   if parameter(part, "format") != "flowed" { return Format { is_utf8, wrapping: none } }
   deletes_space = parameter(part, "delsp") == "yes"
   Format { is_utf8, wrapping: if deletes_space { :deletes_space } else { :keeps_space } }
 }
+
+// This is none if the part can't be decoded.
+fn read_contents(part: mime.Part) -> patch.Contents? {
+  encoding = read_encoding(part) catch _ { return none }
+  match encoding {
+    :plain => patch.contents(part.body)
+    :base64 => patch.contents(try codec.from_base64_wrapped(part.body))
+    :quoted_printable => patch.contents(quoted_printable.decode(part.body).text)
+  }
+}
+
+// Whether this part, or one inside it, has a patch with a message of its own. An attached mail is
+// searched both as it stands and part by part.
+fn holds_commit(part: mime.Part) -> Bool {
+  is_searched = not is_divided(part) and part.headers.content_type() != "text/html"
+  (is_searched and read_contents(part) == :message_and_patch) or part.parts.any(holds_commit)
+}
+
+fn has_later_commit(part: mime.Part) -> Bool {
+  is_divided(part) and (has_later_commit(part.parts[0]) or part.parts[1..].any(holds_commit))
+}
+
+fn is_patch_attached(root: mime.Part) -> Bool {
+  is_divided(root) and read_contents(first_part(root)) == :no_patch and has_later_commit(root)
+}
+
+const no_limits = mime.Limits { max_header_bytes: system.no_limit, max_parts: system.no_limit }
 
 fn find_text(mail: [u8]) -> TextPart {
   message = below_old_separators(mail)
   top = mail.size - message.size
 
   // Like git, this reads a malformed or truncated mail as far as it goes.
-  (root, _) = mime.parse(message, mime.Limits { max_header_bytes: system.no_limit })
+  (root, _) = mime.parse(message, no_limits)
+  if is_patch_attached(root) { fail Obstacle.attached }
+
   part = first_part(root)
   content_type = part.headers.content_type()
   if not content_type.starts_with("text/") or content_type == "text/html" { fail Obstacle.no_text }
 
-  encoding: Encoding = match part.headers.transfer_encoding() {
-    :identity => :plain
-    :base64 => :base64
-    :quoted_printable => :quoted_printable
-    :uuencode | :unknown => fail Obstacle.undecodable
-  }
-
-  format = read_format(part)
+  (encoding, format) = (read_encoding(part), read_format(part))
   TextPart { start: top + part.body_start, end: top + part.end, encoding, format }
 }
 

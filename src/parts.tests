@@ -40,7 +40,7 @@ fn part(content_type: Str, encoding: Encoding, text: Str) -> Text {
   body = match encoding {
     :plain | :unknown => copy text
     :base64 => codec.base64_wrapped(text, 76, "\n")
-    :quoted_printable => smtp.quoted_printable(text).replace("\r\n", "\n").replace("-", "=2D")
+    :quoted_printable => smtp.quoted_printable(text).replace("\r\n", "\n").replace("--", "=2D-")
     :damaged => "{codec.base64_wrapped(text, 76, "\n")}\n?"
   }
 

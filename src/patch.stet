@@ -77,6 +77,19 @@ fn message_end(body: [u8]) -> Size {
   signature else body.size
 }
 
+pub type Contents = no_patch | bare_patch | message_and_patch
+
+// Says whether a text has a patch, and anything but blank lines above where that begins.
+pub fn contents(body: [u8]) -> Contents {
+  claim (result == :no_patch) == every line in lines_of(body) { not is_patch_start(line.content) }
+  claim result == :no_patch
+    or (result == :bare_patch) == every byte in joined(message_lines(body)) { byte.is_space() }
+
+  end = message_end(body)
+  if not starts_patch(line_at(body, end)) { return :no_patch }
+  if is_blank(body[..end]) { :bare_patch } else { :message_and_patch }
+}
+
 // The offsets in `scan` are those of the original body.
 pub data Normalized { bytes: List<u8>, scan: trailers.Scan }
 
