@@ -77,6 +77,23 @@ test "bad input exits with 1, and prints no mailbox" with scenarios {
   })
 }
 
+test "a comment after a canonical key is refused, and no mailbox is written" with scenarios {
+  with_tool(() => {
+    write_file("bad", "tested = Tested-by\nacked = Acked-by # ours\n")
+    expect run_command(each("bad in", "-i bad in"))
+      == failed(1, "alias table, line 2: a comment needs a line of its own")
+    expect read_file("in") == before
+  })
+}
+
+test "a canonical key may end with #" with scenarios {
+  with_tool(() => {
+    write_file("bugs", "# ours\nbug = Bug #\nacked = Acked-by\n")
+    expect run_command("bugs", input: mailbox_with("bug: 12\nacked: B")).stdout
+      == mailbox_with("Bug #: 12\nAcked-by: B")
+  })
+}
+
 test "a missing file or argument exits with 2" with scenarios {
   with_tool(() => {
     expect run_command("x in") == failed(2, "\"x\": no such file or folder")
