@@ -72,9 +72,15 @@ pub fn Problem.message(self) -> Text {
 
 type Meaning { canonical_key: Text, line_number: Int }
 
+spec fn has_comment(key: [u8]) -> Bool {
+  any at in 0..key.size - 2 { key[at] == ' ' and key[at + 1] == '#' }
+}
+
 // Returns the line's spelling and canonical key, or none for a comment or a blank line.
 fn parse_line(bytes: [u8]) -> (Str, Str)? {
-  claim if succeeds and result is some((_, canonical_key)) { keys.is_safe_to_write(canonical_key) }
+  claim if succeeds and result is some((_, canonical_key)) {
+    keys.is_safe_to_write(canonical_key) and not has_comment(canonical_key)
+  }
 
   line = (bytes.utf8() else fail Problem.not_utf8).trim()
   if line.is_empty() or line.starts_with("#") { return none }
@@ -131,6 +137,13 @@ pub fn parse(file: [u8]) -> Aliases {
       if result.meaning(key) is some(canonical) {
         any line in table_lines(file) { defines(line, keys.caseless(key), canonical) }
       }
+    }
+  }
+
+  // No comment is ever written as part of a key.
+  claim if succeeds {
+    every key: List<u8> {
+      if result.meaning(key) is some(canonical) { not has_comment(canonical) }
     }
   }
 

@@ -57,6 +57,23 @@ test "a canonical key can't be one that would cut the commit message short" {
     == "1: \"{key}\" can't be a canonical key, since it would begin a patch or another message"
 }
 
+test "a key is refused for a comment just if it has a space, a # and anything more" {
+  key = "K" + List.filled_by(4, _ => each("", " ", "#", "é")).join("")
+  written = key.trim()
+  if written.cut_text(" #").1 is some(more) and not more.is_empty() {
+    expect complaint("\na = {key}\r\n") == "2: a comment needs a line of its own"
+  } else {
+    expect parse("\na = {key}\r\n").canonical_key("a") == written
+  }
+
+  expect parse("{key} = B").canonical_key(written) == "B"
+}
+
+test "a comment is named as such, whatever it says" {
+  expect complaint("a = B # {each("see: c", "c = d", "\tc")}")
+    == "1: a comment needs a line of its own"
+}
+
 test "a spelling can't have two meanings" {
   expect complaint("a = X\nA = Y") == "2: \"A\" already means \"X\", from line 1"
 }
