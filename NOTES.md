@@ -1,9 +1,7 @@
 # Notes
 
 ## Open questions
-- **May a comment follow a line of the table?** We allow `#` in a key, for `Bug #`. So
-  `acked = Acked-by # ours` writes the key `Acked-by # ours`. The alternative is to refuse that
-  line.
+None.
 
 ## Rules that must always hold
 1. Everything above a message's final paragraph stays byte for byte as it was, and so does the patch

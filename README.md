@@ -32,7 +32,8 @@ The mailbox is held in memory: 1 GB of patches takes about 2 GB, and under three
     Fixes = Fixes
 
 Case is ignored. A canonical key is always a spelling of itself, and a table that gives one spelling
-two meanings is refused.
+two meanings is refused. A comment needs a line of its own, so a table is also refused if a canonical
+key has a space, then `#`, then anything more. `Bug #` is a good key.
 
 ## What it changes
 
@@ -68,7 +69,8 @@ that's right. The paragraph above it is then taken for a final one.
 **The table,** if it's accepted:
 - Each line's spelling gets that line's key, in any case, and the table knows nothing else. Taking a
   line apart at its `=`, and which tables are refused, are only tested.
-- A canonical key means itself, and has no colon, line break or other ASCII control character.
+- A canonical key means itself, and has no comment, colon, line break or other ASCII control
+  character.
 
 **A mail's decoded text,** for any text and any table:
 - The commit message begins and ends at the lines that NOTES.md says it does.

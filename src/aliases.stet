@@ -49,6 +49,7 @@ pub data TableError { line_number: Int, problem: Problem }
 pub type Problem =
   | not_utf8
   | not_a_pair
+  | comment
   | bad_key(Text)
   | reserved_key(Text)
   | conflict(Conflict)
@@ -60,6 +61,7 @@ pub fn Problem.message(self) -> Text {
   match self {
     :not_utf8 => "the line isn't UTF-8"
     :not_a_pair => "expected SPELLING = CANONICAL-KEY"
+    :comment => "a comment needs a line of its own"
     :bad_key(key) =>
       "\"{key}\" has to begin with a letter or a digit, and have no colon or control character"
     :reserved_key(key) =>
@@ -85,8 +87,15 @@ fn parse_line(bytes: [u8]) -> (Str, Str)? {
   line = (bytes.utf8() else fail Problem.not_utf8).trim()
   if line.is_empty() or line.starts_with("#") { return none }
 
-  [left, right] = line.split('=').list() else fail Problem.not_a_pair
+  (left, some(right)) = line.cut('=') else fail Problem.not_a_pair
   (spelling, canonical_key) = (left.trim(), right.trim())
+
+  // A key may end with #, as "Bug #" does.
+  if canonical_key.find_bytes(" #") is some(at) and at + 2 < canonical_key.size {
+    fail Problem.comment
+  }
+
+  if right.has('=') { fail Problem.not_a_pair }
   for key in [spelling, canonical_key] {
     if key.is_empty() { fail Problem.not_a_pair }
     if not keys.is_spelling(key) { fail Problem.bad_key(key) }
