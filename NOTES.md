@@ -1,7 +1,9 @@
 # Notes
 
 ## Open questions
-None.
+- **Should an attached patch's own unquoted `From … 00:00:00 2001` line begin a message?** It meets
+  the rule for a separator, and git splits there too, so we do. The covering note and the patch are
+  then normalized as two mails, and neither is reported as skipped.
 
 ## Rules that must always hold
 1. Everything above a message's final paragraph stays byte for byte as it was, and so does the patch

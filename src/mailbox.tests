@@ -103,6 +103,15 @@ test "a mail whose patch is attached is copied and reported, with none of its ke
       + "Skipped message 2: its patch is an attachment"
 }
 
+test "an attached patch's separator line begins a message, unless it's quoted" {
+  report =
+    run(with_attachment("See\n", "Subject: x", ">" + separator + attached_patch)).summary.report()
+  expect report == "1 message, 0 changed\nSkipped message 1: its patch is an attachment"
+
+  file = with_attachment("See\n", "Subject: x", separator + attached_patch)
+  expect normalized(file) == file.replace("acked:", "Acked-by:")
+}
+
 test "a bare diff or HTML in a later part isn't an attached patch" {
   (fields, later) = each(
     ("Content-Type: text/x-patch", "\n{diff}"),
