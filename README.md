@@ -21,7 +21,9 @@ The summary goes to standard error:
 It exits with 0 if it wrote the mailbox, even with unknown spellings or skipped messages, 1 for a
 malformed table or mailbox, or one whose messages would merge, 2 for wrong arguments or an
 unreadable file, and 3 if it couldn't write.
-The mailbox is held in memory: 1 GB of patches takes about 2 GB, and under three seconds.
+The mailbox is held in memory: 1 GB of patches takes about 2 GB, and about three seconds. Time
+grows in step with size, whatever the Content-Lengths say. Each part of a multipart mail takes some
+350 bytes more while that mail is read.
 
 ## The alias table
 
@@ -32,8 +34,8 @@ The mailbox is held in memory: 1 GB of patches takes about 2 GB, and under three
     Fixes = Fixes
 
 Case is ignored. A canonical key is always a spelling of itself, and a table that gives one spelling
-two meanings is refused. A comment needs a line of its own, so a table is also refused if a canonical
-key has a space, then `#`, then anything more. `Bug #` is a good key.
+two meanings is refused. A comment needs a line of its own, so a table is also refused if a
+canonical key has a space, then `#`, then anything more. `Bug #` is a good key.
 
 ## What it changes
 
@@ -58,9 +60,9 @@ anything, or nothing. It does if any of these is so, and is otherwise ordinary t
 - The line just below it is a header field (a name of printable ASCII with no space, then a colon),
   or begins with `>From `.
 
-So git's, Thunderbird's and Gmail's mailboxes are all read. **Prose that meets this rule still splits
-a mail,** as `From - to +` does just above `Note: …` or a URL, unless the mail has a Content-Length
-that's right. The paragraph above it is then taken for a final one.
+So git's, Thunderbird's and Gmail's mailboxes are all read. **Prose that meets this rule still
+splits a mail,** as `From - to +` does just above `Note: …` or a URL, unless the mail has a
+Content-Length that's right. The paragraph above it is then taken for a final one.
 
 ## What's proved, and what's tested
 
@@ -95,9 +97,9 @@ that's right. The paragraph above it is then taken for a final one.
 **The command** prints or saves just the normalized form of the mailbox that it read, once, and
 writes no file without `--in-place`.
 
-The proofs rely on the claims of Stet's libraries, and say nothing of a run that panics. Where an
-entry or a text begins and ends, and how a text is encoded, is whatever extra/mbox and extra/mime
-say. Neither makes claims about that.
+The proofs rely on the claims of Stet's libraries, and say nothing of a run that panics. They take
+as given where an entry or a text begins and ends, and how a text is encoded. That comes from
+extra/mbox, extra/mime and this tool's rules for From lines and Content-Length, and is only tested.
 
 ### Checked at run time
 
@@ -112,7 +114,9 @@ That the output is read as the input was. The proofs about a second run rest on 
 
 By examples, against a model, with damaged and rearranged input, and with `git am`:
 - Finding the messages, each one's text and its character set, and unwrapping flowed text.
-- Which messages are skipped, and that a second run isn't refused.
+- Which messages are skipped, and that a second run isn't refused. For an attached patch, judging
+  one part's decoded text is proved, but not finding or decoding the parts.
+- That wrong Content-Lengths don't stall a run.
 - The summary. Finding a text's unknown keys is proved, but not collecting or printing them.
 - That quoted-printable stays within 76 bytes a line, and that base64 keeps its width.
 - Which files the arguments name, and the exit codes.
