@@ -1,9 +1,7 @@
 # Notes
 
 ## Open questions
-- **Should an attached patch's own unquoted `From … 00:00:00 2001` line begin a message?** It meets
-  the rule for a separator, and git splits there too, so we do. The covering note and the patch are
-  then normalized as two mails, and neither is reported as skipped.
+None.
 
 ## Rules that must always hold
 1. Everything above a message's final paragraph stays byte for byte as it was, and so does the patch
@@ -16,6 +14,11 @@
 5. Normalizing a normalized mailbox changes nothing.
 6. No message is lost, split or half written.
 7. A mail that's skipped comes out unchanged, and the summary names it.
+8. With `--gather`, a patch gains only trailers that their own senders gave in reply to it or its
+   cover letter, and never one that it already has.
+9. Apart from the added lines, every message's decoded text is just what it would be without
+   `--gather`.
+10. Gathering a gathered mailbox changes nothing.
 
 ## Other rules
 - A commit message ends where `git am` ends it: at the first line that is `---`, or begins with
@@ -28,6 +31,8 @@
 - A From line that's ordinary text, by the rule in README.md, is no reason to keep a message's size,
   and a Content-Length that ends at it is wrong. In that rule, `00:00:00 2001` has no other digit
   just before or after it.
+- An attached patch's own unquoted `From … 00:00:00 2001` line begins a message, as in git. The
+  covering note and the patch are then normalized as two mails, and neither is reported as skipped.
 - A quoted `>From …` line in a text is read as it's stored, as `git am` does, so it's never a
   trailer.
 - A known key needs only a colon after it. An unknown one also needs whitespace or the line's end
@@ -66,3 +71,38 @@
 - A signed mail is rewritten like any other.
 - `--in-place` takes turns with other runs of this tool, but doesn't take a mail program's locks. It
   starts again if the file changes meanwhile, but mail that arrives just as it saves can be lost.
+
+### With `--gather`
+- A message is a reply if its decoded subject begins with `Re:`, in any case, after any `[tags]`.
+  Otherwise it's a cover letter if a leading tag's last word is zeros, a slash and digits. Any other
+  is a patch if it's skipped, or has a `---` line or diff. That may be in a later part, as with
+  `git format-patch --attach --no-stat`.
+- A message's parent is the mailbox's first message whose Message-ID has, as its first `<…>`,
+  exactly the first `<…>` in its In-Reply-To. It may come later in the file.
+- A reply answers its nearest ancestor that isn't a reply, whatever lies above that. If that's a
+  cover letter, it answers every patch whose parent is that letter. If the thread breaks off or goes
+  in a circle first, it answers nothing.
+- A reply's decoded, unwrapped text is read as far as a commit message would go. An unindented
+  trailer line there, even among prose, is an offer if its canonical key ends in `-by` and isn't
+  `Signed-off-by`, ignoring case. Quoted lines and skipped replies offer nothing.
+- A trailer's address is the first `<…>` after its colon, on that line and not on a continuation.
+  Addresses are compared ignoring ASCII case.
+- An offer is the sender's own if its address is the only one in the reply's From field. One in a
+  quoted name or a comment doesn't count. A reply with two From fields has no offer of its own.
+- The sender's own offers go at the end of each answered patch's final paragraph, in mailbox order,
+  as the canonical key, a colon, a space, and the rest of that one line without its outer blanks.
+  They get the patch's encoding, and the line ending of that paragraph's last line.
+- If the paragraph already has a trailer with that key and address, nothing is added or said.
+- A patch takes no offer if it's skipped, or its final paragraph is missing or isn't all trailers.
+  It has no trailers then, so every offer to it is reported.
+- A patch can't take a value that isn't ASCII if either mail names a character set other than UTF-8,
+  or such a key if it names one itself. ISO-2022-JP's escapes don't count as ASCII. Nor can it take
+  a value with a NUL or a CR in it, which other programs would misread. It still takes the others.
+- Those others are added together. The patch takes none of them if they'd be misread, as below a
+  flowed line that ends with a space, or would cause something that gets a mail skipped, such as
+  resizing one that relies on its Content-Length. If they'd make a wrong Content-Length end at a
+  later message, the mailbox is refused, as it is for new keys.
+- A patch that gains a line counts as changed. The summary ends with a line for each offer and
+  patch, in order of reply, line and patch, and none of those changes the exit code. An offer that
+  isn't the sender's own, or else answers no patch, gets just one line. So does a line with an
+  unknown key and the sender's address, whatever its reply answers.
