@@ -1,0 +1,58 @@
+// What a mail's header says about who sent it, and about its place in a thread.
+import extra/mime
+
+// What a message's subject makes it.
+pub type Kind = reply | cover_letter | other
+
+// `sender` is in lowercase, and is none unless the From field has just one address.
+pub data Heading { kind: Kind, id: List<u8>?, in_reply_to: List<u8>?, sender: List<u8>? }
+
+// Returns what's in the first <…>.
+pub fn first_bracketed(text: [u8]) -> [u8]? {
+  (inside, some(_)) = (try text.cut('<').1).cut('>') else return none
+  inside
+}
+
+fn is_numbered_zero(tag: [u8]) -> Bool {
+  (number, some(total)) = (tag.words().last() else return false).cut('/') else return false
+  not number.is_empty()
+    and number.all(byte => byte == '0')
+    and not total.is_empty()
+    and total.all(byte => byte.is_digit())
+}
+
+fn kind_of(subject: [u8]) -> Kind {
+  var rest = subject.trim_start(), kind = Kind.other
+  while rest.strip_prefix("[") is some(opened) and opened.cut(']') is (tag, some(after)) {
+    if is_numbered_zero(tag) { kind = :cover_letter }
+    rest = after.trim_start()
+  }
+
+  if rest.first_items(3).equals_no_case_ascii("re:") { :reply } else { kind }
+}
+
+fn read_id(headers: mime.Headers, field: Str) -> List<u8>? {
+  value = try headers.get(field)
+  copy (try first_bracketed(value))
+}
+
+fn read_sender(headers: mime.Headers) -> List<u8>? {
+  fields = headers.get_all("from")
+  [from] = fields else return none
+  senders = mime.parse_mailboxes_strict(from) catch _ { return none }
+  [sender] = senders else return none
+
+  // extra/mime reads two mailboxes with no comma between them as one.
+  separated = mime.parse_mailboxes_lossy(from.replace(">", ">,"))
+  if sender.address.is_empty() or separated.count(it => it.address.has('@')) > 1 { return none }
+  sender.address.bytes.lower_ascii()
+}
+
+pub fn read(headers: mime.Headers) -> Heading {
+  Heading {
+    kind: kind_of(headers.get_text("subject") else ""),
+    id: read_id(headers, "message-id"),
+    in_reply_to: read_id(headers, "in-reply-to"),
+    sender: read_sender(headers),
+  }
+}
