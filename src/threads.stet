@@ -1,0 +1,164 @@
+// Follows each reply up its thread. A message is known by its index in the mailbox.
+import ./heading { Heading }
+
+part proofs/threads
+
+// The first message that has the id which this one replies to.
+pub spec fn parent_of(headings: [Heading], index: Int) -> Int? {
+  claim if result is some(parent) { 0 <= parent < headings.size }
+
+  id = try headings.get(index)?.in_reply_to
+  headings.find_where(it => it.id == some(id))
+}
+
+pub fn find_parents(headings: [Heading]) -> List<Size?> {
+  claim result.size == headings.size
+  claim every index, parent in result { parent == parent_of(headings, index) }
+
+  var first_with_id = Map<List<u8>, Size>()
+  for index, message in headings {
+    invariant every id: List<u8> {
+      first_with_id.get(id) == headings[..index].find_where(it => it.id == some(id))
+    }
+
+    if message.id is some(id) and not first_with_id.has(id) { first_with_id[id] = index }
+  }
+
+  headings.map(message => first_with_id.get(try message.in_reply_to))
+}
+
+// The first message that isn't a reply, from this one up, if it's within so many steps.
+spec fn climb(headings: [Heading], parents: [Size?], index: Int, steps: Int) -> Int? {
+  decreases steps
+
+  if (try headings.get(index)).kind is not :reply { return index }
+  if steps <= 0 or index >= parents.size { return none }
+  climb(headings, parents, try parents[index], steps - 1)
+}
+
+pub spec data Steps { count: Int }
+
+pub spec fn leads_to(headings: [Heading], parents: [Size?], index: Int, root: Int) -> Bool {
+  opaque
+
+  any steps: Steps {
+    steps.count >= 0 and climb(headings, parents, index, steps.count) == some(root)
+  }
+}
+
+// Whether a message is its own root, or else is a reply and has its parent's.
+pub spec fn inherits(headings: [Heading], parents: [Size?], roots: [Size?], index: Int) -> Bool {
+  require 0 <= index < headings.size, parents.size == headings.size, roots.size == headings.size
+
+  if headings[index].kind is not :reply { return roots[index] == index }
+  if parents[index] is some(parent) {
+    parent < roots.size and roots[index] == roots[parent]
+  } else {
+    roots[index] is none
+  }
+}
+
+// Returns each message's root: itself if it isn't a reply, and otherwise its nearest ancestor that
+// isn't. A reply has none if its thread is broken or circular.
+pub fn find_roots(headings: [Heading], parents: [Size?]) -> List<Size?> {
+  require parents.size == headings.size
+  require every parent in parents {
+    parent is none or (parent is some(it) and it < headings.size)
+  }
+
+  claim result.size == headings.size
+  claim every index in 0..result.size { inherits(headings, parents, result, index) }
+
+  // A circle of replies could share any root and meet that claim, but not this one.
+  claim every index, root in result {
+    if root is some(it) { leads_to(headings, parents, index, it) }
+  }
+
+  var roots = List<Size?>(), is_visited = List<Bool>()
+  for index, message in headings {
+    invariant roots.size == index and is_visited.size == index
+    invariant every at in 0..index {
+      is_visited[at] == (headings[at].kind is not :reply)
+        and if is_visited[at] {
+          roots[at] == at and leads_to(headings, parents, at, at)
+        } else {
+          roots[at] is none
+        }
+    }
+
+    proof if message.kind is not :reply {
+      leads_in(headings, parents, index, index, Steps { count: 0 })
+    }
+
+    roots.push(if message.kind is :reply { none } else { index })
+    is_visited.push(message.kind is not :reply)
+  }
+
+  // No message is climbed through twice. A circle ends at one that has no root so far.
+  for start in 0..headings.size {
+    invariant roots.size == headings.size and is_visited.size == headings.size
+    invariant every at in 0..start { is_visited[at] }
+    invariant every at in 0..headings.size {
+      if is_visited[at] {
+        inherits(headings, parents, roots, at)
+          and if headings[at].kind is :reply and parents[at] is some(parent) { is_visited[parent] }
+      } else {
+        headings[at].kind is :reply and roots[at] is none
+      }
+    }
+
+    invariant every index, root in roots {
+      if root is some(it) { leads_to(headings, parents, index, it) }
+    }
+
+    spec was_visited = is_visited
+    var path = List<Size>(), next: Size? = start
+    while next is some(at) and not is_visited[at] {
+      invariant is_visited.size == headings.size
+      invariant if next is some(it) { it < headings.size }
+      invariant every it in path { it < headings.size and not was_visited[it] }
+      invariant every it in 0..headings.size { is_visited[it] == (was_visited[it] or path.has(it)) }
+      invariant if path.is_empty() {
+        next == start
+      } else {
+        path[0] == start and next == parents[path[path.size - 1]]
+      }
+
+      invariant every step in 1..path.size { parents[path[step - 1]] == path[step] }
+
+      is_visited[at] = true
+      path.push(at)
+      next = parents[at]
+    }
+
+    root = if next is some(top) { roots[top] } else { none }
+    spec before = roots
+    for step, at in reverse path {
+      invariant roots.size == headings.size
+      invariant every it in 0..headings.size {
+        if was_visited[it] or not is_visited[it] { roots[it] == before[it] }
+      }
+
+      invariant every later in step..path.size { roots[path[later]] == root }
+      invariant every index, found in roots {
+        if found is some(it) { leads_to(headings, parents, index, it) }
+      }
+
+      proof if root is some(it) and parents[at] is some(parent) {
+        prove roots[parent] == root
+        leads_on(headings, parents, at, parent, it)
+      }
+
+      roots[at] = root
+    }
+
+    prove every step, at in path {
+      inherits(headings, parents, roots, at)
+        and if parents[at] is some(parent) { is_visited[parent] }
+    } by {
+      if step + 1 < path.size { prove parents[at] == path[step + 1] }
+    }
+  }
+
+  roots
+}
