@@ -9,6 +9,12 @@ pub data Heading { kind: Kind, id: List<u8>?, in_reply_to: List<u8>?, sender: Li
 
 // Returns what's in the first <…>.
 pub fn first_bracketed(text: [u8]) -> [u8]? {
+  claim if text.find('<') is some(open) and text[open + 1..].find('>') is some(size) {
+    result == some(text[open + 1..open + 1 + size])
+  } else {
+    result is none
+  }
+
   (inside, some(_)) = (try text.cut('<').1).cut('>') else return none
   inside
 }

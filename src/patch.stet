@@ -43,7 +43,7 @@ fn starts_patch(line: [u8]) -> Bool {
 
 fn starts_signature(line: [u8]) -> Bool { line == "-- ".bytes or line == "-- \r".bytes }
 
-fn message_end(body: [u8]) -> Size {
+pub fn message_end(body: [u8]) -> Size {
   spec lines = lines_of(body)
   claim result == offset(lines, message_size(lines)) and result <= body.size
 

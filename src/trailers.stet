@@ -106,6 +106,23 @@ fn read_key(line: [u8], aliases: Aliases) -> Key? {
   Key { size, spelling, canonical }
 }
 
+// `canonical` is none if the key is unknown. `value` is all that's after the colon on its line.
+pub data Trailer { spelling: [u8], canonical: Str?, value: [u8] }
+
+// Reads one line, whatever is around it. Returns none if it isn't a trailer.
+pub fn read(line: [u8], aliases: Aliases) -> Trailer? {
+  claim (result is not none) == is_trailer(line, aliases)
+  claim if result is some(trailer) {
+    trailer.spelling == spelling_of(line)
+      and trailer.value == line[line.find_or_end(':') + 1..]
+      and trailer.canonical.map(key => key.bytes) == aliases.meaning(spelling_of(line))
+  }
+
+  if is_indented(line) { return none }
+  key = try read_key(line, aliases)
+  Trailer { spelling: key.spelling, canonical: key.canonical, value: line[key.size + 1..] }
+}
+
 // Whether `start..end` runs from the start of an unindented line up to that line's first colon.
 pub spec fn is_key(text: [u8], start: Int, end: Int) -> Bool {
   starts_line(text, start)
