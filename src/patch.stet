@@ -142,3 +142,46 @@ pub fn normalize(body: [u8], aliases: Aliases) -> Normalized {
 
   Normalized { bytes: edits.apply(body, scan.renames), scan }
 }
+
+// Bytes to put into a text at an offset.
+pub data Insertion { at: Size, bytes: List<u8> }
+
+// Puts new lines below the final paragraph's last one. They go in ahead of its line ending, each
+// after a copy of that. If it has none, they get `usual_newline`.
+pub fn place_lines(body: [u8], new_lines: [List<u8>], usual_newline: Str) -> Insertion {
+  spec end = final_paragraph(body[..message_end(body)]).end
+
+  // They go at the end of the line in which the paragraph ends.
+  claim end <= result.at <= body.size
+  claim every at in end..result.at { body[at] != '\n' }
+  claim body[result.at..] is [] | ['\r'] | ['\n', ..] | ['\r', '\n', ..]
+  claim any newline in ["\n", "\r\n", usual_newline] {
+    result.bytes == new_lines.flat_map(line => newline.bytes + line)
+  }
+
+  paragraph = final_paragraph(body[..message_end(body)])
+  rest = line_at(body, paragraph.end)
+  at = paragraph.end + (rest.strip_suffix("\r") else rest).size
+  newline = match body.get(at) {
+    some('\r') => "\r\n"
+    some(_) => "\n"
+    none => usual_newline
+  }
+
+  var bytes = List<u8>()
+  for index, line in new_lines {
+    invariant bytes == new_lines[..index].flat_map(it => newline.bytes + it)
+
+    bytes.extend(newline)
+    bytes.extend(line)
+  }
+
+  Insertion { at, bytes }
+}
+
+pub fn Insertion.apply(self, text: [u8]) -> List<u8> {
+  require @at <= text.size
+  claim result == text[..@at] + @bytes + text[@at..]
+
+  concat([text[..@at], @bytes, text[@at..]])
+}

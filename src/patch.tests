@@ -37,3 +37,17 @@ test "the trailers may begin right below those fields, or have their names furth
   expect normalize("{above}acked: A\ndate: x\n", known).bytes
     == "{above}Acked-by: A\nDay: x\n".bytes
 }
+
+fn with_two_lines(body: Str) -> Text {
+  place_lines(body, ["a: 1".bytes, "b: 2".bytes], "\r\n").apply(body).utf8_lossy()
+}
+
+test "new lines go just below the final paragraph, and end as its last line does" {
+  (newline, below) = (each("\n", "\r\n"), each("", " \n\n", "---\nx: y\n", "\n-- \nAnn\n"))
+  above = "Fix\n\nacked: A\r\n more \t{newline}"
+  expect with_two_lines(above + below) == "{above}a: 1{newline}b: 2{newline}{below}"
+}
+
+test "a text that has no last line ending is left without one" {
+  expect with_two_lines("acked: A ") == "acked: A \r\na: 1\r\nb: 2"
+}

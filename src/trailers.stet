@@ -242,3 +242,44 @@ pub fn scan(message: [u8], aliases: Aliases) -> Scan {
 
   found
 }
+
+// Returns the final paragraph's lines, or none if it's missing or isn't all trailers.
+pub fn final_lines(message: [u8], aliases: Aliases) -> List<[u8]>? {
+  from message
+  spec lines = lines_of(message)
+  spec first = first_trailer(lines)
+  claim (result is not none) == (first < end_line(lines) and ends_with_trailers(lines, aliases))
+  claim if result is some(found) {
+    found.size == end_line(lines) - first
+      and every index, line in found { line == lines[first + index].content }
+  }
+
+  paragraph = final_paragraph(message)
+  var found = List<[u8]>(), at: Int = max(paragraph.start, inner_header.end(message))
+  proof offsets_rise(message, first_line(lines), inner_header.size(lines))
+  if at >= paragraph.end { return none }
+
+  while at < paragraph.end {
+    invariant at >= 0 and is_at_line(message, at, first + found.size)
+    invariant first + found.size <= end_line(lines)
+    invariant every index, line in found { line == lines[first + index].content }
+    invariant every index in first..first + found.size {
+      is_trailer(lines[index].content, aliases)
+        or (index > first and is_continuation(lines[index].content))
+    }
+
+    line = line_at(message, at)
+    proof next_line(message, at, first + found.size, line)
+    fits = if is_indented(line) {
+      not found.is_empty()
+    } else {
+      read_key(line, aliases) is not none
+    }
+
+    if not fits { return none }
+    found.push(line)
+    at += line.size + 1
+  }
+
+  found
+}

@@ -58,3 +58,11 @@ test "a paragraph can't begin with a continuation" {
 }
 
 test "a blank message has no trailers" { expect scanned(each("", "\n \n")) == Scan {} }
+
+test "the final paragraph's lines are only given if they're all trailers" {
+  known = aliases.parse("acked = Acked-by")
+  expect final_lines("From: A\nacked:B\r\n more\nOdd: \n \n", known)?.join("|")
+    == some(copy "acked:B\r| more|Odd: ".bytes)
+  message = each("", " \n", "From: A\n", " more\nacked: B\n", "acked: B\n(why)\n", "a: B\n\nFix\n")
+  expect final_lines(message, known) is none
+}
