@@ -1,4 +1,4 @@
-// One mail: finds the part that holds its text, and normalizes that where it lies.
+// One mail: finds the part that holds its text, and normalizes that or adds to it where it lies.
 import codec
 import system
 import extra/mime
@@ -319,4 +319,70 @@ pub fn normalize(mail: [u8], aliases: Aliases) -> Normalized {
   }
 
   Normalized { ..body, bytes }
+}
+
+// ## Adding lines
+
+fn decode(body: [u8], encoding: Encoding) -> List<u8> {
+  claim if succeeds { decoded(body, encoding) == some(result) }
+
+  match encoding {
+    :plain => copy body
+    :base64 => codec.from_base64_wrapped(body) else fail Obstacle.undecodable
+    :quoted_printable => quoted_printable.decode(body).text
+  }
+}
+
+// Whether `written` is `sent` with this insertion in its decoded text. The header fields, the other
+// parts and all else around the text are the same bytes.
+spec fn is_inserted(sent: [u8], part: TextPart, written: [u8], new_lines: [List<u8>]) -> Bool {
+  new_end = part.end + written.size - sent.size
+  part.end <= sent.size
+    and part.start <= new_end
+    and written[..part.start] == sent[..part.start]
+    and written[new_end..] == sent[part.end..]
+    and decoded(sent[part.start..part.end], part.encoding) is some(text)
+    and decoded(written[part.start..new_end], part.encoding) is some(new_text)
+    and patch.is_extended(text, new_lines, new_text)
+}
+
+// Whether the mail has gained just these lines, and extra/mime finds its text where it was.
+pub spec fn is_extended(sent: [u8], new_lines: [List<u8>], written: [u8]) -> Bool {
+  text_part(sent) is some(part)
+    and is_inserted(sent, part, written, new_lines)
+    and text_stays(sent, written)
+}
+
+// Returns the mail with new lines at the end of its final paragraph, unless they'd be misread.
+pub fn add_lines(mail: [u8], new_lines: [List<u8>]) -> List<u8> {
+  claim if succeeds { is_extended(mail, new_lines, result) }
+
+  part = find_text(mail)
+  (above, sent, below) = (mail[..part.start], mail[part.start..part.end], mail[part.end..])
+  text = decode(sent, part.encoding)
+  newline = line_ending(above)
+  insertion =
+    patch.place_lines(text, new_lines, if text.has('\n') { line_ending(text) } else { newline })
+  new_text = insertion.apply(text)
+  body = match part.encoding {
+    :plain => copy new_text
+    :base64 => base64.rewrite(sent, new_text, newline)
+    :quoted_printable =>
+      quoted_printable.decode(sent).insert(insertion.at, insertion.bytes, newline)
+  }
+
+  bytes = concat([above, body, below])
+  new_part = TextPart { ..part, end: part.start + body.size }
+  if text_part(bytes) != new_part or decode(body, part.encoding) != new_text {
+    fail Obstacle.misread
+  }
+
+  // A flowed line that ends with a space would take in the new one below it.
+  if part.format.wrapping is some(wrapping) {
+    unwrapped = flowed.unwrap(text, wrapping)
+    wanted = patch.place_lines(unwrapped, new_lines, "\n").apply(unwrapped)
+    if flowed.unwrap(new_text, wrapping) != wanted { fail Obstacle.wrapped }
+  }
+
+  bytes
 }

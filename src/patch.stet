@@ -146,18 +146,34 @@ pub fn normalize(body: [u8], aliases: Aliases) -> Normalized {
 // Bytes to put into a text at an offset.
 pub data Insertion { at: Size, bytes: List<u8> }
 
+// Whether `at` is the end of the line in which the final paragraph ends, ahead of its line ending.
+pub spec fn ends_last_line(body: [u8], at: Int) -> Bool {
+  end = final_paragraph(body[..message_end(body)]).end
+  end <= at <= body.size
+    and (every between in end..at { body[between] != '\n' })
+    and body[at..] is [] | ['\r'] | ['\n', ..] | ['\r', '\n', ..]
+}
+
+pub spec fn spells_lines(bytes: [u8], new_lines: [List<u8>]) -> Bool {
+  bytes == new_lines.flat_map(line => "\n".bytes + line)
+    or bytes == new_lines.flat_map(line => "\r\n".bytes + line)
+}
+
+// Whether `extended` is `body` with these lines at the end of its final paragraph, and no other
+// change.
+pub spec fn is_extended(body: [u8], new_lines: [List<u8>], extended: [u8]) -> Bool {
+  any insertion: Insertion {
+    ends_last_line(body, insertion.at)
+      and spells_lines(insertion.bytes, new_lines)
+      and extended == body[..insertion.at] + insertion.bytes + body[insertion.at..]
+  }
+}
+
 // Puts new lines below the final paragraph's last one. They go in ahead of its line ending, each
 // after a copy of that. If it has none, they get `usual_newline`.
 pub fn place_lines(body: [u8], new_lines: [List<u8>], usual_newline: Str) -> Insertion {
-  spec end = final_paragraph(body[..message_end(body)]).end
-
-  // They go at the end of the line in which the paragraph ends.
-  claim end <= result.at <= body.size
-  claim every at in end..result.at { body[at] != '\n' }
-  claim body[result.at..] is [] | ['\r'] | ['\n', ..] | ['\r', '\n', ..]
-  claim any newline in ["\n", "\r\n", usual_newline] {
-    result.bytes == new_lines.flat_map(line => newline.bytes + line)
-  }
+  proved require usual_newline == "\n" or usual_newline == "\r\n"
+  claim ends_last_line(body, result.at) and spells_lines(result.bytes, new_lines)
 
   paragraph = final_paragraph(body[..message_end(body)])
   rest = line_at(body, paragraph.end)

@@ -140,6 +140,47 @@ fn encode_key(key: [u8], column: Size, rest_size: Size, newline: Str) -> Text {
   encoded
 }
 
+// Encodes any text, to go where `encode_key` would put a key. Each `newline` in it stays a line
+// ending.
+fn encode_text(text: [u8], column: Size, rest_size: Size, newline: Str) -> Text {
+  var encoded = "", line_size: Int = column, at = 0
+  while at < text.size {
+    if text[at..].starts_with(newline) {
+      encoded.add(newline)
+      (line_size, at) = (0, at + newline.size)
+      continue
+    }
+
+    byte = text[at]
+    is_printable = byte is ' '..='~' | '\t' and byte != '='
+    wraps = line_size + (if is_printable { 1 } else { 3 }) >= max_line_bytes
+    if wraps {
+      encoded.add("={newline}")
+      line_size = 0
+    }
+
+    // The rest of a wrapped line mustn't look like a From line, quoted or not, or a boundary.
+    if is_printable and not (wraps and byte is 'F' | '>' | '-') {
+      encoded.push(byte)
+      line_size += 1
+    } else {
+      encoded.add("={Char(hex_digit(byte / 16))}{Char(hex_digit(byte % 16))}")
+      line_size += 3
+    }
+
+    at += 1
+  }
+
+  if line_size + rest_size > max_line_bytes { encoded.add("={newline}") }
+  encoded
+}
+
+// The size of the rest of an encoded line, as far as it matters for the limit.
+fn size_from(encoded: [u8], start: Int) -> Size {
+  rest = line_at(encoded[start..].first_items(max_line_bytes), 0)
+  (rest.strip_suffix("\r") else rest).size
+}
+
 fn column_after(column: Size, written: [u8]) -> Size {
   if written.find_last('\n') is some(at) { written.size - at - 1 } else { column + written.size }
 }
@@ -160,8 +201,7 @@ pub fn Decoded.encode_renames(self, renames: [Edit], newline: Str) -> List<Edit>
   for rename in renames {
     (start, end) = (@origins[rename.start], @origins[rename.end])
     column = column_after(column, @encoded[copied..start])
-    rest = line_at(@encoded[end..].first_items(max_line_bytes), 0)
-    key = encode_key(rename.replacement, column, (rest.strip_suffix("\r") else rest).size, newline)
+    key = encode_key(rename.replacement, column, size_from(@encoded, end), newline)
     column = column_after(column, key)
     copied = end
     encoded_renames.push(Edit { start, end, replacement: key })
@@ -193,4 +233,20 @@ pub fn Decoded.rename_keys(self, renames: [Edit], newline: Str) -> List<u8> {
   encoded_renames = @encode_renames(renames, newline)
   proof renames_decode(@encoded, @origins, renames, encoded_renames)
   edits.apply(@encoded, encoded_renames)
+}
+
+// Puts `added` in at an offset of the decoded text, and keeps all the encoded bytes around it.
+pub fn Decoded.insert(self, at: Size, added: [u8], newline: Str) -> List<u8> {
+  // At the very end, it has to go ahead of any last soft line break.
+  start = @origins.get(at) else match @origins.last() {
+    some(last) => last + if escaped_byte(@encoded, last) is none { 1 } else { 3 }
+    none => 0
+  }
+
+  (above, below) = (@encoded[..start], @encoded[start..])
+
+  // Most readers drop blanks that end an encoded line, so these mustn't come to end one.
+  guards_blank = above.last() is some(' ' | '\t') and below.starts_with("=")
+  (guard, column) = if guards_blank { ("={newline}", 0) } else { ("", column_after(0, above)) }
+  concat([above, guard, encode_text(added, column, size_from(below, 0), newline), below])
 }
