@@ -7,7 +7,14 @@ import ./patch
 import ./trailers
 
 // An offer that's its sender's own. `address` is in lowercase, and `value` has no outer blanks.
-pub data Offer { key: Text, value: List<u8>, address: List<u8> }
+// `is_utf8` is false if its reply names another character set.
+pub data Offer { key: Text, value: List<u8>, address: List<u8>, is_utf8: Bool }
+
+pub fn Offer.line(self) -> List<u8> {
+  claim result == @key.bytes + ": ".bytes + @value
+
+  concat([@key, ": ", @value])
+}
 
 // A line of a reply that's gathered, or at least reported.
 pub type Finding =
@@ -34,9 +41,9 @@ pub spec fn is_given(offer: Offer, line: [u8], sender: List<u8>?, aliases: Alias
     and sender == some(offer.address)
 }
 
-fn read_line(line: [u8], sender: List<u8>?, aliases: Aliases) -> Finding? {
+fn read_line(line: [u8], is_utf8: Bool, sender: List<u8>?, aliases: Aliases) -> Finding? {
   claim every offer: Offer {
-    (result == :own(offer)) == is_given(offer, line, sender, aliases)
+    (result == :own(offer)) == (is_given(offer, line, sender, aliases) and offer.is_utf8 == is_utf8)
   }
 
   trailer = try trailers.read(line, aliases)
@@ -45,7 +52,7 @@ fn read_line(line: [u8], sender: List<u8>?, aliases: Aliases) -> Finding? {
   key = trailer.canonical else return own_address.map(_ => Finding.unknown(copy trailer.spelling))
   if not is_review_key(key) { return none }
   address = own_address else return :not_own(key)
-  :own(Offer { key, value: copy value, address })
+  :own(Offer { key, value: copy value, address, is_utf8 })
 }
 
 // The lines of a text that would be in its commit message.
@@ -55,11 +62,129 @@ pub fn commit_lines(text: [u8]) -> List<[u8]> {
 }
 
 // `text` is a reply's decoded, unwrapped text, and `sender` is its heading's.
-pub fn find(text: [u8], sender: List<u8>?, aliases: Aliases) -> List<Finding> {
+pub fn find(text: [u8], is_utf8: Bool, sender: List<u8>?, aliases: Aliases) -> List<Finding> {
   claim every offer: Offer {
     result.has(:own(offer))
-      == any line in commit_lines(text) { is_given(offer, line, sender, aliases) }
+      == (offer.is_utf8 == is_utf8
+        and any line in commit_lines(text) { is_given(offer, line, sender, aliases) })
   }
 
-  commit_lines(text).filter_map(line => read_line(line, sender, aliases))
+  commit_lines(text).filter_map(line => read_line(line, is_utf8, sender, aliases))
+}
+
+// What a patch makes of an offer.
+pub type Verdict =
+  | held        // it has a trailer with that key and address
+  | repeated    // an earlier offer with that key and address is new
+  | unwritable  // the line wouldn't be read there as it was meant
+  | new
+
+// ISO-2022-JP spells Japanese in ASCII's bytes, between escapes.
+const escape: u8 = 0x1b
+
+// `is_utf8` is false if the patch names another character set.
+pub spec fn fits(offer: Offer, is_utf8: Bool) -> Bool {
+  opaque
+
+  (every byte in offer.value {
+    byte != 0 and byte != '\r' and ((byte < 0x80 and byte != 0x1b) or (is_utf8 and offer.is_utf8))
+  }) and (is_utf8 or every byte in offer.key.bytes { byte < 0x80 })
+}
+
+fn is_writable(offer: Offer, is_utf8: Bool) -> Bool {
+  claim result == fits(offer, is_utf8)
+
+  is_ascii = offer.value.is_ascii() and not offer.value.has(escape)
+
+  // git refuses a message with a NUL, and some programs would begin another trailer at a CR.
+  not offer.value.has(0)
+    and not offer.value.has('\r')
+    and (is_ascii or (is_utf8 and offer.is_utf8))
+    and (is_utf8 or offer.key.is_ascii())
+}
+
+// Whether this line is a trailer with this canonical key and address.
+pub spec fn holds(line: [u8], key: [u8], address: [u8], aliases: Aliases) -> Bool {
+  trailers.is_trailer(line, aliases)
+    and aliases.meaning(trailers.spelling_of(line)) == some(key)
+    and address_in(line[line.find_or_end(':') + 1..]) == some(address)
+}
+
+fn key_and_address(line: [u8], aliases: Aliases) -> (Text, List<u8>)? {
+  claim every pair: (Text, List<u8>) {
+    (result == some(pair)) == holds(line, pair.0, pair.1, aliases)
+  }
+
+  trailer = try trailers.read(line, aliases)
+  (try trailer.canonical, try address_in(trailer.value))
+}
+
+pub spec fn is_held(offer: Offer, paragraph: [[u8]], aliases: Aliases) -> Bool {
+  any line in paragraph { holds(line, offer.key, offer.address, aliases) }
+}
+
+// Whether one of the first `count` offers is new, and has this key and address.
+pub spec fn is_chosen(
+  pair: (Text, List<u8>),
+  offers: [read Offer],
+  verdicts: [Verdict],
+  count: Int,
+) -> Bool {
+  any index in 0..min(count, min(offers.size, verdicts.size)) {
+    verdicts[index] == :new and (offers[index].key, offers[index].address) == pair
+  }
+}
+
+// Judges each offer to a patch, in order. `paragraph` has the lines of its final one.
+pub fn judge(
+  offers: [read Offer],
+  paragraph: [[u8]],
+  is_utf8: Bool,
+  aliases: Aliases,
+) -> List<Verdict> {
+  claim result.size == offers.size
+  claim every index, offer in offers {
+    (result[index] == :held) == is_held(offer, paragraph, aliases)
+  }
+
+  // No key and address is added twice, and nothing else keeps out an offer that can be written.
+  claim every index, offer in offers {
+    if result[index] != :held {
+      (result[index] == :repeated) == is_chosen((offer.key, offer.address), offers, result, index)
+        and (result[index] == :repeated or (result[index] == :new) == fits(offer, is_utf8))
+    }
+  }
+
+  held = Set.of(paragraph.filter_map(line => key_and_address(line, aliases)))
+  var chosen = Set<(Text, List<u8>)>(), verdicts = List<Verdict>()
+  for count, offer in offers {
+    invariant verdicts.size == count
+    invariant every pair: (Text, List<u8>) {
+      chosen.has(pair) == is_chosen(pair, offers, verdicts, count)
+    }
+
+    invariant every index in 0..count {
+      pair = (offers[index].key, offers[index].address)
+      (verdicts[index] == :held) == held.has(pair)
+        and if verdicts[index] != :held {
+          (verdicts[index] == :repeated) == is_chosen(pair, offers, verdicts, index)
+            and (verdicts[index] == :repeated
+              or (verdicts[index] == :new) == fits(offers[index], is_utf8))
+        }
+    }
+
+    pair = (offer.key, offer.address)
+    if held.has(pair) {
+      verdicts.push(:held)
+    } else if chosen.has(pair) {
+      verdicts.push(:repeated)
+    } else if is_writable(offer, is_utf8) {
+      verdicts.push(:new)
+      chosen.add(pair)
+    } else {
+      verdicts.push(:unwritable)
+    }
+  }
+
+  verdicts
 }

@@ -7,12 +7,14 @@ const alias_file = """
   """
 
 fn from_bob(text: Str) -> List<Finding> {
-  find(text, copy "bob@x".bytes, aliases.parse(alias_file))
+  find(text, true, copy "bob@x".bytes, aliases.parse(alias_file))
 }
 
-fn own(key: Str, value: Str) -> Finding {
-  :own(Offer { key, value: value.bytes, address: "bob@x".bytes })
+fn offer(key: Str, value: Str, is_utf8: Bool = true) -> Offer {
+  Offer { key, value: value.bytes, address: address_in(value) else panic("no address"), is_utf8 }
 }
+
+fn own(key: Str, value: Str) -> Finding { :own(offer(key, value)) }
 
 test "an unindented trailer is an offer, even among prose" {
   text = "Fine.\nACKED :\t Bob <BOB@x> # core \r\n  and more\nThanks\n\nchecked-by:<bob@x>"
@@ -34,7 +36,7 @@ test "an offer is the sender's own only if its first address is theirs" {
 }
 
 test "nothing is the sender's own if there's no sender" {
-  expect find("acked: on arm\nacked: <>\nOdd: A\n", none, aliases.parse(alias_file))
+  expect find("acked: on arm\nacked: <>\nOdd: A\n", true, none, aliases.parse(alias_file))
     == [:not_own("Acked-by"), :not_own("Acked-by")]
 }
 
@@ -45,4 +47,42 @@ test "an unknown key is reported if it has the sender's address" {
 
 test "the header fields that begin a text aren't trailers" {
   expect from_bob("From: Bob <bob@x>\nacked: <bob@x>\n") == [own("Acked-by", "<bob@x>")]
+}
+
+fn verdicts(offered: [Offer], paragraph: Str, is_utf8: Bool = true) -> List<Verdict> {
+  var borrowed = List<read Offer>()
+  for it in offered { borrowed.push(it) }
+  judge(borrowed, paragraph.bytes.lines(), is_utf8, aliases.parse(alias_file))
+}
+
+test "an offer is new unless its key and address are there, or were offered before" {
+  paragraph = "Acked-by: Robert <BOB@x>\nChecked-BY: Cy <cy@x> for <bob@x>\n Acked-by: <cy@x>"
+  offered = [
+    offer("Acked-by", "Bob <bob@x>"),
+    offer("Checked-BY", "Bob <bob@x>"),
+    offer("Acked-by", "Cy <cy@x>"),
+    offer("Checked-BY", "<Bob@x> # again"),
+  ]
+
+  expect verdicts(offered, paragraph) == [:held, :new, :new, :repeated]
+}
+
+test "a value outside ASCII needs both mails to be UTF-8, and such a key needs the patch to be" {
+  (reply, patch_is_utf8) = (each(false, true), each(false, true))
+  offered = [
+    offer("Acked-by", "Bob\t<a@x>", reply),
+    offer("Acked-by", "Böb <b@x>", reply),
+    offer("Acked-by", "\u{1b}$B;3\u{1b}(B <c@x>", reply),
+    offer("Geprüft-by", "Bob <d@x>", reply),
+  ]
+
+  both = reply and patch_is_utf8
+  expect verdicts(offered, "a: B", patch_is_utf8).map(it => it == :new)
+    == [true, both, both, patch_is_utf8]
+}
+
+test "a value with a NUL or a CR isn't written, and doesn't keep a later one out" {
+  bad = offer("Acked-by", "<bob@x>{each("\u{0}", "\r")}Signed-off-by: Ann")
+  expect verdicts([bad, offer("Acked-by", "<bob@x>"), bad], "a: B")
+    == [:unwritable, :new, :repeated]
 }
