@@ -5,6 +5,7 @@ import extra/mime
 import ./aliases { Aliases }
 import ./base64
 import ./flowed
+import ./heading { Heading }
 import ./inner_header
 import ./patch
 import ./quoted_printable
@@ -198,12 +199,14 @@ fn read_contents(part: mime.Part) -> patch.Contents? {
   }
 }
 
-// Whether this part, or one inside it, has a patch with a message of its own. An attached mail is
-// searched both as it stands and part by part.
-fn holds_commit(part: mime.Part) -> Bool {
+// Whether this part, or one inside it, has these contents. An attached mail is searched both as it
+// stands and part by part.
+fn holds(part: mime.Part, contents: patch.Contents) -> Bool {
   is_searched = not is_divided(part) and part.headers.content_type() != "text/html"
-  (is_searched and read_contents(part) == :message_and_patch) or part.parts.any(holds_commit)
+  (is_searched and read_contents(part) == contents) or part.parts.any(it => holds(it, contents))
 }
+
+fn holds_commit(part: mime.Part) -> Bool { holds(part, :message_and_patch) }
 
 fn has_later_commit(part: mime.Part) -> Bool {
   is_divided(part) and (has_later_commit(part.parts[0]) or part.parts[1..].any(holds_commit))
@@ -321,7 +324,7 @@ pub fn normalize(mail: [u8], aliases: Aliases) -> Normalized {
   Normalized { ..body, bytes }
 }
 
-// ## Adding lines
+// ## Gathering
 
 fn decode(body: [u8], encoding: Encoding) -> List<u8> {
   claim if succeeds { decoded(body, encoding) == some(result) }
@@ -333,7 +336,27 @@ fn decode(body: [u8], encoding: Encoding) -> List<u8> {
   }
 }
 
-// Whether `written` is `sent` with this insertion in its decoded text. The header fields, the other
+pub fn read_heading(mail: [u8]) -> Heading {
+  heading.read(mime.Headers.parse(below_old_separators(mail)))
+}
+
+// A mail's text as its sender wrote it: decoded and unwrapped, but in its own character set.
+pub data Body { text: List<u8>, is_utf8: Bool }
+
+pub fn read_body(mail: [u8]) -> Body {
+  part = find_text(mail)
+  text = decode(mail[part.start..part.end], part.encoding)
+  wrapping = part.format.wrapping else return Body { text, is_utf8: part.format.is_utf8 }
+  Body { text: flowed.unwrap(text, wrapping), is_utf8: part.format.is_utf8 }
+}
+
+// With --attach and --no-stat, git writes no --- line, and puts the diff in a part of its own.
+pub fn has_patch(mail: [u8], body: Body) -> Bool {
+  patch.contents(body.text) != :no_patch
+    or holds(mime.parse(below_old_separators(mail), no_limits).0, :bare_patch)
+}
+
+// Whether `written` is `sent` with these lines in its decoded text. The header fields, the other
 // parts and all else around the text are the same bytes.
 spec fn is_inserted(sent: [u8], part: TextPart, written: [u8], new_lines: [List<u8>]) -> Bool {
   new_end = part.end + written.size - sent.size

@@ -241,3 +241,25 @@ test "a line isn't added below a flowed one that would take it in" {
 test "a line isn't added if it would be taken for a header field" {
   expect with_line("Subject: x\nOdd key: A\n\n---\n") fails :misread
 }
+
+test "a body is read decoded and unwrapped" {
+  mail =
+    each("{quoted_header}a: =42 C\n", in_base64("a: B C\n", 4, "\n"), "{flowed_header} a: B \r\nC")
+  expect read_body(mail) == Body { text: "a: B C\n".bytes, is_utf8: true }
+  expect not read_body("Content-Type: text/plain; charset=us-ascii\n\na").is_utf8
+}
+
+test "a heading is read below a quoted separator line" {
+  expect read_heading(">From ann Thu Jan  7 09:00:00 2027\nSubject: Re: x\n\n").kind == :reply
+}
+
+test "a patch may be in the text, or in a part of its own" {
+  (mail, expected) = each(
+    ("\na: B\n---\n", true),
+    (multipart("a", "\na: B\n--a\n\ndiff --git a/f b/f"), true),
+    ("\na: B\n-- \nAnn\n", false),
+    (multipart("a", "\na: B"), false),
+  )
+
+  expect has_patch(mail, read_body(mail)) == expected
+}

@@ -69,7 +69,7 @@ fn find_stated_end(file: [u8], start: Int, ends: [Size]) -> Int? {
 }
 
 // Cuts the file into entries, each of which is a separator line and the mail below it.
-fn split(file: [u8]) -> List<[u8]> {
+pub fn split(file: [u8]) -> List<[u8]> {
   // The entries make up the whole file, whatever the reader says, unless it finds no message.
   claim if succeeds { result.is_empty() or result.flat_map(entry => entry) == file }
 
@@ -105,7 +105,7 @@ fn relies_on_length(entry: [u8]) -> Bool {
 }
 
 // Like the reader, this looks as far as the first empty line. extra/mime may stop at a stray one.
-fn has_length_field(message: [u8]) -> Bool {
+pub fn has_length_field(message: [u8]) -> Bool {
   for line in message.split('\n') {
     if line is [] | ['\r'] { return false }
     if line.cut(':').0.trim_end().equals_no_case_ascii("content-length") { return true }
@@ -126,7 +126,7 @@ fn would_split(separator: [u8], message: [u8]) -> Bool {
 }
 
 // Returns an entry's separator line and its mail. The file's first may have blank lines above it.
-fn cut_separator(entry: [u8]) -> ([u8], [u8]) {
+pub fn cut_separator(entry: [u8]) -> ([u8], [u8]) {
   claim result.0 + result.1 == entry
   claim result.1.is_empty() or (result.0.ends_with("\n") and not is_blank(result.0))
   claim every at in 0..result.0.size - 1 { entry[at] != '\n' or is_blank(entry[..at]) }
@@ -161,7 +161,7 @@ fn normalize_entry(entry: [u8], has_length: Bool, aliases: Aliases) -> mail.Norm
   normalized
 }
 
-// This is none if the entry is skipped. Only claims use it.
+// This is none if the entry is skipped.
 fn normalized_mail(entry: [u8], aliases: Aliases) -> mail.Normalized? {
   normalize_entry(entry, has_length_field(cut_separator(entry).1), aliases) catch _ { none }
 }
@@ -174,7 +174,7 @@ spec fn rewritten(entry: [u8], aliases: Aliases) -> [u8] {
 }
 
 // A reader ignores a wrong Content-Length, unless it happens to end at a later separator line.
-fn check_nothing_merged(output: [u8], entry_sizes: [Size]) {
+pub fn check_nothing_merged(output: [u8], entry_sizes: [Size]) {
   claim if split(output) returns found {
     succeeds == (found.map(entry => entry.size) == entry_sizes)
   } else {
@@ -266,4 +266,29 @@ pub proof fn second_run_changes_nothing(file: [u8], aliases: Aliases) {
       prove twice.bytes == found.flat_map(entry => rewritten(entry, aliases))
     }
   }
+}
+
+// ## Gathering
+
+// This is none if the entry is skipped.
+pub fn read_body(entry: [u8], aliases: Aliases) -> mail.Body? {
+  _ = try normalized_mail(entry, aliases)
+  mail.read_body(cut_separator(entry).1) catch _ { panic("a mail that isn't skipped has a text") }
+}
+
+// Returns a normalized entry with new lines at the end of its final paragraph. It's none if they
+// would be misread, or would do something that gets a mail skipped.
+pub fn add_lines(entry: [u8], new_lines: [List<u8>], aliases: Aliases) -> List<u8>? {
+  claim if result is some(written) {
+    (separator, message) = (cut_separator(entry).0, cut_separator(entry).1)
+    written.starts_with(separator)
+      and mail.is_extended(message, new_lines, written[separator.size..])
+  }
+
+  (separator, message) = cut_separator(entry)
+  if has_length_field(message) and relies_on_length(entry) { return none }
+  extended = mail.add_lines(message, new_lines) catch _ { return none }
+  again = mail.normalize(extended, aliases) catch _ { return none }
+  if again.bytes != extended or would_split(separator, extended) { return none }
+  concat([separator, extended])
 }
