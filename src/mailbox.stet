@@ -241,7 +241,9 @@ pub fn normalize(file: [u8], aliases: Aliases) -> Normalized {
     summary.add(normalized)
 
     // The header is above the final paragraph, so its Content-Length isn't brought up to date.
-    if has_length and normalized.bytes.size != message.size { summary.add_stale_length() }
+    if has_length {
+      summary.add_growth(index + 1, normalized.bytes.size - message.size)
+    }
   }
 
   check_nothing_merged(bytes, sizes)

@@ -5,20 +5,31 @@ import ./mail
 
 data Skipped { message_number: Int, obstacle: mail.Obstacle }
 
+// What became of a line in a reply.
+pub type Outcome =
+  | added(key: Text, patch_number: Int)
+  | not_own(key: Text)
+  | no_patch(key: Text)
+  | refused(key: Text, patch_number: Int)
+  | unknown(spelling: List<u8>)
+
+data Gathered { reply_number: Int, outcome: Outcome }
+
 pub type Summary {
   messages: Int = 0,
-  changed_messages: Int = 0,
+  changed: Set<Int> = Set(),                    // by message number
   renames: Map<(Text, List<u8>), Int> = Map(),  // by canonical key and spelling
   unknown: Map<List<u8>, Int> = Map(),
-  stale_lengths: Int = 0,
+  growths: Map<Int, Int> = Map(),  // in bytes, by the number of a message with a Content-Length
   skipped: List<Skipped> = [],
+  gathered: List<Gathered> = [],
 }
 
 pub fn Summary.new() -> Summary { Summary {} }
 
 pub fn Summary.add(edit self, message: mail.Normalized) {
   @messages += 1
-  if not message.renames.is_empty() { @changed_messages += 1 }
+  if not message.renames.is_empty() { @changed.add(@messages) }
   for rename in message.renames { @renames.increment((rename.canonical_key, rename.spelling)) }
   for spelling in message.unknown { @unknown.increment(spelling) }
 }
@@ -28,7 +39,15 @@ pub fn Summary.add_skipped(edit self, obstacle: mail.Obstacle) {
   @skipped.push(Skipped { message_number: @messages, obstacle })
 }
 
-pub fn Summary.add_stale_length(edit self) { @stale_lengths += 1 }
+// A message with a Content-Length may shrink by its new keys, and grow back by gathered lines.
+pub fn Summary.add_growth(edit self, message_number: Int, growth: Int) {
+  @growths.get_or_insert(message_number, 0) += growth
+}
+
+pub fn Summary.add_outcome(edit self, reply_number: Int, take outcome: Outcome) {
+  if outcome is :added(_, patch_number) { @changed.add(patch_number) }
+  @gathered.push(Gathered { reply_number, outcome })
+}
 
 // A spelling comes from a stranger's mail, so it mustn't be able to control the terminal.
 fn quoted(spelling: [u8]) -> Text {
@@ -36,12 +55,22 @@ fn quoted(spelling: [u8]) -> Text {
   "\"{printf.replace_control_chars(text)}\""
 }
 
+fn Outcome.message(self) -> Text {
+  match self {
+    :added(key, patch_number) => "{key} added to message {patch_number}"
+    :not_own(key) => "{key} not added: it isn't the sender's own"
+    :no_patch(key) => "{key} not added: it answers no patch"
+    :refused(key, patch_number) => "{key} not added: message {patch_number} can't take it"
+    :unknown(spelling) => "{quoted(spelling)} not added: its key is unknown"
+  }
+}
+
 fn count_column(count: Int) -> Text { count.with_commas().pad_start(7) }
 
 // Returns lines of text, with no newline after the last.
 pub fn Summary.report(self) -> Text {
   var lines: List<Text> = [
-    "{@messages.with_noun("message", "messages")}, {@changed_messages.with_commas()} changed",
+    "{@messages.with_noun("message", "messages")}, {@changed.size.with_commas()} changed",
   ]
 
   if not @renames.is_empty() { lines.push("Keys changed:") }
@@ -60,10 +89,15 @@ pub fn Summary.report(self) -> Text {
     lines.push("Skipped message {it.message_number}: {it.obstacle.message}")
   }
 
-  if @stale_lengths > 0 {
+  stale_lengths = @growths.count((_, growth) => growth != 0)
+  if stale_lengths > 0 {
     lines.push(
-      "Content-Length is now out of date in {@stale_lengths.with_noun("message", "messages")}"
+      "Content-Length is now out of date in {stale_lengths.with_noun("message", "messages")}"
     )
+  }
+
+  for it in @gathered {
+    lines.push("Message {it.reply_number}: {it.outcome.message()}")
   }
 
   lines.join("\n")

@@ -42,3 +42,31 @@ test "large counts all have commas" {
   for _ in 0..1000 { summary.add(message([("a", "B")], [])) }
   expect summary.report() == "1,000 messages, 1,000 changed\nKeys changed:\n  1,000  \"a\" -> B"
 }
+
+test "what was gathered comes last, and no message is counted twice" {
+  var summary = Summary.new()
+  summary.add(message([("acked", "Acked-by")], []))
+  for _ in 0..8 { summary.add(message([], [])) }
+  for (number, growth) in [(1, -3), (2, 3), (1, 3), (2, 3), (3, 0)] {
+    summary.add_growth(number, growth)
+  }
+
+  summary.add_outcome(4, :added("Acked-by", 1))
+  summary.add_outcome(5, :added("Reviewed-by", 2))
+  summary.add_outcome(6, :not_own("Acked-by"))
+  summary.add_outcome(7, :no_patch("Tested-by"))
+  summary.add_outcome(8, :refused("Acked-by", 3))
+  summary.add_outcome(9, :unknown("Looked At By".bytes))
+  expect summary.report() == """
+    9 messages, 2 changed
+    Keys changed:
+          1  "acked" -> Acked-by
+    Content-Length is now out of date in 1 message
+    Message 4: Acked-by added to message 1
+    Message 5: Reviewed-by added to message 2
+    Message 6: Acked-by not added: it isn't the sender's own
+    Message 7: Tested-by not added: it answers no patch
+    Message 8: Acked-by not added: message 3 can't take it
+    Message 9: "Looked At By" not added: its key is unknown
+    """
+}
