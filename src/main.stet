@@ -3,6 +3,7 @@ import cli
 import io
 import system
 import ./aliases { Aliases }
+import ./gather
 import ./mailbox
 import ./summary { Summary }
 
@@ -17,10 +18,11 @@ data Options {
   aliases: cli.File,
   mailbox: cli.FileOrDash?,
   in_place: Bool,  // write the mailbox back to its file, and don't print it
+  gather: Bool,    // also copy review trailers from replies onto the patches that they answer
 }
 
 Options is cli.Cli {
-  aliases as "ALIASES", mailbox as "MAILBOX", in_place as "-i --in-place"
+  aliases as "ALIASES", mailbox as "MAILBOX", in_place as "-i --in-place", gather as "--gather"
 }
 
 data Failure { exit_code: u8, message: Text }
@@ -39,20 +41,32 @@ fn read_aliases(path: Path) -> Aliases {
   }
 }
 
-fn normalize(file: [u8], known: Aliases) -> mailbox.Normalized {
-  mailbox.normalize(file, known) catch e { fail bad_input("{e}") }
+spec fn is_output(bytes: [u8], file: [u8], known: Aliases, gathers: Bool) -> Bool {
+  if gathers {
+    gather.normalize(file, known) returns it and bytes == it.bytes
+  } else {
+    mailbox.normalize(file, known) returns it and bytes == it.bytes
+  }
 }
 
-fn print_normalized(path: Path?, known: Aliases) -> Summary {
+fn normalize(file: [u8], known: Aliases, gathers: Bool) -> mailbox.Normalized {
+  {
+    if gathers { gather.normalize(file, known) } else { mailbox.normalize(file, known) }
+  } catch e {
+    fail bad_input("{e}")
+  }
+}
+
+fn print_normalized(path: Path?, known: Aliases, gathers: Bool) -> Summary {
   // It prints the normalized form of what it read, and nothing else.
   claim if succeeds {
     any io.Reader.read_all(_) returned file {
-      mailbox.normalize(file, known) returns normalized and io.printed() == normalized.bytes
+      io.printed() is some(bytes) and is_output(bytes, file, known, gathers)
     }
   }
 
   file = io.reader_or_stdin(path).read_all() catch e { fail read_failed(e) }
-  normalized = normalize(file, known)
+  normalized = normalize(file, known, gathers)
   io.with_stdout(add => add(normalized.bytes)) catch e { fail write_failed(e) }
   normalized.summary
 }
@@ -65,7 +79,7 @@ fn is_lock_refused(path: Path, e: io.Error) -> Bool {
 }
 
 // The file is replaced all at once, so a crash leaves either the old mailbox or the new one.
-fn update_in_place(path: Path, known: Aliases) -> Summary {
+fn update_in_place(path: Path, known: Aliases, gathers: Bool) -> Summary {
   claim never uses files except [files.read, io.update]
   claim io.update.calls.size == 1 and if succeeds { io.update returned _ }
 
@@ -73,10 +87,10 @@ fn update_in_place(path: Path, known: Aliases) -> Summary {
   io.update(path, contents => {
     // What it saves is the normalized form of what the file held.
     claim if succeeds {
-      contents is some(file) and mailbox.normalize(file, known) returns it and result == it.bytes
+      contents is some(file) and is_output(result, file, known, gathers)
     }
 
-    normalized = normalize(contents else fail io.error(path, :missing), known)
+    normalized = normalize(contents else fail io.error(path, :missing), known, gathers)
     totals = normalized.summary
     normalized.bytes
   }) catch io.Error(e) {
@@ -92,6 +106,8 @@ fn update_in_place(path: Path, known: Aliases) -> Summary {
 
 fn run(options: Options) -> Summary {
   claim if not options.in_place { update_in_place never called }
+  claim before print_normalized(_, _, gathers) { gathers == options.gather }
+  claim before update_in_place(_, _, gathers) { gathers == options.gather }
   claim print_normalized.calls.size + update_in_place.calls.size <= 1
   claim if succeeds {
     if options.in_place { update_in_place returned _ } else { print_normalized returned _ }
@@ -99,10 +115,10 @@ fn run(options: Options) -> Summary {
 
   known = read_aliases(options.aliases.path())
   path = options.mailbox?.path()
-  if not options.in_place { return print_normalized(path, known) }
+  if not options.in_place { return print_normalized(path, known, options.gather) }
 
   file = path else fail Failure { exit_code: 2, message: "--in-place needs a MAILBOX file" }
-  update_in_place(file, known)
+  update_in_place(file, known, options.gather)
 }
 
 fn main() -> u8 {

@@ -179,3 +179,61 @@ test "two runs at once act as if one ran after the other" with scenarios {
     scenarios.check_concurrent("-i aliases in", each("-i other in", "other in"))
   })
 }
+
+const thread = """
+  From 1234 Mon Sep 17 00:00:00 2001
+  From: Ann <ann@x.example>
+  Subject: [PATCH] One
+  Message-ID: <p1@x.example>
+
+  Why.
+
+  signed off by: Ann <ann@x.example>
+  ---
+  diff --git a/f b/f
+  +acked: in the patch
+
+  From 1234 Mon Sep 17 00:00:00 2001
+  From: Bob <bob@x.example>
+  Subject: Re: [PATCH] One
+  Message-ID: <r1@x.example>
+  In-Reply-To: <p1@x.example>
+
+  > acked: Bob <bob@x.example>
+
+  Looks good.
+  reviewed by:   Bob <bob@x.example> # core{"  "}
+    acked: Bob <bob@x.example>
+
+  Thanks,
+  Bob
+  --{" "}
+  tested-by: Bob <bob@x.example>
+
+
+  """
+
+test "--gather copies a reply's trailer onto its patch, and nothing else does" with scenarios {
+  with_tool(() => {
+    plain = thread.replace("signed off by", "Signed-off-by")
+    gathered = plain.replace("---\n", "Reviewed-by: Bob <bob@x.example> # core\n---\n")
+    counts = "2 messages, 1 changed\nKeys changed:\n      1  \"signed off by\" -> Signed-off-by\n"
+    report = "{counts}Message 2: Reviewed-by added to message 1\n"
+    expect run_command("aliases", input: thread) == CommandResult { stdout: plain, stderr: counts }
+    expect run_command("--gather aliases", input: thread)
+      == CommandResult { stdout: gathered, stderr: report }
+
+    write_file("in", thread)
+    expect run_command("--gather --in-place aliases in") == CommandResult { stderr: report }
+    expect run_command("--gather -i aliases in")
+      == CommandResult { stderr: "2 messages, 0 changed\n" }
+    expect read_file("in") == gathered
+  })
+}
+
+test "two runs that gather at once act as if one ran after the other" with scenarios {
+  with_tool(() => {
+    write_file("in", thread)
+    scenarios.check_concurrent("--gather -i aliases in", "-i --gather aliases in")
+  })
+}

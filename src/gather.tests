@@ -1,0 +1,138 @@
+import codec
+
+const alias_file = """
+  signed off by = Signed-off-by
+  reviewed by = Reviewed-by
+  acked = Acked-by
+  tested = Tested-by
+  Cc = Cc
+  """
+
+const ann = "Ann <ann@x.example>"
+const bob = "Bob <bob@x.example>"
+const cy = "Cy <cy@x.example>"
+const signed = "Signed-off-by: {ann}\n"
+
+fn entry(from: Str, subject: Str, id: Str, parent: Str?, text: Str, fields: Str = "") -> Text {
+  in_reply_to = if parent is some(it) { "In-Reply-To: <{it}@x.example>\n" } else { "" }
+  "From 1234 Mon Sep 17 00:00:00 2001\nFrom: {from}\nSubject: {subject}\n"
+    + "Message-ID: <{id}@x.example>\n{in_reply_to}{fields}\n{text}\n"
+}
+
+fn patch_text(paragraph: Str) -> Text {
+  "Why.\n\n{paragraph}---\ndiff --git a/f b/f\n+acked: in the patch\n"
+}
+
+fn patch_mail(id: Str, paragraph: Str, parent: Str? = none, fields: Str = "") -> Text {
+  entry(ann, "[PATCH] One", id, parent, patch_text(paragraph), fields)
+}
+
+fn reply(from: Str, id: Str, parent: Str, text: Str, fields: Str = "") -> Text {
+  entry(from, "Re: [PATCH] One", id, parent, text, fields)
+}
+
+fn expect_gathered(file: Str, expected: Str, report: [Str]) {
+  known = aliases.parse(alias_file)
+  output = normalize(file, known)
+  expect output.bytes == expected.bytes
+  expect output.summary.report() == report.join("\n")
+  expect normalize(expected, known).bytes == expected.bytes
+}
+
+fn series(first: Str, last: Str, acked: Str) -> Text {
+  entry(ann, "[PATCH 00/10] Series", "c1", none, "About it.\n\n{signed}---\n f | 2 +\n")
+    + entry(ann, "[PATCH 01/10] One", "p1", "c1", patch_text(first))
+    + entry(ann, "[PATCH 10/10] Ten", "p2", "c1", patch_text(last))
+    + entry(ann, "[PATCH v2 0/1] Series", "c2", "c1", "Again.\n")
+    + entry(ann, "[PATCH v2 1/1] One", "p3", "c2", patch_text(signed))
+    + entry(cy, "[list] RE: [PATCH 00/10] Series", "r1", "c1", "For all of it,\ntested: {cy}\n")
+    + reply(ann, "r2", "p2", "Bob, is this right?\n")
+    + reply(bob, "r3", "r2", "Yes.\n\n{acked}: {bob}\n")
+}
+
+test "a reply to a cover letter answers its own patches, and a reply to a reply answers too" {
+  tested = "{signed}Tested-by: {cy}\n"
+  expect_gathered(
+    series(signed, signed, "ACKED"),
+    series(tested, "{tested}Acked-by: {bob}\n", "Acked-by"),
+    [
+      "8 messages, 3 changed\nKeys changed:\n      1  \"ACKED\" -> Acked-by",
+      "Message 6: Tested-by added to message 2",
+      "Message 6: Tested-by added to message 3",
+      "Message 8: Acked-by added to message 3",
+    ],
+  )
+}
+
+test "a patch never gains a trailer that it has, and nothing is said of one" {
+  answers = reply("bob@X.example", "r1", "p1", "Acked-by: {bob}\nTested-by: {bob}\n")
+    + reply(bob, "r2", "p1", "Tested-by: {bob} # again\n")
+  expect_gathered(
+    patch_mail("p1", "{signed}acked: Robert <BOB@x.example>\n") + answers,
+    patch_mail("p1", "{signed}Acked-by: Robert <BOB@x.example>\nTested-by: {bob}\n") + answers,
+    [
+      "3 messages, 1 changed\nKeys changed:\n      1  \"acked\" -> Acked-by",
+      "Message 2: Tested-by added to message 1",
+    ],
+  )
+}
+
+test "only a review of the sender's own is gathered" {
+  text = "acked: {cy} {bob}\ntested: on arm only\nsigned off by: {bob}\ncc: {bob}\n"
+    + "Looked At By: {bob}\n\nThanks\n"
+  file = patch_mail("p1", signed) + reply(bob, "r1", "p1", text)
+  expect_gathered(file, file, [
+    "2 messages, 0 changed",
+    "Message 2: Acked-by not added: it isn't the sender's own",
+    "Message 2: Tested-by not added: it isn't the sender's own",
+    "Message 2: \"Looked At By\" not added: its key is unknown",
+  ])
+}
+
+test "a broken or circular thread answers nothing" {
+  file = patch_mail("p1", signed)
+    + reply(bob, "r1", "P1", "Acked-by: {bob}\n")
+    + reply(cy, "r2", "r3", "Tested-by: {cy}\n")
+    + reply(ann, "r3", "r2", "Thanks.\n")
+  expect_gathered(file, file, [
+    "4 messages, 0 changed",
+    "Message 2: Acked-by not added: it answers no patch",
+    "Message 3: Tested-by not added: it answers no patch",
+  ])
+}
+
+test "a patch is still normalized, and takes the offers that it can" {
+  picked = patch_mail("p1", "signed off by: {ann}\n(cherry picked from commit abc)\n")
+  latin_1 =
+    "Content-Type: text/plain; charset=iso-8859-1\nContent-Transfer-Encoding: quoted-printable\n"
+  answers = reply(cy, "r1", "p1", "Acked-by: {cy}\n")
+    + reply(bob, "r2", "p2", "Acked-by: B=F6b <bob@x.example>\nTested-by: {bob}\n", latin_1)
+  expect_gathered(
+    picked + patch_mail("p2", "signed off by: {ann}\n") + answers,
+    picked + patch_mail("p2", "{signed}Tested-by: {bob}\n") + answers,
+    [
+      "4 messages, 1 changed\nKeys changed:\n      1  \"signed off by\" -> Signed-off-by",
+      "Message 3: Acked-by not added: message 1 can't take it",
+      "Message 4: Acked-by not added: message 2 can't take it",
+      "Message 4: Tested-by added to message 2",
+    ],
+  )
+}
+
+test "a reply may be encoded and come first, and the line gets the patch's ending" {
+  answer = entry(
+    "=?UTF-8?q?J=C3=B6?= <jo@x.example>",
+    "=?UTF-8?q?Re=3A_=5BPATCH=5D_One?=",
+    "r1",
+    "p1",
+    codec.base64("reviewed by: Jö <jo@x.example>\n\nThanks\n") + "\n",
+    "Content-Type: text/plain; charset=UTF-8\nContent-Transfer-Encoding: base64\n",
+  )
+
+  paragraph = "{signed}Cc: Cy\n  <cy@x.example>\n"
+  expect_gathered(
+    answer + patch_mail("p1", paragraph).replace("\n", "\r\n"),
+    answer + patch_mail("p1", "{paragraph}Reviewed-by: Jö <jo@x.example>\n").replace("\n", "\r\n"),
+    ["2 messages, 1 changed", "Message 1: Reviewed-by added to message 2"],
+  )
+}
