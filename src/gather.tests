@@ -136,3 +136,35 @@ test "a reply may be encoded and come first, and the line gets the patch's endin
     ["2 messages, 1 changed", "Message 1: Reviewed-by added to message 2"],
   )
 }
+
+test "a mailbox with no mail in it is kept" {
+  file = each("", "\n")
+  expect_gathered(file, file, ["0 messages, 0 changed"])
+}
+
+test "a Content-Length is out of date if the new keys and lines together resize its patch" {
+  (length, line) = ("Content-Length: 1\n", "Acked-by: <b>\n")
+  blanks = line.size + each(-1, 0, 1)
+  answer = reply("b", "r1", "p1", line, length)
+  file = patch_mail("p1", "Cc{" ".repeat(blanks)}: A\n", fields: length) + answer
+  output = normalize(file, aliases.parse(alias_file))
+  expect output.bytes == (patch_mail("p1", "Cc: A\n{line}", fields: length) + answer).bytes
+  expect output.summary.report().contains("out of date in 1 message\n") == (blanks != line.size)
+}
+
+test "a mailbox is refused if a new line would make a Content-Length take in the next message" {
+  answer = reply(bob, "r1", "p1", "Acked-by: {bob}\n")
+  length = patch_text("{signed}Acked-by: {bob}\n").size + 1 + answer.size
+  file = patch_mail("p1", signed, fields: "Content-Length: {length}\n") + answer
+  expect normalize(file, aliases.parse(alias_file)) fails mailbox.MergeError { message_number: 1 }
+}
+
+// The first line would make a separator of the one above it, but wouldn't once the second was
+// there.
+test "a line that's refused isn't added by a second run" {
+  file = patch_mail("p1", "From - to: A\n")
+    + reply(bob, "r1", "p1", "Acked-by: {bob}\nLooked at-by: {bob}\n")
+  known = aliases.parse("{alias_file}\nlooked = Looked at-by")
+  once = normalize(file, known).bytes
+  expect normalize(once, known).bytes == once
+}
