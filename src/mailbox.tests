@@ -1,4 +1,5 @@
 import codec
+import ./gather
 
 const separator = "From 1234abc Mon Sep 17 00:00:00 2001\n"
 
@@ -326,4 +327,39 @@ test "an entry that's skipped has no body to read" {
   known = aliases.parse(two_keys)
   expect read_body(with_length(">From here\n\nacked: A\n"), known) is none
   expect read_body(with_length(">From here\n\nAcked-by: A\n"), known) is not none
+}
+
+fn decoded_texts(file: [u8], known: Aliases) -> List<List<u8>?> {
+  split(file).map(entry => read_body(entry, known)?.text)
+}
+
+fn expect_gathering_is_safe(pieces: [Piece], known: Aliases) {
+  line = "Acked-by: <bob@x>"
+  answer = "{separator}From: bob@x\nSubject: Re:\nIn-Reply-To: <p>\n\n{line}\n"
+  file = "{answer}{separator}Message-ID: <p>\n" + pieces.map(piece => piece.text).join("")
+  once = gather.normalize(file, known).bytes catch MergeError(_) {
+    expect pieces.has(:length)
+    return
+  }
+
+  expect gather.normalize(once, known).bytes == once
+  without_line = decoded_texts(once[answer.size..], known).map(text => {
+    text.map(it => it.replace("\r\n{line}", "").replace("\n{line}", ""))
+  })
+
+  expect without_line == decoded_texts(normalize(file, known).bytes[answer.size..], known)
+}
+
+test "gathering only adds its line, and a second run changes nothing" (pieces: List<Piece>) {
+  expect_gathering_is_safe(pieces, aliases.parse(piece_keys))
+}
+
+test "so it does with any three lines above a patch" {
+  set_time_limit(120s)
+  (known, first) = (aliases.parse(piece_keys), each(Piece.all))
+  for second in Piece.all {
+    for third in Piece.all {
+      expect_gathering_is_safe([first, second, third, :index, :blank, :dashes], known)
+    }
+  }
 }

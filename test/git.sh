@@ -40,3 +40,19 @@ for style in --no-attach --attach --inline '--attach --no-stat' '--inline --no-s
   git am -q ../mailbox
   [ "$(git log --format='%T %an %B' HEAD)" = "$(git log --format='%T %an %B' expected)" ]
 done
+
+# A reply to the cover letter reaches each patch that ends with trailers, in each style.
+for style in --no-attach --attach --inline '--attach --no-stat' '--inline --no-stat'; do
+  git format-patch --stdout --from --thread --cover-letter $style base..sent > ../mailbox
+  cover_letter=$(sed -n 's/^Message-I[dD]: //p' ../mailbox | head -n 1)
+  printf 'From - \nFrom: jo@example.org\nSubject: Re: all\nIn-Reply-To: %s\n\n%s\n' \
+    "$cover_letter" 'acked: Jö <jo@example.org>' >> ../mailbox
+  "$PROGRAM" --gather --in-place ../aliases ../mailbox 2> ../summary
+  git checkout -q --detach base
+  git am -q --empty=drop ../mailbox
+  [ "$(git log --format='%T %an %B' HEAD | grep -vx 'Acked-by: Jö <jo@example.org>')" \
+    = "$(git log --format='%T %an %B' expected)" ]
+  [ "$(git log --format='%s %(trailers:key=Acked-by,separator=%x20)' | grep Jö)" \
+    = "Add the last line Acked-by: Cy Acked-by: Jö <jo@example.org>
+Add a file Acked-by: Bob Acked-by: Jö <jo@example.org>" ]
+done
