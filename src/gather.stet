@@ -4,7 +4,7 @@ import ./mail
 import ./mailbox { Normalized, cut_separator }
 import ./offers { Offer, Verdict }
 import ./patch
-import ./replies { Remark }
+import ./replies { Remark, Replies }
 import ./summary { Summary }
 import ./trailers
 
@@ -21,8 +21,35 @@ table answer_for(verdict: Verdict, are_lines_added: Bool) -> Answer {
 // `bytes` is none if the patch stays as it is. `answers` has one for each offer.
 data Extended { bytes: List<u8>?, answers: List<Answer> }
 
+// Whether the entry isn't skipped, its final paragraph is all trailers, and none of those has this
+// offer's key and address.
+spec fn lacks(entry: [u8], offer: Offer, aliases: Aliases) -> Bool {
+  mailbox.read_body(entry, aliases) is some(body)
+    and trailers.final_lines(body.text[..patch.message_end(body.text)], aliases) is some(paragraph)
+    and not offers.is_held(offer, paragraph, aliases)
+}
+
+// Whether `written` is the entry with a line for each of these offers, all of which it lacked.
+spec fn gains(entry: [u8], taken: [Offer], written: [u8], aliases: Aliases) -> Bool {
+  mailbox.is_extended(entry, taken.map(offer => offer.spelled()), written)
+    and (every offer in taken { lacks(entry, offer, aliases) })
+    and every later in 0..taken.size {
+      every earlier in 0..later {
+        taken[earlier].key != taken[later].key or taken[earlier].address != taken[later].address
+      }
+    }
+}
+
 // Returns none if the entry isn't a patch.
 fn extend(entry: [u8], offered: [read Offer], aliases: Aliases) -> Extended? {
+  claim if result?.bytes is some(written) {
+    any taken: List<Offer> {
+      gains(entry, taken, written, aliases) and every offer in taken {
+        any it in offered { it == offer }
+      }
+    }
+  }
+
   refusal = Extended { bytes: none, answers: List.filled(offered.size, Answer.refused) }
   body = mailbox.read_body(entry, aliases) else return refusal
   if not mail.has_patch(cut_separator(entry).1, body) { return none }
@@ -31,13 +58,36 @@ fn extend(entry: [u8], offered: [read Offer], aliases: Aliases) -> Extended? {
 
   verdicts = offers.judge(offered, paragraph, body.is_utf8, aliases)
   var new_lines = List<List<u8>>()
+  spec var taken = List<Offer>()
   for index, offer in offered {
-    if verdicts[index] is :new { new_lines.push(offer.line()) }
+    invariant new_lines == taken.map(it => it.spelled()) and taken.size <= index
+    invariant every it in taken {
+      any earlier in 0..index { verdicts[earlier] is :new and offered[earlier] == it }
+    }
+
+    invariant every it in taken { lacks(entry, it, aliases) }
+    invariant every later in 0..taken.size {
+      every earlier in 0..later {
+        taken[earlier].key != taken[later].key or taken[earlier].address != taken[later].address
+      }
+    }
+
+    if verdicts[index] is :new {
+      prove every it in taken { it.key != offer.key or it.address != offer.address }
+      prove lacks(entry, offer, aliases)
+      new_lines.push(offer.line())
+      spec taken = taken + [offer]
+    }
   }
 
   // They're added all at once or not at all. One by one would take quadratic time, and a line that
   // was refused might fit below a later one, so that a second run added it.
   bytes = if new_lines.is_empty() { none } else { mailbox.add_lines(entry, new_lines, aliases) }
+  prove if bytes is some(written) { gains(entry, taken, written, aliases) }
+  prove every offer in taken {
+    any it in offered { it == offer }
+  }
+
   Extended { bytes, answers: verdicts.map(verdict => answer_for(verdict, bytes is not none)) }
 }
 

@@ -358,7 +358,7 @@ pub fn has_patch(mail: [u8], body: Body) -> Bool {
 
 // Whether `written` is `sent` with these lines in its decoded text. The header fields, the other
 // parts and all else around the text are the same bytes.
-spec fn is_inserted(sent: [u8], part: TextPart, written: [u8], new_lines: [List<u8>]) -> Bool {
+spec fn is_inserted(sent: [u8], part: TextPart, written: [u8], new_lines: [[u8]]) -> Bool {
   new_end = part.end + written.size - sent.size
   part.end <= sent.size
     and part.start <= new_end
@@ -370,7 +370,7 @@ spec fn is_inserted(sent: [u8], part: TextPart, written: [u8], new_lines: [List<
 }
 
 // Whether the mail has gained just these lines, and extra/mime finds its text where it was.
-pub spec fn is_extended(sent: [u8], new_lines: [List<u8>], written: [u8]) -> Bool {
+pub spec fn is_extended(sent: [u8], new_lines: [[u8]], written: [u8]) -> Bool {
   text_part(sent) is some(part)
     and is_inserted(sent, part, written, new_lines)
     and text_stays(sent, written)

@@ -278,14 +278,16 @@ pub fn read_body(entry: [u8], aliases: Aliases) -> mail.Body? {
   mail.read_body(cut_separator(entry).1) catch _ { panic("a mail that isn't skipped has a text") }
 }
 
+// Whether `written` is the entry's own separator line, and its mail with these lines added.
+pub spec fn is_extended(entry: [u8], new_lines: [[u8]], written: [u8]) -> Bool {
+  (separator, message) = (cut_separator(entry).0, cut_separator(entry).1)
+  written.starts_with(separator) and mail.is_extended(message, new_lines, written[separator.size..])
+}
+
 // Returns a normalized entry with new lines at the end of its final paragraph. It's none if they
 // would be misread, or would do something that gets a mail skipped.
 pub fn add_lines(entry: [u8], new_lines: [List<u8>], aliases: Aliases) -> List<u8>? {
-  claim if result is some(written) {
-    (separator, message) = (cut_separator(entry).0, cut_separator(entry).1)
-    written.starts_with(separator)
-      and mail.is_extended(message, new_lines, written[separator.size..])
-  }
+  claim if result is some(written) { is_extended(entry, new_lines, written) }
 
   (separator, message) = cut_separator(entry)
   if has_length_field(message) and relies_on_length(entry) { return none }

@@ -10,8 +10,10 @@ import ./trailers
 // `is_utf8` is false if its reply names another character set.
 pub data Offer { key: Text, value: List<u8>, address: List<u8>, is_utf8: Bool }
 
+pub spec fn Offer.spelled(self) -> [u8] { @key.bytes + ": ".bytes + @value }
+
 pub fn Offer.line(self) -> List<u8> {
-  claim result == @key.bytes + ": ".bytes + @value
+  claim result == @spelled()
 
   concat([@key, ": ", @value])
 }

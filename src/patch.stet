@@ -154,14 +154,14 @@ pub spec fn ends_last_line(body: [u8], at: Int) -> Bool {
     and body[at..] is [] | ['\r'] | ['\n', ..] | ['\r', '\n', ..]
 }
 
-pub spec fn spells_lines(bytes: [u8], new_lines: [List<u8>]) -> Bool {
+pub spec fn spells_lines(bytes: [u8], new_lines: [[u8]]) -> Bool {
   bytes == new_lines.flat_map(line => "\n".bytes + line)
     or bytes == new_lines.flat_map(line => "\r\n".bytes + line)
 }
 
 // Whether `extended` is `body` with these lines at the end of its final paragraph, and no other
 // change.
-pub spec fn is_extended(body: [u8], new_lines: [List<u8>], extended: [u8]) -> Bool {
+pub spec fn is_extended(body: [u8], new_lines: [[u8]], extended: [u8]) -> Bool {
   any insertion: Insertion {
     ends_last_line(body, insertion.at)
       and spells_lines(insertion.bytes, new_lines)

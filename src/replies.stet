@@ -8,21 +8,71 @@ import ./threads
 
 pub data Remark { reply: Size, finding: Finding }
 
-// `remarks` are in order of reply and line. `by_root` has the positions there of the senders' own
-// offers, by their reply's nearest ancestor that isn't a reply.
+// `remarks` are in order of reply and line. `roots` has each reply's nearest ancestor that isn't a
+// reply, and `by_root` has the positions of the senders' own offers among the remarks.
 pub type Replies {
   pub readonly remarks: List<Remark>,
-  headings: List<Heading>,
-  parents: List<Size?>,
+  pub readonly headings: List<Heading>,
+  pub readonly parents: List<Size?>,
+  pub readonly roots: List<Size?>,
   by_root: Map<Size, List<Size>>,
+}
+  claim @parents.size == @headings.size and @roots.size == @headings.size
+  claim every root: Size, position: Size {
+    (@by_root.get(root) is some(group) and group.has(position))
+      == is_offer_below(@remarks, @roots, position, root)
+  }
+
+spec fn is_offer_below(remarks: [Remark], roots: [Size?], position: Int, root: Int) -> Bool {
+  remarks.get(position) is some(remark)
+    and remark.finding is :own(_)
+    and remark.reply < roots.size
+    and roots[remark.reply] == root
+}
+
+// Whether this entry isn't skipped, and its text has this offer of its sender's own.
+pub spec fn makes_offer(entry: [u8], sender: List<u8>?, offer: Offer, aliases: Aliases) -> Bool {
+  mailbox.read_body(entry, aliases) is some(body)
+    and offer.is_utf8 == body.is_utf8
+    and any line in offers.commit_lines(body.text) { offers.is_given(offer, line, sender, aliases) }
+}
+
+// Whether each offer among the remarks is one that its reply makes.
+pub spec fn are_made(
+  remarks: [Remark],
+  entries: [[u8]],
+  headings: [Heading],
+  aliases: Aliases,
+) -> Bool {
+  every remark in remarks {
+    remark.reply < entries.size
+      and remark.reply < headings.size
+      and headings[remark.reply].kind is :reply
+      and if remark.finding is :own(offer) {
+        makes_offer(entries[remark.reply], headings[remark.reply].sender, offer, aliases)
+      }
+  }
 }
 
 fn find_remarks(entries: [[u8]], headings: [Heading], aliases: Aliases) -> List<Remark> {
+  require entries.size == headings.size
+  claim are_made(result, entries, headings, aliases)
+
   var remarks = List<Remark>()
   for reply, message in headings {
+    invariant are_made(remarks, entries, headings, aliases)
+
     if message.kind is not :reply { continue }
     body = mailbox.read_body(entries[reply], aliases) else continue
-    for finding in offers.find(body.text, body.is_utf8, message.sender, aliases) {
+    findings = offers.find(body.text, body.is_utf8, message.sender, aliases)
+    for finding in findings {
+      invariant are_made(remarks, entries, headings, aliases)
+
+      prove findings.has(finding)
+      prove if finding is :own(offer) {
+        makes_offer(entries[reply], message.sender, offer, aliases)
+      }
+
       remarks.push(Remark { reply, finding })
     }
   }
@@ -31,8 +81,18 @@ fn find_remarks(entries: [[u8]], headings: [Heading], aliases: Aliases) -> List<
 }
 
 fn group_by_root(remarks: [Remark], roots: [Size?]) -> Map<Size, List<Size>> {
+  claim every root: Size, position: Size {
+    (result.get(root) is some(group) and group.has(position))
+      == is_offer_below(remarks, roots, position, root)
+  }
+
   var by_root = Map<Size, List<Size>>()
   for position, remark in remarks {
+    invariant every root: Size, earlier: Size {
+      (by_root.get(root) is some(group) and group.has(earlier))
+        == (earlier < position and is_offer_below(remarks, roots, earlier, root))
+    }
+
     if remark.finding is :own(_) and roots[remark.reply] is some(root) {
       by_root.get_or_insert(root, []).push(position)
     }
@@ -41,17 +101,43 @@ fn group_by_root(remarks: [Remark], roots: [Size?]) -> Map<Size, List<Size>> {
   by_root
 }
 
-pub fn read(entries: [[u8]], aliases: Aliases) -> Replies {
-  headings = entries.map(entry => mail.read_heading(mailbox.cut_separator(entry).1))
-  parents = threads.find_parents(headings)
-  remarks = find_remarks(entries, headings, aliases)
-  by_root = group_by_root(remarks, threads.find_roots(headings, parents))
-  Replies { remarks, headings, parents, by_root }
+// Whether these are the headings, threads and offers of this mailbox.
+pub spec fn Replies.are_of(self, entries: [[u8]], aliases: Aliases) -> Bool {
+  @headings.size == entries.size
+    and (every index, entry in entries {
+      @headings[index] == mail.read_heading(mailbox.cut_separator(entry).1)
+        and @parents[index] == threads.parent_of(@headings, index)
+        and if @roots[index] is some(root) { threads.leads_to(@headings, @parents, index, root) }
+    })
+    and are_made(@remarks, entries, @headings, aliases)
 }
 
-// Returns the positions of the offers that this message gets if it's a patch, in order. Those are
-// the ones in reply to it or to its cover letter.
+pub fn read(entries: [[u8]], aliases: Aliases) -> Replies {
+  claim result.are_of(entries, aliases)
+
+  headings = entries.map(entry => mail.read_heading(mailbox.cut_separator(entry).1))
+  parents = threads.find_parents(headings)
+  roots = threads.find_roots(headings, parents)
+  remarks = find_remarks(entries, headings, aliases)
+  by_root = group_by_root(remarks, roots)
+  Replies { remarks, headings, parents, roots, by_root }
+}
+
+// Whether this remark is an offer of its sender's own, in reply to this message or to its cover
+// letter. Neither a reply nor a cover letter is ever answered itself.
+pub spec fn Replies.is_offer_to(self, position: Int, index: Int) -> Bool {
+  @headings.get(index)?.kind == :other
+    and (is_offer_below(@remarks, @roots, position, index)
+      or (@parents[index] is some(parent)
+        and @headings.get(parent)?.kind == :cover_letter
+        and is_offer_below(@remarks, @roots, position, parent)))
+}
+
+// Returns the positions of the offers that this message gets if it's a patch, in order.
 pub fn Replies.offers_to(self, index: Size) -> List<Size> {
+  claim every position: Size { result.has(position) == @is_offer_to(position, index) }
+  claim result.is_sorted()
+
   var positions = List<Size>()
   if @headings[index].kind is not :other { return positions }
 
@@ -67,6 +153,8 @@ pub fn Replies.offers_to(self, index: Size) -> List<Size> {
 }
 
 pub fn Replies.offer_at(self, position: Size) -> read Offer {
+  claim @remarks.get(position)?.finding == :own(result)
+
   :own(offer) = @remarks[position].finding else panic("only offers are grouped by root")
   offer
 }
