@@ -31,6 +31,8 @@ spec fn lacks(entry: [u8], offer: Offer, aliases: Aliases) -> Bool {
 
 // Whether `written` is the entry with a line for each of these offers, all of which it lacked.
 spec fn gains(entry: [u8], taken: [Offer], written: [u8], aliases: Aliases) -> Bool {
+  opaque
+
   mailbox.is_extended(entry, taken.map(offer => offer.spelled()), written)
     and (every offer in taken { lacks(entry, offer, aliases) })
     and every later in 0..taken.size {
@@ -116,8 +118,80 @@ fn report(edit summary: Summary, remark: Remark, reception: Reception) {
   }
 }
 
+// Whether `written` is this entry as it was, or with trailers that it lacked, each of which its own
+// sender gave in reply to it or to its cover letter.
+spec fn is_gathered(
+  entry: [u8],
+  index: Int,
+  written: [u8],
+  found: Replies,
+  aliases: Aliases,
+) -> Bool {
+  opaque
+
+  written == entry or any taken: List<Offer> {
+    gains(entry, taken, written, aliases) and every offer in taken { found.has_offer(offer, index) }
+  }
+}
+
+// Returns the entry with the offers that it takes, or none if it stays as it is.
+fn gather_into(
+  entry: [u8],
+  index: Size,
+  found: Replies,
+  edit receptions: List<Reception>,
+  aliases: Aliases,
+) -> List<u8>? {
+  claim is_gathered(entry, index, result else entry, found, aliases)
+
+  positions = found.offers_to(index)
+  if positions.is_empty() { return none }
+  offered = positions.map(position => found.offer_at(position))
+  prove every at, offer in offered { found.has_offer(offer, index) } by {
+    prove positions.has(positions[at])
+    prove found.is_offer_to(positions[at], index)
+  }
+
+  extended = try extend(entry, offered, aliases)
+  proof if extended.bytes is some(written) {
+    prove every taken: List<Offer> {
+      if gains(entry, taken, written, aliases) and every offer in taken {
+        any it in offered { it == offer }
+      } {
+        is_gathered(entry, index, written, found, aliases)
+      }
+    } by {
+      prove every offer in taken { found.has_offer(offer, index) }
+    }
+
+    prove is_gathered(entry, index, written, found, aliases)
+  }
+
+  for at, answer in extended.answers { receptions[positions[at]].add(index + 1, answer) }
+  extended.bytes
+}
+
 // Normalizes a mailbox, and then gathers.
 pub fn normalize(file: [u8], aliases: Aliases) -> Normalized {
+  // Each normalized entry is written once and in order, and none is split or merged.
+  claim if succeeds {
+    plain = mailbox.normalize(file, aliases).bytes
+    entries = mailbox.split(plain)
+    if entries.is_empty() {
+      result.bytes == plain
+    } else {
+      found = replies.read(entries, aliases)
+      any output: List<List<u8>> {
+        result.bytes == output.flat_map(it => it)
+          and mailbox.split(result.bytes).map(it => it.size) == output.map(it => it.size)
+          and output.size == entries.size
+          and every index, entry in entries {
+            is_gathered(entry, index, output[index], found, aliases)
+          }
+      }
+    }
+  }
+
   normalized = mailbox.normalize(file, aliases)
   entries = mailbox.split(normalized.bytes)
   if entries.is_empty() { return normalized }
@@ -125,18 +199,17 @@ pub fn normalize(file: [u8], aliases: Aliases) -> Normalized {
   found = replies.read(entries, aliases)
   var bytes = List<u8>(), sizes = List<Size>(), summary = normalized.summary
   var receptions = List.filled(found.remarks.size, Reception {})
+  spec var output = List<List<u8>>()
   for index, entry in entries {
-    positions = found.offers_to(index)
-    offered = positions.map(position => found.offer_at(position))
-    extended = if offered.is_empty() { none } else { extend(entry, offered, aliases) }
-    var written = entry
-    if extended is some(it) {
-      for at, answer in it.answers { receptions[positions[at]].add(index + 1, answer) }
-      if it.bytes is some(longer) { written = longer }
-    }
+    invariant output.size == index and bytes == output.flat_map(it => it)
+    invariant sizes == output.map(it => it.size)
+    invariant every at in 0..index { is_gathered(entries[at], at, output[at], found, aliases) }
 
+    extended = gather_into(entry, index, found, edit receptions, aliases)
+    written = if extended is some(longer) { longer[..] } else { entry }
     bytes.extend(written)
     sizes.push(written.size)
+    spec output = output + [written]
     if mailbox.has_length_field(cut_separator(entry).1) {
       summary.add_growth(index + 1, written.size - entry.size)
     }

@@ -148,7 +148,7 @@ pub data Insertion { at: Size, bytes: List<u8> }
 
 // Whether `at` is the end of the line in which the final paragraph ends, ahead of its line ending.
 pub spec fn ends_last_line(body: [u8], at: Int) -> Bool {
-  end = final_paragraph(body[..message_end(body)]).end
+  end = (joined(message_lines(body)).find_last_where(byte => not byte.is_space()) else -1) + 1
   end <= at <= body.size
     and (every between in end..at { body[between] != '\n' })
     and body[at..] is [] | ['\r'] | ['\n', ..] | ['\r', '\n', ..]
@@ -176,6 +176,7 @@ pub fn place_lines(body: [u8], new_lines: [List<u8>], usual_newline: Str) -> Ins
   claim ends_last_line(body, result.at) and spells_lines(result.bytes, new_lines)
 
   paragraph = final_paragraph(body[..message_end(body)])
+  proof cut_at_line(body, message_size(lines_of(body)))
   rest = line_at(body, paragraph.end)
   at = paragraph.end + (rest.strip_suffix("\r") else rest).size
   newline = match body.get(at) {

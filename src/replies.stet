@@ -133,6 +133,12 @@ pub spec fn Replies.is_offer_to(self, position: Int, index: Int) -> Bool {
         and is_offer_below(@remarks, @roots, position, parent)))
 }
 
+pub spec fn Replies.has_offer(self, offer: Offer, index: Int) -> Bool {
+  any position, remark in @remarks {
+    remark.finding == :own(offer) and @is_offer_to(position, index)
+  }
+}
+
 // Returns the positions of the offers that this message gets if it's a patch, in order.
 pub fn Replies.offers_to(self, index: Size) -> List<Size> {
   claim every position: Size { result.has(position) == @is_offer_to(position, index) }
