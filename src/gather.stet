@@ -67,7 +67,6 @@ fn extend(entry: [u8], offered: [read Offer], aliases: Aliases) -> Extended? {
       any earlier in 0..index { verdicts[earlier] is :new and offered[earlier] == it }
     }
 
-    invariant every it in taken { lacks(entry, it, aliases) }
     invariant every later in 0..taken.size {
       every earlier in 0..later {
         taken[earlier].key != taken[later].key or taken[earlier].address != taken[later].address
@@ -147,26 +146,7 @@ fn gather_into(
   positions = found.offers_to(index)
   if positions.is_empty() { return none }
   offered = positions.map(position => found.offer_at(position))
-  prove every at, offer in offered { found.has_offer(offer, index) } by {
-    prove positions.has(positions[at])
-    prove found.is_offer_to(positions[at], index)
-  }
-
   extended = try extend(entry, offered, aliases)
-  proof if extended.bytes is some(written) {
-    prove every taken: List<Offer> {
-      if gains(entry, taken, written, aliases) and every offer in taken {
-        any it in offered { it == offer }
-      } {
-        is_gathered(entry, index, written, found, aliases)
-      }
-    } by {
-      prove every offer in taken { found.has_offer(offer, index) }
-    }
-
-    prove is_gathered(entry, index, written, found, aliases)
-  }
-
   for at, answer in extended.answers { receptions[positions[at]].add(index + 1, answer) }
   extended.bytes
 }

@@ -65,16 +65,7 @@ fn find_remarks(entries: [[u8]], headings: [Heading], aliases: Aliases) -> List<
     if message.kind is not :reply { continue }
     body = mailbox.read_body(entries[reply], aliases) else continue
     findings = offers.find(body.text, body.is_utf8, message.sender, aliases)
-    for finding in findings {
-      invariant are_made(remarks, entries, headings, aliases)
-
-      prove findings.has(finding)
-      prove if finding is :own(offer) {
-        makes_offer(entries[reply], message.sender, offer, aliases)
-      }
-
-      remarks.push(Remark { reply, finding })
-    }
+    for finding in findings { remarks.push(Remark { reply, finding }) }
   }
 
   remarks

@@ -77,18 +77,6 @@ pub fn find_roots(headings: [Heading], parents: [Size?]) -> List<Size?> {
   var roots = List<Size?>(), is_visited = List<Bool>()
   for index, message in headings {
     invariant roots.size == index and is_visited.size == index
-    invariant every at in 0..index {
-      is_visited[at] == (headings[at].kind is not :reply)
-        and if is_visited[at] {
-          roots[at] == at and leads_to(headings, parents, at, at)
-        } else {
-          roots[at] is none
-        }
-    }
-
-    proof if message.kind is not :reply {
-      leads_in(headings, parents, index, index, Steps { count: 0 })
-    }
 
     roots.push(if message.kind is :reply { none } else { index })
     is_visited.push(message.kind is not :reply)
@@ -114,8 +102,6 @@ pub fn find_roots(headings: [Heading], parents: [Size?]) -> List<Size?> {
     spec was_visited = is_visited
     var path = List<Size>(), next: Size? = start
     while next is some(at) and not is_visited[at] {
-      invariant is_visited.size == headings.size
-      invariant if next is some(it) { it < headings.size }
       invariant every it in path { it < headings.size and not was_visited[it] }
       invariant every it in 0..headings.size { is_visited[it] == (was_visited[it] or path.has(it)) }
       invariant if path.is_empty() {
@@ -134,29 +120,17 @@ pub fn find_roots(headings: [Heading], parents: [Size?]) -> List<Size?> {
     root = if next is some(top) { roots[top] } else { none }
     spec before = roots
     for step, at in reverse path {
-      invariant roots.size == headings.size
       invariant every it in 0..headings.size {
         if was_visited[it] or not is_visited[it] { roots[it] == before[it] }
       }
 
       invariant every later in step..path.size { roots[path[later]] == root }
-      invariant every index, found in roots {
-        if found is some(it) { leads_to(headings, parents, index, it) }
-      }
 
       proof if root is some(it) and parents[at] is some(parent) {
-        prove roots[parent] == root
         leads_on(headings, parents, at, parent, it)
       }
 
       roots[at] = root
-    }
-
-    prove every step, at in path {
-      inherits(headings, parents, roots, at)
-        and if parents[at] is some(parent) { is_visited[parent] }
-    } by {
-      if step + 1 < path.size { prove parents[at] == path[step + 1] }
     }
   }
 

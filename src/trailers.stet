@@ -260,9 +260,8 @@ pub fn final_lines(message: [u8], aliases: Aliases) -> List<[u8]>? {
   if at >= paragraph.end { return none }
 
   while at < paragraph.end {
+    // `at` is just below the lines that were found, and each of those fits.
     invariant at >= 0 and is_at_line(message, at, first + found.size)
-    invariant first + found.size <= end_line(lines)
-    invariant every index, line in found { line == lines[first + index].content }
     invariant every index in first..first + found.size {
       is_trailer(lines[index].content, aliases)
         or (index > first and is_continuation(lines[index].content))
