@@ -8,6 +8,7 @@ canonical forms, and lists the spellings that it didn't know.
     git format-patch --stdout -3 > series.mbox
     ./trailers aliases.txt series.mbox > normalized.mbox    # or read standard input
     ./trailers --in-place aliases.txt series.mbox           # or write the file back
+    ./trailers --gather aliases.txt thread.mbox > out.mbox  # also copy reviews from replies
 
 The summary goes to standard error:
 
@@ -23,7 +24,8 @@ malformed table or mailbox, or one whose messages would merge, 2 for wrong argum
 unreadable file, and 3 if it couldn't write.
 The mailbox is held in memory: 1 GB of patches takes about 2 GB, and about three seconds. Time
 grows in step with size, whatever the Content-Lengths say. Each part of a multipart mail takes some
-350 bytes more while that mail is read.
+350 bytes more while that mail is read. With `--gather`, 1 GB of patches and replies takes about
+3 GB and ten seconds, and each offer to a cover letter is judged once for each of its patches.
 
 ## The alias table
 
@@ -48,8 +50,58 @@ A patch that's attached below a covering note isn't normalized. Its mail is left
 summary says `Skipped message 3: its patch is an attachment`. Mail from `git format-patch --attach`
 or `--inline` has its commit message in the first part, so it's normalized.
 
-**A signed mail is rewritten too,** so if a key changes, its PGP or DKIM signature will no longer
-match. Check signatures first.
+**A signed mail is rewritten too,** so if a key changes or a line is added, its PGP or DKIM
+signature will no longer match. Check signatures first.
+
+## Gathering reviews from replies
+
+`--gather` normalizes as usual, and then copies trailers from replies onto the patches that they
+answer. It works with `--in-place`. Say that thread.mbox is:
+
+    From 1234 Mon Sep 17 00:00:00 2001
+    From: Ann <ann@example.org>
+    Subject: [PATCH] Fix the parser
+    Message-ID: <p1@example.org>
+
+    It lost the last line.
+
+    Signed-off-by: Ann <ann@example.org>
+    ---
+    diff --git a/parser.c b/parser.c
+
+    From 1234 Mon Sep 17 00:00:00 2001
+    From: Bob <bob@example.org>
+    Subject: Re: [PATCH] Fix the parser
+    In-Reply-To: <p1@example.org>
+
+    Looks good, and Cy tried it.
+    reviewed by: Bob <bob@example.org>
+    tested: Cy <cy@example.org>
+
+    Thanks
+
+After `./trailers --gather --in-place aliases.txt thread.mbox`, the patch's message ends with:
+
+    Signed-off-by: Ann <ann@example.org>
+    Reviewed-by: Bob <bob@example.org>
+
+and the summary says:
+
+    2 messages, 1 changed
+    Message 2: Reviewed-by added to message 1
+    Message 2: Tested-by not added: it isn't the sender's own
+
+A reply offers each unindented trailer whose canonical key ends in `-by`, other than
+`Signed-off-by`. It's added only if its `<address>` is the one that the reply is from, and the patch
+has no trailer with that key and address. A reply to a cover letter, such as `[PATCH 0/3]`, answers
+every patch whose parent is that letter. The summary also says if an offer answers no patch, if a
+patch can't take it, as when its final paragraph isn't all trailers, and if a line with the sender's
+address has a key that the table doesn't know. [NOTES.md](NOTES.md) has the details.
+
+**A From field can be forged,** and nothing here checks it, so anyone who can send mail to the
+thread can offer a trailer in another's name. **A review that's given on a condition is gathered
+too,** even just below "With that fixed:". Read the replies that the summary names before you apply
+the patches.
 
 ## Where a message begins
 
@@ -94,8 +146,20 @@ Content-Length that's right. The paragraph above it is then taken for a final on
 - A second run that succeeds finds as many messages, and changes nothing.
 - It's only refused if it isn't an mbox, or if the output would be split into other messages.
 
-**The command** prints or saves just the normalized form of the mailbox that it read, once, and
-writes no file without `--in-place`.
+**Gathering,** which follows all of that:
+- Each normalized entry is written once and in order, either as it was or with lines added at the
+  end of its final paragraph. The rest of its decoded text, and the bytes around that, are kept.
+- Each added line has the canonical key and the value of a trailer in a reply that isn't skipped.
+  The key ends in `-by` and isn't `Signed-off-by`, and the address is that reply's sender's.
+- That reply's nearest ancestor that isn't a reply is the message that gains the line, or a cover
+  letter that's its parent. Replies and cover letters gain nothing.
+- The message that gains it isn't skipped. Its final paragraph was all trailers, and had none with
+  that key and address. No key and address is added twice.
+
+Reading a header's subject, ids and sender is only tested, and so is that an offer does get added.
+
+**The command** prints or saves just the normalized form of the mailbox that it read, or with
+`--gather` the gathered form, once, and writes no file without `--in-place`.
 
 The proofs rely on the claims of Stet's libraries, and say nothing of a run that panics. They take
 as given where an entry or a text begins and ends, and how a text is encoded. That comes from
@@ -110,13 +174,18 @@ That the output is read as the input was. The proofs about a second run rest on 
 - A mail is skipped if a new key would become its commit's author, subject or date.
 - A flowed mail is skipped unless the edit is just what its unwrapped text asks for.
 
+A patch that gains lines is checked in those ways too, and takes none if it would be skipped. It's
+also decoded again, and the proof that its text has gained just those lines rests on that check.
+
 ### Only tested
 
 By examples, against a model, with damaged and rearranged input, and with `git am`:
 - Finding the messages, each one's text and its character set, and unwrapping flowed text.
 - Which messages are skipped, and that a second run isn't refused. For an attached patch, judging
   one part's decoded text is proved, but not finding or decoding the parts.
-- That wrong Content-Lengths don't stall a run.
+- That wrong Content-Lengths, or a thread of 100,000 replies, don't stall a run.
+- For `--gather`, which messages are patches, where a reply's offers may lie, that a patch takes the
+  offers that it can, in order and with its own line ending, and that a second run changes nothing.
 - The summary. Finding a text's unknown keys is proved, but not collecting or printing them.
 - That quoted-printable stays within 76 bytes a line, and that base64 keeps its width.
 - Which files the arguments name, and the exit codes.
