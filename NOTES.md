@@ -1,7 +1,9 @@
 # Notes
 
 ## Open questions
-None.
+- **Should a gathered line that makes a wrong Content-Length end at a later message refuse the whole
+  mailbox?** A new key that does so is refused with exit code 1, and not skipped, so we do the same.
+  The other choice is to say that the patch can't take it.
 
 ## Rules that must always hold
 1. Everything above a message's final paragraph stays byte for byte as it was, and so does the patch
