@@ -1,18 +1,20 @@
 # Notes
 
 ## Open questions
-- **Should a gathered line that makes a wrong Content-Length end at a later message refuse the whole
-  mailbox?** A new key that does so is refused with exit code 1, and not skipped, so we do the same.
-  The other choice is to say that the patch can't take it.
+- **What should `--drop` do if a whole final paragraph would go, and the one above it is trailers
+  that need a change,** as with `acked: Bob`, a blank line and `Change-Id: I1`? That one would then
+  be final, so a second run would change it, against rule 5, and changing it at once is against
+  rule 1. So the mail is skipped and reported, **and keeps its `Change-Id`.** The other choice is to
+  relax one of those rules.
 
 ## Rules that must always hold
 1. Everything above a message's final paragraph stays byte for byte as it was, and so does the patch
    below it.
-2. A trailer's value and its continuations are never changed.
+2. A trailer's value and its continuations are never changed, unless the whole trailer is dropped.
 3. A message is left unchanged unless every line of its final paragraph is a trailer or an indented
    continuation of one.
 4. Every key that the table knows, in any case, gets its one canonical form. Every other key is left
-   alone, and is listed in the summary.
+   alone, and is listed in the summary. Neither applies to a trailer that's dropped.
 5. Normalizing a normalized mailbox changes nothing.
 6. No message is lost, split or half written.
 7. A mail that's skipped comes out unchanged, and the summary names it.
@@ -21,6 +23,8 @@
 9. Apart from the added lines, every message's decoded text is just what it would be without
    `--gather`.
 10. Gathering a gathered mailbox changes nothing.
+11. Only whole trailers with a key that `--drop` names are ever removed, and only from a final
+    paragraph that's all trailers.
 
 ## Other rules
 - A commit message ends where `git am` ends it: at the first line that is `---`, or begins with
@@ -66,13 +70,33 @@
   longer than 76 bytes.
 - A Content-Length is kept as it was, and the summary counts those that are now out of date. A
   message that couldn't be read correctly without it, because it has unquoted From lines, is skipped
-  and reported if its size would change. If a wrong Content-Length would come to end exactly at a
-  later message, so that a reader took several messages for one, the whole mailbox is refused with
-  exit code 1.
+  and reported if its size would change. If new keys, gathered lines or dropped ones would make a
+  wrong Content-Length end exactly at a later message, so that a reader took several messages for
+  one, the whole mailbox is refused with exit code 1.
 - A skipped message leaves the exit code at 0.
 - A signed mail is rewritten like any other.
 - `--in-place` takes turns with other runs of this tool, but doesn't take a mail program's locks. It
   starts again if the file changes meanwhile, but mail that arrives just as it saves can be lost.
+
+### With `--drop`
+- A trailer goes if its key is KEY in any case, or if the table gives both the same canonical key.
+  Its continuations and their line endings go with it. Every other byte stays, including the blank
+  lines around a paragraph that had nothing else.
+- Naming a key doesn't make it known, so `Change-Id:I1` is a trailer only if the table has that key.
+- An empty KEY, or one with a colon, is a wrong argument. KEY isn't trimmed, so one with a blank at
+  either end matches nothing.
+- Whatever gets a mail skipped for its new keys does so for its dropped trailers, as when a `Date:`
+  trailer would come to begin the text.
+- If a whole paragraph goes, the one above it becomes final. The mail is skipped and reported if
+  that one is all trailers, and has a key to rename or to drop.
+- In quoted-printable, a trailer's own soft line breaks go with it. One is left in its place if the
+  encoded line would otherwise be longer than 76 bytes, or the text would lose its last line ending.
+- A message that loses a trailer counts as changed. The summary lists each dropped key as it was
+  spelled, without any blanks before its colon, just before the unknown spellings and ordered like
+  them. It's in neither of the other lists.
+- With `--gather`, dropping comes first, in replies too. So a patch that loses its whole final
+  paragraph takes offers just if the one above is all trailers, and they go at the end of that one.
+  A reply's line with a dropped key is neither gathered nor reported as an offer or an unknown key.
 
 ### With `--gather`
 - A message is a reply if its decoded subject begins with `Re:`, in any case, after any `[tags]`.
@@ -102,8 +126,7 @@
   a value with a NUL or a CR in it, which other programs would misread. It still takes the others.
 - Those others are added together. The patch takes none of them if they'd be misread, as below a
   flowed line that ends with a space, or would cause something that gets a mail skipped, such as
-  resizing one that relies on its Content-Length. If they'd make a wrong Content-Length end at a
-  later message, the mailbox is refused, as it is for new keys.
+  resizing one that relies on its Content-Length.
 - A patch that gains a line counts as changed. The summary ends with a line for each offer and
   patch, in order of reply, line and patch, and none of those changes the exit code. An offer that
   isn't the sender's own, or else answers no patch, gets just one line. So does a line with an
