@@ -17,12 +17,13 @@ const blanks = ascii_set(" \t\r")
 
 pub data Normalized { bytes: List<u8>, summary: Summary }
 
-// With the new keys, this message's Content-Length would end at another message's separator line.
+// With new keys, or added or dropped lines, this message's Content-Length would end at another
+// message's separator line.
 pub data MergeError { message_number: Int }
 
 MergeError is Shown {
   fn text(self) -> LogLine {
-    "with the new keys, message {@message_number}'s Content-Length would take in the next message"
+    "with the changes, message {@message_number}'s Content-Length would take in the next message"
   }
 }
 

@@ -164,7 +164,7 @@ test "a mailbox whose messages would merge is refused, and left as it was" with 
     file = "From - \nContent-Length: 26\n\nacked            : A\n\nFrom - \na: b\n"
     write_file("in", file)
     expect run_command(each("aliases in", "-i aliases in"))
-      == failed(1, "with the new keys, message 1's Content-Length would take in the next message")
+      == failed(1, "with the changes, message 1's Content-Length would take in the next message")
     expect read_file("in") == file
   })
 }
