@@ -1,14 +1,16 @@
-// The alias table, which maps each spelling of a key to one canonical key.
+// The alias table, which maps each spelling of a key to one canonical key, and the keys to drop.
 import extra/multi_search
 import ./keys
 
 part proofs/aliases
 
-// `spellings` are the searcher's needles, and `canonical_keys` has an item for each.
+// `spellings` are the searcher's needles, and `canonical_keys` has an item for each. `dropped` has
+// the identities of the keys to drop.
 pub type Aliases {
   searcher: multi_search.Searcher,
   spellings: List<List<u8>>,
   canonical_keys: List<Text>,
+  dropped: Set<List<u8>> = Set(),
 }
   claim @spellings.size == @canonical_keys.size and are_needles_of(@spellings, @searcher)
   // A canonical key can't change a value or the shape of a message, and it means itself.
@@ -42,6 +44,31 @@ pub spec fn Aliases.meaning(self, key: [u8]) -> [u8]? {
 
 pub proof fn Aliases.canonical_key_means_itself(self, key: [u8]) {
   claim if @meaning(key) is some(canonical) { @meaning(canonical) == some(canonical) }
+}
+
+// What all the spellings of a key have in common, whether or not the table knows it.
+spec fn Aliases.identity(self, key: [u8]) -> [u8] { keys.caseless(@meaning(key) else key) }
+
+// Whether trailers with this key are to be removed.
+pub spec fn Aliases.drops(self, key: [u8]) -> Bool {
+  opaque
+
+  @dropped.has(@identity(key))
+}
+
+pub proof fn Aliases.drops_with_canonical_key(self, key: [u8]) {
+  claim if @meaning(key) is some(canonical) { @drops(canonical) == @drops(key) }
+}
+
+// Whether the two differ only in case, or the table gives them the same canonical key.
+pub spec fn Aliases.is_same_key(self, a: [u8], b: [u8]) -> Bool {
+  keys.caseless(a) == keys.caseless(b) or (@meaning(a) is not none and @meaning(a) == @meaning(b))
+}
+
+pub spec fn Aliases.drops_just(self, named: [Text]) -> Bool {
+  every key: List<u8> {
+    @drops(key) == any it in named { @is_same_key(it, key) }
+  }
 }
 
 pub data TableError { line_number: Int, problem: Problem }
@@ -149,6 +176,8 @@ pub fn parse(file: [u8]) -> Aliases {
     }
   }
 
+  claim if succeeds { result.drops_just([]) }
+
   // No comment is ever written as part of a key.
   claim if succeeds {
     every key: List<u8> {
@@ -225,4 +254,25 @@ pub fn Aliases.canonical_key(self, key: [u8]) -> Str? {
   found = try @searcher.find(folded, 0)
   if found.start != 0 or found.end != folded.size { return none }
   @canonical_keys[found.index]
+}
+
+fn Aliases.identify(self, key: [u8]) -> List<u8> {
+  claim result == @identity(key)
+
+  keys.fold_case(@canonical_key(key)?.bytes else key)
+}
+
+// Returns the same table, with these as the keys to drop.
+pub fn Aliases.dropping(take self, named: [Text]) -> Aliases {
+  claim result.drops_just(named)
+  claim every key: List<u8> { result.meaning(key) == (old self).meaning(key) }
+
+  dropped = Set.of(named.map(key => @identify(key)))
+  Aliases { ..self, dropped }
+}
+
+pub fn Aliases.is_dropped(self, key: [u8]) -> Bool {
+  claim result == @drops(key)
+
+  not @dropped.is_empty() and @dropped.has(@identify(key))
 }

@@ -83,3 +83,22 @@ test "a canonical key can't be an alias of another, even in a different case" {
   expect complaint("b = C\na = B") == "2: \"B\" already means \"C\", from line 1"
   expect complaint("a = Key\nb = KEY") == "2: \"KEY\" already means \"Key\", from line 1"
 }
+
+const two_spellings = "tested = Tested-by\ntested by = Tested-by\nacked = Acked-by"
+
+test "dropping a key that the table knows drops every spelling of its canonical key" {
+  aliases = parse(two_spellings).dropping([each("TESTED", "tested by", "Tested-by")])
+  expect aliases.is_dropped(each("tested", "Tested By", "TESTED-BY"))
+  expect not aliases.is_dropped(each("acked", "Acked-by", "test", "tested-by-x", ""))
+}
+
+test "any other key is dropped in any case, and stays unknown" {
+  aliases = parse(two_spellings).dropping(["Change-Id", "Größe"])
+  key = each("Change-Id", "CHANGE-ID", "GRÖSSE")
+  expect aliases.is_dropped(key) and aliases.canonical_key(key) is none
+  expect not aliases.is_dropped(each("Change Id", "Old-Change-Id", "Change", "tested"))
+}
+
+test "a table drops nothing by itself" {
+  expect not parse(two_spellings).is_dropped(each("tested", "Change-Id", ""))
+}
