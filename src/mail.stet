@@ -92,7 +92,7 @@ fn normalize_quoted_printable(
 
   sent = quoted_printable.decode(body)
   scan = normalize_decoded(sent.text, format, aliases).scan
-  with_findings(sent.rename_keys(scan.renames, newline), sent.text, scan)
+  with_findings(sent.apply_edits(scan.renames, newline), sent.text, scan)
 }
 
 fn normalize_base64(body: [u8], newline: Str, format: Format, aliases: Aliases) -> Normalized {
@@ -276,12 +276,12 @@ pub proof fn second_run_changes_nothing(mail: [u8], aliases: Aliases) {
 pub fn normalize(mail: [u8], aliases: Aliases) -> Normalized {
   claim if succeeds { is_rewritten(mail, find_text(mail), result.bytes, aliases) }
 
-  // Quoted-printable is edited by `rename_keys`, which keeps the encoding of all but the keys.
+  // Quoted-printable is edited by `apply_edits`, which keeps the encoding of all but the keys.
   claim if succeeds and find_text(mail) returns part and part.encoding is :quoted_printable {
     (above, below) = (mail[..part.start], mail[part.end..])
     sent = quoted_printable.decode(mail[part.start..part.end])
     renames = patch.normalize(sent.text, aliases).scan.renames
-    result.bytes == above + sent.rename_keys(renames, line_ending(above)) + below
+    result.bytes == above + sent.apply_edits(renames, line_ending(above)) + below
   }
 
   // What it returns needs no change, and a mail that needs none is returned as it is.

@@ -1,7 +1,7 @@
 // Editing quoted-printable text (RFC 2045) without encoding it again, so that every byte outside
 // the edits stays as the sender wrote it.
 import ./edits { Edit, edited }
-import ./paragraphs { line_at, starts_line }
+import ./paragraphs { is_blank, line_at, starts_line }
 
 part proofs/quoted_printable
 
@@ -185,54 +185,78 @@ fn column_after(column: Size, written: [u8]) -> Size {
   if written.find_last('\n') is some(at) { written.size - at - 1 } else { column + written.size }
 }
 
-// Whether each edit is of a decoded line's first bytes, and some of that line is left.
-pub spec fn begin_lines(renames: [Edit], text: [u8]) -> Bool {
-  edits.fit(renames, text.size)
-    and every rename in renames { starts_line(text, rename.start) and rename.end < text.size }
+// Whether each edit is of a decoded line's first bytes, which may be all of them.
+pub spec fn begin_lines(changes: [Edit], text: [u8]) -> Bool {
+  edits.fit(changes, text.size) and every change in changes { starts_line(text, change.start) }
 }
 
-// Returns an edit of the encoded text for each rename. A key may be in the middle of an encoded
-// line, since some mailers write a line ending as =0A.
-pub fn Decoded.encode_renames(self, renames: [Edit], newline: Str) -> List<Edit> {
-  proved require begin_lines(renames, @text), newline == "\n" or newline == "\r\n"
-  claim are_encoded(result, renames, @origins) and edits.fit(result, @encoded.size)
+// Whether removing `start..end` would take the line ending from the text's last encoded line, so
+// that it ran into the blank line or the separator below.
+fn holds_last_ending(encoded: [u8], start: Size, end: Size) -> Bool {
+  encoded[start..end].ends_with("\n") and is_blank(encoded[end..])
+}
 
-  var encoded_renames = List<Edit>(), copied = 0, column: Size = 0
-  for rename in renames {
-    (start, end) = (@origins[rename.start], @origins[rename.end])
+// Returns an edit of the encoded text for each change, which renames a key or removes a line. That
+// may begin in the middle of an encoded line, since some mailers write a line ending as =0A.
+pub fn Decoded.encode_edits(self, changes: [Edit], newline: Str) -> List<Edit> {
+  proved require begin_lines(changes, @text), newline == "\n" or newline == "\r\n"
+  claim are_encoded(result, changes, @origins, @encoded.size) and edits.fit(result, @encoded.size)
+
+  var encoded_edits = List<Edit>(), copied = 0, column: Size = 0
+  for change in changes {
+    (start, end) = (@origins[change.start], @origins.get(change.end) else @encoded.size)
     column = column_after(column, @encoded[copied..start])
-    key = encode_key(rename.replacement, column, size_from(@encoded, end), newline)
-    column = column_after(column, key)
+    is_removal = change.replacement.is_empty()
+    replacement = if is_removal and column > 0 and holds_last_ending(@encoded, start, end) {
+      soft_break(newline)
+    } else {
+      encode_key(change.replacement, column, size_from(@encoded, end), newline)
+    }
+
+    column = column_after(column, replacement)
     copied = end
-    encoded_renames.push(Edit { start, end, replacement: key })
+    encoded_edits.push(Edit { start, end, replacement })
   }
 
-  encoded_renames
+  encoded_edits
 }
 
-// Whether each edit covers just the bytes that its rename's key came from, and spells the new key.
-pub spec fn are_encoded(encoded_renames: [Edit], renames: [Edit], origins: [Size]) -> Bool {
-  encoded_renames.size == renames.size and every index, change in encoded_renames {
-    origins.get(renames[index].start) == change.start
-      and origins.get(renames[index].end) == change.end
-      and spells(change.replacement, renames[index].replacement)
+fn soft_break(newline: Str) -> Text {
+  proved require newline == "\n" or newline == "\r\n"
+  claim spells(result, [])
+
+  "={newline}"
+}
+
+// Whether each edit covers just the bytes that its change's came from, and spells the replacement.
+// `size` is that of the encoded text.
+pub spec fn are_encoded(
+  encoded_edits: [Edit],
+  changes: [Edit],
+  origins: [Size],
+  size: Int,
+) -> Bool {
+  encoded_edits.size == changes.size and every index, it in encoded_edits {
+    origins.get(changes[index].start) == it.start
+      and (origins.get(changes[index].end) else size) == it.end
+      and spells(it.replacement, changes[index].replacement)
   }
 }
 
-// Applies renames that were made for the decoded text.
-pub fn Decoded.rename_keys(self, renames: [Edit], newline: Str) -> List<u8> {
-  proved require begin_lines(renames, @text), newline == "\n" or newline == "\r\n"
+// Applies changes that were made for the decoded text.
+pub fn Decoded.apply_edits(self, changes: [Edit], newline: Str) -> List<u8> {
+  proved require begin_lines(changes, @text), newline == "\n" or newline == "\r\n"
 
-  // It decodes to the renamed text.
-  claim text_of(result) == edited(@text, renames, @text.size)
+  // It decodes to the changed text.
+  claim text_of(result) == edited(@text, changes, @text.size)
 
-  // Outside the keys, even the encoding stays as it was.
-  claim result == edited(@encoded, @encode_renames(renames, newline), @encoded.size)
-  claim if renames.is_empty() { result == @encoded }
+  // Outside the changes, even the encoding stays as it was.
+  claim result == edited(@encoded, @encode_edits(changes, newline), @encoded.size)
+  claim if changes.is_empty() { result == @encoded }
 
-  encoded_renames = @encode_renames(renames, newline)
-  proof renames_decode(@encoded, @origins, renames, encoded_renames)
-  edits.apply(@encoded, encoded_renames)
+  encoded_edits = @encode_edits(changes, newline)
+  proof edits_decode(@encoded, @origins, changes, encoded_edits)
+  edits.apply(@encoded, encoded_edits)
 }
 
 // Puts `added` in at an offset of the decoded text, and keeps all the encoded bytes around it.

@@ -1,4 +1,4 @@
-// Why a key can be replaced in the encoded text: both of its ends lie between escapes.
+// Why a key or a line can be replaced in the encoded text: both of its ends lie between escapes.
 part of quoted_printable
 
 // Whether no = is so near the end that what follows the text could change its meaning.
@@ -70,46 +70,51 @@ proof fn adds_soft_break(encoded: [u8], text: [u8], newline: [u8]) {
 
 spec fn last_end(changes: [Edit]) -> Int { changes.last()?.end else 0 }
 
-// The output spells the renamed text, as far as the end of the last key.
-proof fn keys_decode(encoded: [u8], origins: [Size], renames: [Edit], changes: [Edit]) {
+// The output spells the changed text, as far as the end of the last change.
+proof fn decodes_to_last_edit(
+  encoded: [u8],
+  origins: [Size],
+  changes: [Edit],
+  encoded_edits: [Edit],
+) {
   text = text_of(encoded)
 
   require origins.size == text.size, are_origins(origins, encoded, text)
-  require are_encoded(changes, renames, origins)
-  require every rename in renames {
-    starts_line(text, rename.start) and rename.start <= rename.end
+  require are_encoded(encoded_edits, changes, origins, encoded.size)
+  require every change in changes {
+    starts_line(text, change.start) and change.start <= change.end <= text.size
   }
 
-  require every index in 1..renames.size { renames[index - 1].end <= renames[index].start }
-  decreases renames.size
+  require every index in 1..changes.size { changes[index - 1].end <= changes[index].start }
+  decreases changes.size
 
   claim spells(
-    edited(encoded, changes, last_end(changes)),
-    edited(text, renames, last_end(renames)),
+    edited(encoded, encoded_edits, last_end(encoded_edits)),
+    edited(text, changes, last_end(changes)),
   )
-  claim last_end(changes) <= encoded.size
-    and last_end(renames) <= text.size
-    and text_of(encoded[last_end(changes)..]) == text[last_end(renames)..]
+  claim last_end(encoded_edits) <= encoded.size
+    and last_end(changes) <= text.size
+    and text_of(encoded[last_end(encoded_edits)..]) == text[last_end(changes)..]
 
-  if renames.size > 0 {
-    count = renames.size - 1
-    (rename, change) = (renames[count], changes[count])
-    (copied, done) = (last_end(changes[..count]), last_end(renames[..count]))
-    keys_decode(encoded, origins, renames[..count], changes[..count])
-    gap_decodes(encoded, copied, change.start, text, done, rename.start)
-    edits.copies_on(encoded, changes[..count], copied, change.start)
-    edits.copies_on(text, renames[..count], done, rename.start)
+  if changes.size > 0 {
+    count = changes.size - 1
+    (change, encoded_edit) = (changes[count], encoded_edits[count])
+    (copied, done) = (last_end(encoded_edits[..count]), last_end(changes[..count]))
+    decodes_to_last_edit(encoded, origins, changes[..count], encoded_edits[..count])
+    gap_decodes(encoded, copied, encoded_edit.start, text, done, change.start)
+    edits.copies_on(encoded, encoded_edits[..count], copied, encoded_edit.start)
+    edits.copies_on(text, changes[..count], done, change.start)
     spells_both(
-      edited(encoded, changes[..count], copied),
-      edited(text, renames[..count], done),
-      encoded[copied..change.start],
-      text[done..rename.start],
+      edited(encoded, encoded_edits[..count], copied),
+      edited(text, changes[..count], done),
+      encoded[copied..encoded_edit.start],
+      text[done..change.start],
     )
     spells_both(
-      edited(encoded, changes[..count], change.start),
-      edited(text, renames[..count], rename.start),
+      edited(encoded, encoded_edits[..count], encoded_edit.start),
+      edited(text, changes[..count], change.start),
+      encoded_edit.replacement,
       change.replacement,
-      rename.replacement,
     )
   }
 }
@@ -123,20 +128,23 @@ proof fn gap_decodes(encoded: [u8], from: Int, to: Int, text: [u8], text_from: I
   decodes_in_two(encoded[from..to], encoded[to..])
 }
 
-proof fn renames_decode(encoded: [u8], origins: [Size], renames: [Edit], changes: [Edit]) {
+proof fn edits_decode(encoded: [u8], origins: [Size], changes: [Edit], encoded_edits: [Edit]) {
   text = text_of(encoded)
 
   require origins.size == text.size, are_origins(origins, encoded, text)
-  require are_encoded(changes, renames, origins)
-  require every rename in renames {
-    starts_line(text, rename.start) and rename.start <= rename.end
+  require are_encoded(encoded_edits, changes, origins, encoded.size)
+  require every change in changes {
+    starts_line(text, change.start) and change.start <= change.end <= text.size
   }
 
-  require every index in 1..renames.size { renames[index - 1].end <= renames[index].start }
+  require every index in 1..changes.size { changes[index - 1].end <= changes[index].start }
 
-  claim text_of(edited(encoded, changes, encoded.size)) == edited(text, renames, text.size)
+  claim text_of(edited(encoded, encoded_edits, encoded.size)) == edited(text, changes, text.size)
 
-  keys_decode(encoded, origins, renames, changes)
-  edits.copies_on(encoded, changes, last_end(changes), encoded.size)
-  decodes_in_two(edited(encoded, changes, last_end(changes)), encoded[last_end(changes)..])
+  decodes_to_last_edit(encoded, origins, changes, encoded_edits)
+  edits.copies_on(encoded, encoded_edits, last_end(encoded_edits), encoded.size)
+  decodes_in_two(
+    edited(encoded, encoded_edits, last_end(encoded_edits)),
+    encoded[last_end(encoded_edits)..],
+  )
 }
