@@ -27,7 +27,7 @@ pub data Normalized { bytes: List<u8>, renames: List<Rename>, unknown: List<List
 
 // Pairs a normalized body with an account of what the scan of its decoded text found.
 fn with_findings(take bytes: List<u8>, text: [u8], scan: trailers.Scan) -> Normalized {
-  renames = scan.renames.map(rename => Rename {
+  renames = scan.changes.map(rename => Rename {
     spelling: copy text[rename.start..rename.end],
     canonical_key: rename.replacement,
   })
@@ -56,7 +56,7 @@ fn normalize_decoded(text: [u8], format: Format, aliases: Aliases) -> patch.Norm
     (fails :misread and inner_header.end(edited.bytes) != inner_header.end(text))
       or (fails :not_utf8
         and not format.is_utf8
-        and not edited.scan.renames.all(it => it.replacement.is_ascii()))
+        and not edited.scan.changes.all(it => it.replacement.is_ascii()))
       or (fails :wrapped
         and format.wrapping is some(it)
         and flowed.unwrap(edited.bytes, it)
@@ -65,7 +65,7 @@ fn normalize_decoded(text: [u8], format: Format, aliases: Aliases) -> patch.Norm
 
   normalized = patch.normalize(text, aliases)
   if inner_header.end(normalized.bytes) != inner_header.end(text) { fail Obstacle.misread }
-  if not format.is_utf8 and normalized.scan.renames.any(it => not it.replacement.is_ascii()) {
+  if not format.is_utf8 and normalized.scan.changes.any(it => not it.replacement.is_ascii()) {
     fail Obstacle.not_utf8
   }
 
@@ -92,7 +92,7 @@ fn normalize_quoted_printable(
 
   sent = quoted_printable.decode(body)
   scan = normalize_decoded(sent.text, format, aliases).scan
-  with_findings(sent.apply_edits(scan.renames, newline), sent.text, scan)
+  with_findings(sent.apply_edits(scan.changes, newline), sent.text, scan)
 }
 
 fn normalize_base64(body: [u8], newline: Str, format: Format, aliases: Aliases) -> Normalized {
@@ -276,12 +276,12 @@ pub proof fn second_run_changes_nothing(mail: [u8], aliases: Aliases) {
 pub fn normalize(mail: [u8], aliases: Aliases) -> Normalized {
   claim if succeeds { is_rewritten(mail, find_text(mail), result.bytes, aliases) }
 
-  // Quoted-printable is edited by `apply_edits`, which keeps the encoding of all but the keys.
+  // Quoted-printable is edited by `apply_edits`, which keeps the encoding of all but the changes.
   claim if succeeds and find_text(mail) returns part and part.encoding is :quoted_printable {
     (above, below) = (mail[..part.start], mail[part.end..])
     sent = quoted_printable.decode(mail[part.start..part.end])
-    renames = patch.normalize(sent.text, aliases).scan.renames
-    result.bytes == above + sent.apply_edits(renames, line_ending(above)) + below
+    changes = patch.normalize(sent.text, aliases).scan.changes
+    result.bytes == above + sent.apply_edits(changes, line_ending(above)) + below
   }
 
   // What it returns needs no change, and a mail that needs none is returned as it is.

@@ -107,7 +107,7 @@ pub spec fn is_normalized(body: [u8], aliases: Aliases) -> Bool {
 // Normalizing a message that is already normalized changes nothing.
 pub proof fn second_run_changes_nothing(body: [u8], aliases: Aliases) {
   claim if normalize(body, aliases) returns once and normalize(once.bytes, aliases) returns twice {
-    twice.bytes == once.bytes and twice.scan.renames.is_empty()
+    twice.bytes == once.bytes and twice.scan.changes.is_empty()
   }
 }
 
@@ -116,7 +116,7 @@ pub fn normalize(body: [u8], aliases: Aliases) -> Normalized {
 
   claim result.bytes == normalized(body, aliases)
   claim is_normalized(result.bytes, aliases) by { normalizes_once(body, aliases) }
-  claim if is_normalized(body, aliases) { result.scan.renames.is_empty() }
+  claim if is_normalized(body, aliases) { result.scan.changes.is_empty() }
 
   // All that's above the final paragraph stays as it was, and so does the patch.
   claim result.bytes.starts_with(body[..final_paragraph(message).start])
@@ -125,22 +125,25 @@ pub fn normalize(body: [u8], aliases: Aliases) -> Normalized {
   // Nothing changes unless the whole final paragraph is trailers.
   claim result.bytes == body or trailers.ends_with_trailers(message_lines(body), aliases)
 
-  // Only keys are replaced, each by its canonical form, so values and continuations stay as they
-  // were.
-  claim result.bytes == edits.edited(body, result.scan.renames, body.size)
-  claim edits.fit(result.scan.renames, body.size)
-  claim every rename in result.scan.renames { trailers.is_rename(message, rename, aliases) }
+  // Only keys are replaced, each by its canonical form, and only whole lines are removed, so the
+  // values and continuations that are left stay as they were.
+  claim result.bytes == edits.edited(body, result.scan.changes, body.size)
+  claim edits.fit(result.scan.changes, body.size)
+  claim every change in result.scan.changes {
+    trailers.is_rename(message, change, aliases)
+      or (trailers.is_removal(message, change) and not result.scan.dropped.is_empty())
+  }
 
   scan = trailers.scan(body[..message_end(body)], aliases)
   proof {
     lines = lines_of(body)
     cut_at_line(body, message_size(lines))
     lines_of_joined(message_lines(body))
-    edits.copies_on(body, scan.renames, message.size, body.size)
-    edits.ignores_rest(body, scan.renames, message.size, message.size)
+    edits.copies_on(body, scan.changes, message.size, body.size)
+    edits.ignores_rest(body, scan.changes, message.size, message.size)
   }
 
-  Normalized { bytes: edits.apply(body, scan.renames), scan }
+  Normalized { bytes: edits.apply(body, scan.changes), scan }
 }
 
 // Bytes to put into a text at an offset.

@@ -1,4 +1,4 @@
-// Finds the trailers of a commit message, and decides which of their keys to rename.
+// Finds the trailers of a commit message, and decides which to drop and which keys to rename.
 import ./aliases { Aliases }
 import ./edits { Edit, edited }
 import ./inner_header
@@ -57,25 +57,63 @@ pub spec fn renamed(line: Line, aliases: Aliases) -> Line {
   Line { ..line, content: canonical + line.content[line.content.find_or_end(':')..] }
 }
 
+pub spec fn has_dropped_key(line: Line, aliases: Aliases) -> Bool {
+  not is_continuation(line.content) and aliases.drops(spelling_of(line.content))
+}
+
+// Whether the last of these lines has a dropped key, or continues a trailer that has one.
+pub spec fn ends_in_dropped(lines: [Line], aliases: Aliases) -> Bool {
+  decreases lines.size
+
+  last = lines.last() else return false
+  has_dropped_key(last, aliases)
+    or (is_continuation(last.content) and ends_in_dropped(lines[..lines.size - 1], aliases))
+}
+
+// What's left of a paragraph of trailers, without those that are dropped.
+pub spec fn kept(lines: [Line], aliases: Aliases) -> [Line] {
+  decreases lines.size
+  claim result.size <= lines.size and (result.size < lines.size or result == lines)
+
+  last = lines.last() else return []
+  above = kept(lines[..lines.size - 1], aliases)
+  if ends_in_dropped(lines, aliases) { above } else { above + [last] }
+}
+
+pub spec fn rewritten(paragraph: [Line], aliases: Aliases) -> [Line] {
+  kept(paragraph, aliases).map(line => renamed(line, aliases))
+}
+
 // What a commit message has to become.
 pub spec fn normalized(lines: [Line], aliases: Aliases) -> [Line] {
   if not ends_with_trailers(lines, aliases) { return lines }
   (first, end) = (first_trailer(lines), end_line(lines))
-  lines[..first] + lines[first..end].map(line => renamed(line, aliases)) + lines[end..]
+  lines[..first] + rewritten(lines[first..end], aliases) + lines[end..]
 }
 
 pub spec fn unknown_keys(lines: [Line], aliases: Aliases) -> [[u8]] {
   lines
     .filter(line => {
-      is_trailer(line.content, aliases) and aliases.meaning(spelling_of(line.content)) is none
+      is_trailer(line.content, aliases)
+        and aliases.meaning(spelling_of(line.content)) is none
+        and not has_dropped_key(line, aliases)
     })
     .map(line => spelling_of(line.content))
 }
 
+pub spec fn dropped_keys(lines: [Line], aliases: Aliases) -> [[u8]] {
+  lines.filter(line => has_dropped_key(line, aliases)).map(line => spelling_of(line.content))
+}
+
 // ## The scan
 
-// `unknown` has the keys that aren't in the table.
-pub data Scan { renames: List<Edit> = [], unknown: List<List<u8>> = [] }
+// Each change renames a key or removes a line. `dropped` has the keys of the trailers that are
+// removed, and `unknown` has the others that aren't in the table.
+pub data Scan {
+  changes: List<Edit> = [],
+  dropped: List<List<u8>> = [],
+  unknown: List<List<u8>> = [],
+}
 
 // `size` counts the bytes before the colon, including any blanks after the spelling.
 data Key { size: Size, spelling: [u8], canonical: Str? }
@@ -140,25 +178,36 @@ pub spec fn is_rename(text: [u8], change: Edit, aliases: Aliases) -> Bool {
     and text[change.start..change.end] != change.replacement.bytes
 }
 
+// Whether this edit removes one whole line, with its ending.
+pub spec fn is_removal(text: [u8], change: Edit) -> Bool {
+  change.replacement.is_empty()
+    and starts_line(text, change.start)
+    and change.start < change.end <= text.size
+    and (change.end == text.size or text[change.end - 1] == '\n')
+    and every at in change.start..change.end - 1 { text[at] != '\n' }
+}
+
 // The result is empty unless the whole final paragraph is trailers and their continuations.
 pub fn scan(message: [u8], aliases: Aliases) -> Scan {
   spec lines = lines_of(message)
   spec first = first_trailer(lines)
-  claim edits.fit(result.renames, message.size)
-  claim every rename in result.renames {
-    rename.start >= final_paragraph(message).start and is_rename(message, rename, aliases)
+  claim edits.fit(result.changes, message.size)
+  claim every change in result.changes {
+    change.start >= final_paragraph(message).start
+      and (is_rename(message, change, aliases)
+        or (is_removal(message, change) and not result.dropped.is_empty()))
   }
 
-  // The renames make just the changes that the rules ask for, and there are none if they ask for
-  // none.
-  claim edited(message, result.renames, message.size) == joined(normalized(lines, aliases))
-  claim if normalized(lines, aliases) == lines { result.renames.is_empty() }
+  // The changes are just those that the rules ask for, and there are none if they ask for none.
+  claim edited(message, result.changes, message.size) == joined(normalized(lines, aliases))
+  claim if normalized(lines, aliases) == lines { result.changes.is_empty() }
 
-  // Each unknown key is listed, as often as it occurs.
+  // Each dropped or unknown key is listed, as often as it occurs.
   claim if ends_with_trailers(lines, aliases) {
-    result.unknown == unknown_keys(lines[first..end_line(lines)], aliases)
+    result.dropped == dropped_keys(lines[first..end_line(lines)], aliases)
+      and result.unknown == unknown_keys(lines[first..end_line(lines)], aliases)
   } else {
-    result.unknown.is_empty() and result.renames.is_empty()
+    result.dropped.is_empty() and result.unknown.is_empty() and result.changes.is_empty()
   }
 
   paragraph = final_paragraph(message)
@@ -166,7 +215,7 @@ pub fn scan(message: [u8], aliases: Aliases) -> Scan {
   proof offsets_rise(message, first_line(lines), inner_header.size(lines))
   if start >= paragraph.end { return Scan {} }
 
-  var found = Scan {}, at: Int = start
+  var found = Scan {}, at: Int = start, is_dropping = false
   spec var count = first
   proof cut_at_line(message, first)
   proof begins_at_offset(message, first)
@@ -174,9 +223,13 @@ pub fn scan(message: [u8], aliases: Aliases) -> Scan {
     invariant at >= start and (at >= paragraph.end or starts_line(message, at))
     invariant is_at_line(message, at, count) and first <= count <= end_line(lines)
     invariant (at == start) == (count == first)
-    invariant edits.fit(found.renames, min(at, message.size))
-    invariant every rename in found.renames {
-      paragraph.start <= rename.start and is_rename(message, rename, aliases)
+    invariant edits.fit(found.changes, min(at, message.size))
+    invariant is_dropping == ends_in_dropped(lines[first..count], aliases)
+    invariant not is_dropping or not found.dropped.is_empty()
+    invariant every change in found.changes {
+      paragraph.start <= change.start
+        and (is_rename(message, change, aliases)
+          or (is_removal(message, change) and not found.dropped.is_empty()))
     }
 
     invariant every index in first..count {
@@ -184,43 +237,52 @@ pub fn scan(message: [u8], aliases: Aliases) -> Scan {
         or (index > first and is_continuation(lines[index].content))
     }
 
-    invariant edited(message, found.renames, min(at, message.size))
-      == joined(lines[..first] + lines[first..count].map(line => renamed(line, aliases)))
-    invariant found.renames.is_empty()
-      or any index in first..count { renamed(lines[index], aliases) != lines[index] }
+    invariant edited(message, found.changes, min(at, message.size))
+      == joined(lines[..first] + rewritten(lines[first..count], aliases))
+    invariant found.changes.is_empty()
+      == (rewritten(lines[first..count], aliases) == lines[first..count])
+    invariant found.dropped == dropped_keys(lines[first..count], aliases)
     invariant found.unknown == unknown_keys(lines[first..count], aliases)
 
     line = line_at(message, at)
     proof next_line(message, at, count, line)
     proof line_lies_at_offset(message, count)
-    spec before = found.renames
-    spec end = min(at + line.size + 1, message.size)
+    spec before = found.changes
+    end = min(at + line.size + 1, message.size)
     if is_indented(line) {
       if at == start { return Scan {} }
     } else {
       key = read_key(line, aliases) else return Scan {}
+      is_dropping = aliases.is_dropped(key.spelling)
       match key.canonical {
+        _ if is_dropping => found.dropped.push(copy key.spelling)
         none => found.unknown.push(copy key.spelling)
         some(canonical) => if line[..key.size] != canonical.bytes {
-          found.renames.push(Edit { start: at, end: at + key.size, replacement: canonical })
+          found.changes.push(Edit { start: at, end: at + key.size, replacement: canonical })
           prove message[at..at + key.size] == line[..key.size]
-          prove is_rename(message, found.renames[before.size], aliases)
+          prove is_rename(message, found.changes[before.size], aliases)
         }
       }
     }
 
-    prove edited(message, found.renames, end)
-        == edited(message, before, at) + renamed(lines[count], aliases).bytes() by {
-      if found.renames.size == before.size {
+    if is_dropping { found.changes.push(Edit { start: at, end, replacement: "" }) }
+
+    prove edited(message, found.changes, end)
+        == edited(message, before, at)
+          + if is_dropping { [] } else { renamed(lines[count], aliases).bytes() } by {
+      if is_dropping {
+        prove found.changes[..before.size] == before
+      } else if found.changes.size == before.size {
         prove renamed(lines[count], aliases) == lines[count]
         edits.copies_on(message, before, at, end)
       } else {
-        prove found.renames[..before.size] == before
-        renames_line(message, before, found.renames[before.size], lines[count], end, aliases)
+        prove found.changes[..before.size] == before
+        renames_line(message, before, found.changes[before.size], lines[count], end, aliases)
       }
     }
 
-    prove found.renames.size == before.size or renamed(lines[count], aliases) != lines[count]
+    prove (found.changes.size == before.size)
+      == (not is_dropping and renamed(lines[count], aliases) == lines[count])
     proof one_more_line(lines, first, count, aliases)
     at += line.size + 1
     spec count += 1
@@ -229,15 +291,8 @@ pub fn scan(message: [u8], aliases: Aliases) -> Scan {
   prove count == end_line(lines)
   proof {
     cut_at_line(message, count)
-    edits.copies_on(message, found.renames, min(at, message.size), message.size)
-    joined_in_two(
-      lines[..first] + lines[first..count].map(line => renamed(line, aliases)),
-      lines[count..],
-    )
-  }
-
-  prove every index in first..count {
-    normalized(lines, aliases)[index] == renamed(lines[index], aliases)
+    edits.copies_on(message, found.changes, min(at, message.size), message.size)
+    joined_in_two(lines[..first] + rewritten(lines[first..count], aliases), lines[count..])
   }
 
   found

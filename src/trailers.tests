@@ -6,7 +6,7 @@ const alias_file = """
 
 fn scanned(message: [u8]) -> Scan { scan(message, aliases.parse(alias_file)) }
 
-fn normalized(message: Str) -> Text { edits.apply(message, scanned(message).renames).utf8_lossy() }
+fn normalized(message: Str) -> Text { edits.apply(message, scanned(message).changes).utf8_lossy() }
 
 test "known keys are renamed, whatever their case" {
   expect normalized("Fix\n\nSIGNED OFF BY: A\nacked: B\nAcked-By: C\n")
@@ -65,4 +65,38 @@ test "the final paragraph's lines are only given if they're all trailers" {
     == some(copy "acked:B\r| more|Odd: ".bytes)
   message = each("", " \n", "From: A\n", " more\nacked: B\n", "acked: B\n(why)\n", "a: B\n\nFix\n")
   expect final_lines(message, known) is none
+}
+
+fn scanned_dropping(message: [u8], key: Text) -> Scan {
+  scan(message, aliases.parse(alias_file).dropping([key]))
+}
+
+fn without(message: Str, key: Text) -> Text {
+  edits.apply(message, scanned_dropping(message, key).changes).utf8_lossy()
+}
+
+test "a dropped trailer goes with its continuations and their line endings" {
+  trailer = each("Id: 1\n", "ID :\r\n", "id: 1\n acked: B\r\n\tmore\n", "Id: 1\nId: 2\n 3\n")
+  (above, below) = (each("", "Fix\n\n", "Odd: A\n Id: 0\n"), each("", "\n \n", "Old-Id: B\n C"))
+  expect without(above + trailer + below, "Id") == above + below
+}
+
+test "the last line may have no ending, and the other keys are still renamed" {
+  expect without("acked: A\nId: 1{each("", "\n 2")}", "Id") == "Acked-by: A\n"
+}
+
+test "nothing is dropped outside a final paragraph that's all trailers" {
+  message = each("Id: 1\n\nFix\n", "Id: 1\n[ann: tidied]\n", "Id:1\nacked: A\n", " x\nId: 1\n")
+  expect scanned_dropping(message, "Id") == Scan {}
+}
+
+test "a header field that begins the text isn't dropped" {
+  expect without("Date: x\nOdd: A\ndate: y\n", "Date") == "Date: x\nOdd: A\n"
+}
+
+test "a dropped key is listed as it was spelled, and isn't renamed or unknown" {
+  found = scanned_dropping("ACKED : A\nOdd: B\nAcked-by:C\n", "acked")
+  expect found.dropped == [copy "ACKED".bytes, copy "Acked-by".bytes]
+  expect found.changes.all(change => change.replacement.is_empty())
+  expect scanned_dropping("Id: 1\nOdd: B\n", "id").unknown == [copy "Odd".bytes]
 }
