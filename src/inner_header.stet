@@ -70,3 +70,10 @@ pub fn end(text: [u8]) -> Size {
   proof cut_at_line(text, count)
   text.size
 }
+
+// Whether no trailer has become a field. Blank lines at the top count as header, so if they're all
+// that's left of a commit message, they move its end without adding one.
+pub fn stays(text: [u8], changed: [u8]) -> Bool {
+  size = end(changed)
+  size == end(text) or is_blank(changed[..size])
+}

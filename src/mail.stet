@@ -20,19 +20,33 @@ pub table Obstacle | message: Str {
   not_utf8         | "a new key isn't ASCII, and its character set isn't UTF-8"
   wrapped          | "it's format=flowed, and its trailers can't be read line by line"
   misread          | "its new keys would change where its text begins or ends"
+  misread_dropping | "its dropped trailers or its new keys would change where its text begins or ends"
+}
+
+// The obstacle for a mail that would be misread, given the keys that it would lose.
+pub fn misreading(dropped: [List<u8>]) -> Obstacle {
+  if dropped.is_empty() { :misread } else { :misread_dropping }
 }
 
 pub data Rename { spelling: List<u8>, canonical_key: Text }
-pub data Normalized { bytes: List<u8>, renames: List<Rename>, unknown: List<List<u8>> }
+
+pub data Normalized {
+  bytes: List<u8>,
+  is_changed: Bool,
+  renames: List<Rename>,
+  dropped: List<List<u8>>,
+  unknown: List<List<u8>>,
+}
 
 // Pairs a normalized body with an account of what the scan of its decoded text found.
 fn with_findings(take bytes: List<u8>, text: [u8], scan: trailers.Scan) -> Normalized {
-  renames = scan.changes.map(rename => Rename {
+  renames = scan.changes.filter(change => not change.replacement.is_empty()).map(rename => Rename {
     spelling: copy text[rename.start..rename.end],
     canonical_key: rename.replacement,
   })
 
-  Normalized { bytes, renames, unknown: scan.unknown }
+  is_changed = not scan.changes.is_empty()
+  Normalized { bytes, is_changed, renames, dropped: scan.dropped, unknown: scan.unknown }
 }
 
 type Encoding = plain | base64 | quoted_printable
@@ -53,7 +67,7 @@ fn normalize_decoded(text: [u8], format: Format, aliases: Aliases) -> patch.Norm
   // Nothing else is a reason to leave a text as it is.
   spec edited = patch.normalize(text, aliases)
   claim if fails {
-    (fails :misread and inner_header.end(edited.bytes) != inner_header.end(text))
+    ((fails :misread or fails :misread_dropping) and not inner_header.stays(text, edited.bytes))
       or (fails :not_utf8
         and not format.is_utf8
         and not edited.scan.changes.all(it => it.replacement.is_ascii()))
@@ -64,7 +78,7 @@ fn normalize_decoded(text: [u8], format: Format, aliases: Aliases) -> patch.Norm
   }
 
   normalized = patch.normalize(text, aliases)
-  if inner_header.end(normalized.bytes) != inner_header.end(text) { fail Obstacle.misread }
+  if not inner_header.stays(text, normalized.bytes) { fail misreading(normalized.scan.dropped) }
   if not format.is_utf8 and normalized.scan.changes.any(it => not it.replacement.is_ascii()) {
     fail Obstacle.not_utf8
   }
@@ -73,7 +87,7 @@ fn normalize_decoded(text: [u8], format: Format, aliases: Aliases) -> patch.Norm
   wrapping = format.wrapping else return normalized
   wanted = patch.normalize(flowed.unwrap(text, wrapping), aliases)
   if flowed.unwrap(normalized.bytes, wrapping) != wanted.bytes { fail Obstacle.wrapped }
-  scan = trailers.Scan { ..normalized.scan, unknown: wanted.scan.unknown }
+  scan = trailers.Scan { ..wanted.scan, changes: normalized.scan.changes }
   patch.Normalized { ..normalized, scan }
 }
 
@@ -100,7 +114,7 @@ fn normalize_base64(body: [u8], newline: Str, format: Format, aliases: Aliases) 
 
   text = codec.from_base64_wrapped(body) else fail Obstacle.undecodable
   normalized = normalize_text(text, format, aliases)
-  if normalized.renames.is_empty() { return Normalized { ..normalized, bytes: copy body } }
+  if not normalized.is_changed { return Normalized { ..normalized, bytes: copy body } }
   Normalized { ..normalized, bytes: base64.rewrite(body, normalized.bytes, newline) }
 }
 
@@ -121,14 +135,14 @@ fn normalize_body(
   claim if succeeds and decoded(body, encoding) is some(text) {
     decoded(result.bytes, encoding) == some(patch.normalized(text, aliases))
       and patch.is_normalized(patch.normalized(text, aliases), aliases)
-      and (result.renames.is_empty() or not patch.is_normalized(text, aliases))
+      and (not result.is_changed or not patch.is_normalized(text, aliases))
   }
 
-  claim if succeeds and result.renames.is_empty() { result.bytes == body }
+  claim if succeeds and not result.is_changed { result.bytes == body and result.renames.is_empty() }
 
   // No trailer becomes the commit's author, subject or date.
   claim if succeeds and decoded(body, encoding) is some(text) {
-    inner_header.end(patch.normalize(text, aliases).bytes) == inner_header.end(text)
+    inner_header.stays(text, patch.normalize(text, aliases).bytes)
   }
 
   match encoding {
@@ -291,7 +305,7 @@ pub fn normalize(mail: [u8], aliases: Aliases) -> Normalized {
 
   claim if find_text(mail) returns part and is_normalized(mail, part, aliases) {
     if succeeds {
-      result.bytes == mail and result.renames.is_empty()
+      result.bytes == mail and not result.is_changed and result.renames.is_empty()
     } else {
       fails :wrapped and part.format.wrapping is not none
     }
@@ -305,7 +319,8 @@ pub fn normalize(mail: [u8], aliases: Aliases) -> Normalized {
     above = mail.first_items(part.start)
     sent = mail.slice(part.start, part.end) else []
     if normalize_body(sent, part.encoding, line_ending(above), part.format, aliases) returns body {
-      fails :misread and not text_stays(mail, concat([above, body.bytes, mail[part.end..]]))
+      (fails :misread or fails :misread_dropping)
+        and not text_stays(mail, concat([above, body.bytes, mail[part.end..]]))
     }
   }
 
@@ -315,10 +330,10 @@ pub fn normalize(mail: [u8], aliases: Aliases) -> Normalized {
   bytes = concat([above, body.bytes, below])
   prove bytes[part.start..part.start + body.bytes.size] == body.bytes
 
-  // A new key could be taken for a header field, or turn its line into a boundary.
-  if not body.renames.is_empty() {
+  // A new key, or the line below a dropped one, could be taken for a header field or a boundary.
+  if body.is_changed {
     new_part = TextPart { ..part, end: part.start + body.bytes.size }
-    if text_part(bytes) != new_part { fail Obstacle.misread }
+    if text_part(bytes) != new_part { fail misreading(body.dropped) }
   }
 
   Normalized { ..body, bytes }

@@ -263,3 +263,70 @@ test "a patch may be in the text, or in a part of its own" {
 
   expect has_patch(mail, read_body(mail)) == expected
 }
+
+fn run_dropping(mail: [u8]) -> Normalized {
+  normalize(mail, aliases.parse("acked = Acked-by\nok = Geprüft").dropping(["Id", "Old id", "ok"]))
+}
+
+fn without_id(mail: Str) -> Text { run_dropping(mail).bytes.utf8_lossy() }
+
+test "a trailer is dropped in the mail's own encoding" {
+  (above, below) = (each("", "Fix\n\n", "Acked-by: A\n"), each("", "\n", "---\nId: 2\n"))
+  (text, newline) = ("{above}Id: 1\n{below}", each("\n", "\r\n"))
+  for header in ["\n", quoted_header, flowed_header] {
+    expect without_id((header + text).replace("\n", newline))
+      == (header + above + below).replace("\n", newline)
+  }
+
+  expect decoded_by_mime(without_id(in_base64(text, 8, newline))) == (above + below).bytes
+}
+
+test "a dropped key is reported as that alone, and its canonical form needn't be writable" {
+  found = run_dropping("Content-Type: text/plain; charset=us-ascii\n\nOK: A\nId: 1\n")
+  expect found.is_changed and found.renames.is_empty() and found.unknown.is_empty()
+  expect found.dropped == [copy "OK".bytes, copy "Id".bytes]
+}
+
+test "a first part may lose its last line, or all of its text" {
+  above = each("", "Fix\n\n", "Odd: A\n")
+  header = each("\n", quoted_header)
+  expect without_id(multipart("a", "{header}{above}Id: 1")) == multipart("a", header + above)
+}
+
+test "a commit message may be left blank, or with just its header fields" {
+  (above, below) = (each("", "\n", "From: A\n", "From: A\n\n"), each("\n", " \n\n---\n", "\n-- \n"))
+  expect without_id("Subject: x\n\n{above}Id: 1\n{below}") == "Subject: x\n\n{above}{below}"
+}
+
+test "a trailer isn't dropped if the line below would become a field or a boundary" {
+  mail = each(
+    "Subject: x\n\nId: 1\nDate: today\n---\n",
+    "Subject: x\n\nFrom: A\nId: 1\nSubject: y\n---\n",
+    "Subject: x\nOld id: 1\nOdd: A\n",
+    "Subject: x\nOld id: 1\n\n---\n",
+    multipart("-", "{quoted_header}Id: 1=0A---"),
+  )
+
+  expect run_dropping(mail) fails :misread_dropping
+}
+
+test "flowed text is refused if its unwrapped lines would lose something else" {
+  text = each("Id: 1 \nOdd: A\n", "Odd: A \nId: 1\n", "Id: 1 \n2\n", "Id: 1\n Odd: A\n")
+  expect run_dropping(flowed_header + text) fails :wrapped
+}
+
+test "a wrapped trailer that's dropped is counted once" {
+  expect run_dropping("{flowed_header}Id: 1 \nId: 2\n").dropped == [copy "Id".bytes]
+}
+
+test "wherever a dropped trailer lies, quoted-printable stays within 76 bytes" {
+  (newline, ending) = (each("\n", "\r\n"), each("=0A", "=0A=\n", "\n"))
+  for size in 0..=55 {
+    (above, below) = ("x".repeat(size), "y".repeat(55 - size / 2))
+    mail =
+      "{quoted_header}{above}=0A=0AId: 1{ending} 2=\n=0Aacked: {below}=0AId:=\n 3=0A---=\n{below}"
+    output = without_id(mail.replace("---", "Index: ").replace("\n", newline))
+    expect output.lines().all(line => line.size <= 76)
+    expect decoded_by_mime(output) == "{above}\n\nAcked-by: {below}\nIndex: {below}".bytes
+  }
+}

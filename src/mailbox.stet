@@ -155,8 +155,8 @@ fn normalize_entry(entry: [u8], has_length: Bool, aliases: Aliases) -> mail.Norm
     fail mail.Obstacle.relies_on_length
   }
 
-  if not normalized.renames.is_empty() and would_split(separator, normalized.bytes) {
-    fail mail.Obstacle.misread
+  if normalized.is_changed and would_split(separator, normalized.bytes) {
+    fail mail.misreading(normalized.dropped)
   }
 
   normalized

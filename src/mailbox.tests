@@ -363,3 +363,40 @@ test "so it does with any three lines above a patch" {
     }
   }
 }
+
+fn run_dropping(file: [u8]) -> Normalized {
+  normalize(file, aliases.parse(two_keys).dropping(["Id", "Old id"]))
+}
+
+test "a message that loses a trailer keeps its Content-Length, and counts as changed" {
+  file = with_length("Odd: A\nId: 1\n")
+  output = run_dropping(file)
+  expect output.bytes == file.replace("Id: 1\n", "").bytes
+  expect output.summary.report()
+    == "1 message, 1 changed\nTrailers dropped:\n      1  \"Id\"\nUnknown spellings:\n      1  \"Odd\"\n"
+      + "Content-Length is now out of date in 1 message"
+}
+
+test "a message loses none if it needs its Content-Length, or a line would become a separator" {
+  (file, obstacle) = each(
+    (with_length("Fix\n\n{separator}\nId: 1\n"), mail.Obstacle.relies_on_length),
+    (with_length(">From here\n\nId: 1\n"), mail.Obstacle.relies_on_length),
+    (patch_mail("From - to: A\nOld id: 1\nOdd: B\n"), mail.Obstacle.misread_dropping),
+  )
+
+  output = run_dropping(file)
+  expect output.bytes == file.bytes
+  expect output.summary.report() == "1 message, 0 changed\nSkipped message 1: {obstacle.message}"
+}
+
+test "a mailbox is refused if a dropped line would make a Content-Length take in the next message" {
+  next = "From - \na: b\n\n"
+  file = with_length("Odd: A\nId: {"1".repeat(next.size - 5)}\n") + next
+  expect run_dropping(file) fails MergeError { message_number: 1 }
+}
+
+test "the next message still begins its line when quoted-printable loses its last one" {
+  (above, gap) =
+    ("{separator}Content-Transfer-Encoding: quoted-printable\n\nOdd: A=0A", each("", "\n"))
+  expect run_dropping("{above}Id: 1\n{gap}{separator}").bytes == "{above}=\n{gap}{separator}".bytes
+}

@@ -19,6 +19,7 @@ pub type Summary {
   messages: Int = 0,
   changed: Set<Int> = Set(),                    // by message number
   renames: Map<(Text, List<u8>), Int> = Map(),  // by canonical key and spelling
+  dropped: Map<List<u8>, Int> = Map(),
   unknown: Map<List<u8>, Int> = Map(),
   growths: Map<Int, Int> = Map(),  // in bytes, by the number of a message with a Content-Length
   skipped: List<Skipped> = [],
@@ -29,8 +30,9 @@ pub fn Summary.new() -> Summary { Summary {} }
 
 pub fn Summary.add(edit self, message: mail.Normalized) {
   @messages += 1
-  if not message.renames.is_empty() { @changed.add(@messages) }
+  if message.is_changed { @changed.add(@messages) }
   for rename in message.renames { @renames.increment((rename.canonical_key, rename.spelling)) }
+  for spelling in message.dropped { @dropped.increment(spelling) }
   for spelling in message.unknown { @unknown.increment(spelling) }
 }
 
@@ -39,7 +41,7 @@ pub fn Summary.add_skipped(edit self, obstacle: mail.Obstacle) {
   @skipped.push(Skipped { message_number: @messages, obstacle })
 }
 
-// A message with a Content-Length may shrink by its new keys, and grow back by gathered lines.
+// A message with a Content-Length may shrink as it's normalized, and grow back by gathered lines.
 pub fn Summary.add_growth(edit self, message_number: Int, growth: Int) {
   @growths.get_or_insert(message_number, 0) += growth
 }
@@ -67,6 +69,14 @@ fn Outcome.message(self) -> Text {
 
 fn count_column(count: Int) -> Text { count.with_commas().pad_start(7) }
 
+// The commonest come first, since among unknown spellings they're the ones to add to the table.
+fn list_spellings(edit lines: List<Text>, title: Str, counts: Map<List<u8>, Int>) {
+  if not counts.is_empty() { lines.push(title) }
+  for entry in counts.entry_list().sorted_by(entry => (-entry.value, entry.key[..])) {
+    lines.push("{count_column(entry.value)}  {quoted(entry.key)}")
+  }
+}
+
 // Returns lines of text, with no newline after the last.
 pub fn Summary.report(self) -> Text {
   var lines: List<Text> = [
@@ -79,11 +89,8 @@ pub fn Summary.report(self) -> Text {
     lines.push("{count_column(entry.value)}  {quoted(spelling)} -> {canonical_key}")
   }
 
-  // The commonest come first, since they're the ones to add to the table.
-  if not @unknown.is_empty() { lines.push("Unknown spellings:") }
-  for entry in @unknown.entry_list().sorted_by(entry => (-entry.value, entry.key[..])) {
-    lines.push("{count_column(entry.value)}  {quoted(entry.key)}")
-  }
+  list_spellings(edit lines, "Trailers dropped:", @dropped)
+  list_spellings(edit lines, "Unknown spellings:", @unknown)
 
   for it in @skipped {
     lines.push("Skipped message {it.message_number}: {it.obstacle.message}")

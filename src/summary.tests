@@ -1,10 +1,12 @@
-fn message(renames: [(Str, Str)], unknown: [[u8]]) -> mail.Normalized {
+fn message(renames: [(Str, Str)], unknown: [[u8]], dropped: [[u8]] = []) -> mail.Normalized {
   mail.Normalized {
     bytes: [],
+    is_changed: not renames.is_empty() or not dropped.is_empty(),
     renames: renames.map(((spelling, key)) => mail.Rename {
       spelling: spelling.bytes,
       canonical_key: key,
     }),
+    dropped: dropped.map(key => copy key),
     unknown: unknown.map(key => copy key),
   }
 }
@@ -28,6 +30,23 @@ test "keys are counted across messages, and sorted" {
           1  "Also rare"
           1  "Rare"
     Skipped message 2: it doesn't begin with plain text
+    """
+}
+
+test "dropped keys come just before the unknown spellings, and are ordered like them" {
+  var summary = Summary.new()
+  summary.add(message([], ["Odd"], dropped: ["id", "Change-Id", "CHANGE-ID"]))
+  summary.add(message([("acked", "Acked-by")], [], dropped: ["Change-Id", "Change-Id"]))
+  expect summary.report() == """
+    2 messages, 2 changed
+    Keys changed:
+          1  "acked" -> Acked-by
+    Trailers dropped:
+          3  "Change-Id"
+          1  "CHANGE-ID"
+          1  "id"
+    Unknown spellings:
+          1  "Odd"
     """
 }
 
