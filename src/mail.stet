@@ -21,6 +21,7 @@ pub table Obstacle | message: Str {
   wrapped          | "it's format=flowed, and its trailers can't be read line by line"
   misread          | "its new keys would change where its text begins or ends"
   misread_dropping | "its dropped trailers or its new keys would change where its text begins or ends"
+  uncovers         | "dropping its final paragraph would leave one whose trailers need changing too"
 }
 
 // The obstacle for a mail that would be misread, given the keys that it would lose.
@@ -65,19 +66,18 @@ spec fn decoded(body: [u8], encoding: Encoding) -> [u8]? {
 // Normalizes a decoded text, unless the result would be misread.
 fn normalize_decoded(text: [u8], format: Format, aliases: Aliases) -> patch.Normalized {
   // Nothing else is a reason to leave a text as it is.
-  spec edited = patch.normalize(text, aliases)
-  claim if fails {
+  claim if fails and patch.normalize(text, aliases) returns edited {
     ((fails :misread or fails :misread_dropping) and not inner_header.stays(text, edited.bytes))
       or (fails :not_utf8
         and not format.is_utf8
         and not edited.scan.changes.all(it => it.replacement.is_ascii()))
       or (fails :wrapped
         and format.wrapping is some(it)
-        and flowed.unwrap(edited.bytes, it)
-          != patch.normalize(flowed.unwrap(text, it), aliases).bytes)
+        and not (patch.normalize(flowed.unwrap(text, it), aliases) returns wanted
+          and flowed.unwrap(edited.bytes, it) == wanted.bytes))
   }
 
-  normalized = patch.normalize(text, aliases)
+  normalized = patch.normalize(text, aliases) catch _ { fail Obstacle.uncovers }
   if not inner_header.stays(text, normalized.bytes) { fail misreading(normalized.scan.dropped) }
   if not format.is_utf8 and normalized.scan.changes.any(it => not it.replacement.is_ascii()) {
     fail Obstacle.not_utf8
@@ -85,7 +85,7 @@ fn normalize_decoded(text: [u8], format: Format, aliases: Aliases) -> patch.Norm
 
   // Flowed text is edited as it was sent, which has to do just what its unwrapped lines ask for.
   wrapping = format.wrapping else return normalized
-  wanted = patch.normalize(flowed.unwrap(text, wrapping), aliases)
+  wanted = patch.normalize(flowed.unwrap(text, wrapping), aliases) catch _ { fail Obstacle.wrapped }
   if flowed.unwrap(normalized.bytes, wrapping) != wanted.bytes { fail Obstacle.wrapped }
   scan = trailers.Scan { ..wanted.scan, changes: normalized.scan.changes }
   patch.Normalized { ..normalized, scan }

@@ -315,6 +315,10 @@ test "flowed text is refused if its unwrapped lines would lose something else" {
   expect run_dropping(flowed_header + text) fails :wrapped
 }
 
+test "or would leave a second run something to change" {
+  expect run_dropping("{flowed_header}acked: A \nB\n\nId: 1\n") fails :wrapped
+}
+
 test "a wrapped trailer that's dropped is counted once" {
   expect run_dropping("{flowed_header}Id: 1 \nId: 2\n").dropped == [copy "Id".bytes]
 }

@@ -400,3 +400,11 @@ test "the next message still begins its line when quoted-printable loses its las
     ("{separator}Content-Transfer-Encoding: quoted-printable\n\nOdd: A=0A", each("", "\n"))
   expect run_dropping("{above}Id: 1\n{gap}{separator}").bytes == "{above}=\n{gap}{separator}".bytes
 }
+
+test "a message is skipped if dropping would leave a second run something to change" {
+  file = patch_mail("Fix\n\n{each("acked: A", "Id: 1")}\n\nId: 2\n")
+  output = run_dropping(file)
+  expect output.bytes == file.bytes
+  expect output.summary.report()
+    == "1 message, 0 changed\nSkipped message 1: {mail.Obstacle.uncovers.message}"
+}

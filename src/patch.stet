@@ -111,27 +111,55 @@ pub proof fn second_run_changes_nothing(body: [u8], aliases: Aliases) {
   }
 }
 
+// With its whole final paragraph dropped, a text would end with one that a second run changed.
+pub data Uncovers {}
+
+fn needs_change(body: [u8], aliases: Aliases) -> Bool {
+  claim result == not is_normalized(body, aliases)
+
+  proof {
+    cut_at_line(body, message_size(lines_of(body)))
+    lines_of_joined(message_lines(body))
+  }
+
+  not trailers.scan(body[..message_end(body)], aliases).changes.is_empty()
+}
+
 pub fn normalize(body: [u8], aliases: Aliases) -> Normalized {
   spec message = body[..message_end(body)]
 
-  claim result.bytes == normalized(body, aliases)
-  claim is_normalized(result.bytes, aliases) by { normalizes_once(body, aliases) }
-  claim if is_normalized(body, aliases) { result.scan.changes.is_empty() }
+  // It's refused just if a second run would change it, which only a dropped trailer can lead to.
+  claim succeeds == is_normalized(normalized(body, aliases), aliases)
+  claim succeeds or not trailers.drops_nothing(message_lines(body), aliases)
+
+  claim if succeeds { result.bytes == normalized(body, aliases) }
+  claim if is_normalized(body, aliases) { succeeds and result.scan.changes.is_empty() }
 
   // All that's above the final paragraph stays as it was, and so does the patch.
-  claim result.bytes.starts_with(body[..final_paragraph(message).start])
-  claim result.bytes.ends_with(body[message.size..])
+  claim if succeeds {
+    result.bytes.starts_with(body[..final_paragraph(message).start])
+  }
+
+  claim if succeeds { result.bytes.ends_with(body[message.size..]) }
 
   // Nothing changes unless the whole final paragraph is trailers.
-  claim result.bytes == body or trailers.ends_with_trailers(message_lines(body), aliases)
+  claim if succeeds {
+    result.bytes == body or trailers.ends_with_trailers(message_lines(body), aliases)
+  }
 
   // Only keys are replaced, each by its canonical form, and only whole lines are removed, so the
   // values and continuations that are left stay as they were.
-  claim result.bytes == edits.edited(body, result.scan.changes, body.size)
-  claim edits.fit(result.scan.changes, body.size)
-  claim every change in result.scan.changes {
-    trailers.is_rename(message, change, aliases)
-      or (trailers.is_removal(message, change) and not result.scan.dropped.is_empty())
+  claim if succeeds {
+    result.bytes == edits.edited(body, result.scan.changes, body.size)
+  }
+
+  claim if succeeds { edits.fit(result.scan.changes, body.size) }
+  claim if succeeds {
+    every change in result.scan.changes {
+      trailers.is_rename(message, change, aliases)
+        or (trailers.is_removal(message, change)
+          and not trailers.drops_nothing(message_lines(body), aliases))
+    }
   }
 
   scan = trailers.scan(body[..message_end(body)], aliases)
@@ -143,7 +171,10 @@ pub fn normalize(body: [u8], aliases: Aliases) -> Normalized {
     edits.ignores_rest(body, scan.changes, message.size, message.size)
   }
 
-  Normalized { bytes: edits.apply(body, scan.changes), scan }
+  bytes = edits.apply(body, scan.changes)
+  proof if scan.dropped.is_empty() { normalizes_once(body, aliases) }
+  if not scan.dropped.is_empty() and needs_change(bytes, aliases) { fail Uncovers {} }
+  Normalized { bytes, scan }
 }
 
 // Bytes to put into a text at an offset.

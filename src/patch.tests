@@ -51,3 +51,20 @@ test "new lines go just below the final paragraph, and end as its last line does
 test "a text that has no last line ending is left without one" {
   expect with_two_lines("acked: A ") == "acked: A \r\na: 1\r\nb: 2"
 }
+
+fn without_id(body: Str) -> Text {
+  normalize(body, aliases.parse("acked = Acked-by").dropping(["Id"])).bytes.utf8_lossy()
+}
+
+test "a whole paragraph may go, unless a second run would change the one above it" {
+  below = each("", "---\nId: 3\n", "\n-- \nAnn\n")
+  above = each("Fix\n\n", "Acked-by: A\nOdd: B\n\n", "acked: A\nId: 1\nOr so\n\n", "From: A\n\n")
+  expect without_id("{above}Id: 2\n{below}") == above + below
+  expect without_id(
+    "Fix\n\n{each("acked: A", "Odd: A\nID: 1")}\n\nId: 2\n{below}"
+  ) fails Uncovers {}
+}
+
+test "a trailer that stays keeps the paragraph above from becoming final" {
+  expect without_id("acked: A\nId: 1\n\nId: 2\nOdd: B\n") == "acked: A\nId: 1\n\nOdd: B\n"
+}

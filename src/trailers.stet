@@ -91,6 +91,12 @@ pub spec fn normalized(lines: [Line], aliases: Aliases) -> [Line] {
   lines[..first] + rewritten(lines[first..end], aliases) + lines[end..]
 }
 
+pub spec fn drops_nothing(lines: [Line], aliases: Aliases) -> Bool {
+  not ends_with_trailers(lines, aliases) or every index in first_trailer(lines)..end_line(lines) {
+    not has_dropped_key(lines[index], aliases)
+  }
+}
+
 pub spec fn unknown_keys(lines: [Line], aliases: Aliases) -> [[u8]] {
   lines
     .filter(line => {
@@ -200,7 +206,7 @@ pub fn scan(message: [u8], aliases: Aliases) -> Scan {
 
   // The changes are just those that the rules ask for, and there are none if they ask for none.
   claim edited(message, result.changes, message.size) == joined(normalized(lines, aliases))
-  claim if normalized(lines, aliases) == lines { result.changes.is_empty() }
+  claim result.changes.is_empty() == (normalized(lines, aliases) == lines)
 
   // Each dropped or unknown key is listed, as often as it occurs.
   claim if ends_with_trailers(lines, aliases) {

@@ -7,6 +7,7 @@ proof fn safe_key_ends_no_message(line: [u8]) {
 }
 
 proof fn normalizes_once(body: [u8], aliases: Aliases) {
+  require trailers.drops_nothing(message_lines(body), aliases)
   claim is_normalized(normalized(body, aliases), aliases)
 
   lines = lines_of(body)

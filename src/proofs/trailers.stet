@@ -43,8 +43,10 @@ proof fn renames_once(line: Line, aliases: Aliases) {
   claim after == line or (has_safe_key(after.content) and line.content.has(':'))
 }
 
-// Normalizing keeps each line in its place, and only ever gives one a safe key.
+// If nothing is dropped, normalizing keeps each line in its place, and only gives one a safe key.
 pub proof fn keeps_lines(lines: [Line], aliases: Aliases) {
+  require drops_nothing(lines, aliases)
+
   after = normalized(lines, aliases)
   claim after.size == lines.size
   claim every index, line in lines {
@@ -56,6 +58,8 @@ pub proof fn keeps_lines(lines: [Line], aliases: Aliases) {
 }
 
 pub proof fn normalizes_once(lines: [Line], aliases: Aliases) {
+  require drops_nothing(lines, aliases)
+
   after = normalized(lines, aliases)
   claim normalized(after, aliases) == after
 
