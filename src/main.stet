@@ -17,12 +17,19 @@ claim never uses Stdout except [print_normalized, cli.read, cli.report]
 data Options {
   aliases: cli.File,
   mailbox: cli.FileOrDash?,
-  in_place: Bool,  // write the mailbox back to its file, and don't print it
-  gather: Bool,    // also copy review trailers from replies onto the patches that they answer
+  in_place: Bool,   // write the mailbox back to its file, and don't print it
+  gather: Bool,     // also copy review trailers from replies onto the patches that they answer
+  drop: List<Key>,  // remove the trailers with this key, in any of its spellings
 }
 
+type Key = Text where not it.is_empty() and not it.has(':'), "can't be empty or have a colon"
+
 Options is cli.Cli {
-  aliases as "ALIASES", mailbox as "MAILBOX", in_place as "-i --in-place", gather as "--gather"
+  aliases as "ALIASES",
+  mailbox as "MAILBOX",
+  in_place as "-i --in-place",
+  gather as "--gather",
+  drop as "--drop KEY"
 }
 
 data Failure { exit_code: u8, message: Text }
@@ -106,14 +113,20 @@ fn update_in_place(path: Path, known: Aliases, gathers: Bool) -> Summary {
 
 fn run(options: Options) -> Summary {
   claim if not options.in_place { update_in_place never called }
-  claim before print_normalized(_, _, gathers) { gathers == options.gather }
-  claim before update_in_place(_, _, gathers) { gathers == options.gather }
+  claim before print_normalized(_, used, gathers) {
+    gathers == options.gather and used.drops_just(options.drop)
+  }
+
+  claim before update_in_place(_, used, gathers) {
+    gathers == options.gather and used.drops_just(options.drop)
+  }
+
   claim print_normalized.calls.size + update_in_place.calls.size <= 1
   claim if succeeds {
     if options.in_place { update_in_place returned _ } else { print_normalized returned _ }
   }
 
-  known = read_aliases(options.aliases.path())
+  known = read_aliases(options.aliases.path()).dropping(options.drop)
   path = options.mailbox?.path()
   if not options.in_place { return print_normalized(path, known, options.gather) }
 

@@ -237,3 +237,141 @@ test "two runs that gather at once act as if one ran after the other" with scena
     scenarios.check_concurrent("--gather -i aliases in", "-i --gather aliases in")
   })
 }
+
+const ticket_aliases = "signed off by = Signed-off-by\nreviewed = Reviewed-by\ntested = Tested-by\ntested by = Tested-by\n"
+
+const separator = "From 1234 Mon Sep 17 00:00:00 2001\n"
+const diff = "---\ndiff --git a/f b/f\n"
+const ann = "Ann <ann@example.org>"
+
+fn from_ann(text: Str, fields: Str = "") -> Text {
+  "{separator}From: {ann}\nSubject: [PATCH] Fix the parser\n{fields}\n{text}"
+}
+
+// Runs the command as a filter, and then twice in place.
+fn expect_run(options: Str, input: Str, output: Str, report: [Str]) {
+  with_tool(() => {
+    stderr = report.join("\n") + "\n"
+    write_file("aliases", ticket_aliases)
+    expect run_command("{options} aliases", input: input)
+      == CommandResult { stdout: output, stderr }
+
+    write_file("in", input)
+    expect run_command("{options} --in-place aliases in") == CommandResult { stderr }
+    expect read_file("in") == output
+    expect run_command("-i aliases in {options}").stderr.contains(", 0 changed\n")
+    expect read_file("in") == output
+  })
+}
+
+const signed_row = `      1  "signed off by" -> Signed-off-by`
+const one_id_dropped = "Trailers dropped:\n      1  \"Change-Id\""
+
+test "--drop removes a trailer from the final paragraph alone" with scenarios {
+  (above, below) =
+    ("It undoes this one:\nChange-Id: I111\n\n", "---\nChange-Id: I333\n\ndiff --git a/f b/f\n")
+  expect_run(
+    "--drop Change-Id",
+    from_ann(
+      "{above}signed off by: {ann}\nChange-Id: I222\nreviewed: Bob <bob@example.org>\n{below}"
+    ),
+    from_ann("{above}Signed-off-by: {ann}\nReviewed-by: Bob <bob@example.org>\n{below}"),
+    [
+      "1 message, 1 changed\nKeys changed:",
+      `      1  "reviewed" -> Reviewed-by`,
+      signed_row,
+      one_id_dropped,
+    ],
+  )
+}
+
+test "--drop may be repeated, and takes every case and spelling" with scenarios {
+  paragraph = "CHANGE-ID: I1\nTESTED BY: Cy <cy@example.org>\n  on arm64\n\tand x86\n"
+    + "Old-Change-Id: I0\nsigned off by: {ann}\n Change-Id: a continuation\n"
+    + "Tested-by: Dee <dee@example.org>\nChange-Id : I2\n"
+  expect_run(
+    "--drop change-id --drop tested",
+    from_ann("Words.\n\n{paragraph}{diff}"),
+    from_ann(
+      "Words.\n\nOld-Change-Id: I0\nSigned-off-by: {ann}\n Change-Id: a continuation\n{diff}"
+    ),
+    [
+      "1 message, 1 changed\nKeys changed:",
+      signed_row,
+      "Trailers dropped:",
+      `      1  "CHANGE-ID"`,
+      `      1  "Change-Id"`,
+      `      1  "TESTED BY"`,
+      `      1  "Tested-by"`,
+      "Unknown spellings:",
+      `      1  "Old-Change-Id"`,
+    ],
+  )
+}
+
+test "--drop doesn't change which lines are trailers" with scenarios {
+  file = from_ann("Words.\n\nChange-Id: I1\n[ann: fixed a typo]\nsigned off by: {ann}\n{diff}\n")
+    + from_ann("Words.\n\nChange-Id:I2\nsigned off by: {ann}\n{diff}")
+  expect_run("--drop Change-Id", file, file, ["2 messages, 0 changed"])
+}
+
+test "--drop keeps the blank lines around a paragraph that had nothing else" with scenarios {
+  expect_run(
+    "--drop Change-Id",
+    from_ann("It lost the last line.\n\nChange-Id: I1\n\n{diff}").replace("\n", "\r\n"),
+    from_ann("It lost the last line.\n\n\n{diff}").replace("\n", "\r\n"),
+    ["1 message, 1 changed", one_id_dropped],
+  )
+}
+
+test "--drop reads quoted-printable and base64" with scenarios {
+  quoted = "Content-Type: text/plain; charset=UTF-8\nContent-Transfer-Encoding: quoted-printable\n"
+  (base64, jo) = ("Content-Transfer-Encoding: base64\n", "J=C3=B6 <jo@example.org>")
+  expect_run(
+    "--drop Change-Id",
+    from_ann("Caf=C3=A9.\n\nChange-Id: I0123=\n456789\nsigned off by: {jo}\n{diff}\n", quoted)
+      + from_ann("Rml4LgoKcmV2aWV3ZWQ6IEIgPGJAeD4KQ2hhbmdlLUlkOiBJMQotLS0K\n", base64),
+    from_ann("Caf=C3=A9.\n\nSigned-off-by: {jo}\n{diff}\n", quoted)
+      + from_ann("Rml4LgoKUmV2aWV3ZWQtYnk6IEIgPGJAeD4KLS0tCg==\n", base64),
+    [
+      "2 messages, 2 changed\nKeys changed:",
+      `      1  "reviewed" -> Reviewed-by`,
+      signed_row,
+      "Trailers dropped:\n      2  \"Change-Id\"",
+    ],
+  )
+}
+
+test "--drop skips a mail that relies on its Content-Length" with scenarios {
+  relying = from_ann(
+    "The log began with:\n\n{separator}\nSigned-off-by: {ann}\nChange-Id: I1\n{diff}\n",
+    "Content-Length: 131\n",
+  )
+
+  expect_run(
+    "--drop Change-Id",
+    relying + from_ann("Words.\n\nChange-Id: I2\nSigned-off-by: {ann}\n{diff}"),
+    relying + from_ann("Words.\n\nSigned-off-by: {ann}\n{diff}"),
+    [
+      "2 messages, 1 changed",
+      one_id_dropped,
+      "Skipped message 1: its size can't change, since it has From lines that need its Content-Length",
+    ],
+  )
+}
+
+test "a key that's empty or has a colon is a wrong argument" with scenarios {
+  with_tool(() => {
+    key = each("Change-Id:", ":", "a:b", "''")
+    ended = run_command("--drop Odd --drop {key} {each("", "-i ")}aliases in")
+    expect ended.exit_code == 2 and ended.stdout.is_empty()
+    expect ended.stderr.contains("can't be empty or have a colon")
+    expect read_file("in") == before
+  })
+}
+
+test "two runs that drop at once act as if one ran after the other" with scenarios {
+  with_tool(
+    () => scenarios.check_concurrent("--drop Odd -i aliases in", "--drop acked -i aliases in")
+  )
+}

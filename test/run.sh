@@ -39,6 +39,13 @@ cmp expected in
 [ -L link ]
 ls -l in | grep -q '^-rw-r-----'
 
+expect_exit 2 "$PROGRAM" --drop '' aliases in
+expect_text err "can't be empty"
+
+mailbox_with Change-Id > gerrit
+expect_exit 0 "$PROGRAM" --drop change-id --in-place aliases gerrit
+mailbox_with Change-Id | grep -v Change-Id | cmp - gerrit
+
 if [ -w /dev/full ]; then
   expect_exit 3 sh -c '"$PROGRAM" aliases in > /dev/full'
   expect_text err "couldn't be written"
