@@ -31,8 +31,8 @@ fn reply(from: Str, id: Str, parent: Str, text: Str, fields: Str = "") -> Text {
   entry(from, "Re: [PATCH] One", id, parent, text, fields)
 }
 
-fn expect_gathered(file: Str, expected: Str, report: [Str]) {
-  known = aliases.parse(alias_file)
+fn expect_gathered(file: Str, expected: Str, report: [Str], dropped: [Text] = []) {
+  known = aliases.parse(alias_file).dropping(dropped)
   output = normalize(file, known)
   expect output.bytes == expected.bytes
   expect output.summary.report() == report.join("\n")
@@ -167,4 +167,42 @@ test "a line that's refused isn't added by a second run" {
   known = aliases.parse("{alias_file}\nlooked = Looked at-by")
   once = normalize(file, known).bytes
   expect normalize(once, known).bytes == once
+}
+
+test "a reply's line with a dropped key is neither gathered nor reported" {
+  text = "tested: {bob}\nTESTED-BY: {cy}\nSeen by: {bob}\nacked: {bob}\n\nThanks\n"
+  answers = reply(bob, "r1", "p1", text) + reply(cy, "r2", "gone", "tested: {cy}\nThanks\n")
+  expect_gathered(
+    patch_mail("p1", signed) + answers,
+    patch_mail("p1", "{signed}Acked-by: {bob}\n") + answers,
+    ["3 messages, 1 changed", "Message 2: Acked-by added to message 1"],
+    dropped: ["Tested-by", "seen by"],
+  )
+}
+
+test "a reply's own final paragraph loses its dropped trailers too" {
+  expect_gathered(
+    patch_mail("p1", signed) + reply(bob, "r1", "p1", "tested: {bob}\nAcked-by: {bob}\n"),
+    patch_mail("p1", "{signed}Acked-by: {bob}\n") + reply(bob, "r1", "p1", "Acked-by: {bob}\n"),
+    [
+      "2 messages, 2 changed\nTrailers dropped:\n      1  \"tested\"",
+      "Message 2: Acked-by added to message 1",
+    ],
+    dropped: ["Tested-by"],
+  )
+}
+
+test "a patch that loses its whole final paragraph is judged by the one above" {
+  line = "Acked-by: {bob}\n"
+  answers = reply(bob, "r1", "p1", line) + reply(bob, "r2", "p2", line)
+  expect_gathered(
+    patch_mail("p1", "Id: 1\n") + patch_mail("p2", "{signed}\nId: 2\n") + answers,
+    patch_mail("p1", "") + patch_mail("p2", "{signed}{line}\n") + answers,
+    [
+      "4 messages, 2 changed\nTrailers dropped:\n      2  \"Id\"",
+      "Message 3: Acked-by not added: message 1 can't take it",
+      "Message 4: Acked-by added to message 2",
+    ],
+    dropped: ["Id"],
+  )
 }

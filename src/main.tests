@@ -342,6 +342,18 @@ test "--drop reads quoted-printable and base64" with scenarios {
   )
 }
 
+test "--drop comes before --gather, and keeps a dropped key from being gathered" with scenarios {
+  (id, bob) = ("Message-ID: <p1@example.org>\n", "Bob <bob@example.org>")
+  answer = "\n{separator}From: {bob}\nSubject: Re: [PATCH] Fix the parser\n"
+    + "In-Reply-To: <p1@example.org>\n\nIt works.\ntested: {bob}\nreviewed: {bob}\n\nThanks\n"
+  expect_run(
+    "--gather --drop Change-Id --drop Tested-by",
+    from_ann("Words.\n\nSigned-off-by: {ann}\nChange-Id: I1\n{diff}", id) + answer,
+    from_ann("Words.\n\nSigned-off-by: {ann}\nReviewed-by: {bob}\n{diff}", id) + answer,
+    ["2 messages, 1 changed", one_id_dropped, "Message 2: Reviewed-by added to message 1"],
+  )
+}
+
 test "--drop skips a mail that relies on its Content-Length" with scenarios {
   relying = from_ann(
     "The log began with:\n\n{separator}\nSigned-off-by: {ann}\nChange-Id: I1\n{diff}\n",

@@ -36,6 +36,7 @@ fn is_review_key(key: Str) -> Bool {
 pub spec fn is_given(offer: Offer, line: [u8], sender: List<u8>?, aliases: Aliases) -> Bool {
   trailers.is_trailer(line, aliases)
     and aliases.meaning(trailers.spelling_of(line)) == some(offer.key.bytes)
+    and not aliases.drops(offer.key)
     and keys.caseless(offer.key).ends_with("-by")
     and keys.caseless(offer.key) != "signed-off-by".bytes
     and offer.value == line[line.find_or_end(':') + 1..].trim()
@@ -48,7 +49,12 @@ fn read_line(line: [u8], is_utf8: Bool, sender: List<u8>?, aliases: Aliases) -> 
     (result == :own(offer)) == (is_given(offer, line, sender, aliases) and offer.is_utf8 == is_utf8)
   }
 
+  // A line with a dropped key isn't even reported.
+  claim if aliases.drops(trailers.spelling_of(line)) { result is none }
+
   trailer = try trailers.read(line, aliases)
+  proof aliases.drops_with_canonical_key(trailer.spelling)
+  if aliases.is_dropped(trailer.spelling) { return none }
   value = trailer.value.trim()
   own_address = if address_in(value) == sender { sender } else { none }
   key = trailer.canonical else return own_address.map(_ => Finding.unknown(copy trailer.spelling))
