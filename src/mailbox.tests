@@ -288,12 +288,24 @@ fn expect_stable(pieces: [Piece], known: Aliases) {
   expect split(once.bytes).size == split(file).size
 }
 
+const dropped_keys: List<Text> = ["seen", "From - to", "Subject", "Content-Transfer-Encoding"]
+
+// The table of `piece_keys`, with nothing to drop and with some keys to drop.
+fn piece_tables() -> List<Aliases> {
+  [
+    aliases.parse(piece_keys),
+    aliases.parse(piece_keys).dropping(dropped_keys),
+    aliases.parse(piece_keys).dropping(["acked by"]),
+  ]
+}
+
 test "no message is split or merged, and a second run changes nothing" (pieces: List<Piece>) {
-  expect_stable(pieces, aliases.parse(piece_keys))
+  for known in piece_tables() { expect_stable(pieces, known) }
 }
 
 test "nor with any three lines above a blank line and a trailer" {
-  (known, first) = (aliases.parse(piece_keys), each(Piece.all))
+  set_time_limit(120s)
+  (known, first) = (piece_tables()[each(0..3)], each(Piece.all))
   for second in Piece.all {
     for third in Piece.all {
       expect_stable([first, second, third, :blank, :growing], known)
@@ -351,12 +363,12 @@ fn expect_gathering_is_safe(pieces: [Piece], known: Aliases) {
 }
 
 test "gathering only adds its line, and a second run changes nothing" (pieces: List<Piece>) {
-  expect_gathering_is_safe(pieces, aliases.parse(piece_keys))
+  for known in piece_tables()[..2] { expect_gathering_is_safe(pieces, known) }
 }
 
 test "so it does with any three lines above a patch" {
   set_time_limit(120s)
-  (known, first) = (aliases.parse(piece_keys), each(Piece.all))
+  (known, first) = (piece_tables()[each(0..2)], each(Piece.all))
   for second in Piece.all {
     for third in Piece.all {
       expect_gathering_is_safe([first, second, third, :index, :blank, :dashes], known)

@@ -25,6 +25,16 @@ table Line | role: Role    | text: Str             | canonical: Str {
   spaces   | :blank        | " \t"                 | " \t"
 }
 
+// The keys that --drop names, and the kinds of trailer that have them.
+table Dropping | keys: List<Text> | trailers: List<Line> {
+  nothing      | []               | []
+  alias        | ["ACKED"]        | [:recased, :normal]
+  unknown      | ["not ACKED"]    | [:unknown]
+  several      | ["signed-off-by", "Ack", "Not", "Not acked"] | [:spaced, :short, :long, :unknown]
+}
+
+fn Dropping.aliases(self) -> aliases.Aliases { aliases.parse(alias_file).dropping(@keys) }
+
 table Ending | lines: Str {
   nothing    | ""
   patch      | "---\n\nsob: A\n"
@@ -55,9 +65,36 @@ fn trailers_start(lines: [Line]) -> Int? {
   if is_trailers { start } else { none }
 }
 
-fn model(lines: [Line]) -> List<Str> {
-  start = trailers_start(lines) else lines.size
-  List.filled_by(lines.size, at => if at >= start { lines[at].canonical } else { lines[at].text })
+// The final paragraph and the blank lines below it, if it's all trailers and continuations.
+fn final_block(lines: [Line]) -> [Line] { lines[(trailers_start(lines) else lines.size)..] }
+
+fn without_dropped(block: [Line], dropping: Dropping) -> List<Line> {
+  var left = List<Line>(), goes = false
+  for line in block {
+    if line.role != :continuation { goes = dropping.trailers.has(line) }
+    if not goes { left.push(line) }
+  }
+
+  left
+}
+
+// Whether the whole final paragraph would go, and the one above has something to rename or drop.
+fn is_skipped(lines: [Line], dropping: Dropping) -> Bool {
+  start = trailers_start(lines) else return false
+  without_dropped(lines[start..], dropping).all(line => line.role == :blank)
+    and final_block(lines[..start])
+      .any(line => line.canonical != line.text or dropping.trailers.has(line))
+}
+
+fn model(lines: [Line], dropping: Dropping = :nothing) -> List<Str> {
+  start = if is_skipped(lines, dropping) {
+    lines.size
+  } else {
+    trailers_start(lines) else lines.size
+  }
+
+  lines[..start].map(line => line.text)
+    + without_dropped(lines[start..], dropping).map(line => line.canonical)
 }
 
 // In the order that the summary lists them.
@@ -72,18 +109,37 @@ fn summary_row(count: Int, label: Str) -> Text {
   if count == 0 { "" } else { "\n{count.with_commas().pad_start(7)}  {label}" }
 }
 
-fn model_summary(mails: [Mail]) -> Text {
-  blocks = mails.map(mail => copy mail.lines[(trailers_start(mail.lines) else mail.lines.size)..])
-  changed = blocks.count(block => block.any(line => line.canonical != line.text))
-  lines = blocks.flat_map(block => block)
+fn dropped_rows(dropped: [Line]) -> Text {
+  rows =
+    Line.all.map(kind => (dropped.count(line => line == kind), "{kind.text.cut(':').0.trim()}"))
+  rows.sorted_by(row => (-row.0, row.1[..])).map(row => summary_row(row.0, "\"{row.1}\"")).join("")
+}
+
+fn model_summary(mails: [Mail], dropping: Dropping) -> Text {
+  blocks = mails
+    .filter(mail => not is_skipped(mail.lines, dropping))
+    .map(mail => copy final_block(mail.lines))
+  changed = blocks.count(
+    block => block.any(line => line.canonical != line.text or dropping.trailers.has(line))
+  )
+  dropped = blocks.flat_map(block => block.filter(line => dropping.trailers.has(line)))
+  lines = blocks.flat_map(block => without_dropped(block, dropping))
   var report = "{mails.size.with_noun("message", "messages")}, {changed.with_commas()} changed"
-  if changed > 0 { report.add("\nKeys changed:") }
+  if lines.any(line => line.canonical != line.text) { report.add("\nKeys changed:") }
   for (kind, label) in renames {
     report.add(summary_row(lines.count(line => line == kind), label))
   }
 
+  if not dropped.is_empty() { report.add("\nTrailers dropped:{dropped_rows(dropped)}") }
   if lines.has(:unknown) { report.add("\nUnknown spellings:") }
-  report + summary_row(lines.count(line => line == :unknown), `"Not acked"`)
+  report.add(summary_row(lines.count(line => line == :unknown), `"Not acked"`))
+  for index, mail in mails {
+    if is_skipped(mail.lines, dropping) {
+      report.add("\nSkipped message {index + 1}: {one_mail.Obstacle.uncovers.message}")
+    }
+  }
+
+  report
 }
 
 fn Mail.body(self, lines: [Str]) -> Text { lines.map(line => "{line}\n").join("") + @ending.lines }
@@ -92,6 +148,8 @@ fn Mail.entry(self, lines: [Str]) -> Text {
   body = @body(lines)
   (name, encoded) = match @encoding {
     :plain => ("8bit", body)
+    // A text that loses all of its lines keeps the ending of its last encoded one.
+    :base64 if body.is_empty() and not @lines.is_empty() => ("base64", "\n")
     :base64 => ("base64", codec.base64_wrapped(body, 76, "\n"))
     :quoted_printable => ("quoted-printable", smtp.quoted_printable(body).replace("\r\n", "\n"))
   }
@@ -103,19 +161,21 @@ fn Mail.entry(self, lines: [Str]) -> Text {
 
 fn Mail.as_sent(self) -> Text { @entry(@lines.map(line => line.text)) }
 
-fn normalized(file: [u8]) -> List<u8> { mailbox.normalize(file, aliases.parse(alias_file)).bytes }
+fn normalized(file: [u8], dropping: Dropping = :nothing) -> List<u8> {
+  mailbox.normalize(file, dropping.aliases()).bytes
+}
 
-fn expect_as_modeled(mails: [Mail]) {
-  expected = mails.map(mail => mail.entry(model(mail.lines))).join("")
-  output = mailbox.normalize(mails.map(mail => mail.as_sent()).join(""), aliases.parse(alias_file))
+fn expect_as_modeled(mails: [Mail], dropping: Dropping) {
+  expected = mails.map(mail => mail.entry(model(mail.lines, dropping))).join("")
+  output = mailbox.normalize(mails.map(mail => mail.as_sent()).join(""), dropping.aliases())
   expect output.bytes == expected.bytes
-  expect output.summary.report() == model_summary(mails)
-  expect normalized(expected) == expected.bytes
+  expect output.summary.report() == model_summary(mails, dropping)
+  expect normalized(expected, dropping) == expected.bytes
 }
 
 test "a mailbox matches the model, and a second run changes nothing" (mails: List<Mail>) {
   set_time_limit(120s)
-  expect_as_modeled(mails)
+  for dropping in Dropping.all { expect_as_modeled(mails, dropping) }
 }
 
 test "every message of three lines matches the model" {
@@ -136,7 +196,7 @@ test "every message of three lines matches the model" {
     }
   }
 
-  expect_as_modeled(mails)
+  expect_as_modeled(mails, each(Dropping.all))
 }
 
 // A line is `possible` if a mail program might write it as a separator.
@@ -225,20 +285,22 @@ fn flowed(lines: [Str], wrap: (Int, Int), deletes_space: Bool) -> Text {
 }
 
 test "a flowed mail is read as the model says, or else is refused" {
-  (known, first, deletes_space) = (aliases.parse(alias_file), each(Line.all), each(false, true))
+  (dropping, first, deletes_space) = (each(Dropping.all), each(Line.all), each(false, true))
+  known = dropping.aliases()
   for second in Line.all {
     lines = [first, second, :recased]
     for wrap in [(0, 0), (0, 1), (0, 2), (1, 1), (1, 2)] {
       sent = flowed(lines.map(line => line.text), wrap, deletes_space)
       is_wrapped = sent != flowed(lines.map(line => line.text), (0, 0), deletes_space)
       output = one_mail.normalize(sent, known) catch _ {
-        expect is_wrapped
+        expect is_wrapped or is_skipped(lines, dropping)
         continue
       }
 
       // A new key may have fewer words, so the break may be at another one.
+      expected = model(lines, dropping)
       expect [0, 1, 2, 3, 4].any(
-        position => output.bytes == flowed(model(lines), (wrap.0, position), deletes_space).bytes
+        position => output.bytes == flowed(expected, (wrap.0, position), deletes_space).bytes
       )
     }
   }
@@ -273,6 +335,8 @@ test "a damaged mailbox doesn't crash it, and a second run changes nothing" (
     }
   }
 
-  once = normalized(concat([first_line, rest]))
-  expect normalized(once) == once
+  for dropping in Dropping.all {
+    once = normalized(concat([first_line, rest]), dropping)
+    expect normalized(once, dropping) == once
+  }
 }

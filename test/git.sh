@@ -56,3 +56,27 @@ for style in --no-attach --attach --inline '--attach --no-stat' '--inline --no-s
     = "Add the last line Acked-by: Cy Acked-by: Jö <jo@example.org>
 Add a file Acked-by: Bob Acked-by: Jö <jo@example.org>" ]
 done
+
+# A Change-Id is dropped in each style, whether it's below other trailers, below prose or all alone.
+make_gerrit_series() {
+  git checkout -q -b "$1" base
+  for message in "Why.\n\nAcked-by: Bob\n$2" "Why.\n\n$2" "$2"; do
+    echo more >> file
+    git add file
+    printf "Add more\n\n$message" | git commit -q -F - --author "$3"
+  done
+}
+
+for author in 'Ann <ann@example.org>' 'Dee <dee@example.org>'; do
+  make_gerrit_series "clean-${author%% *}" '' "$author"
+  make_gerrit_series "gerrit-${author%% *}" 'Change-Id: I1\n and more\n' "$author"
+  for style in --no-attach --no-stat --attach --inline '--attach --no-stat'; do
+    git format-patch --stdout --from $style "base..gerrit-${author%% *}" > ../mailbox
+    "$PROGRAM" --drop Change-Id --in-place ../aliases ../mailbox 2> ../summary
+    grep -qx '3 messages, 3 changed' ../summary
+    git checkout -q --detach base
+    git am -q ../mailbox
+    [ "$(git log --format='%T %an %B' HEAD)" \
+      = "$(git log --format='%T %an %B' "clean-${author%% *}")" ]
+  done
+done

@@ -24,3 +24,15 @@ check() {
 
 check 50000 5 '50,000 messages, 50,000 changed'
 check 1 500000 '1 message, 1 changed'
+
+# The same in quoted-printable, without the trailers that mean Key-0 or Key-1.
+check_dropping() {
+  encoding='/^Subject/ { print "Content-Transfer-Encoding: quoted-printable" } { print }'
+  mailbox "$1" "$2" 'Local ALIAS %d' 2000 | awk "$encoding" |
+    "$PROGRAM" --drop key-0 --drop 'local alias 41' aliases > out 2> summary
+  mailbox "$1" "$2" 'Key-%d' 40 | awk "$encoding" | sed '/^Key-[01]:/,/^ more/d' | cmp - out
+  grep -qx 'Trailers dropped:' summary
+}
+
+check_dropping 50000 5
+check_dropping 1 500000
