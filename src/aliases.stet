@@ -268,7 +268,15 @@ pub fn Aliases.dropping(take self, named: [Text]) -> Aliases {
   claim every key: List<u8> { result.meaning(key) == (old self).meaning(key) }
 
   dropped = Set.of(named.map(key => @identify(key)))
-  Aliases { ..self, dropped }
+  aliases = Aliases { ..self, dropped }
+  prove every key: List<u8> { aliases.identity(key) == (old self).identity(key) }
+  prove every key: List<u8> {
+    aliases.drops(key) == any it in named { aliases.is_same_key(it, key) }
+  } by {
+    drops_named(aliases, named, key)
+  }
+
+  aliases
 }
 
 pub fn Aliases.is_dropped(self, key: [u8]) -> Bool {

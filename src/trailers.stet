@@ -64,6 +64,7 @@ pub spec fn has_dropped_key(line: Line, aliases: Aliases) -> Bool {
 // Whether the last of these lines has a dropped key, or continues a trailer that has one.
 pub spec fn ends_in_dropped(lines: [Line], aliases: Aliases) -> Bool {
   decreases lines.size
+  claim not result or any line in lines { has_dropped_key(line, aliases) }
 
   last = lines.last() else return false
   has_dropped_key(last, aliases)
@@ -74,10 +75,29 @@ pub spec fn ends_in_dropped(lines: [Line], aliases: Aliases) -> Bool {
 pub spec fn kept(lines: [Line], aliases: Aliases) -> [Line] {
   decreases lines.size
   claim result.size <= lines.size and (result.size < lines.size or result == lines)
+  claim every line in result { not has_dropped_key(line, aliases) }
+  claim (result.size == lines.size) == every line in lines { not has_dropped_key(line, aliases) }
 
   last = lines.last() else return []
   above = kept(lines[..lines.size - 1], aliases)
   if ends_in_dropped(lines, aliases) { above } else { above + [last] }
+}
+
+// A trailer goes whole if its key is dropped, and otherwise stays whole, whatever is above it.
+pub proof fn goes_or_stays_whole(above: [Line], trailer: [Line], aliases: Aliases) {
+  require trailer.size > 0, not is_continuation(trailer[0].content)
+  require every index in 1..trailer.size { is_continuation(trailer[index].content) }
+  decreases trailer.size
+
+  goes = aliases.drops(spelling_of(trailer[0].content))
+  claim kept(above + trailer, aliases) == kept(above, aliases) + if goes { [] } else { trailer }
+  claim ends_in_dropped(above + trailer, aliases) == goes
+
+  if trailer.size > 1 {
+    goes_or_stays_whole(above, trailer[..trailer.size - 1], aliases)
+  }
+
+  prove (above + trailer)[..above.size + trailer.size - 1] == above + trailer[..trailer.size - 1]
 }
 
 pub spec fn rewritten(paragraph: [Line], aliases: Aliases) -> [Line] {
@@ -207,6 +227,8 @@ pub fn scan(message: [u8], aliases: Aliases) -> Scan {
   // The changes are just those that the rules ask for, and there are none if they ask for none.
   claim edited(message, result.changes, message.size) == joined(normalized(lines, aliases))
   claim result.changes.is_empty() == (normalized(lines, aliases) == lines)
+
+  claim result.dropped.is_empty() == drops_nothing(lines, aliases)
 
   // Each dropped or unknown key is listed, as often as it occurs.
   claim if ends_with_trailers(lines, aliases) {

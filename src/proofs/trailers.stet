@@ -22,11 +22,22 @@ proof fn one_more_line(lines: [Line], first: Int, count: Int, aliases: Aliases) 
   require 0 <= first <= count < lines.size
 
   (done, line) = (lines[first..count], lines[count])
-  claim joined(lines[..first] + lines[first..count + 1].map(it => renamed(it, aliases)))
-    == joined(lines[..first] + done.map(it => renamed(it, aliases)))
-      + renamed(line, aliases).bytes()
-  claim unknown_keys(lines[first..count + 1], aliases)
-    == unknown_keys(done, aliases) + unknown_keys([line], aliases)
+  more = lines[first..count + 1]
+  goes = ends_in_dropped(more, aliases)
+  claim goes
+    == (has_dropped_key(line, aliases)
+      or (is_continuation(line.content) and ends_in_dropped(done, aliases)))
+  claim joined(lines[..first] + rewritten(more, aliases))
+    == joined(lines[..first] + rewritten(done, aliases))
+      + if goes { [] } else { renamed(line, aliases).bytes() }
+  claim (rewritten(more, aliases) == more)
+    == (rewritten(done, aliases) == done and not goes and renamed(line, aliases) == line)
+  claim dropped_keys(more, aliases) == dropped_keys(done, aliases) + dropped_keys([line], aliases)
+  claim unknown_keys(more, aliases) == unknown_keys(done, aliases) + unknown_keys([line], aliases)
+
+  prove more[..more.size - 1] == done and more == done + [line]
+  prove rewritten(more, aliases)
+    == rewritten(done, aliases) + if goes { [] } else { [renamed(line, aliases)] }
 }
 
 // Whether a line begins with a key that's safe to write, and then a colon.
@@ -41,6 +52,20 @@ proof fn renames_once(line: Line, aliases: Aliases) {
   claim after.is_blank() == line.is_blank()
   claim line.content.has('\n') or not after.content.has('\n')
   claim after == line or (has_safe_key(after.content) and line.content.has(':'))
+  claim has_dropped_key(after, aliases) == has_dropped_key(line, aliases)
+
+  aliases.drops_with_canonical_key(spelling_of(line.content))
+}
+
+// If nothing is dropped, keys are renamed and that's all.
+pub proof fn only_renames(lines: [Line], aliases: Aliases) {
+  require drops_nothing(lines, aliases), ends_with_trailers(lines, aliases)
+
+  (first, end) = (first_trailer(lines), end_line(lines))
+  claim normalized(lines, aliases)
+    == lines[..first] + lines[first..end].map(line => renamed(line, aliases)) + lines[end..]
+
+  prove kept(lines[first..end], aliases) == lines[first..end]
 }
 
 // If nothing is dropped, normalizing keeps each line in its place, and only gives one a safe key.
@@ -55,6 +80,8 @@ pub proof fn keeps_lines(lines: [Line], aliases: Aliases) {
       and (line.content.has('\n') or not after[index].content.has('\n'))
       and (after[index] == line or (has_safe_key(after[index].content) and line.content.has(':')))
   }
+
+  if ends_with_trailers(lines, aliases) { only_renames(lines, aliases) }
 }
 
 pub proof fn normalizes_once(lines: [Line], aliases: Aliases) {
@@ -66,6 +93,7 @@ pub proof fn normalizes_once(lines: [Line], aliases: Aliases) {
   if ends_with_trailers(lines, aliases) {
     (first, end) = (first_trailer(lines), end_line(lines))
     keeps_lines(lines, aliases)
+    only_renames(lines, aliases)
 
     // The blank lines haven't moved, so the second run looks at the same paragraph.
     prove end_line(after) == end and first_line(after) == first_line(lines)
@@ -74,8 +102,12 @@ pub proof fn normalizes_once(lines: [Line], aliases: Aliases) {
     }
 
     prove first_trailer(after) >= first
-    prove every index in first..end { renamed(after[index], aliases) == after[index] } by {
+    prove every index in first..end {
+      renamed(after[index], aliases) == after[index] and not has_dropped_key(after[index], aliases)
+    } by {
       renames_once(lines[index], aliases)
     }
+
+    if ends_with_trailers(after, aliases) { only_renames(after, aliases) }
   }
 }
