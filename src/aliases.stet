@@ -269,7 +269,6 @@ pub fn Aliases.dropping(take self, named: [Text]) -> Aliases {
 
   dropped = Set.of(named.map(key => @identify(key)))
   aliases = Aliases { ..self, dropped }
-  prove every key: List<u8> { aliases.identity(key) == (old self).identity(key) }
   prove every key: List<u8> {
     aliases.drops(key) == any it in named { aliases.is_same_key(it, key) }
   } by {

@@ -96,8 +96,6 @@ pub proof fn goes_or_stays_whole(above: [Line], trailer: [Line], aliases: Aliase
   if trailer.size > 1 {
     goes_or_stays_whole(above, trailer[..trailer.size - 1], aliases)
   }
-
-  prove (above + trailer)[..above.size + trailer.size - 1] == above + trailer[..trailer.size - 1]
 }
 
 pub spec fn rewritten(paragraph: [Line], aliases: Aliases) -> [Line] {

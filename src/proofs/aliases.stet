@@ -41,13 +41,6 @@ proof fn match_is_leftmost(
   prove key.size == 0 or needles[index][0] == key[0].lower_ascii()
 }
 
-proof fn identity_tells_keys_apart(aliases: Aliases, a: [u8], b: [u8]) {
-  claim (aliases.identity(a) == aliases.identity(b)) == aliases.is_same_key(a, b)
-
-  aliases.canonical_key_means_itself(a)
-  aliases.canonical_key_means_itself(b)
-}
-
 proof fn drops_named(aliases: Aliases, named: [Text], key: [u8]) {
   require aliases.dropped.has(aliases.identity(key))
     == any it in named { aliases.identity(it) == aliases.identity(key) }
@@ -55,7 +48,5 @@ proof fn drops_named(aliases: Aliases, named: [Text], key: [u8]) {
 
   prove every it in named {
     (aliases.identity(it) == aliases.identity(key)) == aliases.is_same_key(it, key)
-  } by {
-    identity_tells_keys_apart(aliases, it, key)
   }
 }

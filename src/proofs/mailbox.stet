@@ -31,7 +31,6 @@ proof fn rewrites_once(sent: [u8], written: [u8], aliases: Aliases) {
       and normalized_mail(written, aliases) is some(twice) {
     (separator, message) = cut_separator(sent)
     separator_stays(sent, written)
-    prove written[separator.size..] == once.bytes
     prove cut_separator(written).1 == once.bytes
 
     // So the second run is given the very mail that the first one made.

@@ -53,8 +53,6 @@ proof fn renames_once(line: Line, aliases: Aliases) {
   claim line.content.has('\n') or not after.content.has('\n')
   claim after == line or (has_safe_key(after.content) and line.content.has(':'))
   claim has_dropped_key(after, aliases) == has_dropped_key(line, aliases)
-
-  aliases.drops_with_canonical_key(spelling_of(line.content))
 }
 
 // If nothing is dropped, keys are renamed and that's all.
@@ -64,8 +62,6 @@ pub proof fn only_renames(lines: [Line], aliases: Aliases) {
   (first, end) = (first_trailer(lines), end_line(lines))
   claim normalized(lines, aliases)
     == lines[..first] + lines[first..end].map(line => renamed(line, aliases)) + lines[end..]
-
-  prove kept(lines[first..end], aliases) == lines[first..end]
 }
 
 // If nothing is dropped, normalizing keeps each line in its place, and only gives one a safe key.
@@ -80,8 +76,6 @@ pub proof fn keeps_lines(lines: [Line], aliases: Aliases) {
       and (line.content.has('\n') or not after[index].content.has('\n'))
       and (after[index] == line or (has_safe_key(after[index].content) and line.content.has(':')))
   }
-
-  if ends_with_trailers(lines, aliases) { only_renames(lines, aliases) }
 }
 
 pub proof fn normalizes_once(lines: [Line], aliases: Aliases) {
