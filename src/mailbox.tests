@@ -385,8 +385,8 @@ test "a message that loses a trailer keeps its Content-Length, and counts as cha
   output = run_dropping(file)
   expect output.bytes == file.replace("Id: 1\n", "").bytes
   expect output.summary.report()
-    == "1 message, 1 changed\nTrailers dropped:\n      1  \"Id\"\nUnknown spellings:\n      1  \"Odd\"\n"
-      + "Content-Length is now out of date in 1 message"
+    == "1 message, 1 changed\nTrailers dropped:\n      1  \"Id\"\n"
+      + "Unknown spellings:\n      1  \"Odd\"\nContent-Length is now out of date in 1 message"
 }
 
 test "a message loses none if it needs its Content-Length, or a line would become a separator" {

@@ -238,7 +238,12 @@ test "two runs that gather at once act as if one ran after the other" with scena
   })
 }
 
-const ticket_aliases = "signed off by = Signed-off-by\nreviewed = Reviewed-by\ntested = Tested-by\ntested by = Tested-by\n"
+const ticket_aliases = """
+  signed off by = Signed-off-by
+  reviewed = Reviewed-by
+  tested = Tested-by
+  tested by = Tested-by
+  """
 
 const separator = "From 1234 Mon Sep 17 00:00:00 2001\n"
 const diff = "---\ndiff --git a/f b/f\n"
@@ -367,7 +372,8 @@ test "--drop skips a mail that relies on its Content-Length" with scenarios {
     [
       "2 messages, 1 changed",
       one_id_dropped,
-      "Skipped message 1: its size can't change, since it has From lines that need its Content-Length",
+      "Skipped message 1: its size can't change, "
+        + "since it has From lines that need its Content-Length",
     ],
   )
 }
