@@ -9,6 +9,7 @@ canonical forms, and lists the spellings that it didn't know.
     ./trailers aliases.txt series.mbox > normalized.mbox    # or read standard input
     ./trailers --in-place aliases.txt series.mbox           # or write the file back
     ./trailers --gather aliases.txt thread.mbox > out.mbox  # also copy reviews from replies
+    ./trailers --drop Change-Id aliases.txt < series.mbox   # also remove those trailers
 
 The summary goes to standard error:
 
@@ -50,8 +51,40 @@ A patch that's attached below a covering note isn't normalized. Its mail is left
 summary says `Skipped message 3: its patch is an attachment`. Mail from `git format-patch --attach`
 or `--inline` has its commit message in the first part, so it's normalized.
 
-**A signed mail is rewritten too,** so if a key changes or a line is added, its PGP or DKIM
-signature will no longer match. Check signatures first.
+**A signed mail is rewritten too,** so if a key changes or a line is added or dropped, its PGP or
+DKIM signature will no longer match. Check signatures first.
+
+## Dropping trailers
+
+`--drop KEY` removes every trailer with that key, and its continuations, from each final paragraph
+that's all trailers. It may be repeated, and works with `--in-place`. Case is ignored. KEY needn't
+be in the table, but if it is, every spelling of its canonical key goes. Say that a message ends:
+
+    signed off by: Ann <ann@example.org>
+    Change-Id: I8f3a2c
+    tested: Cy <cy@example.org>
+      on arm64
+
+After `./trailers --drop change-id --drop Tested-by --in-place aliases.txt series.mbox`, it ends:
+
+    Signed-off-by: Ann <ann@example.org>
+
+and the summary says:
+
+    1 message, 1 changed
+    Keys changed:
+          1  "signed off by" -> Signed-off-by
+    Trailers dropped:
+          1  "Change-Id"
+          1  "tested"
+
+With `--gather`, dropping comes first, and a reply's line with a dropped key is ignored.
+
+**A `Change-Id` can still get through.** It stays, with nothing said, if it's above the final
+paragraph, or that paragraph isn't all trailers. It also stays in a mail that the summary says was
+skipped. One reason for that is that its whole final paragraph would go, and the paragraph above is
+trailers with a key to rename or drop, which a second run would then change. [NOTES.md](NOTES.md)
+has the details.
 
 ## Gathering reviews from replies
 
@@ -126,17 +159,25 @@ Content-Length that's right. The paragraph above it is then taken for a final on
 - A canonical key means itself, and has no comment, colon, line break or other ASCII control
   character.
 
-**A mail's decoded text,** for any text and any table:
+**The keys to drop** are just those that `--drop` names, in any case, and the other spellings of
+their canonical keys. Naming one doesn't change what the table knows. Without `--drop` there are
+none.
+
+**A mail's decoded text,** for any text, table and keys to drop:
 - The commit message begins and ends at the lines that NOTES.md says it does.
 - If every line of its final paragraph is a trailer or a continuation below one, by the rules in
-  NOTES.md, every known key there gets its canonical form. Otherwise nothing changes.
-- Nothing else changes: not the text above that paragraph, a value, a continuation or the patch.
-- A second run changes nothing.
+  NOTES.md, each trailer there with a key to drop goes whole, with its continuations, and every
+  other known key there gets its canonical form. Otherwise nothing changes.
+- Nothing else changes: not the text above that paragraph, another trailer's value or
+  continuations, a blank line or the patch.
+- A second run changes nothing. For a text that loses a trailer, that's checked on every run, and
+  the text is left alone just if a second run would change it.
 
 **A mail:**
 - All the bytes before and after its text, such as the header fields and the other parts, are kept.
 - The new text decodes to just what's described above, whether it's plain, base64 or
-  quoted-printable. In quoted-printable, the encoded bytes outside the renamed keys are kept too.
+  quoted-printable. In quoted-printable, the encoded bytes outside the renamed keys and the
+  dropped lines are kept too.
 - A mail that needs no change comes out byte for byte.
 
 **A mailbox:**
@@ -150,7 +191,8 @@ Content-Length that's right. The paragraph above it is then taken for a final on
 - Each normalized entry is written once and in order, either as it was or with lines added at the
   end of its final paragraph. The rest of its decoded text, and the bytes around that, are kept.
 - Each added line has the canonical key and the value of a trailer in a reply that isn't skipped.
-  The key ends in `-by` and isn't `Signed-off-by`, and the address is that reply's sender's.
+  The key ends in `-by`, and isn't `Signed-off-by` or one to drop. The address is that reply's
+  sender's.
 - That reply's nearest ancestor that isn't a reply is the message that gains the line, or a cover
   letter that's its parent. Replies and cover letters gain nothing.
 - The message that gains it isn't skipped. Its final paragraph was all trailers, and had none with
@@ -167,11 +209,13 @@ extra/mbox, extra/mime and this tool's rules for From lines and Content-Length, 
 
 ### Checked at run time
 
-That the output is read as the input was. The proofs about a second run rest on the first two:
+That the output is read as the input was. The proofs about a second run rest on the first
+three:
+- A text that loses a trailer is scanned again, and its mail is skipped if there's more to change.
 - A changed mail is parsed again, and is skipped if its text has moved.
 - The whole output is split again, and the mailbox is refused unless its messages are the same.
 - A changed mail with a line that begins with `From ` is skipped if it would be read as two.
-- A mail is skipped if a new key would become its commit's author, subject or date.
+- A mail is skipped if one of its trailers would become its commit's author, subject or date.
 - A flowed mail is skipped unless the edit is just what its unwrapped text asks for.
 
 A patch that gains lines is checked in those ways too, and takes none if it would be skipped. It's
@@ -186,7 +230,8 @@ By examples, against a model, with damaged and rearranged input, and with `git a
 - That wrong Content-Lengths, or a thread of 100,000 replies, don't stall a run.
 - For `--gather`, which messages are patches, where a reply's offers may lie, that a patch takes the
   offers that it can, in order and with its own line ending, and that a second run changes nothing.
-- The summary. Finding a text's unknown keys is proved, but not collecting or printing them.
+- The summary. Finding a text's dropped and unknown keys is proved, but not collecting or printing
+  them.
 - That quoted-printable stays within 76 bytes a line, and that base64 keeps its width.
-- Which files the arguments name, and the exit codes.
+- Which files the arguments name, which KEYs are refused, and the exit codes.
 - That `--in-place` leaves the old file or the new one after a crash or a failing disk.
