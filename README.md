@@ -153,6 +153,15 @@ Content-Length that's right. The paragraph above it is then taken for a final on
 
 ### Proved
 
+Two gaps apply to all of these rules:
+- **A skipped mail is left as it was,** with its old keys and any trailers that were to be dropped.
+  Which mails are skipped, and that the summary names them, is only tested.
+- **Where a mail and its text begin and end is only tested,** and so is telling how the text is
+  encoded. If [prose splits a mail](#where-a-message-begins), the rules hold for each piece, so a
+  paragraph in the middle of that mail may have trailers renamed or dropped.
+
+The proofs also rely on the claims of Stet's libraries, and say nothing of a run that panics.
+
 **The table,** if it's accepted:
 - Each line's spelling gets that line's key, in any case, and the table knows nothing else. Taking a
   line apart at its `=`, and which tables are refused, are only tested.
@@ -170,8 +179,8 @@ none.
   other known key there gets its canonical form. Otherwise nothing changes.
 - Nothing else changes: not the text above that paragraph, another trailer's value or
   continuations, a blank line or the patch.
-- A second run changes nothing. For a text that loses a trailer, that's checked on every run, and
-  the text is left alone just if a second run would change it.
+- A second run changes nothing. If a trailer is dropped, that's checked on every run, and the mail
+  is skipped if the check fails.
 
 **A mail:**
 - All the bytes before and after its text, such as the header fields and the other parts, are kept.
@@ -180,37 +189,35 @@ none.
   dropped lines are kept too.
 - A mail that needs no change comes out byte for byte.
 
-**A mailbox:**
-- Its entries make up the whole file, and each is written once and in order: either as it was, if
-  it's skipped, or as its own separator line and its normalized mail. A file with no message is
-  copied.
+**A mailbox,** without `--gather`:
+- Its messages make up the whole file. Each is written once and in order, with its own separator
+  line, and is normalized unless it's skipped. A file with no message is copied.
 - A second run that succeeds finds as many messages, and changes nothing.
 - It's only refused if it isn't an mbox, or if the output would be split into other messages.
 
-**Gathering,** which follows all of that:
-- Each normalized entry is written once and in order, either as it was or with lines added at the
-  end of its final paragraph. The rest of its decoded text, and the bytes around that, are kept.
-- Each added line has the canonical key and the value of a trailer in a reply that isn't skipped.
-  The key ends in `-by`, and isn't `Signed-off-by` or one to drop. The address is that reply's
-  sender's.
-- That reply's nearest ancestor that isn't a reply is the message that gains the line, or a cover
-  letter that's its parent. Replies and cover letters gain nothing.
-- The message that gains it isn't skipped. Its final paragraph was all trailers, and had none with
-  that key and address. No key and address is added twice.
+**Gathering,** which is done to the normalized mailbox:
+- Each message is written once and in order, either as it was or with lines added at the end of its
+  final paragraph. The rest of its decoded text, and the bytes around that, are kept.
+- Each added line is the first line of a trailer in a reply, under its canonical key. That key ends
+  in `-by`, and isn't `Signed-off-by` or one to drop.
+- The line's first `<address>` is the one that the reply is from. The name beside it isn't checked.
+- The line goes only to the reply's nearest ancestor that isn't a reply. If that's a cover letter,
+  it goes only to messages whose parent is that letter. Replies and cover letters gain nothing.
+- The final paragraph that gains it was all trailers, and none had that key and address on its first
+  line. No key and address is added twice.
 
-Reading a header's subject, ids and sender is only tested, and so is that an offer does get added.
+These rules take as given what was read from each mail: its subject, ids, sender and text. That
+reading is only tested. So is that an offer does get added, and that a skipped mail neither gives
+nor gains one.
 
 **The command** prints or saves just the normalized form of the mailbox that it read, or with
-`--gather` the gathered form, once, and writes no file without `--in-place`.
-
-The proofs rely on the claims of Stet's libraries, and say nothing of a run that panics. They take
-as given where an entry or a text begins and ends, and how a text is encoded. That comes from
-extra/mbox, extra/mime and this tool's rules for From lines and Content-Length, and is only tested.
+`--gather` the gathered form, once, and writes no file without `--in-place`. That it uses the table
+and the mailbox that you named is only tested.
 
 ### Checked at run time
 
-That the output is read as the input was. The proofs about a second run rest on the first
-three:
+Every run checks that its output will be read as its input was. The proofs about a second run rest
+on the first three of these checks:
 - A text that loses a trailer is scanned again, and its mail is skipped if there's more to change.
 - A changed mail is parsed again, and is skipped if its text has moved.
 - The whole output is split again, and the mailbox is refused unless its messages are the same.
@@ -233,5 +240,5 @@ By examples, against a model, with damaged and rearranged input, and with `git a
 - The summary. Finding a text's dropped and unknown keys is proved, but not collecting or printing
   them.
 - That quoted-printable stays within 76 bytes a line, and that base64 keeps its width.
-- Which files the arguments name, which KEYs are refused, and the exit codes.
+- Which KEYs are refused, and the exit codes.
 - That `--in-place` leaves the old file or the new one after a crash or a failing disk.
