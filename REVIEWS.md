@@ -61,3 +61,74 @@ Each was seen, and follows a rule in a ticket, README.md or NOTES.md.
    one before, a review of the cover letter reaches only the first.
 7. **Only a review's first address is checked.** From eve@e.org,
    `Reviewed-by: Linus <eve@e.org> <linus@e.org>` is added as it stands.
+
+## 2027-01-07, a second look
+
+This looked where the review above didn't. No serious bug was found. There are three small ones.
+
+### What was tried
+- 20,000 random mails (plain, base64, quoted-printable, flowed, multipart, CRLF) with `--drop` and
+  `--gather`, read by `git mailinfo` before and after. 17 differed from what was expected. Each had
+  a flowed line with a last space above a blank or quoted line, or a line of one space below an
+  inner `From:` or `Date:`. Nested multiparts were left out, since git misreads them as sent.
+- This project's own 126 commits, given trailers, through `git format-patch`, the tool and `git am`,
+  with and without `--attach`. Every tree was the same.
+- Punctuation and spaces outside ASCII in mails and tables, byte order marks, form feeds, scissors
+  lines, 12 character set labels, encoded subjects, and odd ids and cover letter tags.
+- Odd arguments, closed standard streams, and file names that are 255 bytes long or aren't UTF-8.
+  `--in-place` kept the owner, mode and extended attributes. Under SIGINT, SIGTERM, SIGKILL or a
+  limit on file size, it left the old mailbox or the new one.
+- A mailbox of 4.4 GB came out right in 17 seconds. Of 53 crafted mailboxes, mostly with huge
+  header fields, the slowest was 10 MB inside 99 attached mails: 8 seconds, in step with its size.
+
+### Bugs (minor), worst first
+1. **Prose is taken for a trailer if its punctuation isn't ASCII,** so a paragraph that should be
+   left alone is changed.
+   - Input: aliases.txt, `--drop Change-Id`, and a patch whose final paragraph is this, with a curly
+     apostrophe (U+2019):
+
+         Here’s the catch: it leaks
+         tested: on arm only
+         Change-Id: I1
+
+   - Right answer: it's unchanged, as it is with a straight apostrophe. NOTES.md says that an
+     unknown key "may have only letters, digits, spaces and `-_./+&`", so the paragraph isn't all
+     trailers, and rules 3 and 11 apply.
+   - The program wrote `Tested-by: on arm only`, dropped the `Change-Id`, and listed
+     `"Here’s the catch"` as an unknown spelling. `• Fix: x`, `“foo”: x`, `→ see: x` and a Chinese
+     sentence with `，` in it and `: ` after it do the same. With `--gather`, a patch whose final
+     paragraph is just that first line gains a review right below it, though it should take none.
+2. **A form feed after `---` moves the end of the commit message.**
+   - Input: a patch whose message is `tested: on arm only`, then `---` and a form feed, then a blank
+     line and `acked: Bob`.
+   - Right answer: only `acked` changes. NOTES.md says that a message ends where `git am` ends it,
+     and `git mailinfo` keeps all four lines.
+   - The program renamed `tested`, above the final paragraph, and left `acked`. With `--- `, a form
+     feed and `x`, it's the other way round: git ends the message there, and the program doesn't.
+3. **A table's key may have a control character outside ASCII.**
+   - Input: the table `acked = Acked`, U+0085, `by`, and a patch with `acked: Bob`.
+   - Right answer: the table is refused. NOTES.md says that a key has no control character.
+   - The program wrote that character into the mail's key, and exited with 0.
+
+### For the owner to decide, worst first
+Each was seen, and follows the written rules.
+
+1. **A review of a cover letter can miss every patch, and be reported as added.** `[PATCH 0/2 v2]`,
+   `[PATCH 0 of 2]` and `[RFC,v2,0/2]` aren't cover letters. If such a letter has a sign-off and a
+   `---` line, the review is added to the letter itself.
+2. **A reply that holds another patch gives that patch's trailers to the first.** Bob answers "How
+   about this instead?" with his own patch, which has `Tested-by: Bob`. Ann's patch gains it.
+3. **More ways for a `Change-Id` to stay with nothing said:**
+   - the commit is below a scissors line written `--- >8 ---`, which `git am --scissors` accepts;
+   - the patch is a quoted-printable attachment with its own unquoted separator line, and another
+     of its trailers is long enough to be wrapped. The summary says "2 messages, 0 changed";
+   - files were joined, and one lacks its last line ending or the next begins with a byte order
+     mark. The next patch is then read as part of the one above.
+4. **A patch gains a review that it already has,** if a `Change-Id` in a paragraph of its own lies
+   below that review, and isn't dropped. Rule 8 says never, but only the final paragraph counts.
+5. **Text that can't be seen is written into a commit.** A no-break space at the end of a table's
+   line becomes part of the canonical key. A gathered value keeps its terminal escapes, so it can
+   be shown as somebody else's `Signed-off-by`.
+6. **Dropping can make git read the diffstat as part of the message.** In flowed quoted-printable,
+   take a line that ends with a space, then a blank line, a `Change-Id` and `---`. Git 2.39 joins
+   that first line to the next that isn't blank, which after the drop is the `---`.
