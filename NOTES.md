@@ -1,11 +1,7 @@
 # Notes
 
 ## Open questions
-- **What should `--drop` do if a whole final paragraph would go, and the one above it is trailers
-  that need a change,** as with `acked: Bob`, a blank line and `Change-Id: I1`? That one would then
-  be final, so a second run would change it, against rule 5, and changing it at once is against
-  rule 1. So the mail is skipped and reported, **and keeps its `Change-Id`.** The other choice is to
-  relax one of those rules.
+None.
 
 ## Rules that must always hold
 1. Everything above a message's final paragraph stays byte for byte as it was, and so does the patch
@@ -50,8 +46,9 @@
 - A key in the table begins with a letter or a digit, and has no `:`, `=` or control character. A
   canonical key can't be `Index`, or begin with `From ` or `diff -`, since it would cut the message
   short.
-- Keys are compared and written as UTF-8. In a mail that names another character set, a spelling
-  outside ASCII is unknown, and the mail is skipped and reported if it would get such a key.
+- Keys are compared and written as UTF-8. A spelling whose bytes are UTF-8 is recognized whatever
+  character set its mail names. A mail that names another one is skipped and reported if it would
+  get a key outside ASCII.
 - Lines such as `>From ann …` at the top of a header are kept, and the header is read below them.
 - Only the first part of a multipart mail is normalized. A mail is skipped and reported if that part
   is HTML, isn't text, or can't be decoded. UTF-16, UTF-32 and uuencode count as not decodable.
@@ -88,7 +85,8 @@
 - Whatever gets a mail skipped for its new keys does so for its dropped trailers, as when a `Date:`
   trailer would come to begin the text.
 - If a whole paragraph goes, the one above it becomes final. The mail is skipped and reported if
-  that one is all trailers, and has a key to rename or to drop.
+  that one is all trailers, and has a key to rename or to drop. It then keeps the trailers that were
+  to go, such as its `Change-Id`.
 - In quoted-printable, a trailer's own soft line breaks go with it. One is left in its place if the
   encoded line would otherwise be longer than 76 bytes, or the text would lose its last line ending.
 - A message that loses a trailer counts as changed. The summary lists each dropped key as it was

@@ -137,6 +137,12 @@ test "a key outside ASCII isn't written in a mail that isn't UTF-8" {
   expect normalize(mail, aliases.parse("ok = Geprüft")) fails :not_utf8
 }
 
+test "a spelling in UTF-8 is recognized whatever character set its mail names" {
+  header = "Content-Type: text/plain; charset={each("ISO-8859-1", "us-ascii")}\n\n"
+  expect normalize("{header}Geprüft: A\n", aliases.parse("geprüft = Reviewed-by")).bytes
+    == "{header}Reviewed-by: A\n".bytes
+}
+
 // `unit_size` is how many bytes an ASCII character takes.
 table Charset | label: Str       | unit_size: Size | takes_any_key: Bool {
   unnamed     | ""               | 1               | true
