@@ -53,6 +53,16 @@ test "one line that isn't a trailer leaves the whole paragraph alone" {
   expect scanned(each("{line}\nacked: A\nOdd: B\n", "acked: A\nOdd: B\n{line}\n")) == Scan {}
 }
 
+test "so does prose whose punctuation isn't ASCII" {
+  expect scanned("{each("Here’s the catch: it leaks", "• Fix: x")}\nacked: on arm only\n")
+    == Scan {}
+}
+
+test "an unknown key may be in any script" {
+  above = "Geprüft: Cy\nसमीक्षक: Cy\n"
+  expect normalized("{above}acked: B\n") == "{above}Acked-by: B\n"
+}
+
 test "a paragraph can't begin with a continuation" {
   expect scanned(each("acked: A\n\n more\nacked: B\n", " acked: A\n")) == Scan {}
 }
