@@ -47,6 +47,13 @@ pub fn fold_case(key: [u8]) -> List<u8> {
 
 const max_unknown_words = 3
 
+// Whether this is one of Unicode's letters, marks or decimal digits.
+fn is_word_char(char: Char) -> Bool {
+  unicode.is_letter(char)
+    or unicode.is_digit(char)
+    or unicode.category(char) is :nonspacing_mark | :spacing_mark | :enclosing_mark
+}
+
 // The rule for a key that the table doesn't know, as NOTES.md gives it.
 pub spec fn looks_like_key(key: [u8]) -> Bool {
   opaque
@@ -56,6 +63,11 @@ pub spec fn looks_like_key(key: [u8]) -> Bool {
     and (every byte in key {
       byte is 'a'..='z' | 'A'..='Z' | '0'..='9' | 0x80..=0xff
         or byte is ' ' | '-' | '_' | '.' | '/' | '+' | '&'
+    })
+    and (every at, byte in key {
+      if byte >= 0x80 and key[at..].first_items(4).decode_char(0) is some((char, _)) {
+        is_word_char(char)
+      }
     })
     and (words.size <= 3 or (words.size == 4 and words[3].lower_ascii() == "by".bytes))
 }
@@ -79,4 +91,21 @@ test "a spelling begins with a letter or a digit, and has no colon or control ch
 test "an unknown key is a few plain words" {
   expect is_plausible(each("Change-Id", "CC", "Seen in build", "Reported and tested By", "R&D_2"))
   expect not is_plausible(each("", "This fixes the following", "Well, see", "foo()", "[akpm"))
+}
+
+test "outside ASCII, an unknown key has only letters, marks and decimal digits" {
+  set_time_limit(120s)
+  for code in 0x80..0x110000 {
+    char = Char.of(u32(code)) else continue
+    category = unicode.category(char).label
+    is_allowed = category[0] is 'L' | 'M' or category == "Nd"
+    expect is_plausible("{char}") == is_allowed and is_plausible("é{char}x") == is_allowed
+  }
+}
+
+test "bytes that aren't UTF-8 count as letters, and hide no character beside them" {
+  stray = each(List.filled(1, u8(0x92)), [0xfc], [0xe2, 0x80], [0xc0, 0xa7], [0xed, 0xa0, 0x80])
+  (char, is_allowed) = each(("x", true), ("é", true), ("’", false), ("'", false))
+  expect is_plausible(concat([stray, char])) == is_allowed
+  expect is_plausible(concat([char, stray])) == is_allowed
 }
