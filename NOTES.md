@@ -39,7 +39,8 @@ None.
   trailer.
 - A known key needs only a colon after it. An unknown one also needs whitespace or the line's end
   after the colon, and may have only letters, digits, spaces and `-_./+&`. It has at most three
-  words, not counting a last "by".
+  words, not counting a last "by". Outside ASCII, it may have only Unicode's letters, marks and
+  decimal digits. Bytes that aren't UTF-8 count as letters.
 - Blanks between a known key and its colon are removed.
 - Spaces and hyphens in a spelling are different, so each needs its own line in the table.
 - Case is ignored as Unicode folds it, so `Ü` is `ü` and `ß` is `SS`, but Turkish `ı` isn't `I`.

@@ -1,7 +1,7 @@
 // What a trailer's key may look like.
 import unicode
 
-// Any byte outside ASCII counts as a letter, since mail comes in many character sets.
+// This lets any byte outside ASCII pass, since one byte doesn't tell which character it's part of.
 fn is_letter_or_digit(byte: u8) -> Bool { byte.is_letter() or byte.is_digit() or byte >= 0x80 }
 
 // Whether an alias table may list this key.
@@ -72,6 +72,13 @@ pub spec fn looks_like_key(key: [u8]) -> Bool {
     and (words.size <= 3 or (words.size == 4 and words[3].lower_ascii() == "by".bytes))
 }
 
+// This only judges the characters outside ASCII, and passes over bytes that aren't UTF-8.
+fn has_only_word_chars(key: [u8]) -> Bool {
+  every at, byte in key {
+    if byte >= 0x80 and key.decode_char(at) is some((char, _)) { is_word_char(char) }
+  }
+}
+
 // Whether a key that the table doesn't know looks more like a trailer's than like a sentence.
 pub fn is_plausible(key: [u8]) -> Bool {
   claim result == looks_like_key(key)
@@ -80,6 +87,7 @@ pub fn is_plausible(key: [u8]) -> Bool {
   ends_with_by = words.last() is some(last) and last.equals_no_case_ascii("by")
   is_spelling(key)
     and key.all(byte => is_letter_or_digit(byte) or " -_./+&".has(byte))
+    and has_only_word_chars(key)
     and words.size <= max_unknown_words + if ends_with_by { 1 } else { 0 }
 }
 
