@@ -86,6 +86,21 @@ test "a comment after a canonical key is refused, and no mailbox is written" wit
   })
 }
 
+test "a key with a character that can't be seen is refused, and no mailbox is written"
+    with scenarios {
+  with_tool(() => {
+    write_file(
+      "bad",
+      "# Ours\ntested = Tested-by\nacked = {each("Acked-by\u{a0}", "Acked\u{85}by")}\n",
+    )
+    ended = run_command(each("bad in", "-i bad in"))
+    expect ended.exit_code == 1 and ended.stdout.is_empty()
+    expect ended.stderr.starts_with("trailers: alias table, line 3: ")
+    expect not ended.stderr.contains("\u{85}")
+    expect read_file("in") == before
+  })
+}
+
 test "a canonical key may end with #" with scenarios {
   with_tool(() => {
     write_file("bugs", "# ours\nbug = Bug #\nacked = Acked-by\n")
