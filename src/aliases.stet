@@ -111,6 +111,8 @@ fn parse_line(bytes: [u8]) -> (Str, Str)? {
     keys.is_safe_to_write(canonical_key) and not has_comment(canonical_key)
   }
 
+  claim if succeeds and result is some((_, canonical_key)) { keys.hides_nothing(canonical_key) }
+
   line = (bytes.utf8() else fail Problem.not_utf8).trim()
   if line.is_empty() or line.starts_with("#") { return none }
 
@@ -178,10 +180,12 @@ pub fn parse(file: [u8]) -> Aliases {
 
   claim if succeeds { result.drops_just([]) }
 
-  // No comment is ever written as part of a key.
+  // No comment is ever written as part of a key, and nor is a control character or an odd space.
   claim if succeeds {
     every key: List<u8> {
-      if result.meaning(key) is some(canonical) { not has_comment(canonical) }
+      if result.meaning(key) is some(canonical) {
+        not has_comment(canonical) and keys.hides_nothing(canonical)
+      }
     }
   }
 

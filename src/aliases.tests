@@ -69,6 +69,17 @@ test "a key is refused for a comment just if it has a space, a # and anything mo
   expect parse("{key} = B").canonical_key(written) == "B"
 }
 
+test "outside ASCII, a key is refused just for a control character, or as canonical for a space" {
+  set_time_limit(120s)
+  key_with = each(("", "K"), ("K", "K"), ("K", ""))
+  for code in 0x80..0x3100 {
+    char = Char.of(u32(code)) else panic("surrogates come later")
+    (key, category) = ("{key_with.0}{char}{key_with.1}", unicode.category(char).label)
+    expect complaint("\n{key} = B").starts_with("2: ") == (category == "Cc")
+    expect complaint("\na = {key}").starts_with("2: ") == (category == "Cc" or category[0] == 'Z')
+  }
+}
+
 test "a comment is named as such, whatever it says" {
   expect complaint("a = B # {each("see: c", "c = d", "\tc")}")
     == "1: a comment needs a line of its own"

@@ -28,6 +28,14 @@ pub spec fn is_safe_to_write(key: [u8]) -> Bool {
     and not key.starts_with("From ")
 }
 
+// Whether a key has no control character, and no whitespace but plain spaces, by Unicode.
+pub spec fn hides_nothing(key: [u8]) -> Bool {
+  every point in utf8_chars(key) {
+    point is not 0..=0x1f | 0x7f..=0xa0 | 0x1680 | 0x2000..=0x200a
+      and point is not 0x2028 | 0x2029 | 0x202f | 0x205f | 0x3000
+  }
+}
+
 // Two keys are the same but for their case if this makes them equal. Bytes that aren't UTF-8 only
 // have their ASCII letters folded.
 pub spec fn caseless(key: [u8]) -> [u8] {
