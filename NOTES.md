@@ -44,9 +44,10 @@ None.
 - Blanks between a known key and its colon are removed.
 - Spaces and hyphens in a spelling are different, so each needs its own line in the table.
 - Case is ignored as Unicode folds it, so `Ü` is `ü` and `ß` is `SS`, but Turkish `ı` isn't `I`.
-- A key in the table begins with a letter or a digit, and has no `:`, `=` or control character. A
-  canonical key can't be `Index`, or begin with `From ` or `diff -`, since it would cut the message
-  short.
+- A key in the table begins with a letter, a digit or a character outside ASCII, and has no `:`, `=`
+  or control character. A canonical key has no whitespace but plain spaces. Both go by Unicode, but
+  only ASCII's whitespace is trimmed from around a key. A canonical key can't be `Index`, or begin
+  with `From ` or `diff -`, since it would cut the message short.
 - Keys are compared and written as UTF-8. A spelling whose bytes are UTF-8 is recognized whatever
   character set its mail names. A mail that names another one is skipped and reported if it would
   get a key outside ASCII.

@@ -38,7 +38,9 @@ grows in step with size, whatever the Content-Lengths say. Each part of a multip
 
 Case is ignored. A canonical key is always a spelling of itself, and a table that gives one spelling
 two meanings is refused. A comment needs a line of its own, so a table is also refused if a
-canonical key has a space, then `#`, then anything more. `Bug #` is a good key.
+canonical key has a space, then `#`, then anything more. `Bug #` is a good key. It's refused too if any
+key has a control character, or a canonical key has any whitespace but plain spaces, such as a
+no-break space at the end of its line.
 
 ## What it changes
 

@@ -78,6 +78,7 @@ pub type Problem =
   | not_a_pair
   | comment
   | bad_key(Text)
+  | odd_space(Char)
   | reserved_key(Text)
   | conflict(Conflict)
   | too_large
@@ -91,6 +92,8 @@ pub fn Problem.message(self) -> Text {
     :comment => "a comment needs a line of its own"
     :bad_key(key) =>
       "\"{key}\" has to begin with a letter or a digit, and have no colon or control character"
+    :odd_space(space) =>
+      "the canonical key has U+{Int(space).hex(4).upper_ascii()}, which isn't a plain space"
     :reserved_key(key) =>
       "\"{key}\" can't be a canonical key, since it would begin a patch or another message"
     :conflict(it) =>
@@ -127,7 +130,13 @@ fn parse_line(bytes: [u8]) -> (Str, Str)? {
   if right.has('=') { fail Problem.not_a_pair }
   for key in [spelling, canonical_key] {
     if key.is_empty() { fail Problem.not_a_pair }
-    if not keys.is_spelling(key) { fail Problem.bad_key(key) }
+    if not keys.is_spelling(key) or key.char_list().any(keys.is_control) {
+      fail Problem.bad_key(key)
+    }
+  }
+
+  if canonical_key.char_list().first_where(char => char.is_space() and char != ' ') is some(space) {
+    fail Problem.odd_space(space)
   }
 
   if keys.is_reserved(canonical_key) { fail Problem.reserved_key(canonical_key) }

@@ -80,6 +80,10 @@ test "outside ASCII, a key is refused just for a control character, or as canoni
   }
 }
 
+test "an odd space is named by its number, since it can't be seen" {
+  expect complaint("a = B\u{a0}") == "1: the canonical key has U+00A0, which isn't a plain space"
+}
+
 test "a comment is named as such, whatever it says" {
   expect complaint("a = B # {each("see: c", "c = d", "\tc")}")
     == "1: a comment needs a line of its own"

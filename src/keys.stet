@@ -4,7 +4,10 @@ import unicode
 // This lets any byte outside ASCII pass, since one byte doesn't tell which character it's part of.
 fn is_letter_or_digit(byte: u8) -> Bool { byte.is_letter() or byte.is_digit() or byte >= 0x80 }
 
-// Whether an alias table may list this key.
+// These are Unicode's category Cc.
+pub fn is_control(char: Char) -> Bool { char is '\u{0}'..='\u{1f}' | '\u{7f}'..='\u{9f}' }
+
+// Whether an alias table may list this key, as far as its ASCII goes.
 pub fn is_spelling(key: [u8]) -> Bool {
   key.first() is some(first)
     and is_letter_or_digit(first)
