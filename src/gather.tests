@@ -119,6 +119,28 @@ test "a patch is still normalized, and takes the offers that it can" {
   )
 }
 
+test "a patch can't take a value with a terminal's escapes, but can take one with a tab" {
+  answer = reply(
+    cy,
+    "r1",
+    "p1",
+    "Reviewed-by: {cy}\u{1b}[2K\u{1b}[GSigned-off-by: {bob}\n"
+      + "Acked-by: {cy} \u{9b}2K\nTested-by: {cy}\t# arm\n",
+    "Content-Type: text/plain; charset=UTF-8\n",
+  )
+
+  expect_gathered(
+    patch_mail("p1", signed) + answer,
+    patch_mail("p1", "{signed}Tested-by: {cy}\t# arm\n") + answer,
+    [
+      "2 messages, 1 changed",
+      "Message 2: Reviewed-by not added: message 1 can't take it",
+      "Message 2: Acked-by not added: message 1 can't take it",
+      "Message 2: Tested-by added to message 1",
+    ],
+  )
+}
+
 test "a reply may be encoded and come first, and the line gets the patch's ending" {
   answer = entry(
     "=?UTF-8?q?J=C3=B6?= <jo@x.example>",
