@@ -90,13 +90,25 @@ pub type Verdict =
 // ISO-2022-JP spells Japanese in ASCII's bytes, between escapes.
 const escape: u8 = 0x1b
 
+// Whether a value has no control character but tabs. In UTF-8, those outside ASCII are 0xc2 and
+// then 0x80 to 0x9f.
+pub spec fn is_free_of_controls(value: [u8]) -> Bool {
+  every at, byte in value {
+    (byte >= ' ' or byte == '\t')
+      and byte != 0x7f
+      and not (byte == 0xc2 and at + 1 < value.size and 0x80 <= value[at + 1] <= 0x9f)
+  }
+}
+
 // `is_utf8` is false if the patch names another character set.
 pub spec fn fits(offer: Offer, is_utf8: Bool) -> Bool {
   opaque
 
-  (every byte in offer.value {
-    byte != 0 and byte != '\r' and ((byte < 0x80 and byte != 0x1b) or (is_utf8 and offer.is_utf8))
-  }) and (is_utf8 or every byte in offer.key.bytes { byte < 0x80 })
+  claim not result or is_free_of_controls(offer.value)
+
+  is_free_of_controls(offer.value)
+    and ((is_utf8 and offer.is_utf8) or every byte in offer.value { byte < 0x80 })
+    and (is_utf8 or every byte in offer.key.bytes { byte < 0x80 })
 }
 
 fn is_writable(offer: Offer, is_utf8: Bool) -> Bool {

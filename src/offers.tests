@@ -1,3 +1,5 @@
+import unicode
+
 const alias_file = """
   acked = Acked-by
   sob = SIGNED-off-By
@@ -85,4 +87,13 @@ test "a value with a NUL or a CR isn't written, and doesn't keep a later one out
   bad = offer("Acked-by", "<bob@x>{each("\u{0}", "\r")}Signed-off-by: Ann")
   expect verdicts([bad, offer("Acked-by", "<bob@x>"), bad], "a: B")
     == [:unwritable, :new, :repeated]
+}
+
+test "a value is kept out by any control character but a tab, and by no other character" {
+  stray = each(List<u8>(), [0xc2], [0xe2, 0x80], [0xff])  // These aren't UTF-8.
+  for code in 0..0x3000 {
+    char = Char.of(u32(code)) else panic("surrogates come later")
+    offered = Offer { ..offer("Acked-by", "<bob@x>"), value: concat(["<bob@x>", stray, "{char}"]) }
+    expect is_writable(offered, true) == (char == '\t' or unicode.category(char) is not :control)
+  }
 }
