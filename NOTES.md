@@ -122,8 +122,8 @@ None.
 - A patch takes no offer if it's skipped, or its final paragraph is missing or isn't all trailers.
   It has no trailers then, so every offer to it is reported.
 - A patch can't take a value that isn't ASCII if either mail names a character set other than UTF-8,
-  or such a key if it names one itself. ISO-2022-JP's escapes don't count as ASCII. Nor can it take
-  a value with a NUL or a CR in it, which other programs would misread. It still takes the others.
+  or such a key if it names one itself. Nor can it take a value with one of Unicode's control
+  characters other than a tab, which rules out ISO-2022-JP's escapes. It still takes the others.
 - Those others are added together. The patch takes none of them if they'd be misread, as below a
   flowed line that ends with a space, or would cause something that gets a mail skipped, such as
   resizing one that relies on its Content-Length.

@@ -87,9 +87,6 @@ pub type Verdict =
   | unwritable  // the line wouldn't be read there as it was meant
   | new
 
-// ISO-2022-JP spells Japanese in ASCII's bytes, between escapes.
-const escape: u8 = 0x1b
-
 // Whether a value has no control character but tabs. In UTF-8, those outside ASCII are 0xc2 and
 // then 0x80 to 0x9f.
 pub spec fn is_free_of_controls(value: [u8]) -> Bool {
@@ -111,15 +108,18 @@ pub spec fn fits(offer: Offer, is_utf8: Bool) -> Bool {
     and (is_utf8 or every byte in offer.key.bytes { byte < 0x80 })
 }
 
+// A terminal's escapes can show one trailer as another, and git refuses a message with a NUL.
+fn has_control(value: [u8]) -> Bool {
+  any at in 0..value.size {
+    value.decode_char(at) is some((char, _)) and keys.is_control(char) and char != '\t'
+  }
+}
+
 fn is_writable(offer: Offer, is_utf8: Bool) -> Bool {
   claim result == fits(offer, is_utf8)
 
-  is_ascii = offer.value.is_ascii() and not offer.value.has(escape)
-
-  // git refuses a message with a NUL, and some programs would begin another trailer at a CR.
-  not offer.value.has(0)
-    and not offer.value.has('\r')
-    and (is_ascii or (is_utf8 and offer.is_utf8))
+  not has_control(offer.value)
+    and (offer.value.is_ascii() or (is_utf8 and offer.is_utf8))
     and (is_utf8 or offer.key.is_ascii())
 }
 

@@ -80,7 +80,7 @@ test "a value outside ASCII needs both mails to be UTF-8, and such a key needs t
 
   both = reply and patch_is_utf8
   expect verdicts(offered, "a: B", patch_is_utf8).map(it => it == :new)
-    == [true, both, both, patch_is_utf8]
+    == [true, both, false, patch_is_utf8]
 }
 
 test "a value with a NUL or a CR isn't written, and doesn't keep a later one out" {
