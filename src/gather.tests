@@ -77,6 +77,12 @@ test "a patch never gains a trailer that it has, and nothing is said of one" {
   )
 }
 
+test "nor one that it has with the address on a continuation" {
+  file = patch_mail("p1", "{signed}Reviewed-by: Bob\n  <BOB@x.example>\n")
+    + reply(bob, "r1", "p1", "Reviewed-by: {bob}\n")
+  expect_gathered(file, file, ["2 messages, 0 changed"])
+}
+
 test "only a review of the sender's own is gathered" {
   text = "acked: {cy} {bob}\ntested: on arm only\nsigned off by: {bob}\ncc: {bob}\n"
     + "Looked At By: {bob}\n\nThanks\n"
