@@ -69,6 +69,19 @@ test "an offer is new unless its key and address are there, or were offered befo
   expect verdicts(offered, paragraph) == [:held, :new, :new, :repeated]
 }
 
+// Each of these takes the place of a space in a trailer.
+const gaps: List<Text> = [" ", "\n ", "\r\n\t"]
+
+test "wherever a patch's trailer is folded, its address is the first in the whole of it" {
+  words = List.filled_by(3, _ => each("Bob", "<BOB@x>", "<cy@x>"))
+  trailer = "Acked-by:" + words.map(word => "{each(gaps)}{word}").join("")
+  first = words.first_where(word => word.starts_with("<"))
+  offered = [offer("Acked-by", "<bob@x>"), offer("Acked-by", "<cy@x>")]
+  expect verdicts(offered, "Odd: A\n <cy@x>\n{trailer}\nOdd: <bob@x>\n <cy@x>")
+      .map(it => it == :held)
+    == [first == "<BOB@x>", first == "<cy@x>"]
+}
+
 test "a value outside ASCII needs both mails to be UTF-8, and such a key needs the patch to be" {
   (reply, patch_is_utf8) = (each(false, true), each(false, true))
   offered = [
