@@ -111,8 +111,8 @@ None.
 - A reply's decoded, unwrapped text is read as far as a commit message would go. An unindented
   trailer line there, even among prose, is an offer if its canonical key ends in `-by` and isn't
   `Signed-off-by`, ignoring case. Quoted lines and skipped replies offer nothing.
-- A trailer's address is the first `<…>` after its colon, on that line and not on a continuation.
-  Addresses are compared ignoring ASCII case.
+- A trailer's address is the first `<…>` after its colon. In a patch, that may be on a continuation,
+  but in a reply it has to be on the first line. Addresses are compared ignoring ASCII case.
 - An offer is the sender's own if its address is the only one in the reply's From field. One in a
   quoted name or a comment doesn't count. A reply with two From fields has no offer of its own.
 - The sender's own offers go at the end of each answered patch's final paragraph, in mailbox order,

@@ -123,24 +123,48 @@ fn is_writable(offer: Offer, is_utf8: Bool) -> Bool {
     and (is_utf8 or offer.key.is_ascii())
 }
 
-// Whether this line is a trailer with this canonical key and address.
-pub spec fn holds(line: [u8], key: [u8], address: [u8], aliases: Aliases) -> Bool {
-  trailers.is_trailer(line, aliases)
-    and aliases.meaning(trailers.spelling_of(line)) == some(key)
-    and address_in(line[line.find_or_end(':') + 1..]) == some(address)
+// The address of a whole trailer, given the value on its first line and all the lines below that.
+fn whole_address(value: [u8], below: [[u8]]) -> List<u8>? {
+  address_in(concat([value, concat(trailers.continuations(below))]))
 }
 
-fn key_and_address(line: [u8], aliases: Aliases) -> (Text, List<u8>)? {
+// Whether a trailer with this canonical key and address begins on the line with this index.
+pub spec fn holds(lines: [[u8]], index: Int, pair: (Text, List<u8>), aliases: Aliases) -> Bool {
+  lines.get(index) is some(line)
+    and trailers.is_trailer(line, aliases)
+    and aliases.meaning(trailers.spelling_of(line)) == some(pair.0.bytes)
+    and whole_address(line[line.find_or_end(':') + 1..], lines[index + 1..]) == some(pair.1)
+}
+
+fn key_and_address(lines: [[u8]], index: Size, aliases: Aliases) -> (Text, List<u8>)? {
+  require index < lines.size
   claim every pair: (Text, List<u8>) {
-    (result == some(pair)) == holds(line, pair.0, pair.1, aliases)
+    (result == some(pair)) == holds(lines, index, pair, aliases)
   }
 
-  trailer = try trailers.read(line, aliases)
-  (try trailer.canonical, try address_in(trailer.value))
+  trailer = try trailers.read(lines[index], aliases)
+  (try trailer.canonical, try whole_address(trailer.value, lines[index + 1..]))
 }
 
 pub spec fn is_held(offer: Offer, paragraph: [[u8]], aliases: Aliases) -> Bool {
-  any line in paragraph { holds(line, offer.key, offer.address, aliases) }
+  any index in 0..paragraph.size { holds(paragraph, index, (offer.key, offer.address), aliases) }
+}
+
+fn held_pairs(paragraph: [[u8]], aliases: Aliases) -> Set<(Text, List<u8>)> {
+  claim every pair: (Text, List<u8>) {
+    result.has(pair) == any index in 0..paragraph.size { holds(paragraph, index, pair, aliases) }
+  }
+
+  var held = Set<(Text, List<u8>)>()
+  for index in 0..paragraph.size {
+    invariant every pair: (Text, List<u8>) {
+      held.has(pair) == any earlier in 0..index { holds(paragraph, earlier, pair, aliases) }
+    }
+
+    if key_and_address(paragraph, index, aliases) is some(pair) { held.add(pair) }
+  }
+
+  held
 }
 
 // Whether one of the first `count` offers is new, and has this key and address.
@@ -175,7 +199,7 @@ pub fn judge(
     }
   }
 
-  held = Set.of(paragraph.filter_map(line => key_and_address(line, aliases)))
+  held = held_pairs(paragraph, aliases)
   var chosen = Set<(Text, List<u8>)>(), verdicts = List<Verdict>()
   for count, offer in offers {
     invariant verdicts.size == count

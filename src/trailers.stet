@@ -7,7 +7,7 @@ import ./lines {
   Line, begins_at_offset, cut_at_line, is_at_line, joined, joined_in_two, line_lies_at_offset,
   lines_of, next_line, offsets_rise,
 }
-import ./paragraphs { end_line, final_paragraph, first_line, line_at, starts_line }
+import ./paragraphs { end_line, final_paragraph, first_line, is_blank, line_at, starts_line }
 
 part proofs/trailers
 
@@ -183,6 +183,19 @@ pub fn read(line: [u8], aliases: Aliases) -> Trailer? {
   if is_indented(line) { return none }
   key = try read_key(line, aliases)
   Trailer { spelling: key.spelling, canonical: key.canonical, value: line[key.size + 1..] }
+}
+
+// Whether a line goes on with the one above it. An indented line that's blank doesn't.
+pub spec fn goes_on(line: [u8]) -> Bool {
+  is_continuation(line) and any byte in line { not byte.is_space() }
+}
+
+// Returns the continuations of a trailer, given all the lines below its first.
+pub fn continuations(below: [[u8]]) -> [[u8]] {
+  claim result == below.first_items(result.size) and every line in result { goes_on(line) }
+  claim result.size == below.size or not goes_on(below[result.size])
+
+  below[..below.find_where(line => not is_indented(line) or is_blank(line)) else below.size]
 }
 
 // Whether `start..end` runs from the start of an unindented line up to that line's first colon.
