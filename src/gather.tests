@@ -83,6 +83,20 @@ test "nor one that it has with the address on a continuation" {
   expect_gathered(file, file, ["2 messages, 0 changed"])
 }
 
+test "an offer with a continuation isn't added" {
+  text = "Acked-by: {bob} # only the\n  x86 part\nTested-by: {bob}\n\n\tBob\n"
+  answer = reply(bob, "r1", "p1", text)
+  expect_gathered(
+    patch_mail("p1", signed) + answer,
+    patch_mail("p1", "{signed}Tested-by: {bob}\n") + answer,
+    [
+      "2 messages, 1 changed",
+      "Message 2: Acked-by not added: it goes on to another line",
+      "Message 2: Tested-by added to message 1",
+    ],
+  )
+}
+
 test "only a review of the sender's own is gathered" {
   text = "acked: {cy} {bob}\ntested: on arm only\nsigned off by: {bob}\ncc: {bob}\n"
     + "Looked At By: {bob}\n\nThanks\n"
