@@ -35,6 +35,9 @@ table Line | text: Str                | key: Str    | value: Str       | person:
   unknown  | "Seen by: <bob@x>"       | ""          | ""               | :bob
   signed   | "sob: <bob@x>"           | ""          | ""               | none
   quoted   | "> acked: <bob@x>"       | ""          | ""               | none
+  indented | "  acked: <bob@x>"       | ""          | ""               | none
+  tabbed   | "\tx86 only"             | ""          | ""               | none
+  blank    | " \t"                    | ""          | ""               | none
 }
 
 // A mail in HTML is skipped.
@@ -103,7 +106,7 @@ fn model(mails: [Mail]) -> (List<List<Line>>, List<Text>) {
   for index, reply in mails {
     if reply.shape.role is not :reply or reply.form is :html { continue }
     patches = List.filled_by(mails.size, at => at).filter(at => answers(mails, index, at))
-    for line in reply.lines {
+    for position, line in reply.lines {
       (start, is_own) = ("Message {index + 1}:", line.person == reply.sender)
       if line is :unknown and is_own {
         report.push("{start} \"Seen by\" not added: its key is unknown")
@@ -117,6 +120,12 @@ fn model(mails: [Mail]) -> (List<List<Line>>, List<Text>) {
 
       if patches.is_empty() {
         report.push("{start} {line.key} not added: it answers no patch")
+        continue
+      }
+
+      if reply.lines.get(position + 1) is some(:indented | :tabbed) {
+        report.push("{start} {line.key} not added: it goes on to another line")
+        continue
       }
 
       for at in patches {
@@ -180,6 +189,17 @@ test "every kind of patch, below every kind of reply, matches the model" {
         [to_patch, plain(:cover, :a, none), patch, plain(:signed, :c, :a), to_letter],
         known,
       )
+    }
+  }
+}
+
+test "an offer above every two kinds of line matches the model" {
+  (known, form, has_crlf) = (aliases.parse(alias_file), each(Form.all), each(false, true))
+  patches = [plain(:cover, :a, none), plain(:signed, :b, :a), plain(:acked, :c, :a)]
+  for second in Line.all {
+    for third in Line.all {
+      answer = Mail { ..plain(:reply, :c, :a, [:ack, second, third]), form, has_crlf }
+      expect_as_modeled(patches + [answer], known)
     }
   }
 }
