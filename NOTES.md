@@ -115,6 +115,7 @@ None.
   but in a reply it has to be on the first line. Addresses are compared ignoring ASCII case.
 - An offer is the sender's own if its address is the only one in the reply's From field. One in a
   quoted name or a comment doesn't count. A reply with two From fields has no offer of its own.
+- An offer that has a continuation isn't added, and keeps no later one out.
 - The sender's own offers go at the end of each answered patch's final paragraph, in mailbox order,
   as the canonical key, a colon, a space, and the rest of that one line without its outer blanks.
   They get the patch's encoding, and the line ending of that paragraph's last line.
@@ -128,6 +129,7 @@ None.
   flowed line that ends with a space, or would cause something that gets a mail skipped, such as
   resizing one that relies on its Content-Length.
 - A patch that gains a line counts as changed. The summary ends with a line for each offer and
-  patch, in order of reply, line and patch, and none of those changes the exit code. An offer that
-  isn't the sender's own, or else answers no patch, gets just one line. So does a line with an
-  unknown key and the sender's address, whatever its reply answers.
+  patch, in order of reply, line and patch, and none of those changes the exit code. An offer gets
+  just one line if it isn't the sender's own, answers no patch or has a continuation. That line has
+  the first of those reasons, and is there even if the patch already has the trailer. A line with an
+  unknown key and the sender's address gets one too, whatever its reply answers.

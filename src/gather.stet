@@ -4,7 +4,7 @@ import ./mail
 import ./mailbox { Normalized, cut_separator }
 import ./offers { Offer, Verdict }
 import ./patch
-import ./replies { Remark, Replies }
+import ./replies { Replies }
 import ./summary { Summary }
 import ./trailers
 
@@ -96,23 +96,22 @@ fn extend(entry: [u8], offered: [read Offer], aliases: Aliases) -> Extended? {
 // that's silent.
 data Reception { reaches_patch: Bool = false, spoken: List<(Int, Answer)> = [] }
 
-fn Reception.add(edit self, patch_number: Int, answer: Answer) {
-  @reaches_patch = true
-  if answer is not :silent { @spoken.push((patch_number, answer)) }
-}
-
-fn report(edit summary: Summary, remark: Remark, reception: Reception) {
+fn report(edit summary: Summary, found: Replies, position: Size, reception: Reception) {
+  remark = found.remarks[position]
   reply_number = remark.reply + 1
   match remark.finding {
     :not_own(key) => summary.add_outcome(reply_number, :not_own(key))
     :unknown(spelling) => summary.add_outcome(reply_number, :unknown(spelling))
     :own(offer) if not reception.reaches_patch =>
       summary.add_outcome(reply_number, :no_patch(offer.key))
-    :own(offer) => for (number, answer) in reception.spoken {
-      summary.add_outcome(
-        reply_number,
-        if answer is :added { :added(offer.key, number) } else { :refused(offer.key, number) },
-      )
+    :own(offer) => match found.doubt_about(position) {
+      some(:continued) => summary.add_outcome(reply_number, :continued(offer.key))
+      none => for (number, answer) in reception.spoken {
+        summary.add_outcome(
+          reply_number,
+          if answer is :added { :added(offer.key, number) } else { :refused(offer.key, number) },
+        )
+      }
     }
   }
 }
@@ -145,9 +144,14 @@ fn gather_into(
 
   positions = found.offers_to(index)
   if positions.is_empty() { return none }
-  offered = positions.map(position => found.offer_at(position))
+  sure = positions.filter(position => found.doubt_about(position) is none)
+  offered = sure.map(position => found.offer_at(position))
   extended = try extend(entry, offered, aliases)
-  for at, answer in extended.answers { receptions[positions[at]].add(index + 1, answer) }
+  for position in positions { receptions[position].reaches_patch = true }
+  for at, answer in extended.answers {
+    if answer is not :silent { receptions[sure[at]].spoken.push((index + 1, answer)) }
+  }
+
   extended.bytes
 }
 
@@ -196,6 +200,6 @@ pub fn normalize(file: [u8], aliases: Aliases) -> Normalized {
   }
 
   mailbox.check_nothing_merged(bytes, sizes)
-  for position, remark in found.remarks { report(edit summary, remark, receptions[position]) }
+  for position, reception in receptions { report(edit summary, found, position, reception) }
   Normalized { bytes, summary }
 }

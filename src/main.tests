@@ -218,6 +218,7 @@ const thread = """
 
   Looks good.
   reviewed by:   Bob <bob@x.example> # core{"  "}
+
     acked: Bob <bob@x.example>
 
   Thanks,
@@ -243,6 +244,18 @@ test "--gather copies a reply's trailer onto its patch, and nothing else does" w
     expect run_command("--gather -i aliases in")
       == CommandResult { stderr: "2 messages, 0 changed\n" }
     expect read_file("in") == gathered
+  })
+}
+
+test "--gather doesn't copy a trailer that has an indented line just below it" with scenarios {
+  with_tool(() => {
+    continued = thread.replace("core  \n\n", "core  \n")
+    ended = run_command("--gather aliases", input: continued)
+    expect ended.exit_code == 0
+    expect ended.stdout == continued.replace("signed off by", "Signed-off-by")
+    expect ended.stderr.ends_with(
+      "\nMessage 2: Reviewed-by not added: it goes on to another line\n"
+    )
   })
 }
 

@@ -8,7 +8,7 @@ import ./trailers
 
 // An offer that's its sender's own. `address` is in lowercase, and `value` has no outer blanks.
 // `is_utf8` is false if its reply names another character set.
-pub data Offer { key: Text, value: List<u8>, address: List<u8>, is_utf8: Bool }
+pub data Offer { key: Text, value: List<u8>, address: List<u8>, is_utf8: Bool, is_continued: Bool }
 
 pub spec fn Offer.spelled(self) -> [u8] { @key.bytes + ": ".bytes + @value }
 
@@ -32,9 +32,16 @@ fn is_review_key(key: Str) -> Bool {
   folded.ends_with("-by") and folded != "signed-off-by".bytes
 }
 
-// Whether this line makes this offer, and names this sender first.
-pub spec fn is_given(offer: Offer, line: [u8], sender: List<u8>?, aliases: Aliases) -> Bool {
-  trailers.is_trailer(line, aliases)
+// Whether the line with this index makes this offer, and names this sender first.
+pub spec fn is_given(
+  offer: Offer,
+  lines: [[u8]],
+  index: Int,
+  sender: List<u8>?,
+  aliases: Aliases,
+) -> Bool {
+  lines.get(index) is some(line)
+    and trailers.is_trailer(line, aliases)
     and aliases.meaning(trailers.spelling_of(line)) == some(offer.key.bytes)
     and not aliases.drops(offer.key)
     and keys.caseless(offer.key).ends_with("-by")
@@ -42,17 +49,30 @@ pub spec fn is_given(offer: Offer, line: [u8], sender: List<u8>?, aliases: Alias
     and offer.value == line[line.find_or_end(':') + 1..].trim()
     and address_in(offer.value) == some(offer.address)
     and sender == some(offer.address)
+    and offer.is_continued == (lines.get(index + 1) is some(next) and trailers.goes_on(next))
 }
 
-fn read_line(line: [u8], is_utf8: Bool, sender: List<u8>?, aliases: Aliases) -> Finding? {
+pub spec fn is_in(offer: Offer, lines: [[u8]], sender: List<u8>?, aliases: Aliases) -> Bool {
+  any index in 0..lines.size { is_given(offer, lines, index, sender, aliases) }
+}
+
+fn read_line(
+  lines: [[u8]],
+  index: Size,
+  is_utf8: Bool,
+  sender: List<u8>?,
+  aliases: Aliases,
+) -> Finding? {
+  require index < lines.size
   claim every offer: Offer {
-    (result == :own(offer)) == (is_given(offer, line, sender, aliases) and offer.is_utf8 == is_utf8)
+    (result == :own(offer))
+      == (is_given(offer, lines, index, sender, aliases) and offer.is_utf8 == is_utf8)
   }
 
   // A line with a dropped key isn't even reported.
-  claim if aliases.drops(trailers.spelling_of(line)) { result is none }
+  claim if aliases.drops(trailers.spelling_of(lines[index])) { result is none }
 
-  trailer = try trailers.read(line, aliases)
+  trailer = try trailers.read(lines[index], aliases)
   proof aliases.drops_with_canonical_key(trailer.spelling)
   if aliases.is_dropped(trailer.spelling) { return none }
   value = trailer.value.trim()
@@ -60,7 +80,8 @@ fn read_line(line: [u8], is_utf8: Bool, sender: List<u8>?, aliases: Aliases) -> 
   key = trailer.canonical else return own_address.map(_ => Finding.unknown(copy trailer.spelling))
   if not is_review_key(key) { return none }
   address = own_address else return :not_own(key)
-  :own(Offer { key, value: copy value, address, is_utf8 })
+  is_continued = not trailers.continuations(lines[index + 1..]).is_empty()
+  :own(Offer { key, value: copy value, address, is_utf8, is_continued })
 }
 
 // The lines of a text that would be in its commit message.
@@ -73,11 +94,22 @@ pub fn commit_lines(text: [u8]) -> List<[u8]> {
 pub fn find(text: [u8], is_utf8: Bool, sender: List<u8>?, aliases: Aliases) -> List<Finding> {
   claim every offer: Offer {
     result.has(:own(offer))
-      == (offer.is_utf8 == is_utf8
-        and any line in commit_lines(text) { is_given(offer, line, sender, aliases) })
+      == (offer.is_utf8 == is_utf8 and is_in(offer, commit_lines(text), sender, aliases))
   }
 
-  commit_lines(text).filter_map(line => read_line(line, is_utf8, sender, aliases))
+  lines = commit_lines(text)
+  var findings = List<Finding>()
+  for index in 0..lines.size {
+    invariant every offer: Offer {
+      findings.has(:own(offer))
+        == (offer.is_utf8 == is_utf8
+          and any earlier in 0..index { is_given(offer, lines, earlier, sender, aliases) })
+    }
+
+    if read_line(lines, index, is_utf8, sender, aliases) is some(it) { findings.push(it) }
+  }
+
+  findings
 }
 
 // What a patch makes of an offer.

@@ -13,14 +13,16 @@ fn from_bob(text: Str) -> List<Finding> {
 }
 
 fn offer(key: Str, value: Str, is_utf8: Bool = true) -> Offer {
-  Offer { key, value: value.bytes, address: address_in(value) else panic("no address"), is_utf8 }
+  address = address_in(value) else panic("no address")
+  Offer { key, value: value.bytes, address, is_utf8, is_continued: false }
 }
 
 fn own(key: Str, value: Str) -> Finding { :own(offer(key, value)) }
 
 test "an unindented trailer is an offer, even among prose" {
   text = "Fine.\nACKED :\t Bob <BOB@x> # core \r\n  and more\nThanks\n\nchecked-by:<bob@x>"
-  expect from_bob(text) == [own("Acked-by", "Bob <BOB@x> # core"), own("Checked-BY", "<bob@x>")]
+  continued = Offer { ..offer("Acked-by", "Bob <BOB@x> # core"), is_continued: true }
+  expect from_bob(text) == [:own(continued), own("Checked-BY", "<bob@x>")]
 }
 
 test "a line that's quoted or indented, or lies outside a commit message, offers nothing" {

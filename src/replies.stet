@@ -34,7 +34,7 @@ spec fn is_offer_below(remarks: [Remark], roots: [Size?], position: Int, root: I
 pub spec fn makes_offer(entry: [u8], sender: List<u8>?, offer: Offer, aliases: Aliases) -> Bool {
   mailbox.read_body(entry, aliases) is some(body)
     and offer.is_utf8 == body.is_utf8
-    and any line in offers.commit_lines(body.text) { offers.is_given(offer, line, sender, aliases) }
+    and offers.is_in(offer, offers.commit_lines(body.text), sender, aliases)
 }
 
 // Whether each offer among the remarks is one that its reply makes.
@@ -124,8 +124,9 @@ pub spec fn Replies.is_offer_to(self, position: Int, index: Int) -> Bool {
         and is_offer_below(@remarks, @roots, position, parent)))
 }
 
+// Whether this message may be given this offer.
 pub spec fn Replies.has_offer(self, offer: Offer, index: Int) -> Bool {
-  any position, remark in @remarks {
+  not offer.is_continued and any position, remark in @remarks {
     remark.finding == :own(offer) and @is_offer_to(position, index)
   }
 }
@@ -154,4 +155,12 @@ pub fn Replies.offer_at(self, position: Size) -> read Offer {
 
   :own(offer) = @remarks[position].finding else panic("only offers are grouped by root")
   offer
+}
+
+// Why an offer is added to none of the patches that it answers.
+pub type Doubt =
+  | continued  // the indented line below it may or may not be part of it
+
+pub fn Replies.doubt_about(self, position: Size) -> Doubt? {
+  if @offer_at(position).is_continued { :continued } else { none }
 }
