@@ -64,6 +64,23 @@ test "a reply to a cover letter answers its own patches, and a reply to a reply 
   )
 }
 
+fn two_versions(first: Str) -> Text {
+  entry(ann, "[PATCH 0/2] x", "c", none, "About it.\n")
+    + entry(ann, "[PATCH 1/2] x", "p1", "c", patch_text(first))
+    + entry(ann, "[PATCH V1 2/2] Read v3 files", "p2", "c", patch_text(first))
+    + reply(bob, "r1", "c", "Reviewed-by: {bob}\n")
+    + entry(ann, "[PATCH v2 1/2] x", "p3", "c", patch_text(signed))
+    + entry(ann, "[PATCHv2 2/2] Read v3 files", "p4", "c", patch_text(signed))
+}
+
+test "a review of a cover letter doesn't reach a later version that's sent in reply to it" {
+  expect_gathered(two_versions(signed), two_versions("{signed}Reviewed-by: {bob}\n"), [
+    "6 messages, 2 changed",
+    "Message 4: Reviewed-by added to message 2",
+    "Message 4: Reviewed-by added to message 3",
+  ])
+}
+
 test "a patch never gains a trailer that it has, and nothing is said of one" {
   answers = reply("bob@X.example", "r1", "p1", "Acked-by: {bob}\nTested-by: {bob}\n")
     + reply(bob, "r2", "p1", "Tested-by: {bob} # again\n")
