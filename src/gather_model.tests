@@ -50,10 +50,20 @@ table Form         | fields: Str {
   html             | "Content-Type: text/html\n"
 }
 
+// `tags` go before a subject's own.
+table Version | number: Int | tags: Str {
+  unnumbered  | 1           | ""
+  no_number   | 1           | "[dev 2 v] "
+  first       | 1           | "[v2] [V01] "
+  second      | 2           | "[RFCv2] "
+  twelfth     | 12          | "[v2 v12.1] "
+}
+
 type Id = a | b | c
 
 data Mail {
   shape: Shape,
+  version: Version,
   id: Id,
   parent: Id?,
   sender: Person,
@@ -76,8 +86,8 @@ fn Mail.entry(self, added: Str) -> Text {
   }
 
   in_reply_to = if @parent is some(id) { "In-Reply-To: <{id.name}>\n" } else { "" }
-  entry = "From - \nFrom: {@sender.name}@x\nSubject: {@shape.subject}\nMessage-ID: <{@id.name}>\n"
-    + "{in_reply_to}{@form.fields}\n{body}\n"
+  entry = "From - \nFrom: {@sender.name}@x\nSubject: {@version.tags}{@shape.subject}\n"
+    + "Message-ID: <{@id.name}>\n{in_reply_to}{@form.fields}\n{body}\n"
   if @has_crlf { entry.replace("\n", "\r\n") } else { entry }
 }
 
@@ -96,7 +106,9 @@ fn answers(mails: [Mail], reply: Int, patch: Int) -> Bool {
     if mails[at].shape.role is :reply { at = parent_of(mails, at) else return false }
   }
 
-  is_covered = mails[at].shape.role is :cover_letter and parent_of(mails, patch) == at
+  is_covered = mails[at].shape.role is :cover_letter
+    and parent_of(mails, patch) == at
+    and mails[patch].version.number == mails[at].version.number
   mails[patch].is_patch() and (at == patch or is_covered)
 }
 
@@ -174,7 +186,16 @@ test "a gathered mailbox matches the model, and a second run changes nothing" (m
 }
 
 fn plain(shape: Shape, id: Id, parent: Id?, lines: [Line] = []) -> Mail {
-  Mail { shape, id, parent, sender: :bob, lines: copy lines, form: :plain, has_crlf: false }
+  Mail {
+    shape,
+    version: :unnumbered,
+    id,
+    parent,
+    sender: :bob,
+    lines: copy lines,
+    form: :plain,
+    has_crlf: false,
+  }
 }
 
 test "every kind of patch, below every kind of reply, matches the model" {
@@ -202,6 +223,17 @@ test "an offer above every two kinds of line matches the model" {
       expect_as_modeled(patches + [answer], known)
     }
   }
+}
+
+test "every version of a letter, its patch and their replies matches the model" {
+  mails = [
+    Mail { ..plain(:cover, :a, none), version: each(Version.all) },
+    Mail { ..plain(:signed, :b, :a), version: each(Version.all) },
+    Mail { ..plain(:reply, :c, :a, [:ack]), version: each(Version.all) },
+    plain(:reply, :c, :b, [:tested]),
+  ]
+
+  expect_as_modeled(mails, aliases.parse(alias_file))
 }
 
 test "every thread of three messages matches the model" {
