@@ -106,8 +106,10 @@ None.
 - A message's parent is the mailbox's first message whose Message-ID has, as its first `<…>`,
   exactly the first `<…>` in its In-Reply-To. It may come later in the file.
 - A reply answers its nearest ancestor that isn't a reply, whatever lies above that. If that's a
-  cover letter, it answers every patch whose parent is that letter. If the thread breaks off or goes
-  in a circle first, it answers nothing.
+  cover letter, it answers every patch whose parent is that letter, and that has the letter's
+  version. If the thread breaks off or goes in a circle first, it answers nothing.
+- A message's version is the last number just after a `v` or `V` in its subject's leading tags, or
+  else 1. A number is a run of ASCII digits, so `v02` and `v2.1` are both 2.
 - A reply's decoded, unwrapped text is read as far as a commit message would go. An unindented
   trailer line there, even among prose, is an offer if its canonical key ends in `-by` and isn't
   `Signed-off-by`, ignoring case. Quoted lines and skipped replies offer nothing.

@@ -4,8 +4,15 @@ import extra/mime
 // What a message's subject makes it.
 pub type Kind = reply | cover_letter | other
 
-// `sender` is in lowercase, and is none unless the From field has just one address.
-pub data Heading { kind: Kind, id: List<u8>?, in_reply_to: List<u8>?, sender: List<u8>? }
+// `version` is a number's digits, however many, without leading zeros. `sender` is in lowercase,
+// and is none unless the From field has just one address.
+pub data Heading {
+  kind: Kind,
+  version: List<u8>,
+  id: List<u8>?,
+  in_reply_to: List<u8>?,
+  sender: List<u8>?,
+}
 
 // Returns what's in the first <…>.
 pub fn first_bracketed(text: [u8]) -> [u8]? {
@@ -27,14 +34,34 @@ fn is_numbered_zero(tag: [u8]) -> Bool {
     and total.all(byte => byte.is_digit())
 }
 
-fn kind_of(subject: [u8]) -> Kind {
-  var rest = subject.trim_start(), kind = Kind.other
+// Returns what's in each of the [tags] that begin a subject, and the rest of it.
+fn cut_tags(subject: [u8]) -> (List<[u8]>, [u8]) {
+  var tags = List<[u8]>(), rest = subject.trim_start()
   while rest.strip_prefix("[") is some(opened) and opened.cut(']') is (tag, some(after)) {
-    if is_numbered_zero(tag) { kind = :cover_letter }
+    tags.push(tag)
     rest = after.trim_start()
   }
 
-  if rest.first_items(3).equals_no_case_ascii("re:") { :reply } else { kind }
+  (tags, rest)
+}
+
+fn kind_of(tags: [[u8]], rest: [u8]) -> Kind {
+  if rest.first_items(3).equals_no_case_ascii("re:") { return :reply }
+  if tags.any(is_numbered_zero) { :cover_letter } else { :other }
+}
+
+const digits = ascii_set("0123456789")
+
+// The last number that's just after a v or a V, or else 1.
+fn version_of(tags: [[u8]]) -> List<u8> {
+  var number = "1".bytes
+  for tag in tags {
+    for at in 1..tag.size {
+      if tag[at - 1] is 'v' | 'V' and tag[at].is_digit() { number = tag[at..tag.skip(at, digits)] }
+    }
+  }
+
+  copy number.trim_start_chars("0")
 }
 
 fn read_id(headers: mime.Headers, field: Str) -> List<u8>? {
@@ -55,8 +82,11 @@ fn read_sender(headers: mime.Headers) -> List<u8>? {
 }
 
 pub fn read(headers: mime.Headers) -> Heading {
+  subject = headers.get_text("subject") else ""
+  (tags, rest) = cut_tags(subject)
   Heading {
-    kind: kind_of(headers.get_text("subject") else ""),
+    kind: kind_of(tags, rest),
+    version: version_of(tags),
     id: read_id(headers, "message-id"),
     in_reply_to: read_id(headers, "in-reply-to"),
     sender: read_sender(headers),

@@ -39,6 +39,21 @@ test "any other subject is neither" {
   expect of("Subject: {subject}").kind == :other
 }
 
+test "the version is the last number just after a v in the leading tags, or else 1" {
+  (subject, version) = each(
+    ("[PATCH 1/2] Read v3 files", "1"),
+    ("[PATCH v 2 dev] x [v3]", "1"),
+    ("[PATCH v2", "1"),
+    ("[PATCHV2 1/3] x", "2"),
+    ("[v5.10] [PATCH v3 v004 net] [list] x", "4"),
+    ("[PATCH v2 ipv6]", "6"),
+    ("=?UTF-8?q?=5BPATCH_v10=5D_x?=", "10"),
+    ("[v99999999999999999999]", "99999999999999999999"),
+  )
+
+  expect of("Subject: {subject}").version == version.bytes
+}
+
 test "an id is just what's in the first angle brackets" {
   found = of("Message-Id:\n <A@x> (<b@x>)\nIN-REPLY-TO: Ann's mail <c @x> <d@x>")
   expect found.id == some(copy "A@x".bytes) and found.in_reply_to == some(copy "c @x".bytes)

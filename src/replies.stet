@@ -114,13 +114,15 @@ pub fn read(entries: [[u8]], aliases: Aliases) -> Replies {
   Replies { remarks, headings, parents, roots, by_root }
 }
 
-// Whether this remark is an offer of its sender's own, in reply to this message or to its cover
-// letter. Neither a reply nor a cover letter is ever answered itself.
+// Whether this remark is an offer of its sender's own, in reply to this message or to a cover
+// letter that's its parent and has its version. Neither a reply nor a cover letter is ever answered
+// itself.
 pub spec fn Replies.is_offer_to(self, position: Int, index: Int) -> Bool {
   @headings.get(index)?.kind == :other
     and (is_offer_below(@remarks, @roots, position, index)
       or (@parents[index] is some(parent)
         and @headings.get(parent)?.kind == :cover_letter
+        and @headings[parent].version == @headings[index].version
         and is_offer_below(@remarks, @roots, position, parent)))
 }
 
@@ -142,6 +144,7 @@ pub fn Replies.offers_to(self, index: Size) -> List<Size> {
   if @by_root.get(index) is some(group) { positions.extend(group) }
   if @parents[index] is some(parent)
       and @headings[parent].kind is :cover_letter
+      and @headings[parent].version == @headings[index].version
       and @by_root.get(parent) is some(group) {
     positions.extend(group)
   }

@@ -1,6 +1,7 @@
 fn message(kind: heading.Kind, id: Str?, in_reply_to: Str?) -> Heading {
   Heading {
     kind,
+    version: "1".bytes,
     id: id.map(it => copy it.bytes),
     in_reply_to: in_reply_to.map(it => copy it.bytes),
     sender: none,
