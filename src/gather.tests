@@ -81,6 +81,22 @@ test "a review of a cover letter doesn't reach a later version that's sent in re
   ])
 }
 
+test "no offer in a reply that has a patch, or below one, is added" {
+  answers = reply(cy, "r1", "p1", patch_text("Tested-by: {cy}\nSigned-off-by: {cy}\n"))
+    + reply(bob, "r2", "r1", "Reviewed-by: {bob}\n")
+    + reply(bob, "r3", "p1", "> diff --git a/f b/f\n> +++ b/f\n\nAcked-by: {bob}\n---\nBob\n")
+  expect_gathered(
+    patch_mail("p1", signed) + answers,
+    patch_mail("p1", "{signed}Acked-by: {bob}\n") + answers,
+    [
+      "4 messages, 1 changed",
+      "Message 2: Tested-by not added: message 2 has a patch of its own",
+      "Message 3: Reviewed-by not added: message 2 has a patch of its own",
+      "Message 4: Acked-by added to message 1",
+    ],
+  )
+}
+
 test "a patch never gains a trailer that it has, and nothing is said of one" {
   answers = reply("bob@X.example", "r1", "p1", "Acked-by: {bob}\nTested-by: {bob}\n")
     + reply(bob, "r2", "p1", "Tested-by: {bob} # again\n")
