@@ -50,6 +50,14 @@ table Form         | fields: Str {
   html             | "Content-Type: text/html\n"
 }
 
+// What a reply has below its lines.
+table Ending | has_patch: Bool | text: Str {
+  nothing    | false           | ""
+  not_a_diff | false           | "> diff -u a b\n\t+++ b\n+++\n---\n--- a\nIndex: f\n"
+  diff       | true            | "diff -u a b\n"
+  postscript | true            | "-- \nBob\n\n+++ b\n"
+}
+
 // `tags` go before a subject's own.
 table Version | number: Int | tags: Str {
   unnumbered  | 1           | ""
@@ -68,13 +76,14 @@ data Mail {
   parent: Id?,
   sender: Person,
   lines: List<Line>,
+  ending: Ending,
   form: Form,
   has_crlf: Bool,
 }
 
 fn Mail.entry(self, added: Str) -> Text {
   text = if @shape.role is :reply {
-    @lines.map(line => "{line.text}\n").join("") + "Thanks\n"
+    @lines.map(line => "{line.text}\n").join("") + "Thanks\n{@ending.text}"
   } else {
     "{@shape.paragraph}{added}\n{if @shape.role is :other { "" } else { "---\n" }}"
   }
@@ -112,6 +121,12 @@ fn answers(mails: [Mail], reply: Int, patch: Int) -> Bool {
   mails[patch].is_patch() and (at == patch or is_covered)
 }
 
+// This is for a reply that answers a patch, so its thread has a top.
+fn nearest_own_patch(mails: [Mail], at: Int) -> Int? {
+  if mails[at].shape.role is not :reply { return none }
+  if mails[at].ending.has_patch { at } else { nearest_own_patch(mails, try parent_of(mails, at)) }
+}
+
 // Returns the lines that each mail gains, and the end of the summary.
 fn model(mails: [Mail]) -> (List<List<Line>>, List<Text>) {
   var gained = List.filled(mails.size, List<Line>()), report = List<Text>()
@@ -132,6 +147,11 @@ fn model(mails: [Mail]) -> (List<List<Line>>, List<Text>) {
 
       if patches.is_empty() {
         report.push("{start} {line.key} not added: it answers no patch")
+        continue
+      }
+
+      if nearest_own_patch(mails, index) is some(at) {
+        report.push("{start} {line.key} not added: message {at + 1} has a patch of its own")
         continue
       }
 
@@ -193,6 +213,7 @@ fn plain(shape: Shape, id: Id, parent: Id?, lines: [Line] = []) -> Mail {
     parent,
     sender: :bob,
     lines: copy lines,
+    ending: :nothing,
     form: :plain,
     has_crlf: false,
   }
@@ -234,6 +255,26 @@ test "every version of a letter, its patch and their replies matches the model" 
   ]
 
   expect_as_modeled(mails, aliases.parse(alias_file))
+}
+
+test "a patch in any of a chain of three replies matches the model" {
+  set_time_limit(120s)
+  (known, top, form) =
+    (aliases.parse(alias_file), each(Shape.signed, :acked, :note), each(Form.all))
+  for first in Ending.all {
+    for second in Ending.all {
+      for third in Ending.all {
+        mails = [
+          plain(top, :a, none),
+          Mail { ..plain(:reply, :c, :b, [:tested, :by_cy]), ending: second },
+          Mail { ..plain(:reply, :b, :a, [:ack]), ending: first, form },
+          Mail { ..plain(:reply, :c, :c, [:again, :tabbed, :ack]), ending: third },
+        ]
+
+        expect_as_modeled(mails, known)
+      }
+    }
+  }
 }
 
 test "every thread of three messages matches the model" {

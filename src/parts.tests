@@ -1,8 +1,9 @@
-// Compares multipart mails with a model of the rule for an attached patch. Each kind of part says
-// what it is, so the model parses nothing.
+// Compares multipart mails with a model of the rules that look in every part. Each kind of part
+// says what it is, so the model parses nothing.
 import codec
 import smtp
 import ./aliases
+import ./gather
 import ./mailbox
 
 table Content | has_patch: Bool | has_message: Bool | text: Str {
@@ -137,4 +138,44 @@ test "the patch may be in an attached mail" {
 
 test "or below any number of other parts" {
   expect_attached("From - \n{multipart("a", List.filled(10_001, "\nA note") + [attachment])}")
+}
+
+// How a part is attached to a mail. Each attached mail has `field` in its header.
+type Wrapper = bare | mail | multipart_mail | base64_mail | mail_in_mail
+
+fn wrapped(wrapper: Wrapper, field: Str, inner: Str) -> Text {
+  match wrapper {
+    :bare => copy inner
+    :mail => part("message/rfc822", :plain, "{field}\n{inner}")
+    :multipart_mail => wrapped(:mail, field, multipart("c", ["\nA note", copy inner]))
+    :base64_mail => part("message/global", :base64, "{field}\n{inner}")
+    :mail_in_mail => wrapped(:base64_mail, field, wrapped(:base64_mail, field, inner))
+  }
+}
+
+fn is_decodable(kind: Kind, encoding: Encoding) -> Bool {
+  kind is not :utf_16 and encoding.is_readable
+}
+
+test "a reply has a patch just if a part that can be decoded has a diff's line" {
+  set_time_limit(120s)
+  (layout, kind, encoding) = (each(Layout.all), each(Kind.all), each(Encoding.all))
+  from_bob = "From - \nFrom: bob@x\nSubject: Re: x\n"
+  thread = "From - \nMessage-ID: <p>\n\nOdd: A\n---\n\n"
+    + "{from_bob}In-Reply-To: <r>\n\nAcked-by: <bob@x>\n\n"
+    + "{from_bob}In-Reply-To: <p>\nMessage-ID: <r>\n"
+  for wrapper in Wrapper.all {
+    for (text, has_patch) in [("Fix\ndiff -u a b", true), ("+++ b\n", true), ("a\n---\n", false)] {
+      later = wrapped(wrapper, "Subject: x", part(kind.content_type, encoding, text))
+      file = thread + mailbox_of(layout, "\nA note", later).trim_prefix("From - \n")
+      report = gather.normalize(file, aliases.parse("acked = Acked-by")).summary.report()
+      expect report.ends_with(
+        if has_patch and is_decodable(kind, encoding) {
+          "Message 2: Acked-by not added: message 3 has a patch of its own"
+        } else {
+          "Message 2: Acked-by added to message 1"
+        }
+      )
+    }
+  }
 }
