@@ -92,13 +92,17 @@ fn group_by_root(remarks: [Remark], roots: [Size?]) -> Map<Size, List<Size>> {
   by_root
 }
 
+fn non_replies(headings: [Heading]) -> List<Bool> { headings.map(it => it.kind is not :reply) }
+
 // Whether these are the headings, threads and offers of this mailbox.
 pub spec fn Replies.are_of(self, entries: [[u8]], aliases: Aliases) -> Bool {
   @headings.size == entries.size
     and (every index, entry in entries {
       @headings[index] == mail.read_heading(mailbox.cut_separator(entry).1)
         and @parents[index] == threads.parent_of(@headings, index)
-        and if @roots[index] is some(root) { threads.leads_to(@headings, @parents, index, root) }
+        and if @roots[index] is some(root) {
+          threads.leads_to(non_replies(@headings), @parents, index, root)
+        }
     })
     and are_made(@remarks, entries, @headings, aliases)
 }
@@ -108,7 +112,7 @@ pub fn read(entries: [[u8]], aliases: Aliases) -> Replies {
 
   headings = entries.map(entry => mail.read_heading(mailbox.cut_separator(entry).1))
   parents = threads.find_parents(headings)
-  roots = threads.find_roots(headings, parents)
+  roots = threads.find_roots(non_replies(headings), parents)
   remarks = find_remarks(entries, headings, aliases)
   by_root = group_by_root(remarks, roots)
   Replies { remarks, headings, parents, roots, by_root }

@@ -27,30 +27,30 @@ pub fn find_parents(headings: [Heading]) -> List<Size?> {
   headings.map(message => first_with_id.get(try message.in_reply_to))
 }
 
-// The first message that isn't a reply, from this one up, if it's within so many steps.
-spec fn climb(headings: [Heading], parents: [Size?], index: Int, steps: Int) -> Int? {
+// The first message that's a stop, from this one up, if it's within so many steps.
+spec fn climb(stops: [Bool], parents: [Size?], index: Int, steps: Int) -> Int? {
   decreases steps
 
-  if (try headings.get(index)).kind is not :reply { return index }
+  if try stops.get(index) { return index }
   if steps <= 0 or index >= parents.size { return none }
-  climb(headings, parents, try parents[index], steps - 1)
+  climb(stops, parents, try parents[index], steps - 1)
 }
 
 pub spec data Steps { count: Int }
 
-pub spec fn leads_to(headings: [Heading], parents: [Size?], index: Int, root: Int) -> Bool {
+pub spec fn leads_to(stops: [Bool], parents: [Size?], index: Int, root: Int) -> Bool {
   opaque
 
   any steps: Steps {
-    steps.count >= 0 and climb(headings, parents, index, steps.count) == some(root)
+    steps.count >= 0 and climb(stops, parents, index, steps.count) == some(root)
   }
 }
 
-// Whether a message is its own root, or else is a reply and has its parent's.
-pub spec fn inherits(headings: [Heading], parents: [Size?], roots: [Size?], index: Int) -> Bool {
-  require 0 <= index < headings.size, parents.size == headings.size, roots.size == headings.size
+// Whether a message is a stop and its own root, or else has its parent's root.
+pub spec fn inherits(stops: [Bool], parents: [Size?], roots: [Size?], index: Int) -> Bool {
+  require 0 <= index < stops.size, parents.size == stops.size, roots.size == stops.size
 
-  if headings[index].kind is not :reply { return roots[index] == index }
+  if stops[index] { return roots[index] == index }
   if parents[index] is some(parent) {
     parent < roots.size and roots[index] == roots[parent]
   } else {
@@ -58,52 +58,52 @@ pub spec fn inherits(headings: [Heading], parents: [Size?], roots: [Size?], inde
   }
 }
 
-// Returns each message's root: itself if it isn't a reply, and otherwise its nearest ancestor that
-// isn't. A reply has none if its thread is broken or circular.
-pub fn find_roots(headings: [Heading], parents: [Size?]) -> List<Size?> {
-  require parents.size == headings.size
-  require every parent in parents {
-    parent is none or (parent is some(it) and it < headings.size)
-  }
+// Returns each message's root: itself if it's one of the `stops`, and otherwise its nearest
+// ancestor that is. It has none if its thread breaks off or goes in a circle first.
+pub fn find_roots(stops: [Bool], parents: [Size?]) -> List<Size?> {
+  require parents.size == stops.size
+  require every parent in parents { parent is none or (parent is some(it) and it < stops.size) }
 
-  claim result.size == headings.size
-  claim every index in 0..result.size { inherits(headings, parents, result, index) }
+  claim result.size == stops.size
+  claim every index in 0..result.size { inherits(stops, parents, result, index) }
 
   // A circle of replies could share any root and meet that claim, but not this one.
   claim every index, root in result {
-    if root is some(it) { leads_to(headings, parents, index, it) }
+    if root is some(it) { leads_to(stops, parents, index, it) }
   }
 
-  var roots = List<Size?>(), is_visited = List<Bool>()
-  for index, message in headings {
-    invariant roots.size == index and is_visited.size == index
+  var roots = List<Size?>(), is_visited = copy stops
+  for index, is_stop in stops {
+    invariant roots.size == index
+    invariant every at, root in roots {
+      if stops[at] { root == at } else { root is none }
+    }
 
-    roots.push(if message.kind is :reply { none } else { index })
-    is_visited.push(message.kind is not :reply)
+    roots.push(if is_stop { index } else { none })
   }
 
   // No message is climbed through twice. A circle ends at one that has no root so far.
-  for start in 0..headings.size {
-    invariant roots.size == headings.size and is_visited.size == headings.size
+  for start in 0..stops.size {
+    invariant roots.size == stops.size and is_visited.size == stops.size
     invariant every at in 0..start { is_visited[at] }
-    invariant every at in 0..headings.size {
+    invariant every at in 0..stops.size {
       if is_visited[at] {
-        inherits(headings, parents, roots, at)
-          and if headings[at].kind is :reply and parents[at] is some(parent) { is_visited[parent] }
+        inherits(stops, parents, roots, at)
+          and if not stops[at] and parents[at] is some(parent) { is_visited[parent] }
       } else {
-        headings[at].kind is :reply and roots[at] is none
+        not stops[at] and roots[at] is none
       }
     }
 
     invariant every index, root in roots {
-      if root is some(it) { leads_to(headings, parents, index, it) }
+      if root is some(it) { leads_to(stops, parents, index, it) }
     }
 
     spec was_visited = is_visited
     var path = List<Size>(), next: Size? = start
     while next is some(at) and not is_visited[at] {
-      invariant every it in path { it < headings.size and not was_visited[it] }
-      invariant every it in 0..headings.size { is_visited[it] == (was_visited[it] or path.has(it)) }
+      invariant every it in path { it < stops.size and not was_visited[it] }
+      invariant every it in 0..stops.size { is_visited[it] == (was_visited[it] or path.has(it)) }
       invariant if path.is_empty() {
         next == start
       } else {
@@ -120,14 +120,14 @@ pub fn find_roots(headings: [Heading], parents: [Size?]) -> List<Size?> {
     root = if next is some(top) { roots[top] } else { none }
     spec before = roots
     for step, at in reverse path {
-      invariant every it in 0..headings.size {
+      invariant every it in 0..stops.size {
         if was_visited[it] or not is_visited[it] { roots[it] == before[it] }
       }
 
       invariant every later in step..path.size { roots[path[later]] == root }
 
       proof if root is some(it) and parents[at] is some(parent) {
-        leads_on(headings, parents, at, parent, it)
+        leads_on(stops, parents, at, parent, it)
       }
 
       roots[at] = root

@@ -8,7 +8,9 @@ fn message(kind: heading.Kind, id: Str?, in_reply_to: Str?) -> Heading {
   }
 }
 
-fn roots_of(headings: [Heading]) -> List<Size?> { find_roots(headings, find_parents(headings)) }
+fn roots_of(headings: [Heading]) -> List<Size?> {
+  find_roots(headings.map(it => it.kind is not :reply), find_parents(headings))
+}
 
 test "a parent is the first message with just that id, wherever it is" {
   headings = [
