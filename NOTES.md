@@ -1,7 +1,14 @@
 # Notes
 
 ## Open questions
-None.
+- **Does a reply with a patch also hold back the reviews of a new `[PATCH v2]` that's sent below
+  it?** Those are "below it in the thread" too, but they can only land on v2, which is what their
+  senders reviewed. So a message that isn't a reply is taken to begin a thread of its own, **and v2
+  gains its reviews.** The other choice is to report them, and add none.
+- **Should a patch refuse a value with a stray byte from 0x80 to 0x9f, which isn't UTF-8?** It's no
+  character by Unicode, **so the value is added.** But git stores such a byte as a control
+  character, so 0x9b can still begin a terminal's escape. Refusing it would also keep out unlabelled
+  Windows-1252 text with a curly quote.
 
 ## Rules that must always hold
 1. Everything above a message's final paragraph stays byte for byte as it was, and so does the patch
@@ -59,6 +66,9 @@ None.
   but HTML, and may be an attached mail or lie in one. One that can't be decoded doesn't count. Such
   a mail is skipped and reported for that reason, even if its first part is HTML or isn't text, and
   none of its keys is listed.
+- A rule that looks in every decodable part takes in HTML, attachments of any type and the parts of
+  attached mails, and goes by the unwrapped lines of flowed text. It leaves out all their headers,
+  and what lies before a multipart's first boundary or after its last.
 - A mail is also skipped and reported if its new keys would change where its text begins or ends, as
   when a new key would become a header field or one of those three lines, or one of its From lines
   would become a separator.
@@ -117,7 +127,10 @@ None.
   but in a reply it has to be on the first line. Addresses are compared ignoring ASCII case.
 - An offer is the sender's own if its address is the only one in the reply's From field. One in a
   quoted name or a comment doesn't count. A reply with two From fields has no offer of its own.
-- An offer that has a continuation isn't added, and keeps no later one out.
+- A reply, skipped or not, has a patch of its own if any decodable part has a line that begins with
+  `diff -` or `+++ `. No offer in it, or in the chain of replies below it, is added, and the summary
+  names the nearest such reply.
+- An offer that has a continuation isn't added either. Neither kind keeps a later offer out.
 - The sender's own offers go at the end of each answered patch's final paragraph, in mailbox order,
   as the canonical key, a colon, a space, and the rest of that one line without its outer blanks.
   They get the patch's encoding, and the line ending of that paragraph's last line.
@@ -132,6 +145,7 @@ None.
   resizing one that relies on its Content-Length.
 - A patch that gains a line counts as changed. The summary ends with a line for each offer and
   patch, in order of reply, line and patch, and none of those changes the exit code. An offer gets
-  just one line if it isn't the sender's own, answers no patch or has a continuation. That line has
-  the first of those reasons, and is there even if the patch already has the trailer. A line with an
-  unknown key and the sender's address gets one too, whatever its reply answers.
+  just one line if it isn't the sender's own, answers no patch, is in or below a reply with a patch,
+  or has a continuation. That line has the first of those reasons, and is there even if the patch
+  already has the trailer. A line with an unknown key and the sender's address gets one too,
+  whatever its reply answers.

@@ -129,9 +129,23 @@ and the summary says:
 A reply offers each unindented trailer whose canonical key ends in `-by`, other than
 `Signed-off-by`. It's added only if its `<address>` is the one that the reply is from, and the patch
 has no trailer with that key and address. A reply to a cover letter, such as `[PATCH 0/3]`, answers
-every patch whose parent is that letter. The summary also says if an offer answers no patch, if a
-patch can't take it, as when its final paragraph isn't all trailers, and if a line with the sender's
-address has a key that the table doesn't know. [NOTES.md](NOTES.md) has the details.
+every patch whose parent is that letter, and that has its version. An offer isn't added if it goes
+on to an indented line, which may or may not be part of it. The summary says so, and also if an
+offer answers no patch, if a patch can't take it, as when its final paragraph isn't all trailers or
+the value has a control character, and if a line with the sender's address has a key that the table
+doesn't know. [NOTES.md](NOTES.md) has the details.
+
+The mail can't always settle which patch a review is for, so two rules decide, and each has limits:
+- **A reply has a patch of its own** if any part that can be decoded has a line that begins with
+  `diff -` or `+++ `. No offer in it, or in the replies below it, is added, and the summary says
+  `message 2 has a patch of its own`. That also holds back a real review that's beside or below a
+  small suggested diff, so add that one by hand. A patch that's quoted, indented, compressed or only
+  linked to isn't noticed, and its reviews go to the patch above. A new `[PATCH v2]` that's sent
+  below such a reply still gains its own reviews.
+- **A version** is the last number just after a `v` or `V` in the subject's leading tags, or else 1.
+  So `[PATCH v2 ipv6 1/2]` is version 6, and misses the reviews of `[PATCH v2 0/2]`, with nothing
+  said if they reach another patch. A `[PATCH RESEND 1/2]`, or a new version with no number, still
+  gains the reviews of the letter that it replies to.
 
 **A From field can be forged,** and nothing here checks it, so anyone who can send mail to the
 thread can offer a trailer in another's name. **A review that's given on a condition is gathered

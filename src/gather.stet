@@ -105,6 +105,8 @@ fn report(edit summary: Summary, found: Replies, position: Size, reception: Rece
     :own(offer) if not reception.reaches_patch =>
       summary.add_outcome(reply_number, :no_patch(offer.key))
     :own(offer) => match found.doubt_about(position) {
+      some(:other_patch(reply)) =>
+        summary.add_outcome(reply_number, :other_patch(offer.key, reply + 1))
       some(:continued) => summary.add_outcome(reply_number, :continued(offer.key))
       none => for (number, answer) in reception.spoken {
         summary.add_outcome(

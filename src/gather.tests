@@ -97,6 +97,16 @@ test "no offer in a reply that has a patch, or below one, is added" {
   )
 }
 
+test "a new version that's sent below such a reply still gets its own reviews" {
+  above = patch_mail("p1", signed) + reply(cy, "r1", "p1", "diff -u a b\n")
+  answer = reply(bob, "r2", "p2", "Acked-by: {bob}\n")
+  expect_gathered(
+    above + patch_mail("p2", signed, "r1") + answer,
+    above + patch_mail("p2", "{signed}Acked-by: {bob}\n", "r1") + answer,
+    ["4 messages, 1 changed", "Message 4: Acked-by added to message 3"],
+  )
+}
+
 test "a patch never gains a trailer that it has, and nothing is said of one" {
   answers = reply("bob@X.example", "r1", "p1", "Acked-by: {bob}\nTested-by: {bob}\n")
     + reply(bob, "r2", "p1", "Tested-by: {bob} # again\n")

@@ -424,3 +424,34 @@ pub fn add_lines(mail: [u8], new_lines: [List<u8>]) -> List<u8> {
 
   bytes
 }
+
+// ## Every part
+
+// `depth` is how many more levels of parts may be read below this one.
+fn add_texts(edit texts: List<List<u8>>, part: mime.Part, depth: Int) {
+  for inner in part.parts { add_texts(edit texts, inner, depth - 1) }
+  if not part.parts.is_empty() { return }
+  text = decode(part.body, read_encoding(part)) catch _ { return }
+
+  // extra/mime doesn't look inside an attached mail that's encoded.
+  if depth > 0 and part.headers.content_type() is "message/rfc822" | "message/global" {
+    add_mail_texts(edit texts, text, depth - 1)
+  } else if read_format(part).wrapping is some(wrapping) {
+    texts.push(flowed.unwrap(text, wrapping))
+  } else {
+    texts.push(text)
+  }
+}
+
+fn add_mail_texts(edit texts: List<List<u8>>, mail: [u8], depth: Int) {
+  (root, _) = mime.parse(below_old_separators(mail), mime.Limits { ..no_limits, max_depth: depth })
+  add_texts(edit texts, root, depth)
+}
+
+// Returns the decoded, unwrapped body of each part that can be decoded, in order and of any type.
+// An attached mail gives its own parts, so no header is among them.
+pub fn read_texts(mail: [u8]) -> List<List<u8>> {
+  var texts = List<List<u8>>()
+  add_mail_texts(edit texts, mail, no_limits.max_depth)
+  texts
+}

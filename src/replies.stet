@@ -9,15 +9,18 @@ import ./threads
 pub data Remark { reply: Size, finding: Finding }
 
 // `remarks` are in order of reply and line. `roots` has each reply's nearest ancestor that isn't a
-// reply, and `by_root` has the positions of the senders' own offers among the remarks.
+// reply, and `stops` has the nearest message, from it up, that isn't one or has a patch of its own.
+// `by_root` has the positions of the senders' own offers among the remarks.
 pub type Replies {
   pub readonly remarks: List<Remark>,
   pub readonly headings: List<Heading>,
   pub readonly parents: List<Size?>,
   pub readonly roots: List<Size?>,
+  pub readonly stops: List<Size?>,
   by_root: Map<Size, List<Size>>,
 }
   claim @parents.size == @headings.size and @roots.size == @headings.size
+  claim @stops.size == @headings.size
   claim every root: Size, position: Size {
     (@by_root.get(root) is some(group) and group.has(position))
       == is_offer_below(@remarks, @roots, position, root)
@@ -94,6 +97,24 @@ fn group_by_root(remarks: [Remark], roots: [Size?]) -> Map<Size, List<Size>> {
 
 fn non_replies(headings: [Heading]) -> List<Bool> { headings.map(it => it.kind is not :reply) }
 
+// This goes by lines alone, since a reply may be skipped, or have its patch in any part.
+fn has_own_patch(entry: [u8]) -> Bool {
+  mail.read_texts(mailbox.cut_separator(entry).1).any(text => {
+    text.split('\n').any(line => line.starts_with("diff -") or line.starts_with("+++ "))
+  })
+}
+
+// Which messages aren't replies, or have a patch of their own.
+fn reviewable(entries: [[u8]], headings: [Heading]) -> List<Bool> {
+  require entries.size == headings.size
+  claim result.size == entries.size
+  claim every index, entry in entries {
+    result[index] == (headings[index].kind is not :reply or has_own_patch(entry))
+  }
+
+  List.filled_by(entries.size, at => headings[at].kind is not :reply or has_own_patch(entries[at]))
+}
+
 // Whether these are the headings, threads and offers of this mailbox.
 pub spec fn Replies.are_of(self, entries: [[u8]], aliases: Aliases) -> Bool {
   @headings.size == entries.size
@@ -104,6 +125,11 @@ pub spec fn Replies.are_of(self, entries: [[u8]], aliases: Aliases) -> Bool {
           threads.leads_to(non_replies(@headings), @parents, index, root)
         }
     })
+    and (every index, stop in @stops {
+      if stop is some(it) {
+        threads.leads_to(reviewable(entries, @headings), @parents, index, it)
+      }
+    })
     and are_made(@remarks, entries, @headings, aliases)
 }
 
@@ -113,9 +139,10 @@ pub fn read(entries: [[u8]], aliases: Aliases) -> Replies {
   headings = entries.map(entry => mail.read_heading(mailbox.cut_separator(entry).1))
   parents = threads.find_parents(headings)
   roots = threads.find_roots(non_replies(headings), parents)
+  stops = threads.find_roots(reviewable(entries, headings), parents)
   remarks = find_remarks(entries, headings, aliases)
   by_root = group_by_root(remarks, roots)
-  Replies { remarks, headings, parents, roots, by_root }
+  Replies { remarks, headings, parents, roots, stops, by_root }
 }
 
 // Whether this remark is an offer of its sender's own, in reply to this message or to a cover
@@ -130,10 +157,13 @@ pub spec fn Replies.is_offer_to(self, position: Int, index: Int) -> Bool {
         and is_offer_below(@remarks, @roots, position, parent)))
 }
 
-// Whether this message may be given this offer.
+// Whether this message may be given this offer. No reply from the offer's own up to its root may
+// have a patch.
 pub spec fn Replies.has_offer(self, offer: Offer, index: Int) -> Bool {
   not offer.is_continued and any position, remark in @remarks {
-    remark.finding == :own(offer) and @is_offer_to(position, index)
+    remark.finding == :own(offer)
+      and @is_offer_to(position, index)
+      and @stops.get(remark.reply) == @roots.get(remark.reply)
   }
 }
 
@@ -166,8 +196,14 @@ pub fn Replies.offer_at(self, position: Size) -> read Offer {
 
 // Why an offer is added to none of the patches that it answers.
 pub type Doubt =
-  | continued  // the indented line below it may or may not be part of it
+  | other_patch(reply: Size)  // it may be meant for the patch in this reply
+  | continued                 // the indented line below it may or may not be part of it
 
 pub fn Replies.doubt_about(self, position: Size) -> Doubt? {
+  reply = @remarks[position].reply
+  if @stops[reply] != @roots[reply] {
+    return :other_patch(@stops[reply] else panic("a climb stops at its root, if not before"))
+  }
+
   if @offer_at(position).is_continued { :continued } else { none }
 }

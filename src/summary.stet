@@ -10,6 +10,7 @@ pub type Outcome =
   | added(key: Text, patch_number: Int)
   | not_own(key: Text)
   | no_patch(key: Text)
+  | other_patch(key: Text, reply_number: Int)
   | continued(key: Text)
   | refused(key: Text, patch_number: Int)
   | unknown(spelling: List<u8>)
@@ -63,6 +64,7 @@ fn Outcome.message(self) -> Text {
     :added(key, patch_number) => "{key} added to message {patch_number}"
     :not_own(key) => "{key} not added: it isn't the sender's own"
     :no_patch(key) => "{key} not added: it answers no patch"
+    :other_patch(key, number) => "{key} not added: message {number} has a patch of its own"
     :continued(key) => "{key} not added: it goes on to another line"
     :refused(key, patch_number) => "{key} not added: message {patch_number} can't take it"
     :unknown(spelling) => "{quoted(spelling)} not added: its key is unknown"
