@@ -348,6 +348,33 @@ test "--drop doesn't change which lines are trailers" with scenarios {
   expect_run("--drop Change-Id", file, file, ["2 messages, 0 changed"])
 }
 
+test "--drop names a message that keeps its key, as beside a cherry-pick's note" with scenarios {
+  picked = from_ann(
+    "Why.\n\nCHANGE-ID: I2\nChange-Id: I3\nsigned off by: {ann}\n(cherry picked from abc)\n{diff}"
+  )
+
+  expect_run(
+    "--drop Change-Id",
+    from_ann("Why.\n\nSigned-off-by: {ann}\nChange-Id: I1\n{diff}\n") + picked,
+    from_ann("Why.\n\nSigned-off-by: {ann}\n{diff}\n") + picked,
+    ["2 messages, 1 changed", one_id_dropped, `Message 2 still has "CHANGE-ID"`],
+  )
+}
+
+test "--drop names a message that has its key in an encoded attachment" with scenarios {
+  file = from_ann(
+    "--b\nContent-Type: text/plain\n\nIt's attached.\n---\nAnn\n"
+      + "--b\nContent-Type: text/x-patch\nContent-Transfer-Encoding: base64\n\n"
+      + "V2h5LgoKQ2hhbmdlLUlkIDpJMQotLS0KZGlmZiAtLWdpdCBhL2YgYi9mCg==\n--b--\n\n",
+    "Content-Type: multipart/mixed; boundary=\"b\"\n",
+  )
+
+  expect_run("--drop change-id", file, file, [
+    "1 message, 0 changed",
+    `Message 1 still has "Change-Id"`,
+  ])
+}
+
 test "--drop keeps the blank lines around a paragraph that had nothing else" with scenarios {
   expect_run(
     "--drop Change-Id",
