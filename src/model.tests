@@ -86,13 +86,13 @@ fn is_skipped(lines: [Line], dropping: Dropping) -> Bool {
       .any(line => line.canonical != line.text or dropping.trailers.has(line))
 }
 
-fn model(lines: [Line], dropping: Dropping = :nothing) -> List<Str> {
-  start = if is_skipped(lines, dropping) {
-    lines.size
-  } else {
-    trailers_start(lines) else lines.size
-  }
+// How many lines at the top are left alone.
+fn untouched_size(lines: [Line], dropping: Dropping) -> Int {
+  if is_skipped(lines, dropping) { lines.size } else { trailers_start(lines) else lines.size }
+}
 
+fn model(lines: [Line], dropping: Dropping = :nothing) -> List<Str> {
+  start = untouched_size(lines, dropping)
   lines[..start].map(line => line.text)
     + without_dropped(lines[start..], dropping).map(line => line.canonical)
 }
@@ -113,6 +113,14 @@ fn dropped_rows(dropped: [Line]) -> Text {
   rows =
     Line.all.map(kind => (dropped.count(line => line == kind), "{kind.text.cut(':').0.trim()}"))
   rows.sorted_by(row => (-row.0, row.1[..])).map(row => summary_row(row.0, "\"{row.1}\"")).join("")
+}
+
+// The first key to drop that comes out. A patch or a signature has the key of the line `short`.
+fn Mail.leftover(self, dropping: Dropping) -> Text? {
+  var left = copy @lines[..untouched_size(@lines, dropping)]
+  if @ending is not :nothing { left.push(:short) }
+  line = try left.first_where(it => dropping.trailers.has(it))
+  copy line.text.cut(':').0.trim()
 }
 
 fn model_summary(mails: [Mail], dropping: Dropping) -> Text {
@@ -136,6 +144,12 @@ fn model_summary(mails: [Mail], dropping: Dropping) -> Text {
   for index, mail in mails {
     if is_skipped(mail.lines, dropping) {
       report.add("\nSkipped message {index + 1}: {one_mail.Obstacle.uncovers.message}")
+    }
+  }
+
+  for index, mail in mails {
+    if mail.leftover(dropping) is some(key) {
+      report.add("\nMessage {index + 1} still has \"{key}\"")
     }
   }
 

@@ -179,3 +179,19 @@ test "a reply has a patch just if a part that can be decoded has a diff's line" 
     }
   }
 }
+
+test "a key to drop is reported just if it begins a line in a part that can be decoded" {
+  set_time_limit(120s)
+  (layout, kind, encoding) = (each(Layout.all), each(Kind.all), each(Encoding.all))
+  known = aliases.parse("ref = Id").dropping(["id"])
+  others = "Id\n Id: 1\n+Id: 2\nOld-Id: 3\nId 4: x\n"
+  for wrapper in Wrapper.all {
+    for (text, has_key) in [("{others}---\nREF \t:\nId: 5", true), (copy others, false)] {
+      later = wrapped(wrapper, "Id: a field", "Id: 0\n" + part(kind.content_type, encoding, text))
+      file = mailbox_of(layout, "\nA note", later).replace("From - \n", "From - \nId: the mail's\n")
+      report = mailbox.normalize(file, known).summary.report()
+      is_named = has_key and is_decodable(kind, encoding)
+      expect report.cut_text("\nMessage ").1 == if is_named { `1 still has "REF"` } else { none }
+    }
+  }
+}
