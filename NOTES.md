@@ -28,6 +28,7 @@
 10. Gathering a gathered mailbox changes nothing.
 11. Only whole trailers with a key that `--drop` names are ever removed, and only from a final
     paragraph that's all trailers.
+12. The summary names every message that keeps a line with a key to drop.
 
 ## Other rules
 - A commit message ends where `git am` ends it: at the first line that is `---`, or begins with
@@ -104,6 +105,11 @@
 - A message that loses a trailer counts as changed. The summary lists each dropped key as it was
   spelled, without any blanks before its colon, just before the unknown spellings and ordered like
   them. It's in neither of the other lists.
+- A message keeps a key to drop, skipped or not, if it comes out with a line that begins with that
+  key, any blanks and a colon, in any decodable part. The line needn't be a trailer, so it may be
+  below `---`, in a reply, or a `Date:` line that begins the text. The summary has one line for each
+  such message, with its first such key as it's spelled, last but for the lines of `--gather`. The
+  exit code stays 0.
 - With `--gather`, dropping comes first, in replies too. So a patch that loses its whole final
   paragraph takes offers just if the one above is all trailers, and they go at the end of that one.
   A reply's line with a dropped key is neither gathered nor reported as an offer or an unknown key.

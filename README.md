@@ -82,11 +82,16 @@ and the summary says:
 
 With `--gather`, dropping comes first, and a reply's line with a dropped key is ignored.
 
-**A `Change-Id` can still get through.** It stays, with nothing said, if it's above the final
-paragraph, or that paragraph isn't all trailers. It also stays in a mail that the summary says was
-skipped. One reason for that is that its whole final paragraph would go, and the paragraph above is
-trailers with a key to rename or drop, which a second run would then change. [NOTES.md](NOTES.md)
-has the details.
+**A `Change-Id` can still get through.** It stays if it's outside the final paragraph, or that
+paragraph isn't all trailers. It also stays in a mail that the summary says was skipped. One reason
+for that is that its whole final paragraph would go, and the paragraph above is trailers with a key
+to rename or drop, which a second run would then change. The exit code is still 0, but the summary
+names each message that comes out with a line that begins with such a key and a colon:
+
+    Message 3 still has "Change-Id"
+
+It looks in every part that can be decoded, and below `---` too, but not in header fields or inside
+a compressed file. [NOTES.md](NOTES.md) has the details.
 
 ## Gathering reviews from replies
 

@@ -296,3 +296,11 @@ pub fn Aliases.is_dropped(self, key: [u8]) -> Bool {
 
   not @dropped.is_empty() and @dropped.has(@identify(key))
 }
+
+pub fn Aliases.drops_nothing(self) -> Bool {
+  claim if result {
+    every key: List<u8> { not @drops(key) }
+  }
+
+  @dropped.is_empty()
+}

@@ -201,7 +201,7 @@ pub fn normalize(file: [u8], aliases: Aliases) -> Normalized {
     }
   }
 
-  mailbox.check_nothing_merged(bytes, sizes)
+  _ = mailbox.check_nothing_merged(bytes, sizes)
   for position, reception in receptions { report(edit summary, found, position, reception) }
   Normalized { bytes, summary }
 }

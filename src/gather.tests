@@ -254,13 +254,18 @@ test "a line that's refused isn't added by a second run" {
   expect normalize(once, known).bytes == once
 }
 
-test "a reply's line with a dropped key is neither gathered nor reported" {
+test "a reply's line with a dropped key is neither gathered nor reported as an offer" {
   text = "tested: {bob}\nTESTED-BY: {cy}\nSeen by: {bob}\nacked: {bob}\n\nThanks\n"
   answers = reply(bob, "r1", "p1", text) + reply(cy, "r2", "gone", "tested: {cy}\nThanks\n")
   expect_gathered(
     patch_mail("p1", signed) + answers,
     patch_mail("p1", "{signed}Acked-by: {bob}\n") + answers,
-    ["3 messages, 1 changed", "Message 2: Acked-by added to message 1"],
+    [
+      "3 messages, 1 changed",
+      `Message 2 still has "tested"`,
+      `Message 3 still has "tested"`,
+      "Message 2: Acked-by added to message 1",
+    ],
     dropped: ["Tested-by", "seen by"],
   )
 }

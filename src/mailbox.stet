@@ -5,10 +5,11 @@
 import system
 import extra/mbox
 import ./aliases { Aliases }
+import ./leftovers
 import ./mail
 import ./paragraphs { is_blank }
 import ./separators
-import ./summary { Summary }
+import ./summary { Leftover, Summary }
 
 part proofs/mailbox
 
@@ -175,14 +176,18 @@ spec fn rewritten(entry: [u8], aliases: Aliases) -> [u8] {
 }
 
 // A reader ignores a wrong Content-Length, unless it happens to end at a later separator line.
-pub fn check_nothing_merged(output: [u8], entry_sizes: [Size]) {
+// Returns the output's entries.
+pub fn check_nothing_merged(output: [u8], entry_sizes: [Size]) -> List<[u8]> {
+  from output
+  claim if succeeds { result == split(output) }
   claim if split(output) returns found {
     succeeds == (found.map(entry => entry.size) == entry_sizes)
   } else {
     fails
   }
 
-  found_sizes = split(output).map(entry => entry.size)
+  entries = split(output)
+  found_sizes = entries.map(entry => entry.size)
   for index in 0..max(found_sizes.size, entry_sizes.size) {
     invariant found_sizes.first_items(index) == entry_sizes.first_items(index)
 
@@ -190,6 +195,32 @@ pub fn check_nothing_merged(output: [u8], entry_sizes: [Size]) {
       fail MergeError { message_number: index + 1 }
     }
   }
+
+  entries
+}
+
+// Whether these are just the entries that have a line with a key to drop.
+spec fn names_all(named: [Leftover], entries: [[u8]], aliases: Aliases) -> Bool {
+  every index, entry in entries {
+    leftovers.has_any(cut_separator(entry).1, aliases)
+      == any it in named { it.message_number == index + 1 }
+  }
+}
+
+fn find_leftovers(entries: [[u8]], aliases: Aliases) -> List<Leftover> {
+  claim names_all(result, entries, aliases)
+
+  var named = List<Leftover>()
+  for index, entry in entries {
+    invariant names_all(named, entries[..index], aliases)
+    invariant every it in named { it.message_number <= index }
+
+    if leftovers.first_key(cut_separator(entry).1, aliases) is some(spelling) {
+      named.push(Leftover { message_number: index + 1, spelling })
+    }
+  }
+
+  named
 }
 
 pub fn normalize(file: [u8], aliases: Aliases) -> Normalized {
@@ -209,7 +240,12 @@ pub fn normalize(file: [u8], aliases: Aliases) -> Normalized {
       == split(file).map(entry => rewritten(entry, aliases).size)
   }
 
-  // A mailbox is only refused if they would be.
+  // The summary has each message that comes out with a key to drop, skipped or not.
+  claim if succeeds {
+    names_all(result.summary.leftovers, split(result.bytes), aliases)
+  }
+
+  // A mailbox is only refused if messages would be split or merged.
   claim if fails and split(file) returns _ { check_nothing_merged failed }
 
   claim before check_nothing_merged(output, entry_sizes) {
@@ -247,7 +283,8 @@ pub fn normalize(file: [u8], aliases: Aliases) -> Normalized {
     }
   }
 
-  check_nothing_merged(bytes, sizes)
+  written = check_nothing_merged(bytes, sizes)
+  summary.leftovers = find_leftovers(written, aliases)
   Normalized { bytes, summary }
 }
 

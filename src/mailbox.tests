@@ -390,15 +390,16 @@ test "a message that loses a trailer keeps its Content-Length, and counts as cha
 }
 
 test "a message loses none if it needs its Content-Length, or a line would become a separator" {
-  (file, obstacle) = each(
-    (with_length("Fix\n\n{separator}\nId: 1\n"), mail.Obstacle.relies_on_length),
-    (with_length(">From here\n\nId: 1\n"), mail.Obstacle.relies_on_length),
-    (patch_mail("From - to: A\nOld id: 1\nOdd: B\n"), mail.Obstacle.misread_dropping),
+  (file, obstacle, key) = each(
+    (with_length("Fix\n\n{separator}\nId: 1\n"), mail.Obstacle.relies_on_length, "Id"),
+    (with_length(">From here\n\nId: 1\n"), mail.Obstacle.relies_on_length, "Id"),
+    (patch_mail("From - to: A\nOld id: 1\nOdd: B\n"), mail.Obstacle.misread_dropping, "Old id"),
   )
 
   output = run_dropping(file)
   expect output.bytes == file.bytes
-  expect output.summary.report() == "1 message, 0 changed\nSkipped message 1: {obstacle.message}"
+  expect output.summary.report()
+    == "1 message, 0 changed\nSkipped message 1: {obstacle.message}\nMessage 1 still has \"{key}\""
 }
 
 test "a mailbox is refused if a dropped line would make a Content-Length take in the next message" {
@@ -418,5 +419,6 @@ test "a message is skipped if dropping would leave a second run something to cha
   output = run_dropping(file)
   expect output.bytes == file.bytes
   expect output.summary.report()
-    == "1 message, 0 changed\nSkipped message 1: {mail.Obstacle.uncovers.message}"
+    == "1 message, 0 changed\nSkipped message 1: {mail.Obstacle.uncovers.message}\n"
+      + `Message 1 still has "Id"`
 }

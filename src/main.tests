@@ -300,6 +300,8 @@ fn expect_run(options: Str, input: Str, output: Str, report: [Str]) {
 const signed_row = `      1  "signed off by" -> Signed-off-by`
 const one_id_dropped = "Trailers dropped:\n      1  \"Change-Id\""
 
+fn still_has_id(number: Int) -> Text { "Message {number} still has \"Change-Id\"" }
+
 test "--drop removes a trailer from the final paragraph alone" with scenarios {
   (above, below) =
     ("It undoes this one:\nChange-Id: I111\n\n", "---\nChange-Id: I333\n\ndiff --git a/f b/f\n")
@@ -314,6 +316,7 @@ test "--drop removes a trailer from the final paragraph alone" with scenarios {
       `      1  "reviewed" -> Reviewed-by`,
       signed_row,
       one_id_dropped,
+      still_has_id(1),
     ],
   )
 }
@@ -345,7 +348,11 @@ test "--drop may be repeated, and takes every case and spelling" with scenarios 
 test "--drop doesn't change which lines are trailers" with scenarios {
   file = from_ann("Words.\n\nChange-Id: I1\n[ann: fixed a typo]\nsigned off by: {ann}\n{diff}\n")
     + from_ann("Words.\n\nChange-Id:I2\nsigned off by: {ann}\n{diff}")
-  expect_run("--drop Change-Id", file, file, ["2 messages, 0 changed"])
+  expect_run("--drop Change-Id", file, file, [
+    "2 messages, 0 changed",
+    still_has_id(1),
+    still_has_id(2),
+  ])
 }
 
 test "--drop names a message that keeps its key, as beside a cherry-pick's note" with scenarios {
@@ -369,10 +376,7 @@ test "--drop names a message that has its key in an encoded attachment" with sce
     "Content-Type: multipart/mixed; boundary=\"b\"\n",
   )
 
-  expect_run("--drop change-id", file, file, [
-    "1 message, 0 changed",
-    `Message 1 still has "Change-Id"`,
-  ])
+  expect_run("--drop change-id", file, file, ["1 message, 0 changed", still_has_id(1)])
 }
 
 test "--drop keeps the blank lines around a paragraph that had nothing else" with scenarios {
@@ -410,7 +414,12 @@ test "--drop comes before --gather, and keeps a dropped key from being gathered"
     "--gather --drop Change-Id --drop Tested-by",
     from_ann("Words.\n\nSigned-off-by: {ann}\nChange-Id: I1\n{diff}", id) + answer,
     from_ann("Words.\n\nSigned-off-by: {ann}\nReviewed-by: {bob}\n{diff}", id) + answer,
-    ["2 messages, 1 changed", one_id_dropped, "Message 2: Reviewed-by added to message 1"],
+    [
+      "2 messages, 1 changed",
+      one_id_dropped,
+      `Message 2 still has "tested"`,
+      "Message 2: Reviewed-by added to message 1",
+    ],
   )
 }
 
@@ -429,6 +438,7 @@ test "--drop skips a mail that relies on its Content-Length" with scenarios {
       one_id_dropped,
       "Skipped message 1: its size can't change, "
         + "since it has From lines that need its Content-Length",
+      still_has_id(1),
     ],
   )
 }

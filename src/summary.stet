@@ -5,6 +5,9 @@ import ./mail
 
 data Skipped { message_number: Int, obstacle: mail.Obstacle }
 
+// A message that comes out with a key to drop, and the first such key.
+pub data Leftover { message_number: Int, spelling: List<u8> }
+
 // What became of a line in a reply.
 pub type Outcome =
   | added(key: Text, patch_number: Int)
@@ -25,6 +28,7 @@ pub type Summary {
   unknown: Map<List<u8>, Int> = Map(),
   growths: Map<Int, Int> = Map(),  // in bytes, by the number of a message with a Content-Length
   skipped: List<Skipped> = [],
+  pub leftovers: List<Leftover> = [],
   gathered: List<Gathered> = [],
 }
 
@@ -105,6 +109,10 @@ pub fn Summary.report(self) -> Text {
     lines.push(
       "Content-Length is now out of date in {stale_lengths.with_noun("message", "messages")}"
     )
+  }
+
+  for it in @leftovers {
+    lines.push("Message {it.message_number} still has {quoted(it.spelling)}")
   }
 
   for it in @gathered {

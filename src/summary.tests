@@ -70,6 +70,7 @@ test "what was gathered comes last, and no message is counted twice" {
     summary.add_growth(number, growth)
   }
 
+  summary.leftovers.push(Leftover { message_number: 9, spelling: "Change-Id".bytes })
   summary.add_outcome(4, :added("Acked-by", 1))
   summary.add_outcome(5, :added("Reviewed-by", 2))
   summary.add_outcome(6, :not_own("Acked-by"))
@@ -81,6 +82,7 @@ test "what was gathered comes last, and no message is counted twice" {
     Keys changed:
           1  "acked" -> Acked-by
     Content-Length is now out of date in 1 message
+    Message 9 still has "Change-Id"
     Message 4: Acked-by added to message 1
     Message 5: Reviewed-by added to message 2
     Message 6: Acked-by not added: it isn't the sender's own

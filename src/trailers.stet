@@ -142,7 +142,7 @@ pub data Scan {
 // `size` counts the bytes before the colon, including any blanks after the spelling.
 data Key { size: Size, spelling: [u8], canonical: Str? }
 
-fn is_indented(line: [u8]) -> Bool { line.first() is some(' ' | '\t') }
+pub fn is_indented(line: [u8]) -> Bool { line.first() is some(' ' | '\t') }
 
 // Returns none if the line isn't a trailer.
 fn read_key(line: [u8], aliases: Aliases) -> Key? {

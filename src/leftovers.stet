@@ -1,0 +1,41 @@
+// The keys to drop that a mail still has, as it may anywhere but in a final paragraph of trailers.
+import ./aliases { Aliases }
+import ./mail
+import ./trailers
+
+// Whether a line begins with a key to drop, any blanks and a colon. It needn't be a trailer.
+spec fn is_leftover(line: [u8], aliases: Aliases) -> Bool {
+  line.has(':') and not trailers.is_continuation(line) and aliases.drops(trailers.spelling_of(line))
+}
+
+// Whether any part of a mail that can be decoded has such a line.
+pub spec fn has_any(message: [u8], aliases: Aliases) -> Bool {
+  opaque
+
+  any text in mail.read_texts(message) {
+    any line in text.lines() { is_leftover(line, aliases) }
+  }
+}
+
+fn key_of(line: [u8], aliases: Aliases) -> [u8]? {
+  from line
+  claim (result is not none) == is_leftover(line, aliases)
+
+  if trailers.is_indented(line) { return none }
+  spelling = line[..try line.find(':')].trim_end()
+  if aliases.is_dropped(spelling) { spelling } else { none }
+}
+
+// Returns the first such key in a mail, as it's spelled.
+pub fn first_key(message: [u8], aliases: Aliases) -> List<u8>? {
+  claim (result is not none) == has_any(message, aliases)
+
+  if aliases.drops_nothing() { return none }
+  for text in mail.read_texts(message) {
+    for line in text.lines() {
+      if key_of(line, aliases) is some(key) { return copy key }
+    }
+  }
+
+  none
+}
