@@ -349,11 +349,12 @@ fn expect_gathering_is_safe(pieces: [Piece], known: Aliases) {
   line = "Acked-by: <bob@x>"
   answer = "{separator}From: bob@x\nSubject: Re:\nIn-Reply-To: <p>\n\n{line}\n"
   file = "{answer}{separator}Message-ID: <p>\n" + pieces.map(piece => piece.text).join("")
-  once = gather.normalize(file, known).bytes catch MergeError(_) {
+  Normalized { bytes: once, summary } = gather.normalize(file, known) catch MergeError(_) {
     expect pieces.has(:length)
     return
   }
 
+  expect summary.leftovers == find_leftovers(split(once), known)
   expect gather.normalize(once, known).bytes == once
   without_line = decoded_texts(once[answer.size..], known).map(text => {
     text.map(it => it.replace("\r\n{line}", "").replace("\n{line}", ""))

@@ -36,3 +36,13 @@ check_dropping() {
 
 check_dropping 50000 5
 check_dropping 1 500000
+
+# Beside a line of prose, a key to drop stays, and each message is named once.
+check_leftovers() {
+  mailbox "$1" "$2" 'Key-%d' 40 | awk '/^---$/ { print "Old-Id: 1\nThanks" } { print }' > in
+  "$PROGRAM" --drop old-id aliases in 2> summary | cmp - in
+  [ "$(grep -c '^Message [0-9]* still has "Old-Id"$' summary)" = "$1" ]
+}
+
+check_leftovers 50000 5
+check_leftovers 1 500000

@@ -6,7 +6,7 @@ set -eu
 echo 'acked = Acked-by' > aliases
 
 # Prints a patch of 1 MB whose last trailer is $2, and replies in the shape $1. Each has another
-# sender. If $3 is 1, the patch has all their trailers.
+# sender. If $3 is 1, the patch has all their trailers. In the shape "diff", the first has a patch.
 mailbox() {
   awk -v shape="$1" -v last="$2" -v gathered="$3" 'BEGIN {
     replies = 100000
@@ -16,12 +16,13 @@ mailbox() {
     print "---"
     for (n = 0; n < 25000; n++) print "+a line that the patch adds to the file"
     for (n = 1; n <= replies; n++) {
-      if (shape == "down") parent = n - 1
+      if (shape == "down" || shape == "diff") parent = n - 1
       if (shape == "up") parent = (n + 1) % (replies + 1)
       if (shape == "circle") parent = n % replies + 1
       if (shape == "wide") parent = 0
       printf "\n%sFrom: %d@x\nSubject: Re: x\nMessage-ID: <%d>\n", separator, n, n
       printf "In-Reply-To: <%d>\n\nacked: <%d@x>\nThanks\n", parent, n
+      if (shape == "diff" && n == 1) print "diff -u a b"
     }
   }'
 }
@@ -41,3 +42,4 @@ check up 'Cc: A' 1 'added to message 1'
 check wide 'Cc: A' 1 'added to message 1'
 check circle 'Cc: A' 0 'not added: it answers no patch'
 check down 'From - to: A' 0 "not added: message 1 can't take it"
+check diff 'Cc: A' 0 'not added: message 2 has a patch of its own'
