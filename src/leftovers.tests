@@ -21,3 +21,9 @@ test "a key is found below any number of attached mails" {
   wrapper = "Content-Type: message/rfc822\nContent-Transfer-Encoding: {encoding}\n\n"
   expect found("{wrapper.repeat(each(1, 99, 100, 101, 1000))}\nId: 1\n") == "Id"
 }
+
+test "the first key is the one in the earliest part, even inside an attached mail" {
+  attached = "Content-Type: message/rfc822\nContent-Transfer-Encoding: quoted-printable\n\n\nID: 1"
+  parts = "--b\n\nA note\n--b\n{attached}\n--b\n\nid: 2\n--b--\n"
+  expect found("Content-Type: multipart/mixed; boundary=b\n\n{parts}") == "ID"
+}

@@ -427,31 +427,42 @@ pub fn add_lines(mail: [u8], new_lines: [List<u8>]) -> List<u8> {
 
 // ## Every part
 
-// `depth` is how many more levels of parts may be read below this one.
-fn add_texts(edit texts: List<List<u8>>, part: mime.Part, depth: Int) {
-  for inner in part.parts { add_texts(edit texts, inner, depth - 1) }
+// A `depth` is how many more levels of parts may be read.
+type Piece = text(List<u8>) | mail(bytes: List<u8>, depth: Int)
+
+// Pushes this part's pieces last first, so that they're popped in order.
+fn push_pieces(edit stack: List<Piece>, part: mime.Part, depth: Int) {
+  for inner in reverse part.parts { push_pieces(edit stack, inner, depth - 1) }
   if not part.parts.is_empty() { return }
-  text = decode(part.body, read_encoding(part)) catch _ { return }
+  body = decode(part.body, read_encoding(part)) catch _ { return }
 
   // extra/mime doesn't look inside an attached mail that's encoded.
   if depth > 0 and part.headers.content_type() is "message/rfc822" | "message/global" {
-    add_mail_texts(edit texts, text, depth - 1)
+    stack.push(:mail(body, depth - 1))
   } else if read_format(part).wrapping is some(wrapping) {
-    texts.push(flowed.unwrap(text, wrapping))
+    stack.push(:text(flowed.unwrap(body, wrapping)))
   } else {
-    texts.push(text)
+    stack.push(:text(body))
   }
 }
 
-fn add_mail_texts(edit texts: List<List<u8>>, mail: [u8], depth: Int) {
+fn push_mail(edit stack: List<Piece>, mail: [u8], depth: Int) {
   (root, _) = mime.parse(below_old_separators(mail), mime.Limits { ..no_limits, max_depth: depth })
-  add_texts(edit texts, root, depth)
+  push_pieces(edit stack, root, depth)
 }
 
 // Returns the decoded, unwrapped body of each part that can be decoded, in order and of any type.
 // An attached mail gives its own parts, so no header is among them.
 pub fn read_texts(mail: [u8]) -> List<List<u8>> {
-  var texts = List<List<u8>>()
-  add_mail_texts(edit texts, mail, no_limits.max_depth)
+  // Recursion would hold a decoded copy of each attached mail until all inside it had been read.
+  var texts = List<List<u8>>(), stack = List<Piece>()
+  push_mail(edit stack, mail, no_limits.max_depth)
+  while stack.pop() is some(piece) {
+    match take piece {
+      :text(text) => texts.push(text)
+      :mail(bytes, depth) => push_mail(edit stack, bytes, depth)
+    }
+  }
+
   texts
 }
