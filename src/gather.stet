@@ -29,12 +29,14 @@ spec fn lacks(entry: [u8], offer: Offer, aliases: Aliases) -> Bool {
     and not offers.is_held(offer, paragraph, aliases)
 }
 
-// Whether `written` is the entry with a line for each of these offers, all of which it lacked.
+// Whether `written` is the entry with a line for each of these offers. It lacked them all, and none
+// has a control character but tabs.
 spec fn gains(entry: [u8], taken: [Offer], written: [u8], aliases: Aliases) -> Bool {
   opaque
 
   mailbox.is_extended(entry, taken.map(offer => offer.spelled()), written)
     and (every offer in taken { lacks(entry, offer, aliases) })
+    and (every offer in taken { offers.is_free_of_controls(offer.value) })
     and every later in 0..taken.size {
       every earlier in 0..later {
         taken[earlier].key != taken[later].key or taken[earlier].address != taken[later].address
