@@ -25,8 +25,9 @@ malformed table or mailbox, or one whose messages would merge, 2 for wrong argum
 unreadable file, and 3 if it couldn't write.
 The mailbox is held in memory: 1 GB of patches takes about 2 GB, and about three seconds. Time
 grows in step with size, whatever the Content-Lengths say. Each part of a multipart mail takes some
-350 bytes more while that mail is read. With `--gather`, 1 GB of patches and replies takes about
-3 GB and ten seconds, and each offer to a cover letter is judged once for each of its patches.
+350 bytes more while that mail is read. `--drop` adds a second or two for each GB. With `--gather`,
+1 GB of patches and replies takes about 3 GB and ten seconds, and each offer to a cover letter is
+judged once for each of its patches.
 
 ## The alias table
 
@@ -38,8 +39,8 @@ grows in step with size, whatever the Content-Lengths say. Each part of a multip
 
 Case is ignored. A canonical key is always a spelling of itself, and a table that gives one spelling
 two meanings is refused. A comment needs a line of its own, so a table is also refused if a
-canonical key has a space, then `#`, then anything more. `Bug #` is a good key. It's refused too if any
-key has a control character, or a canonical key has any whitespace but plain spaces, such as a
+canonical key has a space, then `#`, then anything more. `Bug #` is a good key. It's refused too if
+any key has a control character, or a canonical key has any whitespace but plain spaces, such as a
 no-break space at the end of its line.
 
 ## What it changes
@@ -186,8 +187,8 @@ The proofs also rely on the claims of Stet's libraries, and say nothing of a run
 **The table,** if it's accepted:
 - Each line's spelling gets that line's key, in any case, and the table knows nothing else. Taking a
   line apart at its `=`, and which tables are refused, are only tested.
-- A canonical key means itself, and has no comment, colon, line break or other ASCII control
-  character.
+- A canonical key means itself, and has no comment, colon or control character, and no whitespace
+  but plain spaces.
 
 **The keys to drop** are just those that `--drop` names, in any case, and the other spellings of
 their canonical keys. Naming one doesn't change what the table knows. Without `--drop` there are
@@ -197,7 +198,8 @@ none.
 - The commit message begins and ends at the lines that NOTES.md says it does.
 - If every line of its final paragraph is a trailer or a continuation below one, by the rules in
   NOTES.md, each trailer there with a key to drop goes whole, with its continuations, and every
-  other known key there gets its canonical form. Otherwise nothing changes.
+  other known key there gets its canonical form. Otherwise nothing changes. Which characters outside
+  ASCII are letters, marks and digits is only tested, on every one.
 - Nothing else changes: not the text above that paragraph, another trailer's value or
   continuations, a blank line or the patch.
 - A second run changes nothing. If a trailer is dropped, that's checked on every run, and the mail
@@ -215,21 +217,27 @@ none.
   line, and is normalized unless it's skipped. A file with no message is copied.
 - A second run that succeeds finds as many messages, and changes nothing.
 - It's only refused if it isn't an mbox, or if the output would be split into other messages.
+- The messages that are listed for the summary as still having a key to drop are just those, skipped
+  or not, that come out with such a line in a decoded part. Finding and decoding the parts, which
+  key is given, and printing the list are only tested.
 
 **Gathering,** which is done to the normalized mailbox:
 - Each message is written once and in order, either as it was or with lines added at the end of its
   final paragraph. The rest of its decoded text, and the bytes around that, are kept.
-- Each added line is the first line of a trailer in a reply, under its canonical key. That key ends
-  in `-by`, and isn't `Signed-off-by` or one to drop.
+- Each added line is a trailer in a reply, under its canonical key. That key ends in `-by`, and
+  isn't `Signed-off-by` or one to drop. The trailer had no continuation, and its value has no
+  control character but tabs.
 - The line's first `<address>` is the one that the reply is from. The name beside it isn't checked.
 - The line goes only to the reply's nearest ancestor that isn't a reply. If that's a cover letter,
-  it goes only to messages whose parent is that letter. Replies and cover letters gain nothing.
-- The final paragraph that gains it was all trailers, and none had that key and address on its first
-  line. No key and address is added twice.
+  it goes only to messages whose parent is that letter, and that have its version. Replies and cover
+  letters gain nothing.
+- Neither that reply, nor any between it and that ancestor, has a patch of its own.
+- The final paragraph that gains it was all trailers, and none had that key and address, even with
+  the address on a continuation. No key and address is added twice.
 
-These rules take as given what was read from each mail: its subject, ids, sender and text. That
-reading is only tested. So is that an offer does get added, and that a skipped mail neither gives
-nor gains one.
+These rules take as given what was read from each mail: its subject, version, ids, sender and text,
+whether a reply has a patch, and the address in a patch's trailer. That reading is only tested. So
+is that an offer does get added, and that a skipped mail neither gives nor gains one.
 
 **The command** prints or saves just the normalized form of the mailbox that it read, or with
 `--gather` the gathered form, once, and writes no file without `--in-place`. That it uses the table
@@ -259,7 +267,7 @@ By examples, against a model, with damaged and rearranged input, and with `git a
 - For `--gather`, which messages are patches, where a reply's offers may lie, that a patch takes the
   offers that it can, in order and with its own line ending, and that a second run changes nothing.
 - The summary. Finding a text's dropped and unknown keys is proved, but not collecting or printing
-  them.
+  them. With `--gather`, it's only tested that each message with a key to drop is named.
 - That quoted-printable stays within 76 bytes a line, and that base64 keeps its width.
 - Which KEYs are refused, and the exit codes.
 - That `--in-place` leaves the old file or the new one after a crash or a failing disk.
