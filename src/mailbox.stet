@@ -212,6 +212,7 @@ fn find_leftovers(entries: [[u8]], aliases: Aliases) -> List<Leftover> {
 
   var named = List<Leftover>()
   for index, entry in entries {
+    // The list is right for the entries so far, and has none of the later ones.
     invariant names_all(named, entries[..index], aliases)
     invariant every it in named { it.message_number <= index }
 

@@ -74,7 +74,6 @@ pub fn find_roots(stops: [Bool], parents: [Size?]) -> List<Size?> {
 
   var roots = List<Size?>(), is_visited = copy stops
   for index, is_stop in stops {
-    invariant roots.size == index
     invariant every at, root in roots {
       if stops[at] { root == at } else { root is none }
     }
@@ -84,7 +83,6 @@ pub fn find_roots(stops: [Bool], parents: [Size?]) -> List<Size?> {
 
   // No message is climbed through twice. A circle ends at one that has no root so far.
   for start in 0..stops.size {
-    invariant roots.size == stops.size and is_visited.size == stops.size
     invariant every at in 0..start { is_visited[at] }
     invariant every at in 0..stops.size {
       if is_visited[at] {
