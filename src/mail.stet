@@ -145,6 +145,11 @@ fn normalize_body(
     inner_header.stays(text, patch.normalize(text, aliases).bytes)
   }
 
+  claim if succeeds and encoding is :quoted_printable {
+    sent = quoted_printable.decode(body)
+    result.bytes == sent.apply_edits(patch.normalize(sent.text, aliases).scan.changes, newline)
+  }
+
   match encoding {
     :plain => normalize_text(body, format, aliases)
     :base64 => normalize_base64(body, newline, format, aliases)
