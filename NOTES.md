@@ -1,15 +1,5 @@
 # Notes
 
-## Open questions
-- **Does a reply with a patch also hold back the reviews of a new `[PATCH v2]` that's sent below
-  it?** Those are "below it in the thread" too, but they can only land on v2, which is what their
-  senders reviewed. So a message that isn't a reply is taken to begin a thread of its own, **and v2
-  gains its reviews.** The other choice is to report them, and add none.
-- **Should a patch refuse a value with a stray byte from 0x80 to 0x9f, which isn't UTF-8?** It's no
-  character by Unicode, **so the value is added.** But git stores such a byte as a control
-  character, so 0x9b can still begin a terminal's escape. Refusing it would also keep out unlabelled
-  Windows-1252 text with a curly quote.
-
 ## Rules that must always hold
 1. Everything above a message's final paragraph stays byte for byte as it was, and so does the patch
    below it.
@@ -31,9 +21,10 @@
 12. The summary names every message that keeps a line with a key to drop.
 
 ## Other rules
-- A commit message ends where `git am` ends it: at the first line that is `---`, or begins with
-  `--- FILE`, `diff -` or `Index: `. If there's none, it ends at the first `-- ` signature line. The
-  subject and the other header fields are never trailers. Nor are any `From:`, `Subject:` and
+- A commit message ends at the first line that is `---` and any whitespace, or begins with
+  `--- FILE`, `diff -` or `Index: `. If there's none, it ends at the first `-- ` signature line. A
+  form feed counts as whitespace here, though it doesn't for `git am`.
+- The subject and the other header fields are never trailers. Nor are any `From:`, `Subject:` and
   `Date:` lines that begin the text, which `git am` takes for the commit's own.
 - A line of only whitespace is blank. A continuation begins with a space or a tab.
 - `[name: note]` and `(cherry picked from …)` aren't trailers, so their paragraph is left alone, and
@@ -135,7 +126,8 @@
   quoted name or a comment doesn't count. A reply with two From fields has no offer of its own.
 - A reply, skipped or not, has a patch of its own if any decodable part has a line that begins with
   `diff -` or `+++ `. No offer in it, or in the chain of replies below it, is added, and the summary
-  names the nearest such reply.
+  names the nearest such reply. A message that isn't a reply begins its own thread, so a new version
+  below a reply with a patch gains its own reviews.
 - An offer that has a continuation isn't added either. Neither kind keeps a later offer out.
 - The sender's own offers go at the end of each answered patch's final paragraph, in mailbox order,
   as the canonical key, a colon, a space, and the rest of that one line without its outer blanks.
@@ -145,7 +137,8 @@
   It has no trailers then, so every offer to it is reported.
 - A patch can't take a value that isn't ASCII if either mail names a character set other than UTF-8,
   or such a key if it names one itself. Nor can it take a value with one of Unicode's control
-  characters other than a tab, which rules out ISO-2022-JP's escapes. It still takes the others.
+  characters other than a tab, which rules out ISO-2022-JP's escapes. A stray byte from 0x80 to 0x9f,
+  which isn't UTF-8, is no control character, so its value is added. It still takes the others.
 - Those others are added together. The patch takes none of them if they'd be misread, as below a
   flowed line that ends with a space, or would cause something that gets a mail skipped, such as
   resizing one that relies on its Content-Length.
