@@ -1,35 +1,5 @@
 import codec
-
-const alias_file = """
-  signed off by = Signed-off-by
-  reviewed by = Reviewed-by
-  acked = Acked-by
-  tested = Tested-by
-  Cc = Cc
-  """
-
-const ann = "Ann <ann@x.example>"
-const bob = "Bob <bob@x.example>"
-const cy = "Cy <cy@x.example>"
-const signed = "Signed-off-by: {ann}\n"
-
-fn entry(from: Str, subject: Str, id: Str, parent: Str?, text: Str, fields: Str = "") -> Text {
-  in_reply_to = if parent is some(it) { "In-Reply-To: <{it}@x.example>\n" } else { "" }
-  "From 1234 Mon Sep 17 00:00:00 2001\nFrom: {from}\nSubject: {subject}\n"
-    + "Message-ID: <{id}@x.example>\n{in_reply_to}{fields}\n{text}\n"
-}
-
-fn patch_text(paragraph: Str) -> Text {
-  "Why.\n\n{paragraph}---\ndiff --git a/f b/f\n+acked: in the patch\n"
-}
-
-fn patch_mail(id: Str, paragraph: Str, parent: Str? = none, fields: Str = "") -> Text {
-  entry(ann, "[PATCH] One", id, parent, patch_text(paragraph), fields)
-}
-
-fn reply(from: Str, id: Str, parent: Str, text: Str, fields: Str = "") -> Text {
-  entry(from, "Re: [PATCH] One", id, parent, text, fields)
-}
+import ./samples { alias_file, ann, bob, cy, entry, patch_mail, patch_text, reply, signed }
 
 fn expect_gathered(file: Str, expected: Str, report: [Str], dropped: [Text] = []) {
   known = aliases.parse(alias_file).dropping(dropped)
@@ -108,11 +78,11 @@ test "a new version that's sent below such a reply still gets its own reviews" {
 }
 
 test "a patch never gains a trailer that it has, and nothing is said of one" {
-  answers = reply("bob@X.example", "r1", "p1", "Acked-by: {bob}\nTested-by: {bob}\n")
+  answers = reply("bob@E.org", "r1", "p1", "Acked-by: {bob}\nTested-by: {bob}\n")
     + reply(bob, "r2", "p1", "Tested-by: {bob} # again\n")
   expect_gathered(
-    patch_mail("p1", "{signed}acked: Robert <BOB@x.example>\n") + answers,
-    patch_mail("p1", "{signed}Acked-by: Robert <BOB@x.example>\nTested-by: {bob}\n") + answers,
+    patch_mail("p1", "{signed}acked: Robert <BOB@e.org>\n") + answers,
+    patch_mail("p1", "{signed}Acked-by: Robert <BOB@e.org>\nTested-by: {bob}\n") + answers,
     [
       "3 messages, 1 changed\nKeys changed:\n      1  \"acked\" -> Acked-by",
       "Message 2: Tested-by added to message 1",
@@ -121,7 +91,7 @@ test "a patch never gains a trailer that it has, and nothing is said of one" {
 }
 
 test "nor one that it has with the address on a continuation" {
-  file = patch_mail("p1", "{signed}Reviewed-by: Bob\n  <BOB@x.example>\n")
+  file = patch_mail("p1", "{signed}Reviewed-by: Bob\n  <BOB@e.org>\n")
     + reply(bob, "r1", "p1", "Reviewed-by: {bob}\n")
   expect_gathered(file, file, ["2 messages, 0 changed"])
 }
@@ -169,7 +139,7 @@ test "a patch is still normalized, and takes the offers that it can" {
   latin_1 =
     "Content-Type: text/plain; charset=iso-8859-1\nContent-Transfer-Encoding: quoted-printable\n"
   answers = reply(cy, "r1", "p1", "Acked-by: {cy}\n")
-    + reply(bob, "r2", "p2", "Acked-by: B=F6b <bob@x.example>\nTested-by: {bob}\n", latin_1)
+    + reply(bob, "r2", "p2", "Acked-by: B=F6b <bob@e.org>\nTested-by: {bob}\n", latin_1)
   expect_gathered(
     picked + patch_mail("p2", "signed off by: {ann}\n") + answers,
     picked + patch_mail("p2", "{signed}Tested-by: {bob}\n") + answers,
@@ -206,18 +176,18 @@ test "a patch can't take a value with a terminal's escapes, but can take one wit
 
 test "a reply may be encoded and come first, and the line gets the patch's ending" {
   answer = entry(
-    "=?UTF-8?q?J=C3=B6?= <jo@x.example>",
+    "=?UTF-8?q?J=C3=B6?= <jo@e.org>",
     "=?UTF-8?q?Re=3A_=5BPATCH=5D_One?=",
     "r1",
     "p1",
-    codec.base64("reviewed by: Jö <jo@x.example>\n\nThanks\n") + "\n",
+    codec.base64("reviewed by: Jö <jo@e.org>\n\nThanks\n") + "\n",
     "Content-Type: text/plain; charset=UTF-8\nContent-Transfer-Encoding: base64\n",
   )
 
-  paragraph = "{signed}Cc: Cy\n  <cy@x.example>\n"
+  paragraph = "{signed}Cc: Cy\n  <cy@e.org>\n"
   expect_gathered(
     answer + patch_mail("p1", paragraph).replace("\n", "\r\n"),
-    answer + patch_mail("p1", "{paragraph}Reviewed-by: Jö <jo@x.example>\n").replace("\n", "\r\n"),
+    answer + patch_mail("p1", "{paragraph}Reviewed-by: Jö <jo@e.org>\n").replace("\n", "\r\n"),
     ["2 messages, 1 changed", "Message 1: Reviewed-by added to message 2"],
   )
 }

@@ -1,3 +1,5 @@
+import ./samples { multipart }
+
 fn found(message: Str, key: Text = "Id") -> Text? {
   first_key(message, aliases.parse("").dropping([key]))?.utf8_lossy()
 }
@@ -24,6 +26,5 @@ test "a key is found below any number of attached mails" {
 
 test "the first key is the one in the earliest part, even inside an attached mail" {
   attached = "Content-Type: message/rfc822\nContent-Transfer-Encoding: quoted-printable\n\n\nID: 1"
-  parts = "--b\n\nA note\n--b\n{attached}\n--b\n\nid: 2\n--b--\n"
-  expect found("Content-Type: multipart/mixed; boundary=b\n\n{parts}") == "ID"
+  expect found(multipart("b", ["\nA note", attached, "\nid: 2"])) == "ID"
 }

@@ -1,3 +1,5 @@
+import ./samples { multipart }
+
 fn run(mail: [u8]) -> Normalized { normalize(mail, aliases.parse("acked = Acked-by")) }
 
 fn normalized(mail: Str) -> Text { run(mail).bytes.utf8_lossy() }
@@ -36,15 +38,14 @@ test "text that isn't UTF-8 is kept" {
     == concat(["\n", [0xe9], "\n\nAcked-by: ", [0xff]])
 }
 
-fn multipart(boundary: Str, first: Str) -> Text {
-  "Content-Type: multipart/mixed; boundary={boundary}\n\nacked: preamble\n"
-    + "--{boundary}\n{first}\n--{boundary}\n\nacked: second\n--{boundary}--\n"
+fn as_first_part(boundary: Str, first: Text) -> Text {
+  multipart(boundary, [first, "\nacked: second"], preamble: "acked: preamble\n")
 }
 
 test "only the first part of a multipart is normalized" {
-  expect normalized(multipart("a", "\nacked: A")) == multipart("a", "\nAcked-by: A")
-  expect normalized(multipart("a", multipart("b", "\nacked: A")))
-    == multipart("a", multipart("b", "\nAcked-by: A"))
+  expect normalized(as_first_part("a", "\nacked: A")) == as_first_part("a", "\nAcked-by: A")
+  expect normalized(as_first_part("a", as_first_part("b", "\nacked: A")))
+    == as_first_part("a", as_first_part("b", "\nAcked-by: A"))
 }
 
 test "a patch's own content type counts as text" {
@@ -211,11 +212,11 @@ test "a line is added in the mail's own encoding and line ending" {
 
 test "a line is added to a first part that has no last line ending" {
   newline = each("\n", "\r\n")
-  expect with_line(multipart("a", "\na: B").replace("\n", newline))
-    == multipart("a", "\na: B\nAcked-by: Jö").replace("\n", newline)
+  expect with_line(as_first_part("a", "\na: B").replace("\n", newline))
+    == as_first_part("a", "\na: B\nAcked-by: Jö").replace("\n", newline)
   (last, soft_break) = (each("B", "=42"), each("", "=", "=\n"))
-  expect with_line(multipart("a", "{quoted_header}a: {last}{soft_break}"))
-    == multipart("a", "{quoted_header}a: {last}\nAcked-by: J=C3=B6{soft_break}")
+  expect with_line(as_first_part("a", "{quoted_header}a: {last}{soft_break}"))
+    == as_first_part("a", "{quoted_header}a: {last}\nAcked-by: J=C3=B6{soft_break}")
 }
 
 fn decoded_by_mime(mail: Str) -> List<u8> {
@@ -262,9 +263,9 @@ test "a heading is read below a quoted separator line" {
 test "a patch may be in the text, or in a part of its own" {
   (mail, expected) = each(
     ("\na: B\n---\n", true),
-    (multipart("a", "\na: B\n--a\n\ndiff --git a/f b/f"), true),
+    (as_first_part("a", "\na: B\n--a\n\ndiff --git a/f b/f"), true),
     ("\na: B\n-- \nAnn\n", false),
-    (multipart("a", "\na: B"), false),
+    (as_first_part("a", "\na: B"), false),
   )
 
   expect has_patch(mail, read_body(mail)) == expected
@@ -296,7 +297,8 @@ test "a dropped key is reported as that alone, and its canonical form needn't be
 test "a first part may lose its last line, or all of its text" {
   above = each("", "Fix\n\n", "Odd: A\n")
   header = each("\n", quoted_header)
-  expect without_id(multipart("a", "{header}{above}Id: 1")) == multipart("a", header + above)
+  expect without_id(as_first_part("a", "{header}{above}Id: 1"))
+    == as_first_part("a", header + above)
 }
 
 test "a commit message may be left blank, or with just its header fields" {
@@ -310,7 +312,7 @@ test "a trailer isn't dropped if the line below would become a field or a bounda
     "Subject: x\n\nFrom: A\nId: 1\nSubject: y\n---\n",
     "Subject: x\nOld id: 1\nOdd: A\n",
     "Subject: x\nOld id: 1\n\n---\n",
-    multipart("-", "{quoted_header}Id: 1=0A---"),
+    as_first_part("-", "{quoted_header}Id: 1=0A---"),
   )
 
   expect run_dropping(mail) fails :misread_dropping

@@ -1,7 +1,6 @@
 import codec
 import ./gather
-
-const separator = "From 1234abc Mon Sep 17 00:00:00 2001\n"
+import ./samples { diff, multipart, patch_mail, separator, with_length }
 
 fn run(file: [u8]) -> Normalized { normalize(file, aliases.parse("acked = Acked-by")) }
 
@@ -27,11 +26,6 @@ test "a file that isn't a mailbox is refused" {
   expect run("Subject: x\n\nacked: A\n") fails mbox.FormatError {}
 }
 
-fn patch_mail(message: Str) -> Text {
-  "{separator}From: Ann <ann@example.org>\nSubject: [PATCH] one\n\n{message}---\n"
-    + "diff --git a/f b/f\n--- a/f\n+++ b/f\n@@ -1 +1 @@\n-a\n+b\n\n"
-}
-
 const two_keys = "acked = Acked-by\ntested = Tested-by\n"
 
 test "a line of prose that begins with From doesn't split a mail" {
@@ -42,13 +36,13 @@ test "a line of prose that begins with From doesn't split a mail" {
   )
 
   above = "tested: on arm only\n\n{prose}\n\n"
-  output = normalize(patch_mail("{above}acked: B\n"), aliases.parse(two_keys))
-  expect output.bytes == patch_mail("{above}Acked-by: B\n").bytes
+  output = normalize(patch_mail("p1", "{above}acked: B\n"), aliases.parse(two_keys))
+  expect output.bytes == patch_mail("p1", "{above}Acked-by: B\n").bytes
   expect output.summary.report().starts_with("1 message, 1 changed\n")
 }
 
 test "such a line may be the final paragraph" {
-  file = patch_mail("Flip the sign.\n\nacked: not yet\n\nFrom - to +\n")
+  file = patch_mail("p1", "Flip the sign.\n\nacked: not yet\n\nFrom - to +\n")
   expect normalized(file) == file
 }
 
@@ -73,11 +67,9 @@ test "a message that can't be read is copied and reported, and the next is norma
 }
 
 fn with_attachment(note: Str, fields: Str, attached: Str) -> Text {
-  "{separator}Subject: [PATCH] two\nContent-Type: multipart/mixed; boundary=\"BB\"\n\n"
-    + "--BB\nContent-Type: text/plain\n\n{note}\n--BB\n{fields}\n\n{attached}\n--BB--\n\n"
+  parts = ["Content-Type: text/plain\n\n{note}", "{fields}\n\n{attached}"]
+  "{separator}Subject: [PATCH] two\n{multipart("b", parts)}\n"
 }
-
-const diff = "diff --git a/f b/f\n--- a/f\n+++ b/f\n@@ -1 +1 @@\n-a\n+b\n"
 
 const attached_patch =
   "From: Ann <ann@example.org>\nSubject: two\n\nFix it.\n\nacked: B\n---\n{diff}"
@@ -97,8 +89,8 @@ test "a mail whose patch is attached is copied and reported, with none of its ke
     ),
   )
 
-  output = normalize(patch_mail("acked: B\n") + attached, aliases.parse(two_keys))
-  expect output.bytes == (patch_mail("Acked-by: B\n") + attached).bytes
+  output = normalize(patch_mail("p1", "acked: B\n") + attached, aliases.parse(two_keys))
+  expect output.bytes == (patch_mail("p1", "Acked-by: B\n") + attached).bytes
   expect output.summary.report()
     == "2 messages, 1 changed\nKeys changed:\n      1  \"acked\" -> Acked-by\n"
       + "Skipped message 2: its patch is an attachment"
@@ -110,7 +102,7 @@ test "an attached patch's separator line begins a message, unless it's quoted" {
   expect report == "1 message, 0 changed\nSkipped message 1: its patch is an attachment"
 
   file = with_attachment("See\n", "Subject: x", separator + attached_patch)
-  expect normalized(file) == file.replace("acked:", "Acked-by:")
+  expect normalized(file) == file.replace("acked: B", "Acked-by: B")
 }
 
 test "a bare diff or HTML in a later part isn't an attached patch" {
@@ -128,8 +120,6 @@ test "a separator may lie across two chunks" {
   expect normalized("{separator}\n{padding}\n\nacked: A\n\n{separator}\nacked: B\n")
     == "{separator}\n{padding}\n\nAcked-by: A\n\n{separator}\nAcked-by: B\n"
 }
-
-fn with_length(body: Str) -> Text { "{separator}Content-Length: {body.size}\n\n{body}\n" }
 
 test "Content-Length is kept as it was, and the summary says when it's out of date" {
   file = with_length("acked: A\n") + with_length("acked-by: B\n") + with_length("Odd: C\n")
@@ -332,7 +322,7 @@ test "an entry that needs its Content-Length gains no line" {
 }
 
 test "nor does one whose last trailer would become a separator" {
-  expect with_ack(patch_mail("Odd: A\nFrom - to: B\n")) is none
+  expect with_ack(patch_mail("p1", "Odd: A\nFrom - to: B\n")) is none
 }
 
 test "an entry that's skipped has no body to read" {
@@ -394,7 +384,11 @@ test "a message loses none if it needs its Content-Length, or a line would becom
   (file, obstacle, key) = each(
     (with_length("Fix\n\n{separator}\nId: 1\n"), mail.Obstacle.relies_on_length, "Id"),
     (with_length(">From here\n\nId: 1\n"), mail.Obstacle.relies_on_length, "Id"),
-    (patch_mail("From - to: A\nOld id: 1\nOdd: B\n"), mail.Obstacle.misread_dropping, "Old id"),
+    (
+      patch_mail("p1", "From - to: A\nOld id: 1\nOdd: B\n"),
+      mail.Obstacle.misread_dropping,
+      "Old id",
+    ),
   )
 
   output = run_dropping(file)
@@ -416,7 +410,7 @@ test "the next message still begins its line when quoted-printable loses its las
 }
 
 test "a message is skipped if dropping would leave a second run something to change" {
-  file = patch_mail("Fix\n\n{each("acked: A", "Id: 1")}\n\nId: 2\n")
+  file = patch_mail("p1", "Fix\n\n{each("acked: A", "Id: 1")}\n\nId: 2\n")
   output = run_dropping(file)
   expect output.bytes == file.bytes
   expect output.summary.report()

@@ -5,6 +5,7 @@ import smtp
 import ./aliases
 import ./mail as one_mail
 import ./mailbox
+import ./samples { separator }
 
 const alias_file =
   "signed off by = Signed-off-by\nsob = Signed-off-by\nacked = Acked-by\nAcked by me = Ack"
@@ -169,7 +170,7 @@ fn Mail.entry(self, lines: [Str]) -> Text {
   }
 
   header = "{@header.lines}Content-Transfer-Encoding: {name}\n"
-  entry = "From 1234abc Mon Sep 17 00:00:00 2001\n{header}\n{encoded}\n"
+  entry = "{separator}{header}\n{encoded}\n"
   if @has_crlf { entry.replace("\n", "\r\n") } else { entry }
 }
 

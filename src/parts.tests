@@ -5,6 +5,7 @@ import smtp
 import ./aliases
 import ./gather
 import ./mailbox
+import ./samples { multipart }
 
 table Content | has_patch: Bool | has_message: Bool | text: Str {
   nothing     | false           | false             | ""
@@ -46,12 +47,6 @@ fn part(content_type: Str, encoding: Encoding, text: Str) -> Text {
   }
 
   "Content-Type: {content_type}\nContent-Transfer-Encoding: {encoding.label}\n\n{body}"
-}
-
-fn multipart(boundary: Str, parts: [Text]) -> Text {
-  "Content-Type: multipart/mixed; boundary={boundary}\n\n"
-    + parts.map(it => "--{boundary}\n{it}\n").join("")
-    + "--{boundary}--\n"
 }
 
 // Where the later part lies.

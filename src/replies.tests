@@ -1,21 +1,19 @@
-fn entry(subject: Str, id: Str, parent: Str, text: Str = "") -> Text {
-  "From - \nFrom: bob@x\nSubject: {subject}\nMessage-ID: <{id}>\nIn-Reply-To: <{parent}>\n\n{text}"
-}
+import ./samples { alias_file, bob, cy, entry, reply }
 
 test "a patch gets the offers in reply to it and to its cover letter, in mailbox order" {
   entries = [
-    entry("Re: 1", "r", "p", "acked: 0 <bob@x>\nacked: <cy@x>\n"),
-    entry("[PATCH 0/2]", "c", "", "acked: <bob@x>\n"),
-    entry("[PATCH 1/2]", "p", "c"),
-    entry("[PATCH 2/2]", "q", "p"),
-    entry("[PATCH v2 0/2]", "d", "c"),
-    entry("Re: 0", "s", "c", "acked: 1 <bob@x>\n"),
-    entry("Re: 1", "t", "r", "acked: 2 <bob@x>\n"),
+    reply(bob, "r", "p", "acked: 0 {bob}\nacked: {cy}\n"),
+    entry(bob, "[PATCH 0/2]", "c", none, "acked: {bob}\n"),
+    entry(bob, "[PATCH 1/2]", "p", "c", ""),
+    entry(bob, "[PATCH 2/2]", "q", "p", ""),
+    entry(bob, "[PATCH v2 0/2]", "d", "c", ""),
+    reply(bob, "s", "c", "acked: 1 {bob}\n"),
+    reply(bob, "t", "r", "acked: 2 {bob}\n"),
   ]
 
-  found = read(entries.map(it => it.bytes), aliases.parse("acked = Acked-by"))
+  found = read(entries.map(it => it.bytes), aliases.parse(alias_file))
   expect found.remarks.map(remark => remark.reply) == [0, 0, 5, 6]
   expect found.offers_to(2).map(position => found.offer_at(position).value.utf8_lossy())
-    == ["0 <bob@x>", "1 <bob@x>", "2 <bob@x>"]
+    == ["0 {bob}", "1 {bob}", "2 {bob}"]
   expect found.offers_to(each(0, 1, 3, 4, 5, 6)).is_empty()
 }
