@@ -2,30 +2,13 @@
 import file_details
 import extra/mbox
 import server/scenarios { CommandResult, read_file, run_command, start_command, write_file }
-
-const alias_file = """
-  signed off by = Signed-off-by
-  Reviewed By = Reviewed-by
-  Acked = Acked-by
-  Tested-by = Tested-by
-  """
+import ./samples {
+  alias_file, ann, bob, cy, entry, multipart, patch_mail, patch_text, reply, separator, signed,
+  with_length,
+}
 
 fn mailbox_with(trailer_lines: Str) -> Text {
-  """
-    From 1234abc Mon Sep 17 00:00:00 2001
-    From: Ann <ann@example.org>
-    Subject: [PATCH] Fix the parser
-
-    Acked: in the middle of the message
-
-    {trailer_lines}
-    ---
-     a | 1 +
-
-    diff --git a/a b/a
-    +Acked: in the patch
-
-    """
+  patch_mail("p1", "Acked: in the middle of the message\n\n{trailer_lines}\n")
 }
 
 const before =
@@ -195,44 +178,27 @@ test "two runs at once act as if one ran after the other" with scenarios {
   })
 }
 
-const thread = """
-  From 1234 Mon Sep 17 00:00:00 2001
-  From: Ann <ann@x.example>
-  Subject: [PATCH] One
-  Message-ID: <p1@x.example>
-
-  Why.
-
-  signed off by: Ann <ann@x.example>
-  ---
-  diff --git a/f b/f
-  +acked: in the patch
-
-  From 1234 Mon Sep 17 00:00:00 2001
-  From: Bob <bob@x.example>
-  Subject: Re: [PATCH] One
-  Message-ID: <r1@x.example>
-  In-Reply-To: <p1@x.example>
-
-  > acked: Bob <bob@x.example>
+const review = """
+  > acked: {bob}
 
   Looks good.
-  reviewed by:   Bob <bob@x.example> # core{"  "}
+  reviewed by:   {bob} # core{"  "}
 
-    acked: Bob <bob@x.example>
+    acked: {bob}
 
   Thanks,
   Bob
   --{" "}
-  tested-by: Bob <bob@x.example>
-
+  tested-by: {bob}
 
   """
+
+const thread = patch_mail("p1", "signed off by: {ann}\n") + reply(bob, "r1", "p1", review)
 
 test "--gather copies a reply's trailer onto its patch, and nothing else does" with scenarios {
   with_tool(() => {
     plain = thread.replace("signed off by", "Signed-off-by")
-    gathered = plain.replace("---\n", "Reviewed-by: Bob <bob@x.example> # core\n---\n")
+    gathered = plain.replace("---\n", "Reviewed-by: {bob} # core\n---\n")
     counts = "2 messages, 1 changed\nKeys changed:\n      1  \"signed off by\" -> Signed-off-by\n"
     report = "{counts}Message 2: Reviewed-by added to message 1\n"
     expect run_command("aliases", input: thread) == CommandResult { stdout: plain, stderr: counts }
@@ -266,26 +232,10 @@ test "two runs that gather at once act as if one ran after the other" with scena
   })
 }
 
-const ticket_aliases = """
-  signed off by = Signed-off-by
-  reviewed = Reviewed-by
-  tested = Tested-by
-  tested by = Tested-by
-  """
-
-const separator = "From 1234 Mon Sep 17 00:00:00 2001\n"
-const diff = "---\ndiff --git a/f b/f\n"
-const ann = "Ann <ann@example.org>"
-
-fn from_ann(text: Str, fields: Str = "") -> Text {
-  "{separator}From: {ann}\nSubject: [PATCH] Fix the parser\n{fields}\n{text}"
-}
-
 // Runs the command as a filter, and then twice in place.
 fn expect_run(options: Str, input: Str, output: Str, report: [Str]) {
   with_tool(() => {
     stderr = report.join("\n") + "\n"
-    write_file("aliases", ticket_aliases)
     expect run_command("{options} aliases", input: input)
       == CommandResult { stdout: output, stderr }
 
@@ -303,14 +253,11 @@ const one_id_dropped = "Trailers dropped:\n      1  \"Change-Id\""
 fn still_has_id(number: Int) -> Text { "Message {number} still has \"Change-Id\"" }
 
 test "--drop removes a trailer from the final paragraph alone" with scenarios {
-  (above, below) =
-    ("It undoes this one:\nChange-Id: I111\n\n", "---\nChange-Id: I333\n\ndiff --git a/f b/f\n")
+  (above, below) = ("It undoes this one:\nChange-Id: I111\n\n", "---\nChange-Id: I333\n\n")
   expect_run(
     "--drop Change-Id",
-    from_ann(
-      "{above}signed off by: {ann}\nChange-Id: I222\nreviewed: Bob <bob@example.org>\n{below}"
-    ),
-    from_ann("{above}Signed-off-by: {ann}\nReviewed-by: Bob <bob@example.org>\n{below}"),
+    patch_mail("p1", "{above}signed off by: {ann}\nChange-Id: I222\nreviewed: {bob}\n{below}"),
+    patch_mail("p1", "{above}{signed}Reviewed-by: {bob}\n{below}"),
     [
       "1 message, 1 changed\nKeys changed:",
       `      1  "reviewed" -> Reviewed-by`,
@@ -322,15 +269,13 @@ test "--drop removes a trailer from the final paragraph alone" with scenarios {
 }
 
 test "--drop may be repeated, and takes every case and spelling" with scenarios {
-  paragraph = "CHANGE-ID: I1\nTESTED BY: Cy <cy@example.org>\n  on arm64\n\tand x86\n"
+  paragraph = "CHANGE-ID: I1\nTESTED BY: {cy}\n  on arm64\n\tand x86\n"
     + "Old-Change-Id: I0\nsigned off by: {ann}\n Change-Id: a continuation\n"
-    + "Tested-by: Dee <dee@example.org>\nChange-Id : I2\n"
+    + "Tested-by: Dee <dee@e.org>\nChange-Id : I2\n"
   expect_run(
     "--drop change-id --drop tested",
-    from_ann("Words.\n\n{paragraph}{diff}"),
-    from_ann(
-      "Words.\n\nOld-Change-Id: I0\nSigned-off-by: {ann}\n Change-Id: a continuation\n{diff}"
-    ),
+    patch_mail("p1", "{paragraph}"),
+    patch_mail("p1", "Old-Change-Id: I0\n{signed} Change-Id: a continuation\n"),
     [
       "1 message, 1 changed\nKeys changed:",
       signed_row,
@@ -346,8 +291,8 @@ test "--drop may be repeated, and takes every case and spelling" with scenarios 
 }
 
 test "--drop doesn't change which lines are trailers" with scenarios {
-  file = from_ann("Words.\n\nChange-Id: I1\n[ann: fixed a typo]\nsigned off by: {ann}\n{diff}\n")
-    + from_ann("Words.\n\nChange-Id:I2\nsigned off by: {ann}\n{diff}")
+  file = patch_mail("p1", "Change-Id: I1\n[ann: fixed a typo]\nsigned off by: {ann}\n")
+    + patch_mail("p1", "Change-Id:I2\nsigned off by: {ann}\n")
   expect_run("--drop Change-Id", file, file, [
     "2 messages, 0 changed",
     still_has_id(1),
@@ -356,47 +301,62 @@ test "--drop doesn't change which lines are trailers" with scenarios {
 }
 
 test "--drop names a message that keeps its key, as beside a cherry-pick's note" with scenarios {
-  picked = from_ann(
-    "Why.\n\nCHANGE-ID: I2\nChange-Id: I3\nsigned off by: {ann}\n(cherry picked from abc)\n{diff}"
+  picked = patch_mail(
+    "p1",
+    "CHANGE-ID: I2\nChange-Id: I3\nsigned off by: {ann}\n(cherry picked from abc)\n",
   )
 
   expect_run(
     "--drop Change-Id",
-    from_ann("Why.\n\nSigned-off-by: {ann}\nChange-Id: I1\n{diff}\n") + picked,
-    from_ann("Why.\n\nSigned-off-by: {ann}\n{diff}\n") + picked,
+    patch_mail("p1", "{signed}Change-Id: I1\n") + picked,
+    patch_mail("p1", signed) + picked,
     ["2 messages, 1 changed", one_id_dropped, `Message 2 still has "CHANGE-ID"`],
   )
 }
 
 test "--drop names a message that has its key in an encoded attachment" with scenarios {
-  file = from_ann(
-    "--b\nContent-Type: text/plain\n\nIt's attached.\n---\nAnn\n"
-      + "--b\nContent-Type: text/x-patch\nContent-Transfer-Encoding: base64\n\n"
-      + "V2h5LgoKQ2hhbmdlLUlkIDpJMQotLS0KZGlmZiAtLWdpdCBhL2YgYi9mCg==\n--b--\n\n",
-    "Content-Type: multipart/mixed; boundary=\"b\"\n",
-  )
-
+  attachment = "Content-Type: text/x-patch\nContent-Transfer-Encoding: base64\n\n"
+    + "V2h5LgoKQ2hhbmdlLUlkIDpJMQotLS0KZGlmZiAtLWdpdCBhL2YgYi9mCg=="
+  file =
+    separator + multipart("b", ["Content-Type: text/plain\n\nIt's attached.\n---\nAnn", attachment])
   expect_run("--drop change-id", file, file, ["1 message, 0 changed", still_has_id(1)])
 }
 
 test "--drop keeps the blank lines around a paragraph that had nothing else" with scenarios {
   expect_run(
     "--drop Change-Id",
-    from_ann("It lost the last line.\n\nChange-Id: I1\n\n{diff}").replace("\n", "\r\n"),
-    from_ann("It lost the last line.\n\n\n{diff}").replace("\n", "\r\n"),
+    patch_mail("p1", "Change-Id: I1\n\n").replace("\n", "\r\n"),
+    patch_mail("p1", "\n").replace("\n", "\r\n"),
     ["1 message, 1 changed", one_id_dropped],
   )
 }
 
 test "--drop reads quoted-printable and base64" with scenarios {
   quoted = "Content-Type: text/plain; charset=UTF-8\nContent-Transfer-Encoding: quoted-printable\n"
-  (base64, jo) = ("Content-Transfer-Encoding: base64\n", "J=C3=B6 <jo@example.org>")
+  (base64, jo) = ("Content-Transfer-Encoding: base64\n", "J=C3=B6 <jo@e.org>")
   expect_run(
     "--drop Change-Id",
-    from_ann("Caf=C3=A9.\n\nChange-Id: I0123=\n456789\nsigned off by: {jo}\n{diff}\n", quoted)
-      + from_ann("Rml4LgoKcmV2aWV3ZWQ6IEIgPGJAeD4KQ2hhbmdlLUlkOiBJMQotLS0K\n", base64),
-    from_ann("Caf=C3=A9.\n\nSigned-off-by: {jo}\n{diff}\n", quoted)
-      + from_ann("Rml4LgoKUmV2aWV3ZWQtYnk6IEIgPGJAeD4KLS0tCg==\n", base64),
+    patch_mail(
+      "p1",
+      "Caf=C3=A9.\n\nChange-Id: I0123=\n456789\nsigned off by: {jo}\n",
+      fields: quoted,
+    )
+      + entry(
+        ann,
+        "[PATCH] x",
+        "p2",
+        none,
+        "Rml4LgoKcmV2aWV3ZWQ6IEIgPGJAeD4KQ2hhbmdlLUlkOiBJMQotLS0K\n",
+        base64,
+      ),
+    patch_mail("p1", "Caf=C3=A9.\n\nSigned-off-by: {jo}\n", fields: quoted) + entry(
+      ann,
+      "[PATCH] x",
+      "p2",
+      none,
+      "Rml4LgoKUmV2aWV3ZWQtYnk6IEIgPGJAeD4KLS0tCg==\n",
+      base64,
+    ),
     [
       "2 messages, 2 changed\nKeys changed:",
       `      1  "reviewed" -> Reviewed-by`,
@@ -407,13 +367,11 @@ test "--drop reads quoted-printable and base64" with scenarios {
 }
 
 test "--drop comes before --gather, and keeps a dropped key from being gathered" with scenarios {
-  (id, bob) = ("Message-ID: <p1@example.org>\n", "Bob <bob@example.org>")
-  answer = "\n{separator}From: {bob}\nSubject: Re: [PATCH] Fix the parser\n"
-    + "In-Reply-To: <p1@example.org>\n\nIt works.\ntested: {bob}\nreviewed: {bob}\n\nThanks\n"
+  answer = reply(bob, "r1", "p1", "It works.\ntested: {bob}\nreviewed: {bob}\n\nThanks\n")
   expect_run(
     "--gather --drop Change-Id --drop Tested-by",
-    from_ann("Words.\n\nSigned-off-by: {ann}\nChange-Id: I1\n{diff}", id) + answer,
-    from_ann("Words.\n\nSigned-off-by: {ann}\nReviewed-by: {bob}\n{diff}", id) + answer,
+    patch_mail("p1", "{signed}Change-Id: I1\n") + answer,
+    patch_mail("p1", "{signed}Reviewed-by: {bob}\n") + answer,
     [
       "2 messages, 1 changed",
       one_id_dropped,
@@ -424,15 +382,11 @@ test "--drop comes before --gather, and keeps a dropped key from being gathered"
 }
 
 test "--drop skips a mail that relies on its Content-Length" with scenarios {
-  relying = from_ann(
-    "The log began with:\n\n{separator}\nSigned-off-by: {ann}\nChange-Id: I1\n{diff}\n",
-    "Content-Length: 131\n",
-  )
-
+  relying = with_length(patch_text("The log began with:\n\n{separator}\n{signed}Change-Id: I1\n"))
   expect_run(
     "--drop Change-Id",
-    relying + from_ann("Words.\n\nChange-Id: I2\nSigned-off-by: {ann}\n{diff}"),
-    relying + from_ann("Words.\n\nSigned-off-by: {ann}\n{diff}"),
+    relying + patch_mail("p1", "Change-Id: I2\n{signed}"),
+    relying + patch_mail("p1", signed),
     [
       "2 messages, 1 changed",
       one_id_dropped,
