@@ -3,8 +3,8 @@ import file_details
 import extra/mbox
 import server/scenarios { CommandResult, read_file, run_command, start_command, write_file }
 import ./samples {
-  alias_file, ann, bob, cy, entry, multipart, patch_mail, patch_text, reply, separator, signed,
-  with_length,
+  alias_file, ann, bob, cy, diff, entry, multipart, patch_mail, patch_text, reply, separator,
+  signed, with_length,
 }
 
 fn mailbox_with(trailer_lines: Str) -> Text {
@@ -233,9 +233,10 @@ test "two runs that gather at once act as if one ran after the other" with scena
 }
 
 // Runs the command as a filter, and then twice in place.
-fn expect_run(options: Str, input: Str, output: Str, report: [Str]) {
+fn expect_run(options: Str, input: Str, output: Str, report: [Str], more_aliases: Str = "") {
   with_tool(() => {
     stderr = report.join("\n") + "\n"
+    write_file("aliases", "{alias_file}\n{more_aliases}")
     expect run_command("{options} aliases", input: input)
       == CommandResult { stdout: output, stderr }
 
@@ -248,9 +249,20 @@ fn expect_run(options: Str, input: Str, output: Str, report: [Str]) {
 }
 
 const signed_row = `      1  "signed off by" -> Signed-off-by`
+const acked_row = `      1  "acked" -> Acked-by`
 const one_id_dropped = "Trailers dropped:\n      1  \"Change-Id\""
 
 fn still_has_id(number: Int) -> Text { "Message {number} still has \"Change-Id\"" }
+
+fn quoted_patch(id: Str, last_lines: Str, charset: Str = "UTF-8") -> Text {
+  fields =
+    "Content-Type: text/plain; charset={charset}\nContent-Transfer-Encoding: quoted-printable\n"
+  patch_mail(id, last_lines, fields: fields)
+}
+
+fn base64_mail(encoded: Str) -> Text {
+  "{separator}Content-Transfer-Encoding: base64\n\n{encoded}\n"
+}
 
 test "--drop removes a trailer from the final paragraph alone" with scenarios {
   (above, below) = ("It undoes this one:\nChange-Id: I111\n\n", "---\nChange-Id: I333\n\n")
@@ -274,7 +286,7 @@ test "--drop may be repeated, and takes every case and spelling" with scenarios 
     + "Tested-by: Dee <dee@e.org>\nChange-Id : I2\n"
   expect_run(
     "--drop change-id --drop tested",
-    patch_mail("p1", "{paragraph}"),
+    patch_mail("p1", paragraph),
     patch_mail("p1", "Old-Change-Id: I0\n{signed} Change-Id: a continuation\n"),
     [
       "1 message, 1 changed\nKeys changed:",
@@ -332,31 +344,13 @@ test "--drop keeps the blank lines around a paragraph that had nothing else" wit
 }
 
 test "--drop reads quoted-printable and base64" with scenarios {
-  quoted = "Content-Type: text/plain; charset=UTF-8\nContent-Transfer-Encoding: quoted-printable\n"
-  (base64, jo) = ("Content-Transfer-Encoding: base64\n", "J=C3=B6 <jo@e.org>")
+  jo = "J=C3=B6 <jo@e.org>"
   expect_run(
     "--drop Change-Id",
-    patch_mail(
-      "p1",
-      "Caf=C3=A9.\n\nChange-Id: I0123=\n456789\nsigned off by: {jo}\n",
-      fields: quoted,
-    )
-      + entry(
-        ann,
-        "[PATCH] x",
-        "p2",
-        none,
-        "Rml4LgoKcmV2aWV3ZWQ6IEIgPGJAeD4KQ2hhbmdlLUlkOiBJMQotLS0K\n",
-        base64,
-      ),
-    patch_mail("p1", "Caf=C3=A9.\n\nSigned-off-by: {jo}\n", fields: quoted) + entry(
-      ann,
-      "[PATCH] x",
-      "p2",
-      none,
-      "Rml4LgoKUmV2aWV3ZWQtYnk6IEIgPGJAeD4KLS0tCg==\n",
-      base64,
-    ),
+    quoted_patch("p1", "Caf=C3=A9.\n\nChange-Id: I0123=\n456789\nsigned off by: {jo}\n")
+      + base64_mail("Rml4LgoKcmV2aWV3ZWQ6IEIgPGJAeD4KQ2hhbmdlLUlkOiBJMQotLS0K"),
+    quoted_patch("p1", "Caf=C3=A9.\n\nSigned-off-by: {jo}\n")
+      + base64_mail("Rml4LgoKUmV2aWV3ZWQtYnk6IEIgPGJAeD4KLS0tCg=="),
     [
       "2 messages, 2 changed\nKeys changed:",
       `      1  "reviewed" -> Reviewed-by`,
@@ -411,4 +405,142 @@ test "two runs that drop at once act as if one ran after the other" with scenari
   with_tool(
     () => scenarios.check_concurrent("--drop Odd -i aliases in", "--drop acked -i aliases in")
   )
+}
+
+test "a new version below a reply with a patch gains its reviews, and the old one none"
+    with scenarios {
+  above = patch_mail("p1", signed)
+    + reply(cy, "r1", "p1", "Acked-by: {cy}\n  for x86\n\nTry this.\ndiff -u a b\n")
+  line = "Reviewed-by: {bob}\n"
+  answer = reply(bob, "r2", "p2", line)
+  expect_run(
+    "--gather",
+    above + entry(ann, "[PATCH v2] x", "p2", "r1", patch_text(signed)) + answer,
+    above + entry(ann, "[PATCH v2] x", "p2", "r1", patch_text(signed + line)) + answer,
+    [
+      "4 messages, 1 changed",
+      "Message 2: Acked-by not added: message 2 has a patch of its own",
+      "Message 4: Reviewed-by added to message 3",
+    ],
+  )
+}
+
+test "--drop skips a mail if it would uncover a key to rename" with scenarios {
+  skipped = patch_mail("p1", "signed off by: {ann}\n\nChange-Id: I1\n")
+  expect_run(
+    "--drop Change-Id",
+    skipped + patch_mail("p2", "{signed}\nChange-Id: I2\n"),
+    skipped + patch_mail("p2", "{signed}\n"),
+    [
+      "2 messages, 1 changed",
+      one_id_dropped,
+      "Skipped message 1: "
+        + "dropping its final paragraph would leave one whose trailers need changing too",
+      still_has_id(1),
+    ],
+  )
+}
+
+test "a flowed mail is skipped if a trailer is wrapped, but not if its prose is" with scenarios {
+  (flowed, prose) = ("Content-Type: text/plain; format=flowed\n", "It lost the \nlast line.\n\n")
+  skipped =
+    patch_mail("p2", "Fixes: 1234abc (\"net: set \na flag\")\nacked: {bob}\n", fields: flowed)
+  expect_run(
+    "",
+    patch_mail("p1", "{prose}acked: {bob}\n", fields: flowed) + skipped,
+    patch_mail("p1", "{prose}Acked-by: {bob}\n", fields: flowed) + skipped,
+    [
+      "2 messages, 1 changed\nKeys changed:",
+      acked_row,
+      "Skipped message 2: it's format=flowed, and its trailers can't be read line by line",
+    ],
+  )
+}
+
+test "the header fields that begin a text are neither renamed nor given a review" with scenarios {
+  only_author = entry(ann, "[PATCH] x", "p1", none, "From: Dee <dee@e.org>\n\n---\n{diff}")
+  (line, above, below) = ("Reviewed-by: {bob}\n", "Date: today\n", "---\n{diff}")
+  answers = reply(bob, "r1", "p1", line) + reply(bob, "r2", "p2", line)
+  sent = entry(ann, "[PATCH] x", "p2", none, "{above}acked: {cy}\n{below}")
+  written = entry(ann, "[PATCH] x", "p2", none, "{above}Acked-by: {cy}\n{line}{below}")
+  expect_run(
+    "--gather",
+    only_author + sent + answers,
+    only_author + written + answers,
+    [
+      "4 messages, 1 changed\nKeys changed:",
+      acked_row,
+      "Message 3: Reviewed-by not added: message 1 can't take it",
+      "Message 4: Reviewed-by added to message 2",
+    ],
+    more_aliases: "date = Day",
+  )
+}
+
+test "a key and a review outside ASCII are written in quoted-printable UTF-8" with scenarios {
+  below = quoted_patch("p2", "Caf=E9.\n\nok: {cy}\n", "ISO-8859-1")
+    + reply("jo@e.org", "r1", "p1", "Acked-by: Jö <jo@e.org> # a=b\n")
+  added = "Acked-by: J=C3=B6 <jo@e.org> # a=3Db\n"
+  expect_run(
+    "--gather",
+    quoted_patch("p1", "Caf=c3=a9.\n\nok: {cy}\n") + below,
+    quoted_patch("p1", "Caf=c3=a9.\n\nGepr=C3=BCft: {cy}\n{added}") + below,
+    [
+      "3 messages, 1 changed\nKeys changed:",
+      `      1  "ok" -> Geprüft`,
+      "Skipped message 2: a new key isn't ASCII, and its character set isn't UTF-8",
+      "Message 3: Acked-by added to message 1",
+    ],
+    more_aliases: "ok = Geprüft",
+  )
+}
+
+fn with_html_patch(key: Str) -> Text {
+  html = "Content-Type: text/html\n\n<pre>Try this.\nChange-Id: I1\n---\ndiff -u a b\n</pre>"
+  parts = multipart("b", ["Content-Type: text/plain\n\n{key}: {bob}", html])
+  (fields, some(text)) =
+    parts.replace("mixed", "alternative").cut_text("\n\n") else panic("no body")
+  patch_mail("p1", signed) + reply(bob, "r1", "p1", text, "{fields}\n")
+}
+
+test "a reply's HTML part may hold a patch and a key to drop, but no attached patch"
+    with scenarios {
+  expect_run("--gather --drop Change-Id", with_html_patch("acked"), with_html_patch("Acked-by"), [
+    "2 messages, 1 changed\nKeys changed:",
+    acked_row,
+    still_has_id(2),
+    "Message 2: Acked-by not added: message 2 has a patch of its own",
+  ])
+}
+
+fn in_two_parts(encoded: Str) -> Text {
+  first = "Content-Type: text/plain\nContent-Transfer-Encoding: base64\n\n{encoded}\n"
+  multipart("b", [first, "Content-Type: text/x-patch\n\n{diff}"])
+}
+
+test "a base64 patch whose diff is a part of its own gains a review, and keeps its Content-Length"
+    with scenarios {
+  sent = in_two_parts("V2h5LgoKU2lnbmVkLW9mZi1ieTogQW5uIDxhbm5AZS5vcmc+Cg==")
+  written = in_two_parts(
+    "V2h5LgoKU2lnbmVkLW9mZi1ieTogQW5uIDxhbm5AZS5vcmc+ClRlc3RlZC1ieTogQm9iIDxib2JA\nZS5vcmc+Cg=="
+  )
+
+  length = sent.size - (sent.find_bytes("--b") else panic("no part"))
+  above = "{separator}Message-ID: <p1@e.org>\nContent-Length: {length}\n"
+  below = "\n" + reply(bob, "r1", "p1", "Tested-by: {bob}\n")
+  expect_run("--gather", above + sent + below, above + written + below, [
+    "2 messages, 1 changed",
+    "Content-Length is now out of date in 1 message",
+    "Message 2: Tested-by added to message 1",
+  ])
+}
+
+test "--drop refuses a mailbox whose messages would merge" with scenarios {
+  with_tool(() => {
+    next = entry(ann, "[PATCH] x", "p2", none, "Two.\n")
+    line = "Change-Id: I".pad_end(next.size - 1, '1')
+    write_file("in", with_length(patch_text("{signed}{line}\n")) + next)
+    expect run_command("--drop Change-Id aliases in")
+      == failed(1, "with the changes, message 1's Content-Length would take in the next message")
+  })
 }
