@@ -9,18 +9,18 @@ import ./threads
 pub data Remark { reply: Size, finding: Finding }
 
 // `remarks` are in order of reply and line. `roots` has each reply's nearest ancestor that isn't a
-// reply, and `stops` has the nearest message, from it up, that isn't one or has a patch of its own.
-// `by_root` has the positions of the senders' own offers among the remarks.
+// reply. `other_patches` has the nearest reply with a patch of its own, if there's one from it up
+// to its root. `by_root` has the positions of the senders' own offers among the remarks.
 pub type Replies {
   pub readonly remarks: List<Remark>,
   pub readonly headings: List<Heading>,
   pub readonly parents: List<Size?>,
   pub readonly roots: List<Size?>,
-  pub readonly stops: List<Size?>,
+  pub readonly other_patches: List<Size?>,
   by_root: Map<Size, List<Size>>,
 }
   claim @parents.size == @headings.size and @roots.size == @headings.size
-  claim @stops.size == @headings.size
+  claim @other_patches.size == @headings.size
   claim every root: Size, position: Size {
     (@by_root.get(root) is some(group) and group.has(position))
       == is_offer_below(@remarks, @roots, position, root)
@@ -104,8 +104,7 @@ fn has_own_patch(entry: [u8]) -> Bool {
   })
 }
 
-// Which messages aren't replies, or have a patch of their own.
-fn reviewable(entries: [[u8]], headings: [Heading]) -> List<Bool> {
+fn non_replies_and_replies_with_patch(entries: [[u8]], headings: [Heading]) -> List<Bool> {
   require entries.size == headings.size
   claim result.size == entries.size
   claim every index, entry in entries {
@@ -113,6 +112,30 @@ fn reviewable(entries: [[u8]], headings: [Heading]) -> List<Bool> {
   }
 
   List.filled_by(entries.size, at => headings[at].kind is not :reply or has_own_patch(entries[at]))
+}
+
+// Whether a climb from this message meets `other_patch` before any other reply with a patch. If
+// that's none, it meets no such reply on the way to its root.
+spec fn is_first_met(
+  other_patch: Size?,
+  root: Size?,
+  is_stop: [Bool],
+  parents: [Size?],
+  index: Int,
+) -> Bool {
+  if (other_patch else root) is some(first) { threads.leads_to(is_stop, parents, index, first) }
+}
+
+fn find_other_patches(is_stop: [Bool], parents: [Size?], roots: [Size?]) -> List<Size?> {
+  require parents.size == is_stop.size, roots.size == is_stop.size
+  claim result.size == roots.size
+  claim every index, it in result { is_first_met(it, roots[index], is_stop, parents, index) }
+
+  first_stops = threads.find_roots(is_stop, parents)
+  List.filled_by(roots.size, index => {
+    if first_stops[index] == roots[index] { return none }
+    some(first_stops[index] else panic("a climb stops at its root, if not before"))
+  })
 }
 
 // Whether these are the headings, threads and offers of this mailbox.
@@ -125,10 +148,9 @@ pub spec fn Replies.are_of(self, entries: [[u8]], aliases: Aliases) -> Bool {
           threads.leads_to(non_replies(@headings), @parents, index, root)
         }
     })
-    and (every index, stop in @stops {
-      if stop is some(it) {
-        threads.leads_to(reviewable(entries, @headings), @parents, index, it)
-      }
+    and (every index, it in @other_patches {
+      is_stop = non_replies_and_replies_with_patch(entries, @headings)
+      is_first_met(it, @roots[index], is_stop, @parents, index)
     })
     and are_made(@remarks, entries, @headings, aliases)
 }
@@ -139,10 +161,11 @@ pub fn read(entries: [[u8]], aliases: Aliases) -> Replies {
   headings = entries.map(entry => mail.read_heading(mailbox.cut_separator(entry).1))
   parents = threads.find_parents(headings)
   roots = threads.find_roots(non_replies(headings), parents)
-  stops = threads.find_roots(reviewable(entries, headings), parents)
+  other_patches =
+    find_other_patches(non_replies_and_replies_with_patch(entries, headings), parents, roots)
   remarks = find_remarks(entries, headings, aliases)
   by_root = group_by_root(remarks, roots)
-  Replies { remarks, headings, parents, roots, stops, by_root }
+  Replies { remarks, headings, parents, roots, other_patches, by_root }
 }
 
 // Whether this remark is an offer of its sender's own, in reply to this message or to a cover
@@ -163,7 +186,7 @@ pub spec fn Replies.has_offer(self, offer: Offer, index: Int) -> Bool {
   not offer.is_continued and any position, remark in @remarks {
     remark.finding == :own(offer)
       and @is_offer_to(position, index)
-      and @stops.get(remark.reply) == @roots.get(remark.reply)
+      and @other_patches[remark.reply] is none
   }
 }
 
@@ -201,9 +224,6 @@ pub type Doubt =
 
 pub fn Replies.doubt_about(self, position: Size) -> Doubt? {
   reply = @remarks[position].reply
-  if @stops[reply] != @roots[reply] {
-    return :other_patch(@stops[reply] else panic("a climb stops at its root, if not before"))
-  }
-
+  if @other_patches[reply] is some(it) { return :other_patch(it) }
   if @offer_at(position).is_continued { :continued } else { none }
 }

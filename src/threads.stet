@@ -28,29 +28,29 @@ pub fn find_parents(headings: [Heading]) -> List<Size?> {
 }
 
 // The first message that's a stop, from this one up, if it's within so many steps.
-spec fn climb(stops: [Bool], parents: [Size?], index: Int, steps: Int) -> Int? {
+spec fn climb(is_stop: [Bool], parents: [Size?], index: Int, steps: Int) -> Int? {
   decreases steps
 
-  if try stops.get(index) { return index }
+  if try is_stop.get(index) { return index }
   if steps <= 0 or index >= parents.size { return none }
-  climb(stops, parents, try parents[index], steps - 1)
+  climb(is_stop, parents, try parents[index], steps - 1)
 }
 
 pub spec data Steps { count: Int }
 
-pub spec fn leads_to(stops: [Bool], parents: [Size?], index: Int, root: Int) -> Bool {
+pub spec fn leads_to(is_stop: [Bool], parents: [Size?], index: Int, root: Int) -> Bool {
   opaque
 
   any steps: Steps {
-    steps.count >= 0 and climb(stops, parents, index, steps.count) == some(root)
+    steps.count >= 0 and climb(is_stop, parents, index, steps.count) == some(root)
   }
 }
 
 // Whether a message is a stop and its own root, or else has its parent's root.
-pub spec fn inherits(stops: [Bool], parents: [Size?], roots: [Size?], index: Int) -> Bool {
-  require 0 <= index < stops.size, parents.size == stops.size, roots.size == stops.size
+pub spec fn inherits(is_stop: [Bool], parents: [Size?], roots: [Size?], index: Int) -> Bool {
+  require 0 <= index < is_stop.size, parents.size == is_stop.size, roots.size == is_stop.size
 
-  if stops[index] { return roots[index] == index }
+  if is_stop[index] { return roots[index] == index }
   if parents[index] is some(parent) {
     parent < roots.size and roots[index] == roots[parent]
   } else {
@@ -58,50 +58,50 @@ pub spec fn inherits(stops: [Bool], parents: [Size?], roots: [Size?], index: Int
   }
 }
 
-// Returns each message's root: itself if it's one of the `stops`, and otherwise its nearest
-// ancestor that is. It has none if its thread breaks off or goes in a circle first.
-pub fn find_roots(stops: [Bool], parents: [Size?]) -> List<Size?> {
-  require parents.size == stops.size
-  require every parent in parents { parent is none or (parent is some(it) and it < stops.size) }
+// Returns each message's root: itself if it's a stop, and otherwise its nearest ancestor that is.
+// It has none if its thread breaks off or goes in a circle first.
+pub fn find_roots(is_stop: [Bool], parents: [Size?]) -> List<Size?> {
+  require parents.size == is_stop.size
+  require every parent in parents { parent is none or (parent is some(it) and it < is_stop.size) }
 
-  claim result.size == stops.size
-  claim every index in 0..result.size { inherits(stops, parents, result, index) }
+  claim result.size == is_stop.size
+  claim every index in 0..result.size { inherits(is_stop, parents, result, index) }
 
   // A circle of replies could share any root and meet that claim, but not this one.
   claim every index, root in result {
-    if root is some(it) { leads_to(stops, parents, index, it) }
+    if root is some(it) { leads_to(is_stop, parents, index, it) }
   }
 
-  var roots = List<Size?>(), is_visited = copy stops
-  for index, is_stop in stops {
+  var roots = List<Size?>(), is_visited = copy is_stop
+  for index, stops_here in is_stop {
     invariant every at, root in roots {
-      if stops[at] { root == at } else { root is none }
+      if is_stop[at] { root == at } else { root is none }
     }
 
-    roots.push(if is_stop { index } else { none })
+    roots.push(if stops_here { index } else { none })
   }
 
   // No message is climbed through twice. A circle ends at one that has no root so far.
-  for start in 0..stops.size {
+  for start in 0..is_stop.size {
     invariant every at in 0..start { is_visited[at] }
-    invariant every at in 0..stops.size {
+    invariant every at in 0..is_stop.size {
       if is_visited[at] {
-        inherits(stops, parents, roots, at)
-          and if not stops[at] and parents[at] is some(parent) { is_visited[parent] }
+        inherits(is_stop, parents, roots, at)
+          and if not is_stop[at] and parents[at] is some(parent) { is_visited[parent] }
       } else {
-        not stops[at] and roots[at] is none
+        not is_stop[at] and roots[at] is none
       }
     }
 
     invariant every index, root in roots {
-      if root is some(it) { leads_to(stops, parents, index, it) }
+      if root is some(it) { leads_to(is_stop, parents, index, it) }
     }
 
     spec was_visited = is_visited
     var path = List<Size>(), next: Size? = start
     while next is some(at) and not is_visited[at] {
-      invariant every it in path { it < stops.size and not was_visited[it] }
-      invariant every it in 0..stops.size { is_visited[it] == (was_visited[it] or path.has(it)) }
+      invariant every it in path { it < is_stop.size and not was_visited[it] }
+      invariant every it in 0..is_stop.size { is_visited[it] == (was_visited[it] or path.has(it)) }
       invariant if path.is_empty() {
         next == start
       } else {
@@ -118,14 +118,14 @@ pub fn find_roots(stops: [Bool], parents: [Size?]) -> List<Size?> {
     root = if next is some(top) { roots[top] } else { none }
     spec before = roots
     for step, at in reverse path {
-      invariant every it in 0..stops.size {
+      invariant every it in 0..is_stop.size {
         if was_visited[it] or not is_visited[it] { roots[it] == before[it] }
       }
 
       invariant every later in step..path.size { roots[path[later]] == root }
 
       proof if root is some(it) and parents[at] is some(parent) {
-        leads_on(stops, parents, at, parent, it)
+        leads_on(is_stop, parents, at, parent, it)
       }
 
       roots[at] = root
