@@ -1,25 +1,86 @@
 // Copies trailers from replies onto the patches that they answer.
+//
+// Each line of a reply that matters is a `Finding`. If it can go to no patch, `objection_to` says
+// why. Otherwise each patch that it answers gives it a `Verdict`. Either way, the summary gets an
+// `Outcome`.
 import ./aliases { Aliases }
 import ./mail
 import ./mailbox { Normalized, cut_separator }
 import ./offers { Offer, Verdict }
 import ./patch
 import ./replies { Replies }
-import ./summary { Summary }
+import ./summary { Outcome }
 import ./trailers
 
-// How a patch answers an offer. It says nothing of one that it already has.
-type Answer = silent | added | refused
+// ## Which offers go to which patches
 
-table answer_for(verdict: Verdict, are_lines_added: Bool) -> Answer {
-  :held     | _    => :silent
-  :repeated | true => :silent
-  :new      | true => :added
-  _         | _    => :refused
+// What a patch judges its offers by. `message` is its commit message, decoded and unwrapped.
+type Patch = skipped | readable(message: List<u8>, is_utf8: Bool)
+
+spec fn is_read_from(target: Patch, entry: [u8], aliases: Aliases) -> Bool {
+  if target is :readable(message, _) {
+    mailbox.read_body(entry, aliases) is some(body)
+      and message == body.text[..patch.message_end(body.text)]
+  }
 }
 
-// `bytes` is none if the patch stays as it is. `answers` has one for each offer.
-data Extended { bytes: List<u8>?, answers: List<Answer> }
+// Returns none if the entry isn't a patch.
+fn read_patch(entry: [u8], aliases: Aliases) -> Patch? {
+  claim if result is some(it) { is_read_from(it, entry, aliases) }
+
+  body = mailbox.read_body(entry, aliases) else return :skipped
+  if not mail.has_patch(cut_separator(entry).1, body) { return none }
+  :readable(copy body.text[..patch.message_end(body.text)], body.is_utf8)
+}
+
+// Returns why no patch is given this remark. If there are several reasons, it's the first of these.
+fn objection_to(position: Size, answers_patch: Bool, found: Replies) -> Outcome? {
+  claim if result is none { found.is_sure(position) }
+
+  remark = found.remarks[position]
+  match remark.finding {
+    :unknown(spelling) => :unknown(spelling)
+    :not_own(key) => :not_own(key)
+    :own(offer) if not answers_patch => :no_patch(offer.key)
+    :own(offer) if found.other_patches[remark.reply] is some(reply) =>
+      :other_patch(offer.key, reply + 1)
+    :own(offer) if offer.is_continued => :continued(offer.key)
+    :own(_) => none
+  }
+}
+
+// `patches` has an item for each entry, which is none unless it's a patch that an offer answers.
+// `objections` has one for each remark.
+data Routing { patches: List<Patch?>, objections: List<Outcome?> }
+
+spec fn Routing.fits(self, entries: [[u8]], found: Replies, aliases: Aliases) -> Bool {
+  @patches.size == entries.size
+    and (every index, it in @patches {
+      if it is some(target) { is_read_from(target, entries[index], aliases) }
+    })
+    and every position, it in @objections { it is not none or found.is_sure(position) }
+}
+
+fn route(entries: [[u8]], found: Replies, aliases: Aliases) -> Routing {
+  claim result.fits(entries, found, aliases)
+
+  var patches = List<Patch?>(), answers_patch = List.filled(found.remarks.size, false)
+  for index, entry in entries {
+    positions = found.offers_to(index)
+    patches.push(if positions.is_empty() { none } else { read_patch(entry, aliases) })
+    if patches[index] is not none {
+      for position in positions { answers_patch[position] = true }
+    }
+  }
+
+  objections = List.filled_by(answers_patch.size, at => objection_to(at, answers_patch[at], found))
+  Routing { patches, objections }
+}
+
+// ## What one patch makes of them
+
+// `bytes` is none if the patch stays as it is. `verdicts` has one for each offer.
+data Extended { bytes: List<u8>?, verdicts: List<Verdict> }
 
 // Whether the entry isn't skipped, its final paragraph is all trailers, and none of those has this
 // offer's key and address.
@@ -44,9 +105,9 @@ spec fn gains(entry: [u8], taken: [Offer], written: [u8], aliases: Aliases) -> B
     }
 }
 
-// Returns none if the entry isn't a patch.
-fn extend(entry: [u8], offered: [read Offer], aliases: Aliases) -> Extended? {
-  claim if result?.bytes is some(written) {
+fn extend(entry: [u8], target: Patch, offered: [read Offer], aliases: Aliases) -> Extended {
+  proved require is_read_from(target, entry, aliases)
+  claim if result.bytes is some(written) {
     any taken: List<Offer> {
       gains(entry, taken, written, aliases) and every offer in taken {
         any it in offered { it == offer }
@@ -54,13 +115,11 @@ fn extend(entry: [u8], offered: [read Offer], aliases: Aliases) -> Extended? {
     }
   }
 
-  refusal = Extended { bytes: none, answers: List.filled(offered.size, Answer.refused) }
-  body = mailbox.read_body(entry, aliases) else return refusal
-  if not mail.has_patch(cut_separator(entry).1, body) { return none }
-  message = body.text[..patch.message_end(body.text)]
+  refusal = Extended { bytes: none, verdicts: List.filled(offered.size, Verdict.unwritable) }
+  :readable(message, is_utf8) = target else return refusal
   paragraph = trailers.final_lines(message, aliases) else return refusal
 
-  verdicts = offers.judge(offered, paragraph, body.is_utf8, aliases)
+  verdicts = offers.judge(offered, paragraph, is_utf8, aliases)
   var new_lines = List<List<u8>>()
   spec var taken = List<Offer>()
   for index, offer in offered {
@@ -91,34 +150,20 @@ fn extend(entry: [u8], offered: [read Offer], aliases: Aliases) -> Extended? {
     any it in offered { it == offer }
   }
 
-  Extended { bytes, answers: verdicts.map(verdict => answer_for(verdict, bytes is not none)) }
+  Extended { bytes, verdicts }
 }
 
-// What the patches made of one remark. `spoken` has each patch's number and its answer, unless
-// that's silent.
-data Reception { reaches_patch: Bool = false, spoken: List<(Int, Answer)> = [] }
-
-fn report(edit summary: Summary, found: Replies, position: Size, reception: Reception) {
-  remark = found.remarks[position]
-  reply_number = remark.reply + 1
-  match remark.finding {
-    :not_own(key) => summary.add_outcome(reply_number, :not_own(key))
-    :unknown(spelling) => summary.add_outcome(reply_number, :unknown(spelling))
-    :own(offer) if not reception.reaches_patch =>
-      summary.add_outcome(reply_number, :no_patch(offer.key))
-    :own(offer) => match found.doubt_about(position) {
-      some(:other_patch(reply)) =>
-        summary.add_outcome(reply_number, :other_patch(offer.key, reply + 1))
-      some(:continued) => summary.add_outcome(reply_number, :continued(offer.key))
-      none => for (number, answer) in reception.spoken {
-        summary.add_outcome(
-          reply_number,
-          if answer is :added { :added(offer.key, number) } else { :refused(offer.key, number) },
-        )
-      }
-    }
+// Nothing is said of an offer if the patch has its trailer, or gains that from an earlier offer.
+fn outcome_of(verdict: Verdict, are_lines_added: Bool, key: Str, patch_number: Int) -> Outcome? {
+  match verdict {
+    :held => none
+    :repeated if are_lines_added => none
+    :new if are_lines_added => :added(key, patch_number)
+    :repeated | :new | :unwritable => :refused(key, patch_number)
   }
 }
+
+// ## The whole mailbox
 
 // Whether `written` is this entry as it was, or with trailers that it lacked, each of which its own
 // sender gave in reply to it or to its cover letter.
@@ -136,27 +181,30 @@ spec fn is_gathered(
   }
 }
 
-// Returns the entry with the offers that it takes, or none if it stays as it is.
+// Returns the entry with the offers that it takes, or none if it stays as it is. `outcomes` has a
+// list for each remark, to which it adds its own.
 fn gather_into(
-  entry: [u8],
+  entries: [[u8]],
   index: Size,
   found: Replies,
-  edit receptions: List<Reception>,
+  routing: Routing,
+  edit outcomes: List<List<Outcome>>,
   aliases: Aliases,
 ) -> List<u8>? {
-  claim is_gathered(entry, index, result else entry, found, aliases)
+  proved require index < entries.size, routing.fits(entries, found, aliases)
+  claim is_gathered(entries[index], index, result else entries[index], found, aliases)
 
-  positions = found.offers_to(index)
-  if positions.is_empty() { return none }
-  sure = positions.filter(position => found.doubt_about(position) is none)
-  offered = sure.map(position => found.offer_at(position))
-  extended = try extend(entry, offered, aliases)
-  for position in positions { receptions[position].reaches_patch = true }
-  for at, answer in extended.answers {
-    if answer is not :silent { receptions[sure[at]].spoken.push((index + 1, answer)) }
+  target = try routing.patches[index]
+  positions = found.offers_to(index).filter(position => routing.objections[position] is none)
+  offered = positions.map(position => found.offer_at(position))
+  Extended { bytes, verdicts } = extend(entries[index], target, offered, aliases)
+  for at, verdict in verdicts {
+    if outcome_of(verdict, bytes is not none, offered[at].key, index + 1) is some(outcome) {
+      outcomes[positions[at]].push(outcome)
+    }
   }
 
-  extended.bytes
+  bytes
 }
 
 // Normalizes a mailbox, and then gathers.
@@ -185,15 +233,16 @@ pub fn normalize(file: [u8], aliases: Aliases) -> Normalized {
   if entries.is_empty() { return normalized }
 
   found = replies.read(entries, aliases)
+  routing = route(entries, found, aliases)
   var bytes = List<u8>(), sizes = List<Size>(), summary = normalized.summary
-  var receptions = List.filled(found.remarks.size, Reception {})
+  var outcomes = List.filled(found.remarks.size, List<Outcome>())
   spec var output = List<List<u8>>()
   for index, entry in entries {
     invariant output.size == index and bytes == output.flat_map(it => it)
     invariant sizes == output.map(it => it.size)
     invariant every at in 0..index { is_gathered(entries[at], at, output[at], found, aliases) }
 
-    extended = gather_into(entry, index, found, edit receptions, aliases)
+    extended = gather_into(entries, index, found, routing, edit outcomes, aliases)
     written = if extended is some(longer) { longer[..] } else { entry }
     bytes.extend(written)
     sizes.push(written.size)
@@ -204,6 +253,11 @@ pub fn normalize(file: [u8], aliases: Aliases) -> Normalized {
   }
 
   _ = mailbox.check_nothing_merged(bytes, sizes)
-  for position, reception in receptions { report(edit summary, found, position, reception) }
+  for position, from_patches in take outcomes {
+    reply_number = found.remarks[position].reply + 1
+    if routing.objections[position] is some(it) { summary.add_outcome(reply_number, it) }
+    for outcome in take from_patches { summary.add_outcome(reply_number, outcome) }
+  }
+
   Normalized { bytes, summary }
 }

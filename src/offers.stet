@@ -116,7 +116,7 @@ pub fn find(text: [u8], is_utf8: Bool, sender: List<u8>?, aliases: Aliases) -> L
 pub type Verdict =
   | held        // it has a trailer with that key and address
   | repeated    // an earlier offer with that key and address is new
-  | unwritable  // the line wouldn't be read there as it was meant
+  | unwritable  // it takes no lines, or this one wouldn't be read there as it was meant
   | new
 
 // Whether a value has no control character but tabs. In UTF-8, those outside ASCII are 0xc2 and

@@ -180,13 +180,20 @@ pub spec fn Replies.is_offer_to(self, position: Int, index: Int) -> Bool {
         and is_offer_below(@remarks, @roots, position, parent)))
 }
 
-// Whether this message may be given this offer. No reply from the offer's own up to its root may
-// have a patch.
+// Whether this remark is an offer of its sender's own that has no continuation, and no reply from
+// its own up to its root has a patch.
+pub spec fn Replies.is_sure(self, position: Int) -> Bool {
+  @remarks.get(position) is some(remark)
+    and remark.finding is :own(offer)
+    and not offer.is_continued
+    and remark.reply < @other_patches.size
+    and @other_patches[remark.reply] is none
+}
+
+// Whether this message may be given this offer.
 pub spec fn Replies.has_offer(self, offer: Offer, index: Int) -> Bool {
-  not offer.is_continued and any position, remark in @remarks {
-    remark.finding == :own(offer)
-      and @is_offer_to(position, index)
-      and @other_patches[remark.reply] is none
+  any position, remark in @remarks {
+    remark.finding == :own(offer) and @is_offer_to(position, index) and @is_sure(position)
   }
 }
 
@@ -215,15 +222,4 @@ pub fn Replies.offer_at(self, position: Size) -> read Offer {
 
   :own(offer) = @remarks[position].finding else panic("only offers are grouped by root")
   offer
-}
-
-// Why an offer is added to none of the patches that it answers.
-pub type Doubt =
-  | other_patch(reply: Size)  // it may be meant for the patch in this reply
-  | continued                 // the indented line below it may or may not be part of it
-
-pub fn Replies.doubt_about(self, position: Size) -> Doubt? {
-  reply = @remarks[position].reply
-  if @other_patches[reply] is some(it) { return :other_patch(it) }
-  if @offer_at(position).is_continued { :continued } else { none }
 }
