@@ -4,30 +4,14 @@ import system
 import extra/mime
 import ./aliases { Aliases }
 import ./base64
+import ./encodings { Encoding, Format, decode, decoded, read_encoding, read_format }
 import ./flowed
 import ./heading { Heading }
 import ./inner_header
+import ./obstacles { Obstacle, misreading }
 import ./patch
 import ./quoted_printable
 import ./trailers
-
-// Why a mail had to be left as it was.
-pub table Obstacle | message: Str {
-  attached         | "its patch is an attachment"
-  no_text          | "it doesn't begin with plain text"
-  undecodable      | "its text can't be decoded"
-  relies_on_length | "its size can't change, since it has From lines that need its Content-Length"
-  not_utf8         | "a new key isn't ASCII, and its character set isn't UTF-8"
-  wrapped          | "it's format=flowed, and its trailers can't be read line by line"
-  misread          | "its new keys would change where its text begins or ends"
-  misread_dropping | "its dropped trailers or its new keys would change where its text begins or ends"
-  uncovers         | "dropping its final paragraph would leave one whose trailers need changing too"
-}
-
-// The obstacle for a mail that would be misread, given the keys that it would lose.
-pub fn misreading(dropped: [List<u8>]) -> Obstacle {
-  if dropped.is_empty() { :misread } else { :misread_dropping }
-}
 
 pub data Rename { spelling: List<u8>, canonical_key: Text }
 
@@ -48,19 +32,6 @@ fn with_findings(take bytes: List<u8>, text: [u8], scan: trailers.Scan) -> Norma
 
   is_changed = not scan.changes.is_empty()
   Normalized { bytes, is_changed, renames, dropped: scan.dropped, unknown: scan.unknown }
-}
-
-type Encoding = plain | base64 | quoted_printable
-
-// How a decoded text is to be read. A mail that names no character set is taken for UTF-8.
-data Format { is_utf8: Bool, wrapping: flowed.Wrapping? }
-
-spec fn decoded(body: [u8], encoding: Encoding) -> [u8]? {
-  match encoding {
-    :plain => some(body)
-    :base64 => codec.base64_decoded_across_spaces(body)
-    :quoted_printable => some(quoted_printable.text_of(body))
-  }
 }
 
 // Normalizes a decoded text, unless the result would be misread.
@@ -183,39 +154,11 @@ fn below_old_separators(mail: [u8]) -> [u8] {
   rest
 }
 
-fn parameter(part: mime.Part, name: Str) -> Text? {
-  part.headers.param_lossy("content-type", name)?.lower_ascii()
-}
-
-fn charset(part: mime.Part) -> Text { parameter(part, "charset") else "utf-8" }
-
-fn read_encoding(part: mime.Part) -> Encoding {
-  name = charset(part)
-  if name.starts_with("utf-16") or name.starts_with("utf-32") { fail Obstacle.undecodable }
-
-  match part.headers.transfer_encoding() {
-    :identity => :plain
-    :base64 => :base64
-    :quoted_printable => :quoted_printable
-    :uuencode | :unknown => fail Obstacle.undecodable
-  }
-}
-
-fn read_format(part: mime.Part) -> Format {
-  is_utf8 = charset(part) is "utf-8" | "utf8"
-  if parameter(part, "format") != "flowed" { return Format { is_utf8, wrapping: none } }
-  deletes_space = parameter(part, "delsp") == "yes"
-  Format { is_utf8, wrapping: if deletes_space { :deletes_space } else { :keeps_space } }
-}
-
 // This is none if the part can't be decoded.
 fn read_contents(part: mime.Part) -> patch.Contents? {
   encoding = read_encoding(part) catch _ { return none }
-  match encoding {
-    :plain => patch.contents(part.body)
-    :base64 => patch.contents(try codec.from_base64_wrapped(part.body))
-    :quoted_printable => patch.contents(quoted_printable.decode(part.body).text)
-  }
+  if encoding is :plain { return patch.contents(part.body) }  // This saves copying a whole diff.
+  patch.contents(decode(part.body, encoding) catch _ { return none })
 }
 
 // Whether this part, or one inside it, has these contents. An attached mail is searched both as it
@@ -345,16 +288,6 @@ pub fn normalize(mail: [u8], aliases: Aliases) -> Normalized {
 }
 
 // ## Gathering
-
-fn decode(body: [u8], encoding: Encoding) -> List<u8> {
-  claim if succeeds { decoded(body, encoding) == some(result) }
-
-  match encoding {
-    :plain => copy body
-    :base64 => codec.from_base64_wrapped(body) else fail Obstacle.undecodable
-    :quoted_printable => quoted_printable.decode(body).text
-  }
-}
 
 pub fn read_heading(mail: [u8]) -> Heading {
   heading.read(mime.Headers.parse(below_old_separators(mail)))

@@ -7,6 +7,7 @@ import extra/mbox
 import ./aliases { Aliases }
 import ./leftovers
 import ./mail
+import ./obstacles { Obstacle, misreading }
 import ./paragraphs { is_blank }
 import ./separators
 import ./summary { Leftover, Summary }
@@ -153,11 +154,11 @@ fn normalize_entry(entry: [u8], has_length: Bool, aliases: Aliases) -> mail.Norm
   (separator, message) = cut_separator(entry)
   normalized = mail.normalize(message, aliases)
   if has_length and normalized.bytes.size != message.size and relies_on_length(entry) {
-    fail mail.Obstacle.relies_on_length
+    fail Obstacle.relies_on_length
   }
 
   if normalized.is_changed and would_split(separator, normalized.bytes) {
-    fail mail.misreading(normalized.dropped)
+    fail misreading(normalized.dropped)
   }
 
   normalized

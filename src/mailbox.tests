@@ -132,7 +132,7 @@ test "a message that needs its Content-Length keeps its size" {
   file = with_length("Fix\n\n{line}\nacked: A\n")
   expect normalized(file) == file
   expect run(file).summary.report()
-    == "1 message, 0 changed\nSkipped message 1: {mail.Obstacle.relies_on_length.message}"
+    == "1 message, 0 changed\nSkipped message 1: {Obstacle.relies_on_length.message}"
   expect normalized(with_length("{line}\nacked-by: A\n")) == with_length("{line}\nAcked-by: A\n")
 }
 
@@ -214,7 +214,7 @@ test "a message isn't changed if one of its lines would become a separator" {
   output = normalize(file, aliases.parse(spaced_key.replace("Acked-by", "Accepted-by")))
   expect output.bytes == file.bytes
   expect output.summary.report()
-    == "1 message, 0 changed\nSkipped message 1: {mail.Obstacle.misread.message}"
+    == "1 message, 0 changed\nSkipped message 1: {Obstacle.misread.message}"
 }
 
 test "a mailbox is refused if a Content-Length would take in the next message" {
@@ -382,13 +382,9 @@ test "a message that loses a trailer keeps its Content-Length, and counts as cha
 
 test "a message loses none if it needs its Content-Length, or a line would become a separator" {
   (file, obstacle, key) = each(
-    (with_length("Fix\n\n{separator}\nId: 1\n"), mail.Obstacle.relies_on_length, "Id"),
-    (with_length(">From here\n\nId: 1\n"), mail.Obstacle.relies_on_length, "Id"),
-    (
-      patch_mail("p1", "From - to: A\nOld id: 1\nOdd: B\n"),
-      mail.Obstacle.misread_dropping,
-      "Old id",
-    ),
+    (with_length("Fix\n\n{separator}\nId: 1\n"), Obstacle.relies_on_length, "Id"),
+    (with_length(">From here\n\nId: 1\n"), Obstacle.relies_on_length, "Id"),
+    (patch_mail("p1", "From - to: A\nOld id: 1\nOdd: B\n"), Obstacle.misread_dropping, "Old id"),
   )
 
   output = run_dropping(file)
@@ -414,6 +410,6 @@ test "a message is skipped if dropping would leave a second run something to cha
   output = run_dropping(file)
   expect output.bytes == file.bytes
   expect output.summary.report()
-    == "1 message, 0 changed\nSkipped message 1: {mail.Obstacle.uncovers.message}\n"
+    == "1 message, 0 changed\nSkipped message 1: {Obstacle.uncovers.message}\n"
       + `Message 1 still has "Id"`
 }

@@ -5,6 +5,7 @@ import smtp
 import ./aliases
 import ./mail as one_mail
 import ./mailbox
+import ./obstacles { Obstacle }
 import ./samples { separator }
 
 const alias_file =
@@ -144,7 +145,7 @@ fn model_summary(mails: [Mail], dropping: Dropping) -> Text {
   report.add(summary_row(lines.count(line => line == :unknown), `"Not acked"`))
   for index, mail in mails {
     if is_skipped(mail.lines, dropping) {
-      report.add("\nSkipped message {index + 1}: {one_mail.Obstacle.uncovers.message}")
+      report.add("\nSkipped message {index + 1}: {Obstacle.uncovers.message}")
     }
   }
 

@@ -2,8 +2,9 @@
 import codec
 import printf
 import ./mail
+import ./obstacles { Obstacle }
 
-data Skipped { message_number: Int, obstacle: mail.Obstacle }
+data Skipped { message_number: Int, obstacle: Obstacle }
 
 // A message that comes out with a key to drop, and the first such key.
 pub data Leftover { message_number: Int, spelling: List<u8> }
@@ -42,7 +43,7 @@ pub fn Summary.add(edit self, message: mail.Normalized) {
   for spelling in message.unknown { @unknown.increment(spelling) }
 }
 
-pub fn Summary.add_skipped(edit self, obstacle: mail.Obstacle) {
+pub fn Summary.add_skipped(edit self, obstacle: Obstacle) {
   @messages += 1
   @skipped.push(Skipped { message_number: @messages, obstacle })
 }
