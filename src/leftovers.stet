@@ -1,6 +1,6 @@
 // The keys to drop that a mail still has, as it may anywhere but in a final paragraph of trailers.
 import ./aliases { Aliases }
-import ./mail
+import ./parts
 import ./trailers
 
 // Whether a line begins with a key to drop, any blanks and a colon. It needn't be a trailer.
@@ -12,7 +12,7 @@ spec fn is_leftover(line: [u8], aliases: Aliases) -> Bool {
 pub spec fn has_any(message: [u8], aliases: Aliases) -> Bool {
   opaque
 
-  any text in mail.read_texts(message) {
+  any text in parts.read_texts(message) {
     any line in text.lines() { is_leftover(line, aliases) }
   }
 }
@@ -31,7 +31,7 @@ pub fn first_key(message: [u8], aliases: Aliases) -> List<u8>? {
   claim (result is not none) == has_any(message, aliases)
 
   if aliases.drops_nothing() { return none }
-  for text in mail.read_texts(message) {
+  for text in parts.read_texts(message) {
     for line in text.lines() {
       if key_of(line, aliases) is some(key) { return copy key }
     }

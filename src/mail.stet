@@ -1,6 +1,5 @@
 // One mail: finds the part that holds its text, and normalizes that or adds to it where it lies.
 import codec
-import system
 import extra/mime
 import ./aliases { Aliases }
 import ./base64
@@ -9,6 +8,7 @@ import ./flowed
 import ./heading { Heading }
 import ./inner_header
 import ./obstacles { Obstacle, misreading }
+import ./parts
 import ./patch
 import ./quoted_printable
 import ./trailers
@@ -132,63 +132,16 @@ fn line_ending(text: [u8]) -> Str {
   if text.contains("\r\n") { "\r\n" } else { "\n" }
 }
 
-fn is_divided(part: mime.Part) -> Bool { part.is_multipart and not part.parts.is_empty() }
-
-// git puts the commit message in the first part, even with --attach.
-fn first_part(part: mime.Part) -> read mime.Part {
-  if is_divided(part) { first_part(part.parts[0]) } else { part }
-}
-
 // Where a mail's text lies, and how it's written there.
 data TextPart { start: Size, end: Size, encoding: Encoding, format: Format } where start <= end
 
-// A mail that has been through another mbox may begin with its old separator line, usually quoted.
-// git reads past that, but extra/mime would find no header.
-fn below_old_separators(mail: [u8]) -> [u8] {
-  var rest = mail
-  while rest.trim_start_chars(">").starts_with("From ")
-      and mime.Headers.parse(rest).raw.is_empty() {
-    rest = rest.cut('\n').1 else []
-  }
-
-  rest
-}
-
-// This is none if the part can't be decoded.
-fn read_contents(part: mime.Part) -> patch.Contents? {
-  encoding = read_encoding(part) catch _ { return none }
-  if encoding is :plain { return patch.contents(part.body) }  // This saves copying a whole diff.
-  patch.contents(decode(part.body, encoding) catch _ { return none })
-}
-
-// Whether this part, or one inside it, has these contents. An attached mail is searched both as it
-// stands and part by part.
-fn holds(part: mime.Part, contents: patch.Contents) -> Bool {
-  is_searched = not is_divided(part) and part.headers.content_type() != "text/html"
-  (is_searched and read_contents(part) == contents) or part.parts.any(it => holds(it, contents))
-}
-
-fn holds_commit(part: mime.Part) -> Bool { holds(part, :message_and_patch) }
-
-fn has_later_commit(part: mime.Part) -> Bool {
-  is_divided(part) and (has_later_commit(part.parts[0]) or part.parts[1..].any(holds_commit))
-}
-
-fn is_patch_attached(root: mime.Part) -> Bool {
-  is_divided(root) and read_contents(first_part(root)) == :no_patch and has_later_commit(root)
-}
-
-const no_limits = mime.Limits { max_header_bytes: system.no_limit, max_parts: system.no_limit }
-
 fn find_text(mail: [u8]) -> TextPart {
-  message = below_old_separators(mail)
+  message = parts.below_old_separators(mail)
   top = mail.size - message.size
+  root = parts.parse(message)
+  if parts.is_patch_attached(root) { fail Obstacle.attached }
 
-  // Like git, this reads a malformed or truncated mail as far as it goes.
-  (root, _) = mime.parse(message, no_limits)
-  if is_patch_attached(root) { fail Obstacle.attached }
-
-  part = first_part(root)
+  part = parts.first_part(root)
   content_type = part.headers.content_type()
   if not content_type.starts_with("text/") or content_type == "text/html" { fail Obstacle.no_text }
 
@@ -290,7 +243,7 @@ pub fn normalize(mail: [u8], aliases: Aliases) -> Normalized {
 // ## Gathering
 
 pub fn read_heading(mail: [u8]) -> Heading {
-  heading.read(mime.Headers.parse(below_old_separators(mail)))
+  heading.read(mime.Headers.parse(parts.below_old_separators(mail)))
 }
 
 // A mail's text as its sender wrote it: decoded and unwrapped, but in its own character set.
@@ -303,10 +256,9 @@ pub fn read_body(mail: [u8]) -> Body {
   Body { text: flowed.unwrap(text, wrapping), is_utf8: part.format.is_utf8 }
 }
 
-// With --attach and --no-stat, git writes no --- line, and puts the diff in a part of its own.
+// Whether a mail has a patch, in its text or in a part of its own.
 pub fn has_patch(mail: [u8], body: Body) -> Bool {
-  patch.contents(body.text) != :no_patch
-    or holds(mime.parse(below_old_separators(mail), no_limits).0, :bare_patch)
+  patch.contents(body.text) != :no_patch or parts.has_bare_patch(mail)
 }
 
 // Whether `written` is `sent` with these lines in its decoded text. The header fields, the other
@@ -361,46 +313,4 @@ pub fn add_lines(mail: [u8], new_lines: [List<u8>]) -> List<u8> {
   }
 
   bytes
-}
-
-// ## Every part
-
-// A `depth` is how many more levels of parts may be read.
-type Piece = text(List<u8>) | mail(bytes: List<u8>, depth: Int)
-
-// Pushes this part's pieces last first, so that they're popped in order.
-fn push_pieces(edit stack: List<Piece>, part: mime.Part, depth: Int) {
-  for inner in reverse part.parts { push_pieces(edit stack, inner, depth - 1) }
-  if not part.parts.is_empty() { return }
-  body = decode(part.body, read_encoding(part)) catch _ { return }
-
-  // extra/mime doesn't look inside an attached mail that's encoded.
-  if depth > 0 and part.headers.content_type() is "message/rfc822" | "message/global" {
-    stack.push(:mail(body, depth - 1))
-  } else if read_format(part).wrapping is some(wrapping) {
-    stack.push(:text(flowed.unwrap(body, wrapping)))
-  } else {
-    stack.push(:text(body))
-  }
-}
-
-fn push_mail(edit stack: List<Piece>, mail: [u8], depth: Int) {
-  (root, _) = mime.parse(below_old_separators(mail), mime.Limits { ..no_limits, max_depth: depth })
-  push_pieces(edit stack, root, depth)
-}
-
-// Returns the decoded, unwrapped body of each part that can be decoded, in order and of any type.
-// An attached mail gives its own parts, so no header is among them.
-pub fn read_texts(mail: [u8]) -> List<List<u8>> {
-  // Recursion would hold a decoded copy of each attached mail until all inside it had been read.
-  var texts = List<List<u8>>(), stack = List<Piece>()
-  push_mail(edit stack, mail, no_limits.max_depth)
-  while stack.pop() is some(piece) {
-    match take piece {
-      :text(text) => texts.push(text)
-      :mail(bytes, depth) => push_mail(edit stack, bytes, depth)
-    }
-  }
-
-  texts
 }

@@ -4,6 +4,7 @@ import ./heading { Heading }
 import ./mail
 import ./mailbox
 import ./offers { Finding, Offer }
+import ./parts
 import ./threads
 
 pub data Remark { reply: Size, finding: Finding }
@@ -99,7 +100,7 @@ fn non_replies(headings: [Heading]) -> List<Bool> { headings.map(it => it.kind i
 
 // This goes by lines alone, since a reply may be skipped, or have its patch in any part.
 fn has_own_patch(entry: [u8]) -> Bool {
-  mail.read_texts(mailbox.cut_separator(entry).1).any(text => {
+  parts.read_texts(mailbox.cut_separator(entry).1).any(text => {
     text.split('\n').any(line => line.starts_with("diff -") or line.starts_with("+++ "))
   })
 }

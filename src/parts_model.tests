@@ -5,7 +5,7 @@ import smtp
 import ./aliases
 import ./gather
 import ./mailbox
-import ./samples { multipart }
+import ./samples { diff, multipart }
 
 table Content | has_patch: Bool | has_message: Bool | text: Str {
   nothing     | false           | false             | ""
@@ -128,6 +128,11 @@ test "a first part that can't be decoded is still reported as that" {
 test "the patch may be in an attached mail" {
   inner = part("text/plain", each(Encoding.plain, :base64), attachment)
   later = part("message/rfc822", :plain, each(inner, multipart("c", ["\nA note", inner])))
+  expect_attached(mailbox_of(:second, "\nA note", later))
+}
+
+test "an attached mail's header counts as a message above its bare diff" {
+  later = part("message/rfc822", each(Encoding.plain, :base64), "Subject: Fix\n\n{diff}")
   expect_attached(mailbox_of(:second, "\nA note", later))
 }
 
