@@ -4,7 +4,7 @@
 // why. Otherwise each patch that it answers gives it a `Verdict`. Either way, the summary gets an
 // `Outcome`.
 import ./aliases { Aliases }
-import ./mail
+import ./mail_text
 import ./mailbox { Normalized, cut_separator }
 import ./offers { Offer, Verdict }
 import ./patch
@@ -29,7 +29,7 @@ fn read_patch(entry: [u8], aliases: Aliases) -> Patch? {
   claim if result is some(it) { is_read_from(it, entry, aliases) }
 
   body = mailbox.read_body(entry, aliases) else return :skipped
-  if not mail.has_patch(cut_separator(entry).1, body) { return none }
+  if not mail_text.has_patch(cut_separator(entry).1, body) { return none }
   :readable(copy body.text[..patch.message_end(body.text)], body.is_utf8)
 }
 

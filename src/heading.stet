@@ -1,5 +1,6 @@
 // What a mail's header says about who sent it, and about its place in a thread.
 import extra/mime
+import ./parts
 
 // What a message's subject makes it.
 pub type Kind = reply | cover_letter | other
@@ -81,7 +82,7 @@ fn read_sender(headers: mime.Headers) -> List<u8>? {
   sender.address.bytes.lower_ascii()
 }
 
-pub fn read(headers: mime.Headers) -> Heading {
+fn read(headers: mime.Headers) -> Heading {
   subject = headers.get_text("subject") else ""
   (tags, rest) = cut_tags(subject)
   Heading {
@@ -92,3 +93,5 @@ pub fn read(headers: mime.Headers) -> Heading {
     sender: read_sender(headers),
   }
 }
+
+pub fn of_mail(mail: [u8]) -> Heading { read(mime.Headers.parse(parts.below_old_separators(mail))) }

@@ -89,3 +89,7 @@ test "with no address, or with several, there's no sender" {
   expect of("From: {from}").sender is none
   expect of("Sender: bob@x").sender is none
 }
+
+test "a heading is read below a quoted separator line" {
+  expect of_mail(">From ann Thu Jan  7 09:00:00 2027\nSubject: Re: x\n\n").kind == :reply
+}

@@ -1,14 +1,12 @@
 // One mail: finds the part that holds its text, and normalizes that or adds to it where it lies.
 import codec
-import extra/mime
 import ./aliases { Aliases }
 import ./base64
-import ./encodings { Encoding, Format, decode, decoded, read_encoding, read_format }
+import ./encodings { Encoding, Format, decode, decoded }
 import ./flowed
-import ./heading { Heading }
 import ./inner_header
+import ./mail_text { TextPart, find_text, line_ending, old_and_new_text, text_part, text_stays }
 import ./obstacles { Obstacle, misreading }
-import ./parts
 import ./patch
 import ./quoted_printable
 import ./trailers
@@ -128,58 +126,16 @@ fn normalize_body(
   }
 }
 
-fn line_ending(text: [u8]) -> Str {
-  if text.contains("\r\n") { "\r\n" } else { "\n" }
-}
-
-// Where a mail's text lies, and how it's written there.
-data TextPart { start: Size, end: Size, encoding: Encoding, format: Format } where start <= end
-
-fn find_text(mail: [u8]) -> TextPart {
-  message = parts.below_old_separators(mail)
-  top = mail.size - message.size
-  root = parts.parse(message)
-  if parts.is_patch_attached(root) { fail Obstacle.attached }
-
-  part = parts.first_part(root)
-  content_type = part.headers.content_type()
-  if not content_type.starts_with("text/") or content_type == "text/html" { fail Obstacle.no_text }
-
-  (encoding, format) = (read_encoding(part), read_format(part))
-  TextPart { start: top + part.body_start, end: top + part.end, encoding, format }
-}
-
-fn text_part(mail: [u8]) -> TextPart? {
-  find_text(mail) catch _ { none }
-}
-
-// Whether `written` is `sent` with its text normalized. The header fields, the other parts and all
-// else around the text are the same bytes.
+// Whether `written` is `sent` with its text normalized, and no other change.
 spec fn is_rewritten(sent: [u8], part: TextPart, written: [u8], aliases: Aliases) -> Bool {
-  new_end = part.end + written.size - sent.size
-  part.end <= sent.size
-    and part.start <= new_end
-    and written[..part.start] == sent[..part.start]
-    and written[new_end..] == sent[part.end..]
-    and decoded(sent[part.start..part.end], part.encoding) is some(text)
-    and decoded(written[part.start..new_end], part.encoding)
-      == some(patch.normalized(text, aliases))
+  old_and_new_text(sent, part, written) is some((text, new_text))
+    and new_text == patch.normalized(text, aliases)
 }
 
 spec fn is_normalized(mail: [u8], part: TextPart, aliases: Aliases) -> Bool {
   part.end <= mail.size
     and decoded(mail[part.start..part.end], part.encoding) is some(text)
     and patch.is_normalized(text, aliases)
-}
-
-// Whether extra/mime finds the new text where it was put.
-pub spec fn text_stays(sent: [u8], written: [u8]) -> Bool {
-  text_part(sent) is some(part)
-    and text_part(written) is some(found)
-    and found.start == part.start
-    and found.encoding == part.encoding
-    and found.format == part.format
-    and written.size - found.end == sent.size - part.end
 }
 
 pub proof fn second_run_changes_nothing(mail: [u8], aliases: Aliases) {
@@ -226,51 +182,17 @@ pub fn normalize(mail: [u8], aliases: Aliases) -> Normalized {
   }
 
   part = find_text(mail)
-  (above, sent, below) = (mail[..part.start], mail[part.start..part.end], mail[part.end..])
-  body = normalize_body(sent, part.encoding, line_ending(above), part.format, aliases)
-  bytes = concat([above, body.bytes, below])
-  prove bytes[part.start..part.start + body.bytes.size] == body.bytes
-
-  // A new key, or the line below a dropped one, could be taken for a header field or a boundary.
-  if body.is_changed {
-    new_part = TextPart { ..part, end: part.start + body.bytes.size }
-    if text_part(bytes) != new_part { fail misreading(body.dropped) }
-  }
-
+  body = normalize_body(part.body(mail), part.encoding, part.newline(mail), part.format, aliases)
+  if not body.is_changed { return Normalized { ..body, bytes: copy mail } }
+  bytes = part.replace(mail, body.bytes) else fail misreading(body.dropped)
   Normalized { ..body, bytes }
 }
 
 // ## Gathering
 
-pub fn read_heading(mail: [u8]) -> Heading {
-  heading.read(mime.Headers.parse(parts.below_old_separators(mail)))
-}
-
-// A mail's text as its sender wrote it: decoded and unwrapped, but in its own character set.
-pub data Body { text: List<u8>, is_utf8: Bool }
-
-pub fn read_body(mail: [u8]) -> Body {
-  part = find_text(mail)
-  text = decode(mail[part.start..part.end], part.encoding)
-  wrapping = part.format.wrapping else return Body { text, is_utf8: part.format.is_utf8 }
-  Body { text: flowed.unwrap(text, wrapping), is_utf8: part.format.is_utf8 }
-}
-
-// Whether a mail has a patch, in its text or in a part of its own.
-pub fn has_patch(mail: [u8], body: Body) -> Bool {
-  patch.contents(body.text) != :no_patch or parts.has_bare_patch(mail)
-}
-
-// Whether `written` is `sent` with these lines in its decoded text. The header fields, the other
-// parts and all else around the text are the same bytes.
+// Whether `written` is `sent` with these lines in its decoded text, and no other change.
 spec fn is_inserted(sent: [u8], part: TextPart, written: [u8], new_lines: [[u8]]) -> Bool {
-  new_end = part.end + written.size - sent.size
-  part.end <= sent.size
-    and part.start <= new_end
-    and written[..part.start] == sent[..part.start]
-    and written[new_end..] == sent[part.end..]
-    and decoded(sent[part.start..part.end], part.encoding) is some(text)
-    and decoded(written[part.start..new_end], part.encoding) is some(new_text)
+  old_and_new_text(sent, part, written) is some((text, new_text))
     and patch.is_extended(text, new_lines, new_text)
 }
 
@@ -286,9 +208,8 @@ pub fn add_lines(mail: [u8], new_lines: [List<u8>]) -> List<u8> {
   claim if succeeds { is_extended(mail, new_lines, result) }
 
   part = find_text(mail)
-  (above, sent, below) = (mail[..part.start], mail[part.start..part.end], mail[part.end..])
+  (sent, newline) = (part.body(mail), part.newline(mail))
   text = decode(sent, part.encoding)
-  newline = line_ending(above)
   insertion =
     patch.place_lines(text, new_lines, if text.has('\n') { line_ending(text) } else { newline })
   new_text = insertion.apply(text)
@@ -299,11 +220,8 @@ pub fn add_lines(mail: [u8], new_lines: [List<u8>]) -> List<u8> {
       quoted_printable.decode(sent).insert(insertion.at, insertion.bytes, newline)
   }
 
-  bytes = concat([above, body, below])
-  new_part = TextPart { ..part, end: part.start + body.size }
-  if text_part(bytes) != new_part or decode(body, part.encoding) != new_text {
-    fail Obstacle.misread
-  }
+  bytes = part.replace(mail, body) else fail Obstacle.misread
+  if decode(body, part.encoding) != new_text { fail Obstacle.misread }
 
   // A flowed line that ends with a space would take in the new one below it.
   if part.format.wrapping is some(wrapping) {

@@ -1,4 +1,5 @@
-import ./samples { multipart }
+import extra/mime
+import ./samples { as_first_part, decoded_by_mime, flowed_header, in_base64, quoted_header }
 
 fn run(mail: [u8]) -> Normalized { normalize(mail, aliases.parse("acked = Acked-by")) }
 
@@ -38,10 +39,6 @@ test "text that isn't UTF-8 is kept" {
     == concat(["\n", [0xe9], "\n\nAcked-by: ", [0xff]])
 }
 
-fn as_first_part(boundary: Str, first: Text) -> Text {
-  multipart(boundary, [first, "\nacked: second"], preamble: "acked: preamble\n")
-}
-
 test "only the first part of a multipart is normalized" {
   expect normalized(as_first_part("a", "\nacked: A")) == as_first_part("a", "\nAcked-by: A")
   expect normalized(as_first_part("a", as_first_part("b", "\nacked: A")))
@@ -57,11 +54,6 @@ test "a mail with no text that can be read is refused" {
   content_type = each("text/html", "image/png", "multipart/mixed; boundary=a")
   expect run("Content-Type: {content_type}\n\nacked: A\n") fails :no_text
   expect run("Content-Transfer-Encoding: x-odd\n\nacked: A\n") fails :undecodable
-}
-
-fn in_base64(text: Str, width: Int, newline: Str) -> Text {
-  encoded = codec.base64_wrapped(text, width, newline)
-  "Content-Transfer-Encoding: base64{newline}{newline}{newline}{encoded}{newline}"
 }
 
 test "base64 is written back with the same width and line endings" {
@@ -81,8 +73,6 @@ test "base64 with nothing to rename is kept as it's written" {
 test "damaged base64 is refused" {
   expect run("Content-Transfer-Encoding: base64\n\nacked: A\n") fails :undecodable
 }
-
-const quoted_header = "Content-Transfer-Encoding: quoted-printable\n\n"
 
 test "in quoted-printable, only the key's own bytes are replaced" {
   key = each("acked", "=61cke=64", "ac=\nked", "ack= \r\ned=20", "acked=\n")
@@ -177,8 +167,6 @@ test "a key isn't renamed if that would make its line a boundary" {
   expect run("{header}--{boundary}\n{quoted_header}--=0A=0Aacked:\n--{boundary}--\n") fails :misread
 }
 
-const flowed_header = "Content-Type: text/plain; format=flowed\n\n"
-
 test "in flowed text, a line that ends with a space goes on below" {
   mail = "{flowed_header}Fixes: 1234abc (\"net: set \nacked: to true\")\n"
   expect run(mail) fails :wrapped
@@ -219,10 +207,6 @@ test "a line is added to a first part that has no last line ending" {
     == as_first_part("a", "{quoted_header}a: {last}\nAcked-by: J=C3=B6{soft_break}")
 }
 
-fn decoded_by_mime(mail: Str) -> List<u8> {
-  mime.parse(mail, mime.Limits {}).0.decoded_body_strict()
-}
-
 test "a line that's added to quoted-printable is wrapped safely, whatever the line endings" {
   newline = each("\n", "\r\n")
   (sent, ending) = each((newline, newline), ("=0A", "\n"), ("=0D=0A", "\r\n"), ("=0D\n", "\r\n"))
@@ -247,28 +231,6 @@ test "a line isn't added below a flowed one that would take it in" {
 
 test "a line isn't added if it would be taken for a header field" {
   expect with_line("Subject: x\nOdd key: A\n\n---\n") fails :misread
-}
-
-test "a body is read decoded and unwrapped" {
-  mail =
-    each("{quoted_header}a: =42 C\n", in_base64("a: B C\n", 4, "\n"), "{flowed_header} a: B \r\nC")
-  expect read_body(mail) == Body { text: "a: B C\n".bytes, is_utf8: true }
-  expect not read_body("Content-Type: text/plain; charset=us-ascii\n\na").is_utf8
-}
-
-test "a heading is read below a quoted separator line" {
-  expect read_heading(">From ann Thu Jan  7 09:00:00 2027\nSubject: Re: x\n\n").kind == :reply
-}
-
-test "a patch may be in the text, or in a part of its own" {
-  (mail, expected) = each(
-    ("\na: B\n---\n", true),
-    (as_first_part("a", "\na: B\n--a\n\ndiff --git a/f b/f"), true),
-    ("\na: B\n-- \nAnn\n", false),
-    (as_first_part("a", "\na: B"), false),
-  )
-
-  expect has_patch(mail, read_body(mail)) == expected
 }
 
 fn run_dropping(mail: [u8]) -> Normalized {

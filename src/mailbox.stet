@@ -7,6 +7,7 @@ import extra/mbox
 import ./aliases { Aliases }
 import ./leftovers
 import ./mail
+import ./mail_text
 import ./obstacles { Obstacle, misreading }
 import ./paragraphs { is_blank }
 import ./separators
@@ -313,9 +314,11 @@ pub proof fn second_run_changes_nothing(file: [u8], aliases: Aliases) {
 // ## Gathering
 
 // This is none if the entry is skipped.
-pub fn read_body(entry: [u8], aliases: Aliases) -> mail.Body? {
+pub fn read_body(entry: [u8], aliases: Aliases) -> mail_text.Body? {
   _ = try normalized_mail(entry, aliases)
-  mail.read_body(cut_separator(entry).1) catch _ { panic("a mail that isn't skipped has a text") }
+  mail_text.read_body(cut_separator(entry).1) catch _ {
+    panic("a mail that isn't skipped has a text")
+  }
 }
 
 // Whether `written` is the entry's own separator line, and its mail with these lines added.

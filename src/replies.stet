@@ -1,7 +1,6 @@
 // What a mailbox's replies say, and to whom. A message is known by its index in the mailbox.
 import ./aliases { Aliases }
 import ./heading { Heading }
-import ./mail
 import ./mailbox
 import ./offers { Finding, Offer }
 import ./parts
@@ -143,7 +142,7 @@ fn find_other_patches(is_stop: [Bool], parents: [Size?], roots: [Size?]) -> List
 pub spec fn Replies.are_of(self, entries: [[u8]], aliases: Aliases) -> Bool {
   @headings.size == entries.size
     and (every index, entry in entries {
-      @headings[index] == mail.read_heading(mailbox.cut_separator(entry).1)
+      @headings[index] == heading.of_mail(mailbox.cut_separator(entry).1)
         and @parents[index] == threads.parent_of(@headings, index)
         and if @roots[index] is some(root) {
           threads.leads_to(non_replies(@headings), @parents, index, root)
@@ -159,7 +158,7 @@ pub spec fn Replies.are_of(self, entries: [[u8]], aliases: Aliases) -> Bool {
 pub fn read(entries: [[u8]], aliases: Aliases) -> Replies {
   claim result.are_of(entries, aliases)
 
-  headings = entries.map(entry => mail.read_heading(mailbox.cut_separator(entry).1))
+  headings = entries.map(entry => heading.of_mail(mailbox.cut_separator(entry).1))
   parents = threads.find_parents(headings)
   roots = threads.find_roots(non_replies(headings), parents)
   other_patches =

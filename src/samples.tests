@@ -1,4 +1,6 @@
 // The mail that tests in several files are made from.
+import codec
+import extra/mime
 
 pub const alias_file = """
   signed off by = Signed-off-by
@@ -44,4 +46,21 @@ pub fn multipart(boundary: Str, parts: [Text], preamble: Str = "") -> Text {
   "Content-Type: multipart/mixed; boundary={boundary}\n\n{preamble}"
     + parts.map(it => "--{boundary}\n{it}\n").join("")
     + "--{boundary}--\n"
+}
+
+pub const quoted_header = "Content-Transfer-Encoding: quoted-printable\n\n"
+pub const flowed_header = "Content-Type: text/plain; format=flowed\n\n"
+
+pub fn in_base64(text: Str, width: Int, newline: Str) -> Text {
+  encoded = codec.base64_wrapped(text, width, newline)
+  "Content-Transfer-Encoding: base64{newline}{newline}{newline}{encoded}{newline}"
+}
+
+pub fn as_first_part(boundary: Str, first: Text) -> Text {
+  multipart(boundary, [first, "\nacked: second"], preamble: "acked: preamble\n")
+}
+
+// This shares no code with the program's decoders.
+pub fn decoded_by_mime(mail: Str) -> List<u8> {
+  mime.parse(mail, mime.Limits {}).0.decoded_body_strict()
 }
