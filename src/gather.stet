@@ -4,8 +4,10 @@
 // why. Otherwise each patch that it answers gives it a `Verdict`. Either way, the summary gets an
 // `Outcome`.
 import ./aliases { Aliases }
+import ./content_length { has_length_field }
+import ./entries { check_nothing_merged, mail_of, split }
 import ./mail_text
-import ./mailbox { Normalized, cut_separator }
+import ./mailbox { Normalized }
 import ./offers { Offer, Verdict }
 import ./patch
 import ./replies { Replies }
@@ -29,7 +31,7 @@ fn read_patch(entry: [u8], aliases: Aliases) -> Patch? {
   claim if result is some(it) { is_read_from(it, entry, aliases) }
 
   body = mailbox.read_body(entry, aliases) else return :skipped
-  if not mail_text.has_patch(cut_separator(entry).1, body) { return none }
+  if not mail_text.has_patch(mail_of(entry), body) { return none }
   :readable(copy body.text[..patch.message_end(body.text)], body.is_utf8)
 }
 
@@ -212,14 +214,14 @@ pub fn normalize(file: [u8], aliases: Aliases) -> Normalized {
   // Each normalized entry is written once and in order, and none is split or merged.
   claim if succeeds {
     plain = mailbox.normalize(file, aliases).bytes
-    entries = mailbox.split(plain)
+    entries = split(plain)
     if entries.is_empty() {
       result.bytes == plain
     } else {
       found = replies.read(entries, aliases)
       any output: List<List<u8>> {
         result.bytes == output.flat_map(it => it)
-          and mailbox.split(result.bytes).map(it => it.size) == output.map(it => it.size)
+          and split(result.bytes).map(it => it.size) == output.map(it => it.size)
           and output.size == entries.size
           and every index, entry in entries {
             is_gathered(entry, index, output[index], found, aliases)
@@ -229,7 +231,7 @@ pub fn normalize(file: [u8], aliases: Aliases) -> Normalized {
   }
 
   normalized = mailbox.normalize(file, aliases)
-  entries = mailbox.split(normalized.bytes)
+  entries = split(normalized.bytes)
   if entries.is_empty() { return normalized }
 
   found = replies.read(entries, aliases)
@@ -247,12 +249,10 @@ pub fn normalize(file: [u8], aliases: Aliases) -> Normalized {
     bytes.extend(written)
     sizes.push(written.size)
     spec output = output + [written]
-    if mailbox.has_length_field(cut_separator(entry).1) {
-      summary.add_growth(index + 1, written.size - entry.size)
-    }
+    if has_length_field(mail_of(entry)) { summary.add_growth(index + 1, written.size - entry.size) }
   }
 
-  _ = mailbox.check_nothing_merged(bytes, sizes)
+  _ = check_nothing_merged(bytes, sizes)
   for position, from_patches in take outcomes {
     reply_number = found.remarks[position].reply + 1
     if routing.objections[position] is some(it) { summary.add_outcome(reply_number, it) }

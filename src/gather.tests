@@ -211,7 +211,7 @@ test "a mailbox is refused if a new line would make a Content-Length take in the
   answer = reply(bob, "r1", "p1", "Acked-by: {bob}\n")
   length = patch_text("{signed}Acked-by: {bob}\n").size + 1 + answer.size
   file = patch_mail("p1", signed, fields: "Content-Length: {length}\n") + answer
-  expect normalize(file, aliases.parse(alias_file)) fails mailbox.MergeError { message_number: 1 }
+  expect normalize(file, aliases.parse(alias_file)) fails entries.MergeError { message_number: 1 }
 }
 
 // The first line would make a separator of the one above it, but wouldn't once the second was

@@ -1,4 +1,6 @@
 import codec
+import extra/mbox
+import ./entries { MergeError }
 import ./gather
 import ./samples { diff, multipart, patch_mail, separator, with_length }
 
@@ -115,16 +117,15 @@ test "a bare diff or HTML in a later part isn't an attached patch" {
     == with_attachment("Fix it.\n\nAcked-by: B\n", fields, later)
 }
 
-test "a separator may lie across two chunks" {
-  padding = "x".repeat(chunk_size - 100 + each(0..60))
-  expect normalized("{separator}\n{padding}\n\nacked: A\n\n{separator}\nacked: B\n")
-    == "{separator}\n{padding}\n\nAcked-by: A\n\n{separator}\nAcked-by: B\n"
-}
-
 test "Content-Length is kept as it was, and the summary says when it's out of date" {
   file = with_length("acked: A\n") + with_length("acked-by: B\n") + with_length("Odd: C\n")
   expect normalized(file) == file.replace("acked:", "Acked-by:").replace("acked-by:", "Acked-by:")
   expect run(file).summary.report().ends_with("Content-Length is now out of date in 1 message")
+}
+
+test "a Content-Length that no message is cut by is still counted as out of date" {
+  field = each("Content-Length : 9", "Content-Length: x", "content-length")
+  expect run("{separator}{field}\n\nacked: A\n").summary.report().ends_with("date in 1 message")
 }
 
 test "a message that needs its Content-Length keeps its size" {
@@ -155,42 +156,6 @@ test "Content-Length is honored below a line that isn't a field" {
   file = "{separator}Not a field\n{name}: {body.size}\n\n{body}\n"
   expect normalized(file) == file
   expect run(file).summary.report().starts_with("1 message, 0 changed\nSkipped message 1")
-}
-
-fn sizes_by_reader(file: [u8]) -> List<Int> {
-  var reader = mbox.Reader.new(), fed = 0, start = 0, sizes = List<Int>()
-  while reader.next(() => next_chunk(file, edit fed)) is not none {
-    sizes.push(reader.offset() - start)
-    start = reader.offset()
-  }
-
-  sizes
-}
-
-test "wherever a Content-Length ends, the messages are those that extra/mbox finds by it" {
-  fields = each(
-    "Content-Length: N",
-    "a: b\ncontent-length:\t00N ",
-    "Content-Length : N",
-    " Content-Length: N",
-    "Content-Length: +N",
-    "Content-Length: N x",
-    "Content-Length:\u{c}N",
-    "Content-Length:\n N",
-    "\nContent-Length: N",
-    "Content-Length: 1\nContent-Length: N",
-    "Content-Length: N\nContent-Length: x",
-    "Content-Length: N\n{separator}a: b",
-    "Content-Length: N99999999999999999999",
-    "Content-Length: 9223372036854775807",
-  )
-
-  (newline, last) = (each("\n", "\r\n"), each("", "\n", "\n\n", "\r", "x"))
-  body = "{separator}\nA\n\n\n{separator}B\n \n{separator}".replace("\n", newline) + last
-  for length in 0..=body.size + 1 {
-    file = "{separator}{fields}\n\n".replace("N", "{length}").replace("\n", newline) + body
-    expect split(file).map(entry => Int(entry.size)) == sizes_by_reader(file)
-  }
 }
 
 test "a Content-Length below a line of prose is text too" {

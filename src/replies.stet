@@ -1,5 +1,6 @@
 // What a mailbox's replies say, and to whom. A message is known by its index in the mailbox.
 import ./aliases { Aliases }
+import ./entries { mail_of }
 import ./heading { Heading }
 import ./mailbox
 import ./offers { Finding, Offer }
@@ -99,7 +100,7 @@ fn non_replies(headings: [Heading]) -> List<Bool> { headings.map(it => it.kind i
 
 // This goes by lines alone, since a reply may be skipped, or have its patch in any part.
 fn has_own_patch(entry: [u8]) -> Bool {
-  parts.read_texts(mailbox.cut_separator(entry).1).any(text => {
+  parts.read_texts(mail_of(entry)).any(text => {
     text.split('\n').any(line => line.starts_with("diff -") or line.starts_with("+++ "))
   })
 }
@@ -142,7 +143,7 @@ fn find_other_patches(is_stop: [Bool], parents: [Size?], roots: [Size?]) -> List
 pub spec fn Replies.are_of(self, entries: [[u8]], aliases: Aliases) -> Bool {
   @headings.size == entries.size
     and (every index, entry in entries {
-      @headings[index] == heading.of_mail(mailbox.cut_separator(entry).1)
+      @headings[index] == heading.of_mail(mail_of(entry))
         and @parents[index] == threads.parent_of(@headings, index)
         and if @roots[index] is some(root) {
           threads.leads_to(non_replies(@headings), @parents, index, root)
@@ -158,7 +159,7 @@ pub spec fn Replies.are_of(self, entries: [[u8]], aliases: Aliases) -> Bool {
 pub fn read(entries: [[u8]], aliases: Aliases) -> Replies {
   claim result.are_of(entries, aliases)
 
-  headings = entries.map(entry => heading.of_mail(mailbox.cut_separator(entry).1))
+  headings = entries.map(entry => heading.of_mail(mail_of(entry)))
   parents = threads.find_parents(headings)
   roots = threads.find_roots(non_replies(headings), parents)
   other_patches =

@@ -2,9 +2,9 @@
 part of mailbox
 
 proof fn separator_stays(sent: [u8], written: [u8]) {
-  (separator, message) = (cut_separator(sent).0, cut_separator(sent).1)
+  separator = cut_separator(sent).0
 
-  require not message.is_empty(), written.starts_with(separator)
+  require not mail_of(sent).is_empty(), written.starts_with(separator)
 
   claim cut_separator(written).0 == separator
 }
@@ -31,7 +31,7 @@ proof fn rewrites_once(sent: [u8], written: [u8], aliases: Aliases) {
       and normalized_mail(written, aliases) is some(twice) {
     (separator, message) = cut_separator(sent)
     separator_stays(sent, written)
-    prove cut_separator(written).1 == once.bytes
+    prove mail_of(written) == once.bytes
 
     // So the second run is given the very mail that the first one made.
     mail.second_run_changes_nothing(message, aliases)
