@@ -1,7 +1,11 @@
 // The keys to drop that a mail still has, as it may anywhere but in a final paragraph of trailers.
 import ./aliases { Aliases }
+import ./entries { mail_of }
 import ./parts
 import ./trailers
+
+// A message that comes out with a key to drop, and the first such key.
+pub data Leftover { message_number: Int, spelling: List<u8> }
 
 // Whether a line begins with a key to drop, any blanks and a colon. It needn't be a trailer.
 spec fn is_leftover(line: [u8], aliases: Aliases) -> Bool {
@@ -9,7 +13,7 @@ spec fn is_leftover(line: [u8], aliases: Aliases) -> Bool {
 }
 
 // Whether any part of a mail that can be decoded has such a line.
-pub spec fn has_any(message: [u8], aliases: Aliases) -> Bool {
+spec fn has_any(message: [u8], aliases: Aliases) -> Bool {
   opaque
 
   any text in parts.read_texts(message) {
@@ -27,7 +31,7 @@ fn key_of(line: [u8], aliases: Aliases) -> [u8]? {
 }
 
 // Returns the first such key in a mail, as it's spelled.
-pub fn first_key(message: [u8], aliases: Aliases) -> List<u8>? {
+fn first_key(message: [u8], aliases: Aliases) -> List<u8>? {
   claim (result is not none) == has_any(message, aliases)
 
   if aliases.drops_nothing() { return none }
@@ -38,4 +42,28 @@ pub fn first_key(message: [u8], aliases: Aliases) -> List<u8>? {
   }
 
   none
+}
+
+// Whether these are just the entries that have a line with a key to drop.
+pub spec fn names_all(named: [Leftover], entries: [[u8]], aliases: Aliases) -> Bool {
+  every index, entry in entries {
+    has_any(mail_of(entry), aliases) == any it in named { it.message_number == index + 1 }
+  }
+}
+
+pub fn find(entries: [[u8]], aliases: Aliases) -> List<Leftover> {
+  claim names_all(result, entries, aliases)
+
+  var named = List<Leftover>()
+  for index, entry in entries {
+    // The list is right for the entries so far, and has none of the later ones.
+    invariant names_all(named, entries[..index], aliases)
+    invariant every it in named { it.message_number <= index }
+
+    if first_key(mail_of(entry), aliases) is some(spelling) {
+      named.push(Leftover { message_number: index + 1, spelling })
+    }
+  }
+
+  named
 }

@@ -8,7 +8,7 @@ import ./leftovers
 import ./mail
 import ./mail_text
 import ./obstacles { Obstacle, misreading }
-import ./summary { Leftover, Summary }
+import ./summary { Summary }
 
 part proofs/mailbox
 
@@ -51,30 +51,6 @@ spec fn rewritten(entry: [u8], aliases: Aliases) -> [u8] {
   cut_separator(entry).0 + normalized.bytes
 }
 
-// Whether these are just the entries that have a line with a key to drop.
-spec fn names_all(named: [Leftover], entries: [[u8]], aliases: Aliases) -> Bool {
-  every index, entry in entries {
-    leftovers.has_any(mail_of(entry), aliases) == any it in named { it.message_number == index + 1 }
-  }
-}
-
-fn find_leftovers(entries: [[u8]], aliases: Aliases) -> List<Leftover> {
-  claim names_all(result, entries, aliases)
-
-  var named = List<Leftover>()
-  for index, entry in entries {
-    // The list is right for the entries so far, and has none of the later ones.
-    invariant names_all(named, entries[..index], aliases)
-    invariant every it in named { it.message_number <= index }
-
-    if leftovers.first_key(mail_of(entry), aliases) is some(spelling) {
-      named.push(Leftover { message_number: index + 1, spelling })
-    }
-  }
-
-  named
-}
-
 pub fn normalize(file: [u8], aliases: Aliases) -> Normalized {
   // Each entry is written once, whole and in order, and nothing else is.
   claim if succeeds {
@@ -93,9 +69,7 @@ pub fn normalize(file: [u8], aliases: Aliases) -> Normalized {
   }
 
   // The summary has each message that comes out with a key to drop, skipped or not.
-  claim if succeeds {
-    names_all(result.summary.leftovers, split(result.bytes), aliases)
-  }
+  claim if succeeds { result.summary.names_leftovers(split(result.bytes), aliases) }
 
   // A mailbox is only refused if messages would be split or merged.
   claim if fails and split(file) returns _ { check_nothing_merged failed }
@@ -136,7 +110,7 @@ pub fn normalize(file: [u8], aliases: Aliases) -> Normalized {
   }
 
   written = check_nothing_merged(bytes, sizes)
-  summary.leftovers = find_leftovers(written, aliases)
+  summary.set_leftovers(leftovers.find(written, aliases))
   Normalized { bytes, summary }
 }
 

@@ -3,6 +3,7 @@ import extra/mbox
 import ./entries { MergeError }
 import ./gather
 import ./samples { diff, multipart, patch_mail, separator, with_length }
+import ./summary { leftovers_in }
 
 fn run(file: [u8]) -> Normalized { normalize(file, aliases.parse("acked = Acked-by")) }
 
@@ -309,7 +310,7 @@ fn expect_gathering_is_safe(pieces: [Piece], known: Aliases) {
     return
   }
 
-  expect summary.leftovers == find_leftovers(split(once), known)
+  expect leftovers_in(summary) == leftovers.find(split(once), known)
   expect gather.normalize(once, known).bytes == once
   without_line = decoded_texts(once[answer.size..], known).map(text => {
     text.map(it => it.replace("\r\n{line}", "").replace("\n{line}", ""))

@@ -1,13 +1,12 @@
 // The account of a run that the maintainer reads.
 import codec
 import printf
+import ./aliases { Aliases }
+import ./leftovers { Leftover }
 import ./mail
 import ./obstacles { Obstacle }
 
 data Skipped { message_number: Int, obstacle: Obstacle }
-
-// A message that comes out with a key to drop, and the first such key.
-pub data Leftover { message_number: Int, spelling: List<u8> }
 
 // What became of a line in a reply.
 pub type Outcome =
@@ -29,7 +28,7 @@ pub type Summary {
   unknown: Map<List<u8>, Int> = Map(),
   growths: Map<Int, Int> = Map(),  // in bytes, by the number of a message with a Content-Length
   skipped: List<Skipped> = [],
-  pub leftovers: List<Leftover> = [],
+  leftovers: List<Leftover> = [],
   gathered: List<Gathered> = [],
 }
 
@@ -51,6 +50,13 @@ pub fn Summary.add_skipped(edit self, obstacle: Obstacle) {
 // A message with a Content-Length may shrink as it's normalized, and grow back by gathered lines.
 pub fn Summary.add_growth(edit self, message_number: Int, growth: Int) {
   @growths.get_or_insert(message_number, 0) += growth
+}
+
+pub fn Summary.set_leftovers(edit self, take named: List<Leftover>) { @leftovers = named }
+
+// Whether it names just those of these entries that have a key to drop.
+pub spec fn Summary.names_leftovers(self, entries: [[u8]], aliases: Aliases) -> Bool {
+  leftovers.names_all(@leftovers, entries, aliases)
 }
 
 pub fn Summary.add_outcome(edit self, reply_number: Int, take outcome: Outcome) {

@@ -1,3 +1,5 @@
+pub fn leftovers_in(summary: Summary) -> [Leftover] { summary.leftovers }
+
 fn message(renames: [(Str, Str)], unknown: [[u8]], dropped: [[u8]] = []) -> mail.Normalized {
   mail.Normalized {
     bytes: [],
@@ -70,7 +72,7 @@ test "what was gathered comes last, and no message is counted twice" {
     summary.add_growth(number, growth)
   }
 
-  summary.leftovers.push(Leftover { message_number: 9, spelling: "Change-Id".bytes })
+  summary.set_leftovers([Leftover { message_number: 9, spelling: "Change-Id".bytes }])
   summary.add_outcome(4, :added("Acked-by", 1))
   summary.add_outcome(5, :added("Reviewed-by", 2))
   summary.add_outcome(6, :not_own("Acked-by"))
