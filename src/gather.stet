@@ -3,6 +3,7 @@
 // Each line of a reply that matters is a `Finding`. If it can go to no patch, `objection_to` says
 // why. Otherwise each patch that it answers gives it a `Verdict`. Either way, the summary gets an
 // `Outcome`.
+import ./additions
 import ./aliases { Aliases }
 import ./content_length { has_length_field }
 import ./entries { check_nothing_merged, mail_of, split }
@@ -97,7 +98,7 @@ spec fn lacks(entry: [u8], offer: Offer, aliases: Aliases) -> Bool {
 spec fn gains(entry: [u8], taken: [Offer], written: [u8], aliases: Aliases) -> Bool {
   opaque
 
-  mailbox.is_extended(entry, taken.map(offer => offer.spelled()), written)
+  additions.is_extended(entry, taken.map(offer => offer.spelled()), written)
     and (every offer in taken { lacks(entry, offer, aliases) })
     and (every offer in taken { offers.is_free_of_controls(offer.value) })
     and every later in 0..taken.size {
@@ -146,7 +147,12 @@ fn extend(entry: [u8], target: Patch, offered: [read Offer], aliases: Aliases) -
 
   // They're added all at once or not at all. One by one would take quadratic time, and a line that
   // was refused might fit below a later one, so that a second run added it.
-  bytes = if new_lines.is_empty() { none } else { mailbox.add_lines(entry, new_lines, aliases) }
+  bytes = if new_lines.is_empty() {
+    none
+  } else {
+    additions.add_to_entry(entry, new_lines, aliases)
+  }
+
   prove if bytes is some(written) { gains(entry, taken, written, aliases) }
   prove every offer in taken {
     any it in offered { it == offer }

@@ -1,11 +1,11 @@
-// One mail: finds the part that holds its text, and normalizes that or adds to it where it lies.
+// Normalizes one mail's text where it lies, in the mail's own encoding.
 import codec
 import ./aliases { Aliases }
 import ./base64
-import ./encodings { Encoding, Format, decode, decoded }
+import ./encodings { Encoding, Format, decoded }
 import ./flowed
 import ./inner_header
-import ./mail_text { TextPart, find_text, line_ending, old_and_new_text, text_part, text_stays }
+import ./mail_text { TextPart, find_text, line_ending, old_and_new_text, text_stays }
 import ./obstacles { Obstacle, misreading }
 import ./patch
 import ./quoted_printable
@@ -186,49 +186,4 @@ pub fn normalize(mail: [u8], aliases: Aliases) -> Normalized {
   if not body.is_changed { return Normalized { ..body, bytes: copy mail } }
   bytes = part.replace(mail, body.bytes) else fail misreading(body.dropped)
   Normalized { ..body, bytes }
-}
-
-// ## Gathering
-
-// Whether `written` is `sent` with these lines in its decoded text, and no other change.
-spec fn is_inserted(sent: [u8], part: TextPart, written: [u8], new_lines: [[u8]]) -> Bool {
-  old_and_new_text(sent, part, written) is some((text, new_text))
-    and patch.is_extended(text, new_lines, new_text)
-}
-
-// Whether the mail has gained just these lines, and extra/mime finds its text where it was.
-pub spec fn is_extended(sent: [u8], new_lines: [[u8]], written: [u8]) -> Bool {
-  text_part(sent) is some(part)
-    and is_inserted(sent, part, written, new_lines)
-    and text_stays(sent, written)
-}
-
-// Returns the mail with new lines at the end of its final paragraph, unless they'd be misread.
-pub fn add_lines(mail: [u8], new_lines: [List<u8>]) -> List<u8> {
-  claim if succeeds { is_extended(mail, new_lines, result) }
-
-  part = find_text(mail)
-  (sent, newline) = (part.body(mail), part.newline(mail))
-  text = decode(sent, part.encoding)
-  insertion =
-    patch.place_lines(text, new_lines, if text.has('\n') { line_ending(text) } else { newline })
-  new_text = insertion.apply(text)
-  body = match part.encoding {
-    :plain => copy new_text
-    :base64 => base64.rewrite(sent, new_text, newline)
-    :quoted_printable =>
-      quoted_printable.decode(sent).insert(insertion.at, insertion.bytes, newline)
-  }
-
-  bytes = part.replace(mail, body) else fail Obstacle.misread
-  if decode(body, part.encoding) != new_text { fail Obstacle.misread }
-
-  // A flowed line that ends with a space would take in the new one below it.
-  if part.format.wrapping is some(wrapping) {
-    unwrapped = flowed.unwrap(text, wrapping)
-    wanted = patch.place_lines(unwrapped, new_lines, "\n").apply(unwrapped)
-    if flowed.unwrap(new_text, wrapping) != wanted { fail Obstacle.wrapped }
-  }
-
-  bytes
 }

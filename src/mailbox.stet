@@ -44,6 +44,12 @@ fn normalized_mail(entry: [u8], aliases: Aliases) -> mail.Normalized? {
   normalize_entry(entry, has_length_field(mail_of(entry)), aliases) catch _ { none }
 }
 
+// This is none if the entry is skipped.
+pub fn read_body(entry: [u8], aliases: Aliases) -> mail_text.Body? {
+  _ = try normalized_mail(entry, aliases)
+  mail_text.read_body(mail_of(entry)) catch _ { panic("a mail that isn't skipped has a text") }
+}
+
 // What an entry has to become: its own separator line and its normalized mail, or itself if that
 // has to be skipped.
 spec fn rewritten(entry: [u8], aliases: Aliases) -> [u8] {
@@ -132,31 +138,4 @@ pub proof fn second_run_changes_nothing(file: [u8], aliases: Aliases) {
       prove twice.bytes == found.flat_map(entry => rewritten(entry, aliases))
     }
   }
-}
-
-// ## Gathering
-
-// This is none if the entry is skipped.
-pub fn read_body(entry: [u8], aliases: Aliases) -> mail_text.Body? {
-  _ = try normalized_mail(entry, aliases)
-  mail_text.read_body(mail_of(entry)) catch _ { panic("a mail that isn't skipped has a text") }
-}
-
-// Whether `written` is the entry's own separator line, and its mail with these lines added.
-pub spec fn is_extended(entry: [u8], new_lines: [[u8]], written: [u8]) -> Bool {
-  (separator, message) = cut_separator(entry)
-  written.starts_with(separator) and mail.is_extended(message, new_lines, written[separator.size..])
-}
-
-// Returns a normalized entry with new lines at the end of its final paragraph. It's none if they
-// would be misread, or would do something that gets a mail skipped.
-pub fn add_lines(entry: [u8], new_lines: [List<u8>], aliases: Aliases) -> List<u8>? {
-  claim if result is some(written) { is_extended(entry, new_lines, written) }
-
-  (separator, message) = cut_separator(entry)
-  if has_length_field(message) and relies_on_length(entry) { return none }
-  extended = mail.add_lines(message, new_lines) catch _ { return none }
-  again = mail.normalize(extended, aliases) catch _ { return none }
-  if again.bytes != extended or would_split(separator, extended) { return none }
-  concat([separator, extended])
 }

@@ -274,23 +274,6 @@ test "nor with a Content-Length below a boundary" {
   expect_stable(first + [:separator, :blank, :shrinking], aliases.parse(piece_keys))
 }
 
-fn with_ack(entry: Str) -> Text? {
-  add_lines(entry, ["Acked-by: B".bytes], aliases.parse(two_keys))?.utf8_lossy()
-}
-
-test "an entry that gains a line keeps its separator and its Content-Length" {
-  entry = with_length("From here on\n\nOdd: A\n---\n")
-  expect with_ack(entry) == entry.replace("---", "Acked-by: B\n---")
-}
-
-test "an entry that needs its Content-Length gains no line" {
-  expect with_ack(with_length("Fix\n\n{each(separator, ">From here\n")}\nOdd: A\n---\n")) is none
-}
-
-test "nor does one whose last trailer would become a separator" {
-  expect with_ack(patch_mail("p1", "Odd: A\nFrom - to: B\n")) is none
-}
-
 test "an entry that's skipped has no body to read" {
   known = aliases.parse(two_keys)
   expect read_body(with_length(">From here\n\nacked: A\n"), known) is none
