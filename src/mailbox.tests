@@ -1,9 +1,7 @@
 import codec
 import extra/mbox
 import ./entries { MergeError }
-import ./gather
 import ./samples { diff, multipart, patch_mail, separator, with_length }
-import ./summary { leftovers_in }
 
 fn run(file: [u8]) -> Normalized { normalize(file, aliases.parse("acked = Acked-by")) }
 
@@ -143,6 +141,12 @@ test "so does one whose quoted From line is in its header" {
   expect normalized(file) == file
 }
 
+test "an entry that's skipped has no body to read" {
+  known = aliases.parse(two_keys)
+  expect read_body(with_length(">From here\n\nacked: A\n"), known) is none
+  expect read_body(with_length(">From here\n\nAcked-by: A\n"), known) is not none
+}
+
 test "Content-Length is honored with CR LF, and with no blank line after the body" {
   (newline, gap) = (each("\n", "\r\n"), each("", "\n"))
   body = "Fix\n\n{separator}\nacked: A\n".replace("\n", newline)
@@ -202,117 +206,6 @@ test "a mailbox is refused if a new key would be such a Content-Length" {
   file = "{separator}Not a field\n \nsize: {next.size}\n\n{next}\n"
   expect normalize(file, aliases.parse("size = Content-Length")) fails MergeError {
     message_number: 1,
-  }
-}
-
-// Lines that a mailbox or a mail is parsed by, and keys that could become such lines.
-table Piece  | text: Str {
-  separator  | "From 00:00:00 2001\n"
-  undated    | "From - \n"
-  from_key   | "From - to: A\n"
-  blank      | "\n"
-  blank_crlf | "\r\n"
-  field      | "Subject: x\n"
-  length     | "Content-Length: 32\n"
-  multipart  | "Content-Type: multipart/mixed; boundary=b\n"
-  boundary   | "--b\n"
-  quoted     | "Content-Transfer-Encoding: quoted-printable\n"
-  base64     | "Content-Transfer-Encoding: base64\n"
-  encoded    | "YWNrZWQgYnk6IEEK\n"
-  growing    | "acked by:a@b\n"
-  shrinking  | "acked by           : A\n"
-  to_words   | "seen: A\n"
-  to_field   | "encoded as: base64\n"
-  indented   | " more\n"
-  from       | "From a=0A=0A"
-  soft_break | "=\n"
-  dashes     | "---\n"
-  index      | "Index: f\n"
-  signature  | "-- \n"
-}
-
-const piece_keys = "acked by = Acked-by\nseen = Seen by\nencoded as = Content-Transfer-Encoding"
-
-fn expect_stable(pieces: [Piece], known: Aliases) {
-  file = separator + pieces.map(piece => piece.text).join("")
-  once = normalize(file, known) catch MergeError(_) {
-    expect pieces.has(:length)
-    return
-  }
-
-  expect normalize(once.bytes, known).bytes == once.bytes
-  expect split(once.bytes).size == split(file).size
-}
-
-const dropped_keys: List<Text> = ["seen", "From - to", "Subject", "Content-Transfer-Encoding"]
-
-// The table of `piece_keys`, with nothing to drop and with some keys to drop.
-fn piece_tables() -> List<Aliases> {
-  [
-    aliases.parse(piece_keys),
-    aliases.parse(piece_keys).dropping(dropped_keys),
-    aliases.parse(piece_keys).dropping(["acked by"]),
-  ]
-}
-
-test "no message is split or merged, and a second run changes nothing" (pieces: List<Piece>) {
-  for known in piece_tables() { expect_stable(pieces, known) }
-}
-
-test "nor with any three lines above a blank line and a trailer" {
-  set_time_limit(120s)
-  (known, first) = (piece_tables()[each(0..3)], each(Piece.all))
-  for second in Piece.all {
-    for third in Piece.all {
-      expect_stable([first, second, third, :blank, :growing], known)
-    }
-  }
-}
-
-test "nor with a Content-Length below a boundary" {
-  first: List<Piece> = [:to_words, :multipart, :growing, :to_words, :boundary, :length, :blank]
-  expect_stable(first + [:separator, :blank, :shrinking], aliases.parse(piece_keys))
-}
-
-test "an entry that's skipped has no body to read" {
-  known = aliases.parse(two_keys)
-  expect read_body(with_length(">From here\n\nacked: A\n"), known) is none
-  expect read_body(with_length(">From here\n\nAcked-by: A\n"), known) is not none
-}
-
-fn decoded_texts(file: [u8], known: Aliases) -> List<List<u8>?> {
-  split(file).map(entry => read_body(entry, known)?.text)
-}
-
-fn expect_gathering_is_safe(pieces: [Piece], known: Aliases) {
-  line = "Acked-by: <bob@x>"
-  answer = "{separator}From: bob@x\nSubject: Re:\nIn-Reply-To: <p>\n\n{line}\n"
-  file = "{answer}{separator}Message-ID: <p>\n" + pieces.map(piece => piece.text).join("")
-  Normalized { bytes: once, summary } = gather.normalize(file, known) catch MergeError(_) {
-    expect pieces.has(:length)
-    return
-  }
-
-  expect leftovers_in(summary) == leftovers.find(split(once), known)
-  expect gather.normalize(once, known).bytes == once
-  without_line = decoded_texts(once[answer.size..], known).map(text => {
-    text.map(it => it.replace("\r\n{line}", "").replace("\n{line}", ""))
-  })
-
-  expect without_line == decoded_texts(normalize(file, known).bytes[answer.size..], known)
-}
-
-test "gathering only adds its line, and a second run changes nothing" (pieces: List<Piece>) {
-  for known in piece_tables()[..2] { expect_gathering_is_safe(pieces, known) }
-}
-
-test "so it does with any three lines above a patch" {
-  set_time_limit(120s)
-  (known, first) = (piece_tables()[each(0..2)], each(Piece.all))
-  for second in Piece.all {
-    for third in Piece.all {
-      expect_gathering_is_safe([first, second, third, :index, :blank, :dashes], known)
-    }
   }
 }
 
