@@ -9,7 +9,7 @@ pub data Leftover { message_number: Int, spelling: List<u8> }
 
 // Whether a line begins with a key to drop, any blanks and a colon. It needn't be a trailer.
 spec fn is_leftover(line: [u8], aliases: Aliases) -> Bool {
-  line.has(':') and not trailers.is_continuation(line) and aliases.drops(trailers.spelling_of(line))
+  line.has(':') and not trailers.is_indented(line) and aliases.drops(trailers.spelling_of(line))
 }
 
 // Whether any part of a mail that can be decoded has such a line.
@@ -25,8 +25,7 @@ fn key_of(line: [u8], aliases: Aliases) -> [u8]? {
   from line
   claim (result is not none) == is_leftover(line, aliases)
 
-  if trailers.is_indented(line) { return none }
-  spelling = line[..try line.find(':')].trim_end()
+  (spelling, _) = try trailers.cut_key(line)
   if aliases.is_dropped(spelling) { spelling } else { none }
 }
 

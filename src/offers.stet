@@ -49,7 +49,8 @@ pub spec fn is_given(
     and offer.value == line[line.find_or_end(':') + 1..].trim()
     and address_in(offer.value) == some(offer.address)
     and sender == some(offer.address)
-    and offer.is_continued == (lines.get(index + 1) is some(next) and trailers.goes_on(next))
+    and offer.is_continued
+      == (lines.get(index + 1) is some(next) and trailers.is_continuation(next))
 }
 
 pub spec fn is_in(offer: Offer, lines: [[u8]], sender: List<u8>?, aliases: Aliases) -> Bool {

@@ -20,8 +20,14 @@ spec fn trimmed(key: [u8]) -> [u8] {
 
 pub spec fn spelling_of(line: [u8]) -> [u8] { trimmed(line[..line.find_or_end(':')]) }
 
-pub spec fn is_continuation(line: [u8]) -> Bool {
+pub spec fn is_indented(line: [u8]) -> Bool {
   line.size > 0 and (line[0] == ' ' or line[0] == '\t')
+}
+
+// An indented line goes on with the one above it, unless it's blank. No line of a paragraph is, so
+// the rules below only ask whether one is indented.
+pub spec fn is_continuation(line: [u8]) -> Bool {
+  is_indented(line) and any byte in line { not byte.is_space() }
 }
 
 // A known key needs only a colon. An unknown one has to look like a key, and have whitespace or the
@@ -29,7 +35,7 @@ pub spec fn is_continuation(line: [u8]) -> Bool {
 pub spec fn is_trailer(line: [u8], aliases: Aliases) -> Bool {
   colon = line.find_or_end(':')
   colon < line.size
-    and not is_continuation(line)
+    and not is_indented(line)
     and (aliases.meaning(spelling_of(line)) is not none
       or (keys.looks_like_key(spelling_of(line))
         and (colon + 1 == line.size or line[colon + 1].is_space())))
@@ -46,7 +52,7 @@ pub spec fn first_trailer(lines: [Line]) -> Int {
 pub spec fn ends_with_trailers(lines: [Line], aliases: Aliases) -> Bool {
   every index in first_trailer(lines)..end_line(lines) {
     is_trailer(lines[index].content, aliases)
-      or (index > first_trailer(lines) and is_continuation(lines[index].content))
+      or (index > first_trailer(lines) and is_indented(lines[index].content))
   }
 }
 
@@ -58,7 +64,7 @@ pub spec fn renamed(line: Line, aliases: Aliases) -> Line {
 }
 
 pub spec fn has_dropped_key(line: Line, aliases: Aliases) -> Bool {
-  not is_continuation(line.content) and aliases.drops(spelling_of(line.content))
+  not is_indented(line.content) and aliases.drops(spelling_of(line.content))
 }
 
 // Whether the last of these lines has a dropped key, or continues a trailer that has one.
@@ -68,7 +74,7 @@ pub spec fn ends_in_dropped(lines: [Line], aliases: Aliases) -> Bool {
 
   last = lines.last() else return false
   has_dropped_key(last, aliases)
-    or (is_continuation(last.content) and ends_in_dropped(lines[..lines.size - 1], aliases))
+    or (is_indented(last.content) and ends_in_dropped(lines[..lines.size - 1], aliases))
 }
 
 // What's left of a paragraph of trailers, without those that are dropped.
@@ -85,8 +91,8 @@ pub spec fn kept(lines: [Line], aliases: Aliases) -> [Line] {
 
 // A trailer goes whole if its key is dropped, and otherwise stays whole, whatever is above it.
 pub proof fn goes_or_stays_whole(above: [Line], trailer: [Line], aliases: Aliases) {
-  require trailer.size > 0, not is_continuation(trailer[0].content)
-  require every index in 1..trailer.size { is_continuation(trailer[index].content) }
+  require trailer.size > 0, not is_indented(trailer[0].content)
+  require every index in 1..trailer.size { is_indented(trailer[index].content) }
   decreases trailer.size
 
   goes = aliases.drops(spelling_of(trailer[0].content))
@@ -129,43 +135,20 @@ pub spec fn dropped_keys(lines: [Line], aliases: Aliases) -> [[u8]] {
   lines.filter(line => has_dropped_key(line, aliases)).map(line => spelling_of(line.content))
 }
 
-// ## The scan
+// ## Reading a trailer
 
-// Each change renames a key or removes a line. `dropped` has the keys of the trailers that are
-// removed, and `unknown` has the others that aren't in the table.
-pub data Scan {
-  changes: List<Edit> = [],
-  dropped: List<List<u8>> = [],
-  unknown: List<List<u8>> = [],
-}
+fn has_indent(line: [u8]) -> Bool { line.first() is some(' ' | '\t') }
 
-// `size` counts the bytes before the colon, including any blanks after the spelling.
-data Key { size: Size, spelling: [u8], canonical: Str? }
-
-pub fn is_indented(line: [u8]) -> Bool { line.first() is some(' ' | '\t') }
-
-// Returns none if the line isn't a trailer.
-fn read_key(line: [u8], aliases: Aliases) -> Key? {
-  claim if not is_continuation(line) { (result is not none) == is_trailer(line, aliases) }
-  claim if result is some(key) {
-    key.size == line.find_or_end(':')
-      and key.size < line.size
-      and key.spelling == spelling_of(line)
-      and if key.canonical is some(canonical) {
-        aliases.meaning(key.spelling) == some(canonical.bytes)
-      } else {
-        aliases.meaning(key.spelling) is none
-      }
+// Returns the spelling and the value of any unindented line with a colon, trailer or not.
+pub fn cut_key(line: [u8]) -> ([u8], [u8])? {
+  claim (result is not none) == (line.has(':') and not is_indented(line))
+  claim if result is some((spelling, value)) {
+    spelling == spelling_of(line) and value == line[line.find_or_end(':') + 1..]
   }
 
-  size = try line.find(':')
-  spelling = line[..size].trim_end()
-  canonical = aliases.canonical_key(spelling)
-
-  // The space tells a trailer from a line that begins with a URL, a time or a C++ name.
-  has_space = line.get(size + 1) is none or line[size + 1].is_space()
-  if canonical is none and not (has_space and keys.is_plausible(spelling)) { return none }
-  Key { size, spelling, canonical }
+  if has_indent(line) { return none }
+  colon = try line.find(':')
+  (line[..colon].trim_end(), line[colon + 1..])
 }
 
 // `canonical` is none if the key is unknown. `value` is all that's after the colon on its line.
@@ -180,22 +163,31 @@ pub fn read(line: [u8], aliases: Aliases) -> Trailer? {
       and trailer.canonical.map(key => key.bytes) == aliases.meaning(spelling_of(line))
   }
 
-  if is_indented(line) { return none }
-  key = try read_key(line, aliases)
-  Trailer { spelling: key.spelling, canonical: key.canonical, value: line[key.size + 1..] }
-}
+  (spelling, value) = try cut_key(line)
+  canonical = aliases.canonical_key(spelling)
 
-// Whether a line goes on with the one above it. An indented line that's blank doesn't.
-pub spec fn goes_on(line: [u8]) -> Bool {
-  is_continuation(line) and any byte in line { not byte.is_space() }
+  // The space tells a trailer from a line that begins with a URL, a time or a C++ name.
+  has_space = value.is_empty() or value[0].is_space()
+  if canonical is none and not (has_space and keys.is_plausible(spelling)) { return none }
+  Trailer { spelling, canonical, value }
 }
 
 // Returns the continuations of a trailer, given all the lines below its first.
 pub fn continuations(below: [[u8]]) -> [[u8]] {
-  claim result == below.first_items(result.size) and every line in result { goes_on(line) }
-  claim result.size == below.size or not goes_on(below[result.size])
+  claim result == below.first_items(result.size) and every line in result { is_continuation(line) }
+  claim result.size == below.size or not is_continuation(below[result.size])
 
-  below[..below.find_where(line => not is_indented(line) or is_blank(line)) else below.size]
+  below[..below.find_where(line => not has_indent(line) or is_blank(line)) else below.size]
+}
+
+// ## The scan
+
+// Each change renames a key or removes a line. `dropped` has the keys of the trailers that are
+// removed, and `unknown` has the others that aren't in the table.
+pub data Scan {
+  changes: List<Edit> = [],
+  dropped: List<List<u8>> = [],
+  unknown: List<List<u8>> = [],
 }
 
 // Whether `start..end` runs from the start of an unindented line up to that line's first colon.
@@ -273,7 +265,7 @@ pub fn scan(message: [u8], aliases: Aliases) -> Scan {
 
     invariant every index in first..count {
       is_trailer(lines[index].content, aliases)
-        or (index > first and is_continuation(lines[index].content))
+        or (index > first and is_indented(lines[index].content))
     }
 
     invariant edited(message, found.changes, min(at, message.size))
@@ -288,17 +280,18 @@ pub fn scan(message: [u8], aliases: Aliases) -> Scan {
     proof line_lies_at_offset(message, count)
     spec before = found.changes
     end = min(at + line.size + 1, message.size)
-    if is_indented(line) {
+    if has_indent(line) {
       if at == start { return Scan {} }
     } else {
-      key = read_key(line, aliases) else return Scan {}
-      is_dropping = aliases.is_dropped(key.spelling)
-      match key.canonical {
-        _ if is_dropping => found.dropped.push(copy key.spelling)
-        none => found.unknown.push(copy key.spelling)
-        some(canonical) => if line[..key.size] != canonical.bytes {
+      trailer = read(line, aliases) else return Scan {}
+      key = line[..line.size - trailer.value.size - 1]  // with any blanks before its colon
+      is_dropping = aliases.is_dropped(trailer.spelling)
+      match trailer.canonical {
+        _ if is_dropping => found.dropped.push(copy trailer.spelling)
+        none => found.unknown.push(copy trailer.spelling)
+        some(canonical) => if key != canonical.bytes {
           found.changes.push(Edit { start: at, end: at + key.size, replacement: canonical })
-          prove message[at..at + key.size] == line[..key.size]
+          prove message[at..at + key.size] == key
           prove is_rename(message, found.changes[before.size], aliases)
         }
       }
@@ -358,16 +351,12 @@ pub fn final_lines(message: [u8], aliases: Aliases) -> List<[u8]>? {
     invariant at >= 0 and is_at_line(message, at, first + found.size)
     invariant every index in first..first + found.size {
       is_trailer(lines[index].content, aliases)
-        or (index > first and is_continuation(lines[index].content))
+        or (index > first and is_indented(lines[index].content))
     }
 
     line = line_at(message, at)
     proof next_line(message, at, first + found.size, line)
-    fits = if is_indented(line) {
-      not found.is_empty()
-    } else {
-      read_key(line, aliases) is not none
-    }
+    fits = if has_indent(line) { not found.is_empty() } else { read(line, aliases) is not none }
 
     if not fits { return none }
     found.push(line)

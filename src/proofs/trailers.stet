@@ -26,7 +26,7 @@ proof fn one_more_line(lines: [Line], first: Int, count: Int, aliases: Aliases) 
   goes = ends_in_dropped(more, aliases)
   claim goes
     == (has_dropped_key(line, aliases)
-      or (is_continuation(line.content) and ends_in_dropped(done, aliases)))
+      or (is_indented(line.content) and ends_in_dropped(done, aliases)))
   claim joined(lines[..first] + rewritten(more, aliases))
     == joined(lines[..first] + rewritten(done, aliases))
       + if goes { [] } else { renamed(line, aliases).bytes() }
