@@ -1,6 +1,10 @@
 // Replacing parts of a text, and copying the rest.
 
+// An edit with an empty replacement is a removal. A key is never empty, so a rename isn't one.
 pub data Edit { start: Size, end: Size, replacement: Text }
+
+pub fn Edit.removal(start: Size, end: Size) -> Edit { Edit { start, end, replacement: "" } }
+pub fn Edit.is_removal(self) -> Bool { @replacement.is_empty() }
 
 // Whether the edits lie in order within a text of this size, and don't overlap.
 pub fn fit(edits: [Edit], size: Int) -> Bool {
@@ -63,4 +67,8 @@ test "edits may grow, shrink and touch each other" {
     Edit { start: 2, end: 5, replacement: "C" },
   ]
   expect apply("abcdef", edits) == "aBBBCf".bytes
+}
+
+test "a removal leaves nothing in its place" {
+  expect Edit.removal(1, 3).is_removal() and apply("abcd", [Edit.removal(1, 3)]) == "ad".bytes
 }

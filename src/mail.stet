@@ -23,7 +23,7 @@ pub data Normalized {
 
 // Pairs a normalized body with an account of what the scan of its decoded text found.
 fn with_findings(take bytes: List<u8>, text: [u8], scan: trailers.Scan) -> Normalized {
-  renames = scan.changes.filter(change => not change.replacement.is_empty()).map(rename => Rename {
+  renames = scan.changes.filter(change => not change.is_removal()).map(rename => Rename {
     spelling: copy text[rename.start..rename.end],
     canonical_key: rename.replacement,
   })

@@ -157,7 +157,7 @@ pub fn normalize(body: [u8], aliases: Aliases) -> Normalized {
   claim if succeeds {
     every change in result.scan.changes {
       trailers.is_rename(message, change, aliases)
-        or (trailers.is_removal(message, change)
+        or (trailers.removes_line(message, change)
           and not trailers.drops_nothing(message_lines(body), aliases))
     }
   }

@@ -206,8 +206,9 @@ pub fn Decoded.encode_edits(self, changes: [Edit], newline: Str) -> List<Edit> {
   for change in changes {
     (start, end) = (@origins[change.start], @origins.get(change.end) else @encoded.size)
     column = column_after(column, @encoded[copied..start])
-    is_removal = change.replacement.is_empty()
-    replacement = if is_removal and column > 0 and holds_last_ending(@encoded, start, end) {
+    replacement = if change.is_removal()
+        and column > 0
+        and holds_last_ending(@encoded, start, end) {
       soft_break(newline)
     } else {
       encode_key(change.replacement, column, size_from(@encoded, end), newline)

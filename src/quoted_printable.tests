@@ -4,7 +4,7 @@ fn without_x(encoded: Str, newline: Str) -> Text {
   var removals = List<Edit>(), start = 0
   while start < sent.text.size {
     end = min(start + line_at(sent.text, start).size + 1, sent.text.size)
-    if sent.text[start] == 'x' { removals.push(Edit { start, end, replacement: "" }) }
+    if sent.text[start] == 'x' { removals.push(Edit.removal(start, end)) }
     start = end
   }
 

@@ -208,7 +208,7 @@ pub spec fn is_rename(text: [u8], change: Edit, aliases: Aliases) -> Bool {
 }
 
 // Whether this edit removes one whole line, with its ending.
-pub spec fn is_removal(text: [u8], change: Edit) -> Bool {
+pub spec fn removes_line(text: [u8], change: Edit) -> Bool {
   change.replacement.is_empty()
     and starts_line(text, change.start)
     and change.start < change.end <= text.size
@@ -224,7 +224,7 @@ pub fn scan(message: [u8], aliases: Aliases) -> Scan {
   claim every change in result.changes {
     change.start >= final_paragraph(message).start
       and (is_rename(message, change, aliases)
-        or (is_removal(message, change) and not result.dropped.is_empty()))
+        or (removes_line(message, change) and not result.dropped.is_empty()))
   }
 
   // The changes are just those that the rules ask for, and there are none if they ask for none.
@@ -260,7 +260,7 @@ pub fn scan(message: [u8], aliases: Aliases) -> Scan {
     invariant every change in found.changes {
       paragraph.start <= change.start
         and (is_rename(message, change, aliases)
-          or (is_removal(message, change) and not found.dropped.is_empty()))
+          or (removes_line(message, change) and not found.dropped.is_empty()))
     }
 
     invariant every index in first..count {
@@ -297,7 +297,7 @@ pub fn scan(message: [u8], aliases: Aliases) -> Scan {
       }
     }
 
-    if is_dropping { found.changes.push(Edit { start: at, end, replacement: "" }) }
+    if is_dropping { found.changes.push(Edit.removal(at, end)) }
 
     prove edited(message, found.changes, end)
         == edited(message, before, at)

@@ -107,6 +107,6 @@ test "a header field that begins the text isn't dropped" {
 test "a dropped key is listed as it was spelled, and isn't renamed or unknown" {
   found = scanned_dropping("ACKED : A\nOdd: B\nAcked-by:C\n", "acked")
   expect found.dropped == [copy "ACKED".bytes, copy "Acked-by".bytes]
-  expect found.changes.all(change => change.replacement.is_empty())
+  expect found.changes.all(change => change.is_removal())
   expect scanned_dropping("Id: 1\nOdd: B\n", "id").unknown == [copy "Odd".bytes]
 }
