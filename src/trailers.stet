@@ -5,7 +5,7 @@ import ./inner_header
 import ./keys
 import ./lines {
   Line, begins_at_offset, cut_at_line, is_at_line, joined, joined_in_two, line_lies_at_offset,
-  lines_of, next_line, offsets_rise,
+  lines_of, next_line, offset, offsets_rise,
 }
 import ./paragraphs { end_line, final_paragraph, first_line, is_blank, line_at, starts_line }
 
@@ -180,6 +180,66 @@ pub fn continuations(below: [[u8]]) -> [[u8]] {
   below[..below.find_where(line => not has_indent(line) or is_blank(line)) else below.size]
 }
 
+// ## The final paragraph
+
+// Returns whether there's a final paragraph, and it's all trailers and their continuations. It
+// visits each line until one is neither, with its index in the paragraph, its offset and its
+// trailer, which is none for a continuation.
+fn walk(message: [u8], aliases: Aliases, visit: fn(Int, Int, [u8], Trailer?)) -> Bool {
+  spec lines = lines_of(message)
+  spec first = first_trailer(lines)
+
+  paragraph = final_paragraph(message)
+  var index = 0, at: Int = max(paragraph.start, inner_header.end(message))
+  proof offsets_rise(message, first_line(lines), inner_header.size(lines))
+  if at >= paragraph.end { return false }
+
+  proof cut_at_line(message, first)
+  proof begins_at_offset(message, first)
+  while at < paragraph.end {
+    invariant at >= paragraph.start and (at >= paragraph.end or starts_line(message, at))
+    invariant index >= 0
+      and is_at_line(message, at, first + index)
+      and first + index <= end_line(lines)
+    invariant every earlier in first..first + index {
+      is_trailer(lines[earlier].content, aliases)
+        or (earlier > first and is_indented(lines[earlier].content))
+    }
+
+    line = line_at(message, at)
+    proof next_line(message, at, first + index, line)
+    proof line_lies_at_offset(message, first + index)
+    trailer = read(line, aliases)
+    if trailer is none and not (index > 0 and has_indent(line)) { return false }
+    visit(index, at, line, trailer)
+    (index, at) = (index + 1, at + line.size + 1)
+  }
+
+  true
+}
+
+// Returns the final paragraph's lines, or none if it's missing or isn't all trailers.
+pub fn final_lines(message: [u8], aliases: Aliases) -> List<[u8]>? {
+  from message
+  spec lines = lines_of(message)
+  spec first = first_trailer(lines)
+  claim (result is not none) == (first < end_line(lines) and ends_with_trailers(lines, aliases))
+  claim if result is some(found) {
+    found.size == end_line(lines) - first
+      and every index, line in found { line == lines[first + index].content }
+  }
+
+  var found = List<[u8]>()
+  is_all_trailers = walk(message, aliases, (index, at, line, _) => {
+    invariant found.size == index
+    invariant every earlier, it in found { it == lines[first + earlier].content }
+
+    found.push(message[at..at + line.size])
+  })
+
+  if is_all_trailers { found } else { none }
+}
+
 // ## The scan
 
 // Each change renames a key or removes a line. `dropped` has the keys of the trailers that are
@@ -241,56 +301,37 @@ pub fn scan(message: [u8], aliases: Aliases) -> Scan {
     result.dropped.is_empty() and result.unknown.is_empty() and result.changes.is_empty()
   }
 
-  paragraph = final_paragraph(message)
-  start = max(paragraph.start, inner_header.end(message))
-  proof offsets_rise(message, first_line(lines), inner_header.size(lines))
-  if start >= paragraph.end { return Scan {} }
-
-  var found = Scan {}, at: Int = start, is_dropping = false
+  var found = Scan {}, is_dropping = false
   spec var count = first
-  proof cut_at_line(message, first)
-  proof begins_at_offset(message, first)
-  while at < paragraph.end {
-    invariant at >= start and (at >= paragraph.end or starts_line(message, at))
-    invariant is_at_line(message, at, count) and first <= count <= end_line(lines)
-    invariant (at == start) == (count == first)
-    invariant edits.fit(found.changes, min(at, message.size))
+  spec var done = offset(lines, first)
+  is_all_trailers = walk(message, aliases, (index, at, line, trailer) => {
+    invariant count == first + index and done == min(at, message.size)
+    invariant edits.fit(found.changes, done)
     invariant is_dropping == ends_in_dropped(lines[first..count], aliases)
     invariant not is_dropping or not found.dropped.is_empty()
     invariant every change in found.changes {
-      paragraph.start <= change.start
+      final_paragraph(message).start <= change.start
         and (is_rename(message, change, aliases)
           or (removes_line(message, change) and not found.dropped.is_empty()))
     }
 
-    invariant every index in first..count {
-      is_trailer(lines[index].content, aliases)
-        or (index > first and is_indented(lines[index].content))
-    }
-
-    invariant edited(message, found.changes, min(at, message.size))
+    invariant edited(message, found.changes, done)
       == joined(lines[..first] + rewritten(lines[first..count], aliases))
     invariant found.changes.is_empty()
       == (rewritten(lines[first..count], aliases) == lines[first..count])
     invariant found.dropped == dropped_keys(lines[first..count], aliases)
     invariant found.unknown == unknown_keys(lines[first..count], aliases)
 
-    line = line_at(message, at)
-    proof next_line(message, at, count, line)
-    proof line_lies_at_offset(message, count)
     spec before = found.changes
     end = min(at + line.size + 1, message.size)
-    if has_indent(line) {
-      if at == start { return Scan {} }
-    } else {
-      trailer = read(line, aliases) else return Scan {}
-      key = line[..line.size - trailer.value.size - 1]  // with any blanks before its colon
-      is_dropping = aliases.is_dropped(trailer.spelling)
-      match trailer.canonical {
-        _ if is_dropping => found.dropped.push(copy trailer.spelling)
-        none => found.unknown.push(copy trailer.spelling)
-        some(canonical) => if key != canonical.bytes {
-          found.changes.push(Edit { start: at, end: at + key.size, replacement: canonical })
+    if trailer is some(Trailer { spelling, canonical, value }) {
+      key = line[..line.size - value.size - 1]  // with any blanks before its colon
+      is_dropping = aliases.is_dropped(spelling)
+      match canonical {
+        _ if is_dropping => found.dropped.push(copy spelling)
+        none => found.unknown.push(copy spelling)
+        some(replacement) => if key != replacement.bytes {
+          found.changes.push(Edit { start: at, end: at + key.size, replacement })
           prove message[at..at + key.size] == key
           prove is_rename(message, found.changes[before.size], aliases)
         }
@@ -316,51 +357,16 @@ pub fn scan(message: [u8], aliases: Aliases) -> Scan {
     prove (found.changes.size == before.size)
       == (not is_dropping and renamed(lines[count], aliases) == lines[count])
     proof one_more_line(lines, first, count, aliases)
-    at += line.size + 1
     spec count += 1
-  }
+    spec done = end
+  })
 
+  if not is_all_trailers { return Scan {} }
   prove count == end_line(lines)
   proof {
     cut_at_line(message, count)
-    edits.copies_on(message, found.changes, min(at, message.size), message.size)
+    edits.copies_on(message, found.changes, done, message.size)
     joined_in_two(lines[..first] + rewritten(lines[first..count], aliases), lines[count..])
-  }
-
-  found
-}
-
-// Returns the final paragraph's lines, or none if it's missing or isn't all trailers.
-pub fn final_lines(message: [u8], aliases: Aliases) -> List<[u8]>? {
-  from message
-  spec lines = lines_of(message)
-  spec first = first_trailer(lines)
-  claim (result is not none) == (first < end_line(lines) and ends_with_trailers(lines, aliases))
-  claim if result is some(found) {
-    found.size == end_line(lines) - first
-      and every index, line in found { line == lines[first + index].content }
-  }
-
-  paragraph = final_paragraph(message)
-  var found = List<[u8]>(), at: Int = max(paragraph.start, inner_header.end(message))
-  proof offsets_rise(message, first_line(lines), inner_header.size(lines))
-  if at >= paragraph.end { return none }
-
-  while at < paragraph.end {
-    // `at` is just below the lines that were found, and each of those fits.
-    invariant at >= 0 and is_at_line(message, at, first + found.size)
-    invariant every index in first..first + found.size {
-      is_trailer(lines[index].content, aliases)
-        or (index > first and is_indented(lines[index].content))
-    }
-
-    line = line_at(message, at)
-    proof next_line(message, at, first + found.size, line)
-    fits = if has_indent(line) { not found.is_empty() } else { read(line, aliases) is not none }
-
-    if not fits { return none }
-    found.push(line)
-    at += line.size + 1
   }
 
   found
