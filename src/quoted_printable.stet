@@ -105,66 +105,54 @@ fn hex_digit(value: u8) -> u8 {
   if value < 10 { '0' + value } else { 'A' + (value - 10) }
 }
 
-// Encodes a key that begins at `column`, and has `rest_size` bytes after it on its line. Soft
-// breaks keep the lines within the limit.
-fn encode_key(key: [u8], column: Size, rest_size: Size, newline: Str) -> Text {
+// What may come just after a soft break that the encoder makes. There, an F, a > or a - could begin
+// a From line, quoted or not, or a boundary.
+type AfterBreak =
+  | as_is    // for a key, which is spelled plainly. A mail that's then misread is skipped.
+  | escaped  // for a gathered line, whose value a stranger chose
+
+// Encodes a text that begins at `column`, and has `rest_size` bytes after it on its last line. Each
+// `newline` in it stays a line ending, and soft breaks keep the lines within the limit.
+fn encode(
+  text: [u8],
+  column: Size,
+  rest_size: Size,
+  newline: Str,
+  after_break: AfterBreak,
+) -> Text {
   proved require newline == "\n" or newline == "\r\n"
-  claim spells(result, key)
+  claim spells(result, text)
 
-  var encoded = "", line_size: Int = column
-  for at, byte in key {
-    is_escaped = byte >= 0x80 or byte == '='
-    size = if is_escaped { 3 } else { 1 }
-    if line_size + size >= max_line_bytes {
-      proof adds_soft_break(encoded, key[..at], newline)
-      encoded.add("={newline}")
-      line_size = 0
-    }
-
-    spec before = encoded
-
-    if is_escaped {
-      encoded.push('=')
-      encoded.push(hex_digit(byte / 16))
-      encoded.push(hex_digit(byte % 16))
-      proof adds_escape(before, key[..at], hex_digit(byte / 16), hex_digit(byte % 16), byte)
-    } else {
-      encoded.push(byte)
-      proof adds_byte(before, key[..at], byte)
-    }
-
-    line_size += size
-  }
-
-  if line_size + rest_size > max_line_bytes { encoded.add("={newline}") }
-  encoded
-}
-
-// Encodes any text, to go where `encode_key` would put a key. Each `newline` in it stays a line
-// ending.
-fn encode_text(text: [u8], column: Size, rest_size: Size, newline: Str) -> Text {
   var encoded = "", line_size: Int = column, at = 0
   while at < text.size {
-    if text[at..].starts_with(newline) {
+    invariant 0 <= at <= text.size and spells(encoded, text[..at])
+
+    byte = text[at]
+    if byte is '\r' | '\n' and text[at..].starts_with(newline) {
+      proof adds_newline(encoded, text[..at], newline)
       encoded.add(newline)
       (line_size, at) = (0, at + newline.size)
       continue
     }
 
-    byte = text[at]
     is_printable = byte is ' '..='~' | '\t' and byte != '='
     wraps = line_size + (if is_printable { 1 } else { 3 }) >= max_line_bytes
     if wraps {
+      proof adds_soft_break(encoded, text[..at], newline)
       encoded.add("={newline}")
       line_size = 0
     }
 
-    // The rest of a wrapped line mustn't look like a From line, quoted or not, or a boundary.
-    if is_printable and not (wraps and byte is 'F' | '>' | '-') {
+    spec before = encoded
+    if is_printable and not (wraps and after_break is :escaped and byte is 'F' | '>' | '-') {
       encoded.push(byte)
+      proof adds_byte(before, text[..at], byte)
       line_size += 1
     } else {
-      encoded.add("={Char(hex_digit(byte / 16))}{Char(hex_digit(byte % 16))}")
+      encoded.push('=')
+      encoded.push(hex_digit(byte / 16))
+      encoded.push(hex_digit(byte % 16))
+      proof adds_escape(before, text[..at], hex_digit(byte / 16), hex_digit(byte % 16), byte)
       line_size += 3
     }
 
@@ -211,7 +199,7 @@ pub fn Decoded.encode_edits(self, changes: [Edit], newline: Str) -> List<Edit> {
         and holds_last_ending(@encoded, start, end) {
       soft_break(newline)
     } else {
-      encode_key(change.replacement, column, size_from(@encoded, end), newline)
+      encode(change.replacement, column, size_from(@encoded, end), newline, :as_is)
     }
 
     column = column_after(column, replacement)
@@ -262,6 +250,8 @@ pub fn Decoded.apply_edits(self, changes: [Edit], newline: Str) -> List<u8> {
 
 // Puts `added` in at an offset of the decoded text, and keeps all the encoded bytes around it.
 pub fn Decoded.insert(self, at: Size, added: [u8], newline: Str) -> List<u8> {
+  proved require newline == "\n" or newline == "\r\n"
+
   // At the very end, it has to go ahead of any last soft line break.
   start = @origins.get(at) else match @origins.last() {
     some(last) => last + if escaped_byte(@encoded, last) is none { 1 } else { 3 }
@@ -273,5 +263,5 @@ pub fn Decoded.insert(self, at: Size, added: [u8], newline: Str) -> List<u8> {
   // Most readers drop blanks that end an encoded line, so these mustn't come to end one.
   guards_blank = above.last() is some(' ' | '\t') and below.starts_with("=")
   (guard, column) = if guards_blank { ("={newline}", 0) } else { ("", column_after(0, above)) }
-  concat([above, guard, encode_text(added, column, size_from(below, 0), newline), below])
+  concat([above, guard, encode(added, column, size_from(below, 0), newline, :escaped), below])
 }

@@ -31,3 +31,11 @@ test "or if the text would lose its last line ending" {
   (line, below, newline) = (each("x\n", "x=0A=\n", "x=0Ax\n"), each("", "\n"), each("\n", "\r\n"))
   expect without_x("a=0A{line}{below}", newline) == "a=0A=\n{below}"
 }
+
+test "after a soft break, an F, a > or a - is escaped in an added line, but not in a key" {
+  (char, escape) = each(("F", "=46"), (">", "=3E"), ("-", "=2D"))
+  (above, sent) = ("a".repeat(75), decode("k"))
+  expect sent.insert(0, "{above}{char}", "\n") == "{above}=\n{escape}k".bytes
+  expect sent.apply_edits([Edit { start: 0, end: 1, replacement: "{above}{char}" }], "\n")
+    == "{above}=\n{char}".bytes
+}

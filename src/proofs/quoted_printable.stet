@@ -61,6 +61,13 @@ proof fn adds_escape(encoded: [u8], text: [u8], high: u8, low: u8, byte: u8) {
   spells_both(encoded, text, ['=', high, low], [byte])
 }
 
+proof fn adds_newline(encoded: [u8], text: [u8], newline: [u8]) {
+  require spells(encoded, text), newline == "\n".bytes or newline == "\r\n".bytes
+  claim spells(encoded + newline, text + newline)
+
+  spells_both(encoded, text, newline, newline)
+}
+
 proof fn adds_soft_break(encoded: [u8], text: [u8], newline: [u8]) {
   require spells(encoded, text), newline == "\n".bytes or newline == "\r\n".bytes
   claim spells(encoded + ['='] + newline, text)
