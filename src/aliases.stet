@@ -130,15 +130,10 @@ fn parse_line(bytes: [u8]) -> (Str, Str)? {
   if right.has('=') { fail Problem.not_a_pair }
   for key in [spelling, canonical_key] {
     if key.is_empty() { fail Problem.not_a_pair }
-    if not keys.is_spelling(key) or key.char_list().any(keys.is_control) {
-      fail Problem.bad_key(key)
-    }
+    if not keys.is_spelling(key) { fail Problem.bad_key(key) }
   }
 
-  if canonical_key.char_list().first_where(char => char.is_space() and char != ' ') is some(space) {
-    fail Problem.odd_space(space)
-  }
-
+  if keys.odd_space_in(canonical_key) is some(space) { fail Problem.odd_space(space) }
   if keys.is_reserved(canonical_key) { fail Problem.reserved_key(canonical_key) }
   (spelling, canonical_key)
 }

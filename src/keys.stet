@@ -4,14 +4,19 @@ import unicode
 // This lets any byte outside ASCII pass, since one byte doesn't tell which character it's part of.
 fn is_letter_or_digit(byte: u8) -> Bool { byte.is_letter() or byte.is_digit() or byte >= 0x80 }
 
+fn begins_with_word(key: [u8]) -> Bool { key.first() is some(first) and is_letter_or_digit(first) }
+
 // These are Unicode's category Cc.
 pub fn is_control(char: Char) -> Bool { char is '\u{0}'..='\u{1f}' | '\u{7f}'..='\u{9f}' }
 
-// Whether an alias table may list this key, as far as its ASCII goes.
-pub fn is_spelling(key: [u8]) -> Bool {
-  key.first() is some(first)
-    and is_letter_or_digit(first)
-    and key.all(byte => byte != ':' and byte >= ' ' and byte != 0x7f)
+// Whether an alias table may list this key. To be canonical, it also has to pass the next two.
+pub fn is_spelling(key: Str) -> Bool {
+  begins_with_word(key) and not key.has(':') and not key.char_list().any(is_control)
+}
+
+// Returns any whitespace but a plain space, which would be written into commits unseen.
+pub fn odd_space_in(key: Str) -> Char? {
+  key.char_list().first_where(char => char.is_space() and char != ' ')
 }
 
 // Whether a trailer with this key could be taken for the start of a patch or of another message.
@@ -96,7 +101,7 @@ pub fn is_plausible(key: [u8]) -> Bool {
 
   words = key.words().list()
   ends_with_by = words.last() is some(last) and last.equals_no_case_ascii("by")
-  is_spelling(key)
+  begins_with_word(key)
     and key.all(byte => is_letter_or_digit(byte) or " -_./+&".has(byte))
     and has_only_word_chars(key)
     and words.size <= max_unknown_words + if ends_with_by { 1 } else { 0 }
@@ -105,6 +110,7 @@ pub fn is_plausible(key: [u8]) -> Bool {
 test "a spelling begins with a letter or a digit, and has no colon or control character" {
   expect is_spelling(each("Acked", "signed off by", "3rd-party (ack)", "Überprüft"))
   expect not is_spelling(each("", " Acked", "--", ">From", "Acked:", "Acked\tby", "a\u{7f}"))
+  expect not is_spelling(each("a\u{85}b", "\u{9f}"))
 }
 
 test "an unknown key is a few plain words" {
