@@ -12,7 +12,7 @@ import ./mailbox { Normalized }
 import ./offers { Offer, Verdict }
 import ./patch
 import ./replies { Replies }
-import ./summary { Outcome }
+import ./summary { Outcome, Summary }
 import ./trailers
 
 // ## Which offers go to which patches
@@ -158,17 +158,8 @@ fn extend(entry: [u8], target: Patch, offered: [read Offer], aliases: Aliases) -
     any it in offered { it == offer }
   }
 
-  Extended { bytes, verdicts }
-}
-
-// Nothing is said of an offer if the patch has its trailer, or gains that from an earlier offer.
-fn outcome_of(verdict: Verdict, are_lines_added: Bool, key: Str, patch_number: Int) -> Outcome? {
-  match verdict {
-    :held => none
-    :repeated if are_lines_added => none
-    :new if are_lines_added => :added(key, patch_number)
-    :repeated | :new | :unwritable => :refused(key, patch_number)
-  }
+  if bytes is not none { return Extended { bytes, verdicts } }
+  Extended { bytes, verdicts: verdicts.map(it => if it is :held { it } else { :unwritable }) }
 }
 
 // ## The whole mailbox
@@ -189,14 +180,15 @@ spec fn is_gathered(
   }
 }
 
-// Returns the entry with the offers that it takes, or none if it stays as it is. `outcomes` has a
-// list for each remark, to which it adds its own.
+// Returns the entry with the offers that it takes, or none if it stays as it is. `answers` has a
+// list for each remark, of the patches that took or refused it, by number. Nothing is said of an
+// offer if the patch has its trailer, or gains that from an earlier one.
 fn gather_into(
   entries: [[u8]],
   index: Size,
   found: Replies,
   routing: Routing,
-  edit outcomes: List<List<Outcome>>,
+  edit answers: List<List<(Int, Verdict)>>,
   aliases: Aliases,
 ) -> List<u8>? {
   proved require index < entries.size, routing.fits(entries, found, aliases)
@@ -207,12 +199,26 @@ fn gather_into(
   offered = positions.map(position => found.offer_at(position))
   Extended { bytes, verdicts } = extend(entries[index], target, offered, aliases)
   for at, verdict in verdicts {
-    if outcome_of(verdict, bytes is not none, offered[at].key, index + 1) is some(outcome) {
-      outcomes[positions[at]].push(outcome)
-    }
+    if verdict is :new | :unwritable { answers[positions[at]].push((index + 1, verdict)) }
   }
 
   bytes
+}
+
+fn report(
+  edit summary: Summary,
+  found: Replies,
+  routing: Routing,
+  answers: [List<(Int, Verdict)>],
+) {
+  for position, remark in found.remarks {
+    if routing.objections[position] is some(it) { summary.add_outcome(remark.reply + 1, it) }
+    for (number, verdict) in answers[position] {
+      key = found.offer_at(position).key
+      outcome: Outcome = if verdict is :new { :added(key, number) } else { :refused(key, number) }
+      summary.add_outcome(remark.reply + 1, outcome)
+    }
+  }
 }
 
 // Normalizes a mailbox, and then gathers.
@@ -243,14 +249,14 @@ pub fn normalize(file: [u8], aliases: Aliases) -> Normalized {
   found = replies.read(entries, aliases)
   routing = route(entries, found, aliases)
   var bytes = List<u8>(), sizes = List<Size>(), summary = normalized.summary
-  var outcomes = List.filled(found.remarks.size, List<Outcome>())
+  var answers = List.filled(found.remarks.size, List<(Int, Verdict)>())
   spec var output = List<List<u8>>()
   for index, entry in entries {
     invariant output.size == index and bytes == output.flat_map(it => it)
     invariant sizes == output.map(it => it.size)
     invariant every at in 0..index { is_gathered(entries[at], at, output[at], found, aliases) }
 
-    extended = gather_into(entries, index, found, routing, edit outcomes, aliases)
+    extended = gather_into(entries, index, found, routing, edit answers, aliases)
     written = if extended is some(longer) { longer[..] } else { entry }
     bytes.extend(written)
     sizes.push(written.size)
@@ -259,11 +265,6 @@ pub fn normalize(file: [u8], aliases: Aliases) -> Normalized {
   }
 
   _ = check_nothing_merged(bytes, sizes)
-  for position, from_patches in take outcomes {
-    reply_number = found.remarks[position].reply + 1
-    if routing.objections[position] is some(it) { summary.add_outcome(reply_number, it) }
-    for outcome in take from_patches { summary.add_outcome(reply_number, outcome) }
-  }
-
+  report(edit summary, found, routing, answers)
   Normalized { bytes, summary }
 }
