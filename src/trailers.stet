@@ -155,7 +155,7 @@ pub fn cut_key(line: [u8]) -> ([u8], [u8])? {
 pub data Trailer { spelling: [u8], canonical: Str?, value: [u8] }
 
 // Reads one line, whatever is around it. Returns none if it isn't a trailer.
-pub fn read(line: [u8], aliases: Aliases) -> Trailer? {
+pub inline fn read(line: [u8], aliases: Aliases) -> Trailer? {
   claim (result is not none) == is_trailer(line, aliases)
   claim if result is some(trailer) {
     trailer.spelling == spelling_of(line)
