@@ -67,6 +67,6 @@ test "an entry that needs its Content-Length gains no line" {
   expect with_ack(with_length("Fix\n\n{each(separator, ">From here\n")}\nOdd: A\n---\n")) is none
 }
 
-test "nor does one whose last trailer would become a separator" {
+test "an entry gains no line if its last trailer would become a separator" {
   expect with_ack(patch_mail("p1", "Odd: A\nFrom - to: B\n")) is none
 }

@@ -107,7 +107,7 @@ test "dropping a key that the table knows drops every spelling of its canonical 
   expect not aliases.is_dropped(each("acked", "Acked-by", "test", "tested-by-x", ""))
 }
 
-test "any other key is dropped in any case, and stays unknown" {
+test "a key that the table doesn't know is dropped in any case, and stays unknown" {
   aliases = parse(two_spellings).dropping(["Change-Id", "Größe"])
   key = each("Change-Id", "CHANGE-ID", "GRÖSSE")
   expect aliases.is_dropped(key) and aliases.canonical_key(key) is none

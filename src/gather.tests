@@ -67,7 +67,7 @@ test "no offer in a reply that has a patch, or below one, is added" {
   )
 }
 
-test "a new version that's sent below such a reply still gets its own reviews" {
+test "a new version that's sent below a reply with a patch still gets its own reviews" {
   above = patch_mail("p1", signed) + reply(cy, "r1", "p1", "diff -u a b\n")
   answer = reply(bob, "r2", "p2", "Acked-by: {bob}\n")
   expect_gathered(
@@ -90,7 +90,7 @@ test "a patch never gains a trailer that it has, and nothing is said of one" {
   )
 }
 
-test "nor one that it has with the address on a continuation" {
+test "a patch doesn't gain a trailer that it has with the address on a continuation" {
   file = patch_mail("p1", "{signed}Reviewed-by: Bob\n  <BOB@e.org>\n")
     + reply(bob, "r1", "p1", "Reviewed-by: {bob}\n")
   expect_gathered(file, file, ["2 messages, 0 changed"])

@@ -17,7 +17,7 @@ test "a cover letter has a leading tag that ends with zeros, a slash and digits"
   expect of("Subject: {subject}").kind == :cover_letter
 }
 
-test "any other subject is neither" {
+test "a subject with no leading Re: or 0/N tag is neither a reply's nor a cover letter's" {
   subject = each(
     "",
     "Fwd: Re: x",

@@ -20,7 +20,7 @@ test "a key isn't renamed if that would make it a header field" {
   expect normalize("acked by: A\nIndex: f\n\nacked by: B\n", known) fails :misread
 }
 
-test "nor if git am would then take it for the patch's author" {
+test "a key isn't renamed if git am would then take it for the patch's author" {
   expect normalize("Subject: x\n\nauthor: A\n---\n", aliases.parse("author = From")) fails :misread
 }
 
@@ -99,7 +99,7 @@ test "a quoted-printable line isn't made longer than 76 bytes" {
     == "{header}Acked-by={newline}: {value}x{newline}"
 }
 
-test "a key in the middle of a quoted-printable line doesn't make it too long either" {
+test "a key in the middle of a quoted-printable line doesn't make it too long" {
   above = "{quoted_header}{"x".repeat(55)}=0A=0A"
   expect normalized("{above}acked: Ann Lee=\n") == "{above}Acked-by=\n: Ann Lee=\n"
 }
@@ -234,7 +234,7 @@ test "flowed text is refused if its unwrapped lines would lose something else" {
   expect run_dropping(flowed_header + text) fails :wrapped
 }
 
-test "or would leave a second run something to change" {
+test "flowed text is refused if dropping would leave a second run something to change" {
   expect run_dropping("{flowed_header}acked: A \nB\n\nId: 1\n") fails :wrapped
 }
 

@@ -42,7 +42,7 @@ test "a line of prose that begins with From doesn't split a mail" {
   expect output.summary.report().starts_with("1 message, 1 changed\n")
 }
 
-test "such a line may be the final paragraph" {
+test "a line of prose that begins with From may be the final paragraph" {
   file = patch_mail("p1", "Flip the sign.\n\nacked: not yet\n\nFrom - to +\n")
   expect normalized(file) == file
 }
@@ -136,7 +136,7 @@ test "a message that needs its Content-Length keeps its size" {
   expect normalized(with_length("{line}\nacked-by: A\n")) == with_length("{line}\nAcked-by: A\n")
 }
 
-test "so does one whose quoted From line is in its header" {
+test "a message with a Content-Length keeps its size if its header has a quoted From line" {
   file = with_length("acked: A\n").replace("Content-", ">>From ann\nContent-")
   expect normalized(file) == file
 }
@@ -163,7 +163,7 @@ test "Content-Length is honored below a line that isn't a field" {
   expect run(file).summary.report().starts_with("1 message, 0 changed\nSkipped message 1")
 }
 
-test "a Content-Length below a line of prose is text too" {
+test "a Content-Length below a From line that's prose is only text" {
   next = "{separator}\nacked: A\n"
   prose = "{separator}\nFrom - to +\nfor a\nContent-Length: {next.size}\n\n"
   expect run(prose + next).summary.report().starts_with("2 messages, 1 changed\n")
@@ -201,7 +201,7 @@ test "a mailbox is refused if a Content-Length would take in the next message" {
 }
 
 // extra/mime takes these lines for the text, while extra/mbox takes them for the header.
-test "a mailbox is refused if a new key would be such a Content-Length" {
+test "a mailbox is refused if a new key would be a Content-Length that takes in the next message" {
   next = "From - \na: b\n\nA\n"
   file = "{separator}Not a field\n \nsize: {next.size}\n\n{next}\n"
   expect normalize(file, aliases.parse("size = Content-Length")) fails MergeError {
@@ -222,7 +222,7 @@ test "a message that loses a trailer keeps its Content-Length, and counts as cha
       + "Unknown spellings:\n      1  \"Odd\"\nContent-Length is now out of date in 1 message"
 }
 
-test "a message loses none if it needs its Content-Length, or a line would become a separator" {
+test "no trailer is dropped if its mail needs its Content-Length, or a line would split it" {
   (file, obstacle, key) = each(
     (with_length("Fix\n\n{separator}\nId: 1\n"), Obstacle.relies_on_length, "Id"),
     (with_length(">From here\n\nId: 1\n"), Obstacle.relies_on_length, "Id"),

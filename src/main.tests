@@ -39,7 +39,7 @@ fn failed(exit_code: u8, message: Str) -> CommandResult {
   CommandResult { exit_code, stderr: "trailers: {message}\n" }
 }
 
-test "it prints the mailbox and a summary" with scenarios {
+test "the command prints the mailbox and a summary" with scenarios {
   with_tool(() => {
     expected = CommandResult { stdout: after, stderr: first_report }
     expect run_command("aliases in") == expected

@@ -94,7 +94,7 @@ fn expect_as_modeled(layout: Layout, first: (Content, Encoding), later: Str, cou
   expect output.summary.report().starts_with("1 message, 1 changed\n")
 }
 
-test "a later part counts just if it can be read, and has a message above its patch" {
+test "a later part is an attached patch just if it's readable, with a message above its patch" {
   (layout, kind, encoding) = (each(Layout.all), each(Kind.all), each(Encoding.all))
   for content in Content.all {
     counts = kind.counts and encoding.is_readable and content.has_message
@@ -109,7 +109,7 @@ test "a later part counts just if it can be read, and has a message above its pa
 
 const attachment = "\nFix\n\nacked: B\n---\n"
 
-test "and just if the first part has no patch" {
+test "a later part is an attached patch just if the first part has no patch" {
   content = each(Content.all.filter(it => not it.has_message))
   first = (content, each(Encoding.plain, :base64, :quoted_printable))
   expect_as_modeled(each(Layout.all), first, attachment, true)
@@ -136,7 +136,7 @@ test "an attached mail's header counts as a message above its bare diff" {
   expect_attached(mailbox_of(:second, "\nA note", later))
 }
 
-test "or below any number of other parts" {
+test "an attached patch may be below any number of other parts" {
   expect_attached("From - \n{multipart("a", List.filled(10_001, "\nA note") + [attachment])}")
 }
 

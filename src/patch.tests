@@ -31,7 +31,7 @@ test "the header fields that begin a text aren't trailers" {
   expect normalize(body, aliases.parse("")).scan.unknown.is_empty()
 }
 
-test "the trailers may begin right below those fields, or have their names further down" {
+test "trailers may begin right below a text's header fields, or have their names further down" {
   known = aliases.parse("acked = Acked-by\ndate = Day")
   above = each("\n \nDATE: x\n more\nsubject:y\n", "From: A\r\n\r\n", "Fix\n\n", "Acked-by: B\n")
   expect normalize("{above}acked: A\ndate: x\n", known).bytes

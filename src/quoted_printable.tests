@@ -27,7 +27,7 @@ test "a soft break is left if the encoded line would be longer than 76 bytes" {
   expect without_x("{above}x\n1234567\n", newline) == "{above}=\n1234567\n"
 }
 
-test "or if the text would lose its last line ending" {
+test "a soft break is left if the text would lose its last line ending" {
   (line, below, newline) = (each("x\n", "x=0A=\n", "x=0Ax\n"), each("", "\n"), each("\n", "\r\n"))
   expect without_x("a=0A{line}{below}", newline) == "a=0A=\n{below}"
 }

@@ -61,7 +61,7 @@ test "no message is split or merged, and a second run changes nothing" (pieces: 
   for known in piece_tables() { expect_stable(pieces, known) }
 }
 
-test "nor with any three lines above a blank line and a trailer" {
+test "no three lines above a trailer get a message split, merged or changed twice" {
   set_time_limit(120s)
   (known, first) = (piece_tables()[each(0..3)], each(Piece.all))
   for second in Piece.all {
@@ -71,7 +71,7 @@ test "nor with any three lines above a blank line and a trailer" {
   }
 }
 
-test "nor with a Content-Length below a boundary" {
+test "a Content-Length below a boundary gets no message split, merged or changed twice" {
   first: List<Piece> = [:to_words, :multipart, :growing, :to_words, :boundary, :length, :blank]
   expect_stable(first + [:separator, :blank, :shrinking], aliases.parse(piece_keys))
 }
@@ -102,7 +102,7 @@ test "gathering only adds its line, and a second run changes nothing" (pieces: L
   for known in piece_tables()[..2] { expect_gathering_is_safe(pieces, known) }
 }
 
-test "so it does with any three lines above a patch" {
+test "with any three lines above a patch, gathering only adds its line, and only once" {
   set_time_limit(120s)
   (known, first) = (piece_tables()[each(0..2)], each(Piece.all))
   for second in Piece.all {

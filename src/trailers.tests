@@ -53,7 +53,7 @@ test "one line that isn't a trailer leaves the whole paragraph alone" {
   expect scanned(each("{line}\nacked: A\nOdd: B\n", "acked: A\nOdd: B\n{line}\n")) == Scan {}
 }
 
-test "so does prose whose punctuation isn't ASCII" {
+test "prose whose punctuation isn't ASCII leaves its paragraph alone" {
   expect scanned("{each("Here’s the catch: it leaks", "• Fix: x")}\nacked: on arm only\n")
     == Scan {}
 }
