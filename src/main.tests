@@ -39,6 +39,40 @@ fn failed(exit_code: u8, message: Str) -> CommandResult {
   CommandResult { exit_code, stderr: "trailers: {message}\n" }
 }
 
+// Runs the command as a filter, and then twice in place.
+fn expect_run(options: Str, input: Str, output: Str, report: [Str], more_aliases: Str = "") {
+  with_tool(() => {
+    stderr = report.join("\n") + "\n"
+    write_file("aliases", "{alias_file}\n{more_aliases}")
+    expect run_command("{options} aliases", input: input)
+      == CommandResult { stdout: output, stderr }
+
+    write_file("in", input)
+    expect run_command("{options} --in-place aliases in") == CommandResult { stderr }
+    expect read_file("in") == output
+    expect run_command("-i aliases in {options}").stderr.contains(", 0 changed\n")
+    expect read_file("in") == output
+  })
+}
+
+const signed_row = `      1  "signed off by" -> Signed-off-by`
+const acked_row = `      1  "acked" -> Acked-by`
+const one_id_dropped = "Trailers dropped:\n      1  \"Change-Id\""
+
+fn still_has_id(number: Int) -> Text { "Message {number} still has \"Change-Id\"" }
+
+fn quoted_patch(id: Str, last_lines: Str, charset: Str = "UTF-8") -> Text {
+  fields =
+    "Content-Type: text/plain; charset={charset}\nContent-Transfer-Encoding: quoted-printable\n"
+  patch_mail(id, last_lines, fields: fields)
+}
+
+fn base64_mail(encoded: Str) -> Text {
+  "{separator}Content-Transfer-Encoding: base64\n\n{encoded}\n"
+}
+
+// ## Normalizing
+
 test "the command prints the mailbox and a summary" with scenarios {
   with_tool(() => {
     expected = CommandResult { stdout: after, stderr: first_report }
@@ -48,6 +82,59 @@ test "the command prints the mailbox and a summary" with scenarios {
     expect run_command("aliases -", input: before) == expected
     expect run_command("aliases", input: after)
       == CommandResult { stdout: after, stderr: second_report }
+  })
+}
+
+test "a canonical key may end with #" with scenarios {
+  with_tool(() => {
+    write_file("bugs", "# ours\nbug = Bug #\nacked = Acked-by\n")
+    expect run_command("bugs", input: mailbox_with("bug: 12\nacked: B")).stdout
+      == mailbox_with("Bug #: 12\nAcked-by: B")
+  })
+}
+
+test "a flowed mail is skipped if a trailer is wrapped, but not if its prose is" with scenarios {
+  (flowed, prose) = ("Content-Type: text/plain; format=flowed\n", "It lost the \nlast line.\n\n")
+  skipped =
+    patch_mail("p2", "Fixes: 1234abc (\"net: set \na flag\")\nacked: {bob}\n", fields: flowed)
+  expect_run(
+    "",
+    patch_mail("p1", "{prose}acked: {bob}\n", fields: flowed) + skipped,
+    patch_mail("p1", "{prose}Acked-by: {bob}\n", fields: flowed) + skipped,
+    [
+      "2 messages, 1 changed\nKeys changed:",
+      acked_row,
+      "Skipped message 2: it's format=flowed, and its trailers can't be read line by line",
+    ],
+  )
+}
+
+test "a reader that goes away ends the tool with 141" with scenarios {
+  with_tool(() => {
+    process = start_command("aliases in")
+    process.close_output()
+    expect process.wait_for_exit(1m) == 141
+  })
+}
+
+// ## Refusing
+
+test "a missing file or argument exits with 2" with scenarios {
+  with_tool(() => {
+    expect run_command("x in") == failed(2, "\"x\": no such file or folder")
+    expect run_command("aliases x") == failed(2, "\"x\": no such file or folder")
+    expect run_command("").exit_code == 2
+    expect run_command("--help").stdout.contains("usage")
+  })
+}
+
+test "a key that's empty or has a colon is a wrong argument" with scenarios {
+  with_tool(() => {
+    key = each("Change-Id:", ":", "a:b", "''")
+    ended = run_command("--drop Odd --drop {key} {each("", "-i ")}aliases in")
+    expect ended.exit_code == 2 and ended.stdout.is_empty()
+    expect ended.stderr.contains("can't be empty or have a colon")
+    expect read_file("in") == before
   })
 }
 
@@ -84,30 +171,27 @@ test "a key with a character that can't be seen is refused, and no mailbox is wr
   })
 }
 
-test "a canonical key may end with #" with scenarios {
+test "a mailbox whose messages would merge is refused, and left as it was" with scenarios {
   with_tool(() => {
-    write_file("bugs", "# ours\nbug = Bug #\nacked = Acked-by\n")
-    expect run_command("bugs", input: mailbox_with("bug: 12\nacked: B")).stdout
-      == mailbox_with("Bug #: 12\nAcked-by: B")
+    file = "From - \nContent-Length: 26\n\nacked            : A\n\nFrom - \na: b\n"
+    write_file("in", file)
+    expect run_command(each("aliases in", "-i aliases in"))
+      == failed(1, "with the changes, message 1's Content-Length would take in the next message")
+    expect read_file("in") == file
   })
 }
 
-test "a missing file or argument exits with 2" with scenarios {
+test "--drop refuses a mailbox whose messages would merge" with scenarios {
   with_tool(() => {
-    expect run_command("x in") == failed(2, "\"x\": no such file or folder")
-    expect run_command("aliases x") == failed(2, "\"x\": no such file or folder")
-    expect run_command("").exit_code == 2
-    expect run_command("--help").stdout.contains("usage")
+    next = entry(ann, "[PATCH] x", "p2", none, "Two.\n")
+    line = "Change-Id: I".pad_end(next.size - 1, '1')
+    write_file("in", with_length(patch_text("{signed}{line}\n")) + next)
+    expect run_command("--drop Change-Id aliases in")
+      == failed(1, "with the changes, message 1's Content-Length would take in the next message")
   })
 }
 
-test "a reader that goes away ends the tool with 141" with scenarios {
-  with_tool(() => {
-    process = start_command("aliases in")
-    process.close_output()
-    expect process.wait_for_exit(1m) == 141
-  })
-}
+// ## --in-place
 
 test "--in-place writes the mailbox back" with scenarios {
   with_tool(() => {
@@ -157,16 +241,6 @@ test "when --in-place fails, it exits with 2 just if the mailbox can't be read" 
   })
 }
 
-test "a mailbox whose messages would merge is refused, and left as it was" with scenarios {
-  with_tool(() => {
-    file = "From - \nContent-Length: 26\n\nacked            : A\n\nFrom - \na: b\n"
-    write_file("in", file)
-    expect run_command(each("aliases in", "-i aliases in"))
-      == failed(1, "with the changes, message 1's Content-Length would take in the next message")
-    expect read_file("in") == file
-  })
-}
-
 test "whatever fails, the mailbox is the old one or the new one" with scenarios {
   with_tool(() => scenarios.check_all_or_nothing("-i aliases in"))
 }
@@ -178,51 +252,10 @@ test "two runs at once act as if one ran after the other" with scenarios {
   })
 }
 
-const review = """
-  > acked: {bob}
-
-  Looks good.
-  reviewed by:   {bob} # core{"  "}
-
-    acked: {bob}
-
-  Thanks,
-  Bob
-  --{" "}
-  tested-by: {bob}
-
-  """
-
-const thread = patch_mail("p1", "signed off by: {ann}\n") + reply(bob, "r1", "p1", review)
-
-test "--gather copies a reply's trailer onto its patch, and nothing else does" with scenarios {
-  with_tool(() => {
-    plain = thread.replace("signed off by", "Signed-off-by")
-    gathered = plain.replace("---\n", "Reviewed-by: {bob} # core\n---\n")
-    counts = "2 messages, 1 changed\nKeys changed:\n      1  \"signed off by\" -> Signed-off-by\n"
-    report = "{counts}Message 2: Reviewed-by added to message 1\n"
-    expect run_command("aliases", input: thread) == CommandResult { stdout: plain, stderr: counts }
-    expect run_command("--gather aliases", input: thread)
-      == CommandResult { stdout: gathered, stderr: report }
-
-    write_file("in", thread)
-    expect run_command("--gather --in-place aliases in") == CommandResult { stderr: report }
-    expect run_command("--gather -i aliases in")
-      == CommandResult { stderr: "2 messages, 0 changed\n" }
-    expect read_file("in") == gathered
-  })
-}
-
-test "--gather doesn't copy a trailer that has an indented line just below it" with scenarios {
-  with_tool(() => {
-    continued = thread.replace("core  \n\n", "core  \n")
-    ended = run_command("--gather aliases", input: continued)
-    expect ended.exit_code == 0
-    expect ended.stdout == continued.replace("signed off by", "Signed-off-by")
-    expect ended.stderr.ends_with(
-      "\nMessage 2: Reviewed-by not added: it goes on to another line\n"
-    )
-  })
+test "two runs that drop at once act as if one ran after the other" with scenarios {
+  with_tool(
+    () => scenarios.check_concurrent("--drop Odd -i aliases in", "--drop acked -i aliases in")
+  )
 }
 
 test "two runs that gather at once act as if one ran after the other" with scenarios {
@@ -232,37 +265,7 @@ test "two runs that gather at once act as if one ran after the other" with scena
   })
 }
 
-// Runs the command as a filter, and then twice in place.
-fn expect_run(options: Str, input: Str, output: Str, report: [Str], more_aliases: Str = "") {
-  with_tool(() => {
-    stderr = report.join("\n") + "\n"
-    write_file("aliases", "{alias_file}\n{more_aliases}")
-    expect run_command("{options} aliases", input: input)
-      == CommandResult { stdout: output, stderr }
-
-    write_file("in", input)
-    expect run_command("{options} --in-place aliases in") == CommandResult { stderr }
-    expect read_file("in") == output
-    expect run_command("-i aliases in {options}").stderr.contains(", 0 changed\n")
-    expect read_file("in") == output
-  })
-}
-
-const signed_row = `      1  "signed off by" -> Signed-off-by`
-const acked_row = `      1  "acked" -> Acked-by`
-const one_id_dropped = "Trailers dropped:\n      1  \"Change-Id\""
-
-fn still_has_id(number: Int) -> Text { "Message {number} still has \"Change-Id\"" }
-
-fn quoted_patch(id: Str, last_lines: Str, charset: Str = "UTF-8") -> Text {
-  fields =
-    "Content-Type: text/plain; charset={charset}\nContent-Transfer-Encoding: quoted-printable\n"
-  patch_mail(id, last_lines, fields: fields)
-}
-
-fn base64_mail(encoded: Str) -> Text {
-  "{separator}Content-Transfer-Encoding: base64\n\n{encoded}\n"
-}
+// ## --drop
 
 test "--drop removes a trailer from the final paragraph alone" with scenarios {
   (above, below) = ("It undoes this one:\nChange-Id: I111\n\n", "---\nChange-Id: I333\n\n")
@@ -312,28 +315,6 @@ test "--drop doesn't change which lines are trailers" with scenarios {
   ])
 }
 
-test "--drop names a message that keeps its key, as beside a cherry-pick's note" with scenarios {
-  picked = patch_mail(
-    "p1",
-    "CHANGE-ID: I2\nChange-Id: I3\nsigned off by: {ann}\n(cherry picked from abc)\n",
-  )
-
-  expect_run(
-    "--drop Change-Id",
-    patch_mail("p1", "{signed}Change-Id: I1\n") + picked,
-    patch_mail("p1", signed) + picked,
-    ["2 messages, 1 changed", one_id_dropped, `Message 2 still has "CHANGE-ID"`],
-  )
-}
-
-test "--drop names a message that has its key in an encoded attachment" with scenarios {
-  attachment = "Content-Type: text/x-patch\nContent-Transfer-Encoding: base64\n\n"
-    + "V2h5LgoKQ2hhbmdlLUlkIDpJMQotLS0KZGlmZiAtLWdpdCBhL2YgYi9mCg=="
-  file =
-    separator + multipart("b", ["Content-Type: text/plain\n\nIt's attached.\n---\nAnn", attachment])
-  expect_run("--drop change-id", file, file, ["1 message, 0 changed", still_has_id(1)])
-}
-
 test "--drop keeps the blank lines around a paragraph that had nothing else" with scenarios {
   expect_run(
     "--drop Change-Id",
@@ -360,21 +341,6 @@ test "--drop reads quoted-printable and base64" with scenarios {
   )
 }
 
-test "--drop comes before --gather, and keeps a dropped key from being gathered" with scenarios {
-  answer = reply(bob, "r1", "p1", "It works.\ntested: {bob}\nreviewed: {bob}\n\nThanks\n")
-  expect_run(
-    "--gather --drop Change-Id --drop Tested-by",
-    patch_mail("p1", "{signed}Change-Id: I1\n") + answer,
-    patch_mail("p1", "{signed}Reviewed-by: {bob}\n") + answer,
-    [
-      "2 messages, 1 changed",
-      one_id_dropped,
-      `Message 2 still has "tested"`,
-      "Message 2: Reviewed-by added to message 1",
-    ],
-  )
-}
-
 test "--drop skips a mail that relies on its Content-Length" with scenarios {
   relying = with_length(patch_text("The log began with:\n\n{separator}\n{signed}Change-Id: I1\n"))
   expect_run(
@@ -387,40 +353,6 @@ test "--drop skips a mail that relies on its Content-Length" with scenarios {
       "Skipped message 1: its size can't change, "
         + "since it has From lines that need its Content-Length",
       still_has_id(1),
-    ],
-  )
-}
-
-test "a key that's empty or has a colon is a wrong argument" with scenarios {
-  with_tool(() => {
-    key = each("Change-Id:", ":", "a:b", "''")
-    ended = run_command("--drop Odd --drop {key} {each("", "-i ")}aliases in")
-    expect ended.exit_code == 2 and ended.stdout.is_empty()
-    expect ended.stderr.contains("can't be empty or have a colon")
-    expect read_file("in") == before
-  })
-}
-
-test "two runs that drop at once act as if one ran after the other" with scenarios {
-  with_tool(
-    () => scenarios.check_concurrent("--drop Odd -i aliases in", "--drop acked -i aliases in")
-  )
-}
-
-test "a new version below a reply with a patch gains its reviews, and the old one none"
-    with scenarios {
-  above = patch_mail("p1", signed)
-    + reply(cy, "r1", "p1", "Acked-by: {cy}\n  for x86\n\nTry this.\ndiff -u a b\n")
-  line = "Reviewed-by: {bob}\n"
-  answer = reply(bob, "r2", "p2", line)
-  expect_run(
-    "--gather",
-    above + entry(ann, "[PATCH v2] x", "p2", "r1", patch_text(signed)) + answer,
-    above + entry(ann, "[PATCH v2] x", "p2", "r1", patch_text(signed + line)) + answer,
-    [
-      "4 messages, 1 changed",
-      "Message 2: Acked-by not added: message 2 has a patch of its own",
-      "Message 4: Reviewed-by added to message 3",
     ],
   )
 }
@@ -441,18 +373,91 @@ test "--drop skips a mail if it would uncover a key to rename" with scenarios {
   )
 }
 
-test "a flowed mail is skipped if a trailer is wrapped, but not if its prose is" with scenarios {
-  (flowed, prose) = ("Content-Type: text/plain; format=flowed\n", "It lost the \nlast line.\n\n")
-  skipped =
-    patch_mail("p2", "Fixes: 1234abc (\"net: set \na flag\")\nacked: {bob}\n", fields: flowed)
+test "--drop names a message that keeps its key, as beside a cherry-pick's note" with scenarios {
+  picked = patch_mail(
+    "p1",
+    "CHANGE-ID: I2\nChange-Id: I3\nsigned off by: {ann}\n(cherry picked from abc)\n",
+  )
+
   expect_run(
-    "",
-    patch_mail("p1", "{prose}acked: {bob}\n", fields: flowed) + skipped,
-    patch_mail("p1", "{prose}Acked-by: {bob}\n", fields: flowed) + skipped,
+    "--drop Change-Id",
+    patch_mail("p1", "{signed}Change-Id: I1\n") + picked,
+    patch_mail("p1", signed) + picked,
+    ["2 messages, 1 changed", one_id_dropped, `Message 2 still has "CHANGE-ID"`],
+  )
+}
+
+test "--drop names a message that has its key in an encoded attachment" with scenarios {
+  attachment = "Content-Type: text/x-patch\nContent-Transfer-Encoding: base64\n\n"
+    + "V2h5LgoKQ2hhbmdlLUlkIDpJMQotLS0KZGlmZiAtLWdpdCBhL2YgYi9mCg=="
+  file =
+    separator + multipart("b", ["Content-Type: text/plain\n\nIt's attached.\n---\nAnn", attachment])
+  expect_run("--drop change-id", file, file, ["1 message, 0 changed", still_has_id(1)])
+}
+
+// ## --gather
+
+const review = """
+  > acked: {bob}
+
+  Looks good.
+  reviewed by:   {bob} # core{"  "}
+
+    acked: {bob}
+
+  Thanks,
+  Bob
+  --{" "}
+  tested-by: {bob}
+
+  """
+
+const thread = patch_mail("p1", "signed off by: {ann}\n") + reply(bob, "r1", "p1", review)
+
+test "--gather copies a reply's trailer onto its patch, and nothing else does" with scenarios {
+  with_tool(() => {
+    plain = thread.replace("signed off by", "Signed-off-by")
+    gathered = plain.replace("---\n", "Reviewed-by: {bob} # core\n---\n")
+    counts = "2 messages, 1 changed\nKeys changed:\n      1  \"signed off by\" -> Signed-off-by\n"
+    report = "{counts}Message 2: Reviewed-by added to message 1\n"
+    expect run_command("aliases", input: thread) == CommandResult { stdout: plain, stderr: counts }
+    expect run_command("--gather aliases", input: thread)
+      == CommandResult { stdout: gathered, stderr: report }
+
+    write_file("in", thread)
+    expect run_command("--gather --in-place aliases in") == CommandResult { stderr: report }
+    expect run_command("--gather -i aliases in")
+      == CommandResult { stderr: "2 messages, 0 changed\n" }
+    expect read_file("in") == gathered
+  })
+}
+
+test "--gather doesn't copy a trailer that has an indented line just below it" with scenarios {
+  with_tool(() => {
+    continued = thread.replace("core  \n\n", "core  \n")
+    ended = run_command("--gather aliases", input: continued)
+    expect ended.exit_code == 0
+    expect ended.stdout == continued.replace("signed off by", "Signed-off-by")
+    expect ended.stderr.ends_with(
+      "\nMessage 2: Reviewed-by not added: it goes on to another line\n"
+    )
+  })
+}
+
+test "a new version below a reply with a patch gains its reviews, and the old one none"
+    with scenarios {
+  above = patch_mail("p1", signed)
+    + reply(cy, "r1", "p1", "Acked-by: {cy}\n  for x86\n\nTry this.\ndiff -u a b\n")
+  line = "Reviewed-by: {bob}\n"
+  answer = reply(bob, "r2", "p2", line)
+  expect_run(
+    "--gather",
+    above + entry(ann, "[PATCH v2] x", "p2", "r1", patch_text(signed)) + answer,
+    above + entry(ann, "[PATCH v2] x", "p2", "r1", patch_text(signed + line)) + answer,
     [
-      "2 messages, 1 changed\nKeys changed:",
-      acked_row,
-      "Skipped message 2: it's format=flowed, and its trailers can't be read line by line",
+      "4 messages, 1 changed",
+      "Message 2: Acked-by not added: message 2 has a patch of its own",
+      "Message 4: Reviewed-by added to message 3",
     ],
   )
 }
@@ -495,24 +500,6 @@ test "a key and a review outside ASCII are written in quoted-printable UTF-8" wi
   )
 }
 
-fn with_html_patch(key: Str) -> Text {
-  html = "Content-Type: text/html\n\n<pre>Try this.\nChange-Id: I1\n---\ndiff -u a b\n</pre>"
-  parts = multipart("b", ["Content-Type: text/plain\n\n{key}: {bob}", html])
-  (fields, some(text)) =
-    parts.replace("mixed", "alternative").cut_text("\n\n") else panic("no body")
-  patch_mail("p1", signed) + reply(bob, "r1", "p1", text, "{fields}\n")
-}
-
-test "a reply's HTML part may hold a patch and a key to drop, but no attached patch"
-    with scenarios {
-  expect_run("--gather --drop Change-Id", with_html_patch("acked"), with_html_patch("Acked-by"), [
-    "2 messages, 1 changed\nKeys changed:",
-    acked_row,
-    still_has_id(2),
-    "Message 2: Acked-by not added: message 2 has a patch of its own",
-  ])
-}
-
 fn in_two_parts(encoded: Str) -> Text {
   first = "Content-Type: text/plain\nContent-Transfer-Encoding: base64\n\n{encoded}\n"
   multipart("b", [first, "Content-Type: text/x-patch\n\n{diff}"])
@@ -535,12 +522,37 @@ test "a base64 patch whose diff is a part of its own gains a review, and keeps i
   ])
 }
 
-test "--drop refuses a mailbox whose messages would merge" with scenarios {
-  with_tool(() => {
-    next = entry(ann, "[PATCH] x", "p2", none, "Two.\n")
-    line = "Change-Id: I".pad_end(next.size - 1, '1')
-    write_file("in", with_length(patch_text("{signed}{line}\n")) + next)
-    expect run_command("--drop Change-Id aliases in")
-      == failed(1, "with the changes, message 1's Content-Length would take in the next message")
-  })
+// ## --drop with --gather
+
+test "--drop comes before --gather, and keeps a dropped key from being gathered" with scenarios {
+  answer = reply(bob, "r1", "p1", "It works.\ntested: {bob}\nreviewed: {bob}\n\nThanks\n")
+  expect_run(
+    "--gather --drop Change-Id --drop Tested-by",
+    patch_mail("p1", "{signed}Change-Id: I1\n") + answer,
+    patch_mail("p1", "{signed}Reviewed-by: {bob}\n") + answer,
+    [
+      "2 messages, 1 changed",
+      one_id_dropped,
+      `Message 2 still has "tested"`,
+      "Message 2: Reviewed-by added to message 1",
+    ],
+  )
+}
+
+fn with_html_patch(key: Str) -> Text {
+  html = "Content-Type: text/html\n\n<pre>Try this.\nChange-Id: I1\n---\ndiff -u a b\n</pre>"
+  parts = multipart("b", ["Content-Type: text/plain\n\n{key}: {bob}", html])
+  (fields, some(text)) =
+    parts.replace("mixed", "alternative").cut_text("\n\n") else panic("no body")
+  patch_mail("p1", signed) + reply(bob, "r1", "p1", text, "{fields}\n")
+}
+
+test "a reply's HTML part may hold a patch and a key to drop, but no attached patch"
+    with scenarios {
+  expect_run("--gather --drop Change-Id", with_html_patch("acked"), with_html_patch("Acked-by"), [
+    "2 messages, 1 changed\nKeys changed:",
+    acked_row,
+    still_has_id(2),
+    "Message 2: Acked-by not added: message 2 has a patch of its own",
+  ])
 }
