@@ -5,12 +5,51 @@ fn run(mail: [u8]) -> Normalized { normalize(mail, aliases.parse("acked = Acked-
 
 fn normalized(mail: Str) -> Text { run(mail).bytes.utf8_lossy() }
 
+fn run_dropping(mail: [u8]) -> Normalized {
+  normalize(mail, aliases.parse("acked = Acked-by\nok = Geprüft").dropping(["Id", "Old id", "ok"]))
+}
+
+fn without_id(mail: Str) -> Text { run_dropping(mail).bytes.utf8_lossy() }
+
+// ## The header and the text
+
 test "the header is never taken for trailers" {
   expect normalized("acked: A\n\nacked: B\n") == "acked: A\n\nAcked-by: B\n"
   expect normalized("acked: A\r\n\r\nacked: B\r\n") == "acked: A\r\n\r\nAcked-by: B\r\n"
   mail = each("", "acked: A", "acked: A\n", "acked: A\n\n")
   expect normalized(mail) == mail
 }
+
+// A mail that has been through one mbox may keep its old separator line, quoted.
+test "the header is read below a quoted separator line" {
+  mail = ">From ann@example.org Thu Jan  7 09:00:00 2027\n{quoted_header}Odd: it says =\nacked: A\n"
+  expect normalized(mail) == mail
+}
+
+test "a text with no blank line above it is still normalized" {
+  expect normalized("Subject: x\nA fix\n\nacked: A\n") == "Subject: x\nA fix\n\nAcked-by: A\n"
+}
+
+test "a commit message may be left blank, or with just its header fields" {
+  (above, below) = (each("", "\n", "From: A\n", "From: A\n\n"), each("\n", " \n\n---\n", "\n-- \n"))
+  expect without_id("Subject: x\n\n{above}Id: 1\n{below}") == "Subject: x\n\n{above}{below}"
+}
+
+// ## What's reported
+
+test "the renamed and the unknown keys are reported" {
+  found = run("Subject: x\n\nACKED: A\nOdd: B\n")
+  expect found.renames == [Rename { spelling: "ACKED".bytes, canonical_key: "Acked-by" }]
+  expect found.unknown == [copy "Odd".bytes]
+}
+
+test "a dropped key is reported as that alone, and its canonical form needn't be writable" {
+  found = run_dropping("Content-Type: text/plain; charset=us-ascii\n\nOK: A\nId: 1\n")
+  expect found.is_changed and found.renames.is_empty() and found.unknown.is_empty()
+  expect found.dropped == [copy "OK".bytes, copy "Id".bytes]
+}
+
+// ## Changes that would be misread
 
 // A second run would take the Index line for a field too, and then rename a key in the patch.
 test "a key isn't renamed if that would make it a header field" {
@@ -24,25 +63,37 @@ test "a key isn't renamed if git am would then take it for the patch's author" {
   expect normalize("Subject: x\n\nauthor: A\n---\n", aliases.parse("author = From")) fails :misread
 }
 
-test "a text with no blank line above it is still normalized" {
-  expect normalized("Subject: x\nA fix\n\nacked: A\n") == "Subject: x\nA fix\n\nAcked-by: A\n"
+test "a key isn't renamed if that would make its line a boundary" {
+  boundary = "=0A=0AAcked-by:"
+  header = "Content-Type: multipart/mixed; boundary=\"{boundary}\"\n\n"
+  expect run("{header}--{boundary}\n{quoted_header}--=0A=0Aacked:\n--{boundary}--\n") fails :misread
 }
 
-test "the renamed and the unknown keys are reported" {
-  found = run("Subject: x\n\nACKED: A\nOdd: B\n")
-  expect found.renames == [Rename { spelling: "ACKED".bytes, canonical_key: "Acked-by" }]
-  expect found.unknown == [copy "Odd".bytes]
+test "a trailer isn't dropped if the line below would become a field or a boundary" {
+  mail = each(
+    "Subject: x\n\nId: 1\nDate: today\n---\n",
+    "Subject: x\n\nFrom: A\nId: 1\nSubject: y\n---\n",
+    "Subject: x\nOld id: 1\nOdd: A\n",
+    "Subject: x\nOld id: 1\n\n---\n",
+    as_first_part("-", "{quoted_header}Id: 1=0A---"),
+  )
+
+  expect run_dropping(mail) fails :misread_dropping
 }
 
-test "text that isn't UTF-8 is kept" {
-  expect run(concat(["\n", [0xe9], "\n\nacked: ", [0xff]])).bytes
-    == concat(["\n", [0xe9], "\n\nAcked-by: ", [0xff]])
-}
+// ## Parts and their types
 
 test "only the first part of a multipart is normalized" {
   expect normalized(as_first_part("a", "\nacked: A")) == as_first_part("a", "\nAcked-by: A")
   expect normalized(as_first_part("a", as_first_part("b", "\nacked: A")))
     == as_first_part("a", as_first_part("b", "\nAcked-by: A"))
+}
+
+test "a first part may lose its last line, or all of its text" {
+  above = each("", "Fix\n\n", "Odd: A\n")
+  header = each("\n", quoted_header)
+  expect without_id(as_first_part("a", "{header}{above}Id: 1"))
+    == as_first_part("a", header + above)
 }
 
 test "a patch's own content type counts as text" {
@@ -54,6 +105,19 @@ test "a mail with no text that can be read is refused" {
   content_type = each("text/html", "image/png", "multipart/mixed; boundary=a")
   expect run("Content-Type: {content_type}\n\nacked: A\n") fails :no_text
   expect run("Content-Transfer-Encoding: x-odd\n\nacked: A\n") fails :undecodable
+}
+
+// ## Encodings
+
+test "a trailer is dropped in the mail's own encoding" {
+  (above, below) = (each("", "Fix\n\n", "Acked-by: A\n"), each("", "\n", "---\nId: 2\n"))
+  (text, newline) = ("{above}Id: 1\n{below}", each("\n", "\r\n"))
+  for header in ["\n", quoted_header, flowed_header] {
+    expect without_id((header + text).replace("\n", newline))
+      == (header + above + below).replace("\n", newline)
+  }
+
+  expect decoded_by_mime(without_id(in_base64(text, 8, newline))) == (above + below).bytes
 }
 
 test "base64 is written back with the same width and line endings" {
@@ -85,10 +149,9 @@ test "a soft line break doesn't begin a line or a paragraph" {
   expect normalized(mail) == mail
 }
 
-// A mail that has been through one mbox may keep its old separator line, quoted.
-test "the header is read below a quoted separator line" {
-  mail = ">From ann@example.org Thu Jan  7 09:00:00 2027\n{quoted_header}Odd: it says =\nacked: A\n"
-  expect normalized(mail) == mail
+test "a canonical key outside ASCII is encoded" {
+  expect normalize("{quoted_header}ok: A", aliases.parse("ok = Geprüft")).bytes
+    == "{quoted_header}Gepr=C3=BCft: A".bytes
 }
 
 test "a quoted-printable line isn't made longer than 76 bytes" {
@@ -118,9 +181,23 @@ test "wherever its keys lie, quoted-printable stays within 76 bytes and decodes 
   }
 }
 
-test "a canonical key outside ASCII is encoded" {
-  expect normalize("{quoted_header}ok: A", aliases.parse("ok = Geprüft")).bytes
-    == "{quoted_header}Gepr=C3=BCft: A".bytes
+test "wherever a dropped trailer lies, quoted-printable stays within 76 bytes" {
+  (newline, ending) = (each("\n", "\r\n"), each("=0A", "=0A=\n", "\n"))
+  for size in 0..=55 {
+    (above, below) = ("x".repeat(size), "y".repeat(55 - size / 2))
+    mail =
+      "{quoted_header}{above}=0A=0AId: 1{ending} 2=\n=0Aacked: {below}=0AId:=\n 3=0A---=\n{below}"
+    output = without_id(mail.replace("---", "Index: ").replace("\n", newline))
+    expect output.lines().all(line => line.size <= 76)
+    expect decoded_by_mime(output) == "{above}\n\nAcked-by: {below}\nIndex: {below}".bytes
+  }
+}
+
+// ## Character sets
+
+test "text that isn't UTF-8 is kept" {
+  expect run(concat(["\n", [0xe9], "\n\nacked: ", [0xff]])).bytes
+    == concat(["\n", [0xe9], "\n\nAcked-by: ", [0xff]])
 }
 
 test "a key outside ASCII isn't written in a mail that isn't UTF-8" {
@@ -161,19 +238,11 @@ test "in any character set, a reader sees the canonical key, or else the mail is
   expect output.bytes.is_ascii() or charset.takes_any_key
 }
 
-test "a key isn't renamed if that would make its line a boundary" {
-  boundary = "=0A=0AAcked-by:"
-  header = "Content-Type: multipart/mixed; boundary=\"{boundary}\"\n\n"
-  expect run("{header}--{boundary}\n{quoted_header}--=0A=0Aacked:\n--{boundary}--\n") fails :misread
-}
+// ## Flowed text
 
 test "in flowed text, a line that ends with a space goes on below" {
   mail = "{flowed_header}Fixes: 1234abc (\"net: set \nacked: to true\")\n"
   expect run(mail) fails :wrapped
-}
-
-test "flowed text is refused if a wrapped trailer would hide the others" {
-  expect run("{flowed_header}Fixes: 1234abc (\"net: set \na flag\")\nacked: A\n") fails :wrapped
 }
 
 test "flowed text is normalized if it's only wrapped elsewhere" {
@@ -182,51 +251,8 @@ test "flowed text is normalized if it's only wrapped elsewhere" {
   expect run("{above}Odd: it \nsays: no\n").unknown == [copy "Odd".bytes]
 }
 
-fn run_dropping(mail: [u8]) -> Normalized {
-  normalize(mail, aliases.parse("acked = Acked-by\nok = Geprüft").dropping(["Id", "Old id", "ok"]))
-}
-
-fn without_id(mail: Str) -> Text { run_dropping(mail).bytes.utf8_lossy() }
-
-test "a trailer is dropped in the mail's own encoding" {
-  (above, below) = (each("", "Fix\n\n", "Acked-by: A\n"), each("", "\n", "---\nId: 2\n"))
-  (text, newline) = ("{above}Id: 1\n{below}", each("\n", "\r\n"))
-  for header in ["\n", quoted_header, flowed_header] {
-    expect without_id((header + text).replace("\n", newline))
-      == (header + above + below).replace("\n", newline)
-  }
-
-  expect decoded_by_mime(without_id(in_base64(text, 8, newline))) == (above + below).bytes
-}
-
-test "a dropped key is reported as that alone, and its canonical form needn't be writable" {
-  found = run_dropping("Content-Type: text/plain; charset=us-ascii\n\nOK: A\nId: 1\n")
-  expect found.is_changed and found.renames.is_empty() and found.unknown.is_empty()
-  expect found.dropped == [copy "OK".bytes, copy "Id".bytes]
-}
-
-test "a first part may lose its last line, or all of its text" {
-  above = each("", "Fix\n\n", "Odd: A\n")
-  header = each("\n", quoted_header)
-  expect without_id(as_first_part("a", "{header}{above}Id: 1"))
-    == as_first_part("a", header + above)
-}
-
-test "a commit message may be left blank, or with just its header fields" {
-  (above, below) = (each("", "\n", "From: A\n", "From: A\n\n"), each("\n", " \n\n---\n", "\n-- \n"))
-  expect without_id("Subject: x\n\n{above}Id: 1\n{below}") == "Subject: x\n\n{above}{below}"
-}
-
-test "a trailer isn't dropped if the line below would become a field or a boundary" {
-  mail = each(
-    "Subject: x\n\nId: 1\nDate: today\n---\n",
-    "Subject: x\n\nFrom: A\nId: 1\nSubject: y\n---\n",
-    "Subject: x\nOld id: 1\nOdd: A\n",
-    "Subject: x\nOld id: 1\n\n---\n",
-    as_first_part("-", "{quoted_header}Id: 1=0A---"),
-  )
-
-  expect run_dropping(mail) fails :misread_dropping
+test "flowed text is refused if a wrapped trailer would hide the others" {
+  expect run("{flowed_header}Fixes: 1234abc (\"net: set \na flag\")\nacked: A\n") fails :wrapped
 }
 
 test "flowed text is refused if its unwrapped lines would lose something else" {
@@ -240,16 +266,4 @@ test "flowed text is refused if dropping would leave a second run something to c
 
 test "a wrapped trailer that's dropped is counted once" {
   expect run_dropping("{flowed_header}Id: 1 \nId: 2\n").dropped == [copy "Id".bytes]
-}
-
-test "wherever a dropped trailer lies, quoted-printable stays within 76 bytes" {
-  (newline, ending) = (each("\n", "\r\n"), each("=0A", "=0A=\n", "\n"))
-  for size in 0..=55 {
-    (above, below) = ("x".repeat(size), "y".repeat(55 - size / 2))
-    mail =
-      "{quoted_header}{above}=0A=0AId: 1{ending} 2=\n=0Aacked: {below}=0AId:=\n 3=0A---=\n{below}"
-    output = without_id(mail.replace("---", "Index: ").replace("\n", newline))
-    expect output.lines().all(line => line.size <= 76)
-    expect decoded_by_mime(output) == "{above}\n\nAcked-by: {below}\nIndex: {below}".bytes
-  }
 }
