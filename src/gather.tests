@@ -9,6 +9,8 @@ fn expect_gathered(file: Str, expected: Str, report: [Str], dropped: [Text] = []
   expect normalize(expected, known).bytes == expected.bytes
 }
 
+// ## Which patch an offer answers
+
 fn series(first: Str, last: Str, acked: Str) -> Text {
   entry(ann, "[PATCH 00/10] Series", "c1", none, "About it.\n\n{signed}---\n f | 2 +\n")
     + entry(ann, "[PATCH 01/10] One", "p1", "c1", patch_text(first))
@@ -77,6 +79,48 @@ test "a new version that's sent below a reply with a patch still gets its own re
   )
 }
 
+test "a broken or circular thread answers nothing" {
+  file = patch_mail("p1", signed)
+    + reply(bob, "r1", "P1", "Acked-by: {bob}\n")
+    + reply(cy, "r2", "r3", "Tested-by: {cy}\n")
+    + reply(ann, "r3", "r2", "Thanks.\n")
+  expect_gathered(file, file, [
+    "4 messages, 0 changed",
+    "Message 2: Acked-by not added: it answers no patch",
+    "Message 3: Tested-by not added: it answers no patch",
+  ])
+}
+
+// ## Which lines are offered
+
+test "only a review of the sender's own is gathered" {
+  text = "acked: {cy} {bob}\ntested: on arm only\nsigned off by: {bob}\ncc: {bob}\n"
+    + "Looked At By: {bob}\n\nThanks\n"
+  file = patch_mail("p1", signed) + reply(bob, "r1", "p1", text)
+  expect_gathered(file, file, [
+    "2 messages, 0 changed",
+    "Message 2: Acked-by not added: it isn't the sender's own",
+    "Message 2: Tested-by not added: it isn't the sender's own",
+    "Message 2: \"Looked At By\" not added: its key is unknown",
+  ])
+}
+
+test "an offer with a continuation isn't added" {
+  text = "Acked-by: {bob} # only the\n  x86 part\nTested-by: {bob}\n\n\tBob\n"
+  answer = reply(bob, "r1", "p1", text)
+  expect_gathered(
+    patch_mail("p1", signed) + answer,
+    patch_mail("p1", "{signed}Tested-by: {bob}\n") + answer,
+    [
+      "2 messages, 1 changed",
+      "Message 2: Acked-by not added: it goes on to another line",
+      "Message 2: Tested-by added to message 1",
+    ],
+  )
+}
+
+// ## What a patch takes
+
 test "a patch never gains a trailer that it has, and nothing is said of one" {
   answers = reply("bob@E.org", "r1", "p1", "Acked-by: {bob}\nTested-by: {bob}\n")
     + reply(bob, "r2", "p1", "Tested-by: {bob} # again\n")
@@ -94,44 +138,6 @@ test "a patch doesn't gain a trailer that it has with the address on a continuat
   file = patch_mail("p1", "{signed}Reviewed-by: Bob\n  <BOB@e.org>\n")
     + reply(bob, "r1", "p1", "Reviewed-by: {bob}\n")
   expect_gathered(file, file, ["2 messages, 0 changed"])
-}
-
-test "an offer with a continuation isn't added" {
-  text = "Acked-by: {bob} # only the\n  x86 part\nTested-by: {bob}\n\n\tBob\n"
-  answer = reply(bob, "r1", "p1", text)
-  expect_gathered(
-    patch_mail("p1", signed) + answer,
-    patch_mail("p1", "{signed}Tested-by: {bob}\n") + answer,
-    [
-      "2 messages, 1 changed",
-      "Message 2: Acked-by not added: it goes on to another line",
-      "Message 2: Tested-by added to message 1",
-    ],
-  )
-}
-
-test "only a review of the sender's own is gathered" {
-  text = "acked: {cy} {bob}\ntested: on arm only\nsigned off by: {bob}\ncc: {bob}\n"
-    + "Looked At By: {bob}\n\nThanks\n"
-  file = patch_mail("p1", signed) + reply(bob, "r1", "p1", text)
-  expect_gathered(file, file, [
-    "2 messages, 0 changed",
-    "Message 2: Acked-by not added: it isn't the sender's own",
-    "Message 2: Tested-by not added: it isn't the sender's own",
-    "Message 2: \"Looked At By\" not added: its key is unknown",
-  ])
-}
-
-test "a broken or circular thread answers nothing" {
-  file = patch_mail("p1", signed)
-    + reply(bob, "r1", "P1", "Acked-by: {bob}\n")
-    + reply(cy, "r2", "r3", "Tested-by: {cy}\n")
-    + reply(ann, "r3", "r2", "Thanks.\n")
-  expect_gathered(file, file, [
-    "4 messages, 0 changed",
-    "Message 2: Acked-by not added: it answers no patch",
-    "Message 3: Tested-by not added: it answers no patch",
-  ])
 }
 
 test "a patch is still normalized, and takes the offers that it can" {
@@ -192,6 +198,8 @@ test "a reply may be encoded and come first, and the line gets the patch's endin
   )
 }
 
+// ## The whole mailbox
+
 test "a mailbox with no mail in it is kept" {
   file = each("", "\n")
   expect_gathered(file, file, ["0 messages, 0 changed"])
@@ -223,6 +231,8 @@ test "a line that's refused isn't added by a second run" {
   once = normalize(file, known).bytes
   expect normalize(once, known).bytes == once
 }
+
+// ## With keys to drop
 
 test "a reply's line with a dropped key is neither gathered nor reported as an offer" {
   text = "tested: {bob}\nTESTED-BY: {cy}\nSeen by: {bob}\nacked: {bob}\n\nThanks\n"
