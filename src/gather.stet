@@ -159,6 +159,8 @@ fn extend(entry: [u8], target: Patch, offered: [read Offer], aliases: Aliases) -
   }
 
   if bytes is not none { return Extended { bytes, verdicts } }
+
+  // No line went in, so it has refused every offer that it didn't already have.
   Extended { bytes, verdicts: verdicts.map(it => if it is :held { it } else { :unwritable }) }
 }
 

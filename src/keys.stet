@@ -1,6 +1,8 @@
 // What a trailer's key may look like.
 import unicode
 
+part proofs/keys
+
 // This lets any byte outside ASCII pass, since one byte doesn't tell which character it's part of.
 fn is_letter_or_digit(byte: u8) -> Bool { byte.is_letter() or byte.is_digit() or byte >= 0x80 }
 
@@ -11,7 +13,15 @@ pub fn is_control(char: Char) -> Bool { char is '\u{0}'..='\u{1f}' | '\u{7f}'..=
 
 // Whether an alias table may list this key. To be canonical, it also has to pass the next two.
 pub fn is_spelling(key: Str) -> Bool {
-  begins_with_word(key) and not key.has(':') and not key.char_list().any(is_control)
+  claim result
+    == (key.size > 0
+      and (key[0].is_letter() or key[0].is_digit() or key[0] >= 0x80)
+      and (every byte in key.bytes { byte != ':' and byte >= ' ' and byte != 0x7f })
+      and every point in utf8_chars(key) { point is not 0..=0x1f | 0x7f..=0x9f })
+
+  if key.char_list().any(is_control) { return false }
+  proof has_no_control_byte(key)
+  begins_with_word(key) and not key.has(':')
 }
 
 // Returns any whitespace but a plain space, which would be written into commits unseen.

@@ -81,6 +81,5 @@ pub spec fn text_stays(sent: [u8], written: [u8]) -> Bool {
 // found elsewhere, as when one of its lines is taken for a header field or a boundary.
 pub fn TextPart.replace(self, mail: [u8], body: [u8]) -> List<u8>? {
   bytes = concat([mail[..@start], body, mail[@end..]])
-  prove bytes[@start..@start + body.size] == body
   if text_part(bytes) == TextPart { ..self, end: @start + body.size } { bytes } else { none }
 }

@@ -361,8 +361,10 @@ pub fn scan(message: [u8], aliases: Aliases) -> Scan {
     spec done = end
   })
 
+  prove is_all_trailers == (first < end_line(lines) and ends_with_trailers(lines, aliases))
   if not is_all_trailers { return Scan {} }
   prove count == end_line(lines)
+  prove lines[first..count] == lines[first..end_line(lines)]
   proof {
     cut_at_line(message, count)
     edits.copies_on(message, found.changes, done, message.size)
