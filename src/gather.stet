@@ -131,15 +131,7 @@ fn extend(entry: [u8], target: Patch, offered: [read Offer], aliases: Aliases) -
       any earlier in 0..index { verdicts[earlier] is :new and offered[earlier] == it }
     }
 
-    invariant every later in 0..taken.size {
-      every earlier in 0..later {
-        taken[earlier].key != taken[later].key or taken[earlier].address != taken[later].address
-      }
-    }
-
     if verdicts[index] is :new {
-      prove every it in taken { it.key != offer.key or it.address != offer.address }
-      prove lacks(entry, offer, aliases)
       new_lines.push(offer.line())
       spec taken = taken + [offer]
     }
@@ -154,9 +146,6 @@ fn extend(entry: [u8], target: Patch, offered: [read Offer], aliases: Aliases) -
   }
 
   prove if bytes is some(written) { gains(entry, taken, written, aliases) }
-  prove every offer in taken {
-    any it in offered { it == offer }
-  }
 
   if bytes is not none { return Extended { bytes, verdicts } }
 

@@ -125,6 +125,7 @@ fn encode(
 
   var encoded = "", line_size: Int = column, at = 0
   while at < text.size {
+    // What's written so far stands for the text so far, whatever follows it.
     invariant 0 <= at <= text.size and spells(encoded, text[..at])
 
     byte = text[at]

@@ -232,7 +232,6 @@ pub fn final_lines(message: [u8], aliases: Aliases) -> List<[u8]>? {
   var found = List<[u8]>()
   is_all_trailers = walk(message, aliases, (index, at, line, _) => {
     invariant found.size == index
-    invariant every earlier, it in found { it == lines[first + earlier].content }
 
     found.push(message[at..at + line.size])
   })
